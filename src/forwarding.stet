@@ -1,0 +1,110 @@
+// What one router does with one packet: look up its top label in an array, and rewrite its labels.
+
+import ./topology { Hop }
+
+// A position in one router's table, which means nothing to any other router.
+pub type Label = u32 where it >= 1
+
+// A packet has its path's label and, on a detour, the detour's label above that. 0 stands for no
+// label, so that the whole stack fits in a register.
+pub type LabelStack { top: u32, below: u32 } where top != 0 or below == 0
+
+pub fn LabelStack.of(label: Label) -> LabelStack {
+  claim result.labels() == [label]
+
+  LabelStack { top: label, below: 0 }
+}
+
+// The labels, from the top down.
+pub spec fn LabelStack.labels(self) -> [u32] {
+  if @top == 0 { [] } else if @below == 0 { [@top] } else { [@top, @below] }
+}
+
+pub fn LabelStack.list(self) -> List<u32> {
+  claim result == @labels()
+
+  if @top == 0 { [] } else if @below == 0 { [@top] } else { [@top, @below] }
+}
+
+pub type Action =
+  | unassigned
+  | swap(Hop, Label)  // Goes on along a path or a detour.
+  | enter_detour(Hop, Label, Label)  // Swaps in the path's next label, and pushes the detour's.
+  | leave_detour(Hop)  // Pops before the last hop, so the router there needs only one lookup too.
+  | deliver
+
+pub type Verdict = send(Hop) | deliver | drop
+
+// Slot 0 is never handed out, since 0 stands for no label.
+pub type LabelTable { actions: List<Action> = [:unassigned], free: List<Label> = [] }
+
+pub fn LabelTable.new() -> LabelTable { LabelTable {} }
+
+// Sets a label aside. It drops packets until it's given an action. Freed labels are used first, to
+// keep labels short and the table dense.
+pub fn LabelTable.allocate(edit self) -> Label {
+  if @free.pop() is some(label) { return label }
+
+  label: Label = u32(@actions.size)
+  @actions.push(:unassigned)
+  label
+}
+
+pub fn LabelTable.release(edit self, label: Label) {
+  @actions[label] = :unassigned
+  @free.push(label)
+}
+
+pub fn LabelTable.set(edit self, label: Label, action: Action) { @actions[label] = action }
+
+pub fn LabelTable.action(self, label: u32) -> Action { @actions.get(label) else :unassigned }
+
+pub fn LabelTable.labels_in_use(self) -> Int { @actions.size - 1 - @free.size }
+
+// Forwards a packet by its top label. A packet whose labels don't suit the action is dropped.
+pub fn LabelTable.forward(self, edit stack: LabelStack) -> Verdict {
+  claim never panics
+  claim never allocates
+
+  // A packet leaves with no labels, and is never sent on without one.
+  claim if result is :deliver { stack.labels().size == 0 }
+  claim if result is :send(_) { stack.labels().size > 0 }
+
+  claim @obeys((old stack).labels(), result, stack.labels())
+
+  if stack.top == 0 { return :drop }
+
+  is_on_detour = stack.below != 0
+  match @action(stack.top) {
+    :swap(hop, next) => {
+      stack.top = next
+      :send(hop)
+    }
+    :enter_detour(hop, next, detour) if not is_on_detour => {
+      stack = LabelStack { top: detour, below: next }
+      :send(hop)
+    }
+    :leave_detour(hop) if is_on_detour => {
+      stack = LabelStack { top: stack.below, below: 0 }
+      :send(hop)
+    }
+    :deliver if not is_on_detour => {
+      stack = LabelStack { top: 0, below: 0 }
+      :deliver
+    }
+    else => :drop
+  }
+}
+
+// The plain version of `forward`, on a list of labels.
+spec fn LabelTable.obeys(self, before: [u32], verdict: Verdict, after: [u32]) -> Bool {
+  top = before.first() else return verdict is :drop and after == before
+  match @action(top) {
+    :swap(hop, next) => verdict == :send(hop) and after == [next] + before[1..]
+    :enter_detour(hop, next, detour) if before.size == 1 =>
+      verdict == :send(hop) and after == [detour, next]
+    :leave_detour(hop) if before.size == 2 => verdict == :send(hop) and after == before[1..]
+    :deliver if before.size == 1 => verdict is :deliver and after.size == 0
+    else => verdict is :drop and after == before
+  }
+}

@@ -1,0 +1,35 @@
+fn table_with(action: Action) -> LabelTable {
+  var labels = LabelTable.new()
+  label = labels.allocate()
+  labels.set(label, action)
+  labels
+}
+
+test "a packet comes out of a detour with the label that the cut link would have carried" {
+  var stack = LabelStack.of(1)
+  expect table_with(:enter_detour(Hop(2), 7, 1)).forward(edit stack) == :send(Hop(2))
+  expect stack.list() == [1, 7]
+  expect table_with(:swap(Hop(4), 1)).forward(edit stack) == :send(Hop(4))
+  expect table_with(:leave_detour(Hop(6))).forward(edit stack) == :send(Hop(6))
+  expect stack.list() == [7]
+}
+
+test "a packet is delivered only from its last label" {
+  var stack = LabelStack { top: 1, below: 7 }
+  expect table_with(:deliver).forward(edit stack) is :drop
+
+  stack = LabelStack.of(1)
+  expect table_with(:deliver).forward(edit stack) is :deliver
+  expect stack.list().is_empty()
+  expect table_with(:deliver).forward(edit stack) is :drop
+}
+
+test "an unknown or released label drops the packet, and a released one is used again" {
+  var labels = table_with(:deliver), stack = LabelStack.of(each(1, 2, 0xffff_ffff))
+  labels.release(1)
+  expect labels.forward(edit stack) is :drop
+  expect labels.labels_in_use() == 0
+  expect labels.allocate() == 1
+  expect labels.allocate() == 2
+  expect labels.labels_in_use() == 2
+}
