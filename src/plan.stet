@@ -1,0 +1,27 @@
+// A route through the backbone, with the detours around its links.
+
+import ./topology { Hop, Link, Topology }
+
+// One hop of a route. Its detour joins the same two routers, and is empty if none was found.
+pub data Leg { hop: Hop, detour: List<Hop> } where detour.all(step => step.link() != hop.link())
+
+pub data Plan { legs: List<Leg> } where legs.size > 0
+
+pub fn Leg.has_detour(self) -> Bool { not @detour.is_empty() }
+
+pub fn Leg.is_cut(self, topology: Topology) -> Bool { not topology.is_up(@hop.link()) }
+
+pub fn Leg.has_whole_detour(self, topology: Topology) -> Bool {
+  @has_detour() and @detour.all(hop => topology.is_up(hop.link()))
+}
+
+pub fn Plan.route(self) -> List<Hop> { @legs.map(leg => leg.hop) }
+
+// Whether a link of the route itself is down.
+pub fn Plan.is_cut(self, topology: Topology) -> Bool { @legs.any(leg => leg.is_cut(topology)) }
+
+// The first link of the route whose detour is missing or cut.
+pub fn Plan.unguarded_link(self, topology: Topology) -> Link? {
+  leg = try @legs.first_where(each => not each.has_whole_detour(topology))
+  leg.hop.link()
+}
