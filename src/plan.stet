@@ -1,6 +1,6 @@
 // A route through the backbone, with the detours around its links.
 
-import ./topology { Hop, Link, Topology }
+import ./topology { Hop, Link, Router, Topology }
 
 // One hop of a route. Its detour joins the same two routers, and is empty if none was found.
 pub data Leg { hop: Hop, detour: List<Hop> } where detour.all(step => step.link() != hop.link())
@@ -16,6 +16,15 @@ pub fn Leg.has_whole_detour(self, topology: Topology) -> Bool {
 }
 
 pub fn Plan.route(self) -> List<Hop> { @legs.map(leg => leg.hop) }
+
+// The source is at 0, and the destination at `legs.size`.
+pub fn Plan.router_at(self, topology: Topology, at: Size) -> Router {
+  if at == 0 { topology.source(@legs[0].hop) } else { topology.target(@legs[at - 1].hop) }
+}
+
+pub fn Plan.routers(self, topology: Topology) -> List<Router> {
+  List.filled_by(@legs.size + 1, at => @router_at(topology, at))
+}
 
 // Whether a link of the route itself is down.
 pub fn Plan.is_cut(self, topology: Topology) -> Bool { @legs.any(leg => leg.is_cut(topology)) }
