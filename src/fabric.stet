@@ -1,6 +1,6 @@
 // The label tables of all the routers, and how a plan is written into them.
 
-import ./forwarding { Action, Label, LabelStack, LabelTable, Verdict }
+import ./forwarding { Action, Label, LabelStack, LabelTable }
 import ./plan { Plan }
 import ./topology { Hop, Link, Router, Topology }
 
@@ -22,8 +22,13 @@ pub fn Fabric.new(topology: Topology) -> Fabric {
   Fabric { tables: List.filled(topology.router_count(), LabelTable.new()), bypasses: Map() }
 }
 
-pub fn Fabric.forward(self, router: Router, edit stack: LabelStack) -> Verdict {
-  @table_of(router).forward(edit stack)
+// Forwards a packet that is in a tunnel, and returns none if this router delivers it.
+pub fn Fabric.next_hop(self, router: Router, edit stack: LabelStack) -> Hop? {
+  match @table_of(router).forward(edit stack) {
+    :send(hop) => hop
+    :deliver => none
+    :drop => panic("a tunnel is fully installed for as long as packets may be in it")
+  }
 }
 
 pub fn Fabric.labels_in_use(self, router: Router) -> Int { @table_of(router).labels_in_use() }

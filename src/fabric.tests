@@ -19,9 +19,9 @@ fn Fabric.walk(self, topology: Topology, tunnel: Tunnel) -> List<(Int, Int)> {
   var router = tunnel.plan.router_at(topology, 0), visits = List<(Int, Int)>()
   var stack = LabelStack.of(@entrance(topology, tunnel))
   loop {
-    verdict = @forward(router, edit stack)
+    next = @next_hop(router, edit stack)
     visits.push((Int(router), stack.list().size))
-    :send(hop) = verdict else return visits
+    hop = next else return visits
     router = topology.target(hop)
   }
 }

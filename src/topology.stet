@@ -26,7 +26,7 @@ pub TopologyError is Shown {
   }
 }
 
-pub fn Link.hops(self) -> [Hop; 2] { [Hop(u32(self) * 2), Hop(u32(self) * 2 + 1)] }
+internal fn Link.hops(self) -> [Hop; 2] { [Hop(u32(self) * 2), Hop(u32(self) * 2 + 1)] }
 
 pub fn Hop.link(self) -> Link { Link(u32(self) / 2) }
 
@@ -59,7 +59,7 @@ pub fn Topology.add_link(
   b: Router,
   capacity: Bandwidth,
   delay: Delay,
-) -> ignorable Link {
+) -> ignorable Link fails TopologyError {
   @check_ends(a, b)
 
   link = Link(u32(@cables.size))
@@ -76,24 +76,24 @@ pub fn Topology.router_count(self) -> Size { @exits.size }
 pub fn Topology.link_count(self) -> Size { @cables.size }
 
 // Fails unless these could be the two ends of a link or a path.
-pub fn Topology.check_ends(self, a: Router, b: Router) {
+internal fn Topology.check_ends(self, a: Router, b: Router) {
   @check_router(a)
   @check_router(b)
   if a == b { fail TopologyError.same_router }
 }
 
-pub fn Topology.check_router(self, router: Router) {
+internal fn Topology.check_router(self, router: Router) {
   if Int(router) >= @exits.size { fail TopologyError.unknown_router(router) }
 }
 
-pub fn Topology.check_link(self, link: Link) {
+internal fn Topology.check_link(self, link: Link) {
   if Int(link) >= @cables.size { fail TopologyError.unknown_link(link) }
 }
 
-pub fn Topology.hops_from(self, router: Router) -> [Hop] { @exits[Int(router)] }
+internal fn Topology.hops_from(self, router: Router) -> [Hop] { @exits[Int(router)] }
 
 // Returns the direction of a link that leaves this router, or none if the link doesn't touch it.
-pub fn Topology.hop_from(self, router: Router, link: Link) -> Hop? {
+internal fn Topology.hop_from(self, router: Router, link: Link) -> Hop? {
   for hop in link.hops() {
     if @source(hop) == router { return hop }
   }
@@ -101,14 +101,14 @@ pub fn Topology.hop_from(self, router: Router, link: Link) -> Hop? {
   none
 }
 
-pub fn Topology.source(self, hop: Hop) -> Router { @target(hop.opposite()) }
+internal fn Topology.source(self, hop: Hop) -> Router { @target(hop.opposite()) }
 
-pub fn Topology.target(self, hop: Hop) -> Router { @wires[Int(hop)].target }
+internal fn Topology.target(self, hop: Hop) -> Router { @wires[Int(hop)].target }
 
-pub fn Topology.delay(self, hop: Hop) -> Delay { @wires[Int(hop)].delay }
+internal fn Topology.delay(self, hop: Hop) -> Delay { @wires[Int(hop)].delay }
 
 pub fn Topology.capacity(self, link: Link) -> Bandwidth { @cables[Int(link)].capacity }
 
 pub fn Topology.is_up(self, link: Link) -> Bool { @cables[Int(link)].is_up }
 
-pub fn Topology.set_up(edit self, link: Link, is_up: Bool) { @cables[Int(link)].is_up = is_up }
+internal fn Topology.set_up(edit self, link: Link, is_up: Bool) { @cables[Int(link)].is_up = is_up }

@@ -1,0 +1,84 @@
+// The simulated backbone, which ties the planner, the ledger and the label tables together.
+
+part reports
+
+import idmap { IdMap }
+import ./fabric { Fabric }
+import ./ledger { Ledger }
+import ./label_path { LabelPath, PathId, Protection, Status }
+import ./plan { Plan }
+import ./planner { Planner, Request }
+import ./topology { Bandwidth, Hop, Link, Router, Topology, TopologyError }
+
+// Why a request was refused. A refused request changes nothing.
+pub type Refusal = unknown_path | no_route | no_detour(Link) | link_not_at(Link, Router)
+
+pub Refusal is Shown {
+  fn text(self) -> Text {
+    match self {
+      :unknown_path => "there is no such path, or it has been released"
+      :no_route => "no route has that much bandwidth free"
+      :no_detour(link) => "no detour around link {link} has that much bandwidth free"
+      :link_not_at(link, router) => "link {link} doesn't touch router {router}"
+    }
+  }
+}
+
+pub type Backbone {
+  pub readonly topology: Topology,
+  ledger: Ledger,
+  fabric: Fabric,
+  planner: Planner,
+  paths: IdMap<LabelPath> = IdMap.new(),
+}
+
+pub fn Backbone.new(take topology: Topology) -> Backbone {
+  Backbone {
+    ledger: Ledger.new(topology),
+    fabric: Fabric.new(topology),
+    planner: Planner.new(topology),
+    topology,
+  }
+}
+
+// Reserves a one-way path and its detours, which are ready at once. It takes the route with the
+// least delay that has room, but tries slower ones if some link of that has no detour.
+pub fn Backbone.reserve(
+  edit self,
+  source: Router,
+  destination: Router,
+  bandwidth: Bandwidth,
+  protection: Protection = :required,
+) -> PathId fails Refusal | TopologyError {
+  @topology.check_ends(source, destination)
+  request = Request { source, destination, bandwidth }
+  plan = @planner.plan(@topology, @ledger, request, []) else fail Refusal.no_route
+  check_protection(plan, protection, @topology)
+
+  var tunnel = @fabric.prepare(@topology, plan)
+  for _ in 0..tunnel.routers_waiting { @fabric.install_next_router(@topology, edit tunnel) }
+
+  entrance = @fabric.entrance(@topology, tunnel)
+  id = PathId(@paths.add(LabelPath { request, protection, active: tunnel, entrance }).number())
+  @rebook(id)
+  id
+}
+
+fn check_protection(plan: Plan, protection: Protection, topology: Topology) {
+  if protection is :required and plan.unguarded_link(topology) is some(link) {
+    fail Refusal.no_detour(link)
+  }
+}
+
+// Looks up an id that a caller gave.
+fn Backbone.path(self, id: PathId) -> edit LabelPath fails Refusal {
+  @paths.get(id.key()) else fail Refusal.unknown_path
+}
+
+// Brings the ledger up to date with a path, after its tunnels or the state of their links changed.
+fn Backbone.rebook(edit self, id: PathId) {
+  edit path = @paths.at(id.key())
+  @ledger.cancel(path.booked, path.request.bandwidth)
+  path.booked = path.demand(@topology)
+  @ledger.book(path.booked, path.request.bandwidth)
+}
