@@ -1,11 +1,13 @@
 // Label-switched paths through a simulated backbone, each with reserved bandwidth and a detour
 // around every link.
 //
-// Describe the routers and links in a Topology, make a Backbone of it, and `reserve` paths.
+// Describe the routers and links in a Topology, make a Backbone of it, and `reserve` paths. Then
+// `send` packets, and `advance` the backbone's own clock to learn what became of them.
 
 pub module
 
 import ./src/backbone
+import ./src/event
 import ./src/label_path
 import ./src/topology
 
@@ -20,6 +22,8 @@ pub type PathId = label_path.PathId
 pub type Protection = label_path.Protection
 
 // What a Backbone reports.
+pub type Event = event.Event
+pub type EventKind = event.EventKind
 pub type Status = label_path.Status
 pub type Leg = backbone.Leg
 pub type Visit = backbone.Visit

@@ -1,14 +1,16 @@
 // The simulated backbone, which ties the planner, the ledger and the label tables together.
 
-part reports
+part reports, running
 
 import idmap { IdMap }
+import ./event { Event }
 import ./fabric { Fabric }
 import ./ledger { Ledger }
 import ./label_path { LabelPath, PathId, Protection, Status }
 import ./plan { Plan }
 import ./planner { Planner, Request }
 import ./topology { Bandwidth, Hop, Link, Router, Topology, TopologyError }
+import ./traffic { Traffic }
 
 // Why a request was refused. A refused request changes nothing.
 pub type Refusal = unknown_path | no_route | no_detour(Link) | link_not_at(Link, Router)
@@ -29,7 +31,9 @@ pub type Backbone {
   ledger: Ledger,
   fabric: Fabric,
   planner: Planner,
+  traffic: Traffic,
   paths: IdMap<LabelPath> = IdMap.new(),
+  events: List<Event> = [],  // Those that the caller hasn't been given yet.
 }
 
 pub fn Backbone.new(take topology: Topology) -> Backbone {
@@ -37,6 +41,7 @@ pub fn Backbone.new(take topology: Topology) -> Backbone {
     ledger: Ledger.new(topology),
     fabric: Fabric.new(topology),
     planner: Planner.new(topology),
+    traffic: Traffic.new(topology),
     topology,
   }
 }

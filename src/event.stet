@@ -1,0 +1,9 @@
+// What a backbone reports as its time passes.
+
+import ./label_path { PathId }
+import ./topology { Router }
+
+pub data Event { at: Duration, path: PathId, kind: EventKind }
+
+// An Int here is the packet's number, which `send` returned.
+pub type EventKind = | delivered(Int, Router)
