@@ -1,6 +1,6 @@
 // The simulated backbone, which ties the planner, the ledger and the label tables together.
 
-part reports, running
+part cuts, reports, running
 
 import idmap { IdMap }
 import ./event { Event }

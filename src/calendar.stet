@@ -29,6 +29,20 @@ pub fn Calendar.advance_to(edit self, time: Duration, edit out: List<T>) {
   @now = time
 }
 
+// Removes the items that match, whatever their times.
+pub fn Calendar.remove_where(edit self, matches: fn(T) -> Bool) -> List<T> {
+  var removed = List<T>()
+  for edit bucket in @buckets {
+    bucket.retain(item => {
+      is_match = matches(item)
+      if is_match { removed.push(item) }
+      not is_match
+    })
+  }
+
+  removed
+}
+
 // The time of the last item, or none if there are no items.
 pub fn Calendar.latest(self, time_of: fn(T) -> Duration) -> Duration? {
   bucket = try @buckets.last_where(items => not items.is_empty())

@@ -1,9 +1,11 @@
 // What a backbone reports as its time passes.
 
 import ./label_path { PathId }
-import ./topology { Router }
+import ./topology { Link, Router }
 
 pub data Event { at: Duration, path: PathId, kind: EventKind }
 
 // An Int here is the packet's number, which `send` returned.
-pub type EventKind = | delivered(Int, Router)
+pub type EventKind =
+  | delivered(Int, Router)
+  | lost(Int, Link)  // It was on that link as it was cut, or came to it and had no detour.

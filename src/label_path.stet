@@ -20,6 +20,8 @@ pub type Protection =
 pub type Status =
   | protected    // It would survive any one cut, at its full bandwidth.
   | unprotected  // Its route is whole, but some cut would break it or overload one of its links.
+  | on_detour    // A link of its route is down, and its packets are going around.
+  | broken       // A link of its route is down, with no way around, so its packets are lost.
 
 pub data LabelPath {
   request: Request,
@@ -32,6 +34,8 @@ pub data LabelPath {
 pub fn LabelPath.demand(self, topology: Topology) -> Demand { Demand.of(@active.plan, topology) }
 
 pub fn LabelPath.status(self, topology: Topology, ledger: Ledger) -> Status {
+  if @active.plan.is_broken(topology) { return :broken }
+  if @active.plan.is_cut(topology) { return :on_detour }
   if is_protected(@active.plan, topology, ledger) { :protected } else { :unprotected }
 }
 

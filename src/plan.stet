@@ -26,8 +26,15 @@ pub fn Plan.routers(self, topology: Topology) -> List<Router> {
   List.filled_by(@legs.size + 1, at => @router_at(topology, at))
 }
 
+pub fn Plan.crosses(self, link: Link) -> Bool { @legs.any(leg => leg.hop.link() == link) }
+
 // Whether a link of the route itself is down.
 pub fn Plan.is_cut(self, topology: Topology) -> Bool { @legs.any(leg => leg.is_cut(topology)) }
+
+// Whether packets can't get through, even by the detours.
+pub fn Plan.is_broken(self, topology: Topology) -> Bool {
+  @legs.any(leg => leg.is_cut(topology) and not leg.has_whole_detour(topology))
+}
 
 // The first link of the route whose detour is missing or cut.
 pub fn Plan.unguarded_link(self, topology: Topology) -> Link? {

@@ -9,7 +9,7 @@ pub fn Backbone.now(self) -> Duration { @traffic.now() }
 pub fn Backbone.send(edit self, id: PathId) -> ignorable Int fails Refusal {
   path = @path(id)
   (source, label) = (path.request.source, path.entrance)
-  @traffic.send(@topology, @fabric, id, source, label)
+  @traffic.send(@topology, @fabric, id, source, label, edit @events)
 }
 
 // Lets time pass, and returns all that has happened since events were last returned, in order.

@@ -8,7 +8,7 @@ import ./event { Event, EventKind }
 import ./fabric { Fabric }
 import ./forwarding { Label, LabelStack }
 import ./label_path { PathId }
-import ./topology { Hop, Router, Topology }
+import ./topology { Hop, Link, Router, Topology }
 
 // A packet on its way along a hop, whose far end it reaches at the time `arrives`.
 type Packet { number: Int, path: PathId, labels: LabelStack, hop: Hop, arrives: Duration }
@@ -45,14 +45,20 @@ pub fn Traffic.send(
   path: PathId,
   source: Router,
   label: Label,
+  edit events: List<Event>,
 ) -> Int {
   number = @sent
   @sent += 1
 
   var labels = LabelStack.of(label)
   hop = fabric.next_hop(source, edit labels) else panic("a path has at least one hop")
-  arrives = @now() + topology.delay(hop)
-  @in_flight.add(arrives, Packet { number, path, labels, hop, arrives })
+  if topology.is_up(hop.link()) {
+    arrives = @now() + topology.delay(hop)
+    @in_flight.add(arrives, Packet { number, path, labels, hop, arrives })
+  } else {
+    events.push(Event { at: @now(), path, kind: :lost(number, hop.link()) })
+  }
+
   number
 }
 
@@ -77,6 +83,15 @@ pub fn Traffic.run_until(
   @report_outcomes(edit events)
 }
 
+// Drops the packets that are on a link as it's cut.
+pub fn Traffic.lose_packets_on(edit self, link: Link, edit events: List<Event>) {
+  for packet in @in_flight.remove_where(each => each.hop.link() == link) {
+    @outcomes.push(packet.outcome(@now(), :lost(packet.number, link)))
+  }
+
+  @report_outcomes(edit events)
+}
+
 fn Traffic.report_outcomes(edit self, edit events: List<Event>) {
   @outcomes.sort_by(outcome => (outcome.event.at, outcome.number))
   for outcome in @outcomes { events.push(outcome.event) }
@@ -96,6 +111,7 @@ fn Packet.travel(
     carried[Int(@hop)] += 1
     router = topology.target(@hop)
     @hop = fabric.next_hop(router, edit @labels) else return :delivered(@number, router)
+    if not topology.is_up(@hop.link()) { return :lost(@number, @hop.link()) }
     @arrives += topology.delay(@hop)
   }
 

@@ -1,0 +1,38 @@
+// Cutting and repairing links.
+
+part of backbone
+
+// Cuts a link in both directions, and loses the packets that are on it. The routers at its ends
+// turn to their detours at once. Cutting a link that is down does nothing.
+pub fn Backbone.cut(edit self, link: Link) fails TopologyError {
+  @topology.check_link(link)
+  if not @topology.is_up(link) { return }
+
+  @traffic.lose_packets_on(link, edit @events)
+  @set_link_state(link, false)
+}
+
+// Brings a link back. Paths that are still on its detours return to it at once.
+pub fn Backbone.repair(edit self, link: Link) fails TopologyError {
+  @topology.check_link(link)
+  if @topology.is_up(link) { return }
+
+  @set_link_state(link, true)
+}
+
+fn Backbone.set_link_state(edit self, link: Link, is_up: Bool) {
+  @topology.set_up(link, is_up)
+  for id in @paths_where(path => path.active.plan.crosses(link)) {
+    @fabric.follow_link_state(@topology, @paths.at(id.key()).active, link)
+    @rebook(id)
+  }
+}
+
+fn Backbone.paths_where(self, matches: fn(LabelPath) -> Bool) -> List<PathId> {
+  var ids = List<PathId>()
+  for position, path in @paths.values {
+    if matches(path) { ids.push(PathId(@paths.id_at(position).number())) }
+  }
+
+  ids
+}
