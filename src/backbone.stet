@@ -9,6 +9,7 @@ import ./ledger { Ledger }
 import ./label_path { LabelPath, PathId, Protection, Status }
 import ./plan { Plan }
 import ./planner { Planner, Request }
+import ./timers { Timer, Timers }
 import ./topology { Bandwidth, Hop, Link, Router, Topology, TopologyError }
 import ./traffic { Traffic }
 
@@ -32,6 +33,7 @@ pub type Backbone {
   fabric: Fabric,
   planner: Planner,
   traffic: Traffic,
+  timers: Timers = Timers.new(),
   paths: IdMap<LabelPath> = IdMap.new(),
   events: List<Event> = [],  // Those that the caller hasn't been given yet.
 }
@@ -75,9 +77,28 @@ fn check_protection(plan: Plan, protection: Protection, topology: Topology) {
   }
 }
 
+// Gives a path up. Packets that are in it still arrive, so its bandwidth and labels are freed only
+// once they have had time to.
+pub fn Backbone.release(edit self, id: PathId) fails Refusal {
+  @path(id).is_released = true
+  if @paths.at(id.key()).busy_until(@topology) is some(time) and time >= @now() {
+    @timers.set(time, id, :forget)
+  } else {
+    @forget(id)
+  }
+}
+
+fn Backbone.forget(edit self, id: PathId) {
+  path = @paths.remove(id.key()) else panic("a path is forgotten only once")
+  @ledger.cancel(path.booked, path.request.bandwidth)
+  @fabric.remove(@topology, path.active)
+}
+
 // Looks up an id that a caller gave.
 fn Backbone.path(self, id: PathId) -> edit LabelPath fails Refusal {
-  @paths.get(id.key()) else fail Refusal.unknown_path
+  edit path = @paths.get(id.key()) else fail Refusal.unknown_path
+  if path.is_released { fail Refusal.unknown_path }
+  path
 }
 
 // Brings the ledger up to date with a path, after its tunnels or the state of their links changed.

@@ -74,7 +74,7 @@ pub fn Fabric.follow_link_state(edit self, topology: Topology, tunnel: Tunnel, l
 }
 
 // Frees a tunnel's labels. No packet may still be in it, since they'll be given to other paths.
-pub fn Fabric.remove(edit self, topology: Topology, take tunnel: Tunnel) {
+pub fn Fabric.remove(edit self, topology: Topology, tunnel: Tunnel) {
   for at, label in tunnel.labels {
     @table_of(tunnel.plan.router_at(topology, at)).release(label)
   }

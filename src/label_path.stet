@@ -29,6 +29,14 @@ pub data LabelPath {
   active: Tunnel,
   entrance: Label,                  // What the source puts on each new packet.
   booked: Demand = Demand.empty(),  // What the ledger holds for it.
+  last_sent: Duration? = none,
+  is_released: Bool = false,  // If so, it's kept only for the packets that are still in it.
+}
+
+// The last moment at which a packet may be in one of its tunnels, or none if none was ever sent.
+pub fn LabelPath.busy_until(self, topology: Topology) -> Duration? {
+  sent = try @last_sent
+  sent + @active.plan.longest_transit(topology)
 }
 
 pub fn LabelPath.demand(self, topology: Topology) -> Demand { Demand.of(@active.plan, topology) }

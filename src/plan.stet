@@ -26,6 +26,16 @@ pub fn Plan.routers(self, topology: Topology) -> List<Router> {
   List.filled_by(@legs.size + 1, at => @router_at(topology, at))
 }
 
+// The longest that a packet can take from end to end, whichever links are cut on its way.
+pub fn Plan.longest_transit(self, topology: Topology) -> Duration {
+  var total = 0s
+  for leg in @legs {
+    total += max(topology.delay(leg.hop), topology.delay_along(leg.detour))
+  }
+
+  total
+}
+
 pub fn Plan.crosses(self, link: Link) -> Bool { @legs.any(leg => leg.hop.link() == link) }
 
 // Whether a link of the route itself is down.

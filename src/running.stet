@@ -7,7 +7,9 @@ pub fn Backbone.now(self) -> Duration { @traffic.now() }
 
 // Sends a packet on a path now, and returns its number. The backbone numbers packets from 0.
 pub fn Backbone.send(edit self, id: PathId) -> ignorable Int fails Refusal {
-  path = @path(id)
+  now = @now()
+  edit path = @path(id)
+  path.last_sent = now
   (source, label) = (path.request.source, path.entrance)
   @traffic.send(@topology, @fabric, id, source, label, edit @events)
 }
@@ -22,10 +24,22 @@ pub fn Backbone.advance(edit self, by: Duration) -> List<Event> {
 
 // Like `advance`, but goes on until nothing more is going to happen.
 pub fn Backbone.settle(edit self) -> List<Event> {
-  while @traffic.last_arrival() is some(time) { @run_until(time) }
+  while (@timers.next_time() else @traffic.last_arrival()) is some(time) { @run_until(time) }
   replace(edit @events, [])
 }
 
+// At any one instant, packets move before timers go off.
 fn Backbone.run_until(edit self, time: Duration) {
+  while @timers.pop_due(time) is some(timer) {
+    @traffic.run_until(timer.at, @topology, @fabric, edit @events)
+    @handle(timer)
+  }
+
   @traffic.run_until(time, @topology, @fabric, edit @events)
+}
+
+fn Backbone.handle(edit self, timer: Timer) {
+  match timer.task {
+    :forget => @forget(timer.path)
+  }
 }

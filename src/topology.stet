@@ -107,6 +107,12 @@ internal fn Topology.target(self, hop: Hop) -> Router { @wires[Int(hop)].target 
 
 internal fn Topology.delay(self, hop: Hop) -> Delay { @wires[Int(hop)].delay }
 
+internal fn Topology.delay_along(self, hops: [Hop]) -> Duration {
+  var total = 0s
+  for hop in hops { total += @delay(hop) }
+  total
+}
+
 pub fn Topology.capacity(self, link: Link) -> Bandwidth { @cables[Int(link)].capacity }
 
 pub fn Topology.is_up(self, link: Link) -> Bool { @cables[Int(link)].is_up }
