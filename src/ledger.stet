@@ -31,6 +31,30 @@ pub fn Demand.of(plan: Plan, topology: Topology) -> Demand {
   demand
 }
 
+// What a path needs while it has both an old route and a new one. Each packet takes one or the
+// other, so on each hop and under each cut that is the larger of the two needs, and not their sum.
+pub fn Demand.either(self, other: Demand) -> Demand {
+  (mine, theirs) = (@crossings(), other.crossings())
+
+  var working = copy @working
+  for hop, count in theirs {
+    for _ in times(mine, hop)..count { working.push(hop) }
+  }
+
+  // A detour needs nothing more on a hop where the other route has more working bandwidth.
+  var standby = Set.of(@standby.filter(need => times(mine, need.hop) >= times(theirs, need.hop)))
+  standby.extend(other.standby.filter(need => times(theirs, need.hop) >= times(mine, need.hop)))
+  Demand { working, standby: standby.keys() }
+}
+
+fn Demand.crossings(self) -> Map<Hop, Int> {
+  var counts = Map<Hop, Int>()
+  for hop in @working { counts.increment(hop) }
+  counts
+}
+
+fn times(crossings: Map<Hop, Int>, hop: Hop) -> Int { crossings.get(hop) else 0 }
+
 pub type Ledger { budgets: List<Budget> }  // By hop.
 
 pub fn Ledger.new(topology: Topology) -> Ledger {

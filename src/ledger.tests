@@ -42,3 +42,32 @@ test "a detour in use takes the spare capacity that it shared" {
   expect ledger.between(topology, [0, 2]) == (6, 6)
   expect not ledger.covers(second)
 }
+
+type Few = u32 where it < 3
+
+fn demand_of(working: [Few], standby: [(Few, Few)]) -> Demand {
+  Demand {
+    working: working.map(hop => Hop(hop)),
+    standby: Set.of(standby)
+      .keys()
+      .map(((hop, link)) => Standby { hop: Hop(hop), guarded: Link(link) }),
+  }
+}
+
+fn load(demand: Demand, hop: Hop, cut: Link) -> Int {
+  demand.working.count(each => each == hop)
+    + demand.standby.count(need => need == Standby { hop, guarded: cut })
+}
+
+test "two routes of one path need the larger of their loads, under every cut" (
+  a: ([Few], [(Few, Few)]),
+  b: ([Few], [(Few, Few)]),
+) {
+  (first, second) = (demand_of(a.0, a.1), demand_of(b.0, b.1))
+  both = first.either(second)
+  for hop in [Hop(0), Hop(1), Hop(2)] {
+    for cut in shapes.links([0, 1, 2, 3]) {
+      expect load(both, hop, cut) == max(load(first, hop, cut), load(second, hop, cut))
+    }
+  }
+}
