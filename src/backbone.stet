@@ -1,20 +1,28 @@
 // The simulated backbone, which ties the planner, the ledger and the label tables together.
 
-part cuts, reports, running
+part cuts, moves, reports, running
 
 import idmap { IdMap }
-import ./event { Event }
+import ./event { Event, EventKind }
 import ./fabric { Fabric }
 import ./ledger { Ledger }
-import ./label_path { LabelPath, PathId, Protection, Status }
+import ./label_path { Draining, LabelPath, PathId, Protection, Status }
 import ./plan { Plan }
-import ./planner { Planner, Request }
+import ./planner { Planner, Request, can_carry }
 import ./timers { Timer, Timers }
 import ./topology { Bandwidth, Hop, Link, Router, Topology, TopologyError }
 import ./traffic { Traffic }
 
 // Why a request was refused. A refused request changes nothing.
-pub type Refusal = unknown_path | no_route | no_detour(Link) | link_not_at(Link, Router)
+pub type Refusal =
+  | unknown_path
+  | no_route
+  | no_detour(Link)
+  | link_not_at(Link, Router)
+  | link_down(Link)
+  | link_full(Link)
+  | route_loops(Router)
+  | route_ends_elsewhere(Router)
 
 pub Refusal is Shown {
   fn text(self) -> Text {
@@ -23,6 +31,10 @@ pub Refusal is Shown {
       :no_route => "no route has that much bandwidth free"
       :no_detour(link) => "no detour around link {link} has that much bandwidth free"
       :link_not_at(link, router) => "link {link} doesn't touch router {router}"
+      :link_down(link) => "link {link} is down"
+      :link_full(link) => "link {link} doesn't have that much bandwidth free"
+      :route_loops(router) => "the route comes back to router {router}"
+      :route_ends_elsewhere(router) => "the route ends at router {router}, not at the destination"
     }
   }
 }
@@ -91,7 +103,7 @@ pub fn Backbone.release(edit self, id: PathId) fails Refusal {
 fn Backbone.forget(edit self, id: PathId) {
   path = @paths.remove(id.key()) else panic("a path is forgotten only once")
   @ledger.cancel(path.booked, path.request.bandwidth)
-  @fabric.remove(@topology, path.active)
+  path.each_tunnel(tunnel => @fabric.remove(@topology, tunnel))
 }
 
 // Looks up an id that a caller gave.

@@ -22,8 +22,8 @@ pub fn Backbone.repair(edit self, link: Link) fails TopologyError {
 
 fn Backbone.set_link_state(edit self, link: Link, is_up: Bool) {
   @topology.set_up(link, is_up)
-  for id in @paths_where(path => path.active.plan.crosses(link)) {
-    @fabric.follow_link_state(@topology, @paths.at(id.key()).active, link)
+  for id in @paths_where(path => path.any_plan(plan => plan.crosses(link))) {
+    @paths.at(id.key()).each_tunnel(tunnel => @fabric.follow_link_state(@topology, tunnel, link))
     @rebook(id)
   }
 }

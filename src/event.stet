@@ -9,3 +9,5 @@ pub data Event { at: Duration, path: PathId, kind: EventKind }
 pub type EventKind =
   | delivered(Int, Router)
   | lost(Int, Link)  // It was on that link as it was cut, or came to it and had no detour.
+  | moved            // A replacement is fully installed, and new packets take it from now on.
+  | move_abandoned   // A link of the replacement was cut before it was ready.

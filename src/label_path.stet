@@ -27,24 +27,62 @@ pub data LabelPath {
   request: Request,
   protection: Protection,
   active: Tunnel,
-  entrance: Label,                  // What the source puts on each new packet.
+  entrance: Label,  // What the source puts on each new packet, to send it into the active tunnel.
+  replacement: Tunnel? = none,  // This is being installed, and has no packets.
+  draining: List<Draining> = [],
+  moves_begun: Int = 0,
   booked: Demand = Demand.empty(),  // What the ledger holds for it.
   last_sent: Duration? = none,
   is_released: Bool = false,  // If so, it's kept only for the packets that are still in it.
 }
 
+// A tunnel that the path has moved off, but that may still have packets in it.
+pub data Draining { tunnel: Tunnel, empty_at: Duration }
+
+pub fn LabelPath.each_tunnel(self, visit: fn(Tunnel)) {
+  visit(@active)
+  if @replacement is some(tunnel) { visit(tunnel) }
+  for each in @draining { visit(each.tunnel) }
+}
+
+pub fn LabelPath.any_plan(self, matches: fn(Plan) -> Bool) -> Bool {
+  var is_found = false
+  @each_tunnel(tunnel => { is_found = is_found or matches(tunnel.plan) })
+  is_found
+}
+
 // The last moment at which a packet may be in one of its tunnels, or none if none was ever sent.
 pub fn LabelPath.busy_until(self, topology: Topology) -> Duration? {
   sent = try @last_sent
-  sent + @active.plan.longest_transit(topology)
+  var longest = 0s
+  @each_tunnel(tunnel => {
+    longest = max(longest, tunnel.plan.longest_transit(topology))
+  })
+
+  sent + longest
 }
 
-pub fn LabelPath.demand(self, topology: Topology) -> Demand { Demand.of(@active.plan, topology) }
+pub fn LabelPath.demand(self, topology: Topology) -> Demand {
+  var demand = Demand.of(@active.plan, topology)
+  if @replacement is some(tunnel) { demand = demand.either(Demand.of(tunnel.plan, topology)) }
+  for each in @draining {
+    demand = demand.either(Demand.of(each.tunnel.plan, topology))
+  }
+
+  demand
+}
 
 pub fn LabelPath.status(self, topology: Topology, ledger: Ledger) -> Status {
   if @active.plan.is_broken(topology) { return :broken }
   if @active.plan.is_cut(topology) { return :on_detour }
-  if is_protected(@active.plan, topology, ledger) { :protected } else { :unprotected }
+
+  // The promise covers the packets that are still on an old route, and those about to take a new
+  // one.
+  if @any_plan(plan => not is_protected(plan, topology, ledger)) {
+    :unprotected
+  } else {
+    :protected
+  }
 }
 
 fn is_protected(plan: Plan, topology: Topology, ledger: Ledger) -> Bool {

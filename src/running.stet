@@ -40,6 +40,13 @@ fn Backbone.run_until(edit self, time: Duration) {
 
 fn Backbone.handle(edit self, timer: Timer) {
   match timer.task {
+    :install(move_number) => @continue_move(timer.path, move_number)
+    :retire => @retire(timer.path)
     :forget => @forget(timer.path)
   }
+}
+
+fn Backbone.report(edit self, path: PathId, kind: EventKind) {
+  at = @now()
+  @events.push(Event { at, path, kind })
 }

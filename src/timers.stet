@@ -3,7 +3,9 @@
 import ./label_path { PathId }
 
 pub type Task =
-  | forget  // A released path's last packet has had time to arrive.
+  | install(Int)  // The path's move with this number has reached its next router.
+  | retire        // An old tunnel's last packet has had time to arrive.
+  | forget        // A released path's last packet has had time to arrive.
 
 pub type Timer { pub at: Duration, pub path: PathId, pub task: Task, order: Int }
 
