@@ -1,6 +1,6 @@
 // The simulated backbone, which ties the planner, the ledger and the label tables together.
 
-part cuts, moves, reports, running
+part cuts, moves, recovery, reports, running
 
 import idmap { IdMap }
 import ./event { Event, EventKind }
@@ -9,7 +9,7 @@ import ./ledger { Ledger }
 import ./label_path { Draining, LabelPath, PathId, Protection, Status }
 import ./plan { Plan }
 import ./planner { Planner, Request, can_carry }
-import ./timers { Timer, Timers }
+import ./timers { Task, Timer, Timers }
 import ./topology { Bandwidth, Hop, Link, Router, Topology, TopologyError }
 import ./traffic { Traffic }
 
@@ -106,11 +106,15 @@ fn Backbone.forget(edit self, id: PathId) {
   path.each_tunnel(tunnel => @fabric.remove(@topology, tunnel))
 }
 
+// Whether a path has been reserved and not yet released.
+pub fn Backbone.has(self, id: PathId) -> Bool {
+  @paths.get(id.key()) is some(path) and not path.is_released
+}
+
 // Looks up an id that a caller gave.
 fn Backbone.path(self, id: PathId) -> edit LabelPath fails Refusal {
-  edit path = @paths.get(id.key()) else fail Refusal.unknown_path
-  if path.is_released { fail Refusal.unknown_path }
-  path
+  if not @has(id) { fail Refusal.unknown_path }
+  @paths.at(id.key())
 }
 
 // Brings the ledger up to date with a path, after its tunnels or the state of their links changed.

@@ -39,6 +39,11 @@ pub data LabelPath {
 // A tunnel that the path has moved off, but that may still have packets in it.
 pub data Draining { tunnel: Tunnel, empty_at: Duration }
 
+// The plan that the path will be on once it has finished moving.
+pub fn LabelPath.newest_plan(self) -> read Plan {
+  if @replacement is some(tunnel) { tunnel.plan } else { @active.plan }
+}
+
 pub fn LabelPath.each_tunnel(self, visit: fn(Tunnel)) {
   visit(@active)
   if @replacement is some(tunnel) { visit(tunnel) }
@@ -86,5 +91,5 @@ pub fn LabelPath.status(self, topology: Topology, ledger: Ledger) -> Status {
 }
 
 fn is_protected(plan: Plan, topology: Topology, ledger: Ledger) -> Bool {
-  not plan.is_cut(topology) and plan.unguarded_link(topology) is none and ledger.covers(plan)
+  plan.is_intact(topology) and ledger.covers(plan)
 }

@@ -104,6 +104,7 @@ fn Backbone.continue_move(edit self, id: PathId, move_number: Int) {
 
   if tunnel.plan.is_cut(@topology) {
     @abandon_move(id)
+    @recover(id)
     return
   }
 
@@ -144,4 +145,5 @@ fn Backbone.retire(edit self, id: PathId) {
   at = path.draining.find_where(each => each.empty_at <= now) else panic("each has its own timer")
   @fabric.remove(@topology, path.draining.remove(at).tunnel)
   @rebook(id)
+  @retry_missing_detours(id)
 }

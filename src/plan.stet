@@ -38,6 +38,11 @@ pub fn Plan.longest_transit(self, topology: Topology) -> Duration {
 
 pub fn Plan.crosses(self, link: Link) -> Bool { @legs.any(leg => leg.hop.link() == link) }
 
+// Whether the route or any of its detours crosses this link.
+pub fn Plan.relies_on(self, link: Link) -> Bool {
+  @crosses(link) or @legs.any(leg => leg.detour.any(hop => hop.link() == link))
+}
+
 // Whether a link of the route itself is down.
 pub fn Plan.is_cut(self, topology: Topology) -> Bool { @legs.any(leg => leg.is_cut(topology)) }
 
@@ -50,4 +55,13 @@ pub fn Plan.is_broken(self, topology: Topology) -> Bool {
 pub fn Plan.unguarded_link(self, topology: Topology) -> Link? {
   leg = try @legs.first_where(each => not each.has_whole_detour(topology))
   leg.hop.link()
+}
+
+pub fn Plan.guarded_count(self, topology: Topology) -> Int {
+  @legs.count(leg => leg.has_whole_detour(topology))
+}
+
+// Whether every link of the route is up, and has a detour that is up too.
+pub fn Plan.is_intact(self, topology: Topology) -> Bool {
+  not @is_cut(topology) and @unguarded_link(topology) is none
 }

@@ -3,7 +3,7 @@
 import graph
 import ./ledger { Ledger }
 import ./plan { Leg, Plan }
-import ./topology { Bandwidth, Hop, Router, Topology }
+import ./topology { Bandwidth, Hop, Link, Router, Topology }
 
 pub data Request { source: Router, destination: Router, bandwidth: Bandwidth }
 
@@ -80,6 +80,18 @@ fn has_room_for_detour(
   // If the route has this hop too, the traffic will cross it twice.
   budget.has_room_if_cut(guarded.link(), 2 * bandwidth)
     or (budget.has_room_if_cut(guarded.link(), bandwidth) and not route.has(step))
+}
+
+// How long a message takes from the nearer end of a link to each router, or none if it can't get
+// there.
+pub fn Planner.delays_from(
+  edit self,
+  topology: Topology,
+  link: Link,
+  routers: [Router],
+) -> List<Duration?> {
+  @explore(topology, link.hops().map(hop => topology.source(hop)), none, _ => true)
+  routers.map(router => @search.paths.cost(Int(router)).map(micros => micros * 1us))
 }
 
 fn Planner.quickest_route(

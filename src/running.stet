@@ -43,6 +43,8 @@ fn Backbone.handle(edit self, timer: Timer) {
     :install(move_number) => @continue_move(timer.path, move_number)
     :retire => @retire(timer.path)
     :forget => @forget(timer.path)
+    :hear_of_cut(link) => @hear_of_cut(timer.path, link)
+    :hear_of_repair => @recover(timer.path)
   }
 }
 

@@ -1,11 +1,14 @@
 // What the backbone has yet to do for its paths, and when.
 
 import ./label_path { PathId }
+import ./topology { Link }
 
 pub type Task =
   | install(Int)  // The path's move with this number has reached its next router.
   | retire        // An old tunnel's last packet has had time to arrive.
   | forget        // A released path's last packet has had time to arrive.
+  | hear_of_cut(Link)
+  | hear_of_repair
 
 pub type Timer { pub at: Duration, pub path: PathId, pub task: Task, order: Int }
 

@@ -1,0 +1,62 @@
+import labelpaths { Backbone, Event, Link, Router }
+import ../src/shapes
+
+test "packets go around a cut before the source hears of it, and then the source moves the path" {
+  // Router 0 is 10 ms from a triangle of 1, 2 and 3, and has a slow link straight to 2.
+  var net = Backbone.new(shapes.of([
+    (0, 1, 10, 10),
+    (1, 2, 10, 1),
+    (1, 3, 30, 1),
+    (3, 2, 30, 1),
+    (0, 2, 10, 20),
+  ]))
+  path = net.reserve(Router(0), Router(2), 10)
+  packet = net.send(path)
+  _ = net.advance(5ms)
+  net.cut(Link(1))
+
+  expect net.settle() == [
+    Event { at: 12ms, path, kind: :delivered(packet, Router(2)) },
+    Event { at: 15ms, path, kind: :heard_of_cut(Link(1)) },
+    Event { at: 39ms, path, kind: :moved },
+  ]
+  expect net.route(path).map(leg => leg.link) == shapes.links([0, 2, 3])
+  expect net.status(path) == :protected
+}
+
+test "a path whose detour is cut gets another, and keeps its route" {
+  var net = Backbone.new(shapes.of([(0, 1, 10, 1), (0, 1, 10, 2), (0, 1, 10, 5)]))
+  path = net.reserve(Router(0), Router(1), 10)
+  net.cut(Link(1))
+  expect net.status(path) == :unprotected
+
+  expect net.settle().map(event => event.kind) == [:heard_of_cut(Link(1)), :moved]
+  expect net.route(path).map(leg => (leg.link, leg.detour)) == [(Link(0), [Link(2)])]
+  expect net.status(path) == :protected
+}
+
+test "a path that is left without detours says so, and gets them back after the repair" {
+  var net = Backbone.new(shapes.ring(3, 10))
+  path = net.reserve(Router(0), Router(1), 10)
+  net.cut(Link(0))
+  expect net.settle().map(event => event.kind)
+    == [:heard_of_cut(Link(0)), :moved, :left_unguarded(Link(2))]
+  expect net.status(path) == :unprotected
+
+  net.repair(Link(0))
+  expect net.settle().map(event => event.kind) == [:moved]
+  expect net.status(path) == :protected and net.route(path).size == 2
+}
+
+test "a broken path comes back when any way through is repaired" {
+  var net = Backbone.new(shapes.of([(0, 1, 10, 1), (0, 1, 10, 2), (0, 1, 10, 5)]))
+  path = net.reserve(Router(0), Router(1), 10)
+  for link in shapes.links([0, 1, 2]) { net.cut(link) }
+  expect net.settle().last()?.kind == :no_new_route
+  expect net.status(path) == :broken
+
+  repaired = Link(each(0, 1, 2))
+  net.repair(repaired)
+  _ = net.settle()
+  expect net.route(path)[0].link == repaired and net.status(path) == :unprotected
+}
