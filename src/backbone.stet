@@ -93,7 +93,7 @@ fn check_protection(plan: Plan, protection: Protection, topology: Topology) {
 // once they have had time to.
 pub fn Backbone.release(edit self, id: PathId) fails Refusal {
   @path(id).is_released = true
-  if @paths.at(id.key()).busy_until(@topology) is some(time) and time >= @now() {
+  if @paths.at(id.key()).busy_until(@topology, @now()) is some(time) {
     @timers.set(time, id, :forget)
   } else {
     @forget(id)

@@ -21,18 +21,34 @@ pub fn Backbone.repair(edit self, link: Link) fails TopologyError {
   @topology.check_link(link)
   if @topology.is_up(link) { return }
 
-  @set_link_state(link, true)
+  for id in @set_link_state(link, true) { @let_detour_empty(id) }
 
   waiting = @paths_where(path => not path.newest_plan().is_intact(@topology))
   @spread_news(link, waiting, :hear_of_repair)
 }
 
-fn Backbone.set_link_state(edit self, link: Link, is_up: Bool) {
+// Returns the paths that cross the link.
+fn Backbone.set_link_state(edit self, link: Link, is_up: Bool) -> ignorable List<PathId> {
   @topology.set_up(link, is_up)
-  for id in @paths_where(path => path.any_plan(plan => plan.crosses(link))) {
+
+  crossing = @paths_where(path => path.any_plan(plan => plan.crosses(link)))
+  for id in crossing {
     @paths.at(id.key()).each_tunnel(tunnel => @fabric.follow_link_state(@topology, tunnel, link))
     @rebook(id)
   }
+
+  crossing
+}
+
+// Notes that a path which has just left a detour may still have packets on it.
+fn Backbone.let_detour_empty(edit self, id: PathId) {
+  time = @paths.at(id.key()).busy_until(@topology, @now()) else return
+  @paths.at(id.key()).emptying_detours += 1
+  @timers.set(time, id, :clear_detour)
+}
+
+fn Backbone.clear_detour(edit self, id: PathId) {
+  if edit @paths.get(id.key()) is some(path) { path.emptying_detours -= 1 }
 }
 
 fn Backbone.paths_where(self, matches: fn(LabelPath) -> Bool) -> List<PathId> {

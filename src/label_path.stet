@@ -30,6 +30,8 @@ pub data LabelPath {
   entrance: Label,  // What the source puts on each new packet, to send it into the active tunnel.
   replacement: Tunnel? = none,  // This is being installed, and has no packets.
   draining: List<Draining> = [],
+  // Those that may still have packets, though their links are repaired.
+  emptying_detours: Size = 0,
   moves_begun: Int = 0,
   booked: Demand = Demand.empty(),  // What the ledger holds for it.
   last_sent: Duration? = none,
@@ -56,15 +58,15 @@ pub fn LabelPath.any_plan(self, matches: fn(Plan) -> Bool) -> Bool {
   is_found
 }
 
-// The last moment at which a packet may be in one of its tunnels, or none if none was ever sent.
-pub fn LabelPath.busy_until(self, topology: Topology) -> Duration? {
+// The last moment at which a packet may be in one of its tunnels, or none if that has passed.
+pub fn LabelPath.busy_until(self, topology: Topology, now: Duration) -> Duration? {
   sent = try @last_sent
-  var longest = 0s
+  var last = sent
   @each_tunnel(tunnel => {
-    longest = max(longest, tunnel.plan.longest_transit(topology))
+    last = max(last, sent + tunnel.plan.longest_transit(topology))
   })
 
-  sent + longest
+  if last >= now { last } else { none }
 }
 
 pub fn LabelPath.demand(self, topology: Topology) -> Demand {
@@ -80,6 +82,9 @@ pub fn LabelPath.demand(self, topology: Topology) -> Demand {
 pub fn LabelPath.status(self, topology: Topology, ledger: Ledger) -> Status {
   if @active.plan.is_broken(topology) { return :broken }
   if @active.plan.is_cut(topology) { return :on_detour }
+
+  // A detour has no detours of its own.
+  if @emptying_detours > 0 { return :unprotected }
 
   // The promise covers the packets that are still on an old route, and those about to take a new
   // one.

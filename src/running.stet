@@ -42,6 +42,7 @@ fn Backbone.handle(edit self, timer: Timer) {
   match timer.task {
     :install(move_number) => @continue_move(timer.path, move_number)
     :retire => @retire(timer.path)
+    :clear_detour => @clear_detour(timer.path)
     :forget => @forget(timer.path)
     :hear_of_cut(link) => @hear_of_cut(timer.path, link)
     :hear_of_repair => @recover(timer.path)

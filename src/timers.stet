@@ -6,6 +6,7 @@ import ./topology { Link }
 pub type Task =
   | install(Int)  // The path's move with this number has reached its next router.
   | retire        // An old tunnel's last packet has had time to arrive.
+  | clear_detour  // The last packet that went around a repaired link has had time to arrive.
   | forget        // A released path's last packet has had time to arrive.
   | hear_of_cut(Link)
   | hear_of_repair

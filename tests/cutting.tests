@@ -30,6 +30,19 @@ test "a repair brings a path and its bookings back" {
   expect net.status(path) == :protected and net.traceroute(path) == before
 }
 
+test "after a repair, a path isn't protected until its packets are off the detour" {
+  var net = Backbone.new(shapes.ring(5, 10))
+  path = net.reserve(Router(0), Router(1), 4)
+  net.cut(Link(0))
+  net.send(path)
+  net.repair(Link(0))
+
+  _ = net.advance(3ms)
+  expect net.status(path) == :unprotected
+  _ = net.advance(1ms)
+  expect net.status(path) == :protected
+}
+
 test "a second cut, on the detour, breaks the path" {
   var net = Backbone.new(shapes.ring(3, 10))
   path = net.reserve(Router(0), Router(1), 4)
