@@ -1,0 +1,221 @@
+// The rules in NOTES.md, tried on random histories.
+
+import labelpaths { Backbone, Event, Link, PathId, Router, Usage }
+import ./world { Order, Way, World }
+
+const steps = 60
+
+// The bandwidth that the label tables really send over each link, from each router.
+fn loads(world: World) -> Map<(Router, Link), Int> {
+  var totals = Map<(Router, Link), Int>()
+  for id in world.paths() {
+    for visit in world.net.traceroute(id) {
+      if visit.link is some(link) {
+        totals.get_or_insert((visit.router, link), 0) += world.order(id).bandwidth
+      }
+    }
+  }
+
+  totals
+}
+
+fn expect_survival(before: World, cut: Link) {
+  protected = before.paths().filter(id => before.net.status(id) == :protected)
+  var after = copy before
+  after.net.cut(cut)
+
+  totals = loads(after)
+  for id in protected {
+    visits = after.net.traceroute(id)
+    last = visits[visits.size - 1]
+    expect last.router == before.order(id).destination and last.link is none and last.labels == []
+
+    for visit in visits {
+      link = visit.link else continue
+      usage = before.net.usage(visit.router, link)
+      expect totals.get((visit.router, link)) is some(load)
+        and load <= min(usage.working + usage.spare, usage.capacity)
+    }
+  }
+
+  // The cut itself reports the packets that were on the cable. No other is lost, however the
+  // sources then move their paths.
+  expect after.net.advance(0s)
+    .all(event => not (protected.has(event.path) and event.kind is :lost(_, link) and link != cut))
+
+  var events = List<Event>()
+  for _ in 0..4 {
+    after.send_on_every_path()
+    events.append(after.net.advance(3ms))
+  }
+
+  events.append(after.net.settle())
+  expect not events.any(event => protected.has(event.path) and event.kind is :lost(_, _))
+}
+
+test "a protected path survives any one more cut, within what was reserved" (seed: u32) {
+  var world = World.new(seed)
+  for step in 0..steps {
+    world.step()
+    if step % 5 == seed % 5 {
+      for link in world.links() { expect_survival(world, link) }
+    }
+  }
+}
+
+test "a detour joins the ends of its link, and never uses it" (seed: u32) {
+  var world = World.new(seed)
+  for _ in 0..steps {
+    world.step()
+    for leg in world.paths().flat_map(id => world.net.route(id)) {
+      var at = leg.from
+      for link in leg.detour {
+        expect link != leg.link
+        at = world.across(at, link)
+      }
+
+      expect leg.detour.is_empty() or at == leg.to
+    }
+  }
+}
+
+test "each packet ends once, at its own destination or on a link that is down" (seed: u32) {
+  var world = World.new(seed), latest = 0s
+  for step in 0..=steps {
+    events = if step < steps { world.step() } else { world.net.settle() }
+    for event in events {
+      expect latest <= event.at <= world.net.now()
+      latest = event.at
+
+      if event.kind is :delivered(_, router) {
+        expect router == world.order(event.path).destination
+      }
+
+      if event.kind is :lost(_, link) { expect not world.net.topology.is_up(link) }
+      if event.kind is :delivered(packet, _) | :lost(packet, _) {
+        expect world.in_flight.swap_remove(packet) == event.path
+      }
+    }
+  }
+
+  expect world.in_flight.is_empty()
+}
+
+test "whenever all the links are up, each has room for the worst single cut" (seed: u32) {
+  var world = World.new(seed)
+  for _ in 0..steps {
+    world.step()
+
+    var net = copy world.net
+    for link in world.links() { net.repair(link) }
+    for way in world.ways {
+      usage = net.usage(way.from, way.link)
+      expect usage.working + usage.spare <= usage.capacity
+    }
+  }
+}
+
+// A plain count of the bandwidth on one way, from the routes alone, if one more link were down.
+fn plain_load(world: World, way: Way, also_down: Link?) -> Int {
+  var total = 0
+  for id in world.paths() {
+    bandwidth = world.order(id).bandwidth
+    for leg in world.net.route(id) {
+      if leg.link == way.link and leg.from == way.from { total += bandwidth }
+      if world.net.topology.is_up(leg.link) and leg.link != also_down { continue }
+
+      var at = leg.from
+      for link in leg.detour {
+        if link == way.link and at == way.from { total += bandwidth }
+        at = world.across(at, link)
+      }
+    }
+  }
+
+  total
+}
+
+test "once moves are over, a link holds just its traffic and what the worst cut would add" (
+  seed: u32,
+) {
+  var world = World.new(seed)
+  for _ in 0..steps { world.step() }
+  _ = world.net.settle()
+
+  for way in world.ways {
+    usage = world.net.usage(way.from, way.link)
+    expect usage.working == plain_load(world, way, none)
+    expect world.links().map(link => plain_load(world, way, link)).max()
+      == usage.working + usage.spare
+  }
+}
+
+fn has_plain_route(world: World, order: Order) -> Bool {
+  open = world.ways.filter(way => {
+    usage = world.net.usage(way.from, way.link)
+    world.net.topology.is_up(way.link)
+      and usage.working + usage.spare + order.bandwidth <= usage.capacity
+  })
+
+  var reached = Set.of([order.source])
+  for _ in world.routers() {
+    for way in open {
+      if reached.has(way.from) { reached.add(way.to) }
+    }
+  }
+
+  reached.has(order.destination)
+}
+
+test "a path is admitted whenever a route has room, and takes no other's protection" (seed: u32) {
+  var world = World.new(seed)
+  for _ in 0..steps {
+    world.step()
+    order = world.random_order()
+
+    var net = copy world.net, is_admitted = true
+    _ = net.reserve(order.source, order.destination, order.bandwidth, :best_effort) catch _ {
+      is_admitted = false
+    }
+
+    expect is_admitted == has_plain_route(world, order)
+    expect world.paths().all(id => net.status(id) == world.net.status(id))
+  }
+}
+
+fn holdings(world: World) -> (List<Usage>, List<Int>) {
+  (
+    world.ways.map(way => world.net.usage(way.from, way.link)),
+    world.routers().map(router => world.net.labels_in_use(router)),
+  )
+}
+
+test "a refused request changes nothing" (seed: u32) {
+  var world = World.new(seed)
+  for _ in 0..steps {
+    world.step()
+
+    var before = copy world, after = copy world
+    if after.request() { continue }
+
+    expect holdings(after) == holdings(before)
+    expect after.net.settle() == before.net.settle()
+  }
+}
+
+test "released paths give back all their bandwidth and labels" (seed: u32) {
+  var world = World.new(seed)
+  for _ in 0..steps { world.step() }
+  for id in world.paths() { world.net.release(id) }
+  _ = world.net.settle()
+  expect holdings(world) == holdings(World.new(seed))
+}
+
+test "one long step of the clock gives the same events as many short ones" (seed: u32) {
+  var world = World.new(seed)
+  for _ in 0..steps { world.step() }
+
+  var net = copy world.net, events = List<Event>()
+  for _ in 0..400 { events.append(net.advance(250us)) }
+  expect world.net.advance(100ms) == events
+}

@@ -1,0 +1,121 @@
+// A small, crowded backbone that an operator does random things to, through the public calls alone.
+
+import labelpaths { Backbone, Event, Link, PathId, Protection, Router, Topology }
+import random
+
+pub data Order { source: Router, destination: Router, bandwidth: Int }
+
+// One direction of a link.
+pub data Way { from: Router, to: Router, link: Link }
+
+pub data World {
+  net: Backbone,
+  rng: random.Rng,
+  ways: List<Way>,
+  orders: Map<PathId, Order> = Map(),  // This keeps released paths too.
+  in_flight: Map<Int, PathId> = Map(),
+}
+
+// A ring with a few more links, some of them parallel or taking no time, and one router on a spur.
+pub fn World.new(seed: Int) -> World {
+  var rng = random.new(seed), topology = Topology.new(), ways = List<Way>()
+  size = 3 + rng.below(4)
+  routers = List.filled_by(size + 1, _ => topology.add_router())
+
+  var ends = List.filled_by(size, n => (n, (n + 1) % size))
+  ends.push((0, size))
+  for _ in 0..rng.below(7) {
+    n = rng.below(size)
+    ends.push((n, (n + 1 + rng.below(size - 1)) % size))
+  }
+
+  for (a, b) in ends {
+    (from, to) = (routers[a], routers[b])
+    link = topology.add_link(from, to, 3 + rng.below(8), rng.below(4) * 1ms)
+    ways.extend([Way { from, to, link }, Way { from: to, to: from, link }])
+  }
+
+  World { net: Backbone.new(topology), rng, ways }
+}
+
+pub fn World.paths(self) -> List<PathId> { @orders.keys().filter(id => @net.has(id)) }
+
+pub fn World.order(self, id: PathId) -> Order { @orders.get(id) else panic("it was reserved") }
+
+pub fn World.links(self) -> List<Link> {
+  List.filled_by(@net.topology.link_count(), n => Link(u32(n)))
+}
+
+pub fn World.routers(self) -> List<Router> {
+  List.filled_by(@net.topology.router_count(), n => Router(u32(n)))
+}
+
+pub fn World.across(self, from: Router, link: Link) -> Router {
+  @ways.first_where(way => way.from == from and way.link == link)?.to
+    else panic("the link isn't there")
+}
+
+// Makes one random request, and returns false if it was refused.
+pub fn World.request(edit self) -> Bool {
+  @make_request() catch _ { return false }
+  true
+}
+
+fn World.make_request(edit self) {
+  (paths, links) = (@paths(), @links())
+  down = links.filter(link => not @net.topology.is_up(link))
+  match @rng.below(12) {
+    0..=3 => @reserve()
+    4 => if @rng.choice(paths) is some(id) { @net.release(id) }
+    5 => if @rng.choice(paths) is some(id) { @net.reroute(id) }
+    6..=8 => if @rng.choice(paths) is some(id) {
+      route = @wander(@order(id))
+      @net.move_to(id, route)
+    }
+    else => if @rng.below(3) < down.size {
+      @net.repair(down[@rng.below(down.size)])
+    } else {
+      @net.cut(links[@rng.below(links.size)])
+    }
+  }
+}
+
+pub fn World.random_order(edit self) -> Order {
+  routers = @routers()
+  ends = @rng.sample(routers, 2)
+  Order { source: ends[0], destination: ends[1], bandwidth: @rng.below(5) }
+}
+
+fn World.reserve(edit self) {
+  order = @random_order()
+  protection: Protection = if @rng.chance(0.8) { :required } else { :best_effort }
+  id = @net.reserve(order.source, order.destination, order.bandwidth, protection)
+  @orders[id] = order
+}
+
+// A random route without loops, which may stop short of the destination.
+fn World.wander(edit self, order: Order) -> List<Link> {
+  var at = order.source, seen = Set.of([at]), links = List<Link>()
+  while at != order.destination {
+    way = @rng.choice(@ways.filter(each => each.from == at and not seen.has(each.to))) else break
+    links.push(way.link)
+    seen.add(way.to)
+    at = way.to
+  }
+
+  links
+}
+
+pub fn World.send_on_every_path(edit self) {
+  for id in @paths() {
+    packet = @net.send(id)
+    @in_flight[packet] = id
+  }
+}
+
+// Makes a request, sends some packets, and lets too little time pass for much to finish.
+pub fn World.step(edit self) -> ignorable List<Event> {
+  _ = @request()
+  @send_on_every_path()
+  @net.advance(@rng.below(6) * 500us)
+}
