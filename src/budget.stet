@@ -38,7 +38,10 @@ pub fn Budget.has_room(self, amount: Int) -> Bool {
 
 // Whether this much more traffic would fit while that link is cut.
 pub fn Budget.has_room_if_cut(self, link: Link, amount: Int) -> Bool {
-  @working + @standby_for(link) + amount <= @capacity
+  claim result == (@working + @standby_for(link) + amount <= @capacity)
+
+  // Most links have room under any cut, which saves the lookup.
+  @has_room(amount) or @working + @standby_for(link) + amount <= @capacity
 }
 
 // Adds working traffic, or takes it away if the change is negative. It doesn't refuse any, since a

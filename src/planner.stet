@@ -114,6 +114,7 @@ fn Planner.explore(
   goal: Router?,
   is_usable: fn(Hop) -> Bool,
 ) {
+  // allow(slow-guard): there are at most two starts.
   @search.start(starts.map(router => graph.Step { to: Int(router), cost: 0 }))
   while @search.next() is some((at, _)) {
     router = Router(u32(at))

@@ -1,7 +1,7 @@
 // The packets that are crossing the backbone, and the simulated clock.
 //
-// Packets don't affect each other. So while the label tables stay the same, each can be taken as
-// far as it will get in one go, and only the outcomes have to be put in order.
+// Packets don't affect each other. So while the label tables stay the same, they can be moved in
+// any order, and only the outcomes have to be sorted.
 
 import ./calendar { Calendar }
 import ./event { Event, EventKind }
@@ -71,15 +71,30 @@ pub fn Traffic.run_until(
   edit events: List<Event>,
 ) {
   @in_flight.advance_to(time, edit @moving)
-  for edit packet in @moving {
-    if packet.travel(time, topology, fabric, edit @carried) is some(kind) {
-      @outcomes.push(packet.outcome(packet.arrives, kind))
-    } else {
-      @in_flight.add(packet.arrives, packet)
+
+  // Each pass takes every packet one hop. Their lookups don't depend on each other, so the cache
+  // misses overlap, as they wouldn't if one packet were followed to its end.
+  while not @moving.is_empty() {
+    var kept = 0
+    for at in 0..@moving.size {
+      var packet = @moving[at]
+      if packet.arrives > time {
+        @in_flight.add(packet.arrives, packet)
+        continue
+      }
+
+      @carried[Int(packet.hop)] += 1
+      if packet.pass_router(topology, fabric) is some(kind) {
+        @outcomes.push(packet.outcome(packet.arrives, kind))
+      } else {
+        @moving[kept] = packet
+        kept += 1
+      }
     }
+
+    @moving.truncate(kept)
   }
 
-  @moving.clear()
   @report_outcomes(edit events)
 }
 
@@ -98,23 +113,14 @@ fn Traffic.report_outcomes(edit self, edit events: List<Event>) {
   @outcomes.clear()
 }
 
-// Takes a packet through every router that it reaches by that time. Returns how its journey ended,
-// or none if it's still on a link.
-fn Packet.travel(
-  edit self,
-  until: Duration,
-  topology: Topology,
-  fabric: Fabric,
-  edit carried: [Int],
-) -> EventKind? {
-  while @arrives <= until {
-    carried[Int(@hop)] += 1
-    router = topology.target(@hop)
-    @hop = fabric.next_hop(router, edit @labels) else return :delivered(@number, router)
-    if not topology.is_up(@hop.link()) { return :lost(@number, @hop.link()) }
-    @arrives += topology.delay(@hop)
-  }
+// Takes a packet through the router at the end of its hop. Returns how its journey ended, or none
+// if it's now on the next link.
+fn Packet.pass_router(edit self, topology: Topology, fabric: Fabric) -> EventKind? {
+  router = topology.target(@hop)
+  @hop = fabric.next_hop(router, edit @labels) else return :delivered(@number, router)
+  if not topology.is_up(@hop.link()) { return :lost(@number, @hop.link()) }
 
+  @arrives += topology.delay(@hop)
   none
 }
 
