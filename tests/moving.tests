@@ -30,6 +30,31 @@ test "a path that fills its links can still be rerouted over them" {
   expect net.labels_in_use(Router(1)) == 1
 }
 
+test "a path may keep its own links while other paths' detours crowd them" {
+  var net = Backbone.new(shapes.ring(3, 10))
+  _ = net.reserve(Router(0), Router(1), 5)
+  _ = net.reserve(Router(1), Router(2), 5)
+  path = net.reserve(Router(0), Router(2), 5, :best_effort)
+  net.cut(Link(0))
+
+  net.reroute(path)
+  expect net.usage(Router(0), Link(2)) == Usage { capacity: 10, working: 10, spare: 5 }
+}
+
+test "an old route keeps its bandwidth and its detours until its packets are out" {
+  var net = Backbone.new(shapes.ring(5, 10))
+  path = net.reserve(Router(0), Router(2), 10)
+  net.move_to(path, shapes.links([4, 3, 2]))
+  _ = net.advance(5500us)
+  packet = net.send(path)
+  expect net.advance(500us).map(event => event.kind) == [:moved]
+
+  net.cut(Link(1))
+  expect net.usage(Router(0), Link(0)).working == 10
+  expect net.settle().has(Event { at: 10500us, path, kind: :delivered(packet, Router(2)) })
+  expect net.usage(Router(0), Link(0)).working == 0
+}
+
 test "a second move takes the place of one that isn't finished" {
   var net = Backbone.new(shapes.of([(0, 1, 10, 1), (0, 1, 10, 2), (0, 1, 10, 5)]))
   path = net.reserve(Router(0), Router(1), 10)
