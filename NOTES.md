@@ -12,3 +12,21 @@
 4. A packet leaves at its own path's destination, with no labels remaining.
 5. No link is promised more than it can carry under any one cut. Detours share spare capacity only if they guard different links.
 6. A request that is refused changes nothing, and a released path gives back all its bandwidth and labels.
+
+## Other rules
+- A link has its whole capacity in each direction, and a cut takes out both. Routers don't fail, and the topology is fixed once a Backbone is made of it.
+- Bandwidth is a whole number from 0 to 2^48, and a link's delay is from 0 to 1 hour. A value outside those, a negative `advance`, or an unknown link in Topology's `capacity` or `is_up` is the caller's bug, and panics.
+- The clock counts microseconds, and stops at a Duration's limit of about 36,000 years.
+- Routes and detours have the least delay among those with room. The search for a fully protected route is greedy, so it can refuse a request that some other route would meet. No path is ever pushed aside for another.
+- Labels are 32-bit numbers that each router hands out from 1, and reuses. There's no wire format.
+- A detour that is one parallel link pushes no second label. On a longer one, the last router but one pops it.
+- The routers at a cut notice it at once. A source hears after the delay from the link's nearer end, and never if it's cut off from both.
+- A source that hears of a cut on its route moves to any route with room, even an unprotected one for a path that required protection. If there's none, it reports `:no_new_route` and stays, on its detour if it has one.
+- A source whose detour is cut or missing looks for another on the same route, and reports `:left_unguarded` if it finds none.
+- A source tries either again when it hears of a repair, or of another cut that affects it. It doesn't when other paths free capacity, so call `reroute` then.
+- A path that has moved doesn't move back after a repair.
+- A move takes one round trip of the new route. A later move replaces an unfinished one, and a cut on the new route abandons it.
+- Packets can overtake each other when a path moves or leaves a detour. The bookings allow nothing extra for that brief overlap.
+- An old route or a released path keeps its labels and bandwidth for the longest that a packet could take, detours included.
+- A path counts as protected only if its old and coming routes are too, and no packet can still be on a detour around a repaired link.
+- While a link is down, `usage` can show more than the capacity, since detours were sized for one cut at a time. Paths that the excess would affect aren't reported as protected.

@@ -19,7 +19,7 @@ pub type Protection =
 
 pub type Status =
   | protected    // It would survive any one cut, at its full bandwidth.
-  | unprotected  // Its route is whole, but some cut would break it or overload one of its links.
+  | unprotected  // Its route is whole, but some cut could lose its packets or overload its links.
   | on_detour    // A link of its route is down, and its packets are going around.
   | broken       // A link of its route is down, with no way around, so its packets are lost.
 
