@@ -1,0 +1,213 @@
+// The package gives every answer that the plain backbone does, down to ties, ids and label numbers.
+
+import labelpaths { Backbone, Link, PathId, Router, Topology }
+import random { Rng }
+import ./plain/backbone as plain
+import ./plain/label_path as plain_path
+import ./plain/topology as plain_topology
+
+// What the links' delays are like.
+type Delays = equal | often_zero | metro | continental | extreme
+
+fn Delays.draw(self, edit rng: Rng) -> Duration {
+  match self {
+    :equal => 1ms
+    :often_zero => rng.below(3) * 1ms
+    :metro => rng.below(700) * 1us
+    :continental => (200 + rng.below(14_800)) * 1us
+    :extreme => [0s, 1us, 1024us, 30ms, 2s, 1h][rng.below(6)]
+  }
+}
+
+// Two backbones that are given the same calls. Their types differ, so answers are compared as text.
+type Twins {
+  fast: Backbone,
+  slow: plain.Backbone,
+  rng: Rng,
+  delays: Delays,
+  ends: List<(u32, u32)>,  // By link.
+  paths: List<u64> = [],   // Some of these have been released.
+}
+
+// A random tree, with up to twice as many links again.
+fn Twins.new(seed: Int, delays: Delays, size: Int, capacity: Int) -> Twins {
+  var rng = random.new(seed), fast = Topology.new(), slow = plain_topology.Topology.new()
+  for _ in 0..size { _ = (fast.add_router(), slow.add_router()) }
+
+  var ends = List.filled_by(size - 1, n => (u32(n + 1), u32(rng.below(n + 1))))
+  for _ in 0..size + rng.below(size) {
+    a = rng.below(size)
+    ends.push((u32(a), u32((a + 1 + rng.below(size - 1)) % size)))
+  }
+
+  for (a, b) in ends {
+    (room, delay) = (capacity / 4 + rng.below(capacity), delays.draw(edit rng))
+    fast.add_link(Router(a), Router(b), room, delay)
+    slow.add_link(plain_topology.Router(a), plain_topology.Router(b), room, delay)
+  }
+
+  Twins { fast: Backbone.new(fast), slow: plain.Backbone.new(slow), rng, delays, ends }
+}
+
+fn answer<E: Shown>(call: fn() -> Text fails E) -> Text {
+  call() catch e { "{e}" }
+}
+
+fn outcome<E: Shown>(call: fn() fails E) -> Text {
+  call() catch e { return "{e}" }
+  "done"
+}
+
+fn Twins.reserve(edit self) {
+  size = @fast.topology.router_count()
+  (a, b, bandwidth) = (u32(@rng.below(size)), u32(@rng.below(size)), @rng.below(6))
+  is_required = @rng.chance(0.7)
+  (from, to) = (plain_topology.Router(a), plain_topology.Router(b))
+
+  got = answer(() => {
+    "{@fast.reserve(Router(a), Router(b), bandwidth, if is_required { :required } else { :best_effort })}"
+  })
+
+  expect got == answer(() => {
+    "{@slow.reserve(from, to, bandwidth, if is_required { :required } else { :best_effort })}"
+  })
+
+  if got.to_u64() is some(id) { @paths.push(id) }
+}
+
+fn Twins.any_path(edit self) -> (PathId, plain_path.PathId) {
+  id = @rng.choice(@paths) else 0
+  (PathId(id), plain_path.PathId(id))
+}
+
+fn Twins.release(edit self) {
+  (a, b) = @any_path()
+  expect outcome(() => @fast.release(a)) == outcome(() => @slow.release(b))
+  if @rng.chance(0.7) { @paths.retain(id => id != u64(a)) }
+}
+
+fn Twins.reroute(edit self) {
+  (a, b) = @any_path()
+  expect outcome(() => @fast.reroute(a)) == outcome(() => @slow.reroute(b))
+}
+
+// Moves a path to a random walk, which may stop short of its destination.
+fn Twins.move(edit self) {
+  (a, b) = @any_path()
+  legs = @fast.route(a) catch _ { return }
+  var at = u32(legs[0].from), seen = [at].list(), links = List<u32>()
+  while at != u32(legs[legs.size - 1].to) {
+    var ways = List<(u32, u32)>()
+    for link, (x, y) in @ends {
+      if x == at and not seen.has(y) { ways.push((u32(link), y)) }
+      if y == at and not seen.has(x) { ways.push((u32(link), x)) }
+    }
+
+    (link, next) = @rng.choice(ways) else break
+    links.push(link)
+    seen.push(next)
+    at = next
+  }
+
+  expect outcome(() => @fast.move_to(a, links.map(n => Link(n))))
+    == outcome(() => @slow.move_to(b, links.map(n => plain_topology.Link(n))))
+}
+
+fn Twins.cut_or_repair(edit self) {
+  down = List.filled_by(@ends.size, n => u32(n)).filter(n => not @fast.topology.is_up(Link(n)))
+  if @rng.below(4) < down.size {
+    link = down[@rng.below(down.size)]
+    @fast.repair(Link(link))
+    @slow.repair(plain_topology.Link(link))
+  } else {
+    link = u32(@rng.below(@ends.size))
+    @fast.cut(Link(link))
+    @slow.cut(plain_topology.Link(link))
+  }
+}
+
+fn Twins.send(edit self, count: Int) {
+  for _ in 0..count {
+    (a, b) = @any_path()
+    expect (@fast.send(a) catch _ { -1 }) == (@slow.send(b) catch _ { -1 })
+  }
+}
+
+fn Twins.advance(edit self, by: Duration) { expect "{@fast.advance(by)}" == "{@slow.advance(by)}" }
+
+fn Twins.settle(edit self) {
+  expect "{@fast.settle()}" == "{@slow.settle()}"
+  expect @fast.now() == @slow.now()
+}
+
+fn Twins.compare_statuses(self) {
+  for id in @paths {
+    (a, b) = (PathId(id), plain_path.PathId(id))
+    expect @fast.has(a) == @slow.has(b)
+    expect answer(() => "{@fast.status(a)}") == answer(() => "{@slow.status(b)}")
+  }
+}
+
+fn Twins.compare_reports(self) {
+  for id in @paths {
+    (a, b) = (PathId(id), plain_path.PathId(id))
+    expect answer(() => "{@fast.route(a)}") == answer(() => "{@slow.route(b)}")
+    expect answer(() => "{@fast.traceroute(a)}") == answer(() => "{@slow.traceroute(b)}")
+  }
+
+  for n, (x, y) in @ends {
+    for end in [x, y] {
+      (router, link) = (Router(end), Link(u32(n)))
+      (slow_router, slow_link) = (plain_topology.Router(end), plain_topology.Link(u32(n)))
+      expect "{@fast.usage(router, link)}" == "{@slow.usage(slow_router, slow_link)}"
+      expect @fast.packets_carried(router, link) == @slow.packets_carried(slow_router, slow_link)
+      expect @fast.labels_in_use(router) == @slow.labels_in_use(slow_router)
+    }
+  }
+}
+
+fn Twins.play(edit self, steps: Int, most_packets: Int) {
+  for _ in 0..steps {
+    match @rng.below(12) {
+      0..=3 => @reserve()
+      4 => @release()
+      5..=6 => @reroute()
+      7..=8 => @move()
+      else => @cut_or_repair()
+    }
+
+    @compare_statuses()
+    @send(@rng.below(most_packets))
+    if @rng.chance(0.7) { @advance(@delays.draw(edit @rng) * @rng.below(4) / 2) }
+    if @rng.chance(0.02) { @settle() }
+    if @rng.chance(0.1) { @compare_reports() }
+  }
+
+  @settle()
+  @compare_statuses()
+  @compare_reports()
+}
+
+test "a small, crowded backbone gives the plain one's answers" (seed: u32, delays: Delays) {
+  var twins = Twins.new(seed, delays, 2 + seed % 11, 12)
+  twins.play(80, 8)
+}
+
+test "a busy mesh gives the plain one's answers" {
+  set_time_limit(120s)
+  var twins = Twins.new(1, each(Delays.all), 60, 80)
+  for _ in 0..600 { twins.reserve() }
+  twins.play(150, 400)
+}
+
+test "a long history on a few routers gives the plain one's answers" {
+  set_time_limit(120s)
+  var twins = Twins.new(2, each(Delays.all), 9, 30)
+  twins.play(1500, 6)
+}
+
+test "a clock that runs into its end gives the plain one's answers" (seed: u32) {
+  var twins = Twins.new(seed, :continental, 6, 20)
+  twins.advance(Duration.from_seconds(Int.max_value()) - 100ms)
+  twins.play(40, 8)
+}
