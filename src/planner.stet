@@ -1,18 +1,16 @@
 // Finds routes and detours that have room. It books nothing.
 
-import graph
 import ./ledger { Ledger }
 import ./plan { Leg, Plan }
+import ./search { Search }
 import ./topology { Bandwidth, Hop, Link, Router, Topology }
 
 pub data Request { source: Router, destination: Router, bandwidth: Bandwidth }
 
 // The search's memory is kept, so that looking for a detour costs only as much as it visits.
-pub type Planner { search: graph.Search }
+pub type Planner { search: Search }
 
-pub fn Planner.new(topology: Topology) -> Planner {
-  Planner { search: graph.Search.new(topology.router_count()) }
-}
+pub fn Planner.new(topology: Topology) -> Planner { Planner { search: Search.new(topology) } }
 
 // Returns the quickest plan found that has a detour around every link, or failing that the
 // quickest of all. `held` has hops that the path has reserved already, and so may always use.
@@ -24,6 +22,8 @@ pub fn Planner.plan(
   held: [Hop],
 ) -> Plan? {
   Request { source, destination, bandwidth } = request
+  @search.aim_at(destination)
+
   var quickest: Plan? = none, unguarded = Set<Hop>()
   loop {
     route = @quickest_route(topology, source, destination, hop => {
@@ -90,8 +90,8 @@ pub fn Planner.delays_from(
   link: Link,
   routers: [Router],
 ) -> List<Duration?> {
-  @explore(topology, link.hops().map(hop => topology.source(hop)), none, _ => true)
-  routers.map(router => @search.paths.cost(Int(router)).map(micros => micros * 1us))
+  ends = link.hops().map(hop => topology.source(hop))
+  @search.delays(ends, routers, hop => topology.is_up(hop.link()))
 }
 
 fn Planner.quickest_route(
@@ -101,30 +101,7 @@ fn Planner.quickest_route(
   to: Router,
   is_usable: fn(Hop) -> Bool,
 ) -> List<Hop>? {
-  @explore(topology, [from], to, is_usable)
-  path = try @search.paths.path(Int(to))
-  path.edges.map(edge => Hop(edge))
-}
-
-// Searches outward over links that are up, until it has reached the goal or all that it can.
-fn Planner.explore(
-  edit self,
-  topology: Topology,
-  starts: [Router],
-  goal: Router?,
-  is_usable: fn(Hop) -> Bool,
-) {
-  // allow(slow-guard): there are at most two starts.
-  @search.start(starts.map(router => graph.Step { to: Int(router), cost: 0 }))
-  while @search.next() is some((at, _)) {
-    router = Router(u32(at))
-    if router == goal { return }
-
-    for hop in topology.hops_from(router) {
-      if topology.is_up(hop.link()) and is_usable(hop) {
-        cost = u32(topology.delay(hop).micros())
-        _ = @search.relax(graph.Step { to: Int(topology.target(hop)), cost, edge: u32(hop) })
-      }
-    }
-  }
+  var hops = List<Hop>()
+  is_found = @search.find(from, to, edit hops, hop => topology.is_up(hop.link()) & is_usable(hop))
+  if is_found { hops } else { none }
 }

@@ -30,7 +30,7 @@ internal fn Link.hops(self) -> [Hop; 2] { [Hop(u32(self) * 2), Hop(u32(self) * 2
 
 pub fn Hop.link(self) -> Link { Link(u32(self) / 2) }
 
-fn Hop.opposite(self) -> Hop { Hop(u32(self) ^ 1) }
+internal fn Hop.opposite(self) -> Hop { Hop(u32(self) ^ 1) }
 
 // What a packet or a search needs to know about a hop.
 type Wire { target: Router, delay: Delay }
@@ -112,6 +112,8 @@ internal fn Topology.delay_along(self, hops: [Hop]) -> Duration {
   for hop in hops { total += @delay(hop) }
   total
 }
+
+internal fn Topology.has_instant_link(self) -> Bool { @wires.any(wire => wire.delay == 0s) }
 
 pub fn Topology.capacity(self, link: Link) -> Bandwidth { @cables[Int(link)].capacity }
 

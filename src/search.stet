@@ -1,0 +1,129 @@
+// Finds the quickest way between two routers, over the hops that the caller allows.
+//
+// Of equally quick ways it returns the one that graph.Search would, which visits equally distant
+// routers in order of their numbers, and keeps the first way that it finds to each.
+
+import graph
+import ./topology { Hop, Router, Topology }
+import ./wave { Wave, unreached }
+
+// Once this many are kept, searches for other goals go unguided, which only makes them slower.
+const max_estimates = 1 << 22
+
+pub type Search {
+  wave: Wave,
+
+  // Each router's delay to a goal if no link were full or cut. A goal's row is empty until it has
+  // been aimed at twice.
+  estimates: List<List<u32>>,
+  was_aimed_at: List<Bool>,
+  estimate_count: Int = 0,
+  zeros: List<u32>,
+
+  // A link that takes no time upsets the order of visits, so then this has to break the ties.
+  tie_breaker: graph.Search?,
+}
+
+pub fn Search.new(topology: Topology) -> Search {
+  size = topology.router_count()
+  Search {
+    wave: Wave.new(topology),
+    estimates: List.filled(size, List<u32>()),
+    was_aimed_at: List.filled(size, false),
+    zeros: List.filled(size, u32(0)),
+    tie_breaker: if topology.has_instant_link() { graph.Search.new(size) } else { none },
+  }
+}
+
+// Says that this router is likely to be sought again, so that it's worth preparing for.
+pub fn Search.aim_at(edit self, goal: Router) {
+  if not @estimates[Int(goal)].is_empty() or @estimate_count >= max_estimates { return }
+  if not replace(edit @was_aimed_at[Int(goal)], true) { return }
+
+  // An estimate may be too low, so the largest u32 can stand for any longer delay.
+  @wave.spread([goal], none, @zeros, _ => true)
+  @estimates[Int(goal)] = @wave.costs.map(cost => u32.of(cost) else u32.max_value())
+  @estimate_count += @zeros.size
+}
+
+// Puts the quickest way in `hops`, or empties it and returns false if there is none.
+pub fn Search.find(
+  edit self,
+  from: Router,
+  to: Router,
+  edit hops: List<Hop>,
+  is_usable: fn(Hop) -> Bool,
+) -> Bool {
+  hops.clear()
+  @wave.spread([from], to, or_zeros(@estimates[Int(to)], @zeros), is_usable)
+  if @wave.costs[Int(to)] == unreached { return false }
+
+  if edit @tie_breaker is some(search) {
+    hops = retrace_in_order(@wave, edit search, from, to, is_usable)
+  } else {
+    retrace(@wave, from, to, edit hops, is_usable)
+  }
+
+  true
+}
+
+// The least delay from any of the starts to each of these routers, or none if there's no way there.
+pub fn Search.delays(
+  edit self,
+  starts: [Router],
+  routers: [Router],
+  is_usable: fn(Hop) -> Bool,
+) -> List<Duration?> {
+  @wave.spread(starts, none, @zeros, is_usable)
+  routers.map(router => {
+    cost = @wave.costs[Int(router)]
+    if cost == unreached { none } else { some(cost * 1us) }
+  })
+}
+
+fn or_zeros(estimates: [u32], zeros: [u32]) -> [u32] {
+  if estimates.is_empty() { zeros } else { estimates }
+}
+
+// Walks back from the goal. Of the routers that a quickest way could have come from, the first to
+// be visited is the one at the end of the slowest link.
+fn retrace(wave: Wave, from: Router, to: Router, edit hops: List<Hop>, is_usable: fn(Hop) -> Bool) {
+  var at = u32(to)
+  while at != u32(from) {
+    cost = wave.costs[at]
+    var best_rank: u64 = 0, best_hop = Hop(0)
+    for arc in wave.arcs_from(at) {
+      hop = arc.hop.opposite()
+      is_quickest = (wave.costs[arc.target] == cost - arc.delay) & is_usable(hop)
+      rank = ((u64(arc.delay) << 32) | ~arc.target) * u64(Int(is_quickest))
+      best_hop = if rank > best_rank { hop } else { best_hop }
+      best_rank = max(best_rank, rank)
+    }
+
+    hops.push(best_hop)
+    at = ~u32.wrap(best_rank)
+  }
+
+  hops.reverse()
+}
+
+fn retrace_in_order(
+  wave: Wave,
+  edit search: graph.Search,
+  from: Router,
+  to: Router,
+  is_usable: fn(Hop) -> Bool,
+) -> List<Hop> {
+  // allow(slow-guard): there is one start.
+  search.start([graph.Step { to: Int(from), cost: 0 }])
+  while search.next() is some((at, cost)) and at != Int(to) {
+    for arc in wave.arcs_from(u32(at)) {
+      if cost + arc.delay == wave.costs[arc.target] and is_usable(arc.hop) {
+        _ = search.relax(graph.Step { to: arc.target, cost: arc.delay, edge: u32(arc.hop) })
+      }
+    }
+  }
+
+  path = search.paths.path(Int(to)) else panic("the wave reached the goal")
+  path.edges.map(edge => Hop(edge))
+}
