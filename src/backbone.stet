@@ -3,12 +3,13 @@
 part cuts, moves, recovery, reports, running
 
 import idmap { IdMap }
+import ./bookings { Bookkeeper }
 import ./event { Event, EventKind }
-import ./fabric { Fabric }
+import ./fabric { Fabric, Tunnel }
 import ./ledger { Ledger }
 import ./label_path { Draining, LabelPath, PathId, Protection, Status }
-import ./plan { Plan }
-import ./planner { Planner, Request, can_carry }
+import ./legs { LegId, Legs }
+import ./planner { Planner, Request }
 import ./timers { Task, Timer, Timers }
 import ./topology { Bandwidth, Hop, Link, Router, Topology, TopologyError }
 import ./traffic { Traffic }
@@ -42,6 +43,8 @@ pub Refusal is Shown {
 pub type Backbone {
   pub readonly topology: Topology,
   ledger: Ledger,
+  bookkeeper: Bookkeeper,
+  legs: Legs,
   fabric: Fabric,
   planner: Planner,
   traffic: Traffic,
@@ -53,6 +56,8 @@ pub type Backbone {
 pub fn Backbone.new(take topology: Topology) -> Backbone {
   Backbone {
     ledger: Ledger.new(topology),
+    bookkeeper: Bookkeeper.new(topology),
+    legs: Legs.new(topology),
     fabric: Fabric.new(topology),
     planner: Planner.new(topology),
     traffic: Traffic.new(topology),
@@ -71,20 +76,20 @@ pub fn Backbone.reserve(
 ) -> PathId fails Refusal | TopologyError {
   @topology.check_ends(source, destination)
   request = Request { source, destination, bandwidth }
-  plan = @planner.plan(@topology, @ledger, request, []) else fail Refusal.no_route
-  check_protection(plan, protection, @topology)
+  plan = @planner.plan(@topology, edit @ledger, edit @legs, request, []) else fail Refusal.no_route
+  @check_protection(plan, protection)
 
-  var tunnel = @fabric.prepare(@topology, plan)
-  for _ in 0..tunnel.routers_waiting { @fabric.install_next_router(@topology, edit tunnel) }
+  var tunnel = @fabric.prepare(@topology, edit @legs, plan)
+  for _ in 0..tunnel.routers_waiting { @fabric.install_next_router(@topology, @legs, edit tunnel) }
 
-  entrance = @fabric.entrance(@topology, tunnel)
+  entrance = @fabric.entrance(@topology, @legs, tunnel)
   id = PathId(@paths.add(LabelPath { request, protection, active: tunnel, entrance }).number())
-  @rebook(id)
+  @book(id)
   id
 }
 
-fn check_protection(plan: Plan, protection: Protection, topology: Topology) {
-  if protection is :required and plan.unguarded_link(topology) is some(link) {
+fn Backbone.check_protection(self, plan: [LegId], protection: Protection) {
+  if protection is :required and @legs.unguarded_link(plan) is some(link) {
     fail Refusal.no_detour(link)
   }
 }
@@ -93,7 +98,7 @@ fn check_protection(plan: Plan, protection: Protection, topology: Topology) {
 // once they have had time to.
 pub fn Backbone.release(edit self, id: PathId) fails Refusal {
   @path(id).is_released = true
-  if @paths.at(id.key()).busy_until(@topology, @now()) is some(time) {
+  if @paths.at(id.key()).busy_until(@legs, @now()) is some(time) {
     @timers.set(time, id, :forget)
   } else {
     @forget(id)
@@ -101,9 +106,9 @@ pub fn Backbone.release(edit self, id: PathId) fails Refusal {
 }
 
 fn Backbone.forget(edit self, id: PathId) {
+  @cancel(id)
   path = @paths.remove(id.key()) else panic("a path is forgotten only once")
-  @ledger.cancel(path.booked, path.request.bandwidth)
-  path.each_tunnel(tunnel => @fabric.remove(@topology, tunnel))
+  path.each_tunnel(tunnel => @fabric.remove(@topology, edit @legs, tunnel))
 }
 
 // Whether a path has been reserved and not yet released.
@@ -117,10 +122,13 @@ fn Backbone.path(self, id: PathId) -> edit LabelPath fails Refusal {
   @paths.at(id.key())
 }
 
-// Brings the ledger up to date with a path, after its tunnels or the state of their links changed.
-fn Backbone.rebook(edit self, id: PathId) {
-  edit path = @paths.at(id.key())
-  @ledger.cancel(path.booked, path.request.bandwidth)
-  path.booked = path.demand(@topology)
-  @ledger.book(path.booked, path.request.bandwidth)
+fn Backbone.book(edit self, id: PathId) {
+  path = @paths.at(id.key())
+  @bookkeeper.change_path(edit @ledger, @legs, path, path.request.bandwidth)
+}
+
+// A path's links mustn't go down or come back between its booking and this.
+fn Backbone.cancel(edit self, id: PathId) {
+  path = @paths.at(id.key())
+  @bookkeeper.change_path(edit @ledger, @legs, path, -path.request.bandwidth)
 }

@@ -2,76 +2,75 @@
 //
 // Detours are sized for one cut at a time. So those that guard the same link add up, and those that
 // guard different links share: the spare capacity is what the worst single cut would need.
+//
+// What one link's cut would bring to one hop is kept in a cell. All the hops' cells are in one
+// list, `standby`, so that those of a detour lie side by side.
 
-import ./topology { Bandwidth, Link }
+import hint
+
+pub type Cell = u32
+
+// This cell always holds 0, and every budget counts it among its own.
+pub const idle_cell: Cell = 0
 
 pub type Budget {
-  pub readonly capacity: Bandwidth,
-  pub readonly working: Int,  // For the traffic that crosses now, including detours in use.
-  pub readonly spare: Int,    // For the detours that the next cut could bring into use.
-  standby: Map<Link, Int>,    // What each link's cut would add.
-}
-  // The spare capacity is enough for any one cut, and no more than the worst needs.
-  claim every _, amount in @standby { 0 < amount <= @spare }
-  claim @spare == 0 or any _, amount in @standby { amount == @spare }
-
-pub fn Budget.new(capacity: Bandwidth) -> Budget {
-  Budget { capacity, working: 0, spare: 0, standby: Map() }
+  pub readonly room: Int,   // What the traffic that crosses now leaves, counting detours in use.
+  pub readonly spare: Int,  // For the detours that the next cut could bring into use.
+  worst: Cell,              // The cell that needs all of the spare capacity.
+  runner_up: Int,           // No other cell holds more, so most changes needn't look at them.
 }
 
-// The bandwidth that detours would bring here if that link were cut.
-pub fn Budget.standby_for(self, link: Link) -> Int { @standby.get(link) else 0 }
+pub fn Budget.new(capacity: Int) -> Budget {
+  Budget { room: capacity, spare: 0, worst: idle_cell, runner_up: 0 }
+}
+
+// The spare capacity is enough for any one cut, and no more than the worst needs.
+pub spec fn Budget.is_exact(self, standby: [Int], cells: [Cell]) -> Bool {
+  cells.has(@worst) and @runner_up <= @spare and every cell in cells {
+    cell < standby.size
+      and if cell == @worst { standby[cell] == @spare } else { standby[cell] <= @runner_up }
+  }
+}
 
 // Whether this much more working traffic would fit, whichever link is cut.
-pub fn Budget.has_room(self, amount: Int) -> Bool {
-  claim if result { @working + amount <= @capacity }
-  claim if result {
-    every link: Link { @working + @standby_for(link) + amount <= @capacity }
-  }
+pub fn Budget.has_room(self, amount: Int) -> Bool { @spare + amount <= @room }
 
-  claim result
-    or @working + amount > @capacity
-    or any link, _ in @standby { @working + @standby_for(link) + amount > @capacity }
-
-  @working + @spare + amount <= @capacity
-}
-
-// Whether this much more traffic would fit while that link is cut.
-pub fn Budget.has_room_if_cut(self, link: Link, amount: Int) -> Bool {
-  claim result == (@working + @standby_for(link) + amount <= @capacity)
-
-  // Most links have room under any cut, which saves the lookup.
-  @has_room(amount) or @working + @standby_for(link) + amount <= @capacity
-}
+// Whether this much more traffic would fit beside what one cut would bring.
+pub fn Budget.has_room_beside(self, standby: Int, amount: Int) -> Bool { standby + amount <= @room }
 
 // Adds working traffic, or takes it away if the change is negative. It doesn't refuse any, since a
 // second cut can put more on a link than anyone planned for.
-internal fn Budget.change_working(edit self, change: Int) {
-  require @working + change >= 0
+internal fn Budget.change_working(edit self, change: Int) { @room -= change }
 
-  @working += change
+// Adds to one of this budget's cells, or takes from it if the change is negative.
+internal inline fn Budget.change_standby(
+  edit self,
+  edit standby: [Int],
+  cells: List<Cell>,
+  cell: Cell,
+  change: Int,
+) {
+  require cell < standby.size, standby[cell] + change >= 0
+
+  after = standby[cell] + change
+  standby[cell] = after
+
+  is_worst = Int(cell == @worst)
+  @spare += change * is_worst
+  @runner_up = max(@runner_up, after * (1 - is_worst))
+  if @runner_up > @spare { @recount(standby, cells) }
 }
 
-// Adds to what a link's cut would bring here, or takes from it if the change is negative.
-internal fn Budget.change_standby(edit self, link: Link, change: Int) {
-  require @standby_for(link) + change >= 0
-  claim @standby_for(link) == (old self).standby_for(link) + change
-  claim every other: Link {
-    other == link or @standby_for(other) == (old self).standby_for(other)
+internal fn Budget.recount(edit self, standby: [Int], cells: [Cell]) {
+  hint.no_inline()
+
+  var worst = idle_cell, most = 0, runner_up = 0
+  for cell in cells {
+    amount = standby[cell]
+    runner_up = max(runner_up, min(most, amount))
+    worst = if amount > most { cell } else { worst }
+    most = max(most, amount)
   }
 
-  before = @standby_for(link)
-  after = before + change
-  if after == 0 { _ = @standby.swap_remove(link) } else { @standby[link] = after }
-
-  if after >= @spare { @spare = after } else if before == @spare { @spare = largest(@standby) }
-}
-
-fn largest(amounts: Map<Link, Int>) -> Int {
-  claim every _, amount in amounts { amount <= result }
-  claim result == 0 or any _, amount in amounts { amount == result }
-
-  var most = 0
-  for _, amount in amounts { most = max(most, amount) }
-  most
+  (@worst, @spare, @runner_up) = (worst, most, runner_up)
 }

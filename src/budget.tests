@@ -1,33 +1,45 @@
+// One hop's budget, with a cell for each of three links.
+type Account { budget: Budget = Budget.new(10), standby: List<Int> = [0, 0, 0, 0] }
+
+fn Account.change(edit self, cell: Cell, change: Int) {
+  @budget.change_standby(edit @standby, [0, 1, 2, 3], cell, change)
+}
+
+fn Account.has_room_if_cut(self, cell: Cell, amount: Int) -> Bool {
+  @budget.has_room_beside(@standby[cell], amount)
+}
+
 test "detours share spare capacity only if they guard different links" {
-  var budget = Budget.new(10)
-  budget.change_standby(Link(1), 4)
-  budget.change_standby(Link(2), 3)
-  expect budget.spare == 4
+  var account = Account {}
+  account.change(1, 4)
+  account.change(2, 3)
+  expect account.budget.spare == 4
 
-  budget.change_standby(Link(2), 3)
-  expect budget.spare == 6
+  account.change(2, 3)
+  expect account.budget.spare == 6
 
-  budget.change_standby(Link(2), -6)
-  expect budget.spare == 4
+  account.change(2, -6)
+  expect account.budget.spare == 4
 }
 
 test "working traffic can't take the spare capacity, but another link's detour can" {
-  var budget = Budget.new(10)
-  budget.change_working(2)
-  budget.change_standby(Link(1), 5)
+  var account = Account {}
+  account.budget.change_working(2)
+  account.change(1, 5)
 
-  expect budget.has_room(3) and not budget.has_room(4)
-  expect budget.has_room_if_cut(Link(1), 3) and not budget.has_room_if_cut(Link(1), 4)
-  expect budget.has_room_if_cut(Link(2), 8) and not budget.has_room_if_cut(Link(2), 9)
+  expect account.budget.has_room(3) and not account.budget.has_room(4)
+  expect account.has_room_if_cut(1, 3) and not account.has_room_if_cut(1, 4)
+  expect account.has_room_if_cut(2, 8) and not account.has_room_if_cut(2, 9)
 }
 
 test "the spare capacity stays when one of two equal needs goes" {
-  var budget = Budget.new(10)
-  budget.change_standby(Link(1), 5)
-  budget.change_standby(Link(2), 5)
-  budget.change_standby(Link(1), -5)
-  expect budget.spare == 5
+  var account = Account {}
+  account.change(1, 5)
+  account.change(2, 5)
+  account.change(1, -5)
+  expect account.budget.spare == 5
 
-  budget.change_standby(Link(2), -5)
-  expect budget == Budget.new(10)
+  account.change(2, -5)
+  expect account.budget.spare == 0 and account.budget.room == 10
+  expect account.standby == [0, 0, 0, 0]
 }

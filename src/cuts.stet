@@ -12,7 +12,8 @@ pub fn Backbone.cut(edit self, link: Link) fails TopologyError {
   @traffic.lose_packets_on(link, edit @events)
   @set_link_state(link, false)
 
-  affected = @paths_where(path => path.any_plan(plan => plan.relies_on(link)))
+  affected =
+    @paths_where(path => path.any_plan(plan => plan.any(id => @legs.at(id).relies_on(link))))
   @spread_news(link, affected, :hear_of_cut(link))
 }
 
@@ -23,18 +24,22 @@ pub fn Backbone.repair(edit self, link: Link) fails TopologyError {
 
   for id in @set_link_state(link, true) { @let_detour_empty(id) }
 
-  waiting = @paths_where(path => not path.newest_plan().is_intact(@topology))
+  waiting = @paths_where(path => not @legs.is_intact(path.newest_plan()))
   @spread_news(link, waiting, :hear_of_repair)
 }
 
 // Returns the paths that cross the link.
 fn Backbone.set_link_state(edit self, link: Link, is_up: Bool) -> ignorable List<PathId> {
-  @topology.set_up(link, is_up)
+  crossing = @paths_where(path => path.any_plan(plan => @legs.find_link(plan, link) is not none))
+  for id in crossing { @cancel(id) }
 
-  crossing = @paths_where(path => path.any_plan(plan => plan.crosses(link)))
+  @topology.set_up(link, is_up)
+  @ledger.follow_link_state(link, is_up)
+  @legs.follow_link_state(@topology)
   for id in crossing {
-    @paths.at(id.key()).each_tunnel(tunnel => @fabric.follow_link_state(@topology, tunnel, link))
-    @rebook(id)
+    @paths.at(id.key())
+      .each_tunnel(tunnel => @fabric.follow_link_state(@topology, @legs, tunnel, link))
+    @book(id)
   }
 
   crossing
@@ -42,7 +47,7 @@ fn Backbone.set_link_state(edit self, link: Link, is_up: Bool) -> ignorable List
 
 // Notes that a path which has just left a detour may still have packets on it.
 fn Backbone.let_detour_empty(edit self, id: PathId) {
-  time = @paths.at(id.key()).busy_until(@topology, @now()) else return
+  time = @paths.at(id.key()).busy_until(@legs, @now()) else return
   @paths.at(id.key()).emptying_detours += 1
   @timers.set(time, id, :clear_detour)
 }

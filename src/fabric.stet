@@ -1,22 +1,26 @@
 // The label tables of all the routers, and how a plan is written into them.
 
 import ./forwarding { Action, Label, LabelStack, LabelTable }
-import ./plan { Plan }
+import ./legs { LegId, Legs }
 import ./topology { Hop, Link, Router, Topology }
 
 pub type Fabric { tables: List<LabelTable>, bypasses: Map<List<Hop>, Bypass> }
 
 // An installed detour, with a label for each router between its ends. A path's own label rides
-// underneath, so all the paths whose detours take the same hops share one Bypass.
+// underneath, so all the legs whose detours take the same hops share one Bypass.
 type Bypass { labels: List<Label>, users: Size }
 
 // A plan with a label at each router of its route. Routers are installed from the destination
 // backward, so that an installed one never sends to one that isn't.
 pub type Tunnel {
-  pub readonly plan: Plan,
-  labels: List<Label>,
-  pub readonly routers_waiting: Size,  // How many, counting from the source, aren't installed yet.
+  words: List<u32>,  // The plan and then the labels, which share one block of memory.
+  leg_count: u32,
+  pub readonly routers_waiting: u32,  // How many, counting from the source, aren't installed yet.
 }
+
+pub fn Tunnel.plan(self) -> [LegId] { @words[..@leg_count] }
+
+fn Tunnel.labels(self) -> [u32] { @words[@leg_count..] }
 
 pub fn Fabric.new(topology: Topology) -> Fabric {
   Fabric { tables: List.filled(topology.router_count(), LabelTable.new()), bypasses: Map() }
@@ -34,33 +38,44 @@ pub fn Fabric.next_hop(self, router: Router, edit stack: LabelStack) -> Hop? {
 pub fn Fabric.labels_in_use(self, router: Router) -> Int { @table_of(router).labels_in_use() }
 
 // Installs a plan's detours, and sets labels aside for its route.
-pub fn Fabric.prepare(edit self, topology: Topology, take plan: Plan) -> Tunnel {
-  for leg in plan.legs {
-    if leg.has_detour() { @join_bypass(topology, leg.detour) }
+pub fn Fabric.prepare(edit self, topology: Topology, edit legs: Legs, plan: [LegId]) -> Tunnel {
+  for id in plan {
+    if not legs.is_used(id) and legs.at(id).has_detour() {
+      @join_bypass(topology, legs.at(id).detour_hops())
+    }
+
+    legs.join(id)
   }
 
-  labels = plan.routers(topology).map(router => @table_of(router).allocate())
-  Tunnel { plan, routers_waiting: labels.size, labels }
+  var words = List<u32>()
+  words.reserve_exact(2 * plan.size + 1)
+  words.extend(plan)
+  for at in 0..=plan.size {
+    words.push(@table_of(legs.router_at(topology, plan, at)).allocate())
+  }
+
+  Tunnel { words, leg_count: u32(plan.size), routers_waiting: u32(plan.size + 1) }
 }
 
-pub fn Fabric.install_next_router(edit self, topology: Topology, edit tunnel: Tunnel) {
+pub fn Fabric.install_next_router(edit self, topology: Topology, legs: Legs, edit tunnel: Tunnel) {
   require tunnel.routers_waiting > 0
 
   tunnel.routers_waiting -= 1
-  @write_action(topology, tunnel, tunnel.routers_waiting)
+  @write_action(topology, legs, tunnel, tunnel.routers_waiting)
 }
 
 // The label that sends a packet into a tunnel. This is the only way in, so no traffic can enter a
 // tunnel until every router on it has its action.
-pub fn Fabric.entrance(self, topology: Topology, tunnel: Tunnel) -> Label {
-  require @is_installed(topology, tunnel)
+pub fn Fabric.entrance(self, topology: Topology, legs: Legs, tunnel: Tunnel) -> Label {
+  require @is_installed(topology, legs, tunnel)
 
-  tunnel.labels[0]
+  tunnel.labels()[0]
 }
 
-fn Fabric.is_installed(self, topology: Topology, tunnel: Tunnel) -> Bool {
-  for at, label in tunnel.labels {
-    if @table_of(tunnel.plan.router_at(topology, at)).action(label) is :unassigned { return false }
+fn Fabric.is_installed(self, topology: Topology, legs: Legs, tunnel: Tunnel) -> Bool {
+  for at, label in tunnel.labels() {
+    router = legs.router_at(topology, tunnel.plan(), at)
+    if @table_of(router).action(label) is :unassigned { return false }
   }
 
   true
@@ -68,37 +83,47 @@ fn Fabric.is_installed(self, topology: Topology, tunnel: Tunnel) -> Bool {
 
 // Turns a tunnel into the detour around a link that was just cut, or back after its repair. Only
 // the router before the link changes, so packets never have to ask whether a link is up.
-pub fn Fabric.follow_link_state(edit self, topology: Topology, tunnel: Tunnel, link: Link) {
-  at = tunnel.plan.legs.find_where(leg => leg.hop.link() == link) else return
-  if at >= tunnel.routers_waiting { @write_action(topology, tunnel, at) }
+pub fn Fabric.follow_link_state(
+  edit self,
+  topology: Topology,
+  legs: Legs,
+  tunnel: Tunnel,
+  link: Link,
+) {
+  at = legs.find_link(tunnel.plan(), link) else return
+  if at >= tunnel.routers_waiting { @write_action(topology, legs, tunnel, at) }
 }
 
 // Frees a tunnel's labels. No packet may still be in it, since they'll be given to other paths.
-pub fn Fabric.remove(edit self, topology: Topology, tunnel: Tunnel) {
-  for at, label in tunnel.labels {
-    @table_of(tunnel.plan.router_at(topology, at)).release(label)
+pub fn Fabric.remove(edit self, topology: Topology, edit legs: Legs, tunnel: Tunnel) {
+  for at, label in tunnel.labels() {
+    @table_of(legs.router_at(topology, tunnel.plan(), at)).release(label)
   }
 
-  for leg in tunnel.plan.legs {
-    if leg.has_detour() { @leave_bypass(topology, leg.detour) }
+  for id in tunnel.plan() {
+    legs.leave(id)
+    if not legs.is_used(id) and legs.at(id).has_detour() {
+      @leave_bypass(topology, legs.at(id).detour_hops())
+    }
   }
 }
 
 fn Fabric.table_of(self, router: Router) -> edit LabelTable { @tables[Int(router)] }
 
-fn Fabric.write_action(edit self, topology: Topology, tunnel: Tunnel, at: Size) {
-  action = @action_at(topology, tunnel, at)
-  @table_of(tunnel.plan.router_at(topology, at)).set(tunnel.labels[at], action)
+fn Fabric.write_action(edit self, topology: Topology, legs: Legs, tunnel: Tunnel, at: Size) {
+  action = @action_at(legs, tunnel, at)
+  @table_of(legs.router_at(topology, tunnel.plan(), at)).set(tunnel.labels()[at], action)
 }
 
-fn Fabric.action_at(self, topology: Topology, tunnel: Tunnel, at: Size) -> Action {
-  leg = tunnel.plan.legs.get(at) else return :deliver
-  next = tunnel.labels[at + 1]
-  if not (leg.is_cut(topology) and leg.has_detour()) { return :swap(leg.hop, next) }
+fn Fabric.action_at(self, legs: Legs, tunnel: Tunnel, at: Size) -> Action {
+  leg = legs.at(tunnel.plan().get(at) else return :deliver)
+  next = tunnel.labels()[at + 1]
+  if not (leg.is_cut and leg.has_detour()) { return :swap(leg.hop, next) }
 
-  match @bypass(leg.detour).labels.first() {
-    some(label) => :enter_detour(leg.detour[0], next, label)
-    none => :swap(leg.detour[0], next)  // On a parallel link, nobody would read a second label.
+  first = leg.detour[0].hop
+  match @bypass(leg.detour_hops()).labels.first() {
+    some(label) => :enter_detour(first, next, label)
+    none => :swap(first, next)  // On a parallel link, nobody would read a second label.
   }
 }
 

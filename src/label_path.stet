@@ -3,10 +3,9 @@
 import idmap
 import ./fabric { Tunnel }
 import ./forwarding { Label }
-import ./ledger { Demand, Ledger }
-import ./plan { Plan }
+import ./ledger { Ledger }
+import ./legs { LegId, Legs }
 import ./planner { Request }
-import ./topology { Topology }
 
 // Names a path in the Backbone that reserved it. A released path's id is never used again.
 pub type PathId = distinct u64
@@ -33,7 +32,6 @@ pub data LabelPath {
   // Those that may still have packets, though their links are repaired.
   emptying_detours: Size = 0,
   moves_begun: Int = 0,
-  booked: Demand = Demand.empty(),  // What the ledger holds for it.
   last_sent: Duration? = none,
   is_released: Bool = false,  // If so, it's kept only for the packets that are still in it.
 }
@@ -41,9 +39,11 @@ pub data LabelPath {
 // A tunnel that the path has moved off, but that may still have packets in it.
 pub data Draining { tunnel: Tunnel, empty_at: Duration }
 
+pub fn LabelPath.is_moving(self) -> Bool { @replacement is not none or not @draining.is_empty() }
+
 // The plan that the path will be on once it has finished moving.
-pub fn LabelPath.newest_plan(self) -> read Plan {
-  if @replacement is some(tunnel) { tunnel.plan } else { @active.plan }
+pub fn LabelPath.newest_plan(self) -> [LegId] {
+  if @replacement is some(tunnel) { tunnel.plan() } else { @active.plan() }
 }
 
 pub fn LabelPath.each_tunnel(self, visit: fn(Tunnel)) {
@@ -52,49 +52,33 @@ pub fn LabelPath.each_tunnel(self, visit: fn(Tunnel)) {
   for each in @draining { visit(each.tunnel) }
 }
 
-pub fn LabelPath.any_plan(self, matches: fn(Plan) -> Bool) -> Bool {
+pub fn LabelPath.any_plan(self, matches: fn([LegId]) -> Bool) -> Bool {
   var is_found = false
-  @each_tunnel(tunnel => { is_found = is_found or matches(tunnel.plan) })
+  @each_tunnel(tunnel => { is_found = is_found or matches(tunnel.plan()) })
   is_found
 }
 
 // The last moment at which a packet may be in one of its tunnels, or none if that has passed.
-pub fn LabelPath.busy_until(self, topology: Topology, now: Duration) -> Duration? {
+pub fn LabelPath.busy_until(self, legs: Legs, now: Duration) -> Duration? {
   sent = try @last_sent
   var last = sent
-  @each_tunnel(tunnel => {
-    last = max(last, sent + tunnel.plan.longest_transit(topology))
-  })
+  @each_tunnel(tunnel => { last = max(last, sent + legs.longest_transit(tunnel.plan())) })
 
   if last >= now { last } else { none }
 }
 
-pub fn LabelPath.demand(self, topology: Topology) -> Demand {
-  var demand = Demand.of(@active.plan, topology)
-  if @replacement is some(tunnel) { demand = demand.either(Demand.of(tunnel.plan, topology)) }
-  for each in @draining {
-    demand = demand.either(Demand.of(each.tunnel.plan, topology))
-  }
-
-  demand
-}
-
-pub fn LabelPath.status(self, topology: Topology, ledger: Ledger) -> Status {
-  if @active.plan.is_broken(topology) { return :broken }
-  if @active.plan.is_cut(topology) { return :on_detour }
+pub fn LabelPath.status(self, legs: Legs, ledger: Ledger) -> Status {
+  if legs.is_broken(@active.plan()) { return :broken }
+  if legs.is_cut(@active.plan()) { return :on_detour }
 
   // A detour has no detours of its own.
   if @emptying_detours > 0 { return :unprotected }
 
   // The promise covers the packets that are still on an old route, and those about to take a new
   // one.
-  if @any_plan(plan => not is_protected(plan, topology, ledger)) {
+  if @any_plan(plan => not plan.all(id => legs.at(id).is_protected(ledger))) {
     :unprotected
   } else {
     :protected
   }
-}
-
-fn is_protected(plan: Plan, topology: Topology, ledger: Ledger) -> Bool {
-  plan.is_intact(topology) and ledger.covers(plan)
 }

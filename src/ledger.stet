@@ -1,89 +1,106 @@
-// The bandwidth that is reserved across the whole backbone, and what each path asks of it.
+// The bandwidth that is reserved across the whole backbone.
 
-import ./budget { Budget }
-import ./plan { Plan }
-import ./topology { Bandwidth, Hop, Link, Topology }
+import ./budget { Budget, Cell, idle_cell }
+import ./topology { Hop, Link, Topology }
 
-// Where one path needs its bandwidth. Each item stands for that bandwidth once.
-pub type Demand {
-  working: List<Hop> = [],  // A hop is here twice if a detour in use takes traffic over it again.
-  standby: List<Standby> = [],
+// A hop of a detour, with the cell that it has for the link that the detour guards.
+pub data Step { hop: Hop, cell: Cell }
+
+// A link that is down has this much booked on it, so that nothing fits, and a search has only one
+// thing to ask.
+const blockage = 1 << 61
+
+pub type Ledger {
+  budgets: List<Budget>,     // By hop.
+  cells: List<List<Cell>>,   // By hop.
+  standby: List<Int> = [0],  // By cell.
+  purposes: List<Purpose> = [Purpose { guarded: Link(0), users: 1 }],
+  cell_for: Map<(Hop, Link), Cell> = Map(),
+  free_cells: List<Cell> = [],
 }
 
-type Standby { hop: Hop, guarded: Link }
-
-pub fn Demand.empty() -> Demand { Demand {} }
-
-// What a plan needs, given the links that are down now. A cut link keeps its own reservation,
-// because the traffic comes back when it's repaired.
-pub fn Demand.of(plan: Plan, topology: Topology) -> Demand {
-  var demand = Demand { working: plan.route() }
-  for leg in plan.legs {
-    if leg.is_cut(topology) {
-      demand.working.extend(leg.detour)
-    } else {
-      for hop in leg.detour {
-        demand.standby.push(Standby { hop, guarded: leg.hop.link() })
-      }
-    }
-  }
-
-  demand
-}
-
-// What a path needs while it has both an old route and a new one. Each packet takes one or the
-// other, so on each hop and under each cut that is the larger of the two needs, and not their sum.
-pub fn Demand.either(self, other: Demand) -> Demand {
-  (mine, theirs) = (@crossings(), other.crossings())
-
-  var working = copy @working
-  for hop, count in theirs {
-    for _ in times(mine, hop)..count { working.push(hop) }
-  }
-
-  // A detour needs nothing more on a hop where the other route has more working bandwidth.
-  var standby = Set.of(@standby.filter(need => times(mine, need.hop) >= times(theirs, need.hop)))
-  standby.extend(other.standby.filter(need => times(theirs, need.hop) >= times(mine, need.hop)))
-  Demand { working, standby: standby.keys() }
-}
-
-fn Demand.crossings(self) -> Map<Hop, Int> {
-  var counts = Map<Hop, Int>()
-  for hop in @working { counts.increment(hop) }
-  counts
-}
-
-fn times(crossings: Map<Hop, Int>, hop: Hop) -> Int { crossings.get(hop) else 0 }
-
-pub type Ledger { budgets: List<Budget> }  // By hop.
+type Purpose { guarded: Link, users: u32 }
 
 pub fn Ledger.new(topology: Topology) -> Ledger {
-  Ledger {
-    budgets: List.filled_by(
-      2 * topology.link_count(),
-      hop => Budget.new(topology.capacity(Hop(u32(hop)).link())),
-    ),
+  hop_count = 2 * topology.link_count()
+  var ledger = Ledger {
+    budgets: List.filled_by(hop_count, hop => Budget.new(topology.capacity(Hop(u32(hop)).link()))),
+    cells: List.filled(hop_count, [idle_cell].list()),
+  }
+
+  for number in 0..topology.link_count() {
+    link = Link(u32(number))
+    if not topology.is_up(link) { ledger.follow_link_state(link, false) }
+  }
+
+  ledger
+}
+
+// Call this once each time that a link goes down or comes back.
+pub fn Ledger.follow_link_state(edit self, link: Link, is_up: Bool) {
+  for hop in link.hops() {
+    @change_working(hop, if is_up { -blockage } else { blockage })
   }
 }
 
-pub fn Ledger.budget(self, hop: Hop) -> read Budget { @budgets[Int(hop)] }
-
-pub fn Ledger.book(edit self, demand: Demand, bandwidth: Bandwidth) { @change(demand, bandwidth) }
-
-pub fn Ledger.cancel(edit self, demand: Demand, bandwidth: Bandwidth) {
-  @change(demand, -bandwidth)
+pub fn Ledger.working(self, topology: Topology, hop: Hop) -> Int {
+  booked = topology.capacity(hop.link()) - @budgets[Int(hop)].room
+  if topology.is_up(hop.link()) { booked } else { booked - blockage }
 }
 
-fn Ledger.change(edit self, demand: Demand, amount: Int) {
-  for hop in demand.working { @budgets[Int(hop)].change_working(amount) }
-  for need in demand.standby { @budgets[Int(need.hop)].change_standby(need.guarded, amount) }
+pub fn Ledger.spare(self, hop: Hop) -> Int { @budgets[Int(hop)].spare }
+
+pub fn Ledger.cell_count(self) -> Size { @standby.size }
+
+// Whether the hop is up, and this much more working traffic would fit whichever link is cut.
+pub fn Ledger.has_room(self, hop: Hop, amount: Int) -> Bool { @budgets[Int(hop)].has_room(amount) }
+
+// Whether the hop is up, and this much more traffic would fit while that link is cut.
+pub fn Ledger.has_room_if_cut(self, hop: Hop, link: Link, amount: Int) -> Bool {
+  // Most hops have room under any cut, which saves the lookup.
+  @has_room(hop, amount)
+    or @has_room_at(Step { hop, cell: @cell_for.get((hop, link)) else idle_cell }, amount)
 }
 
-// Whether a plan that is already booked would have its full bandwidth after any one more cut. That
-// can stop being so while a link is down, since its detours are then using spare capacity.
-pub fn Ledger.covers(self, plan: Plan) -> Bool {
-  plan.legs.all(leg => {
-    @budget(leg.hop).has_room(0)
-      and leg.detour.all(hop => @budget(hop).has_room_if_cut(leg.hop.link(), 0))
-  })
+// The same, for a caller that has the cell.
+pub fn Ledger.has_room_at(self, step: Step, amount: Int) -> Bool {
+  @budgets[Int(step.hop)].has_room_beside(@standby[step.cell], amount)
+}
+
+pub fn Ledger.change_working(edit self, hop: Hop, change: Int) {
+  @budgets[Int(hop)].change_working(change)
+}
+
+pub inline fn Ledger.change_standby(edit self, step: Step, change: Int) {
+  @budgets[Int(step.hop)].change_standby(edit @standby, @cells[Int(step.hop)], step.cell, change)
+}
+
+// Finds or makes a hop's cell for a link. It lasts until each such step has been closed.
+pub fn Ledger.open_step(edit self, hop: Hop, guarded: Link) -> Step {
+  cell = @cell_for.get((hop, guarded)) else @add_cell(hop, guarded)
+  @purposes[cell].users += 1
+  Step { hop, cell }
+}
+
+fn Ledger.add_cell(edit self, hop: Hop, guarded: Link) -> Cell {
+  purpose = Purpose { guarded, users: 0 }
+  cell = @free_cells.pop() else u32(@standby.size)
+  @standby.grow_to(Int(cell) + 1, 0)
+  @purposes.grow_to(Int(cell) + 1, purpose)
+
+  @purposes[cell] = purpose
+  @cells[Int(hop)].push(cell)
+  @cell_for[(hop, guarded)] = cell
+  cell
+}
+
+pub fn Ledger.close_step(edit self, step: Step) {
+  edit purpose = @purposes[step.cell]
+  purpose.users -= 1
+  if purpose.users > 0 { return }
+
+  _ = @cell_for.swap_remove((step.hop, purpose.guarded))
+  @free_cells.push(step.cell)
+  @cells[Int(step.hop)].retain(cell => cell != step.cell)
+  @budgets[Int(step.hop)].recount(@standby, @cells[Int(step.hop)])
 }

@@ -8,7 +8,7 @@ part of backbone
 pub fn Backbone.reroute(edit self, id: PathId) fails Refusal {
   protection = @path(id).protection
   plan = @best_plan(id) else fail Refusal.no_route
-  check_protection(plan, protection, @topology)
+  @check_protection(plan, protection)
   @begin_move(id, plan)
 }
 
@@ -19,7 +19,7 @@ pub fn Backbone.move_to(edit self, id: PathId, links: [Link]) fails Refusal | To
   if @first_full_hop(id, route) is some(hop) { fail Refusal.link_full(hop.link()) }
 
   plan = @plan_along(id, route)
-  check_protection(plan, protection, @topology)
+  @check_protection(plan, protection)
   @begin_move(id, plan)
 }
 
@@ -41,56 +41,57 @@ fn Backbone.route_over(self, links: [Link], request: Request) -> List<Hop> {
   route
 }
 
-fn Backbone.best_plan(edit self, id: PathId) -> Plan? {
-  @replan(id, (edit planner, topology, ledger, path) => {
-    planner.plan(topology, ledger, path.request, path.active.plan.route())
-  })
-}
-
-fn Backbone.plan_along(edit self, id: PathId, route: [Hop]) -> Plan {
-  @replan(id, (edit planner, topology, ledger, path) => {
-    planner.add_detours(topology, ledger, route, path.request.bandwidth)
-  })
-}
-
-fn Backbone.first_full_hop(edit self, id: PathId, route: [Hop]) -> Hop? {
-  @replan(id, (edit _, _, ledger, path) => {
-    held = path.active.plan.route()
-    route
-      .find_where(hop => not can_carry(ledger, hop, path.request.bandwidth, held))
-      .map(at => route[at])
-  })
-}
-
-// Runs `choose` on a ledger that has only the other paths in it. A path books the most that any one
+// A new plan is chosen with only the other paths in the ledger. A path books the most that any one
 // of its tunnels needs, so a plan that fits there also fits beside the tunnels that it has.
-fn Backbone.replan<T: Owned>(
-  edit self,
-  id: PathId,
-  choose: fn(edit Planner, Topology, Ledger, LabelPath) -> T,
-) -> T {
+fn Backbone.best_plan(edit self, id: PathId) -> List<LegId>? {
+  @cancel(id)
   path = @paths.at(id.key())
-  @ledger.cancel(path.booked, path.request.bandwidth)
-  choice = choose(edit @planner, @topology, @ledger, path)
-  @ledger.book(path.booked, path.request.bandwidth)
-  choice
+  plan = @planner.plan(@topology, edit @ledger, edit @legs, path.request, path.active.plan())
+  @book(id)
+  plan
+}
+
+fn Backbone.plan_along(edit self, id: PathId, route: [Hop]) -> List<LegId> {
+  @cancel(id)
+  bandwidth = @paths.at(id.key()).request.bandwidth
+  plan = @planner.add_detours(@topology, edit @ledger, edit @legs, route, bandwidth)
+  @book(id)
+  plan
+}
+
+// A path may always use the hops that it's on.
+fn Backbone.first_full_hop(edit self, id: PathId, route: [Hop]) -> Hop? {
+  @cancel(id)
+  path = @paths.at(id.key())
+  held = @legs.route(path.active.plan())
+  at = route.find_where(hop => not (@ledger.has_room(hop, path.request.bandwidth) or held.has(hop)))
+  @book(id)
+  route[try at]
 }
 
 // The request travels the new route to its end, and the routers are installed as the reply returns.
-fn Backbone.begin_move(edit self, id: PathId, take plan: Plan) {
+fn Backbone.begin_move(edit self, id: PathId, plan: [LegId]) {
   @drop_replacement(id)
-  reaches_destination = @now() + @topology.delay_along(plan.route())
+
+  var reaches_destination = @now()
+  for leg in plan { reaches_destination += @topology.delay(@legs.at(leg).hop) }
 
   edit path = @paths.at(id.key())
-  path.replacement = @fabric.prepare(@topology, plan)
+  @bookkeeper.change_extra(edit @ledger, @legs, path, plan, path.request.bandwidth)
+  path.replacement = @fabric.prepare(@topology, edit @legs, plan)
   path.moves_begun += 1
   @timers.set(reaches_destination, id, :install(path.moves_begun))
-  @rebook(id)
 }
 
-// The caller has to rebook the path.
 fn Backbone.drop_replacement(edit self, id: PathId) {
-  if @paths.at(id.key()).replacement.take() is some(tunnel) { @fabric.remove(@topology, tunnel) }
+  if @paths.at(id.key()).replacement.take() is some(tunnel) { @take_down(id, tunnel) }
+}
+
+// Frees the bandwidth and labels of a tunnel that has just been taken from its path.
+fn Backbone.take_down(edit self, id: PathId, tunnel: Tunnel) {
+  path = @paths.at(id.key())
+  @bookkeeper.change_extra(edit @ledger, @legs, path, tunnel.plan(), -path.request.bandwidth)
+  @fabric.remove(@topology, edit @legs, tunnel)
 }
 
 // The reply to a move's request has reached the next router.
@@ -102,24 +103,23 @@ fn Backbone.continue_move(edit self, id: PathId, move_number: Int) {
   if path.is_released or path.moves_begun != move_number { return }
   edit tunnel = path.replacement else return
 
-  if tunnel.plan.is_cut(@topology) {
+  if @legs.is_cut(tunnel.plan()) {
     @abandon_move(id)
     @recover(id)
     return
   }
 
-  @fabric.install_next_router(@topology, edit tunnel)
+  @fabric.install_next_router(@topology, @legs, edit tunnel)
   if tunnel.routers_waiting == 0 {
     @switch_over(id)
   } else {
-    upstream = tunnel.plan.legs[tunnel.routers_waiting - 1].hop
+    upstream = @legs.at(tunnel.plan()[tunnel.routers_waiting - 1]).hop
     @timers.set(now + @topology.delay(upstream), id, :install(move_number))
   }
 }
 
 fn Backbone.abandon_move(edit self, id: PathId) {
   @drop_replacement(id)
-  @rebook(id)
   @report(id, :move_abandoned)
 }
 
@@ -127,10 +127,10 @@ fn Backbone.switch_over(edit self, id: PathId) {
   now = @now()
   edit path = @paths.at(id.key())
   tunnel = path.replacement.take() else panic("only a move in progress switches over")
-  path.entrance = @fabric.entrance(@topology, tunnel)
+  path.entrance = @fabric.entrance(@topology, @legs, tunnel)
 
   previous = replace(edit path.active, tunnel)
-  empty_at = now + previous.plan.longest_transit(@topology)
+  empty_at = now + @legs.longest_transit(previous.plan())
   path.draining.push(Draining { tunnel: previous, empty_at })
   @timers.set(empty_at, id, :retire)
   @report(id, :moved)
@@ -143,7 +143,7 @@ fn Backbone.retire(edit self, id: PathId) {
   // A path that's forgotten takes its tunnels with it.
   edit path = @paths.get(id.key()) else return
   at = path.draining.find_where(each => each.empty_at <= now) else panic("each has its own timer")
-  @fabric.remove(@topology, path.draining.remove(at).tunnel)
-  @rebook(id)
+  tunnel = path.draining.remove(at).tunnel
+  @take_down(id, tunnel)
   @retry_missing_detours(id)
 }

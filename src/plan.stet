@@ -1,67 +1,49 @@
-// A route through the backbone, with the detours around its links.
+// Questions about a plan, which is the legs of a route, in order from its source.
 
-import ./topology { Hop, Link, Router, Topology }
+part of legs
 
-// One hop of a route. Its detour joins the same two routers, and is empty if none was found.
-pub data Leg { hop: Hop, detour: List<Hop> } where detour.all(step => step.link() != hop.link())
+pub fn Legs.route(self, plan: [LegId]) -> List<Hop> { plan.map(id => @items[id].hop) }
 
-pub data Plan { legs: List<Leg> } where legs.size > 0
-
-pub fn Leg.has_detour(self) -> Bool { not @detour.is_empty() }
-
-pub fn Leg.is_cut(self, topology: Topology) -> Bool { not topology.is_up(@hop.link()) }
-
-pub fn Leg.has_whole_detour(self, topology: Topology) -> Bool {
-  @has_detour() and @detour.all(hop => topology.is_up(hop.link()))
-}
-
-pub fn Plan.route(self) -> List<Hop> { @legs.map(leg => leg.hop) }
-
-// The source is at 0, and the destination at `legs.size`.
-pub fn Plan.router_at(self, topology: Topology, at: Size) -> Router {
-  if at == 0 { topology.source(@legs[0].hop) } else { topology.target(@legs[at - 1].hop) }
-}
-
-pub fn Plan.routers(self, topology: Topology) -> List<Router> {
-  List.filled_by(@legs.size + 1, at => @router_at(topology, at))
+// The source is at 0, and the destination at `plan.size`.
+pub fn Legs.router_at(self, topology: Topology, plan: [LegId], at: Size) -> Router {
+  if at < plan.size { @items[plan[at]].source } else { topology.target(@items[plan[at - 1]].hop) }
 }
 
 // The longest that a packet can take from end to end, whichever links are cut on its way.
-pub fn Plan.longest_transit(self, topology: Topology) -> Duration {
+pub fn Legs.longest_transit(self, plan: [LegId]) -> Duration {
   var total = 0s
-  for leg in @legs {
-    total += max(topology.delay(leg.hop), topology.delay_along(leg.detour))
-  }
-
+  for id in plan { total += @items[id].longest_transit }
   total
 }
 
-pub fn Plan.crosses(self, link: Link) -> Bool { @legs.any(leg => leg.hop.link() == link) }
-
-// Whether the route or any of its detours crosses this link.
-pub fn Plan.relies_on(self, link: Link) -> Bool {
-  @crosses(link) or @legs.any(leg => leg.detour.any(hop => hop.link() == link))
+// Where the route crosses this link.
+pub fn Legs.find_link(self, plan: [LegId], link: Link) -> Int? {
+  plan.find_where(id => @items[id].hop.link() == link)
 }
 
 // Whether a link of the route itself is down.
-pub fn Plan.is_cut(self, topology: Topology) -> Bool { @legs.any(leg => leg.is_cut(topology)) }
+pub fn Legs.is_cut(self, plan: [LegId]) -> Bool { plan.any(id => @items[id].is_cut) }
 
 // Whether packets can't get through, even by the detours.
-pub fn Plan.is_broken(self, topology: Topology) -> Bool {
-  @legs.any(leg => leg.is_cut(topology) and not leg.has_whole_detour(topology))
+pub fn Legs.is_broken(self, plan: [LegId]) -> Bool {
+  plan.any(id => @items[id].is_cut and not @items[id].has_whole_detour)
+}
+
+pub fn Legs.lacks_a_detour(self, plan: [LegId]) -> Bool {
+  plan.any(id => not @items[id].has_detour())
 }
 
 // The first link of the route whose detour is missing or cut.
-pub fn Plan.unguarded_link(self, topology: Topology) -> Link? {
-  leg = try @legs.first_where(each => not each.has_whole_detour(topology))
-  leg.hop.link()
+pub fn Legs.unguarded_link(self, plan: [LegId]) -> Link? {
+  id = try plan.first_where(each => not @items[each].has_whole_detour)
+  @items[id].hop.link()
 }
 
-pub fn Plan.guarded_count(self, topology: Topology) -> Int {
-  @legs.count(leg => leg.has_whole_detour(topology))
+pub fn Legs.guarded_count(self, plan: [LegId]) -> Int {
+  plan.count(id => @items[id].has_whole_detour)
 }
 
 // Whether every link of the route is up, and has a detour that is up too.
-pub fn Plan.is_intact(self, topology: Topology) -> Bool {
-  not @is_cut(topology) and @unguarded_link(topology) is none
+pub fn Legs.is_intact(self, plan: [LegId]) -> Bool {
+  plan.all(id => not @items[id].is_cut and @items[id].has_whole_detour)
 }

@@ -1,50 +1,90 @@
 // Finds routes and detours that have room. It books nothing.
 
-import ./ledger { Ledger }
-import ./plan { Leg, Plan }
+import ./ledger { Ledger, Step }
+import ./legs { LegId, Legs }
 import ./search { Search }
 import ./topology { Bandwidth, Hop, Link, Router, Topology }
 
 pub data Request { source: Router, destination: Router, bandwidth: Bandwidth }
 
-// The search's memory is kept, so that looking for a detour costs only as much as it visits.
-pub type Planner { search: Search }
+pub type Planner {
+  search: Search,
 
-pub fn Planner.new(topology: Topology) -> Planner { Planner { search: Search.new(topology) } }
+  // By hop. These are all false between calls.
+  is_on_route: List<Bool>,
+  is_ruled_out: List<Bool>,
+
+  // These are kept only for their memory.
+  route: List<Hop> = [],
+  detour: List<Hop> = [],
+  blockers: List<Hop> = [],
+}
+
+pub fn Planner.new(topology: Topology) -> Planner {
+  all_false = List.filled(2 * topology.link_count(), false)
+  Planner { search: Search.new(topology), is_on_route: all_false, is_ruled_out: all_false }
+}
 
 // Returns the quickest plan found that has a detour around every link, or failing that the
-// quickest of all. `held` has hops that the path has reserved already, and so may always use.
+// quickest of all. `held` has the legs that the path has reserved already, whose hops it may always
+// use.
 pub fn Planner.plan(
   edit self,
   topology: Topology,
-  ledger: Ledger,
+  edit ledger: Ledger,
+  edit legs: Legs,
   request: Request,
-  held: [Hop],
-) -> Plan? {
-  Request { source, destination, bandwidth } = request
-  @search.aim_at(destination)
+  held: [LegId],
+) -> List<LegId>? {
+  legs.tidy(edit ledger)
+  @search.aim_at(request.destination)
 
-  var quickest: Plan? = none, unguarded = Set<Hop>()
-  loop {
-    route = @quickest_route(topology, source, destination, hop => {
-      can_carry(ledger, hop, bandwidth, held) and not unguarded.has(hop)
-    }) else return quickest
+  var crowded = List<Hop>()
+  for id in held {
+    leg = legs.at(id)
+    if not leg.is_cut and not ledger.has_room(leg.hop, request.bandwidth) { crowded.push(leg.hop) }
+  }
 
-    plan = @add_detours(topology, ledger, route, bandwidth)
-    if plan.legs.all(leg => leg.has_detour()) { return plan }
-
-    // Each pass rules out at least one more hop, so the loop ends.
-    for leg in plan.legs {
-      if not leg.has_detour() { unguarded.add(leg.hop) }
+  var route = @route.take(), best: List<LegId>? = none, unguarded = List<Hop>()
+  while @find_route(ledger, request, crowded, unguarded, edit route) {
+    plan = @guard_route(topology, edit ledger, edit legs, route, request.bandwidth)
+    if not legs.lacks_a_detour(plan) {
+      best = plan
+      break
     }
 
-    if quickest is none { quickest = plan }
+    // Each pass rules out at least one more hop, so the loop ends.
+    for at, hop in route {
+      if legs.at(plan[at]).has_detour() { continue }
+      unguarded.push(hop)
+      @is_ruled_out[Int(hop)] = true
+    }
+
+    if best is none { best = plan }
   }
+
+  for hop in unguarded { @is_ruled_out[Int(hop)] = false }
+  @route = route
+  best
 }
 
-// Whether a path's route may use this hop, if its link is up.
-pub fn can_carry(ledger: Ledger, hop: Hop, bandwidth: Bandwidth, held: [Hop]) -> Bool {
-  ledger.budget(hop).has_room(bandwidth) or held.has(hop)
+// `crowded` has the hops that may be used though they have no room.
+fn Planner.find_route(
+  edit self,
+  ledger: Ledger,
+  request: Request,
+  crowded: [Hop],
+  unguarded: [Hop],
+  edit route: List<Hop>,
+) -> Bool {
+  Request { source, destination, bandwidth } = request
+  if crowded.is_empty() and unguarded.is_empty() {
+    return @search.find(source, destination, edit route, hop => ledger.has_room(hop, bandwidth))
+  }
+
+  @search.find(source, destination, edit route, hop => {
+    (ledger.has_room(hop, bandwidth) | crowded.has(hop)) & (not @is_ruled_out[Int(hop)])
+  })
 }
 
 // Gives each hop of a route the quickest detour that has room, if there is one. The detours guard
@@ -52,34 +92,104 @@ pub fn can_carry(ledger: Ledger, hop: Hop, bandwidth: Bandwidth, held: [Hop]) ->
 pub fn Planner.add_detours(
   edit self,
   topology: Topology,
-  ledger: Ledger,
+  edit ledger: Ledger,
+  edit legs: Legs,
   route: [Hop],
   bandwidth: Bandwidth,
-) -> Plan {
-  var legs = List<Leg>()
-  for hop in route {
-    detour = @quickest_route(topology, topology.source(hop), topology.target(hop), step => {
-      step.link() != hop.link() and has_room_for_detour(ledger, step, hop, route, bandwidth)
-    })
-
-    legs.push(Leg { hop, detour: detour else [] })
-  }
-
-  Plan { legs }
+) -> List<LegId> {
+  legs.tidy(edit ledger)
+  @guard_route(topology, edit ledger, edit legs, route, bandwidth)
 }
 
-fn has_room_for_detour(
-  ledger: Ledger,
-  step: Hop,
-  guarded: Hop,
+// What `add_detours` would return for a plan's route if that plan weren't in the ledger. The route
+// mustn't be cut, and its path mustn't have anything else booked.
+pub fn Planner.renew_detours(
+  edit self,
+  topology: Topology,
+  edit ledger: Ledger,
+  edit legs: Legs,
+  plan: [LegId],
+  bandwidth: Bandwidth,
+) -> List<LegId> {
+  legs.tidy(edit ledger)
+  plan.map(id => {
+    if legs.at(id).is_protected(ledger) and @is_blocked(ledger, legs.at(id).blockers, bandwidth) {
+      return id
+    }
+
+    // The route stays booked, so a detour that repeats one of its hops needs room only once more.
+    for step in legs.at(id).detour { ledger.change_standby(step, -bandwidth) }
+    hop = legs.at(id).hop
+    renewed = @guard(topology, edit ledger, edit legs, hop, bandwidth)
+    for step in legs.at(id).detour { ledger.change_standby(step, bandwidth) }
+    renewed
+  })
+}
+
+fn Planner.guard_route(
+  edit self,
+  topology: Topology,
+  edit ledger: Ledger,
+  edit legs: Legs,
   route: [Hop],
   bandwidth: Bandwidth,
-) -> Bool {
-  budget = ledger.budget(step)
+) -> List<LegId> {
+  for hop in route { @is_on_route[Int(hop)] = true }
+  plan = route.map(hop => @guard(topology, edit ledger, edit legs, hop, bandwidth))
+  for hop in route { @is_on_route[Int(hop)] = false }
+  plan
+}
 
-  // If the route has this hop too, the traffic will cross it twice.
-  budget.has_room_if_cut(guarded.link(), 2 * bandwidth)
-    or (budget.has_room_if_cut(guarded.link(), bandwidth) and not route.has(step))
+// A search would find a known detour again if all its steps have room and none of its blockers has,
+// since taking other hops away never changes a search's answer, even in a tie.
+inline fn Planner.guard(
+  edit self,
+  topology: Topology,
+  edit ledger: Ledger,
+  edit legs: Legs,
+  hop: Hop,
+  bandwidth: Bandwidth,
+) -> LegId {
+  for id in legs.over(hop) {
+    leg = legs.at(id)
+    if leg.detour.all(step => ledger.has_room_at(step, need(@is_on_route, step.hop, bandwidth)))
+        and @is_blocked(ledger, leg.blockers, bandwidth) {
+      return id
+    }
+  }
+
+  @search_for_detour(topology, edit ledger, edit legs, hop, bandwidth)
+}
+
+inline fn Planner.is_blocked(self, ledger: Ledger, blockers: [Step], bandwidth: Bandwidth) -> Bool {
+  not blockers.any(step => ledger.has_room_at(step, need(@is_on_route, step.hop, bandwidth)))
+}
+
+// If the route has a detour's hop too, the traffic will cross it twice.
+fn need(is_on_route: [Bool], hop: Hop, bandwidth: Bandwidth) -> Int {
+  bandwidth << Int(is_on_route[Int(hop)])
+}
+
+fn Planner.search_for_detour(
+  edit self,
+  topology: Topology,
+  edit ledger: Ledger,
+  edit legs: Legs,
+  hop: Hop,
+  bandwidth: Bandwidth,
+) -> LegId {
+  (from, to, link) = (topology.source(hop), topology.target(hop), hop.link())
+  _ = @search.find(from, to, edit @detour, step => {
+    step.link() != link and ledger.has_room_if_cut(step, link, need(@is_on_route, step, bandwidth))
+  })
+
+  @search.list_rivals(to, edit @blockers)
+  @blockers.retain(step => {
+    step.link() != link
+      and not ledger.has_room_if_cut(step, link, need(@is_on_route, step, bandwidth))
+  })
+
+  legs.put(topology, edit ledger, hop, @detour, @blockers)
 }
 
 // How long a message takes from the nearer end of a link to each router, or none if it can't get
@@ -92,16 +202,4 @@ pub fn Planner.delays_from(
 ) -> List<Duration?> {
   ends = link.hops().map(hop => topology.source(hop))
   @search.delays(ends, routers, hop => topology.is_up(hop.link()))
-}
-
-fn Planner.quickest_route(
-  edit self,
-  topology: Topology,
-  from: Router,
-  to: Router,
-  is_usable: fn(Hop) -> Bool,
-) -> List<Hop>? {
-  var hops = List<Hop>()
-  is_found = @search.find(from, to, edit hops, hop => topology.is_up(hop.link()) & is_usable(hop))
-  if is_found { hops } else { none }
 }

@@ -23,11 +23,11 @@ fn Backbone.hear_of_cut(edit self, id: PathId, link: Link) {
 fn Backbone.recover(edit self, id: PathId) {
   if not @has(id) { return }
 
-  if @paths.at(id.key()).replacement is some(tunnel) and tunnel.plan.is_cut(@topology) {
+  if @paths.at(id.key()).replacement is some(tunnel) and @legs.is_cut(tunnel.plan()) {
     @abandon_move(id)
   }
 
-  if not @paths.at(id.key()).newest_plan().is_cut(@topology) {
+  if not @legs.is_cut(@paths.at(id.key()).newest_plan()) {
     @restore_detours(id)
     return
   }
@@ -41,20 +41,25 @@ fn Backbone.retry_missing_detours(edit self, id: PathId) {
   if not @has(id) { return }
 
   plan = @paths.at(id.key()).newest_plan()
-  if not plan.is_cut(@topology) and plan.legs.any(leg => not leg.has_detour()) {
-    @restore_detours(id)
-  }
+  if @legs.lacks_a_detour(plan) and not @legs.is_cut(plan) { @restore_detours(id) }
 }
 
 // Packets may enter a detour at any moment, so new ones come by a move along the same route. Each
 // such move has to guard more links, so a path can't go on moving forever.
 fn Backbone.restore_detours(edit self, id: PathId) {
-  current = @paths.at(id.key()).newest_plan()
-  link = current.unguarded_link(@topology) else return
-  (route, guarded) = (current.route(), current.guarded_count(@topology))
+  path = @paths.at(id.key())
+  current = path.newest_plan()
+  link = @legs.unguarded_link(current) else return
+  guarded = @legs.guarded_count(current)
 
-  plan = @plan_along(id, route)
-  if plan.guarded_count(@topology) > guarded {
+  plan = if path.is_moving() {
+    route = @legs.route(current)
+    @plan_along(id, route)
+  } else {
+    @planner.renew_detours(@topology, edit @ledger, edit @legs, current, path.request.bandwidth)
+  }
+
+  if @legs.guarded_count(plan) > guarded {
     @begin_move(id, plan)
   } else {
     @report(id, :left_unguarded(link))

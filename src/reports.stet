@@ -16,16 +16,19 @@ pub data Visit { router: Router, labels: List<u32>, link: Link? }
 pub data Usage { capacity: Bandwidth, working: Int, spare: Int }
 
 pub fn Backbone.status(self, id: PathId) -> Status fails Refusal {
-  @path(id).status(@topology, @ledger)
+  @path(id).status(@legs, @ledger)
 }
 
 // The route that new packets are sent on, with its detours.
 pub fn Backbone.route(self, id: PathId) -> List<Leg> fails Refusal {
-  @path(id).active.plan.legs.map(leg => Leg {
-    from: @topology.source(leg.hop),
-    to: @topology.target(leg.hop),
-    link: leg.hop.link(),
-    detour: leg.detour.map(hop => hop.link()),
+  @path(id).active.plan().map(leg_id => {
+    leg = @legs.at(leg_id)
+    Leg {
+      from: leg.source,
+      to: @topology.target(leg.hop),
+      link: leg.hop.link(),
+      detour: leg.detour.map(step => step.hop.link()),
+    }
   })
 }
 
@@ -44,8 +47,12 @@ pub fn Backbone.traceroute(self, id: PathId) -> List<Visit> fails Refusal {
 
 // What is reserved on a link, in the direction that leaves this router.
 pub fn Backbone.usage(self, from: Router, link: Link) -> Usage fails Refusal | TopologyError {
-  budget = @ledger.budget(@hop_from(from, link))
-  Usage { capacity: budget.capacity, working: budget.working, spare: budget.spare }
+  hop = @hop_from(from, link)
+  Usage {
+    capacity: @topology.capacity(link),
+    working: @ledger.working(@topology, hop),
+    spare: @ledger.spare(hop),
+  }
 }
 
 // How many packets have crossed a link from this router.

@@ -19,6 +19,7 @@ pub type Search {
   was_aimed_at: List<Bool>,
   estimate_count: Int = 0,
   zeros: List<u32>,
+  is_walled_in: List<Bool>,  // By router. These are all false between calls.
 
   // A link that takes no time upsets the order of visits, so then this has to break the ties.
   tie_breaker: graph.Search?,
@@ -31,6 +32,7 @@ pub fn Search.new(topology: Topology) -> Search {
     estimates: List.filled(size, List<u32>()),
     was_aimed_at: List.filled(size, false),
     zeros: List.filled(size, u32(0)),
+    is_walled_in: List.filled(size, false),
     tie_breaker: if topology.has_instant_link() { graph.Search.new(size) } else { none },
   }
 }
@@ -65,6 +67,47 @@ pub fn Search.find(
   }
 
   true
+}
+
+// After `find`, lists some hops such that allowing all the others wouldn't have changed its answer.
+pub fn Search.list_rivals(edit self, to: Router, edit rivals: List<Hop>) {
+  rivals.clear()
+  total = @wave.costs[Int(to)]
+  if total == unreached {
+    @list_wall(to, edit rivals)
+    return
+  }
+
+  estimates = or_zeros(@estimates[Int(to)], @zeros)
+  @wave.each_reached(router => {
+    if @wave.costs[router] + estimates[router] > total { return }
+
+    for arc in @wave.arcs_from(router) {
+      cost = @wave.costs[router] + arc.delay
+      if (cost <= @wave.costs[arc.target]) & (cost + estimates[arc.target] <= total) {
+        rivals.push(arc.hop)
+      }
+    }
+  })
+}
+
+// Lists the hops into the part of the backbone, around the goal, that the wave didn't reach.
+fn Search.list_wall(edit self, goal: Router, edit wall: List<Hop>) {
+  var inside = [u32(goal)].list(), at = 0
+  @is_walled_in[Int(goal)] = true
+  while at < inside.size {
+    for arc in @wave.arcs_from(inside[at]) {
+      if @wave.costs[arc.target] != unreached {
+        wall.push(arc.hop.opposite())
+      } else if not replace(edit @is_walled_in[arc.target], true) {
+        inside.push(arc.target)
+      }
+    }
+
+    at += 1
+  }
+
+  for router in inside { @is_walled_in[router] = false }
 }
 
 // The least delay from any of the starts to each of these routers, or none if there's no way there.

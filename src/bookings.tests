@@ -1,0 +1,108 @@
+import random { Rng }
+import ./fabric { Fabric }
+import ./label_path { Draining }
+import ./planner { Request }
+import ./shapes
+import ./topology { Link, Router }
+import ./workbench { Workbench }
+
+// The working and the spare bandwidth between two routers.
+fn between(bench: Workbench, ends: [u32]) -> (Int, Int) {
+  hop = bench.hops(ends)[0]
+  (bench.ledger.working(bench.topology, hop), bench.ledger.spare(hop))
+}
+
+fn all_hops(bench: Workbench) -> List<Hop> {
+  List.filled_by(2 * bench.topology.link_count(), n => Hop(u32(n)))
+}
+
+fn is_unbooked(bench: Workbench) -> Bool {
+  all_hops(bench)
+    .all(hop => bench.ledger.working(bench.topology, hop) == 0 and bench.ledger.spare(hop) == 0)
+}
+
+test "a plan books its route as working and its detour as spare, in one direction" {
+  var bench = Workbench.new(shapes.ring(3, 10))
+  leg = bench.leg([0, 1], [0, 2, 1])
+  bench.book([leg], 4)
+
+  expect between(bench, [0, 1]) == (4, 0)
+  expect between(bench, [2, 1]) == (0, 4)
+  expect between(bench, [1, 0]) == (0, 0)
+
+  bench.book([leg], -4)
+  expect is_unbooked(bench)
+}
+
+test "a detour in use takes the spare capacity that it shared" {
+  var bench = Workbench.new(shapes.ring(3, 10))
+  first = bench.leg([0, 1], [0, 2, 1])
+  second = bench.leg([1, 2], [1, 0, 2])
+  bench.book([first], 6)
+  bench.book([second], 6)
+  expect between(bench, [0, 2]) == (0, 6)
+  expect [first, second].all(id => bench.legs.at(id).is_protected(bench.ledger))
+
+  bench.book([first], -6)
+  bench.set_up(Link(0), false)
+  bench.book([first], 6)
+  expect between(bench, [0, 2]) == (6, 6)
+  expect not bench.legs.at(second).is_protected(bench.ledger)
+}
+
+// The bookings don't depend on whether hops join up, so these needn't.
+fn random_plan(edit bench: Workbench, edit rng: Rng) -> List<LegId> {
+  links = rng.sample(shapes.links([0, 1, 2]), 1 + rng.below(3))
+  links.map(link => {
+    detour = rng.sample(all_hops(bench).filter(hop => hop.link() != link), rng.below(4))
+    bench.legs.put(bench.topology, edit bench.ledger, link.hops()[rng.below(2)], detour, [])
+  })
+}
+
+fn load(bench: Workbench, plan: [LegId], hop: Hop, cut: Link) -> Int {
+  bench.spell(plan).sum(((guarded, detour)) => {
+    is_taken = guarded.link() == cut or not bench.topology.is_up(guarded.link())
+    Int(guarded == hop) + Int(is_taken and detour.has(hop))
+  })
+}
+
+fn expect_largest_load(before: Workbench, plans: [List<LegId>]) {
+  var ledger = copy before.ledger
+  links = shapes.links([0, 1, 2, 3])
+  for link in links[..3].filter(each => not before.topology.is_up(each)) {
+    ledger.follow_link_state(link, true)
+  }
+
+  for hop in all_hops(before) {
+    for cut in links {
+      left = 10 - (plans.map(plan => load(before, plan, hop, cut)).max() else 0)
+      expect ledger.has_room_if_cut(hop, cut, left)
+        and not ledger.has_room_if_cut(hop, cut, left + 1)
+    }
+  }
+}
+
+test "the routes of one path need the largest of their loads, under every cut" (seed: u32) {
+  var rng = random.new(seed), bench = Workbench.new(shapes.ring(3, 10))
+  var fabric = Fabric.new(bench.topology), keeper = Bookkeeper.new(bench.topology)
+  for link in rng.sample(shapes.links([0, 1, 2]), rng.below(3)) { bench.set_up(link, false) }
+
+  plans = List.filled_by(3, _ => random_plan(edit bench, edit rng))
+  var path = LabelPath {
+    request: Request { source: Router(0), destination: Router(1), bandwidth: 1 },
+    protection: :best_effort,
+    active: fabric.prepare(bench.topology, edit bench.legs, plans[0]),
+    entrance: 1,
+  }
+
+  keeper.change_path(edit bench.ledger, bench.legs, path, 1)
+  for at in 1..3 {
+    keeper.change_extra(edit bench.ledger, bench.legs, path, plans[at], 1)
+    tunnel = fabric.prepare(bench.topology, edit bench.legs, plans[at])
+    path.draining.push(Draining { tunnel, empty_at: 0s })
+    expect_largest_load(bench, plans[..at + 1])
+  }
+
+  keeper.change_path(edit bench.ledger, bench.legs, path, -1)
+  expect is_unbooked(bench)
+}
