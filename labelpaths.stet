@@ -9,6 +9,7 @@ pub module
 import ./src/backbone
 import ./src/event
 import ./src/label_path
+import ./src/paths
 import ./src/topology
 
 pub type Topology = topology.Topology
@@ -18,7 +19,7 @@ pub type Bandwidth = topology.Bandwidth
 pub type Delay = topology.Delay
 
 pub type Backbone = backbone.Backbone
-pub type PathId = label_path.PathId
+pub type PathId = paths.PathId
 pub type Protection = label_path.Protection
 
 // What a Backbone reports.

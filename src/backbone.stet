@@ -2,13 +2,13 @@
 
 part cuts, moves, recovery, reports, running
 
-import idmap { IdMap }
 import ./bookings { Bookkeeper }
 import ./event { Event, EventKind }
 import ./fabric { Fabric, Tunnel }
 import ./ledger { Ledger }
-import ./label_path { Draining, LabelPath, PathId, Protection, Status }
+import ./label_path { Draining, LabelPath, Protection, Status }
 import ./legs { LegId, Legs }
+import ./paths { PathId, Paths, Slot, never_sent }
 import ./planner { Planner, Request }
 import ./timers { Task, Timer, Timers }
 import ./topology { Bandwidth, Hop, Link, Router, Topology, TopologyError }
@@ -49,7 +49,7 @@ pub type Backbone {
   planner: Planner,
   traffic: Traffic,
   timers: Timers = Timers.new(),
-  paths: IdMap<LabelPath> = IdMap.new(),
+  paths: Paths = Paths.new(),
   events: List<Event> = [],  // Those that the caller hasn't been given yet.
 }
 
@@ -79,12 +79,13 @@ pub fn Backbone.reserve(
   plan = @planner.plan(@topology, edit @ledger, edit @legs, request, []) else fail Refusal.no_route
   @check_protection(plan, protection)
 
-  var tunnel = @fabric.prepare(@topology, edit @legs, plan)
+  var tunnel = @fabric.prepare(@topology, edit @legs, plan, @paths.next_slot())
   for _ in 0..tunnel.routers_waiting { @fabric.install_next_router(@topology, @legs, edit tunnel) }
 
   entrance = @fabric.entrance(@topology, @legs, tunnel)
-  id = PathId(@paths.add(LabelPath { request, protection, active: tunnel, entrance }).number())
+  id = @paths.add(LabelPath { request, protection, active: tunnel, entrance })
   @book(id)
+  @review(id)
   id
 }
 
@@ -97,38 +98,55 @@ fn Backbone.check_protection(self, plan: [LegId], protection: Protection) {
 // Gives a path up. Packets that are in it still arrive, so its bandwidth and labels are freed only
 // once they have had time to.
 pub fn Backbone.release(edit self, id: PathId) fails Refusal {
-  @path(id).is_released = true
-  if @paths.at(id.key()).busy_until(@legs, @now()) is some(time) {
-    @timers.set(time, id, :forget)
-  } else {
-    @forget(id)
-  }
+  @check_path(id)
+  @paths.release(id)
+  if @busy_until(id) is some(time) { @timers.set(time, id, :forget) } else { @forget(id) }
 }
 
 fn Backbone.forget(edit self, id: PathId) {
   @cancel(id)
-  path = @paths.remove(id.key()) else panic("a path is forgotten only once")
+  path = @paths.remove(id)
   path.each_tunnel(tunnel => @fabric.remove(@topology, edit @legs, tunnel))
 }
 
 // Whether a path has been reserved and not yet released.
-pub fn Backbone.has(self, id: PathId) -> Bool {
-  @paths.get(id.key()) is some(path) and not path.is_released
-}
+pub fn Backbone.has(self, id: PathId) -> Bool { @paths.is_reserved(id) }
 
 // Looks up an id that a caller gave.
 fn Backbone.path(self, id: PathId) -> edit LabelPath fails Refusal {
-  if not @has(id) { fail Refusal.unknown_path }
-  @paths.at(id.key())
+  @check_path(id)
+  @paths.at(id)
+}
+
+inline fn Backbone.check_path(self, id: PathId) {
+  if not @paths.is_reserved(id) { fail Refusal.unknown_path }
+}
+
+// The last moment at which a packet may be in one of a path's tunnels, or none if that has passed.
+fn Backbone.busy_until(self, id: PathId) -> Duration? {
+  sent = @paths.gate(id).last_sent
+  if sent == never_sent { return none }
+
+  last = sent + @paths.at(id).longest_transit(@legs)
+  if last >= @now() { last } else { none }
+}
+
+// Notes whether a path is protected, so that `status` seldom has to work it out. Call this whenever
+// the path gets a new tunnel.
+fn Backbone.review(edit self, id: PathId) {
+  path = @paths.at(id)
+  is_sure = path.emptying_detours == 0
+    and not path.any_plan(plan => not plan.all(leg => @legs.review(@ledger, leg)))
+  @paths.set_sure(id.slot(), is_sure)
 }
 
 fn Backbone.book(edit self, id: PathId) {
-  path = @paths.at(id.key())
+  path = @paths.at(id)
   @bookkeeper.change_path(edit @ledger, @legs, path, path.request.bandwidth)
 }
 
 // A path's links mustn't go down or come back between its booking and this.
 fn Backbone.cancel(edit self, id: PathId) {
-  path = @paths.at(id.key())
+  path = @paths.at(id)
   @bookkeeper.change_path(edit @ledger, @legs, path, -path.request.bandwidth)
 }

@@ -91,14 +91,14 @@ test "the routes of one path need the largest of their loads, under every cut" (
   var path = LabelPath {
     request: Request { source: Router(0), destination: Router(1), bandwidth: 1 },
     protection: :best_effort,
-    active: fabric.prepare(bench.topology, edit bench.legs, plans[0]),
+    active: fabric.prepare(bench.topology, edit bench.legs, plans[0], 0),
     entrance: 1,
   }
 
   keeper.change_path(edit bench.ledger, bench.legs, path, 1)
   for at in 1..3 {
     keeper.change_extra(edit bench.ledger, bench.legs, path, plans[at], 1)
-    tunnel = fabric.prepare(bench.topology, edit bench.legs, plans[at])
+    tunnel = fabric.prepare(bench.topology, edit bench.legs, plans[at], 0)
     path.draining.push(Draining { tunnel, empty_at: 0s })
     expect_largest_load(bench, plans[..at + 1])
   }

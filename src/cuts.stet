@@ -12,8 +12,13 @@ pub fn Backbone.cut(edit self, link: Link) fails TopologyError {
   @traffic.lose_packets_on(link, edit @events)
   @set_link_state(link, false)
 
-  affected =
-    @paths_where(path => path.any_plan(plan => plan.any(id => @legs.at(id).relies_on(link))))
+  // Nothing is ever booked that would take a path's protection away, so only a cut can.
+  var affected = List<Slot>()
+  for id in @legs.in_doubt() {
+    @legs.each_user(id, slot => @paths.set_sure(slot, false))
+    if @legs.at(id).relies_on(link) { @legs.each_user(id, slot => affected.push(slot)) }
+  }
+
   @spread_news(link, affected, :hear_of_cut(link))
 }
 
@@ -24,43 +29,54 @@ pub fn Backbone.repair(edit self, link: Link) fails TopologyError {
 
   for id in @set_link_state(link, true) { @let_detour_empty(id) }
 
-  waiting = @paths_where(path => not @legs.is_intact(path.newest_plan()))
+  var waiting = List<Slot>()
+  for slot in @paths.in_doubt() {
+    id = @paths.id_in(slot)
+    @review(id)
+    if not (@paths.is_sure_of(id) or @legs.is_intact(@paths.at(id).newest_plan())) {
+      waiting.push(slot)
+    }
+  }
+
   @spread_news(link, waiting, :hear_of_repair)
 }
 
 // Returns the paths that cross the link.
 fn Backbone.set_link_state(edit self, link: Link, is_up: Bool) -> ignorable List<PathId> {
-  crossing = @paths_where(path => path.any_plan(plan => @legs.find_link(plan, link) is not none))
+  crossing = @paths_crossing(link)
   for id in crossing { @cancel(id) }
 
   @topology.set_up(link, is_up)
   @ledger.follow_link_state(link, is_up)
-  @legs.follow_link_state(@topology)
+  @legs.follow_link_state(@topology, @ledger, link)
   for id in crossing {
-    @paths.at(id.key())
-      .each_tunnel(tunnel => @fabric.follow_link_state(@topology, @legs, tunnel, link))
+    @paths.at(id).each_tunnel(tunnel => @fabric.follow_link_state(@topology, @legs, tunnel, link))
     @book(id)
   }
 
+  @legs.review_all(@ledger)
   crossing
+}
+
+fn Backbone.paths_crossing(self, link: Link) -> List<PathId> {
+  var slots = List<Slot>()
+  for hop in link.hops() {
+    for id in @legs.over(hop) { @legs.each_user(id, slot => slots.push(slot)) }
+  }
+
+  @paths.ranked(slots)
 }
 
 // Notes that a path which has just left a detour may still have packets on it.
 fn Backbone.let_detour_empty(edit self, id: PathId) {
-  time = @paths.at(id.key()).busy_until(@legs, @now()) else return
-  @paths.at(id.key()).emptying_detours += 1
+  time = @busy_until(id) else return
+  @paths.at(id).emptying_detours += 1
   @timers.set(time, id, :clear_detour)
 }
 
 fn Backbone.clear_detour(edit self, id: PathId) {
-  if edit @paths.get(id.key()) is some(path) { path.emptying_detours -= 1 }
-}
+  if not @paths.has(id) { return }
 
-fn Backbone.paths_where(self, matches: fn(LabelPath) -> Bool) -> List<PathId> {
-  var ids = List<PathId>()
-  for position, path in @paths.values {
-    if matches(path) { ids.push(PathId(@paths.id_at(position).number())) }
-  }
-
-  ids
+  @paths.at(id).emptying_detours -= 1
+  @review(id)
 }

@@ -1,6 +1,6 @@
 // What a backbone reports as its time passes.
 
-import ./label_path { PathId }
+import ./paths { PathId }
 import ./topology { Link, Router }
 
 pub data Event { at: Duration, path: PathId, kind: EventKind }

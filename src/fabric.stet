@@ -2,6 +2,7 @@
 
 import ./forwarding { Action, Label, LabelStack, LabelTable }
 import ./legs { LegId, Legs }
+import ./paths { Slot }
 import ./topology { Hop, Link, Router, Topology }
 
 pub type Fabric { tables: List<LabelTable>, bypasses: Map<List<Hop>, Bypass> }
@@ -13,14 +14,16 @@ type Bypass { labels: List<Label>, users: Size }
 // A plan with a label at each router of its route. Routers are installed from the destination
 // backward, so that an installed one never sends to one that isn't.
 pub type Tunnel {
-  words: List<u32>,  // The plan and then the labels, which share one block of memory.
+  words: List<u32>,  // The plan, each leg's ticket and the labels, in one block of memory.
   leg_count: u32,
   pub readonly routers_waiting: u32,  // How many, counting from the source, aren't installed yet.
 }
 
 pub fn Tunnel.plan(self) -> [LegId] { @words[..@leg_count] }
 
-fn Tunnel.labels(self) -> [u32] { @words[@leg_count..] }
+fn Tunnel.tickets(self) -> [u32] { @words[@leg_count..2 * @leg_count] }
+
+fn Tunnel.labels(self) -> [u32] { @words[2 * @leg_count..] }
 
 pub fn Fabric.new(topology: Topology) -> Fabric {
   Fabric { tables: List.filled(topology.router_count(), LabelTable.new()), bypasses: Map() }
@@ -38,18 +41,24 @@ pub fn Fabric.next_hop(self, router: Router, edit stack: LabelStack) -> Hop? {
 pub fn Fabric.labels_in_use(self, router: Router) -> Int { @table_of(router).labels_in_use() }
 
 // Installs a plan's detours, and sets labels aside for its route.
-pub fn Fabric.prepare(edit self, topology: Topology, edit legs: Legs, plan: [LegId]) -> Tunnel {
+pub fn Fabric.prepare(
+  edit self,
+  topology: Topology,
+  edit legs: Legs,
+  plan: [LegId],
+  owner: Slot,
+) -> Tunnel {
+  var words = List<u32>()
+  words.reserve_exact(3 * plan.size + 1)
+  words.extend(plan)
   for id in plan {
     if not legs.is_used(id) and legs.at(id).has_detour() {
       @join_bypass(topology, legs.at(id).detour_hops())
     }
 
-    legs.join(id)
+    words.push(legs.join(id, owner))
   }
 
-  var words = List<u32>()
-  words.reserve_exact(2 * plan.size + 1)
-  words.extend(plan)
   for at in 0..=plan.size {
     words.push(@table_of(legs.router_at(topology, plan, at)).allocate())
   }
@@ -100,8 +109,8 @@ pub fn Fabric.remove(edit self, topology: Topology, edit legs: Legs, tunnel: Tun
     @table_of(legs.router_at(topology, tunnel.plan(), at)).release(label)
   }
 
-  for id in tunnel.plan() {
-    legs.leave(id)
+  for at, id in tunnel.plan() {
+    legs.leave(id, tunnel.tickets()[at])
     if not legs.is_used(id) and legs.at(id).has_detour() {
       @leave_bypass(topology, legs.at(id).detour_hops())
     }

@@ -3,7 +3,7 @@ import ./workbench { Workbench }
 
 fn Fabric.prepare_along(edit self, edit bench: Workbench, routers: [u32]) -> Tunnel {
   plan = bench.plan_along(routers, 1)
-  @prepare(bench.topology, edit bench.legs, plan)
+  @prepare(bench.topology, edit bench.legs, plan, 0)
 }
 
 fn Fabric.install_along(edit self, edit bench: Workbench, routers: [u32]) -> Tunnel {

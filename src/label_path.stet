@@ -1,16 +1,10 @@
 // What the backbone remembers about one path.
 
-import idmap
 import ./fabric { Tunnel }
 import ./forwarding { Label }
 import ./ledger { Ledger }
 import ./legs { LegId, Legs }
 import ./planner { Request }
-
-// Names a path in the Backbone that reserved it. A released path's id is never used again.
-pub type PathId = distinct u64
-
-internal fn PathId.key(self) -> idmap.Id<LabelPath> { idmap.Id.from_number(u64(self)) }
 
 pub type Protection =
   | required     // Refuse a route unless every link has a detour.
@@ -32,8 +26,6 @@ pub data LabelPath {
   // Those that may still have packets, though their links are repaired.
   emptying_detours: Size = 0,
   moves_begun: Int = 0,
-  last_sent: Duration? = none,
-  is_released: Bool = false,  // If so, it's kept only for the packets that are still in it.
 }
 
 // A tunnel that the path has moved off, but that may still have packets in it.
@@ -58,13 +50,11 @@ pub fn LabelPath.any_plan(self, matches: fn([LegId]) -> Bool) -> Bool {
   is_found
 }
 
-// The last moment at which a packet may be in one of its tunnels, or none if that has passed.
-pub fn LabelPath.busy_until(self, legs: Legs, now: Duration) -> Duration? {
-  sent = try @last_sent
-  var last = sent
-  @each_tunnel(tunnel => { last = max(last, sent + legs.longest_transit(tunnel.plan())) })
-
-  if last >= now { last } else { none }
+// The longest that a packet can take in any of its tunnels.
+pub fn LabelPath.longest_transit(self, legs: Legs) -> Duration {
+  var longest = 0s
+  @each_tunnel(tunnel => { longest = max(longest, legs.longest_transit(tunnel.plan())) })
+  longest
 }
 
 pub fn LabelPath.status(self, legs: Legs, ledger: Ledger) -> Status {
@@ -76,7 +66,7 @@ pub fn LabelPath.status(self, legs: Legs, ledger: Ledger) -> Status {
 
   // The promise covers the packets that are still on an old route, and those about to take a new
   // one.
-  if @any_plan(plan => not plan.all(id => legs.at(id).is_protected(ledger))) {
+  if @any_plan(plan => not plan.all(id => legs.is_protected(ledger, id))) {
     :unprotected
   } else {
     :protected

@@ -12,7 +12,7 @@ const blockage = 1 << 61
 
 pub type Ledger {
   budgets: List<Budget>,     // By hop.
-  cells: List<List<Cell>>,   // By hop.
+  cells: List<List<Cell>>,   // By hop, each beginning with the idle cell.
   standby: List<Int> = [0],  // By cell.
   purposes: List<Purpose> = [Purpose { guarded: Link(0), users: 1 }],
   cell_for: Map<(Hop, Link), Cell> = Map(),
@@ -73,6 +73,24 @@ pub fn Ledger.change_working(edit self, hop: Hop, change: Int) {
 
 pub inline fn Ledger.change_standby(edit self, step: Step, change: Int) {
   @budgets[Int(step.hop)].change_standby(edit @standby, @cells[Int(step.hop)], step.cell, change)
+}
+
+// The links that have a cell on this hop, which include all those whose detours cross it.
+pub fn Ledger.guarded_links(self, hop: Hop) -> List<Link> {
+  @cells[Int(hop)][1..].map(cell => @purposes[cell].guarded)
+}
+
+// Visits each link that some cut would overload, or whose own cut would overload a hop that it has
+// a cell on. A link that is down counts as overloaded.
+pub fn Ledger.each_strained_link(self, visit: fn(Link)) {
+  for hop, budget in @budgets {
+    if budget.has_room(0) { continue }
+
+    visit(Hop(u32(hop)).link())
+    for cell in @cells[hop][1..] {
+      if not budget.has_room_beside(@standby[cell], 0) { visit(@purposes[cell].guarded) }
+    }
+  }
 }
 
 // Finds or makes a hop's cell for a link. It lasts until each such step has been closed.

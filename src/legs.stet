@@ -4,6 +4,7 @@
 part plan
 
 import ./ledger { Ledger, Step }
+import ./paths { Slot }
 import ./topology { Hop, Link, Router, Topology }
 
 pub type LegId = u32
@@ -44,9 +45,15 @@ fn Leg.follow_link_state(edit self, topology: Topology) {
   @has_whole_detour = @has_detour() and @detour.all(step => topology.is_up(step.hop.link()))
 }
 
+// The path of each tunnel that takes a leg. A tunnel's ticket is its position here.
+type Users { slots: List<Slot> = [], free_tickets: List<u32> = [] }
+
+const nobody = u32.max_value()
+
 pub type Legs {
   items: List<Leg> = [],
-  users: List<u32> = [],      // By leg.
+  users: List<Users> = [],
+  is_sure: List<Bool> = [],   // Whether the leg is known to be protected.
   by_hop: List<List<LegId>>,  // The quickest detour is first, and a missing one is last.
   free: List<LegId> = [],
 
@@ -105,7 +112,9 @@ fn Legs.add(edit self, topology: Topology, edit ledger: Ledger, hop: Hop, detour
   place = @over(hop).partition_point(other => rank(@items[other]) <= rank(leg))
   id = @free.pop() else u32(@items.size)
   if id < @items.size { @items[id] = leg } else { @items.push(leg) }
-  @users.grow_to(@items.size, 0)
+  @users.grow_to(@items.size, Users {})
+  @is_sure.grow_to(@items.size, false)
+  @is_sure[id] = false
   @by_hop[Int(hop)].insert(place, id)
   @step_count += detour.size
   id
@@ -121,7 +130,7 @@ pub fn Legs.tidy(edit self, edit ledger: Ledger) {
 
 fn Legs.sweep(edit self, edit ledger: Ledger) {
   for edit ids in @by_hop {
-    for id in ids.filter(each => @users[each] == 0) {
+    for id in ids.filter(each => @users[each].slots.is_empty()) {
       edit leg = @items[id]
       @step_count -= leg.detour.size
       for step in leg.detour + leg.blockers.take() { ledger.close_step(step) }
@@ -129,19 +138,83 @@ fn Legs.sweep(edit self, edit ledger: Ledger) {
       @free.push(id)
     }
 
-    ids.retain(id => @users[id] > 0)
+    ids.retain(id => not @users[id].slots.is_empty())
   }
 
   @sweep_at = 2 * @step_count + steps_per_hop * @by_hop.size
 }
 
-pub fn Legs.is_used(self, id: LegId) -> Bool { @users[id] > 0 }
+pub fn Legs.is_used(self, id: LegId) -> Bool { not @users[id].slots.is_empty() }
 
-pub fn Legs.join(edit self, id: LegId) { @users[id] += 1 }
+// Returns the ticket to leave with.
+pub fn Legs.join(edit self, id: LegId, slot: Slot) -> u32 {
+  edit users = @users[id]
+  if users.free_tickets.pop() is some(ticket) {
+    users.slots[ticket] = slot
+    return ticket
+  }
 
-pub fn Legs.leave(edit self, id: LegId) { @users[id] -= 1 }
+  users.slots.push(slot)
+  u32(users.slots.size - 1)
+}
 
-// Call this after a cut or a repair.
-pub fn Legs.follow_link_state(edit self, topology: Topology) {
-  for edit leg in @items { leg.follow_link_state(topology) }
+pub fn Legs.leave(edit self, id: LegId, ticket: u32) {
+  edit users = @users[id]
+  users.slots[ticket] = nobody
+  users.free_tickets.push(ticket)
+  if users.free_tickets.size == users.slots.size { users = Users {} }
+}
+
+pub fn Legs.each_user(self, id: LegId, visit: fn(Slot)) {
+  for slot in @users[id].slots {
+    if slot != nobody { visit(slot) }
+  }
+}
+
+// The legs whose hop or detour may be this hop's. No other leg's is.
+pub fn Legs.near(self, ledger: Ledger, hop: Hop) -> List<LegId> {
+  var ids = copy @over(hop)
+  for link in ledger.guarded_links(hop) {
+    for guarded in link.hops() { ids.extend(@over(guarded)) }
+  }
+
+  ids
+}
+
+// Call this after a link is cut or repaired.
+pub fn Legs.follow_link_state(edit self, topology: Topology, ledger: Ledger, link: Link) {
+  for hop in link.hops() {
+    for id in @near(ledger, hop) { @items[id].follow_link_state(topology) }
+  }
+}
+
+pub fn Legs.is_protected(self, ledger: Ledger, id: LegId) -> Bool {
+  @is_sure[id] or @items[id].is_protected(ledger)
+}
+
+// Like `is_protected`, but remembers the answer. Every path has to be in the ledger.
+pub fn Legs.review(edit self, ledger: Ledger, id: LegId) -> ignorable Bool {
+  @is_sure[id] = @is_protected(ledger, id)
+  @is_sure[id]
+}
+
+// Call this once the bookings have followed a cut or a repair.
+pub fn Legs.review_all(edit self, ledger: Ledger) {
+  ledger.each_strained_link(link => {
+    for hop in link.hops() {
+      for id in @by_hop[Int(hop)] { @is_sure[id] = false }
+    }
+  })
+
+  for id in @in_doubt() { @review(ledger, id) }
+}
+
+// The legs in use that aren't known to be protected.
+pub fn Legs.in_doubt(self) -> List<LegId> {
+  var ids = List<LegId>()
+  for id, is_sure in @is_sure {
+    if not is_sure and @is_used(u32(id)) { ids.push(u32(id)) }
+  }
+
+  ids
 }

@@ -45,7 +45,7 @@ fn Backbone.route_over(self, links: [Link], request: Request) -> List<Hop> {
 // of its tunnels needs, so a plan that fits there also fits beside the tunnels that it has.
 fn Backbone.best_plan(edit self, id: PathId) -> List<LegId>? {
   @cancel(id)
-  path = @paths.at(id.key())
+  path = @paths.at(id)
   plan = @planner.plan(@topology, edit @ledger, edit @legs, path.request, path.active.plan())
   @book(id)
   plan
@@ -53,7 +53,7 @@ fn Backbone.best_plan(edit self, id: PathId) -> List<LegId>? {
 
 fn Backbone.plan_along(edit self, id: PathId, route: [Hop]) -> List<LegId> {
   @cancel(id)
-  bandwidth = @paths.at(id.key()).request.bandwidth
+  bandwidth = @paths.at(id).request.bandwidth
   plan = @planner.add_detours(@topology, edit @ledger, edit @legs, route, bandwidth)
   @book(id)
   plan
@@ -62,7 +62,7 @@ fn Backbone.plan_along(edit self, id: PathId, route: [Hop]) -> List<LegId> {
 // A path may always use the hops that it's on.
 fn Backbone.first_full_hop(edit self, id: PathId, route: [Hop]) -> Hop? {
   @cancel(id)
-  path = @paths.at(id.key())
+  path = @paths.at(id)
   held = @legs.route(path.active.plan())
   at = route.find_where(hop => not (@ledger.has_room(hop, path.request.bandwidth) or held.has(hop)))
   @book(id)
@@ -76,20 +76,21 @@ fn Backbone.begin_move(edit self, id: PathId, plan: [LegId]) {
   var reaches_destination = @now()
   for leg in plan { reaches_destination += @topology.delay(@legs.at(leg).hop) }
 
-  edit path = @paths.at(id.key())
+  edit path = @paths.at(id)
   @bookkeeper.change_extra(edit @ledger, @legs, path, plan, path.request.bandwidth)
-  path.replacement = @fabric.prepare(@topology, edit @legs, plan)
+  path.replacement = @fabric.prepare(@topology, edit @legs, plan, id.slot())
   path.moves_begun += 1
   @timers.set(reaches_destination, id, :install(path.moves_begun))
+  @review(id)
 }
 
 fn Backbone.drop_replacement(edit self, id: PathId) {
-  if @paths.at(id.key()).replacement.take() is some(tunnel) { @take_down(id, tunnel) }
+  if @paths.at(id).replacement.take() is some(tunnel) { @take_down(id, tunnel) }
 }
 
 // Frees the bandwidth and labels of a tunnel that has just been taken from its path.
 fn Backbone.take_down(edit self, id: PathId, tunnel: Tunnel) {
-  path = @paths.at(id.key())
+  path = @paths.at(id)
   @bookkeeper.change_extra(edit @ledger, @legs, path, tunnel.plan(), -path.request.bandwidth)
   @fabric.remove(@topology, edit @legs, tunnel)
 }
@@ -99,8 +100,9 @@ fn Backbone.continue_move(edit self, id: PathId, move_number: Int) {
   now = @now()
 
   // The path may have been released or moved again since, or this move given up.
-  edit path = @paths.get(id.key()) else return
-  if path.is_released or path.moves_begun != move_number { return }
+  if not @has(id) { return }
+  edit path = @paths.at(id)
+  if path.moves_begun != move_number { return }
   edit tunnel = path.replacement else return
 
   if @legs.is_cut(tunnel.plan()) {
@@ -125,7 +127,7 @@ fn Backbone.abandon_move(edit self, id: PathId) {
 
 fn Backbone.switch_over(edit self, id: PathId) {
   now = @now()
-  edit path = @paths.at(id.key())
+  edit path = @paths.at(id)
   tunnel = path.replacement.take() else panic("only a move in progress switches over")
   path.entrance = @fabric.entrance(@topology, @legs, tunnel)
 
@@ -141,9 +143,12 @@ fn Backbone.retire(edit self, id: PathId) {
   now = @now()
 
   // A path that's forgotten takes its tunnels with it.
-  edit path = @paths.get(id.key()) else return
+  if not @paths.has(id) { return }
+
+  edit path = @paths.at(id)
   at = path.draining.find_where(each => each.empty_at <= now) else panic("each has its own timer")
   tunnel = path.draining.remove(at).tunnel
   @take_down(id, tunnel)
+  @review(id)
   @retry_missing_detours(id)
 }

@@ -113,7 +113,7 @@ pub fn Planner.renew_detours(
 ) -> List<LegId> {
   legs.tidy(edit ledger)
   plan.map(id => {
-    if legs.at(id).is_protected(ledger) and @is_blocked(ledger, legs.at(id).blockers, bandwidth) {
+    if legs.is_protected(ledger, id) and @is_blocked(ledger, legs.at(id).blockers, bandwidth) {
       return id
     }
 

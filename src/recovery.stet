@@ -5,8 +5,9 @@ part of backbone
 
 // Sends the news about a link to the sources of these paths. It spreads from both of the link's
 // ends over the links that are up, so a source that is cut off from both never hears.
-fn Backbone.spread_news(edit self, link: Link, ids: [PathId], task: Task) {
-  sources = ids.map(id => @paths.at(id.key()).request.source)
+fn Backbone.spread_news(edit self, link: Link, slots: [Slot], task: Task) {
+  ids = @paths.ranked(slots)
+  sources = ids.map(id => @paths.at(id).request.source)
   for at, delay in @planner.delays_from(@topology, link, sources) {
     if delay is some(wait) { @timers.set(@now() + wait, ids[at], task) }
   }
@@ -23,11 +24,9 @@ fn Backbone.hear_of_cut(edit self, id: PathId, link: Link) {
 fn Backbone.recover(edit self, id: PathId) {
   if not @has(id) { return }
 
-  if @paths.at(id.key()).replacement is some(tunnel) and @legs.is_cut(tunnel.plan()) {
-    @abandon_move(id)
-  }
+  if @paths.at(id).replacement is some(tunnel) and @legs.is_cut(tunnel.plan()) { @abandon_move(id) }
 
-  if not @legs.is_cut(@paths.at(id.key()).newest_plan()) {
+  if not @legs.is_cut(@paths.at(id).newest_plan()) {
     @restore_detours(id)
     return
   }
@@ -40,14 +39,14 @@ fn Backbone.recover(edit self, id: PathId) {
 fn Backbone.retry_missing_detours(edit self, id: PathId) {
   if not @has(id) { return }
 
-  plan = @paths.at(id.key()).newest_plan()
+  plan = @paths.at(id).newest_plan()
   if @legs.lacks_a_detour(plan) and not @legs.is_cut(plan) { @restore_detours(id) }
 }
 
 // Packets may enter a detour at any moment, so new ones come by a move along the same route. Each
 // such move has to guard more links, so a path can't go on moving forever.
 fn Backbone.restore_detours(edit self, id: PathId) {
-  path = @paths.at(id.key())
+  path = @paths.at(id)
   current = path.newest_plan()
   link = @legs.unguarded_link(current) else return
   guarded = @legs.guarded_count(current)

@@ -16,7 +16,8 @@ pub data Visit { router: Router, labels: List<u32>, link: Link? }
 pub data Usage { capacity: Bandwidth, working: Int, spare: Int }
 
 pub fn Backbone.status(self, id: PathId) -> Status fails Refusal {
-  @path(id).status(@legs, @ledger)
+  @check_path(id)
+  if @paths.is_sure_of(id) { :protected } else { @paths.at(id).status(@legs, @ledger) }
 }
 
 // The route that new packets are sent on, with its detours.

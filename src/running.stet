@@ -8,8 +8,9 @@ pub fn Backbone.now(self) -> Duration { @traffic.now() }
 // Sends a packet on a path now, and returns its number. The backbone numbers packets from 0.
 pub fn Backbone.send(edit self, id: PathId) -> ignorable Int fails Refusal {
   now = @now()
-  edit path = @path(id)
-  path.last_sent = now
+  @check_path(id)
+  @paths.gate(id).last_sent = now
+  path = @paths.at(id)
   (source, label) = (path.request.source, path.entrance)
   @traffic.send(@topology, @fabric, id, source, label, edit @events)
 }

@@ -1,6 +1,6 @@
 // What the backbone has yet to do for its paths, and when.
 
-import ./label_path { PathId }
+import ./paths { PathId }
 import ./topology { Link }
 
 pub type Task =

@@ -7,7 +7,7 @@ import ./calendar { Calendar }
 import ./event { Event, EventKind }
 import ./fabric { Fabric }
 import ./forwarding { Label, LabelStack }
-import ./label_path { PathId }
+import ./paths { PathId }
 import ./topology { Hop, Link, Router, Topology }
 
 // A packet on its way along a hop, whose far end it reaches at the time `arrives`.
