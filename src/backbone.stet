@@ -1,7 +1,9 @@
 // The simulated backbone, which ties the planner, the ledger and the label tables together.
 
-part cuts, moves, recovery, reports, running
+part cuts, moves, recovery, reports, running, sending
 
+import bitset { BitSet }
+import hint
 import ./bookings { Bookkeeper }
 import ./event { Event, EventKind }
 import ./fabric { Fabric, Tunnel }
@@ -50,6 +52,8 @@ pub type Backbone {
   traffic: Traffic,
   timers: Timers = Timers.new(),
   paths: Paths = Paths.new(),
+  clock: Duration = 0s,
+  last_event_count: Int = 0,
   events: List<Event> = [],  // Those that the caller hasn't been given yet.
 }
 
@@ -86,6 +90,7 @@ pub fn Backbone.reserve(
   id = @paths.add(LabelPath { request, protection, active: tunnel, entrance })
   @book(id)
   @review(id)
+  @probe(id)
   id
 }
 
@@ -104,6 +109,7 @@ pub fn Backbone.release(edit self, id: PathId) fails Refusal {
 }
 
 fn Backbone.forget(edit self, id: PathId) {
+  @count_packets(id)
   @cancel(id)
   path = @paths.remove(id)
   path.each_tunnel(tunnel => @fabric.remove(@topology, edit @legs, tunnel))

@@ -99,7 +99,7 @@ test "the routes of one path need the largest of their loads, under every cut" (
   for at in 1..3 {
     keeper.change_extra(edit bench.ledger, bench.legs, path, plans[at], 1)
     tunnel = fabric.prepare(bench.topology, edit bench.legs, plans[at], 0)
-    path.draining.push(Draining { tunnel, empty_at: 0s })
+    path.draining.push(Draining { tunnel, entrance: 1, empty_at: 0s, next_packet: 0 })
     expect_largest_load(bench, plans[..at + 1])
   }
 

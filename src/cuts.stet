@@ -9,8 +9,8 @@ pub fn Backbone.cut(edit self, link: Link) fails TopologyError {
   @topology.check_link(link)
   if not @topology.is_up(link) { return }
 
-  @traffic.lose_packets_on(link, edit @events)
   @set_link_state(link, false)
+  @traffic.lose_packets_on(link, edit @events)
 
   // Nothing is ever booked that would take a path's protection away, so only a cut can.
   var affected = List<Slot>()
@@ -43,6 +43,9 @@ pub fn Backbone.repair(edit self, link: Link) fails TopologyError {
 
 // Returns the paths that cross the link.
 fn Backbone.set_link_state(edit self, link: Link, is_up: Bool) -> ignorable List<PathId> {
+  loading = @paths_loading(link.hops())
+  @recall_packets(loading)
+
   crossing = @paths_crossing(link)
   for id in crossing { @cancel(id) }
 
@@ -54,6 +57,7 @@ fn Backbone.set_link_state(edit self, link: Link, is_up: Bool) -> ignorable List
     @book(id)
   }
 
+  for id in loading { @probe(id) }
   @legs.review_all(@ledger)
   crossing
 }

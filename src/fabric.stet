@@ -38,6 +38,34 @@ pub fn Fabric.next_hop(self, router: Router, edit stack: LabelStack) -> Hop? {
   }
 }
 
+// Forwards a packet through the tables as they are now, and visits each hop that it's sent on, with
+// its labels there. Returns the router that delivers it, or none if it meets a link that is down.
+pub fn Fabric.follow(
+  self,
+  topology: Topology,
+  source: Router,
+  label: Label,
+  visit: fn(Hop, LabelStack),
+) -> Router? {
+  var router = source, stack = LabelStack.of(label)
+  while @next_hop(router, edit stack) is some(hop) {
+    visit(hop, stack)
+    if not topology.is_up(hop.link()) { return none }
+    router = topology.target(hop)
+  }
+
+  router
+}
+
+// What `follow` visits.
+pub type Trail = List<(Hop, LabelStack)>
+
+pub fn Fabric.trail(self, topology: Topology, source: Router, label: Label) -> Trail {
+  var trail: Trail = []
+  _ = @follow(topology, source, label, (hop, stack) => trail.push((hop, stack)))
+  trail
+}
+
 pub fn Fabric.labels_in_use(self, router: Router) -> Int { @table_of(router).labels_in_use() }
 
 // Installs a plan's detours, and sets labels aside for its route.

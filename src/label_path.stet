@@ -29,7 +29,17 @@ pub data LabelPath {
 }
 
 // A tunnel that the path has moved off, but that may still have packets in it.
-pub data Draining { tunnel: Tunnel, empty_at: Duration }
+pub data Draining {
+  tunnel: Tunnel,
+  entrance: Label,
+  empty_at: Duration,
+  next_packet: Int,  // All its packets have lower numbers than this.
+}
+
+// The label that one of its packets, which hasn't arrived yet, was sent with.
+pub fn LabelPath.entrance_of(self, packet: Int) -> Label {
+  @draining.first_where(each => packet < each.next_packet)?.entrance else @entrance
+}
 
 pub fn LabelPath.is_moving(self) -> Bool { @replacement is not none or not @draining.is_empty() }
 

@@ -126,14 +126,15 @@ fn Backbone.abandon_move(edit self, id: PathId) {
 }
 
 fn Backbone.switch_over(edit self, id: PathId) {
-  now = @now()
-  edit path = @paths.at(id)
-  tunnel = path.replacement.take() else panic("only a move in progress switches over")
-  path.entrance = @fabric.entrance(@topology, @legs, tunnel)
+  @count_packets(id)
 
-  previous = replace(edit path.active, tunnel)
-  empty_at = now + @legs.longest_transit(previous.plan())
-  path.draining.push(Draining { tunnel: previous, empty_at })
+  edit path = @paths.at(id)
+  ready = path.replacement.take() else panic("only a move in progress switches over")
+  entrance = replace(edit path.entrance, @fabric.entrance(@topology, @legs, ready))
+  tunnel = replace(edit path.active, ready)
+  empty_at = @clock + @legs.longest_transit(tunnel.plan())
+  path.draining.push(Draining { tunnel, entrance, empty_at, next_packet: @traffic.sent })
+  @probe(id)
   @timers.set(empty_at, id, :retire)
   @report(id, :moved)
 }

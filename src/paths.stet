@@ -1,6 +1,7 @@
 // All of a backbone's paths, by id.
 
 import ./label_path { LabelPath }
+import ./topology { Router }
 
 // Names a path in the Backbone that reserved it. A released path's id is never used again.
 pub type PathId = distinct u64
@@ -18,7 +19,14 @@ type Tenancy =
   | vacant
 
 // What's needed of a path to send on it. It's kept apart from the rest, to stay in the cache.
-pub type Gate { generation: u32, tenancy: Tenancy, pub last_sent: Duration = never_sent }
+pub type Gate {
+  generation: u32,
+  tenancy: Tenancy,
+  pub transit: u32 = 0,  // The microseconds that an express packet takes, or 0 if none can be sent.
+  pub destination: Router = Router(0),
+  pub last_sent: Duration = never_sent,
+  pub uncounted: Int = 0,  // The express packets that the hops' counts don't have yet.
+}
 
 pub const never_sent = -1us
 

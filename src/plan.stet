@@ -47,3 +47,15 @@ pub fn Legs.guarded_count(self, plan: [LegId]) -> Int {
 pub fn Legs.is_intact(self, plan: [LegId]) -> Bool {
   plan.all(id => not @items[id].is_cut and @items[id].has_whole_detour)
 }
+
+// Visits the hops that a packet would take now, if the plan isn't broken.
+pub fn Legs.each_hop_taken(self, plan: [LegId], visit: fn(Hop)) {
+  for id in plan {
+    leg = @items[id]
+    if leg.is_cut {
+      for step in leg.detour { visit(step.hop) }
+    } else {
+      visit(leg.hop)
+    }
+  }
+}

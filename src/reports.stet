@@ -56,12 +56,6 @@ pub fn Backbone.usage(self, from: Router, link: Link) -> Usage fails Refusal | T
   }
 }
 
-// How many packets have crossed a link from this router.
-pub fn Backbone.packets_carried(self, from: Router, link: Link) -> Int
-    fails Refusal | TopologyError {
-  @traffic.carried_by(@hop_from(from, link))
-}
-
 pub fn Backbone.labels_in_use(self, router: Router) -> Int fails TopologyError {
   @topology.check_router(router)
   @fabric.labels_in_use(router)

@@ -1,42 +1,38 @@
-// Sending packets, and letting simulated time pass.
+// Letting simulated time pass.
 
 part of backbone
 
 // The time since the backbone was made.
-pub fn Backbone.now(self) -> Duration { @traffic.now() }
-
-// Sends a packet on a path now, and returns its number. The backbone numbers packets from 0.
-pub fn Backbone.send(edit self, id: PathId) -> ignorable Int fails Refusal {
-  now = @now()
-  @check_path(id)
-  @paths.gate(id).last_sent = now
-  path = @paths.at(id)
-  (source, label) = (path.request.source, path.entrance)
-  @traffic.send(@topology, @fabric, id, source, label, edit @events)
-}
+pub fn Backbone.now(self) -> Duration { @clock }
 
 // Lets time pass, and returns all that has happened since events were last returned, in order.
 pub fn Backbone.advance(edit self, by: Duration) -> List<Event> {
   require by >= 0s
 
-  @run_until(@now() + by)
+  // A step tends to have about as many events as the last, so the list seldom has to grow.
+  time = @clock + by
+  @events.reserve(min(@last_event_count * 9 / 8, @traffic.most_express_due(time)))
+  @run_until(time)
+  @last_event_count = @events.size
   replace(edit @events, [])
 }
 
 // Like `advance`, but goes on until nothing more is going to happen.
 pub fn Backbone.settle(edit self) -> List<Event> {
-  while (@timers.next_time() else @traffic.last_arrival()) is some(time) { @run_until(time) }
+  while (@timers.next_time() else @traffic.some_arrival()) is some(time) { @run_until(time) }
   replace(edit @events, [])
 }
 
-// At any one instant, packets move before timers go off.
+// Timers change only tunnels that have no packets, so all the packets can move first.
 fn Backbone.run_until(edit self, time: Duration) {
+  @traffic.run_until(time, @topology, @fabric)
   while @timers.pop_due(time) is some(timer) {
-    @traffic.run_until(timer.at, @topology, @fabric, edit @events)
+    @clock = timer.at
     @handle(timer)
   }
 
-  @traffic.run_until(time, @topology, @fabric, edit @events)
+  @clock = time
+  @traffic.report_until(time, edit @events)
 }
 
 fn Backbone.handle(edit self, timer: Timer) {
@@ -50,7 +46,8 @@ fn Backbone.handle(edit self, timer: Timer) {
   }
 }
 
+// At any one instant, packets are reported first.
 fn Backbone.report(edit self, path: PathId, kind: EventKind) {
-  at = @now()
-  @events.push(Event { at, path, kind })
+  @traffic.report_until(@clock, edit @events)
+  @events.push(Event { at: @clock, path, kind })
 }

@@ -1,11 +1,12 @@
-// The packets that are crossing the backbone, and the simulated clock.
+// The packets that are crossing the backbone.
 //
 // Packets don't affect each other. So while the label tables stay the same, they can be moved in
 // any order, and only the outcomes have to be sorted.
 
 import ./calendar { Calendar }
 import ./event { Event, EventKind }
-import ./fabric { Fabric }
+import ./express { Express, Parcel }
+import ./fabric { Fabric, Trail }
 import ./forwarding { Label, LabelStack }
 import ./paths { PathId }
 import ./topology { Hop, Link, Router, Topology }
@@ -17,25 +18,109 @@ type Packet { number: Int, path: PathId, labels: LabelStack, hop: Hop, arrives: 
 type Outcome { number: Int, event: Event }
 
 pub type Traffic {
-  in_flight: Calendar<Packet> = Calendar.new(),
-  sent: Int = 0,
-  carried: List<Int>,  // By hop.
+  in_flight: Calendar<Packet> = Calendar.new(),  // Those that go hop by hop.
+  express: Express = Express.new(),
+  pub readonly sent: Int = 0,
+  started: Int = 0,  // The packets from this number on were sent since the clock last ran.
 
-  // These are empty between calls, and kept only for their memory.
-  moving: List<Packet> = [],
-  outcomes: List<Outcome> = [],
+  // By hop. An express packet is counted for its whole way at once, before or after it arrives.
+  carried: List<Int>,
+
+  outcomes: List<Outcome> = [],  // Those not reported yet, with the earliest last.
+  moving: List<Packet> = [],     // This is empty between calls, and kept only for its memory.
 }
 
 pub fn Traffic.new(topology: Topology) -> Traffic {
   Traffic { carried: List.filled(2 * topology.link_count(), 0) }
 }
 
-pub fn Traffic.now(self) -> Duration { @in_flight.now }
+fn Traffic.now(self) -> Duration { @in_flight.now }
 
-pub fn Traffic.carried_by(self, hop: Hop) -> Int { @carried[Int(hop)] }
+// A time at which some packet reaches a router, or none if there are no packets.
+pub fn Traffic.some_arrival(self) -> Duration? {
+  @express.last_arrival().map(time => time * 1us) else @in_flight.latest(packet => packet.arrives)
+}
 
-// When every packet will have finished the hop that it's on, or none if there are no packets.
-pub fn Traffic.last_arrival(self) -> Duration? { @in_flight.latest(packet => packet.arrives) }
+// Returns false if packets that take this long can't go by express.
+pub fn Traffic.prepare_express(edit self, transit: Duration) -> Bool {
+  @express.prepare_for(transit.micros())
+}
+
+// Returns the packet's number, or none if it has to go hop by hop.
+pub inline fn Traffic.send_express(edit self, arrives: Int, path: PathId, to: Router) -> Int? {
+  if not @express.accepts(arrives) { return none }
+
+  number = @sent
+  @sent += 1
+  @express.add(arrives, number, path, to)
+  number
+}
+
+pub fn Traffic.count_express(edit self, hop: Hop, count: Int) { @carried[Int(hop)] += count }
+
+pub fn Traffic.most_express_due(self, time: Duration) -> Int { @express.most_due(time.micros()) }
+
+// A hop's count, less the express packets that have yet to cross it. `may_cross` has to match their
+// paths, and `trail_of` gives the way of a path's packet.
+pub fn Traffic.carried_by(
+  self,
+  topology: Topology,
+  hop: Hop,
+  may_cross: fn(PathId) -> Bool,
+  trail_of: fn(PathId, Int) -> Trail,
+) -> Int {
+  var count = @carried[Int(hop)]
+  for (parcel, arrives) in @express.find_all(may_cross) {
+    trail = trail_of(parcel.path, parcel.number)
+    (at, _) = @locate(topology, parcel, arrives * 1us, trail)
+    count -= trail[at..].count(((ahead, _)) => ahead == hop)
+  }
+
+  count
+}
+
+// Puts the express packets of the paths that match on the hops that they have reached. They have to
+// have been counted.
+pub fn Traffic.recall(
+  edit self,
+  topology: Topology,
+  matches: fn(PathId) -> Bool,
+  trail_of: fn(PathId, Int) -> Trail,
+) {
+  for (parcel, end) in @express.remove_all(matches) {
+    trail = trail_of(parcel.path, parcel.number)
+    (at, arrives) = @locate(topology, parcel, end * 1us, trail)
+    for (ahead, _) in trail[at..] { @carried[Int(ahead)] -= 1 }
+
+    (hop, labels) = trail[at]
+    @in_flight.add(arrives, Packet {
+      number: parcel.number,
+      path: parcel.path,
+      labels,
+      hop,
+      arrives,
+    })
+  }
+}
+
+// Which hop of its trail an express packet is on, and when it gets to the end of that hop.
+fn Traffic.locate(
+  self,
+  topology: Topology,
+  parcel: Parcel,
+  end: Duration,
+  trail: Trail,
+) -> (Int, Duration) {
+  var at = trail.size - 1, arrives = end
+  while at > 0 {
+    // Until the clock runs, a packet stays on its first hop, even if that takes no time.
+    left = arrives - topology.delay(trail[at].0)
+    if left <= @now() and parcel.number < @started { break }
+    (at, arrives) = (at - 1, left)
+  }
+
+  (at, arrives)
+}
 
 // Hands a new packet to a router, which sends it on at once. Returns the packet's number.
 pub fn Traffic.send(
@@ -62,14 +147,9 @@ pub fn Traffic.send(
   number
 }
 
-// Moves the clock and the packets on, and appends what became of them, in order of time.
-pub fn Traffic.run_until(
-  edit self,
-  time: Duration,
-  topology: Topology,
-  fabric: Fabric,
-  edit events: List<Event>,
-) {
+// Moves the packets on. The caller then has to report on them until the same time.
+pub fn Traffic.run_until(edit self, time: Duration, topology: Topology, fabric: Fabric) {
+  @started = @sent
   @in_flight.advance_to(time, edit @moving)
 
   // Each pass takes every packet one hop. Their lookups don't depend on each other, so the cache
@@ -95,22 +175,33 @@ pub fn Traffic.run_until(
     @moving.truncate(kept)
   }
 
-  @report_outcomes(edit events)
+  @sort_outcomes()
 }
 
-// Drops the packets that are on a link as it's cut.
+// Drops the packets that are on a link as it's cut. Express ones have to be recalled first.
 pub fn Traffic.lose_packets_on(edit self, link: Link, edit events: List<Event>) {
   for packet in @in_flight.remove_where(each => each.hop.link() == link) {
     @outcomes.push(packet.outcome(@now(), :lost(packet.number, link)))
   }
 
-  @report_outcomes(edit events)
+  @sort_outcomes()
+  @report_until(@now(), edit events)
 }
 
-fn Traffic.report_outcomes(edit self, edit events: List<Event>) {
+fn Traffic.sort_outcomes(edit self) {
   @outcomes.sort_by(outcome => (outcome.event.at, outcome.number))
-  for outcome in @outcomes { events.push(outcome.event) }
-  @outcomes.clear()
+  @outcomes.reverse()
+}
+
+// Appends what has become of packets by this time, in order of time and then of number.
+pub fn Traffic.report_until(edit self, time: Duration, edit events: List<Event>) {
+  while @outcomes.last() is some(outcome) and outcome.event.at <= time {
+    @express.deliver_before(outcome.event.at.micros(), outcome.number, edit events)
+    events.push(outcome.event)
+    @outcomes.pop()
+  }
+
+  @express.deliver_before(time.micros(), @sent, edit events)
 }
 
 // Takes a packet through the router at the end of its hop. Returns how its journey ended, or none

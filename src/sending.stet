@@ -1,0 +1,111 @@
+// Sending packets, and counting them.
+//
+// Packets that enter by the same label go the same way, for as long as no table on it changes. So
+// one is forwarded through the tables as a probe, and the rest go by express: they just wait for as
+// long as it took. Before a cut or a repair, the packets that it could affect are put back on their
+// links, and go on from there one lookup at a time.
+
+part of backbone
+
+// Sends a packet on a path now, and returns its number. The backbone numbers packets from 0.
+pub inline fn Backbone.send(edit self, id: PathId) -> ignorable Int fails Refusal {
+  @check_path(id)
+
+  edit gate = @paths.gate(id)
+  gate.last_sent = @clock
+  if @traffic.send_express(@clock.micros() + gate.transit, id, gate.destination) is some(number) {
+    gate.uncounted += 1
+    return number
+  }
+
+  @send_hop_by_hop(id)
+}
+
+fn Backbone.send_hop_by_hop(edit self, id: PathId) -> Int {
+  hint.no_inline()
+
+  path = @paths.at(id)
+  @traffic.send(@topology, @fabric, id, path.request.source, path.entrance, edit @events)
+}
+
+// Finds where the tables take a path's new packets. Call this whenever that may have changed.
+fn Backbone.probe(edit self, id: PathId) {
+  path = @paths.at(id)
+  var transit = 0s
+  end = @fabric.follow(@topology, path.request.source, path.entrance, (hop, _) => {
+    transit += @topology.delay(hop)
+  })
+
+  edit gate = @paths.gate(id)
+  gate.transit = 0
+  if end is some(router) and @traffic.prepare_express(transit) {
+    (gate.transit, gate.destination) = (u32(transit.micros()), router)
+  }
+}
+
+// Counts a path's express packets on every hop of their way. Call this before that way changes.
+fn Backbone.count_packets(edit self, id: PathId) {
+  count = replace(edit @paths.gate(id).uncounted, 0)
+  if count > 0 {
+    @legs.each_hop_taken(@paths.at(id).active.plan(), hop => @traffic.count_express(hop, count))
+  }
+}
+
+// Has the express packets of these paths go on hop by hop.
+fn Backbone.recall_packets(edit self, ids: [PathId]) {
+  for id in ids { @count_packets(id) }
+
+  slots = slots_of(ids)
+  @traffic.recall(
+    @topology,
+    id => slots.has(id.slot()),
+    (id, number) => {
+      @fabric.trail(@topology, @paths.at(id).request.source, @paths.at(id).entrance_of(number))
+    },
+  )
+}
+
+// How many packets have crossed a link from this router.
+pub fn Backbone.packets_carried(self, from: Router, link: Link) -> Int
+    fails Refusal | TopologyError {
+  hop = @hop_from(from, link)
+  ids = @paths_loading([hop])
+
+  var uncounted = 0
+  for id in ids.filter(each => @paths.gate(each).uncounted > 0) {
+    @legs.each_hop_taken(@paths.at(id).active.plan(), taken => {
+      if taken == hop { uncounted += @paths.gate(id).uncounted }
+    })
+  }
+
+  slots = slots_of(ids)
+  uncounted + @traffic.carried_by(
+    @topology,
+    hop,
+    id => slots.has(id.slot()),
+    (id, number) => {
+      @fabric.trail(@topology, @paths.at(id).request.source, @paths.at(id).entrance_of(number))
+    },
+  )
+}
+
+// The paths with a tunnel that has one of these hops on its route, or on a detour that is in use.
+fn Backbone.paths_loading(self, hops: [Hop]) -> List<PathId> {
+  var slots = List<Slot>()
+  for hop in hops {
+    for id in @legs.near(@ledger, hop) {
+      leg = @legs.at(id)
+      if leg.hop == hop or (leg.is_cut and leg.detour_hops().has(hop)) {
+        @legs.each_user(id, slot => slots.push(slot))
+      }
+    }
+  }
+
+  @paths.ranked(slots)
+}
+
+fn slots_of(ids: [PathId]) -> BitSet {
+  var slots = BitSet.new()
+  for id in ids { slots.add(id.slot()) }
+  slots
+}
