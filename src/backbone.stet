@@ -7,10 +7,11 @@ import hint
 import ./bookings { Bookkeeper }
 import ./event { Event, EventKind }
 import ./fabric { Fabric, Tunnel }
+import ./gate { Gate }
 import ./ledger { Ledger }
 import ./label_path { Draining, LabelPath, Protection, Status }
 import ./legs { LegId, Legs }
-import ./paths { PathId, Paths, Slot, never_sent }
+import ./paths { PathId, Paths, Slot }
 import ./planner { Planner, Request }
 import ./timers { Task, Timer, Timers }
 import ./topology { Bandwidth, Hop, Link, Router, Topology, TopologyError }
@@ -52,6 +53,8 @@ pub type Backbone {
   traffic: Traffic,
   timers: Timers = Timers.new(),
   paths: Paths = Paths.new(),
+  gates: List<Gate> = [],     // By slot.
+  unsent: List<PathId> = [],  // The paths of the packets that `dispatch` has yet to start.
   clock: Duration = 0s,
   last_event_count: Int = 0,
   events: List<Event> = [],  // Those that the caller hasn't been given yet.
@@ -88,6 +91,8 @@ pub fn Backbone.reserve(
 
   entrance = @fabric.entrance(@topology, @legs, tunnel)
   id = @paths.add(LabelPath { request, protection, active: tunnel, entrance })
+  @gates.grow_to(Int(id.slot()) + 1, Gate.new(destination))
+  @gates[id.slot()] = Gate.new(destination)
   @book(id)
   @review(id)
   @probe(id)
@@ -104,6 +109,7 @@ fn Backbone.check_protection(self, plan: [LegId], protection: Protection) {
 // once they have had time to.
 pub fn Backbone.release(edit self, id: PathId) fails Refusal {
   @check_path(id)
+  @dispatch()
   @paths.release(id)
   if @busy_until(id) is some(time) { @timers.set(time, id, :forget) } else { @forget(id) }
 }
@@ -130,9 +136,7 @@ inline fn Backbone.check_path(self, id: PathId) {
 
 // The last moment at which a packet may be in one of a path's tunnels, or none if that has passed.
 fn Backbone.busy_until(self, id: PathId) -> Duration? {
-  sent = @paths.gate(id).last_sent
-  if sent == never_sent { return none }
-
+  sent = try @gates[id.slot()].last_sent()
   last = sent + @paths.at(id).longest_transit(@legs)
   if last >= @now() { last } else { none }
 }

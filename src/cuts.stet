@@ -43,6 +43,7 @@ pub fn Backbone.repair(edit self, link: Link) fails TopologyError {
 
 // Returns the paths that cross the link.
 fn Backbone.set_link_state(edit self, link: Link, is_up: Bool) -> ignorable List<PathId> {
+  @dispatch()
   loading = @paths_loading(link.hops())
   @recall_packets(loading)
 

@@ -6,11 +6,11 @@ test "parcels come out as they would from a sorted list" (steps: List<Step>) {
     match step {
       :add(transit, count) => for n in 0..count % 40 {
         (arrives, path) = (now + transit + n % 3, PathId(u64(n % 4)))
-        expect express.prepare_for(arrives - now)
-        expect express.accepts(arrives) == (arrives / page_time > now / page_time)
-        if not express.accepts(arrives) { continue }
+        expect express.prepare_for(arrives - now) is not none
+        is_added = express.add(arrives, number, path, Router(7))
+        expect is_added == (arrives / page_time > now / page_time)
+        if not is_added { continue }
 
-        express.add(arrives, number, path, Router(7))
         model.push(Event { at: arrives * 1us, path, kind: :delivered(number, Router(7)) })
         number += 1
       }
@@ -25,12 +25,24 @@ test "parcels come out as they would from a sorted list" (steps: List<Step>) {
         gone = PathId(n % 4)
         found = express.find_all(path => path == gone)
         expect express.remove_all(path => path == gone) == found
-        expect found.map(each => each.1 * 1us).sorted()
+        expect found.map(each => each.arrives).sorted()
           == model.filter(event => event.path == gone).map(event => event.at).sorted()
         model.retain(event => event.path != gone)
       }
     }
 
-    expect express.last_arrival() == model.map(event => event.at.micros()).max()
+    expect express.last_arrival() == model.map(event => event.at).max()
   }
+}
+
+test "a page refuses a number that it couldn't give back" {
+  var express = Express.new(), events = List<Event>()
+  _ = express.prepare_for(5000)
+  numbers = [1 << 40, (1 << 40) + number_span - 1, (1 << 40) + number_span]
+  expect numbers.map(number => express.add(5000, number, PathId(0), Router(1)))
+    == [true, true, false]
+
+  express.deliver_before(5001, 0, edit events)
+  expect events.map(event => event.kind)
+    == [:delivered(numbers[0], Router(1)), :delivered(numbers[1], Router(1))]
 }

@@ -1,7 +1,6 @@
 // All of a backbone's paths, by id.
 
 import ./label_path { LabelPath }
-import ./topology { Router }
 
 // Names a path in the Backbone that reserved it. A released path's id is never used again.
 pub type PathId = distinct u64
@@ -18,21 +17,15 @@ type Tenancy =
   | released  // The path is kept only for the packets that are still in it.
   | vacant
 
-// What's needed of a path to send on it. It's kept apart from the rest, to stay in the cache.
-pub type Gate {
-  generation: u32,
-  tenancy: Tenancy,
-  pub transit: u32 = 0,  // The microseconds that an express packet takes, or 0 if none can be sent.
-  pub destination: Router = Router(0),
-  pub last_sent: Duration = never_sent,
-  pub uncounted: Int = 0,  // The express packets that the hops' counts don't have yet.
-}
-
-pub const never_sent = -1us
+type Lease { generation: u32, tenancy: Tenancy }
 
 pub type Paths {
-  // By slot.
-  gates: List<Gate> = [],
+  // One more than the generation of a reserved path, if that fits, and otherwise 0. Unlike the
+  // leases, these stay in the cache, and they're enough to accept nearly every id.
+  tags: List<u8> = [],
+
+  // By slot, as the tags are.
+  leases: List<Lease> = [],
   items: List<LabelPath?> = [],
   ranks: List<u32> = [],
   is_sure: List<Bool> = [],  // Whether the path is known to be protected.
@@ -50,21 +43,27 @@ pub fn Paths.next_slot(self) -> Slot { @vacant.last() else u32(@items.size) }
 pub fn Paths.add(edit self, take path: LabelPath) -> PathId {
   slot = @next_slot()
   if @vacant.pop() is none {
-    @gates.push(Gate { generation: 0, tenancy: :vacant })
+    @tags.push(0)
+    @leases.push(Lease { generation: 0, tenancy: :vacant })
     @items.push(none)
     @ranks.push(0)
     @is_sure.push(false)
   }
 
-  @gates[slot] = Gate { generation: @gates[slot].generation, tenancy: :reserved }
+  @leases[slot].tenancy = :reserved
+  @tags[slot] = u8.of(Int(@leases[slot].generation) + 1) else 0
   @items[slot] = path
   @ranks[slot] = u32(@by_rank.size)
   @by_rank.push(slot)
   @id_in(slot)
 }
 
-pub fn Paths.release(edit self, id: PathId) { @gate(id).tenancy = :released }
+pub fn Paths.release(edit self, id: PathId) {
+  @lease(id).tenancy = :released
+  @tags[id.slot()] = 0
+}
 
+// The path has to have been released.
 pub fn Paths.remove(edit self, id: PathId) -> LabelPath {
   path = @items[id.slot()].take() else panic("a path is removed only once")
   rank = @ranks[id.slot()]
@@ -72,9 +71,9 @@ pub fn Paths.remove(edit self, id: PathId) -> LabelPath {
   if @by_rank.get(rank) is some(moved) { @ranks[moved] = rank }
 
   // A slot that has run out of generations is left empty for good.
-  @gate(id).tenancy = :vacant
+  @lease(id).tenancy = :vacant
   if id.generation().checked_add(1) is some(next) {
-    @gate(id).generation = next
+    @lease(id).generation = next
     @vacant.push(id.slot())
   }
 
@@ -82,24 +81,24 @@ pub fn Paths.remove(edit self, id: PathId) -> LabelPath {
 }
 
 pub inline fn Paths.is_reserved(self, id: PathId) -> Bool {
-  @gates.get(id.slot()) is some(gate)
-    and gate.generation == id.generation()
-    and gate.tenancy is :reserved
+  tag = @tags.get(id.slot()) else return false
+  Int(tag) == Int(id.generation()) + 1
+    or @lease(id) == Lease { generation: id.generation(), tenancy: :reserved }
 }
 
 // Whether a path that was once added is still here, even if it has been released.
 pub fn Paths.has(self, id: PathId) -> Bool {
-  @gate(id).generation == id.generation() and @gate(id).tenancy is not :vacant
+  @lease(id).generation == id.generation() and @lease(id).tenancy is not :vacant
 }
 
-pub fn Paths.gate(self, id: PathId) -> edit Gate { @gates[id.slot()] }
+fn Paths.lease(self, id: PathId) -> edit Lease { @leases[id.slot()] }
 
 pub fn Paths.at(self, id: PathId) -> edit LabelPath {
   @items[id.slot()] else panic("the caller knows that the path is here")
 }
 
 pub fn Paths.id_in(self, slot: Slot) -> PathId {
-  PathId((u64(@gates[slot].generation) << 32) | slot)
+  PathId((u64(@leases[slot].generation) << 32) | slot)
 }
 
 // The paths in these slots, once each, in order of rank.
@@ -117,7 +116,7 @@ pub fn Paths.set_sure(edit self, slot: Slot, is_sure: Bool) { @is_sure[slot] = i
 pub fn Paths.in_doubt(self) -> List<Slot> {
   var slots = List<Slot>()
   for slot, is_sure in @is_sure {
-    if not is_sure and @gates[slot].tenancy is not :vacant { slots.push(u32(slot)) }
+    if not is_sure and @leases[slot].tenancy is not :vacant { slots.push(u32(slot)) }
   }
 
   slots

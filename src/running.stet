@@ -9,6 +9,8 @@ pub fn Backbone.now(self) -> Duration { @clock }
 pub fn Backbone.advance(edit self, by: Duration) -> List<Event> {
   require by >= 0s
 
+  @dispatch()
+
   // A step tends to have about as many events as the last, so the list seldom has to grow.
   time = @clock + by
   @events.reserve(min(@last_event_count * 9 / 8, @traffic.most_express_due(time)))
@@ -19,6 +21,7 @@ pub fn Backbone.advance(edit self, by: Duration) -> List<Event> {
 
 // Like `advance`, but goes on until nothing more is going to happen.
 pub fn Backbone.settle(edit self) -> List<Event> {
+  @dispatch()
   while (@timers.next_time() else @traffic.some_arrival()) is some(time) { @run_until(time) }
   replace(edit @events, [])
 }

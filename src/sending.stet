@@ -7,25 +7,36 @@
 
 part of backbone
 
+const max_unsent = 1024
+
 // Sends a packet on a path now, and returns its number. The backbone numbers packets from 0.
 pub inline fn Backbone.send(edit self, id: PathId) -> ignorable Int fails Refusal {
   @check_path(id)
+  if @unsent.size == max_unsent { @dispatch() }
 
-  edit gate = @paths.gate(id)
-  gate.last_sent = @clock
-  if @traffic.send_express(@clock.micros() + gate.transit, id, gate.destination) is some(number) {
-    gate.uncounted += 1
-    return number
-  }
-
-  @send_hop_by_hop(id)
+  @unsent.push(id)
+  @traffic.sent + @unsent.size - 1
 }
 
-fn Backbone.send_hop_by_hop(edit self, id: PathId) -> Int {
+// Packets are started in batches, so that their cache misses overlap. Call this before anything
+// that depends on them, or that could change their way.
+fn Backbone.dispatch(edit self) {
   hint.no_inline()
 
-  path = @paths.at(id)
-  @traffic.send(@topology, @fabric, id, path.request.source, path.entrance, edit @events)
+  var done = 0
+  while done < @unsent.size {
+    done += @traffic.send_express(edit @gates, @unsent[done..])
+    id = @unsent.get(done) else break
+    if @gates[id.slot()].is_full() {
+      @count_packets(id)
+    } else {
+      path = @paths.at(id)
+      @traffic.send(@topology, @fabric, id, path.request.source, path.entrance, edit @events)
+      done += 1
+    }
+  }
+
+  @unsent.clear()
 }
 
 // Finds where the tables take a path's new packets. Call this whenever that may have changed.
@@ -36,16 +47,17 @@ fn Backbone.probe(edit self, id: PathId) {
     transit += @topology.delay(hop)
   })
 
-  edit gate = @paths.gate(id)
-  gate.transit = 0
-  if end is some(router) and @traffic.prepare_express(transit) {
-    (gate.transit, gate.destination) = (u32(transit.micros()), router)
+  if end is some(router) and router != path.request.destination {
+    panic("a tunnel ends at its path's destination")
   }
+
+  express = if end is none { none } else { @traffic.prepare_express(transit) }
+  @gates[id.slot()].set_transit(express else 0)
 }
 
 // Counts a path's express packets on every hop of their way. Call this before that way changes.
 fn Backbone.count_packets(edit self, id: PathId) {
-  count = replace(edit @paths.gate(id).uncounted, 0)
+  count = @gates[id.slot()].take_count()
   if count > 0 {
     @legs.each_hop_taken(@paths.at(id).active.plan(), hop => @traffic.count_express(hop, count))
   }
@@ -72,9 +84,9 @@ pub fn Backbone.packets_carried(self, from: Router, link: Link) -> Int
   ids = @paths_loading([hop])
 
   var uncounted = 0
-  for id in ids.filter(each => @paths.gate(each).uncounted > 0) {
+  for id in ids.filter(each => @gates[each.slot()].uncounted() > 0) {
     @legs.each_hop_taken(@paths.at(id).active.plan(), taken => {
-      if taken == hop { uncounted += @paths.gate(id).uncounted }
+      if taken == hop { uncounted += @gates[id.slot()].uncounted() }
     })
   }
 

@@ -5,9 +5,10 @@
 
 import ./calendar { Calendar }
 import ./event { Event, EventKind }
-import ./express { Express, Parcel }
+import ./express { Express, Transit, Waiting }
 import ./fabric { Fabric, Trail }
 import ./forwarding { Label, LabelStack }
+import ./gate { Gate }
 import ./paths { PathId }
 import ./topology { Hop, Link, Router, Topology }
 
@@ -38,22 +39,34 @@ fn Traffic.now(self) -> Duration { @in_flight.now }
 
 // A time at which some packet reaches a router, or none if there are no packets.
 pub fn Traffic.some_arrival(self) -> Duration? {
-  @express.last_arrival().map(time => time * 1us) else @in_flight.latest(packet => packet.arrives)
+  @express.last_arrival() else @in_flight.latest(packet => packet.arrives)
 }
 
-// Returns false if packets that take this long can't go by express.
-pub fn Traffic.prepare_express(edit self, transit: Duration) -> Bool {
+// Returns none if packets that take this long can't go by express.
+pub fn Traffic.prepare_express(edit self, transit: Duration) -> Transit? {
   @express.prepare_for(transit.micros())
 }
 
-// Returns the packet's number, or none if it has to go hop by hop.
-pub inline fn Traffic.send_express(edit self, arrives: Int, path: PathId, to: Router) -> Int? {
-  if not @express.accepts(arrives) { return none }
+// Sends a packet on each of these paths by express, and returns how many it sent. It stops at one
+// that can't go that way, or whose gate is full.
+pub fn Traffic.send_express(edit self, edit gates: [Gate], paths: [PathId]) -> Size {
+  (now, first) = (@now(), @sent)
+  for at, path in paths {
+    if paths.get(at + 32) is some(later) { gates.prefetch(later.slot()) }
 
-  number = @sent
-  @sent += 1
-  @express.add(arrives, number, path, to)
-  number
+    edit gate = gates[path.slot()]
+    gate.note_sent(now)
+    if gate.is_full()
+        or not @express.add(now.micros() + gate.transit(), first + at, path, gate.destination) {
+      @sent += at
+      return at
+    }
+
+    gate.count_one()
+  }
+
+  @sent += paths.size
+  paths.size
 }
 
 pub fn Traffic.count_express(edit self, hop: Hop, count: Int) { @carried[Int(hop)] += count }
@@ -70,9 +83,9 @@ pub fn Traffic.carried_by(
   trail_of: fn(PathId, Int) -> Trail,
 ) -> Int {
   var count = @carried[Int(hop)]
-  for (parcel, arrives) in @express.find_all(may_cross) {
-    trail = trail_of(parcel.path, parcel.number)
-    (at, _) = @locate(topology, parcel, arrives * 1us, trail)
+  for packet in @express.find_all(may_cross) {
+    trail = trail_of(packet.path, packet.number)
+    (at, _) = @locate(topology, packet, trail)
     count -= trail[at..].count(((ahead, _)) => ahead == hop)
   }
 
@@ -87,15 +100,15 @@ pub fn Traffic.recall(
   matches: fn(PathId) -> Bool,
   trail_of: fn(PathId, Int) -> Trail,
 ) {
-  for (parcel, end) in @express.remove_all(matches) {
-    trail = trail_of(parcel.path, parcel.number)
-    (at, arrives) = @locate(topology, parcel, end * 1us, trail)
+  for packet in @express.remove_all(matches) {
+    trail = trail_of(packet.path, packet.number)
+    (at, arrives) = @locate(topology, packet, trail)
     for (ahead, _) in trail[at..] { @carried[Int(ahead)] -= 1 }
 
     (hop, labels) = trail[at]
     @in_flight.add(arrives, Packet {
-      number: parcel.number,
-      path: parcel.path,
+      number: packet.number,
+      path: packet.path,
       labels,
       hop,
       arrives,
@@ -104,25 +117,19 @@ pub fn Traffic.recall(
 }
 
 // Which hop of its trail an express packet is on, and when it gets to the end of that hop.
-fn Traffic.locate(
-  self,
-  topology: Topology,
-  parcel: Parcel,
-  end: Duration,
-  trail: Trail,
-) -> (Int, Duration) {
-  var at = trail.size - 1, arrives = end
+fn Traffic.locate(self, topology: Topology, packet: Waiting, trail: Trail) -> (Int, Duration) {
+  var at = trail.size - 1, arrives = packet.arrives
   while at > 0 {
     // Until the clock runs, a packet stays on its first hop, even if that takes no time.
     left = arrives - topology.delay(trail[at].0)
-    if left <= @now() and parcel.number < @started { break }
+    if left <= @now() and packet.number < @started { break }
     (at, arrives) = (at - 1, left)
   }
 
   (at, arrives)
 }
 
-// Hands a new packet to a router, which sends it on at once. Returns the packet's number.
+// Hands a new packet to a router, which sends it on at once.
 pub fn Traffic.send(
   edit self,
   topology: Topology,
@@ -131,7 +138,7 @@ pub fn Traffic.send(
   source: Router,
   label: Label,
   edit events: List<Event>,
-) -> Int {
+) {
   number = @sent
   @sent += 1
 
@@ -143,8 +150,6 @@ pub fn Traffic.send(
   } else {
     events.push(Event { at: @now(), path, kind: :lost(number, hop.link()) })
   }
-
-  number
 }
 
 // Moves the packets on. The caller then has to report on them until the same time.

@@ -211,3 +211,28 @@ test "a clock that runs into its end gives the plain one's answers" (seed: u32) 
   twins.advance(Duration.from_seconds(Int.max_value()) - 100ms)
   twins.play(40, 8)
 }
+
+test "thousands of packets on one path are counted as the plain backbone counts them" {
+  var twins = Twins.new(3, :continental, 6, 100)
+  while twins.paths.is_empty() { twins.reserve() }
+  for _ in 0..4 {
+    twins.send(2500)
+    twins.compare_reports()
+    twins.advance(4ms)
+  }
+
+  twins.play(5, 2500)
+}
+
+test "a slot that is used hundreds of times gives the plain backbone's ids" {
+  var twins = Twins.new(4, :equal, 3, 100)
+  for _ in 0..600 {
+    twins.reserve()
+    id = twins.paths.last() else continue
+    expect outcome(() => twins.fast.release(PathId(id)))
+      == outcome(() => twins.slow.release(plain_path.PathId(id)))
+  }
+
+  expect twins.paths.size > 256
+  twins.play(20, 8)
+}
