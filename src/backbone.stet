@@ -9,7 +9,7 @@ import ./event { Event, EventKind }
 import ./fabric { Fabric, Tunnel }
 import ./gate { Gate }
 import ./ledger { Ledger }
-import ./label_path { Draining, LabelPath, Protection, Status }
+import ./label_path { LabelPath, Protection, Replacement, Status }
 import ./legs { LegId, Legs }
 import ./paths { PathId, Paths, Slot }
 import ./planner { Planner, Request }
@@ -86,11 +86,10 @@ pub fn Backbone.reserve(
   plan = @planner.plan(@topology, edit @ledger, edit @legs, request, []) else fail Refusal.no_route
   @check_protection(plan, protection)
 
-  var tunnel = @fabric.prepare(@topology, edit @legs, plan, @paths.next_slot())
-  for _ in 0..tunnel.routers_waiting { @fabric.install_next_router(@topology, @legs, edit tunnel) }
+  tunnel = @fabric.prepare(@topology, edit @legs, plan, @paths.next_slot())
+  @fabric.install(@topology, @legs, tunnel)
 
-  entrance = @fabric.entrance(@topology, @legs, tunnel)
-  id = @paths.add(LabelPath { request, protection, active: tunnel, entrance })
+  id = @paths.add(LabelPath { request, protection, active: tunnel })
   @gates.grow_to(Int(id.slot()) + 1, Gate.new(destination))
   @gates[id.slot()] = Gate.new(destination)
   @book(id)
@@ -111,6 +110,11 @@ pub fn Backbone.release(edit self, id: PathId) fails Refusal {
   @check_path(id)
   @dispatch()
   @paths.release(id)
+  if edit @paths.at(id).replacement() is some(replacement)
+      and replacement.timer.take() is some(timer) {
+    @timers.cancel(timer)
+  }
+
   if @busy_until(id) is some(time) { @timers.set(time, id, :forget) } else { @forget(id) }
 }
 

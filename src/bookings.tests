@@ -1,6 +1,6 @@
 import random { Rng }
 import ./fabric { Fabric }
-import ./label_path { Draining }
+import ./label_path { Replacement }
 import ./planner { Request }
 import ./shapes
 import ./topology { Link, Router }
@@ -92,14 +92,14 @@ test "the routes of one path need the largest of their loads, under every cut" (
     request: Request { source: Router(0), destination: Router(1), bandwidth: 1 },
     protection: :best_effort,
     active: fabric.prepare(bench.topology, edit bench.legs, plans[0], 0),
-    entrance: 1,
   }
 
   keeper.change_path(edit bench.ledger, bench.legs, path, 1)
   for at in 1..3 {
     keeper.change_extra(edit bench.ledger, bench.legs, path, plans[at], 1)
     tunnel = fabric.prepare(bench.topology, edit bench.legs, plans[at], 0)
-    path.draining.push(Draining { tunnel, entrance: 1, empty_at: 0s, next_packet: 0 })
+    path.set_replacement(Replacement { tunnel, timer: none })
+    path.switch_over(0s, 0)
     expect_largest_load(bench, plans[..at + 1])
   }
 

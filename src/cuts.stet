@@ -54,7 +54,9 @@ fn Backbone.set_link_state(edit self, link: Link, is_up: Bool) -> ignorable List
   @ledger.follow_link_state(link, is_up)
   @legs.follow_link_state(@topology, @ledger, link)
   for id in crossing {
-    @paths.at(id).each_tunnel(tunnel => @fabric.follow_link_state(@topology, @legs, tunnel, link))
+    path = @paths.at(id)
+    path.each_installed(tunnel => @fabric.follow_link_state(@topology, @legs, tunnel, link))
+    if path.replacement()?.timer is some(timer) { @timers.interrupt(timer) }
     @book(id)
   }
 

@@ -1,7 +1,7 @@
 // The label tables of all the routers, and how a plan is written into them.
 
 import ./forwarding { Action, Label, LabelStack, LabelTable }
-import ./legs { LegId, Legs }
+import ./legs { Leg, LegId, Legs }
 import ./paths { Slot }
 import ./topology { Hop, Link, Router, Topology }
 
@@ -11,19 +11,24 @@ pub type Fabric { tables: List<LabelTable>, bypasses: Map<List<Hop>, Bypass> }
 // underneath, so all the legs whose detours take the same hops share one Bypass.
 type Bypass { labels: List<Label>, users: Size }
 
-// A plan with a label at each router of its route. Routers are installed from the destination
-// backward, so that an installed one never sends to one that isn't.
-pub type Tunnel {
-  words: List<u32>,  // The plan, each leg's ticket and the labels, in one block of memory.
-  leg_count: u32,
-  pub readonly routers_waiting: u32,  // How many, counting from the source, aren't installed yet.
+// A plan with a label at each router of its route. The plan, a ticket for each of its legs, and the
+// labels share one block of memory.
+pub type Tunnel { words: List<u32> }
+
+fn Tunnel.leg_count(self) -> Size { @words.size / 3 }
+
+pub fn Tunnel.plan(self) -> [LegId] { @words[..@leg_count()] }
+
+fn Tunnel.tickets(self) -> [u32] { @words[@leg_count()..2 * @leg_count()] }
+
+fn Tunnel.labels(self) -> [u32] { @words[2 * @leg_count()..] }
+
+// The label that sends a packet into it, once it's installed.
+pub fn Tunnel.entrance(self) -> Label { @labels()[0] }
+
+pub fn Tunnel.prefetch(self) {
+  for at in 0..@words.size by 16 { @words.prefetch(at) }
 }
-
-pub fn Tunnel.plan(self) -> [LegId] { @words[..@leg_count] }
-
-fn Tunnel.tickets(self) -> [u32] { @words[@leg_count..2 * @leg_count] }
-
-fn Tunnel.labels(self) -> [u32] { @words[2 * @leg_count..] }
 
 pub fn Fabric.new(topology: Topology) -> Fabric {
   Fabric { tables: List.filled(topology.router_count(), LabelTable.new()), bypasses: Map() }
@@ -91,35 +96,17 @@ pub fn Fabric.prepare(
     words.push(@table_of(legs.router_at(topology, plan, at)).allocate())
   }
 
-  Tunnel { words, leg_count: u32(plan.size), routers_waiting: u32(plan.size + 1) }
+  Tunnel { words }
 }
 
-pub fn Fabric.install_next_router(edit self, topology: Topology, legs: Legs, edit tunnel: Tunnel) {
-  require tunnel.routers_waiting > 0
-
-  tunnel.routers_waiting -= 1
-  @write_action(topology, legs, tunnel, tunnel.routers_waiting)
+// Gives every router of a tunnel its action.
+pub fn Fabric.install(edit self, topology: Topology, legs: Legs, tunnel: Tunnel) {
+  for at in 0..=tunnel.leg_count() { @write_action(topology, legs, tunnel, at) }
 }
 
-// The label that sends a packet into a tunnel. This is the only way in, so no traffic can enter a
-// tunnel until every router on it has its action.
-pub fn Fabric.entrance(self, topology: Topology, legs: Legs, tunnel: Tunnel) -> Label {
-  require @is_installed(topology, legs, tunnel)
-
-  tunnel.labels()[0]
-}
-
-fn Fabric.is_installed(self, topology: Topology, legs: Legs, tunnel: Tunnel) -> Bool {
-  for at, label in tunnel.labels() {
-    router = legs.router_at(topology, tunnel.plan(), at)
-    if @table_of(router).action(label) is :unassigned { return false }
-  }
-
-  true
-}
-
-// Turns a tunnel into the detour around a link that was just cut, or back after its repair. Only
-// the router before the link changes, so packets never have to ask whether a link is up.
+// Turns an installed tunnel into the detour around a link that was just cut, or back after its
+// repair. Only the router before the link changes, so packets never have to ask whether a link is
+// up.
 pub fn Fabric.follow_link_state(
   edit self,
   topology: Topology,
@@ -128,7 +115,7 @@ pub fn Fabric.follow_link_state(
   link: Link,
 ) {
   at = legs.find_link(tunnel.plan(), link) else return
-  if at >= tunnel.routers_waiting { @write_action(topology, legs, tunnel, at) }
+  @write_action(topology, legs, tunnel, at)
 }
 
 // Frees a tunnel's labels. No packet may still be in it, since they'll be given to other paths.
@@ -147,16 +134,18 @@ pub fn Fabric.remove(edit self, topology: Topology, edit legs: Legs, tunnel: Tun
 
 fn Fabric.table_of(self, router: Router) -> edit LabelTable { @tables[Int(router)] }
 
-fn Fabric.write_action(edit self, topology: Topology, legs: Legs, tunnel: Tunnel, at: Size) {
+inline fn Fabric.write_action(edit self, topology: Topology, legs: Legs, tunnel: Tunnel, at: Size) {
   action = @action_at(legs, tunnel, at)
   @table_of(legs.router_at(topology, tunnel.plan(), at)).set(tunnel.labels()[at], action)
 }
 
-fn Fabric.action_at(self, legs: Legs, tunnel: Tunnel, at: Size) -> Action {
+inline fn Fabric.action_at(self, legs: Legs, tunnel: Tunnel, at: Size) -> Action {
   leg = legs.at(tunnel.plan().get(at) else return :deliver)
   next = tunnel.labels()[at + 1]
-  if not (leg.is_cut and leg.has_detour()) { return :swap(leg.hop, next) }
+  if leg.is_cut and leg.has_detour() { @detour_action(leg, next) } else { :swap(leg.hop, next) }
+}
 
+fn Fabric.detour_action(self, leg: Leg, next: Label) -> Action {
   first = leg.detour[0].hop
   match @bypass(leg.detour_hops()).labels.first() {
     some(label) => :enter_detour(first, next, label)

@@ -7,18 +7,15 @@ fn Fabric.prepare_along(edit self, edit bench: Workbench, routers: [u32]) -> Tun
 }
 
 fn Fabric.install_along(edit self, edit bench: Workbench, routers: [u32]) -> Tunnel {
-  var tunnel = @prepare_along(edit bench, routers)
-  for _ in routers {
-    @install_next_router(bench.topology, bench.legs, edit tunnel)
-  }
-
+  tunnel = @prepare_along(edit bench, routers)
+  @install(bench.topology, bench.legs, tunnel)
   tunnel
 }
 
 // Each router that a packet visits, with the number of labels that it leaves there with.
 fn Fabric.walk(self, bench: Workbench, tunnel: Tunnel) -> List<(Int, Int)> {
   var router = bench.legs.at(tunnel.plan()[0]).source, visits = List<(Int, Int)>()
-  var stack = LabelStack.of(@entrance(bench.topology, bench.legs, tunnel))
+  var stack = LabelStack.of(tunnel.entrance())
   loop {
     next = @next_hop(router, edit stack)
     visits.push((Int(router), stack.list().size))
@@ -41,15 +38,13 @@ test "a packet takes a second label around a cut link, until it's repaired" {
   expect fabric.walk(bench, tunnel) == [(0, 1), (1, 1), (2, 0)]
 }
 
-test "a tunnel isn't installed until its last router is" {
+test "no router of a tunnel has an action until it's installed, and then they all do" {
   var bench = Workbench.new(shapes.ring(5, 10)), fabric = Fabric.new(bench.topology)
-  var tunnel = fabric.prepare_along(edit bench, [0, 1, 2])
-  for _ in 0..3 {
-    expect not fabric.is_installed(bench.topology, bench.legs, tunnel)
-    fabric.install_next_router(bench.topology, bench.legs, edit tunnel)
-  }
+  tunnel = fabric.prepare_along(edit bench, [0, 1, 2])
+  for at, label in tunnel.labels() { expect fabric.tables[at].action(label) is :unassigned }
 
-  expect fabric.is_installed(bench.topology, bench.legs, tunnel)
+  fabric.install(bench.topology, bench.legs, tunnel)
+  for at, label in tunnel.labels() { expect fabric.tables[at].action(label) is not :unassigned }
 }
 
 test "tunnels share a detour's labels, which go when the last of them does" {

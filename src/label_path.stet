@@ -5,6 +5,7 @@ import ./forwarding { Label }
 import ./ledger { Ledger }
 import ./legs { LegId, Legs }
 import ./planner { Request }
+import ./timers { TimerId }
 
 pub type Protection =
   | required     // Refuse a route unless every link has a detour.
@@ -20,38 +21,91 @@ pub data LabelPath {
   request: Request,
   protection: Protection,
   active: Tunnel,
-  entrance: Label,  // What the source puts on each new packet, to send it into the active tunnel.
-  replacement: Tunnel? = none,  // This is being installed, and has no packets.
-  draining: List<Draining> = [],
+  transition: Box<Transition>? = none,  // Few paths have one, so it's boxed.
+
   // Those that may still have packets, though their links are repaired.
   emptying_detours: Size = 0,
-  moves_begun: Int = 0,
 }
+
+// The tunnels that a moving path has beside its active one.
+pub data Transition { replacement: Replacement? = none, draining: List<Draining> = [] }
+
+// A tunnel that is being set up, and has no packets. Its timer is none if it has been canceled or
+// has just gone off.
+pub data Replacement { tunnel: Tunnel, timer: TimerId? }
 
 // A tunnel that the path has moved off, but that may still have packets in it.
 pub data Draining {
   tunnel: Tunnel,
-  entrance: Label,
   empty_at: Duration,
   next_packet: Int,  // All its packets have lower numbers than this.
 }
 
 // The label that one of its packets, which hasn't arrived yet, was sent with.
 pub fn LabelPath.entrance_of(self, packet: Int) -> Label {
-  @draining.first_where(each => packet < each.next_packet)?.entrance else @entrance
+  if @transition is some(transition)
+      and transition.draining.first_where(each => packet < each.next_packet) is some(draining) {
+    return draining.tunnel.entrance()
+  }
+
+  @active.entrance()
 }
 
-pub fn LabelPath.is_moving(self) -> Bool { @replacement is not none or not @draining.is_empty() }
+pub fn LabelPath.is_moving(self) -> Bool { @transition is not none }
+
+pub fn LabelPath.replacement(self) -> edit Replacement? {
+  if edit @transition is some(transition) { transition.replacement } else { none }
+}
+
+pub fn LabelPath.set_replacement(edit self, take replacement: Replacement) {
+  if edit @transition is some(transition) {
+    transition.replacement = replacement
+  } else {
+    @transition = Box.of(Transition { replacement })
+  }
+}
+
+pub fn LabelPath.take_replacement(edit self) -> Replacement? {
+  edit transition = @transition else return none
+  replacement = transition.replacement.take()
+  if transition.draining.is_empty() { @transition = none }
+  replacement
+}
+
+// Makes the replacement the active tunnel, and leaves the old one to drain.
+pub fn LabelPath.switch_over(edit self, empty_at: Duration, next_packet: Int) {
+  edit transition = @transition else panic("only a moving path switches over")
+  Replacement { tunnel: ready, .. } =
+    transition.replacement.take() else panic("it has a replacement")
+  transition.draining.push(Draining { tunnel: replace(edit @active, ready), empty_at, next_packet })
+}
+
+// Takes an old tunnel whose last packet has had time to arrive.
+pub fn LabelPath.take_drained(edit self, now: Duration) -> Tunnel? {
+  edit transition = @transition else return none
+  at = try transition.draining.find_where(each => each.empty_at <= now)
+  Draining { tunnel, .. } = transition.draining.remove(at)
+  if transition.draining.is_empty() and transition.replacement is none { @transition = none }
+  tunnel
+}
 
 // The plan that the path will be on once it has finished moving.
 pub fn LabelPath.newest_plan(self) -> [LegId] {
-  if @replacement is some(tunnel) { tunnel.plan() } else { @active.plan() }
+  if @replacement() is some(replacement) { replacement.tunnel.plan() } else { @active.plan() }
+}
+
+// Visits the tunnels that may have packets.
+pub fn LabelPath.each_installed(self, visit: fn(Tunnel)) {
+  visit(@active)
+  transition = @transition else return
+  for each in transition.draining { visit(each.tunnel) }
 }
 
 pub fn LabelPath.each_tunnel(self, visit: fn(Tunnel)) {
   visit(@active)
-  if @replacement is some(tunnel) { visit(tunnel) }
-  for each in @draining { visit(each.tunnel) }
+  transition = @transition else return
+  if transition.replacement is some(replacement) { visit(replacement.tunnel) }
+  for each in transition.draining { visit(each.tunnel) }
 }
 
 pub fn LabelPath.any_plan(self, matches: fn([LegId]) -> Bool) -> Bool {

@@ -69,23 +69,25 @@ fn Backbone.first_full_hop(edit self, id: PathId, route: [Hop]) -> Hop? {
   route[try at]
 }
 
-// The request travels the new route to its end, and the routers are installed as the reply returns.
+// The request travels the new route to its end, and the reply returns from router to router.
 fn Backbone.begin_move(edit self, id: PathId, plan: [LegId]) {
   @drop_replacement(id)
 
-  var reaches_destination = @now()
-  for leg in plan { reaches_destination += @topology.delay(@legs.at(leg).hop) }
+  waits = plan.map(leg => u32(@topology.delay(@legs.at(leg).hop).micros()))
+  reaches_destination = @clock + waits.sum(wait => Int(wait)) * 1us
+  timer = @timers.set(reaches_destination, id, :install, waits)
 
   edit path = @paths.at(id)
   @bookkeeper.change_extra(edit @ledger, @legs, path, plan, path.request.bandwidth)
-  path.replacement = @fabric.prepare(@topology, edit @legs, plan, id.slot())
-  path.moves_begun += 1
-  @timers.set(reaches_destination, id, :install(path.moves_begun))
+  tunnel = @fabric.prepare(@topology, edit @legs, plan, id.slot())
+  path.set_replacement(Replacement { tunnel, timer })
   @review(id)
 }
 
 fn Backbone.drop_replacement(edit self, id: PathId) {
-  if @paths.at(id).replacement.take() is some(tunnel) { @take_down(id, tunnel) }
+  replacement = @paths.at(id).take_replacement() else return
+  if replacement.timer is some(timer) { @timers.cancel(timer) }
+  @take_down(id, replacement.tunnel)
 }
 
 // Frees the bandwidth and labels of a tunnel that has just been taken from its path.
@@ -95,28 +97,19 @@ fn Backbone.take_down(edit self, id: PathId, tunnel: Tunnel) {
   @fabric.remove(@topology, edit @legs, tunnel)
 }
 
-// The reply to a move's request has reached the next router.
-fn Backbone.continue_move(edit self, id: PathId, move_number: Int) {
-  now = @now()
+// The reply to a move's request has reached the source, or else the next router after a link of the
+// new route was cut. `waits` has the hops that it still has to cross.
+fn Backbone.continue_move(edit self, id: PathId, take waits: List<u32>) {
+  edit replacement = @paths.at(id).replacement() else panic("a dropped move's timer is canceled")
+  replacement.timer = none
 
-  // The path may have been released or moved again since, or this move given up.
-  if not @has(id) { return }
-  edit path = @paths.at(id)
-  if path.moves_begun != move_number { return }
-  edit tunnel = path.replacement else return
-
-  if @legs.is_cut(tunnel.plan()) {
+  if @legs.is_cut(replacement.tunnel.plan()) {
     @abandon_move(id)
     @recover(id)
-    return
-  }
-
-  @fabric.install_next_router(@topology, @legs, edit tunnel)
-  if tunnel.routers_waiting == 0 {
-    @switch_over(id)
+  } else if waits.pop() is some(wait) {
+    replacement.timer = @timers.set(@clock + wait * 1us, id, :install, waits)
   } else {
-    upstream = @legs.at(tunnel.plan()[tunnel.routers_waiting - 1]).hop
-    @timers.set(now + @topology.delay(upstream), id, :install(move_number))
+    @switch_over(id)
   }
 }
 
@@ -125,15 +118,15 @@ fn Backbone.abandon_move(edit self, id: PathId) {
   @report(id, :move_abandoned)
 }
 
+// Nothing can read a tunnel's actions until its source has the reply, so they're all written now,
+// when the probe will find them in the cache.
 fn Backbone.switch_over(edit self, id: PathId) {
+  replacement = @paths.at(id).replacement() else panic("only a move in progress switches over")
+  @fabric.install(@topology, @legs, replacement.tunnel)
   @count_packets(id)
 
-  edit path = @paths.at(id)
-  ready = path.replacement.take() else panic("only a move in progress switches over")
-  entrance = replace(edit path.entrance, @fabric.entrance(@topology, @legs, ready))
-  tunnel = replace(edit path.active, ready)
-  empty_at = @clock + @legs.longest_transit(tunnel.plan())
-  path.draining.push(Draining { tunnel, entrance, empty_at, next_packet: @traffic.sent })
+  empty_at = @clock + @legs.longest_transit(@paths.at(id).active.plan())
+  @paths.at(id).switch_over(empty_at, @traffic.sent)
   @probe(id)
   @timers.set(empty_at, id, :retire)
   @report(id, :moved)
@@ -141,14 +134,10 @@ fn Backbone.switch_over(edit self, id: PathId) {
 
 // Takes down an old tunnel whose last packet has had time to arrive.
 fn Backbone.retire(edit self, id: PathId) {
-  now = @now()
-
   // A path that's forgotten takes its tunnels with it.
   if not @paths.has(id) { return }
 
-  edit path = @paths.at(id)
-  at = path.draining.find_where(each => each.empty_at <= now) else panic("each has its own timer")
-  tunnel = path.draining.remove(at).tunnel
+  tunnel = @paths.at(id).take_drained(@clock) else panic("each has its own timer")
   @take_down(id, tunnel)
   @review(id)
   @retry_missing_detours(id)

@@ -24,7 +24,9 @@ fn Backbone.hear_of_cut(edit self, id: PathId, link: Link) {
 fn Backbone.recover(edit self, id: PathId) {
   if not @has(id) { return }
 
-  if @paths.at(id).replacement is some(tunnel) and @legs.is_cut(tunnel.plan()) { @abandon_move(id) }
+  if @paths.at(id).replacement() is some(next) and @legs.is_cut(next.tunnel.plan()) {
+    @abandon_move(id)
+  }
 
   if not @legs.is_cut(@paths.at(id).newest_plan()) {
     @restore_detours(id)

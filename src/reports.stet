@@ -36,7 +36,9 @@ pub fn Backbone.route(self, id: PathId) -> List<Leg> fails Refusal {
 // Follows the label tables as they are now, to the destination or to a link that is down.
 pub fn Backbone.traceroute(self, id: PathId) -> List<Visit> fails Refusal {
   path = @path(id)
-  var router = path.request.source, stack = LabelStack.of(path.entrance), visits = List<Visit>()
+  var router = path.request.source
+  var stack = LabelStack.of(path.active.entrance())
+  var visits = List<Visit>()
   loop {
     next = @fabric.next_hop(router, edit stack)
     visits.push(Visit { router, labels: stack.list(), link: next.map(hop => hop.link()) })

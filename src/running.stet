@@ -38,14 +38,15 @@ fn Backbone.run_until(edit self, time: Duration) {
   @traffic.report_until(time, edit @events)
 }
 
-fn Backbone.handle(edit self, timer: Timer) {
+fn Backbone.handle(edit self, take timer: Timer) {
   match timer.task {
-    :install(move_number) => @continue_move(timer.path, move_number)
+    :install => @continue_move(timer.path, take timer.waits)
     :retire => @retire(timer.path)
     :clear_detour => @clear_detour(timer.path)
     :forget => @forget(timer.path)
     :hear_of_cut(link) => @hear_of_cut(timer.path, link)
     :hear_of_repair => @recover(timer.path)
+    :nothing => {}
   }
 }
 

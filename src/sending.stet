@@ -31,7 +31,14 @@ fn Backbone.dispatch(edit self) {
       @count_packets(id)
     } else {
       path = @paths.at(id)
-      @traffic.send(@topology, @fabric, id, path.request.source, path.entrance, edit @events)
+      @traffic.send(
+        @topology,
+        @fabric,
+        id,
+        path.request.source,
+        path.active.entrance(),
+        edit @events,
+      )
       done += 1
     }
   }
@@ -43,7 +50,7 @@ fn Backbone.dispatch(edit self) {
 fn Backbone.probe(edit self, id: PathId) {
   path = @paths.at(id)
   var transit = 0s
-  end = @fabric.follow(@topology, path.request.source, path.entrance, (hop, _) => {
+  end = @fabric.follow(@topology, path.request.source, path.active.entrance(), (hop, _) => {
     transit += @topology.delay(hop)
   })
 
