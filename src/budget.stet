@@ -32,8 +32,8 @@ pub spec fn Budget.is_exact(self, standby: [Int], cells: [Cell]) -> Bool {
   }
 }
 
-// Whether this much more working traffic would fit, whichever link is cut.
-pub fn Budget.has_room(self, amount: Int) -> Bool { @spare + amount <= @room }
+// How much more working traffic would fit, whichever link is cut.
+pub fn Budget.headroom(self) -> Int { @room - @spare }
 
 // Whether this much more traffic would fit beside what one cut would bring.
 pub fn Budget.has_room_beside(self, standby: Int, amount: Int) -> Bool { standby + amount <= @room }
@@ -42,23 +42,24 @@ pub fn Budget.has_room_beside(self, standby: Int, amount: Int) -> Bool { standby
 // second cut can put more on a link than anyone planned for.
 internal fn Budget.change_working(edit self, change: Int) { @room -= change }
 
-// Adds to one of this budget's cells, or takes from it if the change is negative.
+// Adds to one of this budget's cells, or takes from it if the change is negative. Returns false if
+// another cell may now be the worst, and then the caller has to `recount`.
 internal inline fn Budget.change_standby(
   edit self,
   edit standby: [Int],
-  cells: List<Cell>,
   cell: Cell,
   change: Int,
-) {
+) -> Bool {
   require cell < standby.size, standby[cell] + change >= 0
 
   after = standby[cell] + change
   standby[cell] = after
 
-  is_worst = Int(cell == @worst)
-  @spare += change * is_worst
-  @runner_up = max(@runner_up, after * (1 - is_worst))
-  if @runner_up > @spare { @recount(standby, cells) }
+  is_worst = cell == @worst
+  spare = if is_worst { after } else { @spare }
+  runner_up = max(@runner_up, if is_worst { 0 } else { after })
+  (@spare, @runner_up) = (spare, runner_up)
+  runner_up <= spare
 }
 
 internal fn Budget.recount(edit self, standby: [Int], cells: [Cell]) {

@@ -2,7 +2,9 @@
 type Account { budget: Budget = Budget.new(10), standby: List<Int> = [0, 0, 0, 0] }
 
 fn Account.change(edit self, cell: Cell, change: Int) {
-  @budget.change_standby(edit @standby, [0, 1, 2, 3], cell, change)
+  if not @budget.change_standby(edit @standby, cell, change) {
+    @budget.recount(@standby, [0, 1, 2, 3])
+  }
 }
 
 fn Account.has_room_if_cut(self, cell: Cell, amount: Int) -> Bool {
@@ -27,7 +29,7 @@ test "working traffic can't take the spare capacity, but another link's detour c
   account.budget.change_working(2)
   account.change(1, 5)
 
-  expect account.budget.has_room(3) and not account.budget.has_room(4)
+  expect account.budget.headroom() == 3
   expect account.has_room_if_cut(1, 3) and not account.has_room_if_cut(1, 4)
   expect account.has_room_if_cut(2, 8) and not account.has_room_if_cut(2, 9)
 }

@@ -12,6 +12,7 @@ const blockage = 1 << 61
 
 pub type Ledger {
   budgets: List<Budget>,     // By hop.
+  headroom: List<Int>,       // Each budget's, copied to where a search reads less memory.
   cells: List<List<Cell>>,   // By hop, each beginning with the idle cell.
   standby: List<Int> = [0],  // By cell.
   purposes: List<Purpose> = [Purpose { guarded: Link(0), users: 1 }],
@@ -23,8 +24,10 @@ type Purpose { guarded: Link, users: u32 }
 
 pub fn Ledger.new(topology: Topology) -> Ledger {
   hop_count = 2 * topology.link_count()
+  budgets = List.filled_by(hop_count, hop => Budget.new(topology.capacity(Hop(u32(hop)).link())))
   var ledger = Ledger {
-    budgets: List.filled_by(hop_count, hop => Budget.new(topology.capacity(Hop(u32(hop)).link()))),
+    headroom: budgets.map(budget => budget.headroom()),
+    budgets,
     cells: List.filled(hop_count, [idle_cell].list()),
   }
 
@@ -53,7 +56,7 @@ pub fn Ledger.spare(self, hop: Hop) -> Int { @budgets[Int(hop)].spare }
 pub fn Ledger.cell_count(self) -> Size { @standby.size }
 
 // Whether the hop is up, and this much more working traffic would fit whichever link is cut.
-pub fn Ledger.has_room(self, hop: Hop, amount: Int) -> Bool { @budgets[Int(hop)].has_room(amount) }
+pub fn Ledger.has_room(self, hop: Hop, amount: Int) -> Bool { amount <= @headroom[Int(hop)] }
 
 // Whether the hop is up, and this much more traffic would fit while that link is cut.
 pub fn Ledger.has_room_if_cut(self, hop: Hop, link: Link, amount: Int) -> Bool {
@@ -67,12 +70,19 @@ pub fn Ledger.has_room_at(self, step: Step, amount: Int) -> Bool {
   @budgets[Int(step.hop)].has_room_beside(@standby[step.cell], amount)
 }
 
-pub fn Ledger.change_working(edit self, hop: Hop, change: Int) {
-  @budgets[Int(hop)].change_working(change)
+pub inline fn Ledger.change_working(edit self, hop: Hop, change: Int) {
+  edit budget = @budgets[Int(hop)]
+  budget.change_working(change)
+  @headroom[Int(hop)] = budget.headroom()
 }
 
 pub inline fn Ledger.change_standby(edit self, step: Step, change: Int) {
-  @budgets[Int(step.hop)].change_standby(edit @standby, @cells[Int(step.hop)], step.cell, change)
+  edit budget = @budgets[Int(step.hop)]
+  if not budget.change_standby(edit @standby, step.cell, change) {
+    budget.recount(@standby, @cells[Int(step.hop)])
+  }
+
+  @headroom[Int(step.hop)] = budget.headroom()
 }
 
 // The links that have a cell on this hop, which include all those whose detours cross it.
@@ -84,7 +94,7 @@ pub fn Ledger.guarded_links(self, hop: Hop) -> List<Link> {
 // a cell on. A link that is down counts as overloaded.
 pub fn Ledger.each_strained_link(self, visit: fn(Link)) {
   for hop, budget in @budgets {
-    if budget.has_room(0) { continue }
+    if @headroom[hop] >= 0 { continue }
 
     visit(Hop(u32(hop)).link())
     for cell in @cells[hop][1..] {

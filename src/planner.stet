@@ -79,10 +79,15 @@ fn Planner.find_route(
 ) -> Bool {
   Request { source, destination, bandwidth } = request
   if crowded.is_empty() and unguarded.is_empty() {
-    return @search.find(source, destination, edit route, hop => ledger.has_room(hop, bandwidth))
+    return @search.find_or_recall_failure(
+      source,
+      destination,
+      edit route,
+      hop => ledger.has_room(hop, bandwidth),
+    )
   }
 
-  @search.find(source, destination, edit route, hop => {
+  @search.find_or_recall_failure(source, destination, edit route, hop => {
     (ledger.has_room(hop, bandwidth) | crowded.has(hop)) & (not @is_ruled_out[Int(hop)])
   })
 }

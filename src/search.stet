@@ -10,6 +10,8 @@ import ./wave { Wave, unreached }
 // Once this many are kept, searches for other goals go unguided, which only makes them slower.
 const max_estimates = 1 << 22
 
+const wall_count = 64
+
 pub type Search {
   wave: Wave,
 
@@ -20,6 +22,12 @@ pub type Search {
   estimate_count: Int = 0,
   zeros: List<u32>,
   is_walled_in: List<Bool>,  // By router. These are all false between calls.
+
+  // What stopped the latest searches that went far and failed. A wall is all the hops into some
+  // part of the backbone, and each router has a bit for each wall that it's inside.
+  walls: List<List<Hop>> = [],
+  walls_around: List<u64>,
+  walls_found: Size = 0,
 
   // A link that takes no time upsets the order of visits, so then this has to break the ties.
   tie_breaker: graph.Search?,
@@ -33,6 +41,7 @@ pub fn Search.new(topology: Topology) -> Search {
     was_aimed_at: List.filled(size, false),
     zeros: List.filled(size, u32(0)),
     is_walled_in: List.filled(size, false),
+    walls_around: List.filled(size, u64(0)),
     tie_breaker: if topology.has_instant_link() { graph.Search.new(size) } else { none },
   }
 }
@@ -69,6 +78,39 @@ pub fn Search.find(
   true
 }
 
+// Like `find`, but it's quick to fail for a reason that it has met before.
+pub fn Search.find_or_recall_failure(
+  edit self,
+  from: Router,
+  to: Router,
+  edit hops: List<Hop>,
+  is_usable: fn(Hop) -> Bool,
+) -> Bool {
+  hops.clear()
+  if not @wave.arcs_from(u32(to)).any(arc => is_usable(arc.hop.opposite())) { return false }
+
+  var between = @walls_around[Int(to)] & ~@walls_around[Int(from)]
+  while between != 0 {
+    if not @walls[between.trailing_zeros()].any(is_usable) { return false }
+    between &= between - 1
+  }
+
+  if @find(from, to, edit hops, is_usable) { return true }
+  if @wave.went_far() { @remember_wall(to) }
+  false
+}
+
+fn Search.remember_wall(edit self, goal: Router) {
+  place = @walls_found % wall_count
+  @walls_found += 1
+
+  var wall = List<Hop>()
+  for edit bits in @walls_around { bits &= ~(u64(1) << place) }
+  for router in @list_wall(goal, edit wall) { @walls_around[router] |= u64(1) << place }
+  @walls.grow_to(place + 1, [])
+  @walls[place] = wall
+}
+
 // After `find`, lists some hops such that allowing all the others wouldn't have changed its answer.
 pub fn Search.list_rivals(edit self, to: Router, edit rivals: List<Hop>) {
   rivals.clear()
@@ -92,7 +134,8 @@ pub fn Search.list_rivals(edit self, to: Router, edit rivals: List<Hop>) {
 }
 
 // Lists the hops into the part of the backbone, around the goal, that the wave didn't reach.
-fn Search.list_wall(edit self, goal: Router, edit wall: List<Hop>) {
+// Returns the routers there.
+fn Search.list_wall(edit self, goal: Router, edit wall: List<Hop>) -> ignorable List<u32> {
   var inside = [u32(goal)].list(), at = 0
   @is_walled_in[Int(goal)] = true
   while at < inside.size {
@@ -108,6 +151,7 @@ fn Search.list_wall(edit self, goal: Router, edit wall: List<Hop>) {
   }
 
   for router in inside { @is_walled_in[router] = false }
+  inside
 }
 
 // The least delay from any of the starts to each of these routers, or none if there's no way there.

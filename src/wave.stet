@@ -12,14 +12,18 @@ pub data Arc { hop: Hop, source: u32, target: u32, delay: u32 }
 
 pub const unreached = 1 << 62
 
+type Cost = Int where 0 <= it <= unreached
+
 // A router's arcs are queued this many at a time.
 const batch = 8
 
+type ArcNumber = u32 where it <= u32.max_value() - batch
+
 pub type Wave {
   arcs: List<Arc>,  // Each router's are together.
-  first_arc: List<u32>,  // By router, with one more for the end.
+  first_arc: List<ArcNumber>,  // By router, with one more for the end.
   first_rise: Int,  // How far the limit is raised at first. It affects only the speed.
-  pub readonly costs: List<Int>,  // By router.
+  pub readonly costs: List<Cost>,  // By router.
   last_round: List<Int>,  // By router, so that no round visits one twice.
   round: Int = 0,
 
@@ -34,7 +38,7 @@ pub type Wave {
 
 pub fn Wave.new(topology: Topology) -> Wave {
   size = topology.router_count()
-  var arcs = List<Arc>(), first_arc: List<u32> = [0]
+  var arcs = List<Arc>(), first_arc: List<ArcNumber> = [0]
   for source in 0..size {
     for hop in topology.hops_from(Router(u32(source))) {
       (target, delay) = (u32(topology.target(hop)), u32(topology.delay(hop).micros()))
@@ -47,8 +51,8 @@ pub fn Wave.new(topology: Topology) -> Wave {
   median_delay = arcs.map(arc => arc.delay).sorted().get(arcs.size / 2) else 0
   Wave {
     first_arc,
-    first_rise: max(Int(median_delay), 8),
-    costs: List.filled(size, unreached),
+    first_rise: max(Int(median_delay) / 2, 8),
+    costs: List<Cost>.filled(size, unreached),
     last_round: List.filled(size, 0),
     queue: List.filled(arcs.size + batch, u32(0)),
     near: List.filled(size + 1, u32(0)),
@@ -71,6 +75,7 @@ pub fn Wave.spread(
   estimates: [u32],
   is_usable: fn(Hop) -> Bool,
 ) {
+  for at in 0..min(estimates.size, 512) by 16 { estimates.prefetch(at) }
   @start(starts)
 
   var rise = @first_rise, limit = rise + estimates[Int(starts[0])]
@@ -108,8 +113,10 @@ pub fn Wave.each_reached(self, visit: fn(u32)) {
   }
 }
 
+pub fn Wave.went_far(self) -> Bool { @logged >= @costs.size / 8 }
+
 fn Wave.start(edit self, starts: [Router]) {
-  if @logged < @costs.size / 4 {
+  if not @went_far() {
     for router in @improved[..@logged] { @costs[router] = unreached }
   } else {
     @costs.fill(unreached)
@@ -175,16 +182,14 @@ inline fn Wave.draw_near(
 }
 
 // Lists the arcs that leave these routers, and returns how many there are.
-inline fn queue_arcs(routers: [u32], first_arc: [u32], edit queue: [u32]) -> Int {
+inline fn queue_arcs(routers: [u32], first_arc: [ArcNumber], edit queue: [u32]) -> Int {
   var count = 0
   for router in routers {
     (first, end) = (first_arc[router], first_arc[Int(router) + 1])
-    var arc = first, at = count
-    loop {
-      edit slots = queue[at..at + batch]
-      for k in 0..batch { slots[k] = arc + u32(k) }
-      (arc, at) = (arc + batch, at + batch)
-      if arc >= end { break }
+    queue_batch(first, edit queue[count..count + batch])
+    for arc in Int(first) + batch..end by batch {
+      at = count + (arc - first)
+      queue_batch(u32(arc), edit queue[at..at + batch])
     }
 
     count += end - first
@@ -193,18 +198,25 @@ inline fn queue_arcs(routers: [u32], first_arc: [u32], edit queue: [u32]) -> Int
   count
 }
 
+inline fn queue_batch(first: ArcNumber, edit slots: [u32]) {
+  require slots.size == batch
+
+  for k in 0..batch { slots[k] = first + u32(k) }
+}
+
 // Tries each arc in the queue. Lists the routers whose costs fell, and returns how many there are.
 inline fn relax(
   arcs: [Arc],
   queue: [u32],
-  edit costs: [Int],
+  edit costs: [Cost],
   edit improved: [u32],
   is_usable: fn(Hop) -> Bool,
 ) -> Int {
   var count = 0
   for at in queue {
     arc = arcs[at]
-    cost = (costs[arc.source] + arc.delay) | (Int(not is_usable(arc.hop)) * unreached)
+    through = costs[arc.source] + arc.delay
+    cost = if is_usable(arc.hop) { through } else { unreached }
     known = costs[arc.target]
     costs[arc.target] = min(cost, known)
     improved[count] = arc.target
