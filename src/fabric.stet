@@ -104,6 +104,13 @@ pub fn Fabric.install(edit self, topology: Topology, legs: Legs, tunnel: Tunnel)
   for at in 0..=tunnel.leg_count() { @write_action(topology, legs, tunnel, at) }
 }
 
+// Starts to fetch all of a tunnel's entries. Following its labels would wait for each in turn.
+pub fn Fabric.prefetch(self, topology: Topology, legs: Legs, tunnel: Tunnel) {
+  for at, label in tunnel.labels() {
+    @table_of(legs.router_at(topology, tunnel.plan(), at)).prefetch(label)
+  }
+}
+
 // Turns an installed tunnel into the detour around a link that was just cut, or back after its
 // repair. Only the router before the link changes, so packets never have to ask whether a link is
 // up.

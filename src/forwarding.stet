@@ -35,31 +35,88 @@ pub type Action =
 
 pub type Verdict = send(Hop) | deliver | drop
 
-// Slot 0 is never handed out, since 0 stands for no label.
-pub type LabelTable { actions: List<Action> = [:unassigned], free: List<Label> = [] }
+// An action, in half the space. A label of 0 means a pop. If the entry is free, its label is the
+// next free one.
+type Entry { hop: Hop, label: u32 = 0 }
+
+// No backbone has this many hops.
+const unassigned_hop = Hop(u32.max_value())
+const deliver_hop = Hop(u32.max_value() - 1)
+
+pub type LabelTable {
+  entries: List<Entry> = [Entry { hop: unassigned_hop }],  // 0 stands for no label.
+  last_freed: u32 = 0,
+  in_use: Int = 0,
+
+  // A second column, with the label that each entry pushes, or 0. It's empty unless the router is
+  // sending packets into a detour.
+  pushes: List<u32> = [],
+  push_count: Int = 0,
+}
 
 pub fn LabelTable.new() -> LabelTable { LabelTable {} }
 
 // Sets a label aside. It drops packets until it's given an action. Freed labels are used first, to
 // keep labels short and the table dense.
 pub fn LabelTable.allocate(edit self) -> Label {
-  if @free.pop() is some(label) { return label }
+  @in_use += 1
+  if @last_freed != 0 {
+    label: Label = @last_freed
+    @last_freed = @entries[label].label
+    @entries.prefetch(@last_freed)
+    return label
+  }
 
-  label: Label = u32(@actions.size)
-  @actions.push(:unassigned)
+  // The tables are a large part of a backbone's memory, so they grow by a quarter and don't double.
+  label: Label = u32(@entries.size)
+  if label >= 32 and label.trailing_zeros() >= label.bit_width() - 3 {
+    @entries.reserve_exact(1 << (label.bit_width() - 3))
+  }
+
+  @entries.push(Entry { hop: unassigned_hop })
   label
 }
 
 pub fn LabelTable.release(edit self, label: Label) {
-  @actions[label] = :unassigned
-  @free.push(label)
+  @write(label, Entry { hop: unassigned_hop, label: @last_freed }, 0)
+  @last_freed = label
+  @in_use -= 1
 }
 
-pub fn LabelTable.set(edit self, label: Label, action: Action) { @actions[label] = action }
+pub inline fn LabelTable.set(edit self, label: Label, action: Action) {
+  match action {
+    :unassigned => @write(label, Entry { hop: unassigned_hop }, 0)
+    :swap(hop, next) => @write(label, Entry { hop, label: next }, 0)
+    :enter_detour(hop, next, detour) => @write(label, Entry { hop, label: next }, detour)
+    :leave_detour(hop) => @write(label, Entry { hop }, 0)
+    :deliver => @write(label, Entry { hop: deliver_hop }, 0)
+  }
+}
 
-pub fn LabelTable.action(self, label: u32) -> Action { @actions.get(label) else :unassigned }
+inline fn LabelTable.write(edit self, label: Label, entry: Entry, push: u32) {
+  @entries[label] = entry
+  if push != 0 or label < @pushes.size { @write_push(label, push) }
+}
 
-pub fn LabelTable.labels_in_use(self) -> Int { @actions.size - 1 - @free.size }
+fn LabelTable.write_push(edit self, label: Label, push: u32) {
+  @pushes.grow_to(@entries.size, 0)
+  @push_count += Int(push != 0) - Int(replace(edit @pushes[label], push) != 0)
+  if @push_count == 0 { @pushes = [] }
+}
+
+pub inline fn LabelTable.action(self, label: u32) -> Action {
+  Entry { hop, label: next } = @entries.get(label) else return :unassigned
+  if hop == unassigned_hop { return :unassigned }
+  if hop == deliver_hop { return :deliver }
+  if next == 0 { return :leave_detour(hop) }
+
+  push = @pushes.get(label) else 0
+  if push == 0 { :swap(hop, next) } else { :enter_detour(hop, next, push) }
+}
+
+pub fn LabelTable.prefetch(self, label: u32) { @entries.prefetch(label) }
+
+pub fn LabelTable.labels_in_use(self) -> Int { @in_use }
 
 // Forwards a packet by its top label. A packet whose labels don't suit the action is dropped.
 pub fn LabelTable.forward(self, edit stack: LabelStack) -> Verdict {

@@ -33,3 +33,24 @@ test "an unknown or released label drops the packet, and a released one is used 
   expect labels.allocate() == 2
   expect labels.labels_in_use() == 2
 }
+
+fn action_numbered(n: u8) -> Action {
+  (hop, label) = (Hop(n / 5), u32(n) + 1)
+  match n % 5 {
+    0 => :unassigned
+    1 => :swap(hop, label)
+    2 => :enter_detour(hop, label, label + 1)
+    3 => :leave_detour(hop)
+    else => :deliver
+  }
+}
+
+test "a table gives back each label's latest action" (writes: List<(u8, u8)>) {
+  var labels = LabelTable.new(), model = List.filled(5, Action.unassigned)
+  for _ in 1..5 { _ = labels.allocate() }
+  for (n, action) in writes {
+    labels.set(u32(n % 4) + 1, action_numbered(action))
+    model[n % 4 + 1] = action_numbered(action)
+    expect List.filled_by(5, label => labels.action(u32(label))) == model
+  }
+}

@@ -49,6 +49,8 @@ fn Backbone.dispatch(edit self) {
 // Finds where the tables take a path's new packets. Call this whenever that may have changed.
 fn Backbone.probe(edit self, id: PathId) {
   path = @paths.at(id)
+  @fabric.prefetch(@topology, @legs, path.active)
+
   var transit = 0s
   end = @fabric.follow(@topology, path.request.source, path.active.entrance(), (hop, _) => {
     transit += @topology.delay(hop)
