@@ -86,7 +86,7 @@ pub fn Backbone.reserve(
   plan = @planner.plan(@topology, edit @ledger, edit @legs, request, []) else fail Refusal.no_route
   @check_protection(plan, protection)
 
-  tunnel = @fabric.prepare(@topology, edit @legs, plan, @paths.next_slot())
+  tunnel = @fabric.prepare(@topology, edit @legs, plan, @paths.next_slot(), (_, _) => none)
   @fabric.install(@topology, @legs, tunnel)
 
   id = @paths.add(LabelPath { request, protection, active: tunnel })
@@ -121,8 +121,14 @@ pub fn Backbone.release(edit self, id: PathId) fails Refusal {
 fn Backbone.forget(edit self, id: PathId) {
   @count_packets(id)
   @cancel(id)
-  path = @paths.remove(id)
-  path.each_tunnel(tunnel => @fabric.remove(@topology, edit @legs, tunnel))
+
+  var tunnels = List<Tunnel>()
+  @paths.remove(id).each_tunnel(tunnel => tunnels.push(tunnel))
+  for n, tunnel in tunnels {
+    @fabric.remove(@topology, edit @legs, tunnel, (at, leg) => {
+      tunnels[n + 1..].filter_map(later => later.ticket_for(at, leg)).first()
+    })
+  }
 }
 
 // Whether a path has been reserved and not yet released.

@@ -33,6 +33,7 @@ pub fn Bookkeeper.new(topology: Topology) -> Bookkeeper {
 
 // Books this much for a plan, or cancels it if the amount is negative.
 pub fn change_plan(edit ledger: Ledger, legs: Legs, plan: [LegId], amount: Int) {
+  for id in plan { legs.prefetch_detour(id) }
   each_working(legs, plan, hop => ledger.change_working(hop, amount))
   each_standby(legs, plan, step => ledger.change_standby(step, amount))
 }
@@ -124,8 +125,8 @@ fn Bookkeeper.change_extra_detours(
     if id == booked[at] { continue }
 
     @clear_marks(ledger)
-    for step in legs.at(booked[at]).detour { @marks[step.cell] = @stamp }
-    for step in legs.at(id).detour {
+    for step in legs.detour(booked[at]) { @marks[step.cell] = @stamp }
+    for step in legs.detour(id) {
       if @marks[step.cell] != @stamp { ledger.change_standby(step, amount) }
     }
   }
@@ -173,7 +174,7 @@ inline fn each_working(legs: Legs, plan: [LegId], visit: fn(Hop)) {
     leg = legs.at(id)
     visit(leg.hop)
     if leg.is_cut {
-      for step in leg.detour { visit(step.hop) }
+      for step in legs.detour(id) { visit(step.hop) }
     }
   }
 }
@@ -182,7 +183,7 @@ inline fn each_standby(legs: Legs, plan: [LegId], visit: fn(Step)) {
   for id in plan {
     leg = legs.at(id)
     if not leg.is_cut {
-      for step in leg.detour { visit(step) }
+      for step in legs.detour(id) { visit(step) }
     }
   }
 }

@@ -41,13 +41,13 @@ test "a detour in use takes the spare capacity that it shared" {
   bench.book([first], 6)
   bench.book([second], 6)
   expect between(bench, [0, 2]) == (0, 6)
-  expect [first, second].all(id => bench.legs.at(id).is_protected(bench.ledger))
+  expect [first, second].all(id => bench.legs.is_protected(bench.ledger, id))
 
   bench.book([first], -6)
   bench.set_up(Link(0), false)
   bench.book([first], 6)
   expect between(bench, [0, 2]) == (6, 6)
-  expect not bench.legs.at(second).is_protected(bench.ledger)
+  expect not bench.legs.is_protected(bench.ledger, second)
 }
 
 // The bookings don't depend on whether hops join up, so these needn't.
@@ -91,13 +91,13 @@ test "the routes of one path need the largest of their loads, under every cut" (
   var path = LabelPath {
     request: Request { source: Router(0), destination: Router(1), bandwidth: 1 },
     protection: :best_effort,
-    active: fabric.prepare(bench.topology, edit bench.legs, plans[0], 0),
+    active: fabric.prepare(bench.topology, edit bench.legs, plans[0], 0, (_, _) => none),
   }
 
   keeper.change_path(edit bench.ledger, bench.legs, path, 1)
   for at in 1..3 {
     keeper.change_extra(edit bench.ledger, bench.legs, path, plans[at], 1)
-    tunnel = fabric.prepare(bench.topology, edit bench.legs, plans[at], 0)
+    tunnel = fabric.prepare(bench.topology, edit bench.legs, plans[at], 0, (_, _) => none)
     path.set_replacement(Replacement { tunnel, timer: none })
     path.switch_over(0s, 0)
     expect_largest_load(bench, plans[..at + 1])

@@ -13,12 +13,10 @@ pub fn Backbone.cut(edit self, link: Link) fails TopologyError {
   @traffic.lose_packets_on(link, edit @events)
 
   // Nothing is ever booked that would take a path's protection away, so only a cut can.
-  var affected = List<Slot>()
-  for id in @legs.in_doubt() {
-    @legs.each_user(id, slot => @paths.set_sure(slot, false))
-    if @legs.at(id).relies_on(link) { @legs.each_user(id, slot => affected.push(slot)) }
-  }
+  doubtful = @legs.in_doubt()
+  @paths.doubt(@legs.slots_on(doubtful))
 
+  affected = @legs.slots_on(doubtful.filter(id => @legs.relies_on(id, link)))
   @spread_news(link, affected, :hear_of_cut(link))
 }
 
@@ -30,7 +28,9 @@ pub fn Backbone.repair(edit self, link: Link) fails TopologyError {
   for id in @set_link_state(link, true) { @let_detour_empty(id) }
 
   var waiting = List<Slot>()
-  for slot in @paths.in_doubt() {
+  doubtful = @paths.in_doubt()
+  @paths.prefetch(doubtful)
+  for slot in doubtful {
     id = @paths.id_in(slot)
     @review(id)
     if not (@paths.is_sure_of(id) or @legs.is_intact(@paths.at(id).newest_plan())) {
@@ -66,12 +66,8 @@ fn Backbone.set_link_state(edit self, link: Link, is_up: Bool) -> ignorable List
 }
 
 fn Backbone.paths_crossing(self, link: Link) -> List<PathId> {
-  var slots = List<Slot>()
-  for hop in link.hops() {
-    for id in @legs.over(hop) { @legs.each_user(id, slot => slots.push(slot)) }
-  }
-
-  @paths.ranked(slots)
+  [there, back] = link.hops()
+  @paths.ranked(@legs.slots_on(@legs.over(there) + @legs.over(back)))
 }
 
 // Notes that a path which has just left a detour may still have packets on it.

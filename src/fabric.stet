@@ -1,7 +1,7 @@
 // The label tables of all the routers, and how a plan is written into them.
 
 import ./forwarding { Action, Label, LabelStack, LabelTable }
-import ./legs { Leg, LegId, Legs }
+import ./legs { LegId, Legs }
 import ./paths { Slot }
 import ./topology { Hop, Link, Router, Topology }
 
@@ -23,11 +23,16 @@ fn Tunnel.tickets(self) -> [u32] { @words[@leg_count()..2 * @leg_count()] }
 
 fn Tunnel.labels(self) -> [u32] { @words[2 * @leg_count()..] }
 
+// A path's tunnels share a ticket if they have the same leg in the same place.
+pub fn Tunnel.ticket_for(self, at: Size, id: LegId) -> u32? {
+  if @plan().get(at) == id { @tickets()[at] } else { none }
+}
+
 // The label that sends a packet into it, once it's installed.
 pub fn Tunnel.entrance(self) -> Label { @labels()[0] }
 
 pub fn Tunnel.prefetch(self) {
-  for at in 0..@words.size by 16 { @words.prefetch(at) }
+  for at in [0, @words.size / 2, @words.size - 1] { @words.prefetch(at) }
 }
 
 pub fn Fabric.new(topology: Topology) -> Fabric {
@@ -73,23 +78,21 @@ pub fn Fabric.trail(self, topology: Topology, source: Router, label: Label) -> T
 
 pub fn Fabric.labels_in_use(self, router: Router) -> Int { @table_of(router).labels_in_use() }
 
-// Installs a plan's detours, and sets labels aside for its route.
+// Installs a plan's detours, and sets labels aside for its route. `shared_ticket` asks the path's
+// other tunnels for theirs.
 pub fn Fabric.prepare(
   edit self,
   topology: Topology,
   edit legs: Legs,
   plan: [LegId],
   owner: Slot,
+  shared_ticket: fn(Size, LegId) -> u32?,
 ) -> Tunnel {
   var words = List<u32>()
   words.reserve_exact(3 * plan.size + 1)
   words.extend(plan)
-  for id in plan {
-    if not legs.is_used(id) and legs.at(id).has_detour() {
-      @join_bypass(topology, legs.at(id).detour_hops())
-    }
-
-    words.push(legs.join(id, owner))
+  for at, id in plan {
+    words.push(shared_ticket(at, id) else @join_leg(topology, edit legs, id, owner))
   }
 
   for at in 0..=plan.size {
@@ -97,6 +100,14 @@ pub fn Fabric.prepare(
   }
 
   Tunnel { words }
+}
+
+fn Fabric.join_leg(edit self, topology: Topology, edit legs: Legs, id: LegId, owner: Slot) -> u32 {
+  if not legs.is_used(id) and legs.at(id).has_detour() {
+    @join_bypass(topology, legs.detour_hops(id))
+  }
+
+  legs.users_of(id).join(owner)
 }
 
 // Gives every router of a tunnel its action.
@@ -126,15 +137,23 @@ pub fn Fabric.follow_link_state(
 }
 
 // Frees a tunnel's labels. No packet may still be in it, since they'll be given to other paths.
-pub fn Fabric.remove(edit self, topology: Topology, edit legs: Legs, tunnel: Tunnel) {
+pub fn Fabric.remove(
+  edit self,
+  topology: Topology,
+  edit legs: Legs,
+  tunnel: Tunnel,
+  shared_ticket: fn(Size, LegId) -> u32?,
+) {
   for at, label in tunnel.labels() {
     @table_of(legs.router_at(topology, tunnel.plan(), at)).release(label)
   }
 
   for at, id in tunnel.plan() {
-    legs.leave(id, tunnel.tickets()[at])
+    if shared_ticket(at, id) is not none { continue }
+
+    legs.users_of(id).leave(tunnel.tickets()[at])
     if not legs.is_used(id) and legs.at(id).has_detour() {
-      @leave_bypass(topology, legs.at(id).detour_hops())
+      @leave_bypass(topology, legs.detour_hops(id))
     }
   }
 }
@@ -147,14 +166,19 @@ inline fn Fabric.write_action(edit self, topology: Topology, legs: Legs, tunnel:
 }
 
 inline fn Fabric.action_at(self, legs: Legs, tunnel: Tunnel, at: Size) -> Action {
-  leg = legs.at(tunnel.plan().get(at) else return :deliver)
+  id = tunnel.plan().get(at) else return :deliver
+  leg = legs.at(id)
   next = tunnel.labels()[at + 1]
-  if leg.is_cut and leg.has_detour() { @detour_action(leg, next) } else { :swap(leg.hop, next) }
+  if leg.is_cut and leg.has_detour() {
+    @detour_action(legs.detour_hops(id), next)
+  } else {
+    :swap(leg.hop, next)
+  }
 }
 
-fn Fabric.detour_action(self, leg: Leg, next: Label) -> Action {
-  first = leg.detour[0].hop
-  match @bypass(leg.detour_hops()).labels.first() {
+fn Fabric.detour_action(self, detour: [Hop], next: Label) -> Action {
+  first = detour[0]
+  match @bypass(detour).labels.first() {
     some(label) => :enter_detour(first, next, label)
     none => :swap(first, next)  // On a parallel link, nobody would read a second label.
   }

@@ -3,7 +3,7 @@ import ./workbench { Workbench }
 
 fn Fabric.prepare_along(edit self, edit bench: Workbench, routers: [u32]) -> Tunnel {
   plan = bench.plan_along(routers, 1)
-  @prepare(bench.topology, edit bench.legs, plan, 0)
+  @prepare(bench.topology, edit bench.legs, plan, 0, (_, _) => none)
 }
 
 fn Fabric.install_along(edit self, edit bench: Workbench, routers: [u32]) -> Tunnel {
@@ -53,10 +53,10 @@ test "tunnels share a detour's labels, which go when the last of them does" {
   second = fabric.install_along(edit bench, [0, 1])
   expect fabric.tables.map(each => each.labels_in_use()) == [2, 2, 1]
 
-  fabric.remove(bench.topology, edit bench.legs, first)
+  fabric.remove(bench.topology, edit bench.legs, first, (_, _) => none)
   expect fabric.tables.map(each => each.labels_in_use()) == [1, 1, 1]
 
-  fabric.remove(bench.topology, edit bench.legs, second)
+  fabric.remove(bench.topology, edit bench.legs, second, (_, _) => none)
   expect fabric.tables.map(each => each.labels_in_use()) == [0, 0, 0]
   expect fabric.bypasses.is_empty()
 }

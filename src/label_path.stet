@@ -108,6 +108,15 @@ pub fn LabelPath.each_tunnel(self, visit: fn(Tunnel)) {
   for each in transition.draining { visit(each.tunnel) }
 }
 
+pub inline fn LabelPath.ticket_for(self, at: Size, id: LegId) -> u32? {
+  var ticket = @active.ticket_for(at, id)
+  if @is_moving() {
+    @each_tunnel(tunnel => { ticket = ticket else tunnel.ticket_for(at, id) })
+  }
+
+  ticket
+}
+
 pub fn LabelPath.any_plan(self, matches: fn([LegId]) -> Bool) -> Bool {
   var is_found = false
   @each_tunnel(tunnel => { is_found = is_found or matches(tunnel.plan()) })

@@ -6,59 +6,46 @@ part plan
 import ./ledger { Ledger, Step }
 import ./paths { Slot }
 import ./topology { Hop, Link, Router, Topology }
+import ./users { Users }
 
 pub type LegId = u32
 
+// This is kept to 32 bytes, since planning and booking read so many.
 pub type Leg {
   pub readonly hop: Hop,
   pub readonly source: Router,
-  pub readonly is_cut: Bool,
-  pub readonly has_whole_detour: Bool,
+  pub readonly delay: u32,  // The hop's, in microseconds.
+  pub readonly is_cut: Bool = false,
+  pub readonly has_whole_detour: Bool = false,
+  is_sure: Bool = false,  // Whether it's known to be protected.
 
-  // This joins the same two routers as the hop, and is empty if none was found.
-  pub readonly detour: List<Step>,
+  // Where its detour is in `steps`. Its blockers come next.
+  first_step: u32 = 0,
+  detour_size: u32 = 0,
+  blocker_count: u32 = 0,
 
-  // While none of these has room, there's no better detour.
-  pub readonly blockers: List<Step>,
-
-  // The longest that a packet can take, by the hop or by the detour.
-  pub readonly longest_transit: Duration,
-} where detour.all(step => step.hop.link() != hop.link())
-
-pub fn Leg.has_detour(self) -> Bool { not @detour.is_empty() }
-
-pub fn Leg.detour_hops(self) -> List<Hop> { @detour.map(step => step.hop) }
-
-// Whether the hop or the detour crosses this link.
-pub fn Leg.relies_on(self, link: Link) -> Bool {
-  @hop.link() == link or @detour.any(step => step.hop.link() == link)
+  next: LegId = no_leg,  // The next leg over the same hop.
 }
 
-// Whether a leg that is already booked would have its full bandwidth after any one more cut. That
-// can stop being so while a link is down, since its detours are then using spare capacity.
-pub fn Leg.is_protected(self, ledger: Ledger) -> Bool {
-  @has_detour() and ledger.has_room(@hop, 0) and @detour.all(step => ledger.has_room_at(step, 0))
-}
+const no_leg: LegId = u32.max_value()
 
-fn Leg.follow_link_state(edit self, topology: Topology) {
-  @is_cut = not topology.is_up(@hop.link())
-  @has_whole_detour = @has_detour() and @detour.all(step => topology.is_up(step.hop.link()))
-}
+pub fn Leg.has_detour(self) -> Bool { @detour_size > 0 }
 
-// The path of each tunnel that takes a leg. A tunnel's ticket is its position here.
-type Users { slots: List<Slot> = [], free_tickets: List<u32> = [] }
+fn Leg.first_blocker(self) -> Int { Int(@first_step) + @detour_size }
 
-const nobody = u32.max_value()
+fn Leg.end_of_steps(self) -> Int { @first_blocker() + @blocker_count }
 
 pub type Legs {
+  // By leg.
   items: List<Leg> = [],
   users: List<Users> = [],
-  is_sure: List<Bool> = [],   // Whether the leg is known to be protected.
-  by_hop: List<List<LegId>>,  // The quickest detour is first, and a missing one is last.
+  transits: List<Duration> = [],  // The longest that a packet can take, by the hop or the detour.
+
+  first_over: List<LegId>,  // By hop. The quickest detour is first, and a missing one is last.
   free: List<LegId> = [],
 
-  // Unused legs are kept for the planner, until all the detours have this many steps.
-  step_count: Int = 0,
+  // Unused legs are kept for the planner, until this is as long as `sweep_at`.
+  steps: List<Step> = [],
   sweep_at: Int,
 }
 
@@ -67,12 +54,64 @@ const steps_per_hop = 32
 
 pub fn Legs.new(topology: Topology) -> Legs {
   hop_count = 2 * topology.link_count()
-  Legs { by_hop: List.filled(hop_count, List<LegId>()), sweep_at: steps_per_hop * hop_count }
+  Legs { first_over: List.filled(hop_count, no_leg), sweep_at: steps_per_hop * hop_count }
 }
 
 pub fn Legs.at(self, id: LegId) -> read Leg { @items[id] }
 
-pub fn Legs.over(self, hop: Hop) -> [LegId] { @by_hop[Int(hop)] }
+// This joins the same two routers as the leg's hop, and is empty if none was found.
+pub inline fn Legs.detour(self, id: LegId) -> [Step] {
+  @steps[@items[id].first_step..@items[id].first_blocker()]
+}
+
+// While none of these has room, there's no better detour than this leg's.
+pub inline fn Legs.blockers(self, id: LegId) -> [Step] {
+  @steps[@items[id].first_blocker()..@items[id].end_of_steps()]
+}
+
+pub fn Legs.detour_hops(self, id: LegId) -> List<Hop> { @detour(id).map(step => step.hop) }
+
+pub fn Legs.prefetch_detour(self, id: LegId) { @steps.prefetch(@items[id].first_step) }
+
+// Starts to fetch the quickest known detour around a hop.
+pub fn Legs.prefetch_over(self, hop: Hop) {
+  if @items.get(@first_over[Int(hop)]) is some(leg) {
+    @steps.prefetch(leg.first_step)
+    @items.prefetch(leg.next)
+  }
+}
+
+// Whether a leg's hop or its detour crosses this link.
+pub fn Legs.relies_on(self, id: LegId, link: Link) -> Bool {
+  @items[id].hop.link() == link or @detour(id).any(step => step.hop.link() == link)
+}
+
+// The first leg over a hop that matches.
+pub inline fn Legs.find_over(self, hop: Hop, matches: fn(LegId) -> Bool) -> LegId? {
+  var id = @first_over[Int(hop)]
+  while id != no_leg {
+    if matches(id) { return id }
+    id = @items[id].next
+  }
+
+  none
+}
+
+pub fn Legs.over(self, hop: Hop) -> List<LegId> {
+  var ids = List<LegId>(), id = @first_over[Int(hop)]
+  while id != no_leg {
+    ids.push(id)
+    id = @items[id].next
+  }
+
+  ids
+}
+
+fn Legs.set_over(edit self, hop: Hop, ids: [LegId]) {
+  var next = no_leg
+  for id in reverse ids { @items[id].next = replace(edit next, id) }
+  @first_over[Int(hop)] = next
+}
 
 // Returns the leg that has this hop and detour, and gives it these blockers.
 pub fn Legs.put(
@@ -83,97 +122,97 @@ pub fn Legs.put(
   detour: [Hop],
   blockers: [Hop],
 ) -> LegId {
-  id = @find(hop, detour) else @add(topology, edit ledger, hop, detour)
-  steps = blockers.map(blocker => ledger.open_step(blocker, hop.link()))
-  for step in replace(edit @items[id].blockers, steps) { ledger.close_step(step) }
+  if detour.any(step => step.link() == hop.link()) { panic("a detour never uses its own link") }
+
+  known = @find_over(hop, id => @detour(id).size == detour.size and @detour_hops(id) == detour)
+  id = known else @add(topology, hop, detour)
+
+  first_step = u32(@steps.size)
+  for step in detour + blockers { @steps.push(ledger.open_step(step, hop.link())) }
+  @close_steps(edit ledger, id)
+
+  edit leg = @items[id]
+  (leg.first_step, leg.detour_size) = (first_step, u32(detour.size))
+  leg.blocker_count = u32(blockers.size)
+  @note_link_states(topology, id)
   id
 }
 
-fn Legs.find(self, hop: Hop, detour: [Hop]) -> LegId? {
-  @over(hop).first_where(id => {
-    @items[id].detour.size == detour.size and @items[id].detour_hops() == detour
-  })
-}
-
-fn Legs.add(edit self, topology: Topology, edit ledger: Ledger, hop: Hop, detour: [Hop]) -> LegId {
-  // allow(slow-guard): each detour is checked once, as it's first planned.
-  var leg = Leg {
-    hop,
-    source: topology.source(hop),
-    is_cut: false,
-    has_whole_detour: false,
-    detour: detour.map(step => ledger.open_step(step, hop.link())),
-    blockers: [],
-    longest_transit: max(topology.delay(hop), topology.delay_along(detour)),
+// The caller gives it its steps.
+fn Legs.add(edit self, topology: Topology, hop: Hop, detour: [Hop]) -> LegId {
+  leg = Leg { hop, source: topology.source(hop), delay: u32(topology.delay(hop).micros()) }
+  transit = max(topology.delay(hop), topology.delay_along(detour))
+  id = @free.pop() else u32(@items.size)
+  if id == @items.size {
+    @items.push(leg)
+    @users.push(Users.new())
+    @transits.push(transit)
+  } else {
+    (@items[id], @transits[id]) = (leg, transit)
   }
 
-  leg.follow_link_state(topology)
-
-  place = @over(hop).partition_point(other => rank(@items[other]) <= rank(leg))
-  id = @free.pop() else u32(@items.size)
-  if id < @items.size { @items[id] = leg } else { @items.push(leg) }
-  @users.grow_to(@items.size, Users {})
-  @is_sure.grow_to(@items.size, false)
-  @is_sure[id] = false
-  @by_hop[Int(hop)].insert(place, id)
-  @step_count += detour.size
+  var ids = @over(hop)
+  rank = (detour.is_empty(), transit)
+  place = ids.partition_point(other => (not @items[other].has_detour(), @transits[other]) <= rank)
+  ids.insert(place, id)
+  @set_over(hop, ids)
   id
 }
 
-fn rank(leg: Leg) -> (Bool, Duration) { (not leg.has_detour(), leg.longest_transit) }
+fn Legs.close_steps(self, edit ledger: Ledger, id: LegId) {
+  for step in @steps[@items[id].first_step..@items[id].end_of_steps()] { ledger.close_step(step) }
+}
 
-// Drops the legs that no tunnel uses, if they have piled up. Any plan that isn't a tunnel's is then
-// no longer valid.
+fn Legs.note_link_states(edit self, topology: Topology, id: LegId) {
+  is_detour_up = @detour(id).all(step => topology.is_up(step.hop.link()))
+  edit leg = @items[id]
+  leg.is_cut = not topology.is_up(leg.hop.link())
+  leg.has_whole_detour = leg.has_detour() and is_detour_up
+}
+
+// Drops the legs that no tunnel uses, if steps have piled up. Any plan that isn't a tunnel's is
+// then no longer valid.
 pub fn Legs.tidy(edit self, edit ledger: Ledger) {
-  if @step_count > @sweep_at { @sweep(edit ledger) }
+  if @steps.size > @sweep_at { @sweep(edit ledger) }
 }
 
 fn Legs.sweep(edit self, edit ledger: Ledger) {
-  for edit ids in @by_hop {
-    for id in ids.filter(each => @users[each].slots.is_empty()) {
-      edit leg = @items[id]
-      @step_count -= leg.detour.size
-      for step in leg.detour + leg.blockers.take() { ledger.close_step(step) }
-      leg.detour = []
-      @free.push(id)
+  var kept = List<Step>()
+  for number in 0..@first_over.size {
+    ids = @over(Hop(u32(number)))
+    for id in ids {
+      if @is_used(id) {
+        first_step = u32(kept.size)
+        kept.extend(@steps[@items[id].first_step..@items[id].end_of_steps()])
+        @items[id].first_step = first_step
+      } else {
+        @close_steps(edit ledger, id)
+        @free.push(id)
+      }
     }
 
-    ids.retain(id => not @users[id].slots.is_empty())
+    used = ids.filter(id => @is_used(id))
+    @set_over(Hop(u32(number)), used)
   }
 
-  @sweep_at = 2 * @step_count + steps_per_hop * @by_hop.size
+  @sweep_at = 2 * kept.size + steps_per_hop * @first_over.size
+  @steps = kept
 }
 
-pub fn Legs.is_used(self, id: LegId) -> Bool { not @users[id].slots.is_empty() }
+pub fn Legs.users_of(self, id: LegId) -> edit Users { @users[id] }
 
-// Returns the ticket to leave with.
-pub fn Legs.join(edit self, id: LegId, slot: Slot) -> u32 {
-  edit users = @users[id]
-  if users.free_tickets.pop() is some(ticket) {
-    users.slots[ticket] = slot
-    return ticket
-  }
+pub fn Legs.is_used(self, id: LegId) -> Bool { not @users[id].is_empty() }
 
-  users.slots.push(slot)
-  u32(users.slots.size - 1)
-}
-
-pub fn Legs.leave(edit self, id: LegId, ticket: u32) {
-  edit users = @users[id]
-  users.slots[ticket] = nobody
-  users.free_tickets.push(ticket)
-  if users.free_tickets.size == users.slots.size { users = Users {} }
-}
-
-pub fn Legs.each_user(self, id: LegId, visit: fn(Slot)) {
-  for slot in @users[id].slots {
-    if slot != nobody { visit(slot) }
-  }
+// The paths that take any of these legs. Some may be listed more than once.
+pub fn Legs.slots_on(self, ids: [LegId]) -> List<Slot> {
+  var slots = List<Slot>()
+  for id in ids { @users[id].add_to(edit slots) }
+  slots
 }
 
 // The legs whose hop or detour may be this hop's. No other leg's is.
 pub fn Legs.near(self, ledger: Ledger, hop: Hop) -> List<LegId> {
-  var ids = copy @over(hop)
+  var ids = @over(hop)
   for link in ledger.guarded_links(hop) {
     for guarded in link.hops() { ids.extend(@over(guarded)) }
   }
@@ -184,25 +223,31 @@ pub fn Legs.near(self, ledger: Ledger, hop: Hop) -> List<LegId> {
 // Call this after a link is cut or repaired.
 pub fn Legs.follow_link_state(edit self, topology: Topology, ledger: Ledger, link: Link) {
   for hop in link.hops() {
-    for id in @near(ledger, hop) { @items[id].follow_link_state(topology) }
+    for id in @near(ledger, hop) { @note_link_states(topology, id) }
   }
 }
 
-pub fn Legs.is_protected(self, ledger: Ledger, id: LegId) -> Bool {
-  @is_sure[id] or @items[id].is_protected(ledger)
+// Whether a leg that is already booked would have its full bandwidth after any one more cut. That
+// can stop being so while a link is down, since its detours are then using spare capacity.
+pub inline fn Legs.is_protected(self, ledger: Ledger, id: LegId) -> Bool {
+  leg = @items[id]
+  leg.is_sure
+    or (leg.has_whole_detour
+      and ledger.has_room(leg.hop, 0)
+      and @detour(id).all(step => ledger.has_room_at(step, 0)))
 }
 
 // Like `is_protected`, but remembers the answer. Every path has to be in the ledger.
 pub fn Legs.review(edit self, ledger: Ledger, id: LegId) -> ignorable Bool {
-  @is_sure[id] = @is_protected(ledger, id)
-  @is_sure[id]
+  if not @items[id].is_sure { @items[id].is_sure = @is_protected(ledger, id) }
+  @items[id].is_sure
 }
 
 // Call this once the bookings have followed a cut or a repair.
 pub fn Legs.review_all(edit self, ledger: Ledger) {
   ledger.each_strained_link(link => {
     for hop in link.hops() {
-      for id in @by_hop[Int(hop)] { @is_sure[id] = false }
+      for id in @over(hop) { @items[id].is_sure = false }
     }
   })
 
@@ -212,8 +257,8 @@ pub fn Legs.review_all(edit self, ledger: Ledger) {
 // The legs in use that aren't known to be protected.
 pub fn Legs.in_doubt(self) -> List<LegId> {
   var ids = List<LegId>()
-  for id, is_sure in @is_sure {
-    if not is_sure and @is_used(u32(id)) { ids.push(u32(id)) }
+  for id, leg in @items {
+    if not leg.is_sure and @is_used(u32(id)) { ids.push(u32(id)) }
   }
 
   ids

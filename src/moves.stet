@@ -73,13 +73,14 @@ fn Backbone.first_full_hop(edit self, id: PathId, route: [Hop]) -> Hop? {
 fn Backbone.begin_move(edit self, id: PathId, plan: [LegId]) {
   @drop_replacement(id)
 
-  waits = plan.map(leg => u32(@topology.delay(@legs.at(leg).hop).micros()))
+  waits = plan.map(leg => @legs.at(leg).delay)
   reaches_destination = @clock + waits.sum(wait => Int(wait)) * 1us
   timer = @timers.set(reaches_destination, id, :install, waits)
 
   edit path = @paths.at(id)
   @bookkeeper.change_extra(edit @ledger, @legs, path, plan, path.request.bandwidth)
-  tunnel = @fabric.prepare(@topology, edit @legs, plan, id.slot())
+  tunnel =
+    @fabric.prepare(@topology, edit @legs, plan, id.slot(), (at, leg) => path.ticket_for(at, leg))
   path.set_replacement(Replacement { tunnel, timer })
   @review(id)
 }
@@ -94,7 +95,7 @@ fn Backbone.drop_replacement(edit self, id: PathId) {
 fn Backbone.take_down(edit self, id: PathId, tunnel: Tunnel) {
   path = @paths.at(id)
   @bookkeeper.change_extra(edit @ledger, @legs, path, tunnel.plan(), -path.request.bandwidth)
-  @fabric.remove(@topology, edit @legs, tunnel)
+  @fabric.remove(@topology, edit @legs, tunnel, (at, leg) => path.ticket_for(at, leg))
 }
 
 // The reply to a move's request has reached the source, or else the next router after a link of the

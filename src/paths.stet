@@ -103,6 +103,8 @@ pub fn Paths.id_in(self, slot: Slot) -> PathId {
 
 // The paths in these slots, once each, in order of rank.
 pub fn Paths.ranked(self, slots: [Slot]) -> List<PathId> {
+  @prefetch(slots)
+
   var ranks = slots.map(slot => @ranks[slot])
   ranks.sort_by_int(rank => rank)
   ranks.dedup()
@@ -112,6 +114,19 @@ pub fn Paths.ranked(self, slots: [Slot]) -> List<PathId> {
 pub fn Paths.is_sure_of(self, id: PathId) -> Bool { @is_sure[id.slot()] }
 
 pub fn Paths.set_sure(edit self, slot: Slot, is_sure: Bool) { @is_sure[slot] = is_sure }
+
+// Their statuses will now have to be worked out, so this starts to fetch their plans.
+pub fn Paths.doubt(edit self, slots: [Slot]) {
+  for slot in slots { @is_sure[slot] = false }
+  @prefetch(slots)
+}
+
+pub fn Paths.prefetch(self, slots: [Slot]) {
+  for at, slot in slots {
+    if slots.get(at + 16) is some(later) { @items.prefetch(later) }
+    if @items[slot] is some(path) { path.active.prefetch() }
+  }
+}
 
 pub fn Paths.in_doubt(self) -> List<Slot> {
   var slots = List<Slot>()

@@ -12,7 +12,7 @@ pub fn Legs.router_at(self, topology: Topology, plan: [LegId], at: Size) -> Rout
 // The longest that a packet can take from end to end, whichever links are cut on its way.
 pub fn Legs.longest_transit(self, plan: [LegId]) -> Duration {
   var total = 0s
-  for id in plan { total += @items[id].longest_transit }
+  for id in plan { total += @transits[id] }
   total
 }
 
@@ -53,7 +53,7 @@ pub fn Legs.each_hop_taken(self, plan: [LegId], visit: fn(Hop)) {
   for id in plan {
     leg = @items[id]
     if leg.is_cut {
-      for step in leg.detour { visit(step.hop) }
+      for step in @detour(id) { visit(step.hop) }
     } else {
       visit(leg.hop)
     }

@@ -117,16 +117,17 @@ pub fn Planner.renew_detours(
   bandwidth: Bandwidth,
 ) -> List<LegId> {
   legs.tidy(edit ledger)
+  for id in plan { legs.prefetch_detour(id) }
   plan.map(id => {
-    if legs.is_protected(ledger, id) and @is_blocked(ledger, legs.at(id).blockers, bandwidth) {
+    if legs.is_protected(ledger, id) and @is_blocked(ledger, legs.blockers(id), bandwidth) {
       return id
     }
 
     // The route stays booked, so a detour that repeats one of its hops needs room only once more.
-    for step in legs.at(id).detour { ledger.change_standby(step, -bandwidth) }
+    for step in legs.detour(id) { ledger.change_standby(step, -bandwidth) }
     hop = legs.at(id).hop
     renewed = @guard(topology, edit ledger, edit legs, hop, bandwidth)
-    for step in legs.at(id).detour { ledger.change_standby(step, bandwidth) }
+    for step in legs.detour(id) { ledger.change_standby(step, bandwidth) }
     renewed
   })
 }
@@ -139,7 +140,11 @@ fn Planner.guard_route(
   route: [Hop],
   bandwidth: Bandwidth,
 ) -> List<LegId> {
-  for hop in route { @is_on_route[Int(hop)] = true }
+  for hop in route {
+    @is_on_route[Int(hop)] = true
+    legs.prefetch_over(hop)
+  }
+
   plan = route.map(hop => @guard(topology, edit ledger, edit legs, hop, bandwidth))
   for hop in route { @is_on_route[Int(hop)] = false }
   plan
@@ -155,15 +160,12 @@ inline fn Planner.guard(
   hop: Hop,
   bandwidth: Bandwidth,
 ) -> LegId {
-  for id in legs.over(hop) {
-    leg = legs.at(id)
-    if leg.detour.all(step => ledger.has_room_at(step, need(@is_on_route, step.hop, bandwidth)))
-        and @is_blocked(ledger, leg.blockers, bandwidth) {
-      return id
-    }
-  }
+  known = legs.find_over(hop, id => {
+    legs.detour(id).all(step => ledger.has_room_at(step, need(@is_on_route, step.hop, bandwidth)))
+      and @is_blocked(ledger, legs.blockers(id), bandwidth)
+  })
 
-  @search_for_detour(topology, edit ledger, edit legs, hop, bandwidth)
+  known else @search_for_detour(topology, edit ledger, edit legs, hop, bandwidth)
 }
 
 inline fn Planner.is_blocked(self, ledger: Ledger, blockers: [Step], bandwidth: Bandwidth) -> Bool {

@@ -28,7 +28,7 @@ pub fn Backbone.route(self, id: PathId) -> List<Leg> fails Refusal {
       from: leg.source,
       to: @topology.target(leg.hop),
       link: leg.hop.link(),
-      detour: leg.detour.map(step => step.hop.link()),
+      detour: @legs.detour(leg_id).map(step => step.hop.link()),
     }
   })
 }

@@ -74,7 +74,10 @@ fn Backbone.count_packets(edit self, id: PathId) {
 
 // Has the express packets of these paths go on hop by hop.
 fn Backbone.recall_packets(edit self, ids: [PathId]) {
-  for id in ids { @count_packets(id) }
+  for id in ids {
+    @count_packets(id)
+    @fabric.prefetch(@topology, @legs, @paths.at(id).active)
+  }
 
   slots = slots_of(ids)
   @traffic.recall(
@@ -112,17 +115,11 @@ pub fn Backbone.packets_carried(self, from: Router, link: Link) -> Int
 
 // The paths with a tunnel that has one of these hops on its route, or on a detour that is in use.
 fn Backbone.paths_loading(self, hops: [Hop]) -> List<PathId> {
-  var slots = List<Slot>()
-  for hop in hops {
-    for id in @legs.near(@ledger, hop) {
-      leg = @legs.at(id)
-      if leg.hop == hop or (leg.is_cut and leg.detour_hops().has(hop)) {
-        @legs.each_user(id, slot => slots.push(slot))
-      }
-    }
-  }
+  loading = hops.flat_map(hop => @legs.near(@ledger, hop).filter(id => {
+    @legs.at(id).hop == hop or (@legs.at(id).is_cut and @legs.detour_hops(id).has(hop))
+  }))
 
-  @paths.ranked(slots)
+  @paths.ranked(@legs.slots_on(loading))
 }
 
 fn slots_of(ids: [PathId]) -> BitSet {

@@ -40,7 +40,7 @@ pub fn Workbench.plan_along(edit self, routers: [u32], bandwidth: Bandwidth) -> 
 
 // Each leg's hop and detour.
 pub fn Workbench.spell(self, plan: [LegId]) -> List<(Hop, List<Hop>)> {
-  plan.map(id => (@legs.at(id).hop, @legs.at(id).detour_hops()))
+  plan.map(id => (@legs.at(id).hop, @legs.detour_hops(id)))
 }
 
 pub fn Workbench.book(edit self, plan: [LegId], amount: Int) {
