@@ -68,16 +68,18 @@ fn load(bench: Workbench, plan: [LegId], hop: Hop, cut: Link) -> Int {
 
 fn expect_largest_load(before: Workbench, plans: [List<LegId>]) {
   var ledger = copy before.ledger
-  links = shapes.links([0, 1, 2, 3])
-  for link in links[..3].filter(each => not before.topology.is_up(each)) {
+  links = shapes.links([0, 1, 2])
+  for link in links.filter(each => not before.topology.is_up(each)) {
     ledger.follow_link_state(link, true)
   }
 
   for hop in all_hops(before) {
+    uncut = plans.map(plan => load(before, plan, hop, Link(3))).max()
+    expect before.ledger.working(before.topology, hop) == uncut
     for cut in links {
+      ledger.focus_on(cut)
       left = 10 - (plans.map(plan => load(before, plan, hop, cut)).max() else 0)
-      expect ledger.has_room_if_cut(hop, cut, left)
-        and not ledger.has_room_if_cut(hop, cut, left + 1)
+      expect ledger.has_room_if_cut(hop, left) and not ledger.has_room_if_cut(hop, left + 1)
     }
   }
 }

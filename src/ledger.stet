@@ -16,8 +16,12 @@ pub type Ledger {
   cells: List<List<Cell>>,   // By hop, each beginning with the idle cell.
   standby: List<Int> = [0],  // By cell.
   purposes: List<Purpose> = [Purpose { guarded: Link(0), users: 1 }],
-  cell_for: Map<(Hop, Link), Cell> = Map(),
   free_cells: List<Cell> = [],
+  steps_guarding: List<List<Step>>,  // By link.
+
+  // One link's cells, by hop, since a search for a detour asks about that link again and again.
+  focus: Link = Link(0),
+  cells_in_focus: List<Cell>,
 }
 
 type Purpose { guarded: Link, users: u32 }
@@ -29,6 +33,8 @@ pub fn Ledger.new(topology: Topology) -> Ledger {
     headroom: budgets.map(budget => budget.headroom()),
     budgets,
     cells: List.filled(hop_count, [idle_cell].list()),
+    steps_guarding: List.filled(topology.link_count(), List<Step>()),
+    cells_in_focus: List.filled(hop_count, idle_cell),
   }
 
   for number in 0..topology.link_count() {
@@ -58,11 +64,17 @@ pub fn Ledger.cell_count(self) -> Size { @standby.size }
 // Whether the hop is up, and this much more working traffic would fit whichever link is cut.
 pub fn Ledger.has_room(self, hop: Hop, amount: Int) -> Bool { amount <= @headroom[Int(hop)] }
 
-// Whether the hop is up, and this much more traffic would fit while that link is cut.
-pub fn Ledger.has_room_if_cut(self, hop: Hop, link: Link, amount: Int) -> Bool {
-  // Most hops have room under any cut, which saves the lookup.
-  @has_room(hop, amount)
-    or @has_room_at(Step { hop, cell: @cell_for.get((hop, link)) else idle_cell }, amount)
+pub fn Ledger.focus_on(edit self, link: Link) {
+  if link == @focus { return }
+
+  for step in @steps_guarding[Int(@focus)] { @cells_in_focus[Int(step.hop)] = idle_cell }
+  for step in @steps_guarding[Int(link)] { @cells_in_focus[Int(step.hop)] = step.cell }
+  @focus = link
+}
+
+// Whether the hop is up, and this much more traffic would fit while the link in focus is cut.
+pub fn Ledger.has_room_if_cut(self, hop: Hop, amount: Int) -> Bool {
+  @has_room_at(Step { hop, cell: @cells_in_focus[Int(hop)] }, amount)
 }
 
 // The same, for a caller that has the cell.
@@ -105,21 +117,24 @@ pub fn Ledger.each_strained_link(self, visit: fn(Link)) {
 
 // Finds or makes a hop's cell for a link. It lasts until each such step has been closed.
 pub fn Ledger.open_step(edit self, hop: Hop, guarded: Link) -> Step {
-  cell = @cell_for.get((hop, guarded)) else @add_cell(hop, guarded)
+  @focus_on(guarded)
+  if @cells_in_focus[Int(hop)] == idle_cell { @add_cell(hop) }
+
+  cell = @cells_in_focus[Int(hop)]
   @purposes[cell].users += 1
   Step { hop, cell }
 }
 
-fn Ledger.add_cell(edit self, hop: Hop, guarded: Link) -> Cell {
-  purpose = Purpose { guarded, users: 0 }
+fn Ledger.add_cell(edit self, hop: Hop) {
+  purpose = Purpose { guarded: @focus, users: 0 }
   cell = @free_cells.pop() else u32(@standby.size)
   @standby.grow_to(Int(cell) + 1, 0)
   @purposes.grow_to(Int(cell) + 1, purpose)
 
   @purposes[cell] = purpose
   @cells[Int(hop)].push(cell)
-  @cell_for[(hop, guarded)] = cell
-  cell
+  @steps_guarding[Int(@focus)].push(Step { hop, cell })
+  @cells_in_focus[Int(hop)] = cell
 }
 
 pub fn Ledger.close_step(edit self, step: Step) {
@@ -127,7 +142,8 @@ pub fn Ledger.close_step(edit self, step: Step) {
   purpose.users -= 1
   if purpose.users > 0 { return }
 
-  _ = @cell_for.swap_remove((step.hop, purpose.guarded))
+  if purpose.guarded == @focus { @cells_in_focus[Int(step.hop)] = idle_cell }
+  @steps_guarding[Int(purpose.guarded)].retain(other => other != step)
   @free_cells.push(step.cell)
   @cells[Int(step.hop)].retain(cell => cell != step.cell)
   @budgets[Int(step.hop)].recount(@standby, @cells[Int(step.hop)])

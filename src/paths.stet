@@ -88,7 +88,7 @@ pub inline fn Paths.is_reserved(self, id: PathId) -> Bool {
 
 // Whether a path that was once added is still here, even if it has been released.
 pub fn Paths.has(self, id: PathId) -> Bool {
-  @lease(id).generation == id.generation() and @lease(id).tenancy is not :vacant
+  @is_reserved(id) or @lease(id) == Lease { generation: id.generation(), tenancy: :released }
 }
 
 fn Paths.lease(self, id: PathId) -> edit Lease { @leases[id.slot()] }
@@ -123,8 +123,17 @@ pub fn Paths.doubt(edit self, slots: [Slot]) {
 
 pub fn Paths.prefetch(self, slots: [Slot]) {
   for at, slot in slots {
-    if slots.get(at + 16) is some(later) { @items.prefetch(later) }
-    if @items[slot] is some(path) { path.active.prefetch() }
+    if slots.get(at + 16) is some(later) { @prefetch_one(later, false) }
+    @prefetch_one(slot, true)
+  }
+}
+
+// Starts to fetch a path. Its tunnels can only be found once that has been done.
+pub inline fn Paths.prefetch_one(self, slot: Slot, with_tunnels: Bool) {
+  if not with_tunnels {
+    @items.prefetch(slot)
+  } else if @items[slot] is some(path) {
+    path.each_tunnel(tunnel => tunnel.prefetch())
   }
 }
 

@@ -186,14 +186,14 @@ fn Planner.search_for_detour(
   bandwidth: Bandwidth,
 ) -> LegId {
   (from, to, link) = (topology.source(hop), topology.target(hop), hop.link())
+  ledger.focus_on(link)
   _ = @search.find(from, to, edit @detour, step => {
-    step.link() != link and ledger.has_room_if_cut(step, link, need(@is_on_route, step, bandwidth))
+    (step.link() != link) & ledger.has_room_if_cut(step, need(@is_on_route, step, bandwidth))
   })
 
   @search.list_rivals(to, edit @blockers)
   @blockers.retain(step => {
-    step.link() != link
-      and not ledger.has_room_if_cut(step, link, need(@is_on_route, step, bandwidth))
+    step.link() != link and not ledger.has_room_if_cut(step, need(@is_on_route, step, bandwidth))
   })
 
   legs.put(topology, edit ledger, hop, @detour, @blockers)

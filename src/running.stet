@@ -13,7 +13,7 @@ pub fn Backbone.advance(edit self, by: Duration) -> List<Event> {
 
   // A step tends to have about as many events as the last, so the list seldom has to grow.
   time = @clock + by
-  @events.reserve(min(@last_event_count * 9 / 8, @traffic.most_express_due(time)))
+  @events.reserve(min(@last_event_count, @traffic.most_express_due(time)) * 5 / 4)
   @run_until(time)
   @last_event_count = @events.size
   replace(edit @events, [])
@@ -29,7 +29,8 @@ pub fn Backbone.settle(edit self) -> List<Event> {
 // Timers change only tunnels that have no packets, so all the packets can move first.
 fn Backbone.run_until(edit self, time: Duration) {
   @traffic.run_until(time, @topology, @fabric)
-  while @timers.pop_due(time) is some(timer) {
+  while @timers.pop_due(time, (slot, is_next) => @paths.prefetch_one(slot, is_next))
+      is some(timer) {
     @clock = timer.at
     @handle(timer)
   }

@@ -4,7 +4,7 @@
 // Those that are due soon are on a wheel, with a queue for each microsecond. The rest are in a
 // heap.
 
-import ./paths { PathId }
+import ./paths { PathId, Slot }
 import ./topology { Link }
 
 pub type Task =
@@ -35,7 +35,7 @@ type Entry {
 
 type Queue { first: TimerId = no_timer, last: TimerId = no_timer }
 
-type Distant { at: Duration, order: Int, id: TimerId }
+type Distant { at: Duration, order: Int, id: TimerId, slot: Slot }
 
 const wheel_size = 1 << 14
 
@@ -88,18 +88,16 @@ pub fn Timers.next_time(self) -> Duration? {
   if @is_wheel_next() { @wheel_next } else { @heap.peek()?.at }
 }
 
-// Times mustn't fall from one call to the next.
-pub fn Timers.pop_due(edit self, by: Duration) -> Timer? {
+// Times mustn't fall from one call to the next. `warn` is told of some paths whose timers will go
+// off soon, and of whether that's the last warning.
+pub fn Timers.pop_due(edit self, by: Duration, warn: fn(Slot, Bool)) -> Timer? {
   while @next_time() is some(time) and time <= by {
     @now = time
-    id = if @is_wheel_next() {
-      @pop_wheel()
-    } else {
-      @heap.pop(is_earlier)?.id else panic("there is a next timer")
-    }
+    id = if @is_wheel_next() { @pop_wheel() } else { @pop_heap(warn) }
 
     edit entry = @entries[id]
     if not entry.is_interrupted and entry.waits.pop() is some(wait) {
+      if entry.waits.size < 2 { warn(entry.path.slot(), entry.waits.is_empty()) }
       @enqueue(id, time + wait * 1us)
       continue
     }
@@ -124,21 +122,29 @@ fn Timers.enqueue(edit self, id: TimerId, at: Duration) {
   }
 
   place = at.micros() & (wheel_size - 1)
+  bit = u64(1) << (place % 64)
   edit queue = @wheel[place]
-  if queue.first == no_timer { queue.first = id } else { @entries[queue.last].next = id }
+  if @occupied[place / 64] & bit == 0 { queue.first = id } else { @entries[queue.last].next = id }
   queue.last = id
-  @occupied[place / 64] |= u64(1) << (place % 64)
+  @occupied[place / 64] |= bit
   @wheel_next = if @wheel_count == 0 { at } else { min(@wheel_next, at) }
   @wheel_count += 1
 }
 
 fn Timers.push_heap(edit self, id: TimerId, at: Duration) {
-  @heap.push(Distant { at, order: @heap_count, id }, is_earlier)
+  @heap.push(Distant { at, order: @heap_count, id, slot: @entries[id].path.slot() }, is_earlier)
   @heap_count += 1
   if @heap.size >= least_for_wheel and @wheel.is_empty() {
     @wheel = List.filled(wheel_size, Queue {})
     @occupied = List.filled(wheel_size / 64, u64(0))
   }
+}
+
+fn Timers.pop_heap(edit self, warn: fn(Slot, Bool)) -> TimerId {
+  first = @heap.pop(is_earlier) else panic("there is a next timer")
+  for at, distant in @heap.unordered().first_items(3) { warn(distant.slot, at == 0) }
+  if @heap.peek() is some(next) { @entries.prefetch(next.id) }
+  first.id
 }
 
 fn Timers.pop_wheel(edit self) -> TimerId {

@@ -25,11 +25,11 @@ test "timers go off as they would from a plain list" (steps: List<Step>) {
             entry.0.at += next * 1us
             model.push(entry)
           } else {
-            expect timers.pop_due(now) == entry.0
+            expect timers.pop_due(now, (_, _) => {}) == entry.0
           }
         }
 
-        expect timers.pop_due(now) is none
+        expect timers.pop_due(now, (_, _) => {}) is none
       }
     }
 

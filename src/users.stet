@@ -20,6 +20,7 @@ pub fn Users.join(edit self, slot: Slot) -> u32 {
 
   ticket = @last_freed
   @last_freed = replace(edit @places[ticket], slot)
+  @places.prefetch(@last_freed)
   ticket
 }
 
