@@ -73,8 +73,8 @@ pub fn Bookkeeper.change_extra(
   }
 
   @count_most(ledger, legs, path)
-  @standby.clear()
   var standby = @standby.take()
+  standby.clear()
   @mark_standby(legs, path, step => standby.push(step))
 
   each_working(legs, extra, hop => {
@@ -82,7 +82,8 @@ pub fn Bookkeeper.change_extra(
     if @crossings[Int(hop)] > @most[Int(hop)] { ledger.change_working(hop, amount) }
   })
 
-  // These become free. Where the extra plan needs the same cell, the two changes cancel out.
+  // The path's detours become free where the extra plan has more working traffic, unless that
+  // needs the same cell.
   standby.retain(step => @crossings[Int(step.hop)] > @most[Int(step.hop)])
   each_standby(legs, extra, step => {
     was_marked = replace(edit @marks[step.cell], 0) == @stamp
@@ -139,6 +140,11 @@ fn Bookkeeper.clear_marks(edit self, ledger: Ledger) {
 
 fn Bookkeeper.count_most(edit self, ledger: Ledger, legs: Legs, path: LabelPath) {
   @clear_marks(ledger)
+  if not path.is_moving() {
+    each_working(legs, path.active.plan(), hop => { @most[Int(hop)] += 1 })
+    return
+  }
+
   path.each_tunnel(tunnel => {
     each_working(legs, tunnel.plan(), hop => {
       @crossings[Int(hop)] += 1
@@ -151,6 +157,15 @@ fn Bookkeeper.count_most(edit self, ledger: Ledger, legs: Legs, path: LabelPath)
 
 // Marks and visits each step that the path needs on standby, once.
 fn Bookkeeper.mark_standby(edit self, legs: Legs, path: LabelPath, visit: fn(Step)) {
+  if not path.is_moving() {
+    each_standby(legs, path.active.plan(), step => {
+      @marks[step.cell] = @stamp
+      visit(step)
+    })
+
+    return
+  }
+
   path.each_tunnel(tunnel => {
     each_working(legs, tunnel.plan(), hop => { @crossings[Int(hop)] += 1 })
     each_standby(legs, tunnel.plan(), step => {

@@ -102,7 +102,10 @@ pub fn Express.deliver_before(edit self, time: Int, number: Int, edit events: Li
   last = time >> page_bits
   while @open_number < last {
     @deliver(@order.size - @delivered, edit events)
-    @turn_to(if @open_number < @last_number { @open_number + 1 } else { last })
+
+    var next = @open_number + 1
+    while next < min(last, @last_number) and @page(next).parcels.is_empty() { next += 1 }
+    @turn_to(if next <= @last_number { next } else { last })
   }
 
   end = (u32(time & (page_time - 1)), number)

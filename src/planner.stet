@@ -185,15 +185,9 @@ fn Planner.search_for_detour(
   hop: Hop,
   bandwidth: Bandwidth,
 ) -> LegId {
-  (from, to, link) = (topology.source(hop), topology.target(hop), hop.link())
-  ledger.focus_on(link)
-  _ = @search.find(from, to, edit @detour, step => {
-    (step.link() != link) & ledger.has_room_if_cut(step, need(@is_on_route, step, bandwidth))
-  })
-
-  @search.list_rivals(to, edit @blockers)
-  @blockers.retain(step => {
-    step.link() != link and not ledger.has_room_if_cut(step, need(@is_on_route, step, bandwidth))
+  ledger.focus_on(hop.link())
+  @search.find_around(topology, hop, edit @detour, edit @blockers, step => {
+    ledger.has_room_if_cut(step, need(@is_on_route, step, bandwidth))
   })
 
   legs.put(topology, edit ledger, hop, @detour, @blockers)

@@ -65,8 +65,18 @@ pub fn Search.find(
   edit hops: List<Hop>,
   is_usable: fn(Hop) -> Bool,
 ) -> Bool {
+  @wave.spread([from], to, or_else(@estimates[Int(to)], @zeros), is_usable)
+  @read_way(from, to, edit hops, is_usable)
+}
+
+fn Search.read_way(
+  edit self,
+  from: Router,
+  to: Router,
+  edit hops: List<Hop>,
+  is_usable: fn(Hop) -> Bool,
+) -> ignorable Bool {
   hops.clear()
-  @wave.spread([from], to, or_zeros(@estimates[Int(to)], @zeros), is_usable)
   if @wave.costs[Int(to)] == unreached { return false }
 
   if edit @tie_breaker is some(search) {
@@ -111,22 +121,39 @@ fn Search.remember_wall(edit self, goal: Router) {
   @walls[place] = wall
 }
 
-// After `find`, lists some hops such that allowing all the others wouldn't have changed its answer.
-pub fn Search.list_rivals(edit self, to: Router, edit rivals: List<Hop>) {
-  rivals.clear()
-  total = @wave.costs[Int(to)]
-  if total == unreached {
-    @list_wall(to, edit rivals)
-    return
+// Like `find`, between the ends of a hop and without its link. It also lists the blockers, which
+// are hops that aren't usable, and such that allowing every other hop wouldn't change the answer.
+pub fn Search.find_around(
+  edit self,
+  topology: Topology,
+  hop: Hop,
+  edit hops: List<Hop>,
+  edit blockers: List<Hop>,
+  has_room: fn(Hop) -> Bool,
+) {
+  (from, to, link) = (topology.source(hop), topology.target(hop), hop.link())
+  estimates = or_else(@estimates[Int(to)], @zeros)
+  @wave.spread([from], to, estimates, step => (step.link() != link) & has_room(step))
+
+  blockers.clear()
+  if @wave.costs[Int(to)] == unreached {
+    @list_wall(to, edit blockers)
+  } else {
+    list_rivals(@wave, estimates, @wave.costs[Int(to)], edit blockers)
   }
 
-  estimates = or_zeros(@estimates[Int(to)], @zeros)
-  @wave.each_reached(router => {
-    if @wave.costs[router] + estimates[router] > total { return }
+  blockers.retain(step => step.link() != link and not has_room(step))
+  @read_way(from, to, edit hops, step => (step.link() != link) & has_room(step))
+}
 
-    for arc in @wave.arcs_from(router) {
-      cost = @wave.costs[router] + arc.delay
-      if (cost <= @wave.costs[arc.target]) & (cost + estimates[arc.target] <= total) {
+// Lists the hops that could be on a way that takes no longer than `total`, if they were usable.
+fn list_rivals(wave: Wave, estimates: [u32], total: Int, edit rivals: List<Hop>) {
+  wave.each_reached(router => {
+    if wave.costs[router] + estimates[router] > total { return }
+
+    for arc in wave.arcs_from(router) {
+      cost = wave.costs[router] + arc.delay
+      if (cost <= wave.costs[arc.target]) & (cost + estimates[arc.target] <= total) {
         rivals.push(arc.hop)
       }
     }
@@ -168,8 +195,8 @@ pub fn Search.delays(
   })
 }
 
-fn or_zeros(estimates: [u32], zeros: [u32]) -> [u32] {
-  if estimates.is_empty() { zeros } else { estimates }
+fn or_else(estimates: [u32], others: [u32]) -> [u32] {
+  if estimates.is_empty() { others } else { estimates }
 }
 
 // Walks back from the goal. Of the routers that a quickest way could have come from, the first to

@@ -49,3 +49,25 @@ test "a search finds the very way that Dijkstra's algorithm does" (seed: u32) {
     }
   }
 }
+
+test "a way around a link would be the same if only its blockers were closed" (seed: u32) {
+  var rng = random.new(seed)
+  topology = random_topology(edit rng)
+  all = List.filled_by(2 * topology.link_count(), n => Hop(u32(n)))
+  var search = Search.new(topology), hops = List<Hop>(), blockers = List<Hop>()
+  for hop in all.first_items(40) {
+    for _ in 0..5 {
+      search.aim_at(Router(u32(rng.below(topology.router_count()))))
+    }
+
+    has_room = all.map(_ => rng.chance(0.7))
+    search.find_around(topology, hop, edit hops, edit blockers, step => has_room[Int(step)])
+
+    (from, to) = (topology.source(hop), topology.target(hop))
+    is_open = all.map(step => step.link() != hop.link() and has_room[Int(step)])
+    is_unblocked = all.map(step => step.link() != hop.link() and not blockers.has(step))
+    expect hops == plain_find(topology, from, to, is_open)
+    expect hops == plain_find(topology, from, to, is_unblocked)
+    expect not blockers.any(step => has_room[Int(step)])
+  }
+}
