@@ -21,6 +21,8 @@ pub type Budget {
 }
 
 pub fn Budget.new(capacity: Int) -> Budget {
+  claim result.room == capacity and result.is_exact([0], [idle_cell])
+
   Budget { room: capacity, spare: 0, worst: idle_cell, runner_up: 0 }
 }
 
@@ -35,12 +37,23 @@ pub spec fn Budget.is_exact(self, standby: [Int], cells: [Cell]) -> Bool {
 // How much more working traffic would fit, whichever link is cut.
 pub fn Budget.headroom(self) -> Int { @room - @spare }
 
+// Traffic is within the headroom exactly when it would fit under every single cut.
+pub proof fn headroom_is_right(budget: Budget, standby: [Int], cells: [Cell], amount: Int) {
+  require budget.is_exact(standby, cells)
+  claim (amount <= budget.headroom())
+    == every cell in cells { standby[cell] + amount <= budget.room }
+}
+
 // Whether this much more traffic would fit beside what one cut would bring.
 pub fn Budget.has_room_beside(self, standby: Int, amount: Int) -> Bool { standby + amount <= @room }
 
 // Adds working traffic, or takes it away if the change is negative. It doesn't refuse any, since a
 // second cut can put more on a link than anyone planned for.
-internal fn Budget.change_working(edit self, change: Int) { @room -= change }
+internal fn Budget.change_working(edit self, change: Int) {
+  claim self == Budget { ..old self, room: old @room - change }
+
+  @room -= change
+}
 
 // Adds to one of this budget's cells, or takes from it if the change is negative. Returns false if
 // another cell may now be the worst, and then the caller has to `recount`.
@@ -51,6 +64,13 @@ internal inline fn Budget.change_standby(
   change: Int,
 ) -> Bool {
   require cell < standby.size, standby[cell] + change >= 0
+  claim @room == old @room and standby[cell] == (old standby)[cell] + change
+  claim every other in 0..standby.size { other == cell or standby[other] == (old standby)[other] }
+  claim every cells: List<Cell> {
+    if result and cells.has(cell) and (old self).is_exact(old standby, cells) {
+      @is_exact(standby, cells)
+    }
+  }
 
   after = standby[cell] + change
   standby[cell] = after
@@ -63,10 +83,22 @@ internal inline fn Budget.change_standby(
 }
 
 internal fn Budget.recount(edit self, standby: [Int], cells: [Cell]) {
+  claim @room == old @room
+  claim if cells.has(idle_cell) and standby.first() == 0 { @is_exact(standby, cells) }
+
   hint.no_inline()
 
   var worst = idle_cell, most = 0, runner_up = 0
-  for cell in cells {
+  for at, cell in cells {
+    invariant runner_up <= most
+    invariant (worst == idle_cell and most == 0)
+      or (cells.has(worst) and worst < standby.size and standby[worst] == most)
+    invariant every n in 0..at {
+      cells[n] < standby.size
+        and (cells[n] == worst or standby[cells[n]] <= runner_up)
+        and standby[cells[n]] <= most
+    }
+
     amount = standby[cell]
     runner_up = max(runner_up, min(most, amount))
     worst = if amount > most { cell } else { worst }

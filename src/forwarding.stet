@@ -43,6 +43,13 @@ type Entry { hop: Hop, label: u32 = 0 }
 const unassigned_hop = Hop(u32.max_value())
 const deliver_hop = Hop(u32.max_value() - 1)
 
+spec fn has_real_hop(action: Action) -> Bool {
+  match action {
+    :swap(hop, _) | :enter_detour(hop, _, _) | :leave_detour(hop) => u32(hop) < u32(deliver_hop)
+    :unassigned | :deliver => true
+  }
+}
+
 pub type LabelTable {
   entries: List<Entry> = [Entry { hop: unassigned_hop }],  // 0 stands for no label.
   last_freed: u32 = 0,
@@ -53,6 +60,7 @@ pub type LabelTable {
   pushes: List<u32> = [],
   push_count: Int = 0,
 }
+  claim @push_count == @pushes.count(push => push != 0)
 
 pub fn LabelTable.new() -> LabelTable { LabelTable {} }
 
@@ -84,6 +92,9 @@ pub fn LabelTable.release(edit self, label: Label) {
 }
 
 pub inline fn LabelTable.set(edit self, label: Label, action: Action) {
+  claim if has_real_hop(action) { @action(label) == action }
+  claim every other: u32 { other == label or @action(other) == (old self).action(other) }
+
   match action {
     :unassigned => @write(label, Entry { hop: unassigned_hop }, 0)
     :swap(hop, next) => @write(label, Entry { hop, label: next }, 0)
