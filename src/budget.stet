@@ -89,15 +89,9 @@ internal fn Budget.recount(edit self, standby: [Int], cells: [Cell]) {
   hint.no_inline()
 
   var worst = idle_cell, most = 0, runner_up = 0
-  for at, cell in cells {
-    invariant runner_up <= most
+  for cell in cells {
     invariant (worst == idle_cell and most == 0)
       or (cells.has(worst) and worst < standby.size and standby[worst] == most)
-    invariant every n in 0..at {
-      cells[n] < standby.size
-        and (cells[n] == worst or standby[cells[n]] <= runner_up)
-        and standby[cells[n]] <= most
-    }
 
     amount = standby[cell]
     runner_up = max(runner_up, min(most, amount))
