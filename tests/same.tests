@@ -31,15 +31,25 @@ type Twins {
 
 // A random tree, with up to twice as many links again.
 fn Twins.new(seed: Int, delays: Delays, size: Int, capacity: Int) -> Twins {
-  var rng = random.new(seed), fast = Topology.new(), slow = plain_topology.Topology.new()
-  for _ in 0..size { _ = (fast.add_router(), slow.add_router()) }
-
+  var rng = random.new(seed)
   var ends = List.filled_by(size - 1, n => (u32(n + 1), u32(rng.below(n + 1))))
   for _ in 0..size + rng.below(size) {
     a = rng.below(size)
     ends.push((u32(a), u32((a + 1 + rng.below(size - 1)) % size)))
   }
 
+  Twins.joining(ends, rng, delays, size, capacity)
+}
+
+fn Twins.joining(
+  ends: [(u32, u32)],
+  take rng: Rng,
+  delays: Delays,
+  size: Int,
+  capacity: Int,
+) -> Twins {
+  var fast = Topology.new(), slow = plain_topology.Topology.new()
+  for _ in 0..size { _ = (fast.add_router(), slow.add_router()) }
   for (a, b) in ends {
     (room, delay) = (capacity / 4 + rng.below(capacity), delays.draw(edit rng))
     fast.add_link(Router(a), Router(b), room, delay)
@@ -235,4 +245,19 @@ test "a slot that is used hundreds of times gives the plain backbone's ids" {
 
   expect twins.paths.size > 256
   twins.play(20, 8)
+}
+
+test "a ring, whose long detours are swept away when unused, gives the plain backbone's answers" {
+  set_time_limit(120s)
+  ends = List.filled_by(60, n => (u32(n), u32((n + 1) % 60))) + [(u32(0), u32(2))]
+  var twins = Twins.joining(ends, random.new(5), each(:often_zero, :continental), 60, 60)
+  twins.play(200, 6)
+}
+
+test "a backbone that begins with links down gives the plain one's answers" (seed: u32) {
+  var twins = Twins.new(seed, :continental, 6, 20)
+  for _ in 0..3 { twins.cut_or_repair() }
+  twins.fast = Backbone.new(twins.fast.topology)
+  twins.slow = plain.Backbone.new(twins.slow.topology)
+  twins.play(40, 8)
 }
