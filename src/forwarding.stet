@@ -1,5 +1,6 @@
 // What one router does with one packet: look up its top label in an array, and rewrite its labels.
 
+import ./frugal
 import ./topology { Hop }
 
 // A position in one router's table, which means nothing to any other router.
@@ -75,13 +76,8 @@ pub fn LabelTable.allocate(edit self) -> Label {
     return label
   }
 
-  // The tables are a large part of a backbone's memory, so they grow by a quarter and don't double.
   label: Label = u32(@entries.size)
-  if label >= 32 and label.trailing_zeros() >= label.bit_width() - 3 {
-    @entries.reserve_exact(1 << (label.bit_width() - 3))
-  }
-
-  @entries.push(Entry { hop: unassigned_hop })
+  frugal.push(edit @entries, Entry { hop: unassigned_hop })
   label
 }
 

@@ -24,7 +24,7 @@ pub data LabelPath {
   transition: Box<Transition>? = none,  // Few paths have one, so it's boxed.
 
   // Those that may still have packets, though their links are repaired.
-  emptying_detours: Size = 0,
+  emptying_detours: u32 = 0,
 }
 
 // The tunnels that a moving path has beside its active one.

@@ -1,5 +1,6 @@
 // The paths that take one leg. Each is given a ticket, so that it can leave without a search.
 
+import ./frugal
 import ./paths { Slot }
 
 const nobody = u32.max_value()
@@ -14,7 +15,7 @@ pub fn Users.is_empty(self) -> Bool { @count == 0 }
 pub fn Users.join(edit self, slot: Slot) -> u32 {
   @count += 1
   if @last_freed == nobody {
-    @places.push(slot)
+    frugal.push(edit @places, slot)
     return u32(@places.size - 1)
   }
 
