@@ -3,7 +3,6 @@
 part cuts, moves, recovery, reports, running, sending
 
 import bitset { BitSet }
-import hint
 import ./bookings { Bookkeeper }
 import ./event { Event, EventKind }
 import ./fabric { Fabric, Tunnel }

@@ -6,8 +6,6 @@
 // What one link's cut would bring to one hop is kept in a cell. All the hops' cells are in one
 // list, `standby`, so that those of a detour lie side by side.
 
-import hint
-
 pub type Cell = u32
 
 // This cell always holds 0, and every budget counts it among its own.
@@ -85,8 +83,6 @@ internal inline fn Budget.change_standby(
 internal fn Budget.recount(edit self, standby: [Int], cells: [Cell]) {
   claim @room == old @room
   claim if cells.has(idle_cell) and standby.first() == 0 { @is_exact(standby, cells) }
-
-  hint.no_inline()
 
   var worst = idle_cell, most = 0, runner_up = 0
   for cell in cells {

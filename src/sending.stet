@@ -21,8 +21,6 @@ pub inline fn Backbone.send(edit self, id: PathId) -> ignorable Int fails Refusa
 // Packets are started in batches, so that their cache misses overlap. Call this before anything
 // that depends on them, or that could change their way.
 fn Backbone.dispatch(edit self) {
-  hint.no_inline()
-
   var done = 0
   while done < @unsent.size {
     done += @traffic.send_express(edit @gates, @unsent[done..])

@@ -1,6 +1,6 @@
 // The package gives every answer that the plain backbone does, down to ties, ids and label numbers.
 
-import labelpaths { Backbone, Link, PathId, Router, Topology }
+import labelpaths { Backbone, Link, PathId, Protection, Router, Topology }
 import random { Rng }
 import ./plain/backbone as plain
 import ./plain/label_path as plain_path
@@ -74,13 +74,10 @@ fn Twins.reserve(edit self) {
   is_required = @rng.chance(0.7)
   (from, to) = (plain_topology.Router(a), plain_topology.Router(b))
 
-  got = answer(() => {
-    "{@fast.reserve(Router(a), Router(b), bandwidth, if is_required { :required } else { :best_effort })}"
-  })
-
-  expect got == answer(() => {
-    "{@slow.reserve(from, to, bandwidth, if is_required { :required } else { :best_effort })}"
-  })
+  wish: Protection = if is_required { :required } else { :best_effort }
+  slow_wish: plain_path.Protection = if is_required { :required } else { :best_effort }
+  got = answer(() => "{@fast.reserve(Router(a), Router(b), bandwidth, wish)}")
+  expect got == answer(() => "{@slow.reserve(from, to, bandwidth, slow_wish)}")
 
   if got.to_u64() is some(id) { @paths.push(id) }
 }
