@@ -1,6 +1,7 @@
 # Notes
 
 ## Open questions
+- **Does "forwarding is one array lookup" ask the simulation to repeat that lookup for every packet?** We take it that it doesn't. The label tables alone decide where a packet goes, by one lookup at each router, but packets that enter by the same label share those lookups until a cut or a repair could affect them.
 - **Does "survives" cover a packet that is on the cable as it's cut?** We take it that it doesn't. That packet is reported as lost. Every other packet of a protected path arrives.
 - **Does "within the reserved capacity" ask for queues or policing?** We take it as a promise about bookings: after one cut, the bandwidth of all the paths that cross a link fits in what was reserved there. Packets have no size and never queue, and a sender is trusted to keep to its bandwidth.
 - **What does "protected" mean while a link is already down?** We take it to mean that the path would survive one more cut, given the traffic that is already on detours.
@@ -12,6 +13,7 @@
 4. A packet leaves at its own path's destination, with no labels remaining.
 5. No link is promised more than it can carry under any one cut. Detours share spare capacity only if they guard different links.
 6. A request that is refused changes nothing, and a released path gives back all its bandwidth and labels.
+7. Nothing that is booked for one path takes another's protection away. Only a cut can, and `status` relies on that.
 
 ## Other rules
 - A link has its whole capacity in each direction, and a cut takes out both. Routers don't fail, and the topology is fixed once a Backbone is made of it.
