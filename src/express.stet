@@ -53,6 +53,12 @@ pub fn Express.new() -> Express { Express {} }
 
 // Makes room for parcels that take this long, or returns none if that's too long.
 pub fn Express.prepare_for(edit self, transit: Int) -> Transit? {
+  // A trip can begin at the end of a page, and mustn't come all the way around the ring to it.
+  claim (result is not none) == (transit < (max_pages - 1) * page_time)
+  claim if result is some(prepared) {
+    prepared == transit and page_time - 1 + transit < @ring.size * page_time
+  }
+
   pages = (transit >> page_bits) + 2
   if pages > max_pages { return none }
 
