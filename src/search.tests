@@ -1,4 +1,5 @@
 import random { Rng }
+import ./shapes
 
 // With few different delays, there are many ties.
 fn random_topology(edit rng: Rng) -> Topology {
@@ -28,11 +29,21 @@ fn plain_find(topology: Topology, from: Router, to: Router, is_open: [Bool]) -> 
   path.edges.map(edge => Hop(edge))
 }
 
+// In half of these, there's memory for only a few goals' estimates, or for none.
+fn random_search(topology: Topology, edit rng: Rng) -> Search {
+  var search = Search.new(topology)
+  if rng.chance(0.5) {
+    search.estimate_count = max_estimates - rng.below(4) * topology.router_count()
+  }
+
+  search
+}
+
 test "a search finds the very way that Dijkstra's algorithm does" (seed: u32) {
   var rng = random.new(seed)
   topology = random_topology(edit rng)
   routers = List.filled_by(topology.router_count(), n => Router(u32(n)))
-  var search = Search.new(topology), hops = List<Hop>()
+  var search = random_search(topology, edit rng), hops = List<Hop>()
   for _ in 0..40 {
     ends = rng.sample(routers, 2)
     is_open = List.filled_by(2 * topology.link_count(), _ => rng.chance(0.7))
@@ -54,7 +65,7 @@ test "a way around a link would be the same if only its blockers were closed" (s
   var rng = random.new(seed)
   topology = random_topology(edit rng)
   all = List.filled_by(2 * topology.link_count(), n => Hop(u32(n)))
-  var search = Search.new(topology), hops = List<Hop>(), blockers = List<Hop>()
+  var search = random_search(topology, edit rng), hops = List<Hop>(), blockers = List<Hop>()
   for hop in all.first_items(40) {
     for _ in 0..5 {
       search.aim_at(Router(u32(rng.below(topology.router_count()))))
@@ -69,5 +80,26 @@ test "a way around a link would be the same if only its blockers were closed" (s
     expect hops == plain_find(topology, from, to, is_open)
     expect hops == plain_find(topology, from, to, is_unblocked)
     expect not blockers.any(step => has_room[Int(step)])
+  }
+}
+
+test "a backbone with too many goals keeps its estimates within the limit, and finds every way" {
+  set_time_limit(120s)
+  size = max_estimates.isqrt() + 50
+  topology = shapes.of(List.filled_by(2 * size, n => {
+    from = n / 2
+    (u32(from), u32((from + [1, 45][n % 2]) % size), 1, u8(1 + n % 7))
+  }))
+
+  var search = Search.new(topology), hops = List<Hop>()
+  for n in 0..2 * size { search.aim_at(Router(u32(n / 2))) }
+  expect max_estimates <= search.estimates.sum(row => row.size) < max_estimates + size
+  expect not search.estimates[0].is_empty() and search.estimates[size - 1].is_empty()
+
+  is_open = List.filled_by(2 * topology.link_count(), n => n % 11 != 0)
+  for n in size - 110..size by 5 {
+    (from, to) = (Router(u32(n / 2)), Router(u32(n)))
+    expect search.find(from, to, edit hops, hop => is_open[Int(hop)])
+    expect hops == plain_find(topology, from, to, is_open)
   }
 }
