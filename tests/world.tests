@@ -6,7 +6,7 @@ import random
 pub data Order { source: Router, destination: Router, bandwidth: Int }
 
 // One direction of a link.
-pub data Way { from: Router, to: Router, link: Link }
+pub data Way { from: Router, to: Router, link: Link, delay: Duration }
 
 pub data World {
   net: Backbone,
@@ -31,8 +31,9 @@ pub fn World.new(seed: Int) -> World {
 
   for (a, b) in ends {
     (from, to) = (routers[a], routers[b])
-    link = topology.add_link(from, to, 3 + rng.below(8), rng.below(4) * 1ms)
-    ways.extend([Way { from, to, link }, Way { from: to, to: from, link }])
+    (capacity, delay) = (3 + rng.below(8), rng.below(4) * 1ms)
+    link = topology.add_link(from, to, capacity, delay)
+    ways.extend([Way { from, to, link, delay }, Way { from: to, to: from, link, delay }])
   }
 
   World { net: Backbone.new(topology), rng, ways }
@@ -50,10 +51,11 @@ pub fn World.routers(self) -> List<Router> {
   List.filled_by(@net.topology.router_count(), n => Router(u32(n)))
 }
 
-pub fn World.across(self, from: Router, link: Link) -> Router {
-  @ways.first_where(way => way.from == from and way.link == link)?.to
-    else panic("the link isn't there")
+pub fn World.way(self, from: Router, link: Link) -> Way {
+  @ways.first_where(way => way.from == from and way.link == link) else panic("the link isn't there")
 }
+
+pub fn World.across(self, from: Router, link: Link) -> Router { @way(from, link).to }
 
 // Makes one random request, and returns false if it was refused.
 pub fn World.request(edit self) -> Bool {
