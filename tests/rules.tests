@@ -1,7 +1,7 @@
 // The rules in NOTES.md, tried on random histories.
 
 import labelpaths { Backbone, Event, Link, PathId, Router, Usage }
-import ./world { Order, Way, World }
+import ./world { Order, World }
 
 const steps = 60
 
@@ -115,26 +115,6 @@ test "whenever all the links are up, each has room for the worst single cut" (se
   }
 }
 
-// A plain count of the bandwidth on one way, from the routes alone, if one more link were down.
-fn plain_load(world: World, way: Way, also_down: Link?) -> Int {
-  var total = 0
-  for id in world.paths() {
-    bandwidth = world.order(id).bandwidth
-    for leg in world.net.route(id) {
-      if leg.link == way.link and leg.from == way.from { total += bandwidth }
-      if world.net.topology.is_up(leg.link) and leg.link != also_down { continue }
-
-      var at = leg.from
-      for link in leg.detour {
-        if link == way.link and at == way.from { total += bandwidth }
-        at = world.across(at, link)
-      }
-    }
-  }
-
-  total
-}
-
 test "once moves are over, a link holds just its traffic and what the worst cut would add" (
   seed: u32,
 ) {
@@ -144,9 +124,8 @@ test "once moves are over, a link holds just its traffic and what the worst cut 
 
   for way in world.ways {
     usage = world.net.usage(way.from, way.link)
-    expect usage.working == plain_load(world, way, none)
-    expect world.links().map(link => plain_load(world, way, link)).max()
-      == usage.working + usage.spare
+    expect usage.working == world.load(way, none)
+    expect world.links().map(link => world.load(way, link)).max() == usage.working + usage.spare
   }
 }
 

@@ -1,6 +1,6 @@
 // A small, crowded backbone that an operator does random things to, through the public calls alone.
 
-import labelpaths { Backbone, Event, Link, PathId, Protection, Router, Topology }
+import labelpaths { Backbone, Event, Leg, Link, PathId, Protection, Router, Topology }
 import random
 
 pub data Order { source: Router, destination: Router, bandwidth: Int }
@@ -56,6 +56,35 @@ pub fn World.way(self, from: Router, link: Link) -> Way {
 }
 
 pub fn World.across(self, from: Router, link: Link) -> Router { @way(from, link).to }
+
+pub fn World.detour_of(self, leg: Leg) -> List<Way> {
+  var ways = List<Way>()
+  for link in leg.detour { ways.push(@way(ways.last()?.to else leg.from, link)) }
+  ways
+}
+
+// A plain count of the bandwidth on one way, from the routes alone, if one more link were down. It
+// leaves out the old and coming routes of paths that are moving.
+pub fn World.load(self, way: Way, also_down: Link?) -> Int {
+  var total = 0
+  for id in @paths() {
+    bandwidth = @order(id).bandwidth
+    for leg in @net.route(id) {
+      if leg.link == way.link and leg.from == way.from { total += bandwidth }
+      if @net.topology.is_up(leg.link) and leg.link != also_down { continue }
+      if @detour_of(leg).has(way) { total += bandwidth }
+    }
+  }
+
+  total
+}
+
+// A copy in which all the moves are over, and all the packets have ended.
+pub fn World.settled(self) -> World {
+  var world = copy self
+  _ = world.net.settle()
+  world
+}
 
 // Makes one random request, and returns false if it was refused.
 pub fn World.request(edit self) -> Bool {
