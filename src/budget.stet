@@ -12,6 +12,7 @@ pub type Cell = u32
 pub const idle_cell: Cell = 0
 
 pub type Budget {
+  pub readonly capacity: ProofOnly<Int>,
   pub readonly room: Int,   // What the traffic that crosses now leaves, counting detours in use.
   pub readonly spare: Int,  // For the detours that the next cut could bring into use.
   worst: Cell,              // The cell that needs all of the spare capacity.
@@ -19,14 +20,21 @@ pub type Budget {
 }
 
 pub fn Budget.new(capacity: Int) -> Budget {
-  claim result.room == capacity and result.is_exact([0], [idle_cell])
+  claim result.capacity == capacity and result.room == capacity
+  claim result.is_exact([0], [idle_cell])
 
-  Budget { room: capacity, spare: 0, worst: idle_cell, runner_up: 0 }
+  Budget {
+    capacity: proof_only(capacity),
+    room: capacity,
+    spare: 0,
+    worst: idle_cell,
+    runner_up: 0,
+  }
 }
 
 // The spare capacity is enough for any one cut, and no more than the worst needs.
 pub spec fn Budget.is_exact(self, standby: [Int], cells: [Cell]) -> Bool {
-  cells.has(@worst) and @runner_up <= @spare and every cell in cells {
+  cells.has(@worst) and 0 <= @runner_up <= @spare and every cell in cells {
     cell < standby.size
       and if cell == @worst { standby[cell] == @spare } else { standby[cell] <= @runner_up }
   }
@@ -62,7 +70,8 @@ internal inline fn Budget.change_standby(
   change: Int,
 ) -> Bool {
   require cell < standby.size, standby[cell] + change >= 0
-  claim @room == old @room and standby[cell] == (old standby)[cell] + change
+  claim @capacity == old @capacity and @room == old @room
+  claim standby[cell] == (old standby)[cell] + change
   claim every other in 0..standby.size { other == cell or standby[other] == (old standby)[other] }
   claim every cells: List<Cell> {
     if result and cells.has(cell) and (old self).is_exact(old standby, cells) {
@@ -81,7 +90,7 @@ internal inline fn Budget.change_standby(
 }
 
 internal fn Budget.recount(edit self, standby: [Int], cells: [Cell]) {
-  claim @room == old @room
+  claim @capacity == old @capacity and @room == old @room
   claim if cells.has(idle_cell) and standby.first() == 0 { @is_exact(standby, cells) }
 
   var worst = idle_cell, most = 0, runner_up = 0

@@ -15,18 +15,132 @@ pub type Ledger {
   headroom: List<Int>,       // Each budget's, copied to where a search reads less memory.
   cells: List<List<Cell>>,   // By hop, each beginning with the idle cell.
   standby: List<Int> = [0],  // By cell.
-  purposes: List<Purpose> = [Purpose { guarded: Link(0), users: 1 }],
+  purposes: List<Purpose> = [Purpose { hop: Hop(0), guarded: Link(0), users: 0 }],
   free_cells: List<Cell> = [],
   steps_guarding: List<List<Step>>,  // By link.
 
   // One link's cells, by hop, since a search for a detour asks about that link again and again.
   focus: Link = Link(0),
   cells_in_focus: List<Cell>,
+
+  // The cell that each hop has for each link, if it has one. The lists above are indexes of this.
+  directory: ProofOnly<SpecMap<(Hop, Link), Cell>> = proof_only(SpecMap()),
+}
+  claim @headroom.size == @budgets.size and @cells.size == @budgets.size
+  claim @cells_in_focus.size == @budgets.size and @purposes.size == @standby.size
+
+  // Each hop's spare capacity is exactly what its worst cell needs, and its headroom is current.
+  claim every hop, budget in @budgets { budget.is_exact(@standby, @cells[hop]) }
+  claim every hop, budget in @budgets { @headroom[hop] == budget.room - budget.spare }
+
+  // A cell that nobody uses holds nothing, and nobody uses the idle one.
+  claim @standby.size > 0 and @purposes[0].users == 0
+  claim every cell, amount in @standby {
+    amount >= 0 and (amount == 0 or @purposes[cell].users > 0)
+  }
+  claim every cell in @free_cells { 0 < cell < @purposes.size and @purposes[cell].users == 0 }
+  claim every j in 0..@free_cells.size {
+    every i in 0..j { @free_cells[i] != @free_cells[j] }
+  }
+
+  // The directory has just the cells that are in use.
+  claim every hop: Hop {
+    every link: Link {
+      if @directory.get((hop, link)) is some(cell) {
+        cell < @purposes.size
+          and @purposes[cell].serves(hop, link)
+          and Int(hop) < @cells.size
+          and @cells[Int(hop)].has(cell)
+          and Int(link) < @steps_guarding.size
+          and @steps_guarding[Int(link)].has(Step { hop, cell })
+      }
+    }
+  }
+  claim every cell, purpose in @purposes {
+    purpose.users == 0
+      or @directory.get((purpose.hop, purpose.guarded)) is some(listed) and listed == cell
+  }
+
+  // The indexes have nothing else.
+  claim every cells in @cells { cells.first() == idle_cell }
+  claim every hop, cells in @cells {
+    every cell in cells {
+      cell == idle_cell
+        or (cell < @purposes.size and @purposes[cell].users > 0 and Int(@purposes[cell].hop) == hop)
+    }
+  }
+  claim every link, steps in @steps_guarding {
+    every step in steps {
+      step.cell < @purposes.size
+        and @purposes[step.cell].users > 0
+        and @purposes[step.cell].hop == step.hop
+        and Int(@purposes[step.cell].guarded) == link
+    }
+  }
+  claim every hop: Hop {
+    Int(hop) >= @cells_in_focus.size
+      or @cells_in_focus[Int(hop)] == (@directory.get((hop, @focus)) else idle_cell)
+  }
+
+  claim every method {
+    every hop: Hop { @capacity(hop) == (old self).capacity(hop) }
+  }
+
+type Purpose { hop: Hop, guarded: Link, users: u32 }
+
+spec fn Purpose.serves(self, hop: Hop, link: Link) -> Bool {
+  @users > 0 and @hop == hop and @guarded == link
 }
 
-type Purpose { guarded: Link, users: u32 }
+pub spec fn Ledger.capacity(self, hop: Hop) -> Int { @budgets.get(Int(hop))?.capacity else 0 }
+
+// The working traffic that is booked on a hop, with the blockage if it's down.
+pub spec fn Ledger.traffic(self, hop: Hop) -> Int {
+  budget = @budgets.get(Int(hop)) else return 0
+  budget.capacity - budget.room
+}
+
+// What detours would bring to a hop if a link were cut.
+pub spec fn Ledger.standby_for(self, hop: Hop, cut: Link) -> Int {
+  @standby.get(@directory.get((hop, cut)) else idle_cell) else 0
+}
+
+// Whether this much more traffic would be within a hop's capacity while a link is cut.
+pub spec fn Ledger.fits(self, hop: Hop, cut: Link, amount: Int) -> Bool {
+  @traffic(hop) + @standby_for(hop, cut) + amount <= @capacity(hop)
+}
+
+// Whether a step is open, and was opened for this link.
+pub spec fn Ledger.guards(self, step: Step, link: Link) -> Bool {
+  @directory.get((step.hop, link)) == step.cell
+}
+
+pub spec fn Ledger.has_traffic_of(self, other: Ledger) -> Bool {
+  every hop: Hop { @traffic(hop) == other.traffic(hop) }
+}
+
+pub spec fn Ledger.has_standby_of(self, other: Ledger) -> Bool {
+  every hop: Hop {
+    every cut: Link { @standby_for(hop, cut) == other.standby_for(hop, cut) }
+  }
+}
+
+pub spec fn Ledger.has_steps_of(self, other: Ledger) -> Bool {
+  identical(@directory, other.directory) and @purposes == other.purposes
+}
 
 pub fn Ledger.new(topology: Topology) -> Ledger {
+  claim every hop: Hop {
+    if Int(hop.link()) < topology.link_count() {
+      result.capacity(hop) == topology.capacity(hop.link())
+        and result.traffic(hop) == if topology.is_up(hop.link()) { 0 } else { blockage }
+    }
+  }
+
+  claim every hop: Hop {
+    every cut: Link { result.standby_for(hop, cut) == 0 }
+  }
+
   hop_count = 2 * topology.link_count()
   budgets = List.filled_by(hop_count, hop => Budget.new(topology.capacity(Hop(u32(hop)).link())))
   var ledger = Ledger {
@@ -38,6 +152,11 @@ pub fn Ledger.new(topology: Topology) -> Ledger {
   }
 
   for number in 0..topology.link_count() {
+    invariant every hop: Hop {
+      ledger.traffic(hop)
+        == if Int(hop.link()) < number and not topology.is_up(hop.link()) { blockage } else { 0 }
+    }
+
     link = Link(u32(number))
     if not topology.is_up(link) { ledger.follow_link_state(link, false) }
   }
@@ -47,54 +166,128 @@ pub fn Ledger.new(topology: Topology) -> Ledger {
 
 // Call this once each time that a link goes down or comes back.
 pub fn Ledger.follow_link_state(edit self, link: Link, is_up: Bool) {
+  spec change = if is_up { -blockage } else { blockage }
+  claim every hop: Hop {
+    @traffic(hop) == (old self).traffic(hop) + if hop.link() == link { change } else { 0 }
+  }
+
+  claim @has_standby_of(old self) and @has_steps_of(old self)
+
   for hop in link.hops() {
     @change_working(hop, if is_up { -blockage } else { blockage })
   }
 }
 
 pub fn Ledger.working(self, topology: Topology, hop: Hop) -> Int {
+  claim if @capacity(hop) == topology.capacity(hop.link()) {
+    result == @traffic(hop) - if topology.is_up(hop.link()) { 0 } else { blockage }
+  }
+
   booked = topology.capacity(hop.link()) - @budgets[Int(hop)].room
   if topology.is_up(hop.link()) { booked } else { booked - blockage }
 }
 
-pub fn Ledger.spare(self, hop: Hop) -> Int { @budgets[Int(hop)].spare }
+pub fn Ledger.spare(self, hop: Hop) -> Int {
+  // It's enough for any one cut, and no more than the worst needs.
+  claim every cut: Link { @standby_for(hop, cut) <= result }
+  claim any cut: Link { @standby_for(hop, cut) == result }
+
+  @budgets[Int(hop)].spare
+}
 
 pub fn Ledger.cell_count(self) -> Size { @standby.size }
 
 // Whether the hop is up, and this much more working traffic would fit whichever link is cut.
-pub fn Ledger.has_room(self, hop: Hop, amount: Int) -> Bool { amount <= @headroom[Int(hop)] }
+pub fn Ledger.has_room(self, hop: Hop, amount: Int) -> Bool {
+  claim result == every cut: Link { @fits(hop, cut, amount) }
+
+  amount <= @headroom[Int(hop)]
+}
 
 pub fn Ledger.focus_on(edit self, link: Link) {
+  claim identical(self, Ledger { ..old self, focus: link, cells_in_focus: @cells_in_focus })
+
   if link == @focus { return }
 
-  for step in @steps_guarding[Int(@focus)] { @cells_in_focus[Int(step.hop)] = idle_cell }
-  for step in @steps_guarding[Int(link)] { @cells_in_focus[Int(step.hop)] = step.cell }
+  for at, step in @steps_guarding[Int(@focus)] {
+    invariant every hop: Hop {
+      Int(hop) >= @cells_in_focus.size
+        or @cells_in_focus[Int(hop)] == idle_cell
+        or @steps_guarding[Int(@focus)][at..].has(Step { hop, cell: @cells_in_focus[Int(hop)] })
+    }
+
+    @cells_in_focus[Int(step.hop)] = idle_cell
+  }
+
+  for at, step in @steps_guarding[Int(link)] {
+    invariant every hop: Hop {
+      Int(hop) >= @cells_in_focus.size
+        or @cells_in_focus[Int(hop)] == idle_cell
+        or @directory.get((hop, link)) == @cells_in_focus[Int(hop)]
+    }
+
+    invariant every done in @steps_guarding[Int(link)][..at] {
+      Int(done.hop) < @cells_in_focus.size and @cells_in_focus[Int(done.hop)] == done.cell
+    }
+
+    @cells_in_focus[Int(step.hop)] = step.cell
+  }
+
   @focus = link
 }
 
 // Whether the hop is up, and this much more traffic would fit while the link in focus is cut.
 pub fn Ledger.has_room_if_cut(self, hop: Hop, amount: Int) -> Bool {
+  claim result == @fits(hop, @focus, amount)
+
   @has_room_at(Step { hop, cell: @cells_in_focus[Int(hop)] }, amount)
 }
 
 // The same, for a caller that has the cell.
 pub fn Ledger.has_room_at(self, step: Step, amount: Int) -> Bool {
+  claim every cut: Link {
+    if @guards(step, cut) { result == @fits(step.hop, cut, amount) }
+  }
+
   @budgets[Int(step.hop)].has_room_beside(@standby[step.cell], amount)
 }
 
 pub inline fn Ledger.change_working(edit self, hop: Hop, change: Int) {
+  claim every each: Hop {
+    @traffic(each) == (old self).traffic(each) + if each == hop { change } else { 0 }
+  }
+
+  claim @has_standby_of(old self) and @has_steps_of(old self)
+
   edit budget = @budgets[Int(hop)]
   budget.change_working(change)
   @headroom[Int(hop)] = budget.headroom()
 }
 
 pub inline fn Ledger.change_standby(edit self, step: Step, change: Int) {
+  require @is_open(step)
+  claim every hop: Hop {
+    every cut: Link {
+      @standby_for(hop, cut)
+        == (old self).standby_for(hop, cut)
+          + if hop == step.hop and @guards(step, cut) { change } else { 0 }
+    }
+  }
+
+  claim @has_traffic_of(old self) and @has_steps_of(old self)
+
   edit budget = @budgets[Int(step.hop)]
   if not budget.change_standby(edit @standby, step.cell, change) {
     budget.recount(@standby, @cells[Int(step.hop)])
   }
 
   @headroom[Int(step.hop)] = budget.headroom()
+}
+
+pub fn Ledger.is_open(self, step: Step) -> Bool {
+  step.cell < @purposes.size
+    and @purposes[step.cell].users > 0
+    and @purposes[step.cell].hop == step.hop
 }
 
 // The links that have a cell on this hop, which include all those whose detours cross it.
@@ -117,16 +310,21 @@ pub fn Ledger.each_strained_link(self, visit: fn(Link)) {
 
 // Finds or makes a hop's cell for a link. It lasts until each such step has been closed.
 pub fn Ledger.open_step(edit self, hop: Hop, guarded: Link) -> Step {
-  @focus_on(guarded)
-  if @cells_in_focus[Int(hop)] == idle_cell { @add_cell(hop) }
+  claim result.hop == hop and @guards(result, guarded)
+  claim @has_traffic_of(old self) and @has_standby_of(old self)
 
+  @focus_on(guarded)
   cell = @cells_in_focus[Int(hop)]
+  if cell == idle_cell { return @add_cell(hop) }
+
   @purposes[cell].users += 1
   Step { hop, cell }
 }
 
-fn Ledger.add_cell(edit self, hop: Hop) {
-  purpose = Purpose { guarded: @focus, users: 0 }
+fn Ledger.add_cell(edit self, hop: Hop) -> Step {
+  proved require not @directory.has((hop, @focus))
+
+  purpose = Purpose { hop, guarded: @focus, users: 1 }
   cell = @free_cells.pop() else u32(@standby.size)
   @standby.grow_to(Int(cell) + 1, 0)
   @purposes.grow_to(Int(cell) + 1, purpose)
@@ -135,16 +333,24 @@ fn Ledger.add_cell(edit self, hop: Hop) {
   @cells[Int(hop)].push(cell)
   @steps_guarding[Int(@focus)].push(Step { hop, cell })
   @cells_in_focus[Int(hop)] = cell
+  @directory = proof_only(@directory.with_entry((hop, @focus), cell))
+  Step { hop, cell }
 }
 
 pub fn Ledger.close_step(edit self, step: Step) {
+  require @is_open(step)
+  claim @has_traffic_of(old self) and @has_standby_of(old self)
+
   edit purpose = @purposes[step.cell]
   purpose.users -= 1
   if purpose.users > 0 { return }
+  if @standby[step.cell] != 0 { panic("a detour is canceled before its last step is closed") }
 
+  @directory = proof_only(@directory.without((step.hop, purpose.guarded)))
   if purpose.guarded == @focus { @cells_in_focus[Int(step.hop)] = idle_cell }
   @steps_guarding[Int(purpose.guarded)].retain(other => other != step)
   @free_cells.push(step.cell)
   @cells[Int(step.hop)].retain(cell => cell != step.cell)
   @budgets[Int(step.hop)].recount(@standby, @cells[Int(step.hop)])
+  @headroom[Int(step.hop)] = @budgets[Int(step.hop)].headroom()
 }
