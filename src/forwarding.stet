@@ -41,10 +41,11 @@ pub type Verdict = send(Hop) | deliver | drop
 type Entry { hop: Hop, label: u32 = 0 }
 
 // No backbone has this many hops.
-const unassigned_hop = Hop(u32.max_value())
-const deliver_hop = Hop(u32.max_value() - 1)
+const free_hop = Hop(u32.max_value())
+const unassigned_hop = Hop(u32.max_value() - 1)
+const deliver_hop = Hop(u32.max_value() - 2)
 
-spec fn has_real_hop(action: Action) -> Bool {
+pub fn has_real_hop(action: Action) -> Bool {
   match action {
     :swap(hop, _) | :enter_detour(hop, _, _) | :leave_detour(hop) => u32(hop) < u32(deliver_hop)
     :unassigned | :deliver => true
@@ -52,7 +53,7 @@ spec fn has_real_hop(action: Action) -> Bool {
 }
 
 pub type LabelTable {
-  entries: List<Entry> = [Entry { hop: unassigned_hop }],  // 0 stands for no label.
+  entries: List<Entry> = [Entry { hop: free_hop }],  // 0 stands for no label.
   last_freed: u32 = 0,
   in_use: Int = 0,
 
@@ -60,18 +61,47 @@ pub type LabelTable {
   // sending packets into a detour.
   pushes: List<u32> = [],
   push_count: Int = 0,
+
+  // The chain of free labels, from its end at 0 to `last_freed`.
+  freed: ProofOnly<List<u32>> = proof_only([0]),
 }
   claim @push_count == @pushes.count(push => push != 0)
+  claim @in_use == @entries.count(entry => entry.hop != free_hop)
+
+  // The chain has only free labels, and none twice.
+  claim @freed.first() == 0 and @freed.last() == @last_freed
+  claim every label in @freed { label < @entries.size and @entries[label].hop == free_hop }
+  claim every j in 0..@freed.size {
+    every i in 0..j { @freed[i] != @freed[j] }
+  }
+  claim every at in 1..@freed.size { @entries.get(@freed[at])?.label == @freed[at - 1] }
 
 pub fn LabelTable.new() -> LabelTable { LabelTable {} }
+
+// Whether a label has been allocated, and not released since.
+pub inline fn LabelTable.is_in_use(self, label: u32) -> Bool {
+  label < @entries.size and @entries[label].hop != free_hop
+}
+
+pub spec fn LabelTable.differs_only_at(self, label: u32, before: LabelTable) -> Bool {
+  every other: u32 {
+    other == label
+      or (@action(other) == before.action(other) and @is_in_use(other) == before.is_in_use(other))
+  }
+}
 
 // Sets a label aside. It drops packets until it's given an action. Freed labels are used first, to
 // keep labels short and the table dense.
 pub fn LabelTable.allocate(edit self) -> Label {
+  // A label that is in use is never handed out again.
+  claim not (old self).is_in_use(result) and @is_in_use(result)
+  claim @action(result) is :unassigned and @differs_only_at(result, old self)
+
   @in_use += 1
   if @last_freed != 0 {
     label: Label = @last_freed
-    @last_freed = @entries[label].label
+    @last_freed = replace(edit @entries[label], Entry { hop: unassigned_hop }).label
+    @freed = proof_only(@freed[..@freed.size - 1])
     @entries.prefetch(@last_freed)
     return label
   }
@@ -82,14 +112,20 @@ pub fn LabelTable.allocate(edit self) -> Label {
 }
 
 pub fn LabelTable.release(edit self, label: Label) {
-  @write(label, Entry { hop: unassigned_hop, label: @last_freed }, 0)
+  require @is_in_use(label)
+  claim not @is_in_use(label) and @action(label) is :unassigned
+  claim @differs_only_at(label, old self)
+
+  @write(label, Entry { hop: unassigned_hop }, 0)
+  @entries[label] = Entry { hop: free_hop, label: @last_freed }
   @last_freed = label
+  @freed = proof_only(@freed + [label])
   @in_use -= 1
 }
 
 pub inline fn LabelTable.set(edit self, label: Label, action: Action) {
-  claim if has_real_hop(action) { @action(label) == action }
-  claim every other: u32 { other == label or @action(other) == (old self).action(other) }
+  require @is_in_use(label), has_real_hop(action)
+  claim @action(label) == action and @is_in_use(label) and @differs_only_at(label, old self)
 
   match action {
     :unassigned => @write(label, Entry { hop: unassigned_hop }, 0)
@@ -101,6 +137,8 @@ pub inline fn LabelTable.set(edit self, label: Label, action: Action) {
 }
 
 inline fn LabelTable.write(edit self, label: Label, entry: Entry, push: u32) {
+  proved require @is_in_use(label) and entry.hop != free_hop
+
   @entries[label] = entry
   if push != 0 or label < @pushes.size { @write_push(label, push) }
 }
@@ -113,7 +151,7 @@ fn LabelTable.write_push(edit self, label: Label, push: u32) {
 
 pub inline fn LabelTable.action(self, label: u32) -> Action {
   Entry { hop, label: next } = @entries.get(label) else return :unassigned
-  if hop == unassigned_hop { return :unassigned }
+  if hop == free_hop or hop == unassigned_hop { return :unassigned }
   if hop == deliver_hop { return :deliver }
   if next == 0 { return :leave_detour(hop) }
 

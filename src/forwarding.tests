@@ -54,3 +54,19 @@ test "a table gives back each label's latest action" (writes: List<(u8, u8)>) {
     expect List.filled_by(5, label => labels.action(u32(label))) == model
   }
 }
+
+test "a label in use is never handed out again, and freed ones go first" (steps: List<u8?>) {
+  var labels = LabelTable.new(), held = List<Label>(), most_held = 0
+  for step in steps {
+    if step is some(n) and not held.is_empty() {
+      labels.release(held.swap_remove(n % held.size))
+    } else {
+      label = labels.allocate()
+      expect not held.has(label)
+      held.push(label)
+    }
+
+    most_held = max(most_held, held.size)
+    expect labels.labels_in_use() == held.size and held.all(label => label <= most_held)
+  }
+}
