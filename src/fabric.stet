@@ -3,6 +3,7 @@
 import ./forwarding { Action, Label, LabelStack, LabelTable }
 import ./legs { LegId, Legs }
 import ./paths { Slot }
+import ./stage { Stage }
 import ./topology { Hop, Link, Router, Topology }
 
 pub type Fabric { tables: List<LabelTable>, bypasses: Map<List<Hop>, Bypass> }
@@ -13,11 +14,17 @@ type Bypass { labels: List<Label>, users: Size }
 
 // A plan with a label at each router of its route. The plan, a ticket for each of its legs, and the
 // labels share one block of memory.
-pub type Tunnel { words: List<u32> }
+pub type Tunnel { words: List<u32>, pub readonly route: ProofOnly<List<Stage>> }
+  // It has at least one leg.
+  claim @route.size > 0 and @words.size == 3 * @route.size + 1
 
 fn Tunnel.leg_count(self) -> Size { @words.size / 3 }
 
-pub fn Tunnel.plan(self) -> [LegId] { @words[..@leg_count()] }
+pub fn Tunnel.plan(self) -> [LegId] {
+  claim result.size == @route.size
+
+  @words[..@leg_count()]
+}
 
 fn Tunnel.tickets(self) -> [u32] { @words[@leg_count()..2 * @leg_count()] }
 
@@ -88,6 +95,10 @@ pub fn Fabric.prepare(
   owner: Slot,
   shared_ticket: fn(Size, LegId) -> u32?,
 ) -> Tunnel {
+  require plan.size > 0
+  claim result.plan() == plan and result.route == (old legs).stages_of(plan)
+
+  spec route = legs.stages_of(plan)
   var words = List<u32>()
   words.reserve_exact(3 * plan.size + 1)
   words.extend(plan)
@@ -99,7 +110,7 @@ pub fn Fabric.prepare(
     words.push(@table_of(legs.router_at(topology, plan, at)).allocate())
   }
 
-  Tunnel { words }
+  Tunnel { words, route: proof_only(route) }
 }
 
 fn Fabric.join_leg(edit self, topology: Topology, edit legs: Legs, id: LegId, owner: Slot) -> u32 {

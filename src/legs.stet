@@ -5,6 +5,7 @@ part plan
 
 import ./ledger { Ledger, Step }
 import ./paths { Slot }
+import ./stage { Stage }
 import ./topology { Hop, Link, Router, Topology }
 import ./users { Users }
 
@@ -47,6 +48,51 @@ pub type Legs {
   // Unused legs are kept for the planner, until this is as long as `sweep_at`.
   steps: List<Step> = [],
   sweep_at: Int,
+
+  stages: ProofOnly<List<Stage>> = proof_only([]),  // By leg.
+  chains: ProofOnly<List<List<LegId>>>,             // By hop, the legs that `first_over` leads to.
+}
+  claim @users.size == @items.size and @stages.size == @items.size and @items.size <= no_leg
+  claim @chains.size == @first_over.size
+
+  // No detour uses the link that it protects.
+  claim every id, leg in @items { leg.spells(@stages[id], @steps) }
+  claim every stage in @stages { stage.is_simple() }
+
+  // Each leg is in its hop's chain, or else it's free.
+  claim every hop, chain in @chains { is_chain(@items, @first_over[hop], chain) }
+  claim every hop, chain in @chains {
+    every id in chain { id < @items.size and Int(@items[id].hop) == hop }
+  }
+  claim every id in @free {
+    id < @items.size and not (@chains.get(Int(@items[id].hop)) is some(chain) and chain.has(id))
+  }
+  claim every j in 0..@free.size {
+    every i in 0..j { @free[i] != @free[j] }
+  }
+
+spec fn Leg.spells(self, stage: Stage, steps: [Step]) -> Bool {
+  @hop == stage.hop
+    and @detour_size == stage.detour.size
+    and @first_step + @detour_size + @blocker_count <= steps.size
+    and every at, hop in stage.detour { steps[@first_step + at].hop == hop }
+}
+
+spec fn is_chain(items: [Leg], first: LegId, chain: [LegId]) -> Bool {
+  first == (chain.first() else no_leg) and every j, id in chain {
+    id < items.size
+      and items[id].next == (chain.get(j + 1) else no_leg)
+      and every i in 0..j { chain[i] != id }
+  }
+}
+
+// Whether a leg has been made, and not swept away since.
+pub spec fn Legs.has(self, id: LegId) -> Bool {
+  id < @items.size and @chains.get(Int(@items[id].hop)) is some(chain) and chain.has(id)
+}
+
+pub spec fn Legs.stage(self, id: LegId) -> Stage {
+  @stages.get(id) else Stage { hop: Hop(0), detour: [] }
 }
 
 // The steps that are kept for each hop of the backbone, even if none is in use.
@@ -54,13 +100,19 @@ const steps_per_hop = 32
 
 pub fn Legs.new(topology: Topology) -> Legs {
   hop_count = 2 * topology.link_count()
-  Legs { first_over: List.filled(hop_count, no_leg), sweep_at: steps_per_hop * hop_count }
+  Legs {
+    first_over: List.filled(hop_count, no_leg),
+    sweep_at: steps_per_hop * hop_count,
+    chains: proof_only(range_list(0, hop_count).map(_ => List<LegId>())),
+  }
 }
 
 pub fn Legs.at(self, id: LegId) -> read Leg { @items[id] }
 
 // This joins the same two routers as the leg's hop, and is empty if none was found.
 pub inline fn Legs.detour(self, id: LegId) -> [Step] {
+  claim every step in result { step.hop.link() != @at(id).hop.link() }
+
   @steps[@items[id].first_step..@items[id].first_blocker()]
 }
 
@@ -90,6 +142,8 @@ pub fn Legs.relies_on(self, id: LegId, link: Link) -> Bool {
 pub inline fn Legs.find_over(self, hop: Hop, matches: fn(LegId) -> Bool) -> LegId? {
   var id = @first_over[Int(hop)]
   while id != no_leg {
+    invariant id == no_leg or @chains[Int(hop)].has(id)
+
     if matches(id) { return id }
     id = @items[id].next
   }
@@ -98,8 +152,13 @@ pub inline fn Legs.find_over(self, hop: Hop, matches: fn(LegId) -> Bool) -> LegI
 }
 
 pub fn Legs.over(self, hop: Hop) -> List<LegId> {
+  claim @chains.get(Int(hop)) == result
+
   var ids = List<LegId>(), id = @first_over[Int(hop)]
   while id != no_leg {
+    invariant ids.is_prefix_of(@chains[Int(hop)])
+    invariant id == (@chains[Int(hop)].get(ids.size) else no_leg)
+
     ids.push(id)
     id = @items[id].next
   }
@@ -107,10 +166,29 @@ pub fn Legs.over(self, hop: Hop) -> List<LegId> {
   ids
 }
 
-fn Legs.set_over(edit self, hop: Hop, ids: [LegId]) {
+// Chains these legs in order, and returns the first.
+fn link_up(edit items: [Leg], ids: [LegId]) -> LegId {
+  proved require every j, id in ids {
+    every i in 0..j { ids[i] != id }
+  }
+
+  claim is_chain(items, result, ids)
+  claim every id, leg in items { leg == Leg { ..(old items)[id], next: leg.next } }
+  claim every id in 0..items.size {
+    items[id] == (old items)[id] or any each in ids { each == id }
+  }
+
   var next = no_leg
-  for id in reverse ids { @items[id].next = replace(edit next, id) }
-  @first_over[Int(hop)] = next
+  for at, id in reverse ids {
+    invariant next == (ids.get(at) else no_leg)
+    invariant every j in at..ids.size {
+      ids[j] < items.size and items[ids[j]].next == (ids.get(j + 1) else no_leg)
+    }
+
+    items[id].next = replace(edit next, id)
+  }
+
+  next
 }
 
 // Returns the leg that has this hop and detour, and gives it these blockers.
@@ -122,40 +200,72 @@ pub fn Legs.put(
   detour: [Hop],
   blockers: [Hop],
 ) -> LegId {
-  if detour.any(step => step.link() == hop.link()) { panic("a detour never uses its own link") }
+  claim @has(result) and @stage(result) == Stage { hop, detour }
+
+  if not is_simple(hop, detour) { panic("a detour never uses its own link, or any hop twice") }
 
   known = @find_over(hop, id => @detour(id).size == detour.size and @detour_hops(id) == detour)
   id = known else @add(topology, hop, detour)
 
   first_step = u32(@steps.size)
-  for step in detour + blockers { @steps.push(ledger.open_step(step, hop.link())) }
+  hops = detour + blockers
+  for at, step in hops {
+    invariant @steps.size == first_step + at
+    invariant every done in 0..at { @steps[first_step + done].hop == hops[done] }
+
+    @steps.push(ledger.open_step(step, hop.link()))
+  }
+
   @close_steps(edit ledger, id)
 
   edit leg = @items[id]
   (leg.first_step, leg.detour_size) = (first_step, u32(detour.size))
   leg.blocker_count = u32(blockers.size)
+  @stages = proof_only(@stages.with_item_at(id, Stage { hop, detour }))
   @note_link_states(topology, id)
   id
 }
 
+fn is_simple(hop: Hop, detour: [Hop]) -> Bool {
+  claim result == Stage { hop, detour }.is_simple()
+
+  var seen = Set<Hop>()
+  for at, step in detour {
+    invariant Stage { hop, detour: detour[..at] }.is_simple()
+    invariant every each: Hop { seen.has(each) == detour[..at].has(each) }
+
+    if step.link() == hop.link() or seen.has(step) { return false }
+    seen.add(step)
+  }
+
+  true
+}
+
 // The caller gives it its steps.
 fn Legs.add(edit self, topology: Topology, hop: Hop, detour: [Hop]) -> LegId {
+  require @items.size < no_leg
+  claim not (old self).has(result) and @has(result) and @stage(result) == Stage { hop, detour: [] }
+
   leg = Leg { hop, source: topology.source(hop), delay: u32(topology.delay(hop).micros()) }
   transit = max(topology.delay(hop), topology.delay_along(detour))
+  rank = (detour.is_empty(), transit)
+  var ids = @over(hop)
+  place = ids.partition_point(other => (not @items[other].has_detour(), @transits[other]) <= rank)
+
   id = @free.pop() else u32(@items.size)
   if id == @items.size {
     @items.push(leg)
     @users.push(Users.new())
     @transits.push(transit)
+    @stages = proof_only(@stages + [Stage { hop, detour: [] }])
   } else {
     (@items[id], @transits[id]) = (leg, transit)
+    @stages = proof_only(@stages.with_item_at(id, Stage { hop, detour: [] }))
   }
 
-  var ids = @over(hop)
-  rank = (detour.is_empty(), transit)
-  place = ids.partition_point(other => (not @items[other].has_detour(), @transits[other]) <= rank)
   ids.insert(place, id)
-  @set_over(hop, ids)
+  @first_over[Int(hop)] = link_up(edit @items, ids)
+  @chains = proof_only(@chains.with_item_at(Int(hop), ids))
   id
 }
 
@@ -177,25 +287,43 @@ pub fn Legs.tidy(edit self, edit ledger: Ledger) {
 }
 
 fn Legs.sweep(edit self, edit ledger: Ledger) {
-  var kept = List<Step>()
   for number in 0..@first_over.size {
-    ids = @over(Hop(u32(number)))
-    for id in ids {
-      if @is_used(id) {
-        first_step = u32(kept.size)
-        kept.extend(@steps[@items[id].first_step..@items[id].end_of_steps()])
-        @items[id].first_step = first_step
-      } else {
-        @close_steps(edit ledger, id)
-        @free.push(id)
-      }
+    for id in @over(Hop(u32(number))) {
+      if not @is_used(id) { @drop(edit ledger, id) }
     }
-
-    used = ids.filter(id => @is_used(id))
-    @set_over(Hop(u32(number)), used)
   }
 
-  @sweep_at = 2 * kept.size + steps_per_hop * @first_over.size
+  @pack_steps()
+  @sweep_at = 2 * @steps.size + steps_per_hop * @first_over.size
+}
+
+fn Legs.drop(edit self, edit ledger: Ledger, id: LegId) {
+  Leg { hop, source, delay, .. } = @items[id]
+  var ids = @over(hop)
+  ids.remove(ids.find(id) else panic("a leg is dropped only once"))
+  @close_steps(edit ledger, id)
+
+  @items[id] = Leg { hop, source, delay }
+  @free.push(id)
+  @first_over[Int(hop)] = link_up(edit @items, ids)
+  @stages = proof_only(@stages.with_item_at(id, Stage { hop, detour: [] }))
+  @chains = proof_only(@chains.with_item_at(Int(hop), ids))
+}
+
+// Closes the gaps that dropped and rewritten legs have left in `steps`.
+fn Legs.pack_steps(edit self) {
+  var kept = List<Step>()
+  for id in 0..@items.size {
+    invariant every each, leg in @items {
+      leg == Leg { ..(old @items)[each], first_step: leg.first_step }
+        and leg.spells(@stages[each], if each < id { kept } else { @steps })
+    }
+
+    first_step = u32(kept.size)
+    kept.extend(@steps[@items[id].first_step..@items[id].end_of_steps()])
+    @items[id].first_step = first_step
+  }
+
   @steps = kept
 }
 
