@@ -58,6 +58,7 @@ pub type Backbone {
   last_event_count: Int = 0,
   events: List<Event> = [],  // Those that the caller hasn't been given yet.
 }
+  claim @legs.matches(@topology, @ledger)
 
 pub fn Backbone.new(take topology: Topology) -> Backbone {
   Backbone {

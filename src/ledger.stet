@@ -110,9 +110,33 @@ pub spec fn Ledger.fits(self, hop: Hop, cut: Link, amount: Int) -> Bool {
   @traffic(hop) + @standby_for(hop, cut) + amount <= @capacity(hop)
 }
 
+// Which steps are open, and for what. Booking doesn't change this.
+pub spec type Layout { directory: SpecMap<(Hop, Link), Cell>, purposes: List<Purpose> }
+
+pub spec fn Ledger.layout(self) -> Layout { Layout { directory: @directory, purposes: @purposes } }
+
 // Whether a step is open, and was opened for this link.
-pub spec fn Ledger.guards(self, step: Step, link: Link) -> Bool {
+pub spec fn Layout.guards(self, step: Step, link: Link) -> Bool {
   @directory.get((step.hop, link)) == step.cell
+}
+
+// How many more times a step has been opened than closed.
+pub spec fn Layout.openings(self, step: Step) -> Int {
+  purpose = @purposes.get(step.cell) else return 0
+  if purpose.hop == step.hop { purpose.users } else { 0 }
+}
+
+pub spec fn Ledger.guards(self, step: Step, link: Link) -> Bool { @layout().guards(step, link) }
+
+pub spec fn Ledger.openings(self, step: Step) -> Int { @layout().openings(step) }
+
+// Each step that is still open guards the link that it did.
+pub spec fn Ledger.keeps_steps_of(self, before: Ledger) -> Bool {
+  every step: Step {
+    every link: Link {
+      if before.guards(step, link) and @openings(step) > 0 { @guards(step, link) }
+    }
+  }
 }
 
 pub spec fn Ledger.has_traffic_of(self, other: Ledger) -> Bool {
@@ -126,7 +150,7 @@ pub spec fn Ledger.has_standby_of(self, other: Ledger) -> Bool {
 }
 
 pub spec fn Ledger.has_steps_of(self, other: Ledger) -> Bool {
-  identical(@directory, other.directory) and @purposes == other.purposes
+  identical(@layout(), other.layout())
 }
 
 pub fn Ledger.new(topology: Topology) -> Ledger {
@@ -140,6 +164,8 @@ pub fn Ledger.new(topology: Topology) -> Ledger {
   claim every hop: Hop {
     every cut: Link { result.standby_for(hop, cut) == 0 }
   }
+
+  claim every step: Step { result.openings(step) == 0 }
 
   hop_count = 2 * topology.link_count()
   budgets = List.filled_by(hop_count, hop => Budget.new(topology.capacity(Hop(u32(hop)).link())))
@@ -292,6 +318,12 @@ pub fn Ledger.is_open(self, step: Step) -> Bool {
 
 // The links that have a cell on this hop, which include all those whose detours cross it.
 pub fn Ledger.guarded_links(self, hop: Hop) -> List<Link> {
+  claim every cell: Cell {
+    every link: Link {
+      if @guards(Step { hop, cell }, link) { result.has(link) }
+    }
+  }
+
   @cells[Int(hop)][1..].map(cell => @purposes[cell].guarded)
 }
 
@@ -310,7 +342,11 @@ pub fn Ledger.each_strained_link(self, visit: fn(Link)) {
 
 // Finds or makes a hop's cell for a link. It lasts until each such step has been closed.
 pub fn Ledger.open_step(edit self, hop: Hop, guarded: Link) -> Step {
-  claim result.hop == hop and @guards(result, guarded)
+  claim result.hop == hop and @guards(result, guarded) and @keeps_steps_of(old self)
+  claim every step: Step {
+    @openings(step) == (old self).openings(step) + Int(step == result)
+  }
+
   claim @has_traffic_of(old self) and @has_standby_of(old self)
 
   @focus_on(guarded)
@@ -339,6 +375,11 @@ fn Ledger.add_cell(edit self, hop: Hop) -> Step {
 
 pub fn Ledger.close_step(edit self, step: Step) {
   require @is_open(step)
+  claim @keeps_steps_of(old self)
+  claim every each: Step {
+    @openings(each) == (old self).openings(each) - Int(each == step)
+  }
+
   claim @has_traffic_of(old self) and @has_standby_of(old self)
 
   edit purpose = @purposes[step.cell]

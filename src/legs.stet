@@ -1,9 +1,9 @@
 // The legs that routes are made of. A leg is one hop with one detour around it, and is kept once,
 // however many paths take it.
 
-part plan
+part plan, proofs/legs
 
-import ./ledger { Ledger, Step }
+import ./ledger { Layout, Ledger, Step }
 import ./paths { Slot }
 import ./stage { Stage }
 import ./topology { Hop, Link, Router, Topology }
@@ -49,15 +49,29 @@ pub type Legs {
   steps: List<Step> = [],
   sweep_at: Int,
 
+  pub readonly topology: ProofOnly<Topology>,  // As it was when a link last went down or came back.
   stages: ProofOnly<List<Stage>> = proof_only([]),  // By leg.
-  chains: ProofOnly<List<List<LegId>>>,             // By hop, the legs that `first_over` leads to.
+  opened: ProofOnly<List<List<Step>>> = proof_only([]),  // By leg, its detour and its blockers.
+  chains: ProofOnly<List<List<LegId>>>,  // By hop, the legs that `first_over` leads to.
 }
   claim @users.size == @items.size and @stages.size == @items.size and @items.size <= no_leg
-  claim @chains.size == @first_over.size
+  claim @opened.size == @items.size and @chains.size == @first_over.size
 
   // No detour uses the link that it protects.
-  claim every id, leg in @items { leg.spells(@stages[id], @steps) }
+  claim every id, leg in @items { leg.spells(@stages[id], @opened[id], @steps) }
   claim every stage in @stages { stage.is_simple() }
+
+  // Each leg knows which of its links are down.
+  claim every id, leg in @items {
+    if is_chained(@chains, leg, id) {
+      leg.is_cut == @stages[id].is_cut(@topology)
+    } else {
+      not leg.has_detour()
+    }
+  }
+  claim every id, leg in @items {
+    leg.has_whole_detour == @stages[id].has_whole_detour(@topology)
+  }
 
   // Each leg is in its hop's chain, or else it's free.
   claim every hop, chain in @chains { is_chain(@items, @first_over[hop], chain) }
@@ -65,35 +79,11 @@ pub type Legs {
     every id in chain { id < @items.size and Int(@items[id].hop) == hop }
   }
   claim every id in @free {
-    id < @items.size and not (@chains.get(Int(@items[id].hop)) is some(chain) and chain.has(id))
+    id < @items.size and @opened[id].size == 0 and not is_chained(@chains, @items[id], id)
   }
   claim every j in 0..@free.size {
     every i in 0..j { @free[i] != @free[j] }
   }
-
-spec fn Leg.spells(self, stage: Stage, steps: [Step]) -> Bool {
-  @hop == stage.hop
-    and @detour_size == stage.detour.size
-    and @first_step + @detour_size + @blocker_count <= steps.size
-    and every at, hop in stage.detour { steps[@first_step + at].hop == hop }
-}
-
-spec fn is_chain(items: [Leg], first: LegId, chain: [LegId]) -> Bool {
-  first == (chain.first() else no_leg) and every j, id in chain {
-    id < items.size
-      and items[id].next == (chain.get(j + 1) else no_leg)
-      and every i in 0..j { chain[i] != id }
-  }
-}
-
-// Whether a leg has been made, and not swept away since.
-pub spec fn Legs.has(self, id: LegId) -> Bool {
-  id < @items.size and @chains.get(Int(@items[id].hop)) is some(chain) and chain.has(id)
-}
-
-pub spec fn Legs.stage(self, id: LegId) -> Stage {
-  @stages.get(id) else Stage { hop: Hop(0), detour: [] }
-}
 
 // The steps that are kept for each hop of the backbone, even if none is in use.
 const steps_per_hop = 32
@@ -103,6 +93,7 @@ pub fn Legs.new(topology: Topology) -> Legs {
   Legs {
     first_over: List.filled(hop_count, no_leg),
     sweep_at: steps_per_hop * hop_count,
+    topology: proof_only(topology),
     chains: proof_only(range_list(0, hop_count).map(_ => List<LegId>())),
   }
 }
@@ -200,6 +191,8 @@ pub fn Legs.put(
   detour: [Hop],
   blockers: [Hop],
 ) -> LegId {
+  proved require @matches(topology, ledger)
+  claim @matches(topology, ledger)
   claim @has(result) and @stage(result) == Stage { hop, detour }
 
   if not is_simple(hop, detour) { panic("a detour never uses its own link, or any hop twice") }
@@ -207,11 +200,17 @@ pub fn Legs.put(
   known = @find_over(hop, id => @detour(id).size == detour.size and @detour_hops(id) == detour)
   id = known else @add(topology, hop, detour)
 
+  prove @is_wired_to(ledger)
   first_step = u32(@steps.size)
   hops = detour + blockers
   for at, step in hops {
     invariant @steps.size == first_step + at
     invariant every done in 0..at { @steps[first_step + done].hop == hops[done] }
+    invariant has_cells(@stages, @opened, ledger.layout())
+    invariant every each in @steps[first_step..] { ledger.guards(each, hop.link()) }
+    invariant every each: Step {
+      ledger.openings(each) == openings(@opened, each) + @steps[first_step..].count_of(each)
+    }
 
     @steps.push(ledger.open_step(step, hop.link()))
   }
@@ -222,7 +221,10 @@ pub fn Legs.put(
   (leg.first_step, leg.detour_size) = (first_step, u32(detour.size))
   leg.blocker_count = u32(blockers.size)
   @stages = proof_only(@stages.with_item_at(id, Stage { hop, detour }))
-  @note_link_states(topology, id)
+  @opened = proof_only(@opened.with_item_at(id, @steps[first_step..]))
+  leg.note_link_states(topology, @steps)
+  prove every step: Step { ledger.openings(step) == openings(@opened, step) }
+  prove has_cells(@stages, @opened, ledger.layout()) by { steps_are_counted(@opened) }
   id
 }
 
@@ -244,9 +246,15 @@ fn is_simple(hop: Hop, detour: [Hop]) -> Bool {
 // The caller gives it its steps.
 fn Legs.add(edit self, topology: Topology, hop: Hop, detour: [Hop]) -> LegId {
   require @items.size < no_leg
+  proved require identical(@topology, topology)
+  claim identical(@topology, topology)
+  claim @opened == old @opened or @opened == old @opened + [List<Step>()]
+  claim @opened.get(result) == List<Step>()
+  claim every id in 0..old @stages.size { id == result or @stages[id] == (old @stages)[id] }
   claim not (old self).has(result) and @has(result) and @stage(result) == Stage { hop, detour: [] }
 
-  leg = Leg { hop, source: topology.source(hop), delay: u32(topology.delay(hop).micros()) }
+  (source, delay) = (topology.source(hop), u32(topology.delay(hop).micros()))
+  leg = Leg { hop, source, delay, is_cut: not topology.is_up(hop.link()) }
   transit = max(topology.delay(hop), topology.delay_along(detour))
   rank = (detour.is_empty(), transit)
   var ids = @over(hop)
@@ -258,6 +266,7 @@ fn Legs.add(edit self, topology: Topology, hop: Hop, detour: [Hop]) -> LegId {
     @users.push(Users.new())
     @transits.push(transit)
     @stages = proof_only(@stages + [Stage { hop, detour: [] }])
+    @opened = proof_only(@opened + [List<Step>()])
   } else {
     (@items[id], @transits[id]) = (leg, transit)
     @stages = proof_only(@stages.with_item_at(id, Stage { hop, detour: [] }))
@@ -270,23 +279,40 @@ fn Legs.add(edit self, topology: Topology, hop: Hop, detour: [Hop]) -> LegId {
 }
 
 fn Legs.close_steps(self, edit ledger: Ledger, id: LegId) {
-  for step in @steps[@items[id].first_step..@items[id].end_of_steps()] { ledger.close_step(step) }
+  claim id < @opened.size and ledger.keeps_steps_of(old ledger)
+  claim every step: Step {
+    ledger.openings(step) == (old ledger).openings(step) - @opened[id].count_of(step)
+  }
+
+  for at, step in @steps[@items[id].first_step..@items[id].end_of_steps()] {
+    invariant ledger.keeps_steps_of(old ledger)
+    invariant every each: Step {
+      ledger.openings(each) == (old ledger).openings(each) - @opened[id][..at].count_of(each)
+    }
+
+    ledger.close_step(step)
+  }
 }
 
-fn Legs.note_link_states(edit self, topology: Topology, id: LegId) {
-  is_detour_up = @detour(id).all(step => topology.is_up(step.hop.link()))
-  edit leg = @items[id]
-  leg.is_cut = not topology.is_up(leg.hop.link())
-  leg.has_whole_detour = leg.has_detour() and is_detour_up
+fn Leg.note_link_states(edit self, topology: Topology, steps: [Step]) {
+  is_detour_up = steps[@first_step..@first_blocker()].all(step => topology.is_up(step.hop.link()))
+  @is_cut = not topology.is_up(@hop.link())
+  @has_whole_detour = @has_detour() and is_detour_up
 }
 
 // Drops the legs that no tunnel uses, if steps have piled up. Any plan that isn't a tunnel's is
 // then no longer valid.
 pub fn Legs.tidy(edit self, edit ledger: Ledger) {
+  proved require @is_wired_to(ledger)
+  claim @is_wired_to(ledger) and identical(@topology, old @topology)
+
   if @steps.size > @sweep_at { @sweep(edit ledger) }
 }
 
 fn Legs.sweep(edit self, edit ledger: Ledger) {
+  proved require @is_wired_to(ledger)
+  claim @is_wired_to(ledger) and identical(@topology, old @topology)
+
   for number in 0..@first_over.size {
     for id in @over(Hop(u32(number))) {
       if not @is_used(id) { @drop(edit ledger, id) }
@@ -298,6 +324,9 @@ fn Legs.sweep(edit self, edit ledger: Ledger) {
 }
 
 fn Legs.drop(edit self, edit ledger: Ledger, id: LegId) {
+  proved require @is_wired_to(ledger)
+  claim @is_wired_to(ledger) and identical(@topology, old @topology)
+
   Leg { hop, source, delay, .. } = @items[id]
   var ids = @over(hop)
   ids.remove(ids.find(id) else panic("a leg is dropped only once"))
@@ -307,7 +336,10 @@ fn Legs.drop(edit self, edit ledger: Ledger, id: LegId) {
   @free.push(id)
   @first_over[Int(hop)] = link_up(edit @items, ids)
   @stages = proof_only(@stages.with_item_at(id, Stage { hop, detour: [] }))
+  @opened = proof_only(@opened.with_item_at(id, []))
   @chains = proof_only(@chains.with_item_at(Int(hop), ids))
+  prove every step: Step { ledger.openings(step) == openings(@opened, step) }
+  prove has_cells(@stages, @opened, ledger.layout()) by { steps_are_counted(@opened) }
 }
 
 // Closes the gaps that dropped and rewritten legs have left in `steps`.
@@ -316,7 +348,7 @@ fn Legs.pack_steps(edit self) {
   for id in 0..@items.size {
     invariant every each, leg in @items {
       leg == Leg { ..(old @items)[each], first_step: leg.first_step }
-        and leg.spells(@stages[each], if each < id { kept } else { @steps })
+        and leg.spells(@stages[each], @opened[each], if each < id { kept } else { @steps })
     }
 
     first_step = u32(kept.size)
@@ -340,8 +372,20 @@ pub fn Legs.slots_on(self, ids: [LegId]) -> List<Slot> {
 
 // The legs whose hop or detour may be this hop's. No other leg's is.
 pub fn Legs.near(self, ledger: Ledger, hop: Hop) -> List<LegId> {
+  proved require @is_wired_to(ledger)
+  claim every id: LegId {
+    if @has(id) and (@stage(id).hop == hop or @stage(id).detour.has(hop)) { result.has(id) }
+  }
+
   var ids = @over(hop)
-  for link in ledger.guarded_links(hop) {
+  links = ledger.guarded_links(hop)
+  for at, link in links {
+    invariant every id: LegId {
+      if @has(id) and (@stage(id).hop == hop or links[..at].has(@stage(id).hop.link())) {
+        ids.has(id)
+      }
+    }
+
     for guarded in link.hops() { ids.extend(@over(guarded)) }
   }
 
@@ -350,9 +394,33 @@ pub fn Legs.near(self, ledger: Ledger, hop: Hop) -> List<LegId> {
 
 // Call this after a link is cut or repaired.
 pub fn Legs.follow_link_state(edit self, topology: Topology, ledger: Ledger, link: Link) {
-  for hop in link.hops() {
-    for id in @near(ledger, hop) { @note_link_states(topology, id) }
+  proved require @is_wired_to(ledger)
+  proved require every other: Link {
+    other == link or topology.is_down(other) == @topology.is_down(other)
   }
+
+  claim @matches(topology, ledger)
+
+  [there, back] = link.hops()
+  ids = @near(ledger, there) + @near(ledger, back)
+  for at, id in ids {
+    invariant every each, leg in @items {
+      before = (old @items)[each]
+      if any done in ids[..at] { done == each } {
+        leg == Leg {
+          ..before,
+          is_cut: @stages[each].is_cut(topology),
+          has_whole_detour: @stages[each].has_whole_detour(topology),
+        }
+      } else {
+        leg == before
+      }
+    }
+
+    @items[id].note_link_states(topology, @steps)
+  }
+
+  @topology = proof_only(topology)
 }
 
 // Whether a leg that is already booked would have its full bandwidth after any one more cut. That

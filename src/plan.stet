@@ -2,8 +2,6 @@
 
 part of legs
 
-pub spec fn Legs.stages_of(self, plan: [LegId]) -> [Stage] { plan.map(id => @stage(id)) }
-
 pub fn Legs.route(self, plan: [LegId]) -> List<Hop> { plan.map(id => @items[id].hop) }
 
 // The source is at 0, and the destination at `plan.size`.

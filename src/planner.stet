@@ -36,6 +36,9 @@ pub fn Planner.plan(
   request: Request,
   held: [LegId],
 ) -> List<LegId>? {
+  proved require legs.matches(topology, ledger)
+  claim legs.matches(topology, ledger)
+
   legs.tidy(edit ledger)
   @search.aim_at(request.destination)
 
@@ -102,6 +105,9 @@ pub fn Planner.add_detours(
   route: [Hop],
   bandwidth: Bandwidth,
 ) -> List<LegId> {
+  proved require legs.matches(topology, ledger)
+  claim legs.matches(topology, ledger)
+
   legs.tidy(edit ledger)
   @guard_route(topology, edit ledger, edit legs, route, bandwidth)
 }
@@ -116,6 +122,9 @@ pub fn Planner.renew_detours(
   plan: [LegId],
   bandwidth: Bandwidth,
 ) -> List<LegId> {
+  proved require legs.matches(topology, ledger)
+  claim legs.matches(topology, ledger)
+
   legs.tidy(edit ledger)
   for id in plan { legs.prefetch_detour(id) }
   plan.map(id => {
@@ -140,6 +149,9 @@ fn Planner.guard_route(
   route: [Hop],
   bandwidth: Bandwidth,
 ) -> List<LegId> {
+  proved require legs.matches(topology, ledger)
+  claim legs.matches(topology, ledger)
+
   for hop in route {
     @is_on_route[Int(hop)] = true
     legs.prefetch_over(hop)
@@ -160,6 +172,9 @@ inline fn Planner.guard(
   hop: Hop,
   bandwidth: Bandwidth,
 ) -> LegId {
+  proved require legs.matches(topology, ledger)
+  claim legs.matches(topology, ledger)
+
   known = legs.find_over(hop, id => {
     legs.detour(id).all(step => ledger.has_room_at(step, need(@is_on_route, step.hop, bandwidth)))
       and @is_blocked(ledger, legs.blockers(id), bandwidth)
@@ -185,6 +200,9 @@ fn Planner.search_for_detour(
   hop: Hop,
   bandwidth: Bandwidth,
 ) -> LegId {
+  proved require legs.matches(topology, ledger)
+  claim legs.matches(topology, ledger)
+
   ledger.focus_on(hop.link())
   @search.find_around(topology, hop, edit @detour, edit @blockers, step => {
     ledger.has_room_if_cut(step, need(@is_on_route, step, bandwidth))

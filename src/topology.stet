@@ -119,4 +119,8 @@ pub fn Topology.capacity(self, link: Link) -> Bandwidth { @cables[Int(link)].cap
 
 pub fn Topology.is_up(self, link: Link) -> Bool { @cables[Int(link)].is_up }
 
+pub spec fn Topology.is_down(self, link: Link) -> Bool {
+  @cables.get(Int(link)) is some(cable) and not cable.is_up
+}
+
 internal fn Topology.set_up(edit self, link: Link, is_up: Bool) { @cables[Int(link)].is_up = is_up }

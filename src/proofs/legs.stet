@@ -1,0 +1,67 @@
+// The terms that the claims about legs use.
+
+part of legs
+
+// Whether a leg has been made, and not swept away since.
+pub spec fn Legs.has(self, id: LegId) -> Bool {
+  id < @items.size and is_chained(@chains, @items[id], id)
+}
+
+pub spec fn Legs.stage(self, id: LegId) -> Stage {
+  @stages.get(id) else Stage { hop: Hop(0), detour: [] }
+}
+
+pub spec fn Legs.stages_of(self, plan: [LegId]) -> [Stage] { plan.map(id => @stage(id)) }
+
+pub spec fn Legs.matches(self, topology: Topology, ledger: Ledger) -> Bool {
+  identical(@topology, topology) and @is_wired_to(ledger)
+}
+
+// The ledger's open steps are just the legs', and each was opened for its leg's link.
+pub spec fn Legs.is_wired_to(self, ledger: Ledger) -> Bool {
+  is_wired(@stages, @opened, ledger.layout())
+}
+
+spec fn is_wired(stages: [Stage], opened: [List<Step>], layout: Layout) -> Bool {
+  opaque
+  has_cells(stages, opened, layout)
+    and every step: Step { layout.openings(step) == openings(opened, step) }
+}
+
+spec fn has_cells(stages: [Stage], opened: [List<Step>], layout: Layout) -> Bool {
+  stages.size == opened.size and every id, steps in opened {
+    every step in steps { layout.guards(step, stages[id].hop.link()) }
+  }
+}
+
+// The ledger counts every step that a leg has, so it's still open after others are closed.
+proof fn steps_are_counted(opened: [List<Step>]) {
+  claim every steps in opened {
+    every step in steps { openings(opened, step) > 0 }
+  }
+}
+
+spec fn openings(opened: [List<Step>], step: Step) -> Int {
+  opened.sum(steps => steps.count_of(step))
+}
+
+spec fn Leg.spells(self, stage: Stage, opened: [Step], steps: [Step]) -> Bool {
+  @hop == stage.hop
+    and @detour_size == stage.detour.size
+    and @detour_size + @blocker_count == opened.size
+    and @first_step + opened.size <= steps.size
+    and (every at, step in opened { steps[@first_step + at] == step })
+    and every at, hop in stage.detour { opened[at].hop == hop }
+}
+
+spec fn is_chain(items: [Leg], first: LegId, chain: [LegId]) -> Bool {
+  first == (chain.first() else no_leg) and every j, id in chain {
+    id < items.size
+      and items[id].next == (chain.get(j + 1) else no_leg)
+      and every i in 0..j { chain[i] != id }
+  }
+}
+
+spec fn is_chained(chains: [List<LegId>], leg: Leg, id: Int) -> Bool {
+  chains.get(Int(leg.hop)) is some(chain) and any each in chain { each == id }
+}
