@@ -5,7 +5,7 @@ part cuts, moves, recovery, reports, running, sending
 import bitset { BitSet }
 import ./bookings { Bookkeeper }
 import ./event { Event, EventKind }
-import ./fabric { Fabric, Tunnel }
+import ./fabric { Fabric, Tunnel, ticket_among }
 import ./gate { Gate }
 import ./ledger { Ledger }
 import ./label_path { LabelPath, Protection, Replacement, Status }
@@ -59,6 +59,7 @@ pub type Backbone {
   events: List<Event> = [],  // Those that the caller hasn't been given yet.
 }
   claim @legs.matches(@topology, @ledger)
+  claim @paths.are_seated(@legs)
 
 pub fn Backbone.new(take topology: Topology) -> Backbone {
   Backbone {
@@ -125,9 +126,15 @@ fn Backbone.forget(edit self, id: PathId) {
   var tunnels = List<Tunnel>()
   @paths.remove(id).each_tunnel(tunnel => tunnels.push(tunnel))
   for n, tunnel in tunnels {
-    @fabric.remove(@topology, edit @legs, tunnel, (at, leg) => {
-      tunnels[n + 1..].filter_map(later => later.ticket_for(at, leg)).first()
-    })
+    invariant @paths.are_seated(@legs)
+    invariant every later in tunnels[n..] { later.is_seated(@legs, id.slot()) }
+
+    @fabric.remove(
+      @topology,
+      edit @legs,
+      tunnel,
+      (at, leg) => ticket_among(tunnels[n + 1..], at, leg),
+    )
   }
 }
 

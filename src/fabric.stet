@@ -3,8 +3,9 @@
 import ./forwarding { Action, Label, LabelStack, LabelTable }
 import ./legs { LegId, Legs }
 import ./paths { Slot }
-import ./stage { Stage }
+import ./stage { Stage, is_simple_route }
 import ./topology { Hop, Link, Router, Topology }
+import ./users { Seat }
 
 pub type Fabric { tables: List<LabelTable>, bypasses: Map<List<Hop>, Bypass> }
 
@@ -17,6 +18,24 @@ type Bypass { labels: List<Label>, users: Size }
 pub type Tunnel { words: List<u32>, pub readonly route: ProofOnly<List<Stage>> }
   // It has at least one leg.
   claim @route.size > 0 and @words.size == 3 * @route.size + 1
+  claim is_simple_route(@route)
+
+// The leg at a place in its plan, and the ticket for that leg.
+pub spec fn Tunnel.leg_at(self, at: Int) -> LegId? {
+  if 0 <= at < @route.size { @words[at] } else { none }
+}
+
+pub spec fn Tunnel.ticket_at(self, at: Int) -> u32 { @words.get(@route.size + at) else 0 }
+
+// Its legs are still those that it was made of, and each lists its path as a user.
+pub spec fn Tunnel.is_seated(self, legs: Legs, slot: Slot) -> Bool {
+  every at, stage in @route {
+    legs.stage(@words[at]) == stage
+      and legs.holder(@words[at], @ticket_at(at)) is some(seat)
+      and seat.slot == slot
+      and seat.at == at
+  }
+}
 
 fn Tunnel.leg_count(self) -> Size { @words.size / 3 }
 
@@ -32,7 +51,28 @@ fn Tunnel.labels(self) -> [u32] { @words[2 * @leg_count()..] }
 
 // A path's tunnels share a ticket if they have the same leg in the same place.
 pub fn Tunnel.ticket_for(self, at: Size, id: LegId) -> u32? {
+  claim result == if @leg_at(at) == id { some(@ticket_at(at)) } else { none }
+
   if @plan().get(at) == id { @tickets()[at] } else { none }
+}
+
+pub fn ticket_among(tunnels: [Tunnel], at: Size, id: LegId) -> u32? {
+  claim is_ticket_among(tunnels, at, id, result)
+
+  for tunnel in tunnels {
+    if tunnel.ticket_for(at, id) is some(ticket) { return ticket }
+  }
+
+  none
+}
+
+// The ticket that one of these tunnels has for a leg in a place, or none if none takes it there.
+pub spec fn is_ticket_among(tunnels: [Tunnel], at: Int, id: LegId, ticket: u32?) -> Bool {
+  if ticket is none {
+    return every tunnel in tunnels { tunnel.leg_at(at) != id }
+  }
+
+  any tunnel in tunnels { tunnel.leg_at(at) == id and ticket == tunnel.ticket_at(at) }
 }
 
 // The label that sends a packet into it, once it's installed.
@@ -96,29 +136,45 @@ pub fn Fabric.prepare(
   shared_ticket: fn(Size, LegId) -> u32?,
 ) -> Tunnel {
   require plan.size > 0
-  claim result.plan() == plan and result.route == (old legs).stages_of(plan)
+  proved require legs.is_plan(plan)
+  proved require every at, id in plan {
+    if shared_ticket(at, id) is some(ticket) { legs.holder(id, ticket) == Seat { slot: owner, at } }
+  }
 
-  spec route = legs.stages_of(plan)
+  claim result.route == (old legs).stages_of(plan) and result.is_seated(legs, owner)
+  claim legs.keeps_seats_of(old legs) and legs.differs_only_in_users(old legs)
+
   var words = List<u32>()
   words.reserve_exact(3 * plan.size + 1)
   words.extend(plan)
   for at, id in plan {
-    words.push(shared_ticket(at, id) else @join_leg(topology, edit legs, id, owner))
+    invariant legs.keeps_seats_of(old legs) and legs.differs_only_in_users(old legs)
+    invariant words.size == plan.size + at and plan.is_prefix_of(words)
+    invariant every k in 0..at {
+      legs.holder(plan[k], words[plan.size + k]) == Seat { slot: owner, at: k }
+    }
+
+    words.push(shared_ticket(at, id)
+      else @join_leg(topology, edit legs, id, Seat { slot: owner, at }))
   }
 
   for at in 0..=plan.size {
     words.push(@table_of(legs.router_at(topology, plan, at)).allocate())
   }
 
-  Tunnel { words, route: proof_only(route) }
+  Tunnel { words, route: proof_only(legs.stages_of(plan)) }
 }
 
-fn Fabric.join_leg(edit self, topology: Topology, edit legs: Legs, id: LegId, owner: Slot) -> u32 {
+fn Fabric.join_leg(edit self, topology: Topology, edit legs: Legs, id: LegId, seat: Seat) -> u32 {
+  proved require legs.has(id)
+  claim legs.holder(id, result) == seat
+  claim legs.keeps_seats_of(old legs) and legs.differs_only_in_users(old legs)
+
   if not legs.is_used(id) and legs.at(id).has_detour() {
     @join_bypass(topology, legs.detour_hops(id))
   }
 
-  legs.users_of(id).join(owner)
+  legs.join(id, seat)
 }
 
 // Gives every router of a tunnel its action.
@@ -155,14 +211,37 @@ pub fn Fabric.remove(
   tunnel: Tunnel,
   shared_ticket: fn(Size, LegId) -> u32?,
 ) {
+  proved require any slot: Slot { tunnel.is_seated(legs, slot) }
+  claim legs.differs_only_in_users(old legs)
+
+  // It gives up only its own tickets, and only those that it doesn't share.
+  claim every id: LegId {
+    every ticket: u32 {
+      legs.holder(id, ticket) == (old legs).holder(id, ticket) or any at in 0..tunnel.route.size {
+        tunnel.leg_at(at) == id and tunnel.ticket_at(at) == ticket and shared_ticket(at, id) is none
+      }
+    }
+  }
+
   for at, label in tunnel.labels() {
     @table_of(legs.router_at(topology, tunnel.plan(), at)).release(label)
   }
 
   for at, id in tunnel.plan() {
+    invariant legs.differs_only_in_users(old legs)
+    invariant every leg: LegId {
+      every ticket: u32 {
+        legs.holder(leg, ticket) == (old legs).holder(leg, ticket) or any k in 0..at {
+          tunnel.leg_at(k) == leg
+            and tunnel.ticket_at(k) == ticket
+            and shared_ticket(k, leg) is none
+        }
+      }
+    }
+
     if shared_ticket(at, id) is not none { continue }
 
-    legs.users_of(id).leave(tunnel.tickets()[at])
+    legs.leave(id, tunnel.tickets()[at])
     if not legs.is_used(id) and legs.at(id).has_detour() {
       @leave_bypass(topology, legs.detour_hops(id))
     }

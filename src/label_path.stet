@@ -1,9 +1,10 @@
 // What the backbone remembers about one path.
 
-import ./fabric { Tunnel }
+import ./fabric { Tunnel, is_ticket_among }
 import ./forwarding { Label }
 import ./ledger { Ledger }
 import ./legs { LegId, Legs }
+import ./paths { Slot }
 import ./planner { Request }
 import ./timers { TimerId }
 
@@ -39,6 +40,21 @@ pub data Draining {
   tunnel: Tunnel,
   empty_at: Duration,
   next_packet: Int,  // All its packets have lower numbers than this.
+}
+
+// The active one, the replacement, and then those that are draining.
+pub spec fn LabelPath.tunnels(self) -> [Tunnel] {
+  transition = @transition else return [@active]
+  draining = transition.draining.map(each => each.tunnel)
+  if transition.replacement is some(next) {
+    [@active, next.tunnel] + draining
+  } else {
+    [@active] + draining
+  }
+}
+
+pub spec fn LabelPath.is_seated(self, legs: Legs, slot: Slot) -> Bool {
+  every tunnel in @tunnels() { tunnel.is_seated(legs, slot) }
 }
 
 // The label that one of its packets, which hasn't arrived yet, was sent with.
@@ -109,6 +125,8 @@ pub fn LabelPath.each_tunnel(self, visit: fn(Tunnel)) {
 }
 
 pub inline fn LabelPath.ticket_for(self, at: Size, id: LegId) -> u32? {
+  claim is_ticket_among(@tunnels(), at, id, result)
+
   var ticket = @active.ticket_for(at, id)
   if @is_moving() {
     @each_tunnel(tunnel => { ticket = ticket else tunnel.ticket_for(at, id) })

@@ -7,7 +7,7 @@ import ./ledger { Layout, Ledger, Step }
 import ./paths { Slot }
 import ./stage { Stage }
 import ./topology { Hop, Link, Router, Topology }
-import ./users { Users }
+import ./users { Seat, Users }
 
 pub type LegId = u32
 
@@ -66,7 +66,7 @@ pub type Legs {
     if is_chained(@chains, leg, id) {
       leg.is_cut == @stages[id].is_cut(@topology)
     } else {
-      not leg.has_detour()
+      not leg.has_detour() and @users[id].is_empty()
     }
   }
   claim every id, leg in @items {
@@ -192,7 +192,7 @@ pub fn Legs.put(
   blockers: [Hop],
 ) -> LegId {
   proved require @matches(topology, ledger)
-  claim @matches(topology, ledger)
+  claim @matches(topology, ledger) and @keeps_all_of(old self)
   claim @has(result) and @stage(result) == Stage { hop, detour }
 
   if not is_simple(hop, detour) { panic("a detour never uses its own link, or any hop twice") }
@@ -247,7 +247,7 @@ fn is_simple(hop: Hop, detour: [Hop]) -> Bool {
 fn Legs.add(edit self, topology: Topology, hop: Hop, detour: [Hop]) -> LegId {
   require @items.size < no_leg
   proved require identical(@topology, topology)
-  claim identical(@topology, topology)
+  claim identical(@topology, topology) and @keeps_all_of(old self)
   claim @opened == old @opened or @opened == old @opened + [List<Step>()]
   claim @opened.get(result) == List<Step>()
   claim every id in 0..old @stages.size { id == result or @stages[id] == (old @stages)[id] }
@@ -304,14 +304,14 @@ fn Leg.note_link_states(edit self, topology: Topology, steps: [Step]) {
 // then no longer valid.
 pub fn Legs.tidy(edit self, edit ledger: Ledger) {
   proved require @is_wired_to(ledger)
-  claim @is_wired_to(ledger) and identical(@topology, old @topology)
+  claim @is_wired_to(ledger) and identical(@topology, old @topology) and @keeps_seats_of(old self)
 
   if @steps.size > @sweep_at { @sweep(edit ledger) }
 }
 
 fn Legs.sweep(edit self, edit ledger: Ledger) {
   proved require @is_wired_to(ledger)
-  claim @is_wired_to(ledger) and identical(@topology, old @topology)
+  claim @is_wired_to(ledger) and identical(@topology, old @topology) and @keeps_seats_of(old self)
 
   for number in 0..@first_over.size {
     for id in @over(Hop(u32(number))) {
@@ -324,8 +324,8 @@ fn Legs.sweep(edit self, edit ledger: Ledger) {
 }
 
 fn Legs.drop(edit self, edit ledger: Ledger, id: LegId) {
-  proved require @is_wired_to(ledger)
-  claim @is_wired_to(ledger) and identical(@topology, old @topology)
+  proved require @is_wired_to(ledger) and id < @users.size and not @is_used(id)
+  claim @is_wired_to(ledger) and identical(@topology, old @topology) and @keeps_seats_of(old self)
 
   Leg { hop, source, delay, .. } = @items[id]
   var ids = @over(hop)
@@ -359,12 +359,38 @@ fn Legs.pack_steps(edit self) {
   @steps = kept
 }
 
-pub fn Legs.users_of(self, id: LegId) -> edit Users { @users[id] }
+// Returns the path's ticket for the leg.
+pub inline fn Legs.join(edit self, id: LegId, seat: Seat) -> u32 {
+  proved require @has(id)
+  claim @holder(id, result) == seat
+    and @keeps_seats_of(old self)
+    and @differs_only_in_users(old self)
+
+  @users[id].join(seat)
+}
+
+pub inline fn Legs.leave(edit self, id: LegId, ticket: u32) {
+  proved require @holder(id, ticket) is not none
+  claim @differs_only_in_users(old self)
+  claim every leg: LegId {
+    every other: u32 {
+      (leg, other) == (id, ticket) or @holder(leg, other) == (old self).holder(leg, other)
+    }
+  }
+
+  @users[id].leave(ticket)
+}
 
 pub fn Legs.is_used(self, id: LegId) -> Bool { not @users[id].is_empty() }
 
 // The paths that take any of these legs. Some may be listed more than once.
 pub fn Legs.slots_on(self, ids: [LegId]) -> List<Slot> {
+  claim every id in ids {
+    every ticket: u32 {
+      if @holder(id, ticket) is some(seat) { result.has(seat.slot) }
+    }
+  }
+
   var slots = List<Slot>()
   for id in ids { @users[id].add_to(edit slots) }
   slots
@@ -399,7 +425,7 @@ pub fn Legs.follow_link_state(edit self, topology: Topology, ledger: Ledger, lin
     other == link or topology.is_down(other) == @topology.is_down(other)
   }
 
-  claim @matches(topology, ledger)
+  claim @matches(topology, ledger) and @keeps_all_of(old self)
 
   [there, back] = link.hops()
   ids = @near(ledger, there) + @near(ledger, back)

@@ -4,7 +4,7 @@ import ./workbench { Workbench }
 test "a sweep keeps the legs in use, and lets the others' numbers and cells be used again" {
   var bench = Workbench.new(shapes.ring(4, 10))
   (kept, dropped) = (bench.plan(0, 1, 1), bench.plan(1, 2, 1))
-  _ = bench.legs.users_of(kept[0]).join(0)
+  _ = bench.legs.join(kept[0], Seat { slot: 0, at: 0 })
   bench.book(kept, 3)
   for amount in [7, -7] { bench.book(dropped, amount) }
   cell_count = bench.ledger.cell_count()

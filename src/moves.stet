@@ -44,6 +44,8 @@ fn Backbone.route_over(self, links: [Link], request: Request) -> List<Hop> {
 // A new plan is chosen with only the other paths in the ledger. A path books the most that any one
 // of its tunnels needs, so a plan that fits there also fits beside the tunnels that it has.
 fn Backbone.best_plan(edit self, id: PathId) -> List<LegId>? {
+  claim if result is some(plan) { @legs.is_plan(plan) }
+
   @cancel(id)
   path = @paths.at(id)
   plan = @planner.plan(@topology, edit @ledger, edit @legs, path.request, path.active.plan())
@@ -52,6 +54,8 @@ fn Backbone.best_plan(edit self, id: PathId) -> List<LegId>? {
 }
 
 fn Backbone.plan_along(edit self, id: PathId, route: [Hop]) -> List<LegId> {
+  claim @legs.is_plan(result)
+
   @cancel(id)
   bandwidth = @paths.at(id).request.bandwidth
   plan = @planner.add_detours(@topology, edit @ledger, edit @legs, route, bandwidth)
@@ -71,6 +75,8 @@ fn Backbone.first_full_hop(edit self, id: PathId, route: [Hop]) -> Hop? {
 
 // The request travels the new route to its end, and the reply returns from router to router.
 fn Backbone.begin_move(edit self, id: PathId, plan: [LegId]) {
+  proved require @legs.is_plan(plan)
+
   @drop_replacement(id)
 
   waits = plan.map(leg => @legs.at(leg).delay)
@@ -93,6 +99,9 @@ fn Backbone.drop_replacement(edit self, id: PathId) {
 
 // Frees the bandwidth and labels of a tunnel that has just been taken from its path.
 fn Backbone.take_down(edit self, id: PathId, tunnel: Tunnel) {
+  proved require tunnel.is_seated(@legs, id.slot())
+  claim @legs.differs_only_in_users(old @legs)
+
   path = @paths.at(id)
   @bookkeeper.change_extra(edit @ledger, @legs, path, tunnel.plan(), -path.request.bandwidth)
   @fabric.remove(@topology, edit @legs, tunnel, (at, leg) => path.ticket_for(at, leg))

@@ -1,6 +1,7 @@
 // All of a backbone's paths, by id.
 
 import ./label_path { LabelPath }
+import ./legs { Legs }
 
 // Names a path in the Backbone that reserved it. A released path's id is never used again.
 pub type PathId = distinct u64
@@ -35,12 +36,44 @@ pub type Paths {
   by_rank: List<Slot> = [],
   vacant: List<Slot> = [],
 }
+  claim @ranks.size == @items.size and @is_sure.size == @items.size
+
+  // Each path has one rank, and no slot that has a path is given to another.
+  claim every slot, item in @items {
+    if item is not none {
+      @by_rank.get(@ranks[slot]) is some(ranked) and ranked == slot
+    }
+  }
+  claim every rank, slot in @by_rank {
+    slot < @items.size and @items[slot] is not none and @ranks[slot] == rank
+  }
+  claim every slot in @vacant { slot < @items.size and @items[slot] is none }
+  claim every j in 0..@vacant.size {
+    every i in 0..j { @vacant[i] != @vacant[j] }
+  }
+
+pub spec fn Paths.in_slot(self, slot: Slot) -> LabelPath? { try @items.get(slot) }
+
+pub spec fn Paths.differs_only_at(self, slot: Slot, before: Paths) -> Bool {
+  every other: Slot {
+    other == slot or identical(@in_slot(other), before.in_slot(other))
+  }
+}
+
+pub spec fn Paths.are_seated(self, legs: Legs) -> Bool {
+  every slot: Slot {
+    if @in_slot(slot) is some(path) { path.is_seated(legs, slot) }
+  }
+}
 
 pub fn Paths.new() -> Paths { Paths {} }
 
 pub fn Paths.next_slot(self) -> Slot { @vacant.last() else u32(@items.size) }
 
 pub fn Paths.add(edit self, take path: LabelPath) -> PathId {
+  claim result.slot() == (old self).next_slot() and (old self).in_slot(result.slot()) is none
+  claim identical(@in_slot(result.slot()), some(path)) and @differs_only_at(result.slot(), old self)
+
   slot = @next_slot()
   if @vacant.pop() is none {
     @tags.push(0)
@@ -65,6 +98,9 @@ pub fn Paths.release(edit self, id: PathId) {
 
 // The path has to have been released.
 pub fn Paths.remove(edit self, id: PathId) -> LabelPath {
+  claim identical((old self).in_slot(id.slot()), some(result))
+  claim @in_slot(id.slot()) is none and @differs_only_at(id.slot(), old self)
+
   path = @items[id.slot()].take() else panic("a path is removed only once")
   rank = @ranks[id.slot()]
   @by_rank.swap_remove(rank)
@@ -98,6 +134,8 @@ pub fn Paths.at(self, id: PathId) -> edit LabelPath {
 }
 
 pub fn Paths.id_in(self, slot: Slot) -> PathId {
+  claim result.slot() == slot
+
   PathId((u64(@leases[slot].generation) << 32) | slot)
 }
 

@@ -37,7 +37,8 @@ pub fn Planner.plan(
   held: [LegId],
 ) -> List<LegId>? {
   proved require legs.matches(topology, ledger)
-  claim legs.matches(topology, ledger)
+  claim legs.matches(topology, ledger) and legs.keeps_seats_of(old legs)
+  claim if result is some(plan) { legs.is_plan(plan) }
 
   legs.tidy(edit ledger)
   @search.aim_at(request.destination)
@@ -50,6 +51,9 @@ pub fn Planner.plan(
 
   var route = @route.take(), best: List<LegId>? = none, unguarded = List<Hop>()
   while @find_route(ledger, request, crowded, unguarded, edit route) {
+    invariant legs.keeps_seats_of(old legs)
+    invariant if best is some(plan) { legs.is_plan(plan) }
+
     plan = @guard_route(topology, edit ledger, edit legs, route, request.bandwidth)
     if not legs.lacks_a_detour(plan) {
       best = plan
@@ -106,7 +110,8 @@ pub fn Planner.add_detours(
   bandwidth: Bandwidth,
 ) -> List<LegId> {
   proved require legs.matches(topology, ledger)
-  claim legs.matches(topology, ledger)
+  claim legs.matches(topology, ledger) and legs.keeps_seats_of(old legs)
+  claim legs.is_plan(result)
 
   legs.tidy(edit ledger)
   @guard_route(topology, edit ledger, edit legs, route, bandwidth)
@@ -122,23 +127,36 @@ pub fn Planner.renew_detours(
   plan: [LegId],
   bandwidth: Bandwidth,
 ) -> List<LegId> {
-  proved require legs.matches(topology, ledger)
-  claim legs.matches(topology, ledger)
+  proved require legs.matches(topology, ledger) and legs.is_plan(plan)
+  proved require every id in plan {
+    any ticket: u32 { legs.holder(id, ticket) is not none }
+  }
+
+  claim legs.matches(topology, ledger) and legs.keeps_seats_of(old legs)
+  claim legs.is_plan(result)
 
   legs.tidy(edit ledger)
   for id in plan { legs.prefetch_detour(id) }
-  plan.map(id => {
+
+  var renewed = copy plan
+  for at, id in plan {
+    invariant legs.keeps_seats_of(old legs) and renewed.size == plan.size
+    invariant every k, each in renewed {
+      legs.has(each) and legs.stage(each).hop == (old legs).stage(plan[k]).hop
+    }
+
     if legs.is_protected(ledger, id) and @is_blocked(ledger, legs.blockers(id), bandwidth) {
-      return id
+      continue
     }
 
     // The route stays booked, so a detour that repeats one of its hops needs room only once more.
     for step in legs.detour(id) { ledger.change_standby(step, -bandwidth) }
     hop = legs.at(id).hop
-    renewed = @guard(topology, edit ledger, edit legs, hop, bandwidth)
+    renewed[at] = @guard(topology, edit ledger, edit legs, hop, bandwidth)
     for step in legs.detour(id) { ledger.change_standby(step, bandwidth) }
-    renewed
-  })
+  }
+
+  renewed
 }
 
 fn Planner.guard_route(
@@ -150,14 +168,30 @@ fn Planner.guard_route(
   bandwidth: Bandwidth,
 ) -> List<LegId> {
   proved require legs.matches(topology, ledger)
-  claim legs.matches(topology, ledger)
+  claim legs.matches(topology, ledger) and legs.keeps_all_of(old legs)
+  claim legs.is_plan(result)
 
-  for hop in route {
+  for at, hop in route {
+    invariant every j in 0..at {
+      @is_on_route.get(Int(route[j])) == true
+        and every i in 0..j { route[i].link() != route[j].link() }
+    }
+
+    [there, back] = hop.link().hops()
+    if @is_on_route[Int(there)] | @is_on_route[Int(back)] { panic("a route takes no link twice") }
     @is_on_route[Int(hop)] = true
     legs.prefetch_over(hop)
   }
 
-  plan = route.map(hop => @guard(topology, edit ledger, edit legs, hop, bandwidth))
+  var plan = List<LegId>()
+  plan.reserve_exact(route.size)
+  for at, hop in route {
+    invariant legs.keeps_all_of(old legs) and plan.size == at
+    invariant every k, id in plan { legs.has(id) and legs.stage(id).hop == route[k] }
+
+    plan.push(@guard(topology, edit ledger, edit legs, hop, bandwidth))
+  }
+
   for hop in route { @is_on_route[Int(hop)] = false }
   plan
 }
@@ -173,7 +207,8 @@ inline fn Planner.guard(
   bandwidth: Bandwidth,
 ) -> LegId {
   proved require legs.matches(topology, ledger)
-  claim legs.matches(topology, ledger)
+  claim legs.matches(topology, ledger) and legs.keeps_all_of(old legs)
+  claim legs.has(result) and legs.stage(result).hop == hop
 
   known = legs.find_over(hop, id => {
     legs.detour(id).all(step => ledger.has_room_at(step, need(@is_on_route, step.hop, bandwidth)))
@@ -201,7 +236,8 @@ fn Planner.search_for_detour(
   bandwidth: Bandwidth,
 ) -> LegId {
   proved require legs.matches(topology, ledger)
-  claim legs.matches(topology, ledger)
+  claim legs.matches(topology, ledger) and legs.keeps_all_of(old legs)
+  claim legs.has(result) and legs.stage(result).hop == hop
 
   ledger.focus_on(hop.link())
   @search.find_around(topology, hop, edit @detour, edit @blockers, step => {

@@ -17,3 +17,10 @@ pub spec fn Stage.is_cut(self, topology: Topology) -> Bool { topology.is_down(@h
 pub spec fn Stage.has_whole_detour(self, topology: Topology) -> Bool {
   @detour.size > 0 and every hop in @detour { not topology.is_down(hop.link()) }
 }
+
+// A route is its stages, in order. No cut brings two of a simple route's detours into use.
+pub spec fn is_simple_route(route: [Stage]) -> Bool {
+  every j, stage in route {
+    stage.is_simple() and every i in 0..j { route[i].hop.link() != stage.hop.link() }
+  }
+}

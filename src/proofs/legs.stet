@@ -13,6 +13,36 @@ pub spec fn Legs.stage(self, id: LegId) -> Stage {
 
 pub spec fn Legs.stages_of(self, plan: [LegId]) -> [Stage] { plan.map(id => @stage(id)) }
 
+pub spec fn Legs.is_plan(self, plan: [LegId]) -> Bool {
+  every j, id in plan {
+    @has(id) and every i in 0..j { @stage(plan[i]).hop.link() != @stage(id).hop.link() }
+  }
+}
+
+pub spec fn Legs.holder(self, id: LegId, ticket: u32) -> Seat? { @users.get(id)?.holder(ticket) }
+
+// Every ticket is still held, for a leg that hasn't changed.
+pub spec fn Legs.keeps_seats_of(self, before: Legs) -> Bool {
+  every id: LegId {
+    every ticket: u32 {
+      if before.holder(id, ticket) is some(seat) {
+        @holder(id, ticket) == seat and @stage(id) == before.stage(id)
+      }
+    }
+  }
+}
+
+// The same, and no leg has been swept away.
+pub spec fn Legs.keeps_all_of(self, before: Legs) -> Bool {
+  @keeps_seats_of(before) and every id: LegId {
+    if before.has(id) { @has(id) and @stage(id) == before.stage(id) }
+  }
+}
+
+pub spec fn Legs.differs_only_in_users(self, before: Legs) -> Bool {
+  identical(self, Legs { ..before, users: @users })
+}
+
 pub spec fn Legs.matches(self, topology: Topology, ledger: Ledger) -> Bool {
   identical(@topology, topology) and @is_wired_to(ledger)
 }
