@@ -4,41 +4,66 @@
 // cut link keeps its own reservation, because the traffic comes back when it's repaired. Its other
 // detours are on standby.
 //
-// A path may have several plans while it moves. Each packet takes only one, so on each hop and
-// under each cut, the path needs the most that any of them does, and not their sum. That makes a
-// detour free on a hop where another plan has more working traffic.
+// A path may have several plans while it moves, and then `need` works out what they need together.
 
-import ./label_path { LabelPath }
-import ./ledger { Ledger, Step }
-import ./legs { LegId, Legs }
-import ./topology { Hop, Topology }
+import ./label_path { LabelPath, largest_load }
+import ./ledger { Ledger }
+import ./legs { LegId, Legs, detour_is_open }
+import ./need { Need }
+import ./stage { Stage, detour_crosses_once, is_simple_route, load_of }
+import ./tally { StepSet }
+import ./topology { Hop, Link, Topology }
 
 // This is only scratch space.
-pub type Bookkeeper {
-  // By hop, how often one plan's traffic crosses it, and the most that any plan's does. These are
-  // all 0 between calls.
-  crossings: List<u32>,
-  most: List<u32>,
+pub type Bookkeeper { need: Need, steps: StepSet = StepSet.new() }
 
-  // A cell is marked if it has the current stamp.
-  marks: List<Int> = [],
-  stamp: Int = 0,
-  standby: List<Step> = [],
-}
-
-pub fn Bookkeeper.new(topology: Topology) -> Bookkeeper {
-  zeros = List.filled(2 * topology.link_count(), u32(0))
-  Bookkeeper { crossings: zeros, most: zeros }
-}
+pub fn Bookkeeper.new(topology: Topology) -> Bookkeeper { Bookkeeper { need: Need.new(topology) } }
 
 // Books this much for a plan, or cancels it if the amount is negative.
 pub fn change_plan(edit ledger: Ledger, legs: Legs, plan: [LegId], amount: Int) {
+  proved require legs.is_wired_to(ledger) and legs.is_plan(plan)
+  claim ledger.has_steps_of(old ledger)
+  claim every hop: Hop {
+    every cut: Link {
+      ledger.load(hop, cut) == (old ledger).load(hop, cut) + amount * legs.load_of(plan, hop, cut)
+    }
+  }
+
   for id in plan { legs.prefetch_detour(id) }
-  each_working(legs, plan, hop => ledger.change_working(hop, amount))
-  each_standby(legs, plan, step => ledger.change_standby(step, amount))
+  for at, id in plan {
+    invariant ledger.has_steps_of(old ledger)
+    invariant every hop: Hop {
+      every cut: Link {
+        ledger.load(hop, cut)
+          == (old ledger).load(hop, cut)
+            + amount * legs.stages_of(plan)[..at].sum(stage => stage.load(legs.topology, hop, cut))
+      }
+    }
+
+    change_leg(edit ledger, legs, id, amount)
+  }
 }
 
-// The same for all of a path's plans.
+inline fn change_leg(edit ledger: Ledger, legs: Legs, id: LegId, amount: Int) {
+  proved require legs.is_wired_to(ledger) and legs.has(id)
+  claim ledger.has_steps_of(old ledger)
+  claim every hop: Hop {
+    every cut: Link {
+      ledger.load(hop, cut)
+        == (old ledger).load(hop, cut) + amount * legs.stage(id).load(legs.topology, hop, cut)
+    }
+  }
+
+  proof detour_is_open(legs, ledger, id)
+  ledger.change_working(legs.at(id).hop, amount)
+  if legs.at(id).is_cut {
+    ledger.change_all_working(legs.detour_hops(id), amount)
+  } else {
+    ledger.change_all_standby(legs.detour(id), amount)
+  }
+}
+
+// The same for all of a path's plans. That covers each of them under every cut.
 pub fn Bookkeeper.change_path(
   edit self,
   edit ledger: Ledger,
@@ -46,16 +71,22 @@ pub fn Bookkeeper.change_path(
   path: LabelPath,
   amount: Int,
 ) {
+  proved require legs.is_wired_to(ledger) and path.is_spelled_by(legs)
+  claim ledger.has_steps_of(old ledger)
+  claim every hop: Hop {
+    every cut: Link {
+      ledger.load(hop, cut)
+        == (old ledger).load(hop, cut) + amount * path.load(legs.topology, hop, cut)
+    }
+  }
+
   if not path.is_moving() {
     change_plan(edit ledger, legs, path.active.plan(), amount)
     return
   }
 
-  @count_most(ledger, legs, path)
-  @mark_standby(legs, path, step => ledger.change_standby(step, amount))
-  path.each_tunnel(tunnel => each_working(legs, tunnel.plan(), hop => {
-    ledger.change_working(hop, amount * replace(edit @most[Int(hop)], 0))
-  }))
+  @survey(edit ledger, legs, path)
+  @need.book(edit ledger, amount)
 }
 
 // The same for what one more plan needs, beyond those that the path has.
@@ -67,42 +98,58 @@ pub fn Bookkeeper.change_extra(
   extra: [LegId],
   amount: Int,
 ) {
+  proved require legs.is_wired_to(ledger) and path.is_spelled_by(legs) and legs.is_plan(extra)
+  claim ledger.has_steps_of(old ledger)
+  claim every hop: Hop {
+    every cut: Link {
+      excess = max(legs.load_of(extra, hop, cut) - path.load(legs.topology, hop, cut), 0)
+      ledger.load(hop, cut) == (old ledger).load(hop, cut) + amount * excess
+    }
+  }
+
   if not path.is_moving() and is_same_traffic(legs, path.active.plan(), extra) {
     @change_extra_detours(edit ledger, legs, path.active.plan(), extra, amount)
     return
   }
 
-  @count_most(ledger, legs, path)
-  var standby = @standby.take()
-  standby.clear()
-  @mark_standby(legs, path, step => standby.push(step))
+  @survey(edit ledger, legs, path)
+  @need.include(edit ledger, legs, extra, amount)
+}
 
-  each_working(legs, extra, hop => {
-    @crossings[Int(hop)] += 1
-    if @crossings[Int(hop)] > @most[Int(hop)] { ledger.change_working(hop, amount) }
-  })
-
-  // The path's detours become free where the extra plan has more working traffic, unless that
-  // needs the same cell.
-  standby.retain(step => @crossings[Int(step.hop)] > @most[Int(step.hop)])
-  each_standby(legs, extra, step => {
-    was_marked = replace(edit @marks[step.cell], 0) == @stamp
-    if not was_marked and @crossings[Int(step.hop)] >= @most[Int(step.hop)] {
-      ledger.change_standby(step, amount)
+// Works out what a path needs, and books nothing.
+fn Bookkeeper.survey(edit self, edit ledger: Ledger, legs: Legs, path: LabelPath) {
+  proved require legs.is_wired_to(ledger) and path.is_spelled_by(legs)
+  claim ledger.has_loads_of(old ledger)
+    and ledger.has_steps_of(old ledger)
+    and @need.is_open_in(ledger.layout())
+  claim every hop: Hop {
+    every cut: Link {
+      @need.load(ledger.layout(), hop, cut) == path.load(legs.topology, hop, cut)
     }
-  })
-
-  for step in standby {
-    if @marks[step.cell] == @stamp { ledger.change_standby(step, -amount) }
   }
 
-  @standby = standby
-  clear(edit @crossings, legs, extra)
-  path.each_tunnel(tunnel => clear(edit @most, legs, tunnel.plan()))
+  @need.clear()
+  for at in 0..path.tunnel_count() {
+    invariant ledger.has_loads_of(old ledger)
+      and ledger.has_steps_of(old ledger)
+      and @need.is_open_in(ledger.layout())
+    invariant every hop: Hop {
+      every cut: Link {
+        @need.load(ledger.layout(), hop, cut)
+          == largest_load(path.tunnels()[..at], legs.topology, hop, cut)
+      }
+    }
+
+    @need.include(edit ledger, legs, path.tunnel(at).plan(), 0)
+  }
 }
 
 // Whether two plans differ only in detours that aren't in use.
 fn is_same_traffic(legs: Legs, a: [LegId], b: [LegId]) -> Bool {
+  claim if result and legs.is_plan(a) {
+    has_same_traffic(legs.stages_of(a), legs.stages_of(b), legs.topology)
+  }
+
   if a.size != b.size { return false }
 
   for at, id in a {
@@ -122,83 +169,104 @@ fn Bookkeeper.change_extra_detours(
   extra: [LegId],
   amount: Int,
 ) {
+  spec before = legs.stages_of(booked)
+  spec after = legs.stages_of(extra)
+  proved require legs.is_wired_to(ledger) and legs.is_plan(booked) and legs.is_plan(extra)
+  proved require has_same_traffic(before, after, legs.topology)
+  claim ledger.has_steps_of(old ledger)
+  claim every hop: Hop {
+    every cut: Link {
+      ledger.load(hop, cut)
+        == (old ledger).load(hop, cut) + amount * excess(before, after, legs.topology, hop, cut)
+    }
+  }
+
   for at, id in extra {
-    if id == booked[at] { continue }
-
-    @clear_marks(ledger)
-    for step in legs.detour(booked[at]) { @marks[step.cell] = @stamp }
-    for step in legs.detour(id) {
-      if @marks[step.cell] != @stamp { ledger.change_standby(step, amount) }
-    }
-  }
-}
-
-fn Bookkeeper.clear_marks(edit self, ledger: Ledger) {
-  @marks.grow_to(ledger.cell_count(), 0)
-  @stamp += 1
-}
-
-fn Bookkeeper.count_most(edit self, ledger: Ledger, legs: Legs, path: LabelPath) {
-  @clear_marks(ledger)
-  if not path.is_moving() {
-    each_working(legs, path.active.plan(), hop => { @most[Int(hop)] += 1 })
-    return
-  }
-
-  path.each_tunnel(tunnel => {
-    each_working(legs, tunnel.plan(), hop => {
-      @crossings[Int(hop)] += 1
-      @most[Int(hop)] = max(@most[Int(hop)], @crossings[Int(hop)])
-    })
-
-    clear(edit @crossings, legs, tunnel.plan())
-  })
-}
-
-// Marks and visits each step that the path needs on standby, once.
-fn Bookkeeper.mark_standby(edit self, legs: Legs, path: LabelPath, visit: fn(Step)) {
-  if not path.is_moving() {
-    each_standby(legs, path.active.plan(), step => {
-      @marks[step.cell] = @stamp
-      visit(step)
-    })
-
-    return
-  }
-
-  path.each_tunnel(tunnel => {
-    each_working(legs, tunnel.plan(), hop => { @crossings[Int(hop)] += 1 })
-    each_standby(legs, tunnel.plan(), step => {
-      if @crossings[Int(step.hop)] == @most[Int(step.hop)] and @marks[step.cell] != @stamp {
-        @marks[step.cell] = @stamp
-        visit(step)
+    invariant ledger.has_steps_of(old ledger)
+    invariant every hop: Hop {
+      every cut: Link {
+        ledger.load(hop, cut)
+          == (old ledger).load(hop, cut)
+            + amount * excess(before[..at], after[..at], legs.topology, hop, cut)
       }
-    })
+    }
 
-    clear(edit @crossings, legs, tunnel.plan())
-  })
-}
-
-fn clear(edit counts: [u32], legs: Legs, plan: [LegId]) {
-  each_working(legs, plan, hop => { counts[Int(hop)] = 0 })
-}
-
-// A hop is visited twice if a detour in use takes traffic over it again.
-inline fn each_working(legs: Legs, plan: [LegId], visit: fn(Hop)) {
-  for id in plan {
-    leg = legs.at(id)
-    visit(leg.hop)
-    if leg.is_cut {
-      for step in legs.detour(id) { visit(step.hop) }
+    proof excess_adds_up(before, after, legs.topology, at)
+    if id != booked[at] {
+      @change_extra_detour(edit ledger, legs, booked[at], id, amount)
     }
   }
 }
 
-inline fn each_standby(legs: Legs, plan: [LegId], visit: fn(Step)) {
-  for id in plan {
-    leg = legs.at(id)
-    if not leg.is_cut {
-      for step in legs.detour(id) { visit(step) }
+// Books the steps of one leg's detour that another leg over the same hop doesn't have.
+inline fn Bookkeeper.change_extra_detour(
+  edit self,
+  edit ledger: Ledger,
+  legs: Legs,
+  booked: LegId,
+  extra: LegId,
+  amount: Int,
+) {
+  spec before = legs.stage(booked)
+  spec after = legs.stage(extra)
+  proved require legs.is_wired_to(ledger) and before.hop == after.hop
+  claim ledger.has_steps_of(old ledger)
+  claim every hop: Hop {
+    every cut: Link {
+      ledger.load(hop, cut)
+        == (old ledger).load(hop, cut) + if adds_to(after, before, hop, cut) { amount } else { 0 }
     }
   }
+
+  proof {
+    detour_is_open(legs, ledger, booked)
+    detour_is_open(legs, ledger, extra)
+  }
+
+  @steps.clear()
+  _ = @steps.add_all(proof_only(ledger.layout()), legs.detour(booked))
+  first_new = @steps.add_all(proof_only(ledger.layout()), legs.detour(extra))
+  prove every hop: Hop {
+    every cut: Link {
+      @steps.steps[first_new..].count_of(ledger.step_for(hop, cut))
+        == Int(adds_to(after, before, hop, cut))
+    }
+  }
+
+  ledger.change_all_standby(@steps.steps[first_new..], amount)
+}
+
+spec fn has_same_traffic(a: [Stage], b: [Stage], topology: Topology) -> Bool {
+  a.size == b.size and every at, stage in a {
+    stage == b[at] or (stage.hop == b[at].hop and not stage.is_cut(topology))
+  }
+}
+
+spec fn excess(before: [Stage], after: [Stage], topology: Topology, hop: Hop, cut: Link) -> Int {
+  max(load_of(after, topology, hop, cut) - load_of(before, topology, hop, cut), 0)
+}
+
+// Whether a cut would take one leg's traffic over a hop, and not the other's.
+spec fn adds_to(stage: Stage, other: Stage, hop: Hop, cut: Link) -> Bool {
+  stage.hop.link() == cut and stage.detour.has(hop) and not other.detour.has(hop)
+}
+
+// Under any one cut, two such routes differ in the load of one leg at most.
+proof fn excess_adds_up(a: [Stage], b: [Stage], topology: Topology, at: Int) {
+  require has_same_traffic(a, b, topology), is_simple_route(a), is_simple_route(b), 0 <= at < a.size
+  claim every hop: Hop {
+    every cut: Link {
+      excess(a[..at + 1], b[..at + 1], topology, hop, cut)
+        == excess(a[..at], b[..at], topology, hop, cut) + Int(adds_to(b[at], a[at], hop, cut))
+    }
+  } by {
+    detour_crosses_once(a[at], hop)
+    detour_crosses_once(b[at], hop)
+    if a[at].hop.link() == cut { same_loads(a[..at], b[..at], topology, hop, cut) }
+  }
+}
+
+proof fn same_loads(a: [Stage], b: [Stage], topology: Topology, hop: Hop, cut: Link) {
+  require has_same_traffic(a, b, topology), every stage in a { stage.hop.link() != cut }
+  claim load_of(a, topology, hop, cut) == load_of(b, topology, hop, cut)
 }

@@ -25,6 +25,13 @@ pub spec fn Tunnel.leg_at(self, at: Int) -> LegId? {
   if 0 <= at < @route.size { @words[at] } else { none }
 }
 
+pub spec fn Tunnel.legs(self) -> [LegId] { @words[..@route.size] }
+
+// Its plan still stands for the route that it was made of.
+pub spec fn Tunnel.is_spelled_by(self, legs: Legs) -> Bool {
+  legs.is_plan(@legs()) and legs.stages_of(@legs()) == @route
+}
+
 pub spec fn Tunnel.ticket_at(self, at: Int) -> u32 { @words.get(@route.size + at) else 0 }
 
 // Its legs are still those that it was made of, and each lists its path as a user.
@@ -40,7 +47,7 @@ pub spec fn Tunnel.is_seated(self, legs: Legs, slot: Slot) -> Bool {
 fn Tunnel.leg_count(self) -> Size { @words.size / 3 }
 
 pub fn Tunnel.plan(self) -> [LegId] {
-  claim result.size == @route.size
+  claim result == @legs()
 
   @words[..@leg_count()]
 }
@@ -48,6 +55,13 @@ pub fn Tunnel.plan(self) -> [LegId] {
 fn Tunnel.tickets(self) -> [u32] { @words[@leg_count()..2 * @leg_count()] }
 
 fn Tunnel.labels(self) -> [u32] { @words[2 * @leg_count()..] }
+
+pub proof fn plan_spells_route(tunnel: Tunnel, legs: Legs, slot: Slot) {
+  require tunnel.is_seated(legs, slot)
+
+  about tunnel.is_seated(legs, slot)
+  claim tunnel.is_spelled_by(legs)
+}
 
 // A path's tunnels share a ticket if they have the same leg in the same place.
 pub fn Tunnel.ticket_for(self, at: Size, id: LegId) -> u32? {

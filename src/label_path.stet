@@ -6,7 +6,9 @@ import ./ledger { Ledger }
 import ./legs { LegId, Legs }
 import ./paths { Slot }
 import ./planner { Request }
+import ./stage { load_of }
 import ./timers { TimerId }
+import ./topology { Hop, Link, Topology }
 
 pub type Protection =
   | required     // Refuse a route unless every link has a detour.
@@ -51,6 +53,28 @@ pub spec fn LabelPath.tunnels(self) -> [Tunnel] {
   } else {
     [@active] + draining
   }
+}
+
+// How many times it needs its bandwidth on a hop, if one more link is cut.
+pub spec fn LabelPath.load(self, topology: Topology, hop: Hop, cut: Link) -> Int {
+  largest_load(@tunnels(), topology, hop, cut)
+}
+
+// Each packet takes just one of a path's tunnels, so this isn't their sum.
+pub spec fn largest_load(tunnels: [Tunnel], topology: Topology, hop: Hop, cut: Link) -> Int {
+  claim result >= 0
+  claim every tunnel in tunnels { load_of(tunnel.route, topology, hop, cut) <= result }
+  claim result == 0 or any tunnel in tunnels { load_of(tunnel.route, topology, hop, cut) == result }
+
+  last = tunnels.last() else return 0
+  max(
+    largest_load(tunnels[..tunnels.size - 1], topology, hop, cut),
+    load_of(last.route, topology, hop, cut),
+  )
+}
+
+pub spec fn LabelPath.is_spelled_by(self, legs: Legs) -> Bool {
+  every tunnel in @tunnels() { tunnel.is_spelled_by(legs) }
 }
 
 pub spec fn LabelPath.is_seated(self, legs: Legs, slot: Slot) -> Bool {
@@ -115,6 +139,22 @@ pub fn LabelPath.each_installed(self, visit: fn(Tunnel)) {
   visit(@active)
   transition = @transition else return
   for each in transition.draining { visit(each.tunnel) }
+}
+
+pub fn LabelPath.tunnel_count(self) -> Int {
+  claim result == @tunnels().size
+
+  transition = @transition else return 1
+  1 + Int(transition.replacement is not none) + transition.draining.size
+}
+
+pub fn LabelPath.tunnel(self, at: Size) -> read Tunnel {
+  claim @tunnels().get(at) == result
+
+  if at == 0 { return @active }
+  transition = @transition else panic("only a moving path has a second tunnel")
+  replacement = transition.replacement else return transition.draining[at - 1].tunnel
+  if at == 1 { replacement.tunnel } else { transition.draining[at - 2].tunnel }
 }
 
 pub fn LabelPath.each_tunnel(self, visit: fn(Tunnel)) {

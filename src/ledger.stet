@@ -105,9 +105,12 @@ pub spec fn Ledger.standby_for(self, hop: Hop, cut: Link) -> Int {
   @standby.get(@directory.get((hop, cut)) else idle_cell) else 0
 }
 
+// All that a hop would carry if a link were cut.
+pub spec fn Ledger.load(self, hop: Hop, cut: Link) -> Int { @traffic(hop) + @standby_for(hop, cut) }
+
 // Whether this much more traffic would be within a hop's capacity while a link is cut.
 pub spec fn Ledger.fits(self, hop: Hop, cut: Link, amount: Int) -> Bool {
-  @traffic(hop) + @standby_for(hop, cut) + amount <= @capacity(hop)
+  @load(hop, cut) + amount <= @capacity(hop)
 }
 
 // Which steps are open, and for what. Booking doesn't change this.
@@ -120,6 +123,11 @@ pub spec fn Layout.guards(self, step: Step, link: Link) -> Bool {
   @directory.get((step.hop, link)) == step.cell
 }
 
+// The step that holds what a cut would bring to a hop. It's on the idle cell if none is open.
+pub spec fn Layout.step_for(self, hop: Hop, cut: Link) -> Step {
+  Step { hop, cell: @directory.get((hop, cut)) else idle_cell }
+}
+
 // How many more times a step has been opened than closed.
 pub spec fn Layout.openings(self, step: Step) -> Int {
   purpose = @purposes.get(step.cell) else return 0
@@ -129,6 +137,10 @@ pub spec fn Layout.openings(self, step: Step) -> Int {
 pub spec fn Ledger.guards(self, step: Step, link: Link) -> Bool { @layout().guards(step, link) }
 
 pub spec fn Ledger.openings(self, step: Step) -> Int { @layout().openings(step) }
+
+pub spec fn Layout.has_open(self, steps: [Step]) -> Bool {
+  every step in steps { @openings(step) > 0 }
+}
 
 // Each step that is still open guards the link that it did.
 pub spec fn Ledger.keeps_steps_of(self, before: Ledger) -> Bool {
@@ -149,8 +161,31 @@ pub spec fn Ledger.has_standby_of(self, other: Ledger) -> Bool {
   }
 }
 
+// Whether the two differ at most in what's booked.
 pub spec fn Ledger.has_steps_of(self, other: Ledger) -> Bool {
-  identical(@layout(), other.layout())
+  identical(@layout(), other.layout()) and every hop: Hop { @capacity(hop) == other.capacity(hop) }
+}
+
+pub spec fn Ledger.has_loads_of(self, other: Ledger) -> Bool {
+  every hop: Hop {
+    @capacity(hop) == other.capacity(hop)
+      and every cut: Link { @load(hop, cut) == other.load(hop, cut) }
+  }
+}
+
+pub spec fn Ledger.has_open(self, step: Step) -> Bool { @openings(step) > 0 }
+
+pub spec fn Ledger.step_for(self, hop: Hop, cut: Link) -> Step { @layout().step_for(hop, cut) }
+
+// An open step is the one step for its hop and link.
+pub proof fn step_is_unique(ledger: Ledger, step: Step, link: Link) {
+  require ledger.guards(step, link)
+  claim ledger.has_open(step)
+  claim every hop: Hop {
+    every cut: Link {
+      (ledger.step_for(hop, cut) == step) == (hop == step.hop and cut == link)
+    }
+  }
 }
 
 pub fn Ledger.new(topology: Topology) -> Ledger {
@@ -290,13 +325,32 @@ pub inline fn Ledger.change_working(edit self, hop: Hop, change: Int) {
   @headroom[Int(hop)] = budget.headroom()
 }
 
+pub inline fn Ledger.change_all_working(edit self, hops: [Hop], change: Int) {
+  claim @has_steps_of(old self)
+  claim every hop: Hop {
+    every cut: Link {
+      @load(hop, cut) == (old self).load(hop, cut) + change * hops.count_of(hop)
+    }
+  }
+
+  for at, each in hops {
+    invariant @has_steps_of(old self)
+    invariant every hop: Hop {
+      every cut: Link {
+        @load(hop, cut) == (old self).load(hop, cut) + change * hops[..at].count_of(hop)
+      }
+    }
+
+    @change_working(each, change)
+  }
+}
+
 pub inline fn Ledger.change_standby(edit self, step: Step, change: Int) {
-  require @is_open(step)
+  proved require @has_open(step)
   claim every hop: Hop {
     every cut: Link {
       @standby_for(hop, cut)
-        == (old self).standby_for(hop, cut)
-          + if hop == step.hop and @guards(step, cut) { change } else { 0 }
+        == (old self).standby_for(hop, cut) + if @step_for(hop, cut) == step { change } else { 0 }
     }
   }
 
@@ -310,10 +364,27 @@ pub inline fn Ledger.change_standby(edit self, step: Step, change: Int) {
   @headroom[Int(step.hop)] = budget.headroom()
 }
 
-pub fn Ledger.is_open(self, step: Step) -> Bool {
-  step.cell < @purposes.size
-    and @purposes[step.cell].users > 0
-    and @purposes[step.cell].hop == step.hop
+// The same for each of these steps.
+pub inline fn Ledger.change_all_standby(edit self, steps: [Step], change: Int) {
+  proved require every step in steps { @has_open(step) }
+  claim @has_steps_of(old self)
+  claim every hop: Hop {
+    every cut: Link {
+      @load(hop, cut) == (old self).load(hop, cut) + change * steps.count_of(@step_for(hop, cut))
+    }
+  }
+
+  for at, step in steps {
+    invariant @has_steps_of(old self)
+    invariant every hop: Hop {
+      every cut: Link {
+        @load(hop, cut)
+          == (old self).load(hop, cut) + change * steps[..at].count_of(@step_for(hop, cut))
+      }
+    }
+
+    @change_standby(step, change)
+  }
 }
 
 // The links that have a cell on this hop, which include all those whose detours cross it.
@@ -374,7 +445,7 @@ fn Ledger.add_cell(edit self, hop: Hop) -> Step {
 }
 
 pub fn Ledger.close_step(edit self, step: Step) {
-  require @is_open(step)
+  proved require @has_open(step)
   claim @keeps_steps_of(old self)
   claim every each: Step {
     @openings(each) == (old self).openings(each) - Int(each == step)

@@ -3,9 +3,9 @@
 
 part plan, proofs/legs
 
-import ./ledger { Layout, Ledger, Step }
+import ./ledger { Layout, Ledger, Step, step_is_unique }
 import ./paths { Slot }
-import ./stage { Stage }
+import ./stage { Stage, load_of }
 import ./topology { Hop, Link, Router, Topology }
 import ./users { Seat, Users }
 
@@ -102,7 +102,8 @@ pub fn Legs.at(self, id: LegId) -> read Leg { @items[id] }
 
 // This joins the same two routers as the leg's hop, and is empty if none was found.
 pub inline fn Legs.detour(self, id: LegId) -> [Step] {
-  claim every step in result { step.hop.link() != @at(id).hop.link() }
+  claim every step in result { step.hop.link() != @stage(id).hop.link() }
+  claim result == @detour_steps(id)
 
   @steps[@items[id].first_step..@items[id].first_blocker()]
 }
@@ -279,6 +280,10 @@ fn Legs.add(edit self, topology: Topology, hop: Hop, detour: [Hop]) -> LegId {
 }
 
 fn Legs.close_steps(self, edit ledger: Ledger, id: LegId) {
+  proved require every step: Step {
+    ledger.openings(step) >= (@opened.get(id) else []).count_of(step)
+  }
+
   claim id < @opened.size and ledger.keeps_steps_of(old ledger)
   claim every step: Step {
     ledger.openings(step) == (old ledger).openings(step) - @opened[id].count_of(step)

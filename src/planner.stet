@@ -1,7 +1,7 @@
 // Finds routes and detours that have room. It books nothing.
 
 import ./ledger { Ledger, Step }
-import ./legs { LegId, Legs }
+import ./legs { LegId, Legs, detour_is_open }
 import ./search { Search }
 import ./topology { Bandwidth, Hop, Link, Router, Topology }
 
@@ -150,10 +150,12 @@ pub fn Planner.renew_detours(
     }
 
     // The route stays booked, so a detour that repeats one of its hops needs room only once more.
-    for step in legs.detour(id) { ledger.change_standby(step, -bandwidth) }
+    proof detour_is_open(legs, ledger, id)
+    ledger.change_all_standby(legs.detour(id), -bandwidth)
     hop = legs.at(id).hop
     renewed[at] = @guard(topology, edit ledger, edit legs, hop, bandwidth)
-    for step in legs.detour(id) { ledger.change_standby(step, bandwidth) }
+    proof detour_is_open(legs, ledger, id)
+    ledger.change_all_standby(legs.detour(id), bandwidth)
   }
 
   renewed

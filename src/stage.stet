@@ -1,6 +1,6 @@
 // A leg as the claims see it, without the ids, cells and flags that make it quick.
 
-import ./topology { Hop, Topology }
+import ./topology { Hop, Link, Topology }
 
 // The detour is empty if there is none.
 pub spec data Stage { hop: Hop, detour: List<Hop> }
@@ -22,5 +22,45 @@ pub spec fn Stage.has_whole_detour(self, topology: Topology) -> Bool {
 pub spec fn is_simple_route(route: [Stage]) -> Bool {
   every j, stage in route {
     stage.is_simple() and every i in 0..j { route[i].hop.link() != stage.hop.link() }
+  }
+}
+
+// How many times a leg needs its path's bandwidth on a hop, if one more link is cut. A cut link
+// keeps its own reservation, because the traffic comes back when it's repaired.
+pub spec fn Stage.load(self, topology: Topology, hop: Hop, cut: Link) -> Int {
+  is_on_detour = @is_cut(topology) or @hop.link() == cut
+  Int(@hop == hop) + if is_on_detour { @detour.count_of(hop) } else { 0 }
+}
+
+pub spec fn load_of(route: [Stage], topology: Topology, hop: Hop, cut: Link) -> Int {
+  claim result >= 0
+
+  route.sum(stage => stage.load(topology, hop, cut))
+}
+
+// The part of the load that is there already, and the part that the cut would add.
+pub spec fn Stage.working(self, topology: Topology, hop: Hop) -> Int {
+  Int(@hop == hop) + if @is_cut(topology) { @detour.count_of(hop) } else { 0 }
+}
+
+pub spec fn Stage.stands_by(self, topology: Topology, hop: Hop, cut: Link) -> Bool {
+  not @is_cut(topology) and @hop.link() == cut and @detour.has(hop)
+}
+
+pub proof fn detour_crosses_once(stage: Stage, hop: Hop) {
+  require stage.is_simple()
+  claim stage.detour.count_of(hop) == Int(stage.detour.has(hop))
+}
+
+// One cut adds no more than one crossing to a simple route's load.
+pub proof fn load_splits(route: [Stage], topology: Topology, hop: Hop, cut: Link) {
+  require is_simple_route(route)
+  claim load_of(route, topology, hop, cut)
+    == route.sum(stage => stage.working(topology, hop))
+      + Int(any stage in route { stage.stands_by(topology, hop, cut) })
+
+  if route.last() is some(last) {
+    load_splits(route[..route.size - 1], topology, hop, cut)
+    detour_crosses_once(last, hop)
   }
 }

@@ -13,6 +13,55 @@ pub spec fn Legs.stage(self, id: LegId) -> Stage {
 
 pub spec fn Legs.stages_of(self, plan: [LegId]) -> [Stage] { plan.map(id => @stage(id)) }
 
+pub spec fn Legs.load_of(self, plan: [LegId], hop: Hop, cut: Link) -> Int {
+  load_of(@stages_of(plan), @topology, hop, cut)
+}
+
+pub spec fn Legs.detour_steps(self, id: LegId) -> [Step] {
+  claim result.map(step => step.hop) == @stage(id).detour
+
+  if id < @items.size { @opened[id][..@items[id].detour_size] } else { [] }
+}
+
+// A leg's detour has the ledger's steps for its link.
+pub proof fn detour_is_open(legs: Legs, ledger: Ledger, id: LegId) {
+  require legs.is_wired_to(ledger)
+
+  spec steps = legs.detour_steps(id)
+  spec stage = legs.stage(id)
+  claim every step in steps {
+    ledger.guards(step, stage.hop.link()) and ledger.has_open(step)
+  }
+
+  claim every hop: Hop {
+    every cut: Link {
+      steps.count_of(ledger.step_for(hop, cut))
+        == if cut == stage.hop.link() { stage.detour.count_of(hop) } else { 0 }
+    }
+  } by {
+    steps_count_as_hops(ledger, steps, stage.hop.link(), hop, cut)
+  }
+
+  claim every hop: Hop {
+    every cut: Link {
+      steps.has(ledger.step_for(hop, cut)) == (cut == stage.hop.link() and stage.detour.has(hop))
+    }
+  } by {
+    steps_count_as_hops(ledger, steps, stage.hop.link(), hop, cut)
+  }
+}
+
+proof fn steps_count_as_hops(ledger: Ledger, steps: [Step], link: Link, hop: Hop, cut: Link) {
+  require every step in steps { ledger.guards(step, link) }
+  claim steps.count_of(ledger.step_for(hop, cut))
+    == if cut == link { steps.map(step => step.hop).count_of(hop) } else { 0 }
+
+  if steps.last() is some(last) {
+    steps_count_as_hops(ledger, steps[..steps.size - 1], link, hop, cut)
+    step_is_unique(ledger, last, link)
+  }
+}
+
 pub spec fn Legs.is_plan(self, plan: [LegId]) -> Bool {
   every j, id in plan {
     @has(id) and every i in 0..j { @stage(plan[i]).hop.link() != @stage(id).hop.link() }
