@@ -8,9 +8,14 @@ import ./event { Event, EventKind }
 import ./fabric { Fabric, Tunnel, ticket_among }
 import ./gate { Gate }
 import ./ledger { Ledger }
-import ./label_path { LabelPath, Protection, Replacement, Status }
+import ./label_path {
+  LabelPath, Protection, Replacement, Status, Unused, one_more_tunnel, order_is_ignored,
+}
 import ./legs { LegId, Legs }
-import ./paths { PathId, Paths, Slot }
+import ./paths {
+  PathId, Paths, Slot, all_stay_seated, are_distinct, others_need_the_same, others_stay_booked,
+  others_stay_seated, path_is_seated,
+}
 import ./planner { Planner, Request }
 import ./timers { Task, Timer, Timers }
 import ./topology { Bandwidth, Hop, Link, Router, Topology, TopologyError }
@@ -60,6 +65,7 @@ pub type Backbone {
 }
   claim @legs.matches(@topology, @ledger)
   claim @paths.are_seated(@legs)
+  claim @paths.are_booked(@topology, @ledger, canceled: [])
 
 pub fn Backbone.new(take topology: Topology) -> Backbone {
   Backbone {
@@ -93,7 +99,7 @@ pub fn Backbone.reserve(
   id = @paths.add(LabelPath { request, protection, active: tunnel })
   @gates.grow_to(Int(id.slot()) + 1, Gate.new(destination))
   @gates[id.slot()] = Gate.new(destination)
-  @book(id)
+  @bookkeeper.book(edit @ledger, @legs, @paths.at(id))
   @review(id)
   @probe(id)
   id
@@ -121,10 +127,10 @@ pub fn Backbone.release(edit self, id: PathId) fails Refusal {
 
 fn Backbone.forget(edit self, id: PathId) {
   @count_packets(id)
-  @cancel(id)
+  proof path_is_seated(@paths, @legs, id.slot())
+  @bookkeeper.cancel(edit @ledger, @legs, @paths.at(id))
 
-  var tunnels = List<Tunnel>()
-  @paths.remove(id).each_tunnel(tunnel => tunnels.push(tunnel))
+  tunnels = @paths.remove(id).list_tunnels()
   for n, tunnel in tunnels {
     invariant @paths.are_seated(@legs)
     invariant every later in tunnels[n..] { later.is_seated(@legs, id.slot()) }
@@ -133,6 +139,8 @@ fn Backbone.forget(edit self, id: PathId) {
       @topology,
       edit @legs,
       tunnel,
+      proof_only(id.slot()),
+      proof_only(tunnels[n + 1..]),
       (at, leg) => ticket_among(tunnels[n + 1..], at, leg),
     )
   }
@@ -165,15 +173,4 @@ fn Backbone.review(edit self, id: PathId) {
   is_sure = path.emptying_detours == 0
     and not path.any_plan(plan => not plan.all(leg => @legs.review(@ledger, leg)))
   @paths.set_sure(id.slot(), is_sure)
-}
-
-fn Backbone.book(edit self, id: PathId) {
-  path = @paths.at(id)
-  @bookkeeper.change_path(edit @ledger, @legs, path, path.request.bandwidth)
-}
-
-// A path's links mustn't go down or come back between its booking and this.
-fn Backbone.cancel(edit self, id: PathId) {
-  path = @paths.at(id)
-  @bookkeeper.change_path(edit @ledger, @legs, path, -path.request.bandwidth)
 }

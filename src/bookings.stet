@@ -89,7 +89,32 @@ pub fn Bookkeeper.change_path(
   @need.book(edit ledger, amount)
 }
 
-// The same for what one more plan needs, beyond those that the path has.
+pub inline fn Bookkeeper.book(edit self, edit ledger: Ledger, legs: Legs, path: LabelPath) {
+  proved require legs.is_wired_to(ledger) and path.is_spelled_by(legs)
+  claim ledger.has_steps_of(old ledger)
+  claim every hop: Hop {
+    every cut: Link {
+      ledger.load(hop, cut) == (old ledger).load(hop, cut) + path.demand(legs.topology, hop, cut)
+    }
+  }
+
+  @change_path(edit ledger, legs, path, path.request.bandwidth)
+}
+
+// A path's links mustn't go down or come back between its booking and this.
+pub inline fn Bookkeeper.cancel(edit self, edit ledger: Ledger, legs: Legs, path: LabelPath) {
+  proved require legs.is_wired_to(ledger) and path.is_spelled_by(legs)
+  claim ledger.has_steps_of(old ledger)
+  claim every hop: Hop {
+    every cut: Link {
+      ledger.load(hop, cut) == (old ledger).load(hop, cut) - path.demand(legs.topology, hop, cut)
+    }
+  }
+
+  @change_path(edit ledger, legs, path, -path.request.bandwidth)
+}
+
+// Like `change_path`, for what one more plan needs beyond those that the path has.
 pub fn Bookkeeper.change_extra(
   edit self,
   edit ledger: Ledger,
@@ -102,7 +127,7 @@ pub fn Bookkeeper.change_extra(
   claim ledger.has_steps_of(old ledger)
   claim every hop: Hop {
     every cut: Link {
-      excess = max(legs.load_of(extra, hop, cut) - path.load(legs.topology, hop, cut), 0)
+      excess = path.excess(legs.stages_of(extra), legs.topology, hop, cut)
       ledger.load(hop, cut) == (old ledger).load(hop, cut) + amount * excess
     }
   }

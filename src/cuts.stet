@@ -43,21 +43,33 @@ pub fn Backbone.repair(edit self, link: Link) fails TopologyError {
 
 // Returns the paths that cross the link.
 fn Backbone.set_link_state(edit self, link: Link, is_up: Bool) -> ignorable List<PathId> {
+  proved require @topology.is_down(link) == is_up
+
   @dispatch()
   loading = @paths_loading(link.hops())
   @recall_packets(loading)
 
   crossing = @paths_crossing(link)
-  for id in crossing { @cancel(id) }
+  for at, id in crossing {
+    invariant @legs.is_wired_to(@ledger) and @paths.are_booked(@topology, @ledger, crossing[..at])
+
+    proof path_is_seated(@paths, @legs, id.slot())
+    @bookkeeper.cancel(edit @ledger, @legs, @paths.at(id))
+  }
 
   @topology.set_up(link, is_up)
+  proof others_need_the_same(@paths, crossing, link, old @topology, @topology)
   @ledger.follow_link_state(link, is_up)
   @legs.follow_link_state(@topology, @ledger, link)
-  for id in crossing {
+  proof all_stay_seated(@paths, old @legs, @legs)
+  for at, id in crossing {
+    invariant @legs.is_wired_to(@ledger) and @paths.are_booked(@topology, @ledger, crossing[at..])
+
     path = @paths.at(id)
     path.each_installed(tunnel => @fabric.follow_link_state(@topology, @legs, tunnel, link))
     if path.replacement()?.timer is some(timer) { @timers.interrupt(timer) }
-    @book(id)
+    proof path_is_seated(@paths, @legs, id.slot())
+    @bookkeeper.book(edit @ledger, @legs, @paths.at(id))
   }
 
   for id in loading { @probe(id) }
@@ -66,8 +78,22 @@ fn Backbone.set_link_state(edit self, link: Link, is_up: Bool) -> ignorable List
 }
 
 fn Backbone.paths_crossing(self, link: Link) -> List<PathId> {
+  claim are_distinct(result) and @paths.lists_those_crossing(result, link)
+
   [there, back] = link.hops()
-  @paths.ranked(@legs.slots_on(@legs.over(there) + @legs.over(back)))
+  ids = @legs.over(there) + @legs.over(back)
+  slots = @legs.slots_on(ids)
+  prove every id: LegId {
+    if @legs.has(id) and @legs.stage(id).hop.link() == link { ids.has(id) }
+  }
+
+  prove every slot: Slot {
+    if @paths.in_slot(slot) is some(path) and path.crosses(link) { slots.has(slot) }
+  } by {
+    path_is_seated(@paths, @legs, slot)
+  }
+
+  @paths.ranked(slots)
 }
 
 // Notes that a path which has just left a detour may still have packets on it.

@@ -218,24 +218,24 @@ pub fn Fabric.follow_link_state(
 }
 
 // Frees a tunnel's labels. No packet may still be in it, since they'll be given to other paths.
+// `shared_ticket` asks the owner's other tunnels for their tickets.
 pub fn Fabric.remove(
   edit self,
   topology: Topology,
   edit legs: Legs,
   tunnel: Tunnel,
+  owner: ProofOnly<Slot>,
+  others: ProofOnly<List<Tunnel>>,
   shared_ticket: fn(Size, LegId) -> u32?,
 ) {
-  proved require any slot: Slot { tunnel.is_seated(legs, slot) }
-  claim legs.differs_only_in_users(old legs)
-
-  // It gives up only its own tickets, and only those that it doesn't share.
-  claim every id: LegId {
-    every ticket: u32 {
-      legs.holder(id, ticket) == (old legs).holder(id, ticket) or any at in 0..tunnel.route.size {
-        tunnel.leg_at(at) == id and tunnel.ticket_at(at) == ticket and shared_ticket(at, id) is none
-      }
-    }
+  proved require tunnel.is_seated(legs, owner)
+  proved require every other in others { other.is_seated(legs, owner) }
+  proved require every at, id in tunnel.legs() {
+    is_ticket_among(others, at, id, shared_ticket(at, id))
   }
+
+  claim legs.differs_only_in_users(old legs) and legs.keeps_others_seats(old legs, owner)
+  claim every other in others { other.is_seated(legs, owner) }
 
   for at, label in tunnel.labels() {
     @table_of(legs.router_at(topology, tunnel.plan(), at)).release(label)
@@ -243,14 +243,10 @@ pub fn Fabric.remove(
 
   for at, id in tunnel.plan() {
     invariant legs.differs_only_in_users(old legs)
-    invariant every leg: LegId {
-      every ticket: u32 {
-        legs.holder(leg, ticket) == (old legs).holder(leg, ticket) or any k in 0..at {
-          tunnel.leg_at(k) == leg
-            and tunnel.ticket_at(k) == ticket
-            and shared_ticket(k, leg) is none
-        }
-      }
+    invariant legs.keeps_others_seats(old legs, owner)
+    invariant every other in others { other.is_seated(legs, owner) }
+    invariant every k in at..tunnel.route.size {
+      legs.holder(tunnel.legs()[k], tunnel.ticket_at(k)) == Seat { slot: owner, at: k }
     }
 
     if shared_ticket(at, id) is not none { continue }

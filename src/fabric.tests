@@ -53,10 +53,24 @@ test "tunnels share a detour's labels, which go when the last of them does" {
   second = fabric.install_along(edit bench, [0, 1])
   expect fabric.tables.map(each => each.labels_in_use()) == [2, 2, 1]
 
-  fabric.remove(bench.topology, edit bench.legs, first, (_, _) => none)
+  fabric.remove(
+    bench.topology,
+    edit bench.legs,
+    first,
+    proof_only(0),
+    proof_only([]),
+    (_, _) => none,
+  )
   expect fabric.tables.map(each => each.labels_in_use()) == [1, 1, 1]
 
-  fabric.remove(bench.topology, edit bench.legs, second, (_, _) => none)
+  fabric.remove(
+    bench.topology,
+    edit bench.legs,
+    second,
+    proof_only(0),
+    proof_only([]),
+    (_, _) => none,
+  )
   expect fabric.tables.map(each => each.labels_in_use()) == [0, 0, 0]
   expect fabric.bypasses.is_empty()
 }

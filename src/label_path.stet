@@ -6,7 +6,7 @@ import ./ledger { Ledger }
 import ./legs { LegId, Legs }
 import ./paths { Slot }
 import ./planner { Request }
-import ./stage { load_of }
+import ./stage { Stage, load_of }
 import ./timers { TimerId }
 import ./topology { Hop, Link, Topology }
 
@@ -60,6 +60,16 @@ pub spec fn LabelPath.load(self, topology: Topology, hop: Hop, cut: Link) -> Int
   largest_load(@tunnels(), topology, hop, cut)
 }
 
+pub spec fn LabelPath.demand(self, topology: Topology, hop: Hop, cut: Link) -> Int {
+  @request.bandwidth * @load(topology, hop, cut)
+}
+
+pub spec fn LabelPath.crosses(self, link: Link) -> Bool {
+  any tunnel in @tunnels() {
+    any stage in tunnel.route { stage.hop.link() == link }
+  }
+}
+
 // Each packet takes just one of a path's tunnels, so this isn't their sum.
 pub spec fn largest_load(tunnels: [Tunnel], topology: Topology, hop: Hop, cut: Link) -> Int {
   claim result >= 0
@@ -71,6 +81,46 @@ pub spec fn largest_load(tunnels: [Tunnel], topology: Topology, hop: Hop, cut: L
     largest_load(tunnels[..tunnels.size - 1], topology, hop, cut),
     load_of(last.route, topology, hop, cut),
   )
+}
+
+// Whether it has just these tunnels, in any order.
+pub spec fn LabelPath.has_tunnels(self, tunnels: [Tunnel]) -> Bool {
+  (every tunnel in @tunnels() { tunnels.has(tunnel) })
+    and every tunnel in tunnels { @tunnels().has(tunnel) }
+}
+
+pub proof fn order_is_ignored(path: LabelPath, tunnels: [Tunnel], topology: Topology) {
+  require path.has_tunnels(tunnels)
+  claim every hop: Hop {
+    every cut: Link {
+      path.load(topology, hop, cut) == largest_load(tunnels, topology, hop, cut)
+    }
+  }
+}
+
+// How much more than the path a route needs, if it needs more.
+pub spec fn LabelPath.excess(self, route: [Stage], topology: Topology, hop: Hop, cut: Link) -> Int {
+  max(load_of(route, topology, hop, cut) - @load(topology, hop, cut), 0)
+}
+
+pub proof fn one_more_tunnel(
+  smaller: LabelPath,
+  tunnel: Tunnel,
+  larger: LabelPath,
+  topology: Topology,
+) {
+  require larger.request == smaller.request, larger.has_tunnels(smaller.tunnels() + [tunnel])
+  claim every hop: Hop {
+    every cut: Link {
+      larger.demand(topology, hop, cut)
+        == smaller.demand(topology, hop, cut)
+          + smaller.request.bandwidth * smaller.excess(tunnel.route, topology, hop, cut)
+    }
+  } by {
+    order_is_ignored(larger, smaller.tunnels() + [tunnel], topology)
+    prove larger.load(topology, hop, cut)
+      == smaller.load(topology, hop, cut) + smaller.excess(tunnel.route, topology, hop, cut)
+  }
 }
 
 pub spec fn LabelPath.is_spelled_by(self, legs: Legs) -> Bool {
@@ -98,6 +148,10 @@ pub fn LabelPath.replacement(self) -> edit Replacement? {
 }
 
 pub fn LabelPath.set_replacement(edit self, take replacement: Replacement) {
+  proved require @replacement() is none
+  claim identical(self, LabelPath { ..old self, transition: @transition })
+  claim @has_tunnels((old self).tunnels() + [replacement.tunnel])
+
   if edit @transition is some(transition) {
     transition.replacement = replacement
   } else {
@@ -105,26 +159,36 @@ pub fn LabelPath.set_replacement(edit self, take replacement: Replacement) {
   }
 }
 
-pub fn LabelPath.take_replacement(edit self) -> Replacement? {
-  edit transition = @transition else return none
-  replacement = transition.replacement.take()
-  if transition.draining.is_empty() { @transition = none }
-  replacement
-}
-
 // Makes the replacement the active tunnel, and leaves the old one to drain.
 pub fn LabelPath.switch_over(edit self, empty_at: Duration, next_packet: Int) {
+  claim @request == old @request and @emptying_detours == old @emptying_detours
+  claim @has_tunnels((old self).tunnels())
+
   edit transition = @transition else panic("only a moving path switches over")
   Replacement { tunnel: ready, .. } =
     transition.replacement.take() else panic("it has a replacement")
   transition.draining.push(Draining { tunnel: replace(edit @active, ready), empty_at, next_packet })
 }
 
-// Takes an old tunnel whose last packet has had time to arrive.
-pub fn LabelPath.take_drained(edit self, now: Duration) -> Tunnel? {
-  edit transition = @transition else return none
-  at = try transition.draining.find_where(each => each.empty_at <= now)
-  Draining { tunnel, .. } = transition.draining.remove(at)
+// A tunnel that has no packets: the replacement, or an old one whose last packet has had time to
+// arrive by now.
+pub type Unused = replacement | drained(Duration)
+
+pub fn LabelPath.take_tunnel(edit self, which: Unused) -> Tunnel {
+  claim identical(self, LabelPath { ..old self, transition: @transition })
+  claim (old self).has_tunnels(@tunnels() + [result])
+  claim if which is :replacement { @replacement() is none }
+
+  edit transition = @transition else panic("only a moving path has a second tunnel")
+  tunnel = match which {
+    :replacement => (transition.replacement.take() else panic("it has a replacement")).tunnel
+    :drained(now) => {
+      at = transition.draining.find_where(each => each.empty_at <= now)
+        else panic("each has its own timer")
+      transition.draining.remove(at).tunnel
+    }
+  }
+
   if transition.draining.is_empty() and transition.replacement is none { @transition = none }
   tunnel
 }
@@ -155,6 +219,12 @@ pub fn LabelPath.tunnel(self, at: Size) -> read Tunnel {
   transition = @transition else panic("only a moving path has a second tunnel")
   replacement = transition.replacement else return transition.draining[at - 1].tunnel
   if at == 1 { replacement.tunnel } else { transition.draining[at - 2].tunnel }
+}
+
+pub fn LabelPath.list_tunnels(self) -> List<Tunnel> {
+  claim result == @tunnels()
+
+  List.filled_by(@tunnel_count(), at => copy @tunnel(at))
 }
 
 pub fn LabelPath.each_tunnel(self, visit: fn(Tunnel)) {

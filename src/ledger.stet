@@ -10,6 +10,10 @@ pub data Step { hop: Hop, cell: Cell }
 // thing to ask.
 const blockage = 1 << 61
 
+pub spec fn blockage_on(topology: Topology, hop: Hop) -> Int {
+  if topology.is_down(hop.link()) { blockage } else { 0 }
+}
+
 pub type Ledger {
   budgets: List<Budget>,     // By hop.
   headroom: List<Int>,       // Each budget's, copied to where a search reads less memory.
@@ -190,14 +194,8 @@ pub proof fn step_is_unique(ledger: Ledger, step: Step, link: Link) {
 
 pub fn Ledger.new(topology: Topology) -> Ledger {
   claim every hop: Hop {
-    if Int(hop.link()) < topology.link_count() {
-      result.capacity(hop) == topology.capacity(hop.link())
-        and result.traffic(hop) == if topology.is_up(hop.link()) { 0 } else { blockage }
-    }
-  }
-
-  claim every hop: Hop {
-    every cut: Link { result.standby_for(hop, cut) == 0 }
+    result.capacity(hop) == topology.capacity_of(hop)
+      and every cut: Link { result.load(hop, cut) == blockage_on(topology, hop) }
   }
 
   claim every step: Step { result.openings(step) == 0 }
@@ -240,8 +238,8 @@ pub fn Ledger.follow_link_state(edit self, link: Link, is_up: Bool) {
 }
 
 pub fn Ledger.working(self, topology: Topology, hop: Hop) -> Int {
-  claim if @capacity(hop) == topology.capacity(hop.link()) {
-    result == @traffic(hop) - if topology.is_up(hop.link()) { 0 } else { blockage }
+  claim if @capacity(hop) == topology.capacity_of(hop) {
+    result == @traffic(hop) - blockage_on(topology, hop)
   }
 
   booked = topology.capacity(hop.link()) - @budgets[Int(hop)].room

@@ -195,6 +195,7 @@ pub fn Legs.put(
   proved require @matches(topology, ledger)
   claim @matches(topology, ledger) and @keeps_all_of(old self)
   claim @has(result) and @stage(result) == Stage { hop, detour }
+  claim ledger.has_loads_of(old ledger)
 
   if not is_simple(hop, detour) { panic("a detour never uses its own link, or any hop twice") }
 
@@ -284,13 +285,13 @@ fn Legs.close_steps(self, edit ledger: Ledger, id: LegId) {
     ledger.openings(step) >= (@opened.get(id) else []).count_of(step)
   }
 
-  claim id < @opened.size and ledger.keeps_steps_of(old ledger)
+  claim id < @opened.size and ledger.keeps_steps_of(old ledger) and ledger.has_loads_of(old ledger)
   claim every step: Step {
     ledger.openings(step) == (old ledger).openings(step) - @opened[id].count_of(step)
   }
 
   for at, step in @steps[@items[id].first_step..@items[id].end_of_steps()] {
-    invariant ledger.keeps_steps_of(old ledger)
+    invariant ledger.keeps_steps_of(old ledger) and ledger.has_loads_of(old ledger)
     invariant every each: Step {
       ledger.openings(each) == (old ledger).openings(each) - @opened[id][..at].count_of(each)
     }
@@ -310,6 +311,7 @@ fn Leg.note_link_states(edit self, topology: Topology, steps: [Step]) {
 pub fn Legs.tidy(edit self, edit ledger: Ledger) {
   proved require @is_wired_to(ledger)
   claim @is_wired_to(ledger) and identical(@topology, old @topology) and @keeps_seats_of(old self)
+  claim ledger.has_loads_of(old ledger)
 
   if @steps.size > @sweep_at { @sweep(edit ledger) }
 }
@@ -317,6 +319,7 @@ pub fn Legs.tidy(edit self, edit ledger: Ledger) {
 fn Legs.sweep(edit self, edit ledger: Ledger) {
   proved require @is_wired_to(ledger)
   claim @is_wired_to(ledger) and identical(@topology, old @topology) and @keeps_seats_of(old self)
+  claim ledger.has_loads_of(old ledger)
 
   for number in 0..@first_over.size {
     for id in @over(Hop(u32(number))) {
@@ -331,6 +334,7 @@ fn Legs.sweep(edit self, edit ledger: Ledger) {
 fn Legs.drop(edit self, edit ledger: Ledger, id: LegId) {
   proved require @is_wired_to(ledger) and id < @users.size and not @is_used(id)
   claim @is_wired_to(ledger) and identical(@topology, old @topology) and @keeps_seats_of(old self)
+  claim ledger.has_loads_of(old ledger)
 
   Leg { hop, source, delay, .. } = @items[id]
   var ids = @over(hop)

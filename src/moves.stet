@@ -46,30 +46,43 @@ fn Backbone.route_over(self, links: [Link], request: Request) -> List<Hop> {
 fn Backbone.best_plan(edit self, id: PathId) -> List<LegId>? {
   claim if result is some(plan) { @legs.is_plan(plan) }
 
-  @cancel(id)
+  proof path_is_seated(@paths, @legs, id.slot())
+  @bookkeeper.cancel(edit @ledger, @legs, @paths.at(id))
   path = @paths.at(id)
   plan = @planner.plan(@topology, edit @ledger, edit @legs, path.request, path.active.plan())
-  @book(id)
+  proof {
+    all_stay_seated(@paths, old @legs, @legs)
+    path_is_seated(@paths, @legs, id.slot())
+  }
+
+  @bookkeeper.book(edit @ledger, @legs, @paths.at(id))
   plan
 }
 
 fn Backbone.plan_along(edit self, id: PathId, route: [Hop]) -> List<LegId> {
   claim @legs.is_plan(result)
 
-  @cancel(id)
+  proof path_is_seated(@paths, @legs, id.slot())
+  @bookkeeper.cancel(edit @ledger, @legs, @paths.at(id))
   bandwidth = @paths.at(id).request.bandwidth
   plan = @planner.add_detours(@topology, edit @ledger, edit @legs, route, bandwidth)
-  @book(id)
+  proof {
+    all_stay_seated(@paths, old @legs, @legs)
+    path_is_seated(@paths, @legs, id.slot())
+  }
+
+  @bookkeeper.book(edit @ledger, @legs, @paths.at(id))
   plan
 }
 
 // A path may always use the hops that it's on.
 fn Backbone.first_full_hop(edit self, id: PathId, route: [Hop]) -> Hop? {
-  @cancel(id)
+  proof path_is_seated(@paths, @legs, id.slot())
+  @bookkeeper.cancel(edit @ledger, @legs, @paths.at(id))
   path = @paths.at(id)
   held = @legs.route(path.active.plan())
   at = route.find_where(hop => not (@ledger.has_room(hop, path.request.bandwidth) or held.has(hop)))
-  @book(id)
+  @bookkeeper.book(edit @ledger, @legs, @paths.at(id))
   route[try at]
 }
 
@@ -83,28 +96,52 @@ fn Backbone.begin_move(edit self, id: PathId, plan: [LegId]) {
   reaches_destination = @clock + waits.sum(wait => Int(wait)) * 1us
   timer = @timers.set(reaches_destination, id, :install, waits)
 
+  spec before = self
+  proof path_is_seated(@paths, @legs, id.slot())
   edit path = @paths.at(id)
   @bookkeeper.change_extra(edit @ledger, @legs, path, plan, path.request.bandwidth)
   tunnel =
     @fabric.prepare(@topology, edit @legs, plan, id.slot(), (at, leg) => path.ticket_for(at, leg))
+  spec (smaller, added) = (path, tunnel)
   path.set_replacement(Replacement { tunnel, timer })
+  proof one_more_tunnel(smaller, added, path, @topology)
+  proof others_stay_seated(before.paths, before.legs, @paths, @legs, id.slot())
+  proof others_stay_booked(before.paths, before.ledger, @paths, @ledger, @topology, id.slot())
   @review(id)
 }
 
 fn Backbone.drop_replacement(edit self, id: PathId) {
-  replacement = @paths.at(id).take_replacement() else return
+  claim @legs.differs_only_in_users(old @legs)
+  claim @paths.in_slot(id.slot()) is some(path) and path.replacement() is none
+
+  replacement = @paths.at(id).replacement() else return
   if replacement.timer is some(timer) { @timers.cancel(timer) }
-  @take_down(id, replacement.tunnel)
+  @take_down(id, :replacement)
 }
 
-// Frees the bandwidth and labels of a tunnel that has just been taken from its path.
-fn Backbone.take_down(edit self, id: PathId, tunnel: Tunnel) {
-  proved require tunnel.is_seated(@legs, id.slot())
+// Takes a tunnel from its path, and frees its bandwidth and labels.
+fn Backbone.take_down(edit self, id: PathId, which: Unused) {
   claim @legs.differs_only_in_users(old @legs)
+  claim @paths.in_slot(id.slot()) is some(path)
+    and (which is not :replacement or path.replacement() is none)
 
-  path = @paths.at(id)
+  proof path_is_seated(@paths, @legs, id.slot())
+  edit path = @paths.at(id)
+  spec before = path
+  tunnel = path.take_tunnel(which)
+  proof one_more_tunnel(path, tunnel, before, @topology)
+  prove @legs.stages_of(tunnel.plan()) == tunnel.route
   @bookkeeper.change_extra(edit @ledger, @legs, path, tunnel.plan(), -path.request.bandwidth)
-  @fabric.remove(@topology, edit @legs, tunnel, (at, leg) => path.ticket_for(at, leg))
+  @fabric.remove(
+    @topology,
+    edit @legs,
+    tunnel,
+    proof_only(id.slot()),
+    proof_only(path.tunnels()),
+    (at, leg) => path.ticket_for(at, leg),
+  )
+  proof others_stay_seated(old @paths, old @legs, @paths, @legs, id.slot())
+  proof others_stay_booked(old @paths, old @ledger, @paths, @ledger, @topology, id.slot())
 }
 
 // The reply to a move's request has reached the source, or else the next router after a link of the
@@ -136,7 +173,9 @@ fn Backbone.switch_over(edit self, id: PathId) {
   @count_packets(id)
 
   empty_at = @clock + @legs.longest_transit(@paths.at(id).active.plan())
+  spec tunnels = @paths.at(id).tunnels()
   @paths.at(id).switch_over(empty_at, @traffic.sent)
+  proof order_is_ignored(@paths.at(id), tunnels, @topology)
   @probe(id)
   @timers.set(empty_at, id, :retire)
   @report(id, :moved)
@@ -147,8 +186,7 @@ fn Backbone.retire(edit self, id: PathId) {
   // A path that's forgotten takes its tunnels with it.
   if not @paths.has(id) { return }
 
-  tunnel = @paths.at(id).take_drained(@clock) else panic("each has its own timer")
-  @take_down(id, tunnel)
+  @take_down(id, :drained(@clock))
   @review(id)
   @retry_missing_detours(id)
 }

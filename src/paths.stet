@@ -1,7 +1,12 @@
 // All of a backbone's paths, by id.
 
-import ./label_path { LabelPath }
+part proofs/paths
+
+import ./fabric { Tunnel }
+import ./label_path { LabelPath, largest_load }
+import ./ledger { Ledger, blockage_on }
 import ./legs { Legs }
+import ./topology { Hop, Link, Topology }
 
 // Names a path in the Backbone that reserved it. A released path's id is never used again.
 pub type PathId = distinct u64
@@ -36,7 +41,7 @@ pub type Paths {
   by_rank: List<Slot> = [],
   vacant: List<Slot> = [],
 }
-  claim @ranks.size == @items.size and @is_sure.size == @items.size
+  claim @items.size <= 1 << 32 and @ranks.size == @items.size and @is_sure.size == @items.size
 
   // Each path has one rank, and no slot that has a path is given to another.
   claim every slot, item in @items {
@@ -52,20 +57,6 @@ pub type Paths {
     every i in 0..j { @vacant[i] != @vacant[j] }
   }
 
-pub spec fn Paths.in_slot(self, slot: Slot) -> LabelPath? { try @items.get(slot) }
-
-pub spec fn Paths.differs_only_at(self, slot: Slot, before: Paths) -> Bool {
-  every other: Slot {
-    other == slot or identical(@in_slot(other), before.in_slot(other))
-  }
-}
-
-pub spec fn Paths.are_seated(self, legs: Legs) -> Bool {
-  every slot: Slot {
-    if @in_slot(slot) is some(path) { path.is_seated(legs, slot) }
-  }
-}
-
 pub fn Paths.new() -> Paths { Paths {} }
 
 pub fn Paths.next_slot(self) -> Slot { @vacant.last() else u32(@items.size) }
@@ -73,6 +64,14 @@ pub fn Paths.next_slot(self) -> Slot { @vacant.last() else u32(@items.size) }
 pub fn Paths.add(edit self, take path: LabelPath) -> PathId {
   claim result.slot() == (old self).next_slot() and (old self).in_slot(result.slot()) is none
   claim identical(@in_slot(result.slot()), some(path)) and @differs_only_at(result.slot(), old self)
+  claim every topology: Topology {
+    every hop: Hop {
+      every cut: Link {
+        @demand(topology, hop, cut)
+          == (old self).demand(topology, hop, cut) + path.demand(topology, hop, cut)
+      }
+    }
+  }
 
   slot = @next_slot()
   if @vacant.pop() is none {
@@ -100,6 +99,14 @@ pub fn Paths.release(edit self, id: PathId) {
 pub fn Paths.remove(edit self, id: PathId) -> LabelPath {
   claim identical((old self).in_slot(id.slot()), some(result))
   claim @in_slot(id.slot()) is none and @differs_only_at(id.slot(), old self)
+  claim every topology: Topology {
+    every hop: Hop {
+      every cut: Link {
+        @demand(topology, hop, cut)
+          == (old self).demand(topology, hop, cut) - result.demand(topology, hop, cut)
+      }
+    }
+  }
 
   path = @items[id.slot()].take() else panic("a path is removed only once")
   rank = @ranks[id.slot()]
@@ -141,6 +148,11 @@ pub fn Paths.id_in(self, slot: Slot) -> PathId {
 
 // The paths in these slots, once each, in order of rank.
 pub fn Paths.ranked(self, slots: [Slot]) -> List<PathId> {
+  claim are_distinct(result)
+  claim every slot in slots {
+    @in_slot(slot) is none or any id in result { id.slot() == slot }
+  }
+
   @prefetch(slots)
 
   var ranks = slots.map(slot => @ranks[slot])

@@ -38,6 +38,7 @@ pub fn Planner.plan(
 ) -> List<LegId>? {
   proved require legs.matches(topology, ledger)
   claim legs.matches(topology, ledger) and legs.keeps_seats_of(old legs)
+  claim ledger.has_loads_of(old ledger)
   claim if result is some(plan) { legs.is_plan(plan) }
 
   legs.tidy(edit ledger)
@@ -51,7 +52,7 @@ pub fn Planner.plan(
 
   var route = @route.take(), best: List<LegId>? = none, unguarded = List<Hop>()
   while @find_route(ledger, request, crowded, unguarded, edit route) {
-    invariant legs.keeps_seats_of(old legs)
+    invariant legs.keeps_seats_of(old legs) and ledger.has_loads_of(old ledger)
     invariant if best is some(plan) { legs.is_plan(plan) }
 
     plan = @guard_route(topology, edit ledger, edit legs, route, request.bandwidth)
@@ -111,6 +112,7 @@ pub fn Planner.add_detours(
 ) -> List<LegId> {
   proved require legs.matches(topology, ledger)
   claim legs.matches(topology, ledger) and legs.keeps_seats_of(old legs)
+  claim ledger.has_loads_of(old ledger)
   claim legs.is_plan(result)
 
   legs.tidy(edit ledger)
@@ -133,6 +135,7 @@ pub fn Planner.renew_detours(
   }
 
   claim legs.matches(topology, ledger) and legs.keeps_seats_of(old legs)
+  claim ledger.has_loads_of(old ledger)
   claim legs.is_plan(result)
 
   legs.tidy(edit ledger)
@@ -140,7 +143,9 @@ pub fn Planner.renew_detours(
 
   var renewed = copy plan
   for at, id in plan {
-    invariant legs.keeps_seats_of(old legs) and renewed.size == plan.size
+    invariant legs.keeps_seats_of(old legs)
+      and ledger.has_loads_of(old ledger)
+      and renewed.size == plan.size
     invariant every k, each in renewed {
       legs.has(each) and legs.stage(each).hop == (old legs).stage(plan[k]).hop
     }
@@ -171,6 +176,7 @@ fn Planner.guard_route(
 ) -> List<LegId> {
   proved require legs.matches(topology, ledger)
   claim legs.matches(topology, ledger) and legs.keeps_all_of(old legs)
+  claim ledger.has_loads_of(old ledger)
   claim legs.is_plan(result)
 
   for at, hop in route {
@@ -188,7 +194,7 @@ fn Planner.guard_route(
   var plan = List<LegId>()
   plan.reserve_exact(route.size)
   for at, hop in route {
-    invariant legs.keeps_all_of(old legs) and plan.size == at
+    invariant legs.keeps_all_of(old legs) and ledger.has_loads_of(old ledger) and plan.size == at
     invariant every k, id in plan { legs.has(id) and legs.stage(id).hop == route[k] }
 
     plan.push(@guard(topology, edit ledger, edit legs, hop, bandwidth))
@@ -210,6 +216,7 @@ inline fn Planner.guard(
 ) -> LegId {
   proved require legs.matches(topology, ledger)
   claim legs.matches(topology, ledger) and legs.keeps_all_of(old legs)
+  claim ledger.has_loads_of(old ledger)
   claim legs.has(result) and legs.stage(result).hop == hop
 
   known = legs.find_over(hop, id => {
@@ -239,6 +246,7 @@ fn Planner.search_for_detour(
 ) -> LegId {
   proved require legs.matches(topology, ledger)
   claim legs.matches(topology, ledger) and legs.keeps_all_of(old legs)
+  claim ledger.has_loads_of(old ledger)
   claim legs.has(result) and legs.stage(result).hop == hop
 
   ledger.focus_on(hop.link())

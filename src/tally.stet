@@ -12,7 +12,7 @@ pub fn Tally.new(hop_count: Size) -> Tally { Tally { counts: List.filled(hop_cou
 pub inline fn Tally.count(self, hop: Hop) -> u32 {
   claim result == @hops.count_of(hop)
 
-  @counts[Int(hop)]
+  @counts.get(Int(hop)) else 0
 }
 
 pub inline fn Tally.push(edit self, hop: Hop) {

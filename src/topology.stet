@@ -119,7 +119,11 @@ pub fn Topology.capacity(self, link: Link) -> Bandwidth { @cables[Int(link)].cap
 
 pub fn Topology.is_up(self, link: Link) -> Bool { @cables[Int(link)].is_up }
 
-pub spec fn Topology.is_down(self, link: Link) -> Bool {
+internal spec fn Topology.capacity_of(self, hop: Hop) -> Int {
+  @cables.get(Int(hop.link()))?.capacity else 0
+}
+
+internal spec fn Topology.is_down(self, link: Link) -> Bool {
   @cables.get(Int(link)) is some(cable) and not cable.is_up
 }
 

@@ -81,7 +81,18 @@ pub spec fn Legs.keeps_seats_of(self, before: Legs) -> Bool {
   }
 }
 
-// The same, and no leg has been swept away.
+// The same for the tickets of all the paths but one.
+pub spec fn Legs.keeps_others_seats(self, before: Legs, slot: Slot) -> Bool {
+  every id: LegId {
+    every ticket: u32 {
+      if before.holder(id, ticket) is some(seat) and seat.slot != slot {
+        @holder(id, ticket) == seat and @stage(id) == before.stage(id)
+      }
+    }
+  }
+}
+
+// Every ticket is still held, and no leg has been swept away.
 pub spec fn Legs.keeps_all_of(self, before: Legs) -> Bool {
   @keeps_seats_of(before) and every id: LegId {
     if before.has(id) { @has(id) and @stage(id) == before.stage(id) }

@@ -1,0 +1,210 @@
+// What has to be true of all the paths together.
+
+part of paths
+
+pub spec fn Paths.in_slot(self, slot: Slot) -> LabelPath? { try @items.get(slot) }
+
+pub spec fn Paths.differs_only_at(self, slot: Slot, before: Paths) -> Bool {
+  every other: Slot {
+    other == slot or identical(@in_slot(other), before.in_slot(other))
+  }
+}
+
+// The same, for a slot that both have.
+pub spec fn Paths.has_changed_only(self, slot: Slot, before: Paths) -> Bool {
+  slot < before.items.size and identical(@items, before.items.with_item_at(slot, @in_slot(slot)))
+}
+
+pub spec fn Paths.are_seated(self, legs: Legs) -> Bool {
+  opaque
+  every slot: Slot {
+    if @in_slot(slot) is some(path) { path.is_seated(legs, slot) }
+  }
+}
+
+pub proof fn path_is_seated(paths: Paths, legs: Legs, slot: Slot) {
+  require paths.are_seated(legs)
+  claim if paths.in_slot(slot) is some(path) {
+    path.is_seated(legs, slot) and path.is_spelled_by(legs)
+  }
+}
+
+pub proof fn all_stay_seated(paths: Paths, before: Legs, after: Legs) {
+  require paths.are_seated(before), after.keeps_seats_of(before)
+  claim paths.are_seated(after)
+}
+
+pub proof fn others_stay_seated(
+  before: Paths,
+  old_legs: Legs,
+  after: Paths,
+  legs: Legs,
+  slot: Slot,
+) {
+  require before.are_seated(old_legs),
+    after.differs_only_at(slot, before),
+    legs.keeps_others_seats(old_legs, slot)
+  require if after.in_slot(slot) is some(path) { path.is_seated(legs, slot) }
+  claim after.are_seated(legs)
+}
+
+// The bandwidth that all the paths together need on a hop, if one more link is cut.
+pub spec fn Paths.demand(self, topology: Topology, hop: Hop, cut: Link) -> Int {
+  total_demand(@items, topology, hop, cut)
+}
+
+// The same for just these paths.
+pub spec fn Paths.demand_of(self, ids: [PathId], topology: Topology, hop: Hop, cut: Link) -> Int {
+  demand_among(@items, ids, topology, hop, cut)
+}
+
+// The ledger has just what the paths need, apart from those that are canceled for the moment.
+pub spec fn Paths.are_booked(self, topology: Topology, ledger: Ledger, canceled: [PathId]) -> Bool {
+  opaque
+  every hop: Hop {
+    ledger.capacity(hop) == topology.capacity_of(hop) and every cut: Link {
+      ledger.load(hop, cut)
+        == blockage_on(topology, hop)
+          + @demand(topology, hop, cut)
+          - @demand_of(canceled, topology, hop, cut)
+    }
+  }
+}
+
+// The ledger stays right if it changes by just as much as one path's need does.
+pub proof fn others_stay_booked(
+  before: Paths,
+  old_ledger: Ledger,
+  after: Paths,
+  ledger: Ledger,
+  topology: Topology,
+  slot: Slot,
+) {
+  require before.are_booked(topology, old_ledger, []), after.has_changed_only(slot, before)
+  require every hop: Hop {
+    ledger.capacity(hop) == old_ledger.capacity(hop) and every cut: Link {
+      ledger.load(hop, cut) - old_ledger.load(hop, cut)
+        == demand_in(after.in_slot(slot), topology, hop, cut)
+          - demand_in(before.in_slot(slot), topology, hop, cut)
+    }
+  }
+
+  claim after.are_booked(topology, ledger, [])
+}
+
+spec fn demand_in(item: LabelPath?, topology: Topology, hop: Hop, cut: Link) -> Int {
+  claim result >= 0
+
+  if item is some(path) { path.demand(topology, hop, cut) } else { 0 }
+}
+
+spec fn total_demand(items: [LabelPath?], topology: Topology, hop: Hop, cut: Link) -> Int {
+  claim result >= 0
+
+  items.sum(item => demand_in(item, topology, hop, cut))
+}
+
+spec fn demand_among(
+  items: [LabelPath?],
+  ids: [PathId],
+  topology: Topology,
+  hop: Hop,
+  cut: Link,
+) -> Int {
+  ids.sum(id => demand_in(item_in(items, id.slot()), topology, hop, cut))
+}
+
+spec fn item_in(items: [LabelPath?], slot: Slot) -> LabelPath? { try items.get(slot) }
+
+pub spec fn are_distinct(ids: [PathId]) -> Bool {
+  every j, id in ids {
+    every i in 0..j { ids[i].slot() != id.slot() }
+  }
+}
+
+// A link's state changes nothing for the paths that don't cross it.
+pub proof fn others_need_the_same(
+  paths: Paths,
+  crossing: [PathId],
+  link: Link,
+  before: Topology,
+  after: Topology,
+) {
+  require are_distinct(crossing), paths.lists_those_crossing(crossing, link)
+  require every other: Link {
+    other == link or before.is_down(other) == after.is_down(other)
+  }
+
+  claim every hop: Hop {
+    every cut: Link {
+      paths.demand(before, hop, cut) - paths.demand_of(crossing, before, hop, cut)
+        == paths.demand(after, hop, cut) - paths.demand_of(crossing, after, hop, cut)
+    }
+  } by {
+    prove every slot, item in paths.items {
+      (any id in crossing { id.slot() == slot })
+        or demand_in(item, before, hop, cut) == demand_in(item, after, hop, cut)
+    } by {
+      if item is some(path) and not path.crosses(link) {
+        same_load(path.tunnels(), link, before, after, hop, cut)
+      }
+    }
+
+    rest_is_the_same(paths.items, crossing, before, after, hop, cut)
+  }
+}
+
+pub spec fn Paths.lists_those_crossing(self, ids: [PathId], link: Link) -> Bool {
+  every slot, item in @items {
+    if item is some(path) and path.crosses(link) {
+      any id in ids { id.slot() == slot }
+    }
+  }
+}
+
+proof fn same_load(
+  tunnels: [Tunnel],
+  link: Link,
+  before: Topology,
+  after: Topology,
+  hop: Hop,
+  cut: Link,
+) {
+  require every tunnel in tunnels {
+    every stage in tunnel.route { stage.hop.link() != link }
+  }
+
+  require every other: Link {
+    other == link or before.is_down(other) == after.is_down(other)
+  }
+
+  claim largest_load(tunnels, before, hop, cut) == largest_load(tunnels, after, hop, cut)
+}
+
+proof fn rest_is_the_same(
+  items: [LabelPath?],
+  ids: [PathId],
+  before: Topology,
+  after: Topology,
+  hop: Hop,
+  cut: Link,
+) {
+  require are_distinct(ids)
+  require every slot, item in items {
+    (any id in ids { id.slot() == slot })
+      or demand_in(item, before, hop, cut) == demand_in(item, after, hop, cut)
+  }
+
+  decreases ids.size
+  claim total_demand(items, before, hop, cut) - demand_among(items, ids, before, hop, cut)
+    == total_demand(items, after, hop, cut) - demand_among(items, ids, after, hop, cut)
+
+  if ids.last() is some(last) {
+    others = if last.slot() < items.size { items.with_item_at(last.slot(), none) } else { items }
+    rest = ids[..ids.size - 1]
+    rest_is_the_same(others, rest, before, after, hop, cut)
+    prove demand_among(others, rest, before, hop, cut)
+      == demand_among(items, rest, before, hop, cut)
+    prove demand_among(others, rest, after, hop, cut) == demand_among(items, rest, after, hop, cut)
+  }
+}
