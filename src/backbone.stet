@@ -1,6 +1,6 @@
 // The simulated backbone, which ties the planner, the ledger and the label tables together.
 
-part cuts, moves, recovery, reports, running, sending
+part cuts, moves, recovery, reports, running, sending, proofs/backbone
 
 import bitset { BitSet }
 import ./bookings { Bookkeeper }
@@ -14,9 +14,12 @@ import ./label_path {
 import ./legs { LegId, Legs }
 import ./paths {
   PathId, Paths, Slot, all_stay_seated, are_distinct, others_need_the_same, others_stay_booked,
-  others_stay_seated, path_is_seated,
+  others_stay_seated, path_is_seated, down_hops_are_full,
 }
-import ./planner { Planner, Request }
+import ./planner { Planner, Request, detour_fits_for, detours_fit, hops_fit, is_fit, route_fits }
+import ./stage {
+  Stage, hops_are_loaded, is_simple_route, is_whole, load_of, load_of_whole_route, takes,
+}
 import ./timers { Task, Timer, Timers }
 import ./topology { Bandwidth, Hop, Link, Router, Topology, TopologyError }
 import ./traffic { Traffic }
@@ -67,6 +70,11 @@ pub type Backbone {
   claim @paths.are_seated(@legs)
   claim @paths.are_booked(@topology, @ledger, canceled: [])
 
+  // Only a cut or a repair can take a hop over its capacity, under any one more cut.
+  claim every method except [cut, repair, set_link_state] {
+    @ledger.overloads_no_more_than(old @ledger)
+  }
+
 pub fn Backbone.new(take topology: Topology) -> Backbone {
   Backbone {
     ledger: Ledger.new(topology),
@@ -92,6 +100,10 @@ pub fn Backbone.reserve(
   request = Request { source, destination, bandwidth }
   plan = @planner.plan(@topology, edit @ledger, edit @legs, request, []) else fail Refusal.no_route
   @check_protection(plan, protection)
+  proof {
+    down_hops_are_full(@paths, @topology, @ledger, [])
+    new_route_fits(@legs.stages_of(plan), @topology, @ledger, bandwidth)
+  }
 
   tunnel = @fabric.prepare(@topology, edit @legs, plan, @paths.next_slot(), (_, _) => none)
   @fabric.install(@topology, @legs, tunnel)
@@ -150,7 +162,7 @@ fn Backbone.forget(edit self, id: PathId) {
 pub fn Backbone.has(self, id: PathId) -> Bool { @paths.is_reserved(id) }
 
 // Looks up an id that a caller gave.
-fn Backbone.path(self, id: PathId) -> edit LabelPath fails Refusal {
+fn Backbone.path(self, id: PathId) -> read LabelPath fails Refusal {
   @check_path(id)
   @paths.at(id)
 }

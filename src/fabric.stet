@@ -29,7 +29,7 @@ pub spec fn Tunnel.legs(self) -> [LegId] { @words[..@route.size] }
 
 // Its plan still stands for the route that it was made of.
 pub spec fn Tunnel.is_spelled_by(self, legs: Legs) -> Bool {
-  legs.is_plan(@legs()) and legs.stages_of(@legs()) == @route
+  legs.is_plan(@legs()) and legs.are_in_use(@legs()) and legs.stages_of(@legs()) == @route
 }
 
 pub spec fn Tunnel.ticket_at(self, at: Int) -> u32 { @words.get(@route.size + at) else 0 }

@@ -195,7 +195,19 @@ pub fn LabelPath.take_tunnel(edit self, which: Unused) -> Tunnel {
 
 // The plan that the path will be on once it has finished moving.
 pub fn LabelPath.newest_plan(self) -> [LegId] {
+  claim result == @newest().legs()
+
   if @replacement() is some(replacement) { replacement.tunnel.plan() } else { @active.plan() }
+}
+
+pub spec fn LabelPath.newest(self) -> Tunnel {
+  claim @tunnels().has(result)
+
+  if @transition is some(transition) and transition.replacement is some(next) {
+    next.tunnel
+  } else {
+    @active
+  }
 }
 
 // Visits the tunnels that may have packets.

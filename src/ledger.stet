@@ -177,6 +177,27 @@ pub spec fn Ledger.has_loads_of(self, other: Ledger) -> Bool {
   }
 }
 
+pub spec fn Ledger.always_fits(self, hop: Hop, amount: Int) -> Bool {
+  every cut: Link { @fits(hop, cut, amount) }
+}
+
+pub spec fn Ledger.blocks_down_hops(self, topology: Topology) -> Bool {
+  every hop: Hop {
+    every cut: Link {
+      if @fits(hop, cut, 0) { not topology.is_down(hop.link()) }
+    }
+  }
+}
+
+// Whatever was within its hop's capacity under some cut still is.
+pub spec fn Ledger.overloads_no_more_than(self, before: Ledger) -> Bool {
+  every hop: Hop {
+    every cut: Link {
+      if before.fits(hop, cut, 0) { @fits(hop, cut, 0) }
+    }
+  }
+}
+
 pub spec fn Ledger.has_open(self, step: Step) -> Bool { @openings(step) > 0 }
 
 pub spec fn Ledger.step_for(self, hop: Hop, cut: Link) -> Step { @layout().step_for(hop, cut) }

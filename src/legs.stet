@@ -5,7 +5,7 @@ part plan, proofs/legs
 
 import ./ledger { Layout, Ledger, Step, step_is_unique }
 import ./paths { Slot }
-import ./stage { Stage, load_of }
+import ./stage { Stage, is_whole, load_of }
 import ./topology { Hop, Link, Router, Topology }
 import ./users { Seat, Users }
 

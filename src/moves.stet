@@ -24,6 +24,10 @@ pub fn Backbone.move_to(edit self, id: PathId, links: [Link]) fails Refusal | To
 }
 
 fn Backbone.route_over(self, links: [Link], request: Request) -> List<Hop> {
+  claim if succeeds {
+    every hop in result { not @topology.is_down(hop.link()) }
+  }
+
   var router = request.source, visited = Set.of([router]), route = List<Hop>()
   for link in links {
     hop = @hop_from(router, link)
@@ -44,51 +48,66 @@ fn Backbone.route_over(self, links: [Link], request: Request) -> List<Hop> {
 // A new plan is chosen with only the other paths in the ledger. A path books the most that any one
 // of its tunnels needs, so a plan that fits there also fits beside the tunnels that it has.
 fn Backbone.best_plan(edit self, id: PathId) -> List<LegId>? {
-  claim if result is some(plan) { @legs.is_plan(plan) }
+  claim if result is some(plan) { @could_move(id, plan) }
 
   proof path_is_seated(@paths, @legs, id.slot())
   @bookkeeper.cancel(edit @ledger, @legs, @paths.at(id))
+  proof down_hops_are_full(@paths, @topology, @ledger, [id])
   path = @paths.at(id)
   plan = @planner.plan(@topology, edit @ledger, edit @legs, path.request, path.active.plan())
+  spec others = @ledger
   proof {
     all_stay_seated(@paths, old @legs, @legs)
     path_is_seated(@paths, @legs, id.slot())
   }
 
   @bookkeeper.book(edit @ledger, @legs, @paths.at(id))
+  proof if plan is some(found) {
+    found_route_can_be_taken(path, @legs.stages_of(found), @topology, @ledger, others)
+  }
+
   plan
 }
 
 fn Backbone.plan_along(edit self, id: PathId, route: [Hop]) -> List<LegId> {
-  claim @legs.is_plan(result)
+  proved require every hop in route { not @topology.is_down(hop.link()) and @could_cross(id, hop) }
+  claim @could_move(id, result)
 
   proof path_is_seated(@paths, @legs, id.slot())
   @bookkeeper.cancel(edit @ledger, @legs, @paths.at(id))
   bandwidth = @paths.at(id).request.bandwidth
   plan = @planner.add_detours(@topology, edit @ledger, edit @legs, route, bandwidth)
+  spec others = @ledger
   proof {
     all_stay_seated(@paths, old @legs, @legs)
     path_is_seated(@paths, @legs, id.slot())
   }
 
   @bookkeeper.book(edit @ledger, @legs, @paths.at(id))
+  proof guarded_route_can_be_taken(@paths.at(id), @legs.stages_of(plan), @topology, @ledger, others)
   plan
 }
 
 // A path may always use the hops that it's on.
 fn Backbone.first_full_hop(edit self, id: PathId, route: [Hop]) -> Hop? {
+  claim identical(@topology, old @topology)
+  claim if result is none {
+    every hop in route { @could_cross(id, hop) }
+  }
+
   proof path_is_seated(@paths, @legs, id.slot())
   @bookkeeper.cancel(edit @ledger, @legs, @paths.at(id))
   path = @paths.at(id)
   held = @legs.route(path.active.plan())
   at = route.find_where(hop => not (@ledger.has_room(hop, path.request.bandwidth) or held.has(hop)))
   @bookkeeper.book(edit @ledger, @legs, @paths.at(id))
+  proof own_hops_can_be_crossed(path, @topology, @ledger)
   route[try at]
 }
 
 // The request travels the new route to its end, and the reply returns from router to router.
 fn Backbone.begin_move(edit self, id: PathId, plan: [LegId]) {
-  proved require @legs.is_plan(plan)
+  proved require @could_move(id, plan)
 
   @drop_replacement(id)
 
@@ -100,6 +119,8 @@ fn Backbone.begin_move(edit self, id: PathId, plan: [LegId]) {
   proof path_is_seated(@paths, @legs, id.slot())
   edit path = @paths.at(id)
   @bookkeeper.change_extra(edit @ledger, @legs, path, plan, path.request.bandwidth)
+  prove @legs.stages_of(plan) == (old @legs).stages_of(plan)
+  proof move_overloads_nothing(old self, before, id, plan, @ledger)
   tunnel =
     @fabric.prepare(@topology, edit @legs, plan, id.slot(), (at, leg) => path.ticket_for(at, leg))
   spec (smaller, added) = (path, tunnel)
@@ -111,7 +132,7 @@ fn Backbone.begin_move(edit self, id: PathId, plan: [LegId]) {
 }
 
 fn Backbone.drop_replacement(edit self, id: PathId) {
-  claim @legs.differs_only_in_users(old @legs)
+  claim @legs.differs_only_in_users(old @legs) and @has_shrunk(id, old self)
   claim @paths.in_slot(id.slot()) is some(path) and path.replacement() is none
 
   replacement = @paths.at(id).replacement() else return
@@ -121,7 +142,7 @@ fn Backbone.drop_replacement(edit self, id: PathId) {
 
 // Takes a tunnel from its path, and frees its bandwidth and labels.
 fn Backbone.take_down(edit self, id: PathId, which: Unused) {
-  claim @legs.differs_only_in_users(old @legs)
+  claim @legs.differs_only_in_users(old @legs) and @has_shrunk(id, old self)
   claim @paths.in_slot(id.slot()) is some(path)
     and (which is not :replacement or path.replacement() is none)
 

@@ -22,7 +22,11 @@ pub fn Legs.find_link(self, plan: [LegId], link: Link) -> Int? {
 }
 
 // Whether a link of the route itself is down.
-pub fn Legs.is_cut(self, plan: [LegId]) -> Bool { plan.any(id => @items[id].is_cut) }
+pub fn Legs.is_cut(self, plan: [LegId]) -> Bool {
+  claim if @is_plan(plan) { result == not is_whole(@stages_of(plan), @topology) }
+
+  plan.any(id => @items[id].is_cut)
+}
 
 // Whether packets can't get through, even by the detours.
 pub fn Legs.is_broken(self, plan: [LegId]) -> Bool {

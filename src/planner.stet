@@ -1,8 +1,11 @@
 // Finds routes and detours that have room. It books nothing.
 
+part proofs/planner
+
 import ./ledger { Ledger, Step }
 import ./legs { LegId, Legs, detour_is_open }
 import ./search { Search }
+import ./stage { Stage, is_simple_route, is_whole, load_of, load_of_whole_route, takes }
 import ./topology { Bandwidth, Hop, Link, Router, Topology }
 
 pub data Request { source: Router, destination: Router, bandwidth: Bandwidth }
@@ -36,16 +39,21 @@ pub fn Planner.plan(
   request: Request,
   held: [LegId],
 ) -> List<LegId>? {
-  proved require legs.matches(topology, ledger)
+  proved require legs.matches(topology, ledger) and legs.are_in_use(held)
   claim legs.matches(topology, ledger) and legs.keeps_seats_of(old legs)
   claim ledger.has_loads_of(old ledger)
-  claim if result is some(plan) { legs.is_plan(plan) }
+  claim if result is some(plan) {
+    is_fit(legs, plan, (old legs).stages_of(held), ledger, request.bandwidth)
+  }
 
   legs.tidy(edit ledger)
   @search.aim_at(request.destination)
 
   var crowded = List<Hop>()
+  spec held_route = (old legs).stages_of(held)
   for id in held {
+    invariant every hop in crowded { takes(held_route, hop) and not topology.is_down(hop.link()) }
+
     leg = legs.at(id)
     if not leg.is_cut and not ledger.has_room(leg.hop, request.bandwidth) { crowded.push(leg.hop) }
   }
@@ -53,9 +61,19 @@ pub fn Planner.plan(
   var route = @route.take(), best: List<LegId>? = none, unguarded = List<Hop>()
   while @find_route(ledger, request, crowded, unguarded, edit route) {
     invariant legs.keeps_seats_of(old legs) and ledger.has_loads_of(old ledger)
-    invariant if best is some(plan) { legs.is_plan(plan) }
+    invariant if best is some(plan) { is_fit(legs, plan, held_route, ledger, request.bandwidth) }
 
+    if not route.all(hop => ledger.has_room(hop, request.bandwidth) or crowded.has(hop)) {
+      panic("a search takes only the hops that it may")
+    }
+
+    spec (old_legs, old_ledger) = (legs, ledger)
     plan = @guard_route(topology, edit ledger, edit legs, route, request.bandwidth)
+    prove is_fit(legs, plan, held_route, ledger, request.bandwidth)
+    proof if best is some(earlier) {
+      stays_fit(old_legs, old_ledger, legs, ledger, earlier, held_route, request.bandwidth)
+    }
+
     if not legs.lacks_a_detour(plan) {
       best = plan
       break
@@ -113,7 +131,8 @@ pub fn Planner.add_detours(
   proved require legs.matches(topology, ledger)
   claim legs.matches(topology, ledger) and legs.keeps_seats_of(old legs)
   claim ledger.has_loads_of(old ledger)
-  claim legs.is_plan(result)
+  claim legs.is_plan(result) and legs.stages_of(result).map(stage => stage.hop) == route
+  claim detours_fit(legs.stages_of(result), ledger, bandwidth)
 
   legs.tidy(edit ledger)
   @guard_route(topology, edit ledger, edit legs, route, bandwidth)
@@ -130,13 +149,14 @@ pub fn Planner.renew_detours(
   bandwidth: Bandwidth,
 ) -> List<LegId> {
   proved require legs.matches(topology, ledger) and legs.is_plan(plan)
-  proved require every id in plan {
-    any ticket: u32 { legs.holder(id, ticket) is not none }
-  }
+  proved require legs.are_in_use(plan)
 
   claim legs.matches(topology, ledger) and legs.keeps_seats_of(old legs)
   claim ledger.has_loads_of(old ledger)
-  claim legs.is_plan(result)
+  claim legs.is_plan(result) and result.size == plan.size
+  claim every at, id in result {
+    detour_fits_for(legs.stage(id), (old legs).stage(plan[at]), ledger, bandwidth)
+  }
 
   legs.tidy(edit ledger)
   for id in plan { legs.prefetch_detour(id) }
@@ -147,7 +167,8 @@ pub fn Planner.renew_detours(
       and ledger.has_loads_of(old ledger)
       and renewed.size == plan.size
     invariant every k, each in renewed {
-      legs.has(each) and legs.stage(each).hop == (old legs).stage(plan[k]).hop
+      legs.has(each)
+        and detour_fits_for(legs.stage(each), (old legs).stage(plan[k]), ledger, bandwidth)
     }
 
     if legs.is_protected(ledger, id) and @is_blocked(ledger, legs.blockers(id), bandwidth) {
@@ -177,7 +198,8 @@ fn Planner.guard_route(
   proved require legs.matches(topology, ledger)
   claim legs.matches(topology, ledger) and legs.keeps_all_of(old legs)
   claim ledger.has_loads_of(old ledger)
-  claim legs.is_plan(result)
+  claim legs.is_plan(result) and legs.stages_of(result).map(stage => stage.hop) == route
+  claim detours_fit(legs.stages_of(result), ledger, bandwidth)
 
   for at, hop in route {
     invariant every j in 0..at {
@@ -196,6 +218,8 @@ fn Planner.guard_route(
   for at, hop in route {
     invariant legs.keeps_all_of(old legs) and ledger.has_loads_of(old ledger) and plan.size == at
     invariant every k, id in plan { legs.has(id) and legs.stage(id).hop == route[k] }
+    invariant every each in route { @is_on_route.get(Int(each)) == true }
+    invariant every id in plan { detour_fits(legs.stage(id), @is_on_route, ledger, bandwidth) }
 
     plan.push(@guard(topology, edit ledger, edit legs, hop, bandwidth))
   }
@@ -218,12 +242,15 @@ inline fn Planner.guard(
   claim legs.matches(topology, ledger) and legs.keeps_all_of(old legs)
   claim ledger.has_loads_of(old ledger)
   claim legs.has(result) and legs.stage(result).hop == hop
+  claim @is_on_route == old @is_on_route
+    and detour_fits(legs.stage(result), @is_on_route, ledger, bandwidth)
 
   known = legs.find_over(hop, id => {
     legs.detour(id).all(step => ledger.has_room_at(step, need(@is_on_route, step.hop, bandwidth)))
       and @is_blocked(ledger, legs.blockers(id), bandwidth)
   })
 
+  proof if known is some(id) { detour_is_open(legs, ledger, id) }
   known else @search_for_detour(topology, edit ledger, edit legs, hop, bandwidth)
 }
 
@@ -233,6 +260,8 @@ inline fn Planner.is_blocked(self, ledger: Ledger, blockers: [Step], bandwidth: 
 
 // If the route has a detour's hop too, the traffic will cross it twice.
 fn need(is_on_route: [Bool], hop: Hop, bandwidth: Bandwidth) -> Int {
+  claim result == if is_on_route.get(Int(hop)) == true { 2 * bandwidth } else { bandwidth }
+
   bandwidth << Int(is_on_route[Int(hop)])
 }
 
@@ -248,11 +277,17 @@ fn Planner.search_for_detour(
   claim legs.matches(topology, ledger) and legs.keeps_all_of(old legs)
   claim ledger.has_loads_of(old ledger)
   claim legs.has(result) and legs.stage(result).hop == hop
+  claim @is_on_route == old @is_on_route
+    and detour_fits(legs.stage(result), @is_on_route, ledger, bandwidth)
 
   ledger.focus_on(hop.link())
   @search.find_around(topology, hop, edit @detour, edit @blockers, step => {
     ledger.has_room_if_cut(step, need(@is_on_route, step, bandwidth))
   })
+
+  if not @detour.all(step => ledger.has_room_if_cut(step, need(@is_on_route, step, bandwidth))) {
+    panic("a search takes only the hops that it may")
+  }
 
   legs.put(topology, edit ledger, hop, @detour, @blockers)
 }

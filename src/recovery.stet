@@ -28,6 +28,7 @@ fn Backbone.recover(edit self, id: PathId) {
     @abandon_move(id)
   }
 
+  proof path_is_seated(@paths, @legs, id.slot())
   if not @legs.is_cut(@paths.at(id).newest_plan()) {
     @restore_detours(id)
     return
@@ -41,6 +42,7 @@ fn Backbone.recover(edit self, id: PathId) {
 fn Backbone.retry_missing_detours(edit self, id: PathId) {
   if not @has(id) { return }
 
+  proof path_is_seated(@paths, @legs, id.slot())
   plan = @paths.at(id).newest_plan()
   if @legs.lacks_a_detour(plan) and not @legs.is_cut(plan) { @restore_detours(id) }
 }
@@ -48,8 +50,16 @@ fn Backbone.retry_missing_detours(edit self, id: PathId) {
 // Packets may enter a detour at any moment, so new ones come by a move along the same route. Each
 // such move has to guard more links, so a path can't go on moving forever.
 fn Backbone.restore_detours(edit self, id: PathId) {
+  proved require @paths.in_slot(id.slot()) is some(path)
+    and is_whole(path.newest().route, @topology)
+
   path = @paths.at(id)
   current = path.newest_plan()
+  proof {
+    path_is_seated(@paths, @legs, id.slot())
+    own_hops_can_be_crossed(path, @topology, @ledger)
+  }
+
   link = @legs.unguarded_link(current) else return
   guarded = @legs.guarded_count(current)
 
@@ -57,7 +67,10 @@ fn Backbone.restore_detours(edit self, id: PathId) {
     route = @legs.route(current)
     @plan_along(id, route)
   } else {
-    @planner.renew_detours(@topology, edit @ledger, edit @legs, current, path.request.bandwidth)
+    renewed =
+      @planner.renew_detours(@topology, edit @ledger, edit @legs, current, path.request.bandwidth)
+    proof renewed_route_can_be_taken(path, @legs.stages_of(renewed), @topology, @ledger)
+    renewed
   }
 
   if @legs.guarded_count(plan) > guarded {

@@ -64,6 +64,8 @@ pub fn Backbone.labels_in_use(self, router: Router) -> Int fails TopologyError {
 }
 
 fn Backbone.hop_from(self, router: Router, link: Link) -> Hop {
+  claim if succeeds { result.link() == link }
+
   @topology.check_link(link)
   @topology.hop_from(router, link) else fail Refusal.link_not_at(link, router)
 }

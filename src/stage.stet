@@ -64,3 +64,29 @@ pub proof fn load_splits(route: [Stage], topology: Topology, hop: Hop, cut: Link
     detour_crosses_once(last, hop)
   }
 }
+
+pub spec fn takes(route: [Stage], hop: Hop) -> Bool {
+  any stage in route { stage.hop == hop }
+}
+
+// Whether all of a route's own links are up.
+pub spec fn is_whole(route: [Stage], topology: Topology) -> Bool {
+  every stage in route { not stage.is_cut(topology) }
+}
+
+pub proof fn load_of_whole_route(route: [Stage], topology: Topology, hop: Hop, cut: Link) {
+  require is_simple_route(route), is_whole(route, topology)
+  claim load_of(route, topology, hop, cut)
+    == Int(takes(route, hop)) + Int(any stage in route { stage.stands_by(topology, hop, cut) })
+
+  if route.last() is some(last) {
+    load_of_whole_route(route[..route.size - 1], topology, hop, cut)
+    detour_crosses_once(last, hop)
+  }
+}
+
+pub proof fn hops_are_loaded(route: [Stage], topology: Topology) {
+  claim every stage in route {
+    every cut: Link { load_of(route, topology, stage.hop, cut) >= 1 }
+  }
+}

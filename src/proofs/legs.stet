@@ -70,6 +70,12 @@ pub spec fn Legs.is_plan(self, plan: [LegId]) -> Bool {
 
 pub spec fn Legs.holder(self, id: LegId, ticket: u32) -> Seat? { @users.get(id)?.holder(ticket) }
 
+pub spec fn Legs.are_in_use(self, ids: [LegId]) -> Bool {
+  every id in ids {
+    any ticket: u32 { @holder(id, ticket) is not none }
+  }
+}
+
 // Every ticket is still held, for a leg that hasn't changed.
 pub spec fn Legs.keeps_seats_of(self, before: Legs) -> Bool {
   every id: LegId {

@@ -71,6 +71,37 @@ pub spec fn Paths.are_booked(self, topology: Topology, ledger: Ledger, canceled:
   }
 }
 
+pub proof fn down_hops_are_full(
+  paths: Paths,
+  topology: Topology,
+  ledger: Ledger,
+  canceled: [PathId],
+) {
+  require paths.are_booked(topology, ledger, canceled), canceled.size <= 1
+  claim ledger.blocks_down_hops(topology)
+
+  prove every hop: Hop {
+    every cut: Link {
+      paths.demand_of(canceled, topology, hop, cut) <= paths.demand(topology, hop, cut)
+    }
+  } by {
+    if canceled.first() is some(id) {
+      one_needs_no_more_than_all(paths.items, id.slot(), topology, hop, cut)
+    }
+  }
+}
+
+proof fn one_needs_no_more_than_all(
+  items: [LabelPath?],
+  slot: Slot,
+  topology: Topology,
+  hop: Hop,
+  cut: Link,
+) {
+  claim demand_in(item_in(items, slot), topology, hop, cut)
+    <= total_demand(items, topology, hop, cut)
+}
+
 // The ledger stays right if it changes by just as much as one path's need does.
 pub proof fn others_stay_booked(
   before: Paths,

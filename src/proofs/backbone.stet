@@ -1,0 +1,196 @@
+// Why nothing that is booked for one path takes another's room away.
+
+part of backbone
+
+// Whether a path could need its bandwidth this many times on a hop under a cut: it does already, or
+// there is room for that beside the other paths.
+spec fn could_need(
+  path: LabelPath,
+  times: Int,
+  topology: Topology,
+  ledger: Ledger,
+  hop: Hop,
+  cut: Link,
+) -> Bool {
+  times <= path.load(topology, hop, cut)
+    or ledger.fits(hop, cut, path.request.bandwidth * times - path.demand(topology, hop, cut))
+}
+
+spec fn could_cross(path: LabelPath, hop: Hop, topology: Topology, ledger: Ledger) -> Bool {
+  every cut: Link { could_need(path, 1, topology, ledger, hop, cut) }
+}
+
+spec fn could_take(path: LabelPath, route: [Stage], topology: Topology, ledger: Ledger) -> Bool {
+  opaque
+  every hop: Hop {
+    every cut: Link {
+      could_need(path, load_of(route, topology, hop, cut), topology, ledger, hop, cut)
+    }
+  }
+}
+
+spec fn Backbone.could_cross(self, id: PathId, hop: Hop) -> Bool {
+  @paths.in_slot(id.slot()) is some(path) and could_cross(path, hop, @topology, @ledger)
+}
+
+spec fn Backbone.could_move(self, id: PathId, plan: [LegId]) -> Bool {
+  @legs.is_plan(plan)
+    and @paths.in_slot(id.slot()) is some(path)
+    and could_take(path, @legs.stages_of(plan), @topology, @ledger)
+}
+
+// Whether `others` is the ledger with this path canceled.
+spec fn is_without(others: Ledger, path: LabelPath, topology: Topology, ledger: Ledger) -> Bool {
+  every hop: Hop {
+    others.capacity(hop) == ledger.capacity(hop) and every cut: Link {
+      others.load(hop, cut) == ledger.load(hop, cut) - path.demand(topology, hop, cut)
+    }
+  }
+}
+
+// Whether a path has given up some of its booking, and nothing else in the ledger has changed.
+spec fn Backbone.has_shrunk(self, id: PathId, before: Backbone) -> Bool {
+  before.paths.in_slot(id.slot()) is some(was)
+    and @paths.in_slot(id.slot()) is some(path)
+    and path.request == was.request
+    and identical(@topology, before.topology)
+    and every hop: Hop {
+      @ledger.capacity(hop) == before.ledger.capacity(hop) and every cut: Link {
+        path.demand(@topology, hop, cut) <= was.demand(@topology, hop, cut)
+          and @ledger.load(hop, cut) - path.demand(@topology, hop, cut)
+            == before.ledger.load(hop, cut) - was.demand(@topology, hop, cut)
+      }
+    }
+}
+
+proof fn new_route_fits(route: [Stage], topology: Topology, ledger: Ledger, bandwidth: Bandwidth) {
+  require is_simple_route(route), ledger.blocks_down_hops(topology)
+  require hops_fit(route, [], topology, ledger, bandwidth), detours_fit(route, ledger, bandwidth)
+  claim every hop: Hop {
+    every cut: Link {
+      load = load_of(route, topology, hop, cut)
+      load == 0 or ledger.fits(hop, cut, bandwidth * load)
+    }
+  }
+
+  prove every stage in route { ledger.fits(stage.hop, Link(0), 0) }
+
+  route_fits(route, topology, ledger, bandwidth)
+}
+
+proof fn own_hops_can_be_crossed(path: LabelPath, topology: Topology, ledger: Ledger) {
+  claim every tunnel in path.tunnels() {
+    every stage in tunnel.route { could_cross(path, stage.hop, topology, ledger) }
+  } by {
+    hops_are_loaded(tunnel.route, topology)
+  }
+}
+
+proof fn guarded_route_can_be_taken(
+  path: LabelPath,
+  route: [Stage],
+  topology: Topology,
+  ledger: Ledger,
+  others: Ledger,
+) {
+  require is_without(others, path, topology, ledger),
+    is_simple_route(route),
+    is_whole(route, topology)
+  require every stage in route { could_cross(path, stage.hop, topology, ledger) }
+  require detours_fit(route, others, path.request.bandwidth)
+  claim could_take(path, route, topology, ledger)
+
+  route_fits(route, topology, others, path.request.bandwidth)
+}
+
+proof fn found_route_can_be_taken(
+  path: LabelPath,
+  route: [Stage],
+  topology: Topology,
+  ledger: Ledger,
+  others: Ledger,
+) {
+  require is_without(others, path, topology, ledger),
+    is_simple_route(route),
+    others.blocks_down_hops(topology)
+  require hops_fit(route, path.active.route, topology, others, path.request.bandwidth)
+  require detours_fit(route, others, path.request.bandwidth)
+  claim could_take(path, route, topology, ledger)
+
+  prove every stage in route {
+    others.fits(stage.hop, Link(0), 0) or not stage.is_cut(topology)
+  }
+
+  own_hops_can_be_crossed(path, topology, ledger)
+  guarded_route_can_be_taken(path, route, topology, ledger, others)
+}
+
+proof fn renewed_route_can_be_taken(
+  path: LabelPath,
+  route: [Stage],
+  topology: Topology,
+  ledger: Ledger,
+) {
+  spec current = path.active.route
+
+  require path.transition is none,
+    is_simple_route(route),
+    is_whole(current, topology),
+    route.size == current.size
+  require every at, stage in route {
+    detour_fits_for(stage, current[at], ledger, path.request.bandwidth)
+  }
+
+  claim could_take(path, route, topology, ledger)
+
+  prove every hop: Hop {
+    every cut: Link {
+      could_need(path, load_of(route, topology, hop, cut), topology, ledger, hop, cut)
+    }
+  } by {
+    load_of_whole_route(route, topology, hop, cut)
+    load_of_whole_route(current, topology, hop, cut)
+    prove takes(route, hop) == takes(current, hop)
+    prove path.load(topology, hop, cut) == load_of(current, topology, hop, cut)
+  }
+}
+
+// A path that could take a route can book it, even if it has given some tunnels up meanwhile.
+proof fn move_overloads_nothing(
+  before: Backbone,
+  shrunk: Backbone,
+  id: PathId,
+  plan: [LegId],
+  ledger: Ledger,
+) {
+  spec route = before.legs.stages_of(plan)
+
+  require before.could_move(id, plan), shrunk.has_shrunk(id, before)
+  require shrunk.paths.in_slot(id.slot()) is some(path) and every hop: Hop {
+    ledger.capacity(hop) == shrunk.ledger.capacity(hop) and every cut: Link {
+      ledger.load(hop, cut)
+        == shrunk.ledger.load(hop, cut)
+          + path.request.bandwidth * path.excess(route, shrunk.topology, hop, cut)
+    }
+  }
+
+  claim ledger.overloads_no_more_than(before.ledger)
+
+  if before.paths.in_slot(id.slot()) is some(was)
+      and shrunk.paths.in_slot(id.slot()) is some(path) {
+    prove every hop: Hop {
+      every cut: Link {
+        if before.ledger.fits(hop, cut, 0) { ledger.fits(hop, cut, 0) }
+      }
+    } by {
+      (topology, bandwidth) = (before.topology, path.request.bandwidth)
+      times = load_of(route, topology, hop, cut)
+      prove could_need(was, times, topology, before.ledger, hop, cut)
+      prove if times <= was.load(topology, hop, cut) {
+        bandwidth * times <= was.demand(topology, hop, cut)
+      }
+
+      cases times <= path.load(topology, hop, cut)
+    }
+  }
+}
