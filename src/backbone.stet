@@ -11,10 +11,10 @@ import ./ledger { Ledger }
 import ./label_path {
   LabelPath, Protection, Replacement, Status, Unused, one_more_tunnel, order_is_ignored,
 }
-import ./legs { LegId, Legs }
+import ./legs { LegId, Legs, are_all_safe, legs_stay_sure }
 import ./paths {
   PathId, Paths, Slot, all_stay_seated, are_distinct, others_need_the_same, others_stay_booked,
-  others_stay_seated, path_is_seated, down_hops_are_full,
+  others_stay_seated, path_is_seated, down_hops_are_full, doubting_is_enough, others_stay_sure,
 }
 import ./planner { Planner, Request, detour_fits_for, detours_fit, hops_fit, is_fit, route_fits }
 import ./stage {
@@ -69,6 +69,7 @@ pub type Backbone {
   claim @legs.matches(@topology, @ledger)
   claim @paths.are_seated(@legs)
   claim @paths.are_booked(@topology, @ledger, canceled: [])
+  claim @legs.are_rightly_sure(@ledger) and @paths.are_rightly_sure(@legs, except: none)
 
   // Only a cut or a repair can take a hop over its capacity, under any one more cut.
   claim every method except [cut, repair, set_link_state] {
@@ -98,13 +99,16 @@ pub fn Backbone.reserve(
 ) -> PathId fails Refusal | TopologyError {
   @topology.check_ends(source, destination)
   request = Request { source, destination, bandwidth }
-  plan = @planner.plan(@topology, edit @ledger, edit @legs, request, []) else fail Refusal.no_route
+  found = @planner.plan(@topology, edit @ledger, edit @legs, request, [])
+  proof planning_is_harmless(old self, @legs, @ledger)
+  plan = found else fail Refusal.no_route
   @check_protection(plan, protection)
   proof {
     down_hops_are_full(@paths, @topology, @ledger, [])
     new_route_fits(@legs.stages_of(plan), @topology, @ledger, bandwidth)
   }
 
+  spec before = self
   tunnel = @fabric.prepare(@topology, edit @legs, plan, @paths.next_slot(), (_, _) => none)
   @fabric.install(@topology, @legs, tunnel)
 
@@ -112,7 +116,10 @@ pub fn Backbone.reserve(
   @gates.grow_to(Int(id.slot()) + 1, Gate.new(destination))
   @gates[id.slot()] = Gate.new(destination)
   @bookkeeper.book(edit @ledger, @legs, @paths.at(id))
-  @review(id)
+  proof others_stay_seated(before.paths, before.legs, @paths, @legs, id.slot())
+  proof others_stay_sure(before.paths, before.legs, @paths, @legs, id.slot())
+  proof legs_stay_sure(before.legs, before.ledger, @legs, @ledger)
+  @paths.review(id, edit @legs, @ledger)
   @probe(id)
   id
 }
@@ -176,13 +183,4 @@ fn Backbone.busy_until(self, id: PathId) -> Duration? {
   sent = try @gates[id.slot()].last_sent()
   last = sent + @paths.at(id).longest_transit(@legs)
   if last >= @now() { last } else { none }
-}
-
-// Notes whether a path is protected, so that `status` seldom has to work it out. Call this whenever
-// the path gets a new tunnel.
-fn Backbone.review(edit self, id: PathId) {
-  path = @paths.at(id)
-  is_sure = path.emptying_detours == 0
-    and not path.any_plan(plan => not plan.all(leg => @legs.review(@ledger, leg)))
-  @paths.set_sure(id.slot(), is_sure)
 }

@@ -12,11 +12,7 @@ pub fn Backbone.cut(edit self, link: Link) fails TopologyError {
   @set_link_state(link, false)
   @traffic.lose_packets_on(link, edit @events)
 
-  // Nothing is ever booked that would take a path's protection away, so only a cut can.
-  doubtful = @legs.in_doubt()
-  @paths.doubt(@legs.slots_on(doubtful))
-
-  affected = @legs.slots_on(doubtful.filter(id => @legs.relies_on(id, link)))
+  affected = @legs.slots_on(@legs.in_doubt().filter(id => @legs.relies_on(id, link)))
   @spread_news(link, affected, :hear_of_cut(link))
 }
 
@@ -32,7 +28,7 @@ pub fn Backbone.repair(edit self, link: Link) fails TopologyError {
   @paths.prefetch(doubtful)
   for slot in doubtful {
     id = @paths.id_in(slot)
-    @review(id)
+    @paths.review(id, edit @legs, @ledger)
     if not (@paths.is_sure_of(id) or @legs.is_intact(@paths.at(id).newest_plan())) {
       waiting.push(slot)
     }
@@ -72,21 +68,20 @@ fn Backbone.set_link_state(edit self, link: Link, is_up: Bool) -> ignorable List
     @bookkeeper.book(edit @ledger, @legs, @paths.at(id))
   }
 
-  for id in loading { @probe(id) }
+  // Nothing is ever booked that would take a path's protection away, so only this can.
   @legs.review_all(@ledger)
+  doubtful = @legs.slots_on(@legs.in_doubt())
+  @paths.doubt(doubtful)
+  proof doubting_is_enough(old @paths, old @legs, @paths, @legs)
+
+  for id in loading { @probe(id) }
   crossing
 }
 
 fn Backbone.paths_crossing(self, link: Link) -> List<PathId> {
   claim are_distinct(result) and @paths.lists_those_crossing(result, link)
 
-  [there, back] = link.hops()
-  ids = @legs.over(there) + @legs.over(back)
-  slots = @legs.slots_on(ids)
-  prove every id: LegId {
-    if @legs.has(id) and @legs.stage(id).hop.link() == link { ids.has(id) }
-  }
-
+  slots = @legs.slots_on(@legs.over_link(link))
   prove every slot: Slot {
     if @paths.in_slot(slot) is some(path) and path.crosses(link) { slots.has(slot) }
   } by {
@@ -100,6 +95,7 @@ fn Backbone.paths_crossing(self, link: Link) -> List<PathId> {
 fn Backbone.let_detour_empty(edit self, id: PathId) {
   time = @busy_until(id) else return
   @paths.at(id).emptying_detours += 1
+  @paths.doubt([id.slot()])
   @timers.set(time, id, :clear_detour)
 }
 
@@ -107,5 +103,5 @@ fn Backbone.clear_detour(edit self, id: PathId) {
   if not @paths.has(id) { return }
 
   @paths.at(id).emptying_detours -= 1
-  @review(id)
+  @paths.review(id, edit @legs, @ledger)
 }

@@ -3,10 +3,10 @@
 import ./fabric { Tunnel, is_ticket_among }
 import ./forwarding { Label }
 import ./ledger { Ledger }
-import ./legs { LegId, Legs }
+import ./legs { LegId, Legs, are_all_safe }
 import ./paths { Slot }
 import ./planner { Request }
-import ./stage { Stage, load_of }
+import ./stage { Stage, is_broken, is_whole, load_of }
 import ./timers { TimerId }
 import ./topology { Hop, Link, Topology }
 
@@ -257,12 +257,6 @@ pub inline fn LabelPath.ticket_for(self, at: Size, id: LegId) -> u32? {
   ticket
 }
 
-pub fn LabelPath.any_plan(self, matches: fn([LegId]) -> Bool) -> Bool {
-  var is_found = false
-  @each_tunnel(tunnel => { is_found = is_found or matches(tunnel.plan()) })
-  is_found
-}
-
 // The longest that a packet can take in any of its tunnels.
 pub fn LabelPath.longest_transit(self, legs: Legs) -> Duration {
   var longest = 0s
@@ -271,6 +265,9 @@ pub fn LabelPath.longest_transit(self, legs: Legs) -> Duration {
 }
 
 pub fn LabelPath.status(self, legs: Legs, ledger: Ledger) -> Status {
+  proved require legs.is_wired_to(ledger) and legs.are_rightly_sure(ledger) and @is_spelled_by(legs)
+  claim result == @true_status(legs.topology, ledger)
+
   if legs.is_broken(@active.plan()) { return :broken }
   if legs.is_cut(@active.plan()) { return :on_detour }
 
@@ -279,9 +276,41 @@ pub fn LabelPath.status(self, legs: Legs, ledger: Ledger) -> Status {
 
   // The promise covers the packets that are still on an old route, and those about to take a new
   // one.
-  if @any_plan(plan => not plan.all(id => legs.is_protected(ledger, id))) {
-    :unprotected
-  } else {
-    :protected
+  for at in 0..@tunnel_count() {
+    invariant every tunnel in @tunnels()[..at] { are_all_safe(tunnel.route, legs.topology, ledger) }
+
+    if not legs.are_protected(ledger, @tunnel(at).plan()) { return :unprotected }
   }
+
+  :protected
+}
+
+// Whether the path is protected. The legs remember what this finds out about them.
+pub fn LabelPath.review(self, edit legs: Legs, ledger: Ledger) -> Bool {
+  proved require legs.is_wired_to(ledger) and legs.are_rightly_sure(ledger)
+  claim legs.has_only_grown_sure(old legs) and legs.are_rightly_sure(ledger)
+  claim if result { @is_vouched_for(legs) }
+
+  if @emptying_detours > 0 { return false }
+  for at in 0..@tunnel_count() {
+    invariant legs.has_only_grown_sure(old legs) and legs.are_rightly_sure(ledger)
+    invariant every tunnel in @tunnels()[..at] { legs.is_sure_of_all(tunnel.legs()) }
+
+    if not legs.review_plan(ledger, @tunnel(at).plan()) { return false }
+  }
+
+  true
+}
+
+// What `status` returns, without anything that is remembered.
+pub spec fn LabelPath.true_status(self, topology: Topology, ledger: Ledger) -> Status {
+  if is_broken(@active.route, topology) { return :broken }
+  if not is_whole(@active.route, topology) { return :on_detour }
+
+  is_safe = every tunnel in @tunnels() { are_all_safe(tunnel.route, topology, ledger) }
+  if is_safe and @emptying_detours == 0 { :protected } else { :unprotected }
+}
+
+pub spec fn LabelPath.is_vouched_for(self, legs: Legs) -> Bool {
+  @emptying_detours == 0 and every tunnel in @tunnels() { legs.is_sure_of_all(tunnel.legs()) }
 }

@@ -417,16 +417,30 @@ pub fn Ledger.guarded_links(self, hop: Hop) -> List<Link> {
   @cells[Int(hop)][1..].map(cell => @purposes[cell].guarded)
 }
 
-// Visits each link that some cut would overload, or whose own cut would overload a hop that it has
-// a cell on. A link that is down counts as overloaded.
-pub fn Ledger.each_strained_link(self, visit: fn(Link)) {
-  for hop, budget in @budgets {
-    if @headroom[hop] >= 0 { continue }
+// The links that some cut would overload, or whose own cut would overload a hop that they have a
+// cell on. A link that is down counts as overloaded.
+pub fn Ledger.strained_links(self) -> List<Link> {
+  claim every hop: Hop { @lists_strain_on(hop, result) }
 
-    visit(Hop(u32(hop)).link())
-    for cell in @cells[hop][1..] {
-      if not budget.has_room_beside(@standby[cell], 0) { visit(@purposes[cell].guarded) }
-    }
+  var links = List<Link>()
+  for number, headroom in @headroom {
+    invariant every hop: Hop { Int(hop) >= number or @lists_strain_on(hop, links) }
+
+    if headroom >= 0 { continue }
+
+    hop = Hop(u32(number))
+    links.push(hop.link())
+    strained = @cells[number][1..].filter(cell => not @has_room_at(Step { hop, cell }, 0))
+    links.extend(strained.map(cell => @purposes[cell].guarded))
+  }
+
+  links
+}
+
+pub spec fn Ledger.lists_strain_on(self, hop: Hop, links: [Link]) -> Bool {
+  every cut: Link {
+    @fits(hop, cut, 0)
+      or (links.has(hop.link()) and (links.has(cut) or not @guards(@step_for(hop, cut), cut)))
   }
 }
 

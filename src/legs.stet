@@ -5,7 +5,7 @@ part plan, proofs/legs
 
 import ./ledger { Layout, Ledger, Step, step_is_unique }
 import ./paths { Slot }
-import ./stage { Stage, is_whole, load_of }
+import ./stage { Stage, is_broken, is_whole, load_of }
 import ./topology { Hop, Link, Router, Topology }
 import ./users { Seat, Users }
 
@@ -72,6 +72,8 @@ pub type Legs {
   claim every id, leg in @items {
     leg.has_whole_detour == @stages[id].has_whole_detour(@topology)
   }
+
+  claim every leg in @items { leg.has_whole_detour or not leg.is_sure }
 
   // Each leg is in its hop's chain, or else it's free.
   claim every hop, chain in @chains { is_chain(@items, @first_over[hop], chain) }
@@ -156,6 +158,16 @@ pub fn Legs.over(self, hop: Hop) -> List<LegId> {
   }
 
   ids
+}
+
+// The legs over a link, in either direction.
+pub fn Legs.over_link(self, link: Link) -> List<LegId> {
+  claim every id: LegId {
+    if @has(id) and @stage(id).hop.link() == link { result.has(id) }
+  }
+
+  [there, back] = link.hops()
+  @over(there) + @over(back)
 }
 
 // Chains these legs in order, and returns the first.
@@ -304,13 +316,14 @@ fn Leg.note_link_states(edit self, topology: Topology, steps: [Step]) {
   is_detour_up = steps[@first_step..@first_blocker()].all(step => topology.is_up(step.hop.link()))
   @is_cut = not topology.is_up(@hop.link())
   @has_whole_detour = @has_detour() and is_detour_up
+  @is_sure = @is_sure and is_detour_up
 }
 
 // Drops the legs that no tunnel uses, if steps have piled up. Any plan that isn't a tunnel's is
 // then no longer valid.
 pub fn Legs.tidy(edit self, edit ledger: Ledger) {
   proved require @is_wired_to(ledger)
-  claim @is_wired_to(ledger) and identical(@topology, old @topology) and @keeps_seats_of(old self)
+  claim @is_wired_to(ledger) and identical(@topology, old @topology) and @keeps_used_of(old self)
   claim ledger.has_loads_of(old ledger)
 
   if @steps.size > @sweep_at { @sweep(edit ledger) }
@@ -318,7 +331,7 @@ pub fn Legs.tidy(edit self, edit ledger: Ledger) {
 
 fn Legs.sweep(edit self, edit ledger: Ledger) {
   proved require @is_wired_to(ledger)
-  claim @is_wired_to(ledger) and identical(@topology, old @topology) and @keeps_seats_of(old self)
+  claim @is_wired_to(ledger) and identical(@topology, old @topology) and @keeps_used_of(old self)
   claim ledger.has_loads_of(old ledger)
 
   for number in 0..@first_over.size {
@@ -333,7 +346,7 @@ fn Legs.sweep(edit self, edit ledger: Ledger) {
 
 fn Legs.drop(edit self, edit ledger: Ledger, id: LegId) {
   proved require @is_wired_to(ledger) and id < @users.size and not @is_used(id)
-  claim @is_wired_to(ledger) and identical(@topology, old @topology) and @keeps_seats_of(old self)
+  claim @is_wired_to(ledger) and identical(@topology, old @topology) and @keeps_used_of(old self)
   claim ledger.has_loads_of(old ledger)
 
   Leg { hop, source, delay, .. } = @items[id]
@@ -421,7 +434,7 @@ pub fn Legs.near(self, ledger: Ledger, hop: Hop) -> List<LegId> {
       }
     }
 
-    for guarded in link.hops() { ids.extend(@over(guarded)) }
+    ids.extend(@over_link(link))
   }
 
   ids
@@ -434,7 +447,7 @@ pub fn Legs.follow_link_state(edit self, topology: Topology, ledger: Ledger, lin
     other == link or topology.is_down(other) == @topology.is_down(other)
   }
 
-  claim @matches(topology, ledger) and @keeps_all_of(old self)
+  claim @matches(topology, ledger) and @differs_only_in_flags(old self)
 
   [there, back] = link.hops()
   ids = @near(ledger, there) + @near(ledger, back)
@@ -446,6 +459,7 @@ pub fn Legs.follow_link_state(edit self, topology: Topology, ledger: Ledger, lin
           ..before,
           is_cut: @stages[each].is_cut(topology),
           has_whole_detour: @stages[each].has_whole_detour(topology),
+          is_sure: before.is_sure and leg.has_whole_detour,
         }
       } else {
         leg == before
@@ -461,6 +475,11 @@ pub fn Legs.follow_link_state(edit self, topology: Topology, ledger: Ledger, lin
 // Whether a leg that is already booked would have its full bandwidth after any one more cut. That
 // can stop being so while a link is down, since its detours are then using spare capacity.
 pub inline fn Legs.is_protected(self, ledger: Ledger, id: LegId) -> Bool {
+  claim if @is_wired_to(ledger) and @are_rightly_sure(ledger) {
+    result == is_safe(@stage(id), @topology, ledger)
+  }
+
+  proof if @is_wired_to(ledger) { detour_is_open(self, ledger, id) }
   leg = @items[id]
   leg.is_sure
     or (leg.has_whole_detour
@@ -470,23 +489,65 @@ pub inline fn Legs.is_protected(self, ledger: Ledger, id: LegId) -> Bool {
 
 // Like `is_protected`, but remembers the answer. Every path has to be in the ledger.
 pub fn Legs.review(edit self, ledger: Ledger, id: LegId) -> ignorable Bool {
+  proved require @is_wired_to(ledger) and @are_rightly_sure(ledger)
+  claim @has_only_grown_sure(old self) and @are_rightly_sure(ledger) and result == @is_sure_of(id)
+
   if not @items[id].is_sure { @items[id].is_sure = @is_protected(ledger, id) }
   @items[id].is_sure
 }
 
 // Call this once the bookings have followed a cut or a repair.
 pub fn Legs.review_all(edit self, ledger: Ledger) {
-  ledger.each_strained_link(link => {
-    for hop in link.hops() {
-      for id in @over(hop) { @items[id].is_sure = false }
+  proved require @is_wired_to(ledger)
+  claim @differs_only_in_flags(old self)
+    and identical(@topology, old @topology)
+    and @are_rightly_sure(ledger)
+
+  links = ledger.strained_links()
+  for at, link in links {
+    invariant @differs_only_in_flags(old self) and identical(@topology, old @topology)
+    invariant every id: LegId {
+      if @is_sure_of(id) { not links[..at].has(@stage(id).hop.link()) }
     }
-  })
+
+    @doubt(link)
+  }
+
+  prove every id: LegId {
+    if @is_sure_of(id) { is_within_capacity(@stage(id), ledger) }
+  } by {
+    detour_is_open(self, ledger, id)
+  }
 
   for id in @in_doubt() { @review(ledger, id) }
 }
 
+fn Legs.doubt(edit self, link: Link) {
+  claim @differs_only_in_flags(old self) and identical(@topology, old @topology)
+  claim every id: LegId {
+    if @is_sure_of(id) { (old self).is_sure_of(id) and @stage(id).hop.link() != link }
+  }
+
+  ids = @over_link(link)
+  for at, id in ids {
+    invariant every each, leg in @items {
+      before = (old @items)[each]
+      leg
+        == Leg { ..before, is_sure: before.is_sure and not any done in ids[..at] { done == each } }
+    }
+
+    @items[id].is_sure = false
+  }
+}
+
 // The legs in use that aren't known to be protected.
 pub fn Legs.in_doubt(self) -> List<LegId> {
+  claim every id: LegId {
+    every ticket: u32 {
+      @holder(id, ticket) is none or @is_sure_of(id) or result.has(id)
+    }
+  }
+
   var ids = List<LegId>()
   for id, leg in @items {
     if not leg.is_sure and @is_used(u32(id)) { ids.push(u32(id)) }

@@ -62,6 +62,7 @@ fn Backbone.best_plan(edit self, id: PathId) -> List<LegId>? {
   }
 
   @bookkeeper.book(edit @ledger, @legs, @paths.at(id))
+  proof planning_is_harmless(old self, @legs, @ledger)
   proof if plan is some(found) {
     found_route_can_be_taken(path, @legs.stages_of(found), @topology, @ledger, others)
   }
@@ -84,6 +85,7 @@ fn Backbone.plan_along(edit self, id: PathId, route: [Hop]) -> List<LegId> {
   }
 
   @bookkeeper.book(edit @ledger, @legs, @paths.at(id))
+  proof planning_is_harmless(old self, @legs, @ledger)
   proof guarded_route_can_be_taken(@paths.at(id), @legs.stages_of(plan), @topology, @ledger, others)
   plan
 }
@@ -101,6 +103,7 @@ fn Backbone.first_full_hop(edit self, id: PathId, route: [Hop]) -> Hop? {
   held = @legs.route(path.active.plan())
   at = route.find_where(hop => not (@ledger.has_room(hop, path.request.bandwidth) or held.has(hop)))
   @bookkeeper.book(edit @ledger, @legs, @paths.at(id))
+  proof planning_is_harmless(old self, @legs, @ledger)
   proof own_hops_can_be_crossed(path, @topology, @ledger)
   route[try at]
 }
@@ -127,8 +130,10 @@ fn Backbone.begin_move(edit self, id: PathId, plan: [LegId]) {
   path.set_replacement(Replacement { tunnel, timer })
   proof one_more_tunnel(smaller, added, path, @topology)
   proof others_stay_seated(before.paths, before.legs, @paths, @legs, id.slot())
+  proof others_stay_sure(before.paths, before.legs, @paths, @legs, id.slot())
+  proof legs_stay_sure(old @legs, old @ledger, @legs, @ledger)
   proof others_stay_booked(before.paths, before.ledger, @paths, @ledger, @topology, id.slot())
-  @review(id)
+  @paths.review(id, edit @legs, @ledger)
 }
 
 fn Backbone.drop_replacement(edit self, id: PathId) {
@@ -163,6 +168,8 @@ fn Backbone.take_down(edit self, id: PathId, which: Unused) {
   )
   proof others_stay_seated(old @paths, old @legs, @paths, @legs, id.slot())
   proof others_stay_booked(old @paths, old @ledger, @paths, @ledger, @topology, id.slot())
+  proof others_stay_sure(old @paths, old @legs, @paths, @legs, id.slot())
+  proof legs_stay_sure(old @legs, old @ledger, @legs, @ledger)
 }
 
 // The reply to a move's request has reached the source, or else the next router after a link of the
@@ -208,6 +215,6 @@ fn Backbone.retire(edit self, id: PathId) {
   if not @paths.has(id) { return }
 
   @take_down(id, :drained(@clock))
-  @review(id)
+  @paths.review(id, edit @legs, @ledger)
   @retry_missing_detours(id)
 }

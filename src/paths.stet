@@ -5,7 +5,7 @@ part proofs/paths
 import ./fabric { Tunnel }
 import ./label_path { LabelPath, largest_load }
 import ./ledger { Ledger, blockage_on }
-import ./legs { Legs }
+import ./legs { LegId, Legs }
 import ./topology { Hop, Link, Topology }
 
 // Names a path in the Backbone that reserved it. A released path's id is never used again.
@@ -42,6 +42,11 @@ pub type Paths {
   vacant: List<Slot> = [],
 }
   claim @items.size <= 1 << 32 and @ranks.size == @items.size and @is_sure.size == @items.size
+
+  claim @tags.size == @items.size and @leases.size == @items.size
+  claim every slot, item in @items {
+    if item is none { @tags[slot] == 0 and @leases[slot].tenancy is not :reserved }
+  }
 
   // Each path has one rank, and no slot that has a path is given to another.
   claim every slot, item in @items {
@@ -115,6 +120,7 @@ pub fn Paths.remove(edit self, id: PathId) -> LabelPath {
 
   // A slot that has run out of generations is left empty for good.
   @lease(id).tenancy = :vacant
+  @tags[id.slot()] = 0
   if id.generation().checked_add(1) is some(next) {
     @lease(id).generation = next
     @vacant.push(id.slot())
@@ -124,6 +130,8 @@ pub fn Paths.remove(edit self, id: PathId) -> LabelPath {
 }
 
 pub inline fn Paths.is_reserved(self, id: PathId) -> Bool {
+  claim if result { @in_slot(id.slot()) is not none }
+
   tag = @tags.get(id.slot()) else return false
   Int(tag) == Int(id.generation()) + 1
     or @lease(id) == Lease { generation: id.generation(), tenancy: :reserved }
@@ -163,10 +171,27 @@ pub fn Paths.ranked(self, slots: [Slot]) -> List<PathId> {
 
 pub fn Paths.is_sure_of(self, id: PathId) -> Bool { @is_sure[id.slot()] }
 
-pub fn Paths.set_sure(edit self, slot: Slot, is_sure: Bool) { @is_sure[slot] = is_sure }
+// Notes whether a path is protected, so that `status` seldom has to work it out. Call this whenever
+// the path gets a new tunnel.
+pub fn Paths.review(edit self, id: PathId, edit legs: Legs, ledger: Ledger) {
+  proved require legs.is_wired_to(ledger) and legs.are_rightly_sure(ledger)
+  proved require @are_seated(legs) and @are_rightly_sure(legs, except: id.slot())
+  claim @are_seated(legs)
+  claim @differs_only_in_flags(old self) and legs.has_only_grown_sure(old legs)
+  claim legs.are_rightly_sure(ledger) and @are_rightly_sure(legs, except: none)
+
+  @is_sure[id.slot()] = @at(id).review(edit legs, ledger)
+  proof all_stay_seated(old self, old legs, legs)
+}
 
 // Their statuses will now have to be worked out, so this starts to fetch their plans.
 pub fn Paths.doubt(edit self, slots: [Slot]) {
+  claim @differs_only_in_flags(old self)
+  claim every slot in slots { not @is_sure_at(slot) }
+  claim every slot: Slot {
+    if @is_sure_at(slot) { (old self).is_sure_at(slot) }
+  }
+
   for slot in slots { @is_sure[slot] = false }
   @prefetch(slots)
 }

@@ -30,6 +30,8 @@ pub fn Legs.is_cut(self, plan: [LegId]) -> Bool {
 
 // Whether packets can't get through, even by the detours.
 pub fn Legs.is_broken(self, plan: [LegId]) -> Bool {
+  claim if @is_plan(plan) { result == is_broken(@stages_of(plan), @topology) }
+
   plan.any(id => @items[id].is_cut and not @items[id].has_whole_detour)
 }
 
@@ -50,6 +52,30 @@ pub fn Legs.guarded_count(self, plan: [LegId]) -> Int {
 // Whether every link of the route is up, and has a detour that is up too.
 pub fn Legs.is_intact(self, plan: [LegId]) -> Bool {
   plan.all(id => not @items[id].is_cut and @items[id].has_whole_detour)
+}
+
+pub fn Legs.are_protected(self, ledger: Ledger, plan: [LegId]) -> Bool {
+  proved require @is_wired_to(ledger) and @are_rightly_sure(ledger)
+  claim result == are_all_safe(@stages_of(plan), @topology, ledger)
+
+  plan.all(id => @is_protected(ledger, id))
+}
+
+// Like `are_protected`, but remembers the answers. Every path has to be in the ledger.
+pub inline fn Legs.review_plan(edit self, ledger: Ledger, plan: [LegId]) -> Bool {
+  proved require @is_wired_to(ledger) and @are_rightly_sure(ledger)
+  claim @has_only_grown_sure(old self) and @are_rightly_sure(ledger)
+  claim if result { @is_sure_of_all(plan) }
+
+  for at, id in plan {
+    invariant @has_only_grown_sure(old self)
+      and @are_rightly_sure(ledger)
+      and @is_sure_of_all(plan[..at])
+
+    if not @review(ledger, id) { return false }
+  }
+
+  true
 }
 
 // Visits the hops that a packet would take now, if the plan isn't broken.

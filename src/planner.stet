@@ -40,7 +40,7 @@ pub fn Planner.plan(
   held: [LegId],
 ) -> List<LegId>? {
   proved require legs.matches(topology, ledger) and legs.are_in_use(held)
-  claim legs.matches(topology, ledger) and legs.keeps_seats_of(old legs)
+  claim legs.matches(topology, ledger) and legs.keeps_used_of(old legs)
   claim ledger.has_loads_of(old ledger)
   claim if result is some(plan) {
     is_fit(legs, plan, (old legs).stages_of(held), ledger, request.bandwidth)
@@ -60,7 +60,7 @@ pub fn Planner.plan(
 
   var route = @route.take(), best: List<LegId>? = none, unguarded = List<Hop>()
   while @find_route(ledger, request, crowded, unguarded, edit route) {
-    invariant legs.keeps_seats_of(old legs) and ledger.has_loads_of(old ledger)
+    invariant legs.keeps_used_of(old legs) and ledger.has_loads_of(old ledger)
     invariant if best is some(plan) { is_fit(legs, plan, held_route, ledger, request.bandwidth) }
 
     if not route.all(hop => ledger.has_room(hop, request.bandwidth) or crowded.has(hop)) {
@@ -129,7 +129,7 @@ pub fn Planner.add_detours(
   bandwidth: Bandwidth,
 ) -> List<LegId> {
   proved require legs.matches(topology, ledger)
-  claim legs.matches(topology, ledger) and legs.keeps_seats_of(old legs)
+  claim legs.matches(topology, ledger) and legs.keeps_used_of(old legs)
   claim ledger.has_loads_of(old ledger)
   claim legs.is_plan(result) and legs.stages_of(result).map(stage => stage.hop) == route
   claim detours_fit(legs.stages_of(result), ledger, bandwidth)
@@ -151,11 +151,11 @@ pub fn Planner.renew_detours(
   proved require legs.matches(topology, ledger) and legs.is_plan(plan)
   proved require legs.are_in_use(plan)
 
-  claim legs.matches(topology, ledger) and legs.keeps_seats_of(old legs)
+  claim legs.matches(topology, ledger) and legs.keeps_used_of(old legs)
   claim ledger.has_loads_of(old ledger)
   claim legs.is_plan(result) and result.size == plan.size
   claim every at, id in result {
-    detour_fits_for(legs.stage(id), (old legs).stage(plan[at]), ledger, bandwidth)
+    detour_fits_for(legs.stage(id), (old legs).stage(plan[at]), old ledger, bandwidth)
   }
 
   legs.tidy(edit ledger)
@@ -163,27 +163,53 @@ pub fn Planner.renew_detours(
 
   var renewed = copy plan
   for at, id in plan {
-    invariant legs.keeps_seats_of(old legs)
+    invariant legs.keeps_used_of(old legs)
       and ledger.has_loads_of(old ledger)
       and renewed.size == plan.size
     invariant every k, each in renewed {
       legs.has(each)
-        and detour_fits_for(legs.stage(each), (old legs).stage(plan[k]), ledger, bandwidth)
+        and detour_fits_for(legs.stage(each), (old legs).stage(plan[k]), old ledger, bandwidth)
     }
 
-    if legs.is_protected(ledger, id) and @is_blocked(ledger, legs.blockers(id), bandwidth) {
-      continue
+    if not (legs.is_protected(ledger, id) and @is_blocked(ledger, legs.blockers(id), bandwidth)) {
+      renewed[at] = @guard_again(topology, edit ledger, edit legs, id, bandwidth)
     }
-
-    // The route stays booked, so a detour that repeats one of its hops needs room only once more.
-    proof detour_is_open(legs, ledger, id)
-    ledger.change_all_standby(legs.detour(id), -bandwidth)
-    hop = legs.at(id).hop
-    renewed[at] = @guard(topology, edit ledger, edit legs, hop, bandwidth)
-    proof detour_is_open(legs, ledger, id)
-    ledger.change_all_standby(legs.detour(id), bandwidth)
   }
 
+  renewed
+}
+
+// The route stays booked, so a detour that repeats one of its hops needs room only once more.
+inline fn Planner.guard_again(
+  edit self,
+  topology: Topology,
+  edit ledger: Ledger,
+  edit legs: Legs,
+  id: LegId,
+  bandwidth: Bandwidth,
+) -> LegId {
+  proved require legs.matches(topology, ledger) and legs.has(id)
+  claim legs.matches(topology, ledger) and legs.keeps_all_of(old legs)
+  claim ledger.has_loads_of(old ledger)
+  claim legs.has(result)
+    and detour_fits_for(legs.stage(result), (old legs).stage(id), old ledger, bandwidth)
+
+  spec stage = legs.stage(id)
+  proof detour_is_open(legs, ledger, id)
+  ledger.change_all_standby(legs.detour(id), -bandwidth)
+  prove every hop: Hop {
+    every cut: Link {
+      ledger.load(hop, cut)
+        == (old ledger).load(hop, cut)
+          - if cut == stage.hop.link() { bandwidth * stage.detour.count_of(hop) } else { 0 }
+    }
+  }
+
+  hop = legs.at(id).hop
+  renewed = @guard(topology, edit ledger, edit legs, hop, bandwidth)
+  prove every step in legs.stage(renewed).detour { ledger.fits(step, hop.link(), bandwidth) }
+  proof detour_is_open(legs, ledger, id)
+  ledger.change_all_standby(legs.detour(id), bandwidth)
   renewed
 }
 

@@ -69,7 +69,8 @@ fn Backbone.restore_detours(edit self, id: PathId) {
   } else {
     renewed =
       @planner.renew_detours(@topology, edit @ledger, edit @legs, current, path.request.bandwidth)
-    proof renewed_route_can_be_taken(path, @legs.stages_of(renewed), @topology, @ledger)
+    proof planning_is_harmless(old self, @legs, @ledger)
+    proof renewed_route_can_be_taken(path, @legs.stages_of(renewed), @topology, old @ledger)
     renewed
   }
 

@@ -16,7 +16,16 @@ pub data Visit { router: Router, labels: List<u32>, link: Link? }
 pub data Usage { capacity: Bandwidth, working: Int, spare: Int }
 
 pub fn Backbone.status(self, id: PathId) -> Status fails Refusal {
+  claim if succeeds {
+    @paths.in_slot(id.slot()) is some(path) and result == path.true_status(@topology, @ledger)
+  }
+
   @check_path(id)
+  proof {
+    path_is_seated(@paths, @legs, id.slot())
+    sure_path_is_protected(self, id)
+  }
+
   if @paths.is_sure_of(id) { :protected } else { @paths.at(id).status(@legs, @ledger) }
 }
 

@@ -74,6 +74,13 @@ pub spec fn is_whole(route: [Stage], topology: Topology) -> Bool {
   every stage in route { not stage.is_cut(topology) }
 }
 
+// Whether some link of a route is down, with no way around.
+pub spec fn is_broken(route: [Stage], topology: Topology) -> Bool {
+  any stage in route {
+    stage.is_cut(topology) and not stage.has_whole_detour(topology)
+  }
+}
+
 pub proof fn load_of_whole_route(route: [Stage], topology: Topology, hop: Hop, cut: Link) {
   require is_simple_route(route), is_whole(route, topology)
   claim load_of(route, topology, hop, cut)

@@ -194,3 +194,29 @@ proof fn move_overloads_nothing(
     }
   }
 }
+
+proof fn sure_path_is_protected(net: Backbone, id: PathId) {
+  claim if net.paths.is_sure_at(id.slot()) and net.paths.in_slot(id.slot()) is some(path) {
+    path.true_status(net.topology, net.ledger) == :protected
+  }
+
+  path_is_seated(net.paths, net.legs, id.slot())
+  down_hops_are_full(net.paths, net.topology, net.ledger, [])
+  if net.paths.is_sure_at(id.slot()) and net.paths.in_slot(id.slot()) is some(path) {
+    prove path.is_vouched_for(net.legs)
+    prove every tunnel in path.tunnels() { are_all_safe(tunnel.route, net.topology, net.ledger) }
+    prove are_all_safe(path.active.route, net.topology, net.ledger)
+    prove every stage in path.active.route { net.ledger.fits(stage.hop, Link(0), 0) }
+  }
+}
+
+// Planning makes and drops legs, but changes nothing that the paths rely on.
+proof fn planning_is_harmless(before: Backbone, legs: Legs, ledger: Ledger) {
+  require legs.keeps_used_of(before.legs), ledger.has_loads_of(before.ledger)
+  claim before.paths.are_seated(legs) and before.paths.are_booked(before.topology, ledger, [])
+  claim legs.are_rightly_sure(ledger) and before.paths.are_rightly_sure(legs, none)
+
+  all_stay_seated(before.paths, before.legs, legs)
+  legs_stay_sure(before.legs, before.ledger, legs, ledger)
+  others_stay_sure(before.paths, before.legs, before.paths, legs, 0)
+}

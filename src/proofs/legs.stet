@@ -98,15 +98,73 @@ pub spec fn Legs.keeps_others_seats(self, before: Legs, slot: Slot) -> Bool {
   }
 }
 
-// Every ticket is still held, and no leg has been swept away.
+// Every ticket is still held, the legs in use are as sure as they were, and no other is newly sure.
+pub spec fn Legs.keeps_used_of(self, before: Legs) -> Bool {
+  @keeps_seats_of(before)
+    and (every id: LegId {
+      if @is_sure_of(id) { before.is_sure_of(id) and @stage(id) == before.stage(id) }
+    })
+    and every id: LegId {
+      every ticket: u32 {
+        if before.is_sure_of(id) and before.holder(id, ticket) is not none { @is_sure_of(id) }
+      }
+    }
+}
+
+// The same, and no leg has been swept away.
 pub spec fn Legs.keeps_all_of(self, before: Legs) -> Bool {
-  @keeps_seats_of(before) and every id: LegId {
+  @keeps_used_of(before) and every id: LegId {
     if before.has(id) { @has(id) and @stage(id) == before.stage(id) }
   }
 }
 
 pub spec fn Legs.differs_only_in_users(self, before: Legs) -> Bool {
   identical(self, Legs { ..before, users: @users })
+}
+
+pub spec fn Legs.differs_only_in_flags(self, before: Legs) -> Bool {
+  identical(self, Legs { ..before, items: @items, topology: @topology })
+}
+
+// The same, and it's still sure of all that it was.
+pub spec fn Legs.has_only_grown_sure(self, before: Legs) -> Bool {
+  @differs_only_in_flags(before) and identical(@topology, before.topology) and every id: LegId {
+    if before.is_sure_of(id) { @is_sure_of(id) }
+  }
+}
+
+pub spec fn Legs.is_sure_of(self, id: LegId) -> Bool { id < @items.size and @items[id].is_sure }
+
+// Its hop is within its capacity under every cut, and so is its detour when that's needed.
+pub spec fn is_within_capacity(stage: Stage, ledger: Ledger) -> Bool {
+  ledger.always_fits(stage.hop, 0)
+    and every hop in stage.detour { ledger.fits(hop, stage.hop.link(), 0) }
+}
+
+pub spec fn is_safe(stage: Stage, topology: Topology, ledger: Ledger) -> Bool {
+  stage.has_whole_detour(topology) and is_within_capacity(stage, ledger)
+}
+
+pub spec fn are_all_safe(route: [Stage], topology: Topology, ledger: Ledger) -> Bool {
+  every stage in route { is_safe(stage, topology, ledger) }
+}
+
+pub spec fn Legs.is_sure_of_all(self, plan: [LegId]) -> Bool {
+  every id in plan { @is_sure_of(id) }
+}
+
+// A leg is remembered as protected only while it is.
+pub spec fn Legs.are_rightly_sure(self, ledger: Ledger) -> Bool {
+  opaque
+  every id: LegId {
+    if @is_sure_of(id) { is_within_capacity(@stage(id), ledger) }
+  }
+}
+
+pub proof fn legs_stay_sure(before: Legs, old_ledger: Ledger, legs: Legs, ledger: Ledger) {
+  require before.are_rightly_sure(old_ledger), ledger.overloads_no_more_than(old_ledger)
+  require legs.keeps_used_of(before) or legs.differs_only_in_users(before)
+  claim legs.are_rightly_sure(ledger)
 }
 
 pub spec fn Legs.matches(self, topology: Topology, ledger: Ledger) -> Bool {

@@ -4,10 +4,18 @@ part of paths
 
 pub spec fn Paths.in_slot(self, slot: Slot) -> LabelPath? { try @items.get(slot) }
 
+pub spec fn Paths.is_sure_at(self, slot: Slot) -> Bool { @is_sure.get(slot) == true }
+
 pub spec fn Paths.differs_only_at(self, slot: Slot, before: Paths) -> Bool {
   every other: Slot {
-    other == slot or identical(@in_slot(other), before.in_slot(other))
+    other == slot
+      or (identical(@in_slot(other), before.in_slot(other))
+        and @is_sure_at(other) == before.is_sure_at(other))
   }
+}
+
+pub spec fn Paths.differs_only_in_flags(self, before: Paths) -> Bool {
+  identical(self, Paths { ..before, is_sure: @is_sure })
 }
 
 // The same, for a slot that both have.
@@ -46,6 +54,71 @@ pub proof fn others_stay_seated(
     legs.keeps_others_seats(old_legs, slot)
   require if after.in_slot(slot) is some(path) { path.is_seated(legs, slot) }
   claim after.are_seated(legs)
+}
+
+// A path is remembered as protected only while all its legs are.
+pub spec fn Paths.are_rightly_sure(self, legs: Legs, except: Slot?) -> Bool {
+  opaque
+  every slot: Slot {
+    if except != slot and @is_sure_at(slot) and @in_slot(slot) is some(path) {
+      path.is_vouched_for(legs)
+    }
+  }
+}
+
+pub proof fn others_stay_sure(before: Paths, old_legs: Legs, after: Paths, legs: Legs, slot: Slot) {
+  require before.are_rightly_sure(old_legs, none),
+    before.are_seated(old_legs),
+    after.differs_only_at(slot, before)
+  require legs.keeps_used_of(old_legs) or legs.differs_only_in_users(old_legs)
+  claim after.are_rightly_sure(legs, slot)
+  claim if not after.is_sure_at(slot)
+      or after.in_slot(slot) is none
+      or after.has_lost_only_tunnels(slot, before) {
+    after.are_rightly_sure(legs, none)
+  }
+
+  prove every each: Slot {
+    if before.in_slot(each) is some(path) and path.is_vouched_for(old_legs) {
+      path.is_vouched_for(legs)
+    }
+  } by {
+    path_is_seated(before, old_legs, each)
+  }
+}
+
+pub spec fn Paths.has_lost_only_tunnels(self, slot: Slot, before: Paths) -> Bool {
+  @is_sure_at(slot) == before.is_sure_at(slot)
+    and before.in_slot(slot) is some(was)
+    and @in_slot(slot) is some(path)
+    and path.emptying_detours == was.emptying_detours
+    and every tunnel in path.tunnels() { was.tunnels().has(tunnel) }
+}
+
+// Paths are rightly sure again once all those on doubtful legs have been doubted.
+pub proof fn doubting_is_enough(before: Paths, old_legs: Legs, after: Paths, legs: Legs) {
+  require before.are_rightly_sure(old_legs, none),
+    after.differs_only_in_flags(before),
+    after.are_seated(legs)
+  require every slot: Slot {
+    if after.is_sure_at(slot) { before.is_sure_at(slot) }
+  }
+
+  require every id: LegId {
+    every ticket: u32 {
+      if legs.holder(id, ticket) is some(seat) and after.is_sure_at(seat.slot) {
+        legs.is_sure_of(id)
+      }
+    }
+  }
+
+  claim after.are_rightly_sure(legs, none)
+
+  prove every slot: Slot {
+    if after.is_sure_at(slot) and after.in_slot(slot) is some(path) { path.is_vouched_for(legs) }
+  } by {
+    path_is_seated(after, legs, slot)
+  }
 }
 
 // The bandwidth that all the paths together need on a hop, if one more link is cut.
