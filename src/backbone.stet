@@ -1,6 +1,6 @@
 // The simulated backbone, which ties the planner, the ledger and the label tables together.
 
-part cuts, moves, recovery, reports, running, sending, proofs/backbone
+part cuts, moves, promises, recovery, reports, running, sending, proofs/backbone
 
 import bitset { BitSet }
 import ./bookings { Bookkeeper }
@@ -11,7 +11,7 @@ import ./ledger { Ledger }
 import ./label_path {
   LabelPath, Protection, Replacement, Status, Unused, one_more_tunnel, order_is_ignored,
 }
-import ./legs { LegId, Legs, are_all_safe, legs_stay_sure }
+import ./legs { LegId, Legs, are_all_safe, is_safe, legs_stay_sure }
 import ./paths {
   PathId, Paths, Slot, all_stay_seated, are_distinct, others_need_the_same, others_stay_booked,
   others_stay_seated, path_is_seated, down_hops_are_full, doubting_is_enough, others_stay_sure,
@@ -97,6 +97,8 @@ pub fn Backbone.reserve(
   bandwidth: Bandwidth,
   protection: Protection = :required,
 ) -> PathId fails Refusal | TopologyError {
+  claim if fails { @is_unchanged_from(old self) }
+
   @topology.check_ends(source, destination)
   request = Request { source, destination, bandwidth }
   found = @planner.plan(@topology, edit @ledger, edit @legs, request, [])

@@ -6,6 +6,8 @@ part of backbone
 // Starts to move a path to the route and detours that `reserve` would choose now. Its packets keep
 // to the old route until the event `:moved`. This takes the place of any move that isn't finished.
 pub fn Backbone.reroute(edit self, id: PathId) fails Refusal {
+  claim if fails { @is_unchanged_from(old self) }
+
   protection = @path(id).protection
   plan = @best_plan(id) else fail Refusal.no_route
   @check_protection(plan, protection)
@@ -14,6 +16,8 @@ pub fn Backbone.reroute(edit self, id: PathId) fails Refusal {
 
 // Like `reroute`, but to these links, in order from the source to the destination.
 pub fn Backbone.move_to(edit self, id: PathId, links: [Link]) fails Refusal | TopologyError {
+  claim if fails { @is_unchanged_from(old self) }
+
   (request, protection) = (@path(id).request, @path(id).protection)
   route = @route_over(links, request)
   if @first_full_hop(id, route) is some(hop) { fail Refusal.link_full(hop.link()) }
@@ -49,6 +53,7 @@ fn Backbone.route_over(self, links: [Link], request: Request) -> List<Hop> {
 // of its tunnels needs, so a plan that fits there also fits beside the tunnels that it has.
 fn Backbone.best_plan(edit self, id: PathId) -> List<LegId>? {
   claim if result is some(plan) { @could_move(id, plan) }
+  claim @is_unchanged_from(old self)
 
   proof path_is_seated(@paths, @legs, id.slot())
   @bookkeeper.cancel(edit @ledger, @legs, @paths.at(id))
@@ -73,6 +78,7 @@ fn Backbone.best_plan(edit self, id: PathId) -> List<LegId>? {
 fn Backbone.plan_along(edit self, id: PathId, route: [Hop]) -> List<LegId> {
   proved require every hop in route { not @topology.is_down(hop.link()) and @could_cross(id, hop) }
   claim @could_move(id, result)
+  claim @is_unchanged_from(old self)
 
   proof path_is_seated(@paths, @legs, id.slot())
   @bookkeeper.cancel(edit @ledger, @legs, @paths.at(id))
@@ -92,7 +98,7 @@ fn Backbone.plan_along(edit self, id: PathId, route: [Hop]) -> List<LegId> {
 
 // A path may always use the hops that it's on.
 fn Backbone.first_full_hop(edit self, id: PathId, route: [Hop]) -> Hop? {
-  claim identical(@topology, old @topology)
+  claim @is_unchanged_from(old self)
   claim if result is none {
     every hop in route { @could_cross(id, hop) }
   }

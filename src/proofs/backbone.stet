@@ -220,3 +220,31 @@ proof fn planning_is_harmless(before: Backbone, legs: Legs, ledger: Ledger) {
   legs_stay_sure(before.legs, before.ledger, legs, ledger)
   others_stay_sure(before.paths, before.legs, before.paths, legs, 0)
 }
+
+proof fn safe_means_surviving(net: Backbone, path: LabelPath) {
+  claim (path.true_status(net.topology, net.ledger) is :protected)
+    == (path.emptying_detours == 0 and every cut: Link { net.would_survive(path, cut) })
+
+  down_hops_are_full(net.paths, net.topology, net.ledger, [])
+  prove every hop: Hop {
+    every cut: Link { net.could_carry(hop, cut) == net.ledger.fits(hop, cut, 0) }
+  }
+
+  if every tunnel in path.tunnels() { are_all_safe(tunnel.route, net.topology, net.ledger) } {
+    prove every cut: Link { net.would_survive(path, cut) }
+    prove every stage in path.active.route { net.could_carry(stage.hop, Link(0)) }
+  }
+
+  if every cut: Link { net.would_survive(path, cut) } {
+    prove every tunnel in path.tunnels() {
+      every stage in tunnel.route { is_safe(stage, net.topology, net.ledger) }
+    } by {
+      prove net.would_survive(path, stage.hop.link())
+      prove every cut: Link { net.ledger.fits(stage.hop, cut, 0) } by {
+        prove net.would_survive(path, cut)
+      }
+    }
+
+    prove net.would_survive(path, Link(0))
+  }
+}

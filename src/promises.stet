@@ -1,0 +1,35 @@
+// What a backbone promises, in terms of its paths' routes and its links' capacities alone.
+
+part of backbone
+
+// Whether a path would keep its full bandwidth if one more link were cut. That covers the route
+// that it's on, the one that it's moving to, and those that may still have its packets.
+spec fn Backbone.would_survive(self, path: LabelPath, cut: Link) -> Bool {
+  every tunnel in path.tunnels() {
+    every leg in tunnel.route {
+      @could_carry(leg.hop, cut) and (leg.hop.link() != cut or @could_go_around(leg, cut))
+    }
+  }
+}
+
+spec fn Backbone.could_go_around(self, leg: Stage, cut: Link) -> Bool {
+  leg.detour.size > 0 and every hop in leg.detour { hop.link() != cut and @could_carry(hop, cut) }
+}
+
+// Whether a hop is up now, and has the capacity for all that every path would send over it.
+spec fn Backbone.could_carry(self, hop: Hop, cut: Link) -> Bool {
+  not @topology.is_down(hop.link())
+    and @paths.demand(@topology, hop, cut) <= @topology.capacity_of(hop)
+}
+
+// Whether two backbones have the same paths, bookings, labels, packets and timers. Only what the
+// planner keeps to save time may differ.
+spec fn Backbone.is_unchanged_from(self, before: Backbone) -> Bool {
+  @ledger.has_loads_of(before.ledger) and identical(self, Backbone {
+    ..before,
+    planner: @planner,
+    bookkeeper: @bookkeeper,
+    legs: @legs,
+    ledger: @ledger,
+  })
+}
