@@ -5,16 +5,18 @@ part cuts, moves, promises, recovery, reports, running, sending, proofs/backbone
 import bitset { BitSet }
 import ./bookings { Bookkeeper }
 import ./event { Event, EventKind }
-import ./fabric { Fabric, Tunnel, ticket_among }
+import ./fabric { Fabric, Tunnel, detours_stay_installed, ticket_among, tunnel_is_left_alone }
 import ./gate { Gate }
 import ./ledger { Ledger }
 import ./label_path {
   LabelPath, Protection, Replacement, Status, Unused, one_more_tunnel, order_is_ignored,
+  rest_stays_installed,
 }
 import ./legs { LegId, Legs, are_all_safe, is_safe, legs_stay_sure }
 import ./paths {
   PathId, Paths, Slot, all_stay_seated, are_distinct, others_need_the_same, others_stay_booked,
   others_stay_seated, path_is_seated, down_hops_are_full, doubting_is_enough, others_stay_sure,
+  others_stay_installed, path_is_installed,
 }
 import ./planner { Planner, Request, detour_fits_for, detours_fit, hops_fit, is_fit, route_fits }
 import ./stage {
@@ -70,6 +72,7 @@ pub type Backbone {
   claim @paths.are_seated(@legs)
   claim @paths.are_booked(@topology, @ledger, canceled: [])
   claim @legs.are_rightly_sure(@ledger) and @paths.are_rightly_sure(@legs, except: none)
+  claim @fabric.matches(@topology, @legs) and @paths.are_installed(@fabric, @topology)
 
   // Only a cut or a repair can take a hop over its capacity, under any one more cut.
   claim every method except [cut, repair, set_link_state] {
@@ -112,13 +115,22 @@ pub fn Backbone.reserve(
 
   spec before = self
   tunnel = @fabric.prepare(@topology, edit @legs, plan, @paths.next_slot(), (_, _) => none)
-  @fabric.install(@topology, @legs, tunnel)
+  @fabric.install(@topology, @legs, tunnel, proof_only(@paths.next_slot()))
 
   id = @paths.add(LabelPath { request, protection, active: tunnel })
   @gates.grow_to(Int(id.slot()) + 1, Gate.new(destination))
   @gates[id.slot()] = Gate.new(destination)
   @bookkeeper.book(edit @ledger, @legs, @paths.at(id))
   proof others_stay_seated(before.paths, before.legs, @paths, @legs, id.slot())
+  proof others_stay_installed(
+    before.paths,
+    before.fabric,
+    @paths,
+    @fabric,
+    @legs,
+    [@paths.at(id).active],
+    id.slot(),
+  )
   proof others_stay_sure(before.paths, before.legs, @paths, @legs, id.slot())
   proof legs_stay_sure(before.legs, before.ledger, @legs, @ledger)
   @paths.review(id, edit @legs, @ledger)
@@ -151,11 +163,17 @@ fn Backbone.forget(edit self, id: PathId) {
   proof path_is_seated(@paths, @legs, id.slot())
   @bookkeeper.cancel(edit @ledger, @legs, @paths.at(id))
 
+  proof path_is_installed(@paths, @fabric, @topology, id.slot())
   tunnels = @paths.remove(id).list_tunnels()
   for n, tunnel in tunnels {
     invariant @paths.are_seated(@legs)
-    invariant every later in tunnels[n..] { later.is_seated(@legs, id.slot()) }
+    invariant every later in tunnels[n..] {
+      later.is_seated(@legs, id.slot()) and @fabric.holds(later, id.slot())
+    }
 
+    invariant @fabric.matches(@topology, @legs) and @paths.are_installed(@fabric, @topology)
+
+    spec (old_fabric, old_legs) = (@fabric, @legs)
     @fabric.remove(
       @topology,
       edit @legs,
@@ -164,6 +182,20 @@ fn Backbone.forget(edit self, id: PathId) {
       proof_only(tunnels[n + 1..]),
       (at, leg) => ticket_among(tunnels[n + 1..], at, leg),
     )
+    proof others_stay_seated(@paths, old_legs, @paths, @legs, id.slot())
+    proof others_stay_installed(@paths, old_fabric, @paths, @fabric, @legs, [tunnel], id.slot())
+    prove every later in tunnels[n + 1..] { @fabric.holds(later, id.slot()) } by {
+      tunnel_is_left_alone(
+        old_fabric,
+        @fabric,
+        @legs,
+        [tunnel],
+        id.slot(),
+        later,
+        id.slot(),
+        @topology,
+      )
+    }
   }
 }
 

@@ -57,12 +57,23 @@ fn Backbone.set_link_state(edit self, link: Link, is_up: Bool) -> ignorable List
   proof others_need_the_same(@paths, crossing, link, old @topology, @topology)
   @ledger.follow_link_state(link, is_up)
   @legs.follow_link_state(@topology, @ledger, link)
-  proof all_stay_seated(@paths, old @legs, @legs)
+  proof {
+    all_stay_seated(@paths, old @legs, @legs)
+    detours_stay_installed(@fabric, old @legs, @legs)
+  }
+
+  @paths.follow_link_state(
+    crossing,
+    edit @fabric,
+    @topology,
+    @legs,
+    link,
+    proof_only(old @topology),
+  )
   for at, id in crossing {
     invariant @legs.is_wired_to(@ledger) and @paths.are_booked(@topology, @ledger, crossing[at..])
 
     path = @paths.at(id)
-    path.each_installed(tunnel => @fabric.follow_link_state(@topology, @legs, tunnel, link))
     if path.replacement()?.timer is some(timer) { @timers.interrupt(timer) }
     proof path_is_seated(@paths, @legs, id.slot())
     @bookkeeper.book(edit @ledger, @legs, @paths.at(id))

@@ -1,17 +1,39 @@
 // The label tables of all the routers, and how a plan is written into them.
 
+part proofs/fabric
+
 import ./forwarding { Action, Label, LabelStack, LabelTable }
 import ./legs { LegId, Legs }
 import ./paths { Slot }
-import ./stage { Stage, is_simple_route }
+import ./stage { Stage, is_simple_route, router_at }
 import ./topology { Hop, Link, Router, Topology }
 import ./users { Seat }
 
-pub type Fabric { tables: List<LabelTable>, bypasses: Map<List<Hop>, Bypass> }
+pub type Fabric {
+  tables: List<LabelTable>,
+  bypasses: Map<List<Hop>, Bypass>,
+  topology: ProofOnly<Topology>,  // Only for which routers the links join.
+  owners: ProofOnly<SpecMap<Spot, Owner>> = proof_only(SpecMap()),
+}
+  // A label that a tunnel or a detour has is in use, so it can't be handed out again.
+  claim every spot: Spot {
+    if @owners.has(spot) { is_taken(@tables, spot) }
+  }
+
+  // Each detour has labels of its own, which take a packet along it.
+  claim every detour, bypass in @bypasses {
+    bypass.users == bypass.legs.size
+      and bypass.labels.size == detour.size - 1
+      and every at in 0..bypass.labels.size {
+        spot = detour_spot(detour, bypass.labels, @topology, at)
+        @owners.get(spot) == Owner.bypass(detour, at)
+          and action_on(@tables, spot) == detour_step(detour, bypass.labels, at)
+      }
+  }
 
 // An installed detour, with a label for each router between its ends. A path's own label rides
 // underneath, so all the legs whose detours take the same hops share one Bypass.
-type Bypass { labels: List<Label>, users: Size }
+type Bypass { labels: List<Label>, users: Size, legs: ProofOnly<List<LegId>> }
 
 // A plan with a label at each router of its route. The plan, a ticket for each of its legs, and the
 // labels share one block of memory.
@@ -19,30 +41,6 @@ pub type Tunnel { words: List<u32>, pub readonly route: ProofOnly<List<Stage>> }
   // It has at least one leg.
   claim @route.size > 0 and @words.size == 3 * @route.size + 1
   claim is_simple_route(@route)
-
-// The leg at a place in its plan, and the ticket for that leg.
-pub spec fn Tunnel.leg_at(self, at: Int) -> LegId? {
-  if 0 <= at < @route.size { @words[at] } else { none }
-}
-
-pub spec fn Tunnel.legs(self) -> [LegId] { @words[..@route.size] }
-
-// Its plan still stands for the route that it was made of.
-pub spec fn Tunnel.is_spelled_by(self, legs: Legs) -> Bool {
-  legs.is_plan(@legs()) and legs.are_in_use(@legs()) and legs.stages_of(@legs()) == @route
-}
-
-pub spec fn Tunnel.ticket_at(self, at: Int) -> u32 { @words.get(@route.size + at) else 0 }
-
-// Its legs are still those that it was made of, and each lists its path as a user.
-pub spec fn Tunnel.is_seated(self, legs: Legs, slot: Slot) -> Bool {
-  every at, stage in @route {
-    legs.stage(@words[at]) == stage
-      and legs.holder(@words[at], @ticket_at(at)) is some(seat)
-      and seat.slot == slot
-      and seat.at == at
-  }
-}
 
 fn Tunnel.leg_count(self) -> Size { @words.size / 3 }
 
@@ -55,13 +53,6 @@ pub fn Tunnel.plan(self) -> [LegId] {
 fn Tunnel.tickets(self) -> [u32] { @words[@leg_count()..2 * @leg_count()] }
 
 fn Tunnel.labels(self) -> [u32] { @words[2 * @leg_count()..] }
-
-pub proof fn plan_spells_route(tunnel: Tunnel, legs: Legs, slot: Slot) {
-  require tunnel.is_seated(legs, slot)
-
-  about tunnel.is_seated(legs, slot)
-  claim tunnel.is_spelled_by(legs)
-}
 
 // A path's tunnels share a ticket if they have the same leg in the same place.
 pub fn Tunnel.ticket_for(self, at: Size, id: LegId) -> u32? {
@@ -80,15 +71,6 @@ pub fn ticket_among(tunnels: [Tunnel], at: Size, id: LegId) -> u32? {
   none
 }
 
-// The ticket that one of these tunnels has for a leg in a place, or none if none takes it there.
-pub spec fn is_ticket_among(tunnels: [Tunnel], at: Int, id: LegId, ticket: u32?) -> Bool {
-  if ticket is none {
-    return every tunnel in tunnels { tunnel.leg_at(at) != id }
-  }
-
-  any tunnel in tunnels { tunnel.leg_at(at) == id and ticket == tunnel.ticket_at(at) }
-}
-
 // The label that sends a packet into it, once it's installed.
 pub fn Tunnel.entrance(self) -> Label { @labels()[0] }
 
@@ -97,7 +79,8 @@ pub fn Tunnel.prefetch(self) {
 }
 
 pub fn Fabric.new(topology: Topology) -> Fabric {
-  Fabric { tables: List.filled(topology.router_count(), LabelTable.new()), bypasses: Map() }
+  tables = List.filled(topology.router_count(), LabelTable.new())
+  Fabric { tables, bypasses: Map(), topology: proof_only(topology) }
 }
 
 // Forwards a packet that is in a tunnel, and returns none if this router delivers it.
@@ -157,12 +140,18 @@ pub fn Fabric.prepare(
 
   claim result.route == (old legs).stages_of(plan) and result.is_seated(legs, owner)
   claim legs.keeps_seats_of(old legs) and legs.differs_only_in_users(old legs)
+  proved require @matches(topology, legs)
+  claim @matches(topology, legs) and @changes_only([], owner, old self)
+  claim @holds(result, owner) and not (old self).holds(result, owner)
 
   var words = List<u32>()
   words.reserve_exact(3 * plan.size + 1)
   words.extend(plan)
   for at, id in plan {
     invariant legs.keeps_seats_of(old legs) and legs.differs_only_in_users(old legs)
+    invariant @matches(topology, legs)
+      and @changes_only([], owner, old self)
+      and @keeps_detours_of(old self)
     invariant words.size == plan.size + at and plan.is_prefix_of(words)
     invariant every k in 0..at {
       legs.holder(plan[k], words[plan.size + k]) == Seat { slot: owner, at: k }
@@ -172,28 +161,70 @@ pub fn Fabric.prepare(
       else @join_leg(topology, edit legs, id, Seat { slot: owner, at }))
   }
 
-  for at in 0..=plan.size {
-    words.push(@table_of(legs.router_at(topology, plan, at)).allocate())
+  spec (route, before, start) = (legs.stages_of(plan), self, words)
+  for at in 0..plan.size + 1 {
+    invariant words.size == 2 * plan.size + at
+      and start.is_prefix_of(words)
+      and keeps_labels(@tables, before.tables)
+    invariant are_new(
+      range_list(0, at)
+        .map(k => Spot { router: router_at(route, topology, k), label: words[2 * plan.size + k] }),
+      @tables,
+      before.tables,
+    )
+
+    words.push(@tables[Int(legs.router_at(topology, plan, at))].allocate())
   }
 
-  Tunnel { words, route: proof_only(legs.stages_of(plan)) }
+  tunnel = Tunnel { words, route: proof_only(route) }
+  prove are_new(
+    range_list(0, plan.size + 1).map(k => tunnel.spot(@topology, k)),
+    @tables,
+    before.tables,
+  )
+  proof new_labels_are_distinct(tunnel, @topology, @tables, before.tables)
+  @owners = proof_only(with_tunnel(@owners, tunnel, owner, @topology, plan.size + 1))
+  prove @holds(tunnel, owner)
+  prove not before.owners.has(tunnel.spot(@topology, 0))
+  tunnel
 }
 
 fn Fabric.join_leg(edit self, topology: Topology, edit legs: Legs, id: LegId, seat: Seat) -> u32 {
   proved require legs.has(id)
   claim legs.holder(id, result) == seat
   claim legs.keeps_seats_of(old legs) and legs.differs_only_in_users(old legs)
+  proved require @matches(topology, legs)
+  claim @matches(topology, legs)
+    and @changes_only([], seat.slot, old self)
+    and @keeps_detours_of(old self)
 
   if not legs.is_used(id) and legs.at(id).has_detour() {
-    @join_bypass(topology, legs.detour_hops(id))
+    @join_bypass(topology, legs.detour_hops(id), proof_only(id))
   }
 
   legs.join(id, seat)
 }
 
 // Gives every router of a tunnel its action.
-pub fn Fabric.install(edit self, topology: Topology, legs: Legs, tunnel: Tunnel) {
-  for at in 0..=tunnel.leg_count() { @write_action(topology, legs, tunnel, at) }
+pub fn Fabric.install(
+  edit self,
+  topology: Topology,
+  legs: Legs,
+  tunnel: Tunnel,
+  owner: ProofOnly<Slot>,
+) {
+  proved require @matches(topology, legs)
+    and tunnel.is_seated(legs, owner)
+    and @holds(tunnel, owner)
+  claim @has_installed(tunnel, topology)
+  claim @differs_only_in_actions(old self) and @changes_only([tunnel], owner, old self)
+
+  for at in 0..tunnel.leg_count() + 1 {
+    invariant @differs_only_in_actions(old self) and @changes_only([tunnel], owner, old self)
+    invariant every done in 0..at { @is_right_at(tunnel, topology, done) }
+
+    @write_action(topology, legs, tunnel, at, owner)
+  }
 }
 
 // Starts to fetch all of a tunnel's entries. Following its labels would wait for each in turn.
@@ -212,9 +243,21 @@ pub fn Fabric.follow_link_state(
   legs: Legs,
   tunnel: Tunnel,
   link: Link,
+  owner: ProofOnly<Slot>,
 ) {
+  proved require @matches(topology, legs)
+    and tunnel.is_seated(legs, owner)
+    and @holds(tunnel, owner)
+  claim every before: Topology {
+    if (old self).has_installed(tunnel, before) and topology.differs_only_in(link, before) {
+      @has_installed(tunnel, topology)
+    }
+  }
+
+  claim @differs_only_in_actions(old self) and @changes_only([tunnel], owner, old self)
+
   at = legs.find_link(tunnel.plan(), link) else return
-  @write_action(topology, legs, tunnel, at)
+  @write_action(topology, legs, tunnel, at, owner)
 }
 
 // Frees a tunnel's labels. No packet may still be in it, since they'll be given to other paths.
@@ -236,14 +279,26 @@ pub fn Fabric.remove(
 
   claim legs.differs_only_in_users(old legs) and legs.keeps_others_seats(old legs, owner)
   claim every other in others { other.is_seated(legs, owner) }
+  proved require @matches(topology, legs) and @holds(tunnel, owner)
+  claim @matches(topology, legs) and @changes_only([tunnel], owner, old self)
 
   for at, label in tunnel.labels() {
-    @table_of(legs.router_at(topology, tunnel.plan(), at)).release(label)
+    invariant @matches(topology, legs)
+      and @changes_only([tunnel], owner, old self)
+      and identical(@bypasses, old @bypasses)
+    invariant every k in at..=tunnel.route.size {
+      @owners.get(tunnel.spot(@topology, k)) == Owner.tunnel(owner, tunnel, k)
+    }
+
+    @release(legs.router_at(topology, tunnel.plan(), at), label)
   }
 
   for at, id in tunnel.plan() {
     invariant legs.differs_only_in_users(old legs)
     invariant legs.keeps_others_seats(old legs, owner)
+    invariant @matches(topology, legs)
+      and @changes_only([tunnel], owner, old self)
+      and (old self).keeps_detours_of(self)
     invariant every other in others { other.is_seated(legs, owner) }
     invariant every k in at..tunnel.route.size {
       legs.holder(tunnel.legs()[k], tunnel.ticket_at(k)) == Seat { slot: owner, at: k }
@@ -253,19 +308,53 @@ pub fn Fabric.remove(
 
     legs.leave(id, tunnel.tickets()[at])
     if not legs.is_used(id) and legs.at(id).has_detour() {
-      @leave_bypass(topology, legs.detour_hops(id))
+      @leave_bypass(topology, legs.detour_hops(id), proof_only(id))
     }
   }
 }
 
-fn Fabric.table_of(self, router: Router) -> edit LabelTable { @tables[Int(router)] }
+fn Fabric.table_of(self, router: Router) -> read LabelTable { @tables[Int(router)] }
 
-inline fn Fabric.write_action(edit self, topology: Topology, legs: Legs, tunnel: Tunnel, at: Size) {
+inline fn Fabric.release(edit self, router: Router, label: Label) {
+  spec spot = Spot { router, label }
+  proved require @owners.get(spot) is some(owner)
+    and not (owner is :bypass(detour, _) and @bypasses.has(detour))
+  claim identical(self, Fabric { ..old self, tables: @tables, owners: @owners })
+  claim every other: Spot {
+    other == spot
+      or (@owners.get(other) == (old @owners).get(other)
+        and action_on(@tables, other) == action_on(old @tables, other))
+  }
+
+  @tables[Int(router)].release(label)
+  @owners = proof_only(@owners.without(spot))
+}
+
+inline fn Fabric.write_action(
+  edit self,
+  topology: Topology,
+  legs: Legs,
+  tunnel: Tunnel,
+  at: Size,
+  owner: ProofOnly<Slot>,
+) {
+  proved require @matches(topology, legs)
+    and tunnel.is_seated(legs, owner)
+    and @holds(tunnel, owner)
+  proved require at <= tunnel.route.size
+  claim @differs_only_in_actions(old self) and @is_right_at(tunnel, topology, at)
+  claim every other: Spot {
+    other == tunnel.spot(@topology, at)
+      or action_on(@tables, other) == action_on(old @tables, other)
+  }
+
   action = @action_at(legs, tunnel, at)
-  @table_of(legs.router_at(topology, tunnel.plan(), at)).set(tunnel.labels()[at], action)
+  @tables[Int(legs.router_at(topology, tunnel.plan(), at))].set(tunnel.labels()[at], action)
 }
 
 inline fn Fabric.action_at(self, legs: Legs, tunnel: Tunnel, at: Size) -> Action {
+  claim if tunnel.is_spelled_by(legs) { @suits(result, tunnel, legs.topology, at) }
+
   id = tunnel.plan().get(at) else return :deliver
   leg = legs.at(id)
   next = tunnel.labels()[at + 1]
@@ -284,36 +373,94 @@ fn Fabric.detour_action(self, detour: [Hop], next: Label) -> Action {
   }
 }
 
-fn Fabric.bypass(self, detour: [Hop]) -> edit Bypass {
+fn Fabric.bypass(self, detour: [Hop]) -> read Bypass {
   @bypasses.get(detour) else panic("a tunnel's detours are installed for as long as it is")
 }
 
-fn Fabric.join_bypass(edit self, topology: Topology, detour: [Hop]) {
+fn Fabric.join_bypass(edit self, topology: Topology, detour: [Hop], leg: ProofOnly<LegId>) {
+  proved require topology.has_wires_of(@topology)
+  claim @changes_only([], 0, old self) and @keeps_detours_of(old self)
+  claim @bypasses.get(detour) is some(bypass) and bypass.legs.has(leg)
+  claim every hops, bypass in old @bypasses {
+    @bypasses.get(hops) is some(now) and every id in bypass.legs { now.legs.has(id) }
+  }
+
   if edit @bypasses.get(detour) is some(bypass) {
     bypass.users += 1
+    bypass.legs = proof_only(bypass.legs + [leg])
     return
   }
 
-  labels = detour[1..].map(hop => @table_of(topology.source(hop)).allocate())
+  var labels = List<Label>()
   for at, hop in detour[1..] {
+    invariant labels.size == at and keeps_labels(@tables, old @tables)
+    invariant every spot: Spot {
+      if (old @owners).has(spot) { @owners.get(spot) == (old @owners).get(spot) }
+    }
+
+    invariant every spot: Spot {
+      if @owners.has(spot) { is_taken(@tables, spot) }
+    }
+
+    invariant every k in 0..at {
+      spot = detour_spot(detour, labels, topology, k)
+      @owners.get(spot) == Owner.bypass(detour, k) and not (old @owners).has(spot)
+    }
+
+    labels.push(@tables[Int(topology.source(hop))].allocate())
+    @owners =
+      proof_only(@owners.with_entry(detour_spot(detour, labels, topology, at), :bypass(detour, at)))
+  }
+
+  for at, hop in detour[1..] {
+    invariant every spot: Spot {
+      if @owners.has(spot) { is_taken(@tables, spot) }
+    }
+
+    invariant every spot: Spot {
+      if (old @owners).has(spot) { action_on(@tables, spot) == action_on(old @tables, spot) }
+    }
+
+    invariant every k in 0..at {
+      action_on(@tables, detour_spot(detour, labels, topology, k)) == detour_step(detour, labels, k)
+    }
+
     action: Action = if labels.get(at + 1) is some(next) {
       :swap(hop, next)
     } else {
       :leave_detour(hop)
     }
 
-    @table_of(topology.source(hop)).set(labels[at], action)
+    @tables[Int(topology.source(hop))].set(labels[at], action)
   }
 
-  @bypasses[detour] = Bypass { labels, users: 1 }
+  @bypasses[detour] = Bypass { labels, users: 1, legs: proof_only([leg]) }
 }
 
-fn Fabric.leave_bypass(edit self, topology: Topology, detour: [Hop]) {
-  edit bypass = @bypass(detour)
+fn Fabric.leave_bypass(edit self, topology: Topology, detour: [Hop], leg: ProofOnly<LegId>) {
+  proved require topology.has_wires_of(@topology)
+  proved require @bypasses.get(detour) is some(bypass) and bypass.legs.has(leg)
+  claim @changes_only([], 0, old self) and (old self).keeps_detours_of(self)
+  claim every hops, bypass in old @bypasses {
+    every id in bypass.legs {
+      id == leg or (@bypasses.get(hops) is some(now) and now.legs.has(id))
+    }
+  }
+
+  edit bypass = @bypasses.get(detour) else panic("a leg in use has its detour installed")
   bypass.users -= 1
+  bypass.legs = proof_only(bypass.legs.without(bypass.legs.find(leg) else 0))
   if bypass.users > 0 { return }
 
   labels = replace(edit bypass.labels, [])
   _ = @bypasses.swap_remove(detour)
-  for at, label in labels { @table_of(topology.target(detour[at])).release(label) }
+  spec without = self
+  for at, label in labels {
+    invariant identical(@bypasses, without.bypasses) and @changes_only([], 0, without)
+    invariant every k in at..labels.size {
+      @owners.get(detour_spot(detour, labels, topology, k)) == Owner.bypass(detour, k)
+    }
+
+    @release(topology.source(detour[at + 1]), label)
+  }
 }

@@ -8,7 +8,7 @@ fn Fabric.prepare_along(edit self, edit bench: Workbench, routers: [u32]) -> Tun
 
 fn Fabric.install_along(edit self, edit bench: Workbench, routers: [u32]) -> Tunnel {
   tunnel = @prepare_along(edit bench, routers)
-  @install(bench.topology, bench.legs, tunnel)
+  @install(bench.topology, bench.legs, tunnel, proof_only(0))
   tunnel
 }
 
@@ -30,11 +30,11 @@ test "a packet takes a second label around a cut link, until it's repaired" {
   expect fabric.walk(bench, tunnel) == [(0, 1), (1, 1), (2, 0)]
 
   bench.set_up(Link(1), false)
-  fabric.follow_link_state(bench.topology, bench.legs, tunnel, Link(1))
+  fabric.follow_link_state(bench.topology, bench.legs, tunnel, Link(1), proof_only(0))
   expect fabric.walk(bench, tunnel) == [(0, 1), (1, 2), (0, 2), (4, 2), (3, 1), (2, 0)]
 
   bench.set_up(Link(1), true)
-  fabric.follow_link_state(bench.topology, bench.legs, tunnel, Link(1))
+  fabric.follow_link_state(bench.topology, bench.legs, tunnel, Link(1), proof_only(0))
   expect fabric.walk(bench, tunnel) == [(0, 1), (1, 1), (2, 0)]
 }
 
@@ -43,7 +43,7 @@ test "no router of a tunnel has an action until it's installed, and then they al
   tunnel = fabric.prepare_along(edit bench, [0, 1, 2])
   for at, label in tunnel.labels() { expect fabric.tables[at].action(label) is :unassigned }
 
-  fabric.install(bench.topology, bench.legs, tunnel)
+  fabric.install(bench.topology, bench.legs, tunnel, proof_only(0))
   for at, label in tunnel.labels() { expect fabric.tables[at].action(label) is not :unassigned }
 }
 

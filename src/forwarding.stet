@@ -112,7 +112,7 @@ pub fn LabelTable.allocate(edit self) -> Label {
 }
 
 pub fn LabelTable.release(edit self, label: Label) {
-  require @is_in_use(label)
+  proved require @is_in_use(label)
   claim not @is_in_use(label) and @action(label) is :unassigned
   claim @differs_only_at(label, old self)
 
@@ -124,7 +124,8 @@ pub fn LabelTable.release(edit self, label: Label) {
 }
 
 pub inline fn LabelTable.set(edit self, label: Label, action: Action) {
-  require @is_in_use(label), has_real_hop(action)
+  require has_real_hop(action)
+  proved require @is_in_use(label)
   claim @action(label) == action and @is_in_use(label) and @differs_only_at(label, old self)
 
   match action {

@@ -1,6 +1,8 @@
 // What the backbone remembers about one path.
 
-import ./fabric { Tunnel, is_ticket_among }
+part proofs/label_path
+
+import ./fabric { Fabric, Tunnel, is_ticket_among, tunnel_is_left_alone }
 import ./forwarding { Label }
 import ./ledger { Ledger }
 import ./legs { LegId, Legs, are_all_safe }
@@ -44,93 +46,6 @@ pub data Draining {
   next_packet: Int,  // All its packets have lower numbers than this.
 }
 
-// The active one, the replacement, and then those that are draining.
-pub spec fn LabelPath.tunnels(self) -> [Tunnel] {
-  transition = @transition else return [@active]
-  draining = transition.draining.map(each => each.tunnel)
-  if transition.replacement is some(next) {
-    [@active, next.tunnel] + draining
-  } else {
-    [@active] + draining
-  }
-}
-
-// How many times it needs its bandwidth on a hop, if one more link is cut.
-pub spec fn LabelPath.load(self, topology: Topology, hop: Hop, cut: Link) -> Int {
-  largest_load(@tunnels(), topology, hop, cut)
-}
-
-pub spec fn LabelPath.demand(self, topology: Topology, hop: Hop, cut: Link) -> Int {
-  @request.bandwidth * @load(topology, hop, cut)
-}
-
-pub spec fn LabelPath.crosses(self, link: Link) -> Bool {
-  any tunnel in @tunnels() {
-    any stage in tunnel.route { stage.hop.link() == link }
-  }
-}
-
-// Each packet takes just one of a path's tunnels, so this isn't their sum.
-pub spec fn largest_load(tunnels: [Tunnel], topology: Topology, hop: Hop, cut: Link) -> Int {
-  claim result >= 0
-  claim every tunnel in tunnels { load_of(tunnel.route, topology, hop, cut) <= result }
-  claim result == 0 or any tunnel in tunnels { load_of(tunnel.route, topology, hop, cut) == result }
-
-  last = tunnels.last() else return 0
-  max(
-    largest_load(tunnels[..tunnels.size - 1], topology, hop, cut),
-    load_of(last.route, topology, hop, cut),
-  )
-}
-
-// Whether it has just these tunnels, in any order.
-pub spec fn LabelPath.has_tunnels(self, tunnels: [Tunnel]) -> Bool {
-  (every tunnel in @tunnels() { tunnels.has(tunnel) })
-    and every tunnel in tunnels { @tunnels().has(tunnel) }
-}
-
-pub proof fn order_is_ignored(path: LabelPath, tunnels: [Tunnel], topology: Topology) {
-  require path.has_tunnels(tunnels)
-  claim every hop: Hop {
-    every cut: Link {
-      path.load(topology, hop, cut) == largest_load(tunnels, topology, hop, cut)
-    }
-  }
-}
-
-// How much more than the path a route needs, if it needs more.
-pub spec fn LabelPath.excess(self, route: [Stage], topology: Topology, hop: Hop, cut: Link) -> Int {
-  max(load_of(route, topology, hop, cut) - @load(topology, hop, cut), 0)
-}
-
-pub proof fn one_more_tunnel(
-  smaller: LabelPath,
-  tunnel: Tunnel,
-  larger: LabelPath,
-  topology: Topology,
-) {
-  require larger.request == smaller.request, larger.has_tunnels(smaller.tunnels() + [tunnel])
-  claim every hop: Hop {
-    every cut: Link {
-      larger.demand(topology, hop, cut)
-        == smaller.demand(topology, hop, cut)
-          + smaller.request.bandwidth * smaller.excess(tunnel.route, topology, hop, cut)
-    }
-  } by {
-    order_is_ignored(larger, smaller.tunnels() + [tunnel], topology)
-    prove larger.load(topology, hop, cut)
-      == smaller.load(topology, hop, cut) + smaller.excess(tunnel.route, topology, hop, cut)
-  }
-}
-
-pub spec fn LabelPath.is_spelled_by(self, legs: Legs) -> Bool {
-  every tunnel in @tunnels() { tunnel.is_spelled_by(legs) }
-}
-
-pub spec fn LabelPath.is_seated(self, legs: Legs, slot: Slot) -> Bool {
-  every tunnel in @tunnels() { tunnel.is_seated(legs, slot) }
-}
-
 // The label that one of its packets, which hasn't arrived yet, was sent with.
 pub fn LabelPath.entrance_of(self, packet: Int) -> Label {
   if @transition is some(transition)
@@ -151,6 +66,10 @@ pub fn LabelPath.set_replacement(edit self, take replacement: Replacement) {
   proved require @replacement() is none
   claim identical(self, LabelPath { ..old self, transition: @transition })
   claim @has_tunnels((old self).tunnels() + [replacement.tunnel])
+  claim @carrying() == (old self).carrying()
+  claim if (old self).has_distinct_tunnels() and not (old self).tunnels().has(replacement.tunnel) {
+    @has_distinct_tunnels()
+  }
 
   if edit @transition is some(transition) {
     transition.replacement = replacement
@@ -163,6 +82,9 @@ pub fn LabelPath.set_replacement(edit self, take replacement: Replacement) {
 pub fn LabelPath.switch_over(edit self, empty_at: Duration, next_packet: Int) {
   claim @request == old @request and @emptying_detours == old @emptying_detours
   claim @has_tunnels((old self).tunnels())
+  claim @active == (old self).newest() and @replacement() is none
+  claim every tunnel in @carrying() { tunnel == @active or (old self).carrying().has(tunnel) }
+  claim if (old self).has_distinct_tunnels() { @has_distinct_tunnels() }
 
   edit transition = @transition else panic("only a moving path switches over")
   Replacement { tunnel: ready, .. } =
@@ -178,6 +100,10 @@ pub fn LabelPath.take_tunnel(edit self, which: Unused) -> Tunnel {
   claim identical(self, LabelPath { ..old self, transition: @transition })
   claim (old self).has_tunnels(@tunnels() + [result])
   claim if which is :replacement { @replacement() is none }
+  claim every tunnel in @carrying() { (old self).carrying().has(tunnel) }
+  claim if (old self).has_distinct_tunnels() {
+    @has_distinct_tunnels() and not @tunnels().has(result)
+  }
 
   edit transition = @transition else panic("only a moving path has a second tunnel")
   tunnel = match which {
@@ -200,21 +126,39 @@ pub fn LabelPath.newest_plan(self) -> [LegId] {
   if @replacement() is some(replacement) { replacement.tunnel.plan() } else { @active.plan() }
 }
 
-pub spec fn LabelPath.newest(self) -> Tunnel {
-  claim @tunnels().has(result)
+// Turns the tunnels that may have packets into their detours around a link that was just cut, or
+// back after its repair.
+pub fn LabelPath.follow_link_state(
+  self,
+  edit fabric: Fabric,
+  topology: Topology,
+  legs: Legs,
+  link: Link,
+  slot: ProofOnly<Slot>,
+  before: ProofOnly<Topology>,
+) {
+  proved require fabric.matches(topology, legs) and @is_seated(legs, slot)
+  proved require @is_installed(fabric, before, slot) and topology.differs_only_in(link, before)
+  claim @is_installed(fabric, topology, slot)
+  claim fabric.differs_only_in_actions(old fabric)
+    and fabric.changes_only(@tunnels(), slot, old fabric)
 
-  if @transition is some(transition) and transition.replacement is some(next) {
-    next.tunnel
-  } else {
-    @active
+  for at in 0..@tunnel_count() {
+    invariant fabric.differs_only_in_actions(old fabric)
+      and fabric.changes_only(@tunnels(), slot, old fabric)
+    invariant every k, tunnel in @tunnels() {
+      if k != 1 or @replacement() is none {
+        fabric.has_installed(tunnel, if k < at { topology } else { before })
+      }
+    }
+
+    if at == 1 and @replacement() is not none { continue }
+
+    spec earlier = fabric
+    fabric.follow_link_state(topology, legs, @tunnel(at), link, slot)
+    proof rest_stays_installed(self, slot, earlier, fabric, legs, [@tunnels()[at]], slot, topology)
+    proof rest_stays_installed(self, slot, earlier, fabric, legs, [@tunnels()[at]], slot, before)
   }
-}
-
-// Visits the tunnels that may have packets.
-pub fn LabelPath.each_installed(self, visit: fn(Tunnel)) {
-  visit(@active)
-  transition = @transition else return
-  for each in transition.draining { visit(each.tunnel) }
 }
 
 pub fn LabelPath.tunnel_count(self) -> Int {
@@ -300,17 +244,4 @@ pub fn LabelPath.review(self, edit legs: Legs, ledger: Ledger) -> Bool {
   }
 
   true
-}
-
-// What `status` returns, without anything that is remembered.
-pub spec fn LabelPath.true_status(self, topology: Topology, ledger: Ledger) -> Status {
-  if is_broken(@active.route, topology) { return :broken }
-  if not is_whole(@active.route, topology) { return :on_detour }
-
-  is_safe = every tunnel in @tunnels() { are_all_safe(tunnel.route, topology, ledger) }
-  if is_safe and @emptying_detours == 0 { :protected } else { :unprotected }
-}
-
-pub spec fn LabelPath.is_vouched_for(self, legs: Legs) -> Bool {
-  @emptying_detours == 0 and every tunnel in @tunnels() { legs.is_sure_of_all(tunnel.legs()) }
 }

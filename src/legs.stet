@@ -5,7 +5,7 @@ part plan, proofs/legs
 
 import ./ledger { Layout, Ledger, Step, step_is_unique }
 import ./paths { Slot }
-import ./stage { Stage, is_broken, is_whole, load_of }
+import ./stage { Stage, is_broken, is_whole, load_of, router_at }
 import ./topology { Hop, Link, Router, Topology }
 import ./users { Seat, Users }
 
@@ -61,6 +61,8 @@ pub type Legs {
   claim every id, leg in @items { leg.spells(@stages[id], @opened[id], @steps) }
   claim every stage in @stages { stage.is_simple() }
 
+  claim every leg in @items { leg.source == @topology.source_of(leg.hop) }
+
   // Each leg knows which of its links are down.
   claim every id, leg in @items {
     if is_chained(@chains, leg, id) {
@@ -115,7 +117,11 @@ pub inline fn Legs.blockers(self, id: LegId) -> [Step] {
   @steps[@items[id].first_blocker()..@items[id].end_of_steps()]
 }
 
-pub fn Legs.detour_hops(self, id: LegId) -> List<Hop> { @detour(id).map(step => step.hop) }
+pub fn Legs.detour_hops(self, id: LegId) -> List<Hop> {
+  claim result == @stage(id).detour
+
+  @detour(id).map(step => step.hop)
+}
 
 pub fn Legs.prefetch_detour(self, id: LegId) { @steps.prefetch(@items[id].first_step) }
 
@@ -387,6 +393,9 @@ pub inline fn Legs.join(edit self, id: LegId, seat: Seat) -> u32 {
   claim @holder(id, result) == seat
     and @keeps_seats_of(old self)
     and @differs_only_in_users(old self)
+  claim every other: LegId {
+    other == id or @has_users(other) == (old self).has_users(other)
+  }
 
   @users[id].join(seat)
 }
@@ -398,6 +407,10 @@ pub inline fn Legs.leave(edit self, id: LegId, ticket: u32) {
     every other: u32 {
       (leg, other) == (id, ticket) or @holder(leg, other) == (old self).holder(leg, other)
     }
+  }
+
+  claim every other: LegId {
+    other == id or @has_users(other) == (old self).has_users(other)
   }
 
   @users[id].leave(ticket)
@@ -448,6 +461,7 @@ pub fn Legs.follow_link_state(edit self, topology: Topology, ledger: Ledger, lin
   }
 
   claim @matches(topology, ledger) and @differs_only_in_flags(old self)
+  proved require topology.has_wires_of(@topology)
 
   [there, back] = link.hops()
   ids = @near(ledger, there) + @near(ledger, back)

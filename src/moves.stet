@@ -125,6 +125,7 @@ fn Backbone.begin_move(edit self, id: PathId, plan: [LegId]) {
   timer = @timers.set(reaches_destination, id, :install, waits)
 
   spec before = self
+  proof path_is_installed(@paths, @fabric, @topology, id.slot())
   proof path_is_seated(@paths, @legs, id.slot())
   edit path = @paths.at(id)
   @bookkeeper.change_extra(edit @ledger, @legs, path, plan, path.request.bandwidth)
@@ -136,6 +137,17 @@ fn Backbone.begin_move(edit self, id: PathId, plan: [LegId]) {
   path.set_replacement(Replacement { tunnel, timer })
   proof one_more_tunnel(smaller, added, path, @topology)
   proof others_stay_seated(before.paths, before.legs, @paths, @legs, id.slot())
+  proof rest_stays_installed(
+    smaller,
+    id.slot(),
+    before.fabric,
+    @fabric,
+    @legs,
+    [],
+    id.slot(),
+    @topology,
+  )
+  proof others_stay_installed(before.paths, before.fabric, @paths, @fabric, @legs, [], id.slot())
   proof others_stay_sure(before.paths, before.legs, @paths, @legs, id.slot())
   proof legs_stay_sure(old @legs, old @ledger, @legs, @ledger)
   proof others_stay_booked(before.paths, before.ledger, @paths, @ledger, @topology, id.slot())
@@ -158,6 +170,7 @@ fn Backbone.take_down(edit self, id: PathId, which: Unused) {
     and (which is not :replacement or path.replacement() is none)
 
   proof path_is_seated(@paths, @legs, id.slot())
+  proof path_is_installed(@paths, @fabric, @topology, id.slot())
   edit path = @paths.at(id)
   spec before = path
   tunnel = path.take_tunnel(which)
@@ -174,6 +187,17 @@ fn Backbone.take_down(edit self, id: PathId, which: Unused) {
   )
   proof others_stay_seated(old @paths, old @legs, @paths, @legs, id.slot())
   proof others_stay_booked(old @paths, old @ledger, @paths, @ledger, @topology, id.slot())
+  proof rest_stays_installed(
+    @paths.at(id),
+    id.slot(),
+    old @fabric,
+    @fabric,
+    @legs,
+    [tunnel],
+    id.slot(),
+    @topology,
+  )
+  proof others_stay_installed(old @paths, old @fabric, @paths, @fabric, @legs, [tunnel], id.slot())
   proof others_stay_sure(old @paths, old @legs, @paths, @legs, id.slot())
   proof legs_stay_sure(old @legs, old @ledger, @legs, @ledger)
 }
@@ -202,14 +226,45 @@ fn Backbone.abandon_move(edit self, id: PathId) {
 // Nothing can read a tunnel's actions until its source has the reply, so they're all written now,
 // when the probe will find them in the cache.
 fn Backbone.switch_over(edit self, id: PathId) {
-  replacement = @paths.at(id).replacement() else panic("only a move in progress switches over")
-  @fabric.install(@topology, @legs, replacement.tunnel)
   @count_packets(id)
 
-  empty_at = @clock + @legs.longest_transit(@paths.at(id).active.plan())
-  spec tunnels = @paths.at(id).tunnels()
-  @paths.at(id).switch_over(empty_at, @traffic.sent)
-  proof order_is_ignored(@paths.at(id), tunnels, @topology)
+  spec before = self
+  proof {
+    path_is_seated(@paths, @legs, id.slot())
+    path_is_installed(@paths, @fabric, @topology, id.slot())
+  }
+
+  edit path = @paths.at(id)
+  spec was = path
+  replacement = path.replacement() else panic("only a move in progress switches over")
+  @fabric.install(@topology, @legs, replacement.tunnel, proof_only(id.slot()))
+  proof rest_stays_installed(
+    was,
+    id.slot(),
+    before.fabric,
+    @fabric,
+    @legs,
+    [was.newest()],
+    id.slot(),
+    @topology,
+  )
+
+  empty_at = @clock + @legs.longest_transit(path.active.plan())
+  path.switch_over(empty_at, @traffic.sent)
+  proof order_is_ignored(path, was.tunnels(), @topology)
+  proof others_stay_seated(before.paths, @legs, @paths, @legs, id.slot())
+  proof others_stay_booked(before.paths, @ledger, @paths, @ledger, @topology, id.slot())
+  proof others_stay_sure(before.paths, @legs, @paths, @legs, id.slot())
+  proof others_stay_installed(
+    before.paths,
+    before.fabric,
+    @paths,
+    @fabric,
+    @legs,
+    [was.newest()],
+    id.slot(),
+  )
+
   @probe(id)
   @timers.set(empty_at, id, :retire)
   @report(id, :moved)

@@ -2,8 +2,8 @@
 
 part proofs/paths
 
-import ./fabric { Tunnel }
-import ./label_path { LabelPath, largest_load }
+import ./fabric { Fabric, Tunnel }
+import ./label_path { LabelPath, largest_load, rest_stays_installed }
 import ./ledger { Ledger, blockage_on }
 import ./legs { LegId, Legs }
 import ./topology { Hop, Link, Topology }
@@ -167,6 +167,41 @@ pub fn Paths.ranked(self, slots: [Slot]) -> List<PathId> {
   ranks.sort_by_int(rank => rank)
   ranks.dedup()
   ranks.map(rank => @id_in(@by_rank[rank]))
+}
+
+// Has the label tables follow a link's new state, for the paths that cross it.
+pub fn Paths.follow_link_state(
+  self,
+  crossing: [PathId],
+  edit fabric: Fabric,
+  topology: Topology,
+  legs: Legs,
+  link: Link,
+  before: ProofOnly<Topology>,
+) {
+  proved require fabric.matches(topology, legs)
+    and @are_seated(legs)
+    and @are_installed(fabric, before)
+  proved require topology.differs_only_in(link, before)
+    and are_distinct(crossing)
+    and @lists_those_crossing(crossing, link)
+  claim fabric.matches(topology, legs) and @are_installed(fabric, topology)
+
+  for at, id in crossing {
+    invariant fabric.differs_only_in_actions(old fabric)
+    invariant every slot: Slot {
+      is_waiting = any later in crossing[at..] { later.slot() == slot }
+      if @in_slot(slot) is some(path) {
+        path.is_installed(fabric, if is_waiting { before } else { topology }, slot)
+      }
+    }
+
+    spec earlier = fabric
+    proof path_is_seated(self, legs, id.slot())
+    @at(id).follow_link_state(edit fabric, topology, legs, link, proof_only(id.slot()), before)
+    proof others_are_left_alone(self, earlier, fabric, legs, @at(id).tunnels(), id.slot(), topology)
+    proof others_are_left_alone(self, earlier, fabric, legs, @at(id).tunnels(), id.slot(), before)
+  }
 }
 
 pub fn Paths.is_sure_of(self, id: PathId) -> Bool { @is_sure[id.slot()] }

@@ -6,6 +6,10 @@ pub fn Legs.route(self, plan: [LegId]) -> List<Hop> { plan.map(id => @items[id].
 
 // The source is at 0, and the destination at `plan.size`.
 pub fn Legs.router_at(self, topology: Topology, plan: [LegId], at: Size) -> Router {
+  claim if identical(@topology, topology) and at <= plan.size {
+    result == router_at(@stages_of(plan), topology, at)
+  }
+
   if at < plan.size { @items[plan[at]].source } else { topology.target(@items[plan[at - 1]].hop) }
 }
 

@@ -1,6 +1,6 @@
 // A leg as the claims see it, without the ids, cells and flags that make it quick.
 
-import ./topology { Hop, Link, Topology }
+import ./topology { Hop, Link, Router, Topology }
 
 // The detour is empty if there is none.
 pub spec data Stage { hop: Hop, detour: List<Hop> }
@@ -96,4 +96,10 @@ pub proof fn hops_are_loaded(route: [Stage], topology: Topology) {
   claim every stage in route {
     every cut: Link { load_of(route, topology, stage.hop, cut) >= 1 }
   }
+}
+
+// The source is at 0, and the destination at `route.size`.
+pub spec fn router_at(route: [Stage], topology: Topology, at: Int) -> Router {
+  if route.get(at) is some(stage) { return topology.source_of(stage.hop) }
+  if route.last() is some(stage) { topology.target_of(stage.hop) } else { Router(0) }
 }

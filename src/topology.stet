@@ -123,6 +123,20 @@ internal spec fn Topology.capacity_of(self, hop: Hop) -> Int {
   @cables.get(Int(hop.link()))?.capacity else 0
 }
 
+internal spec fn Topology.target_of(self, hop: Hop) -> Router {
+  @wires.get(Int(hop))?.target else Router(0)
+}
+
+internal spec fn Topology.source_of(self, hop: Hop) -> Router { @target_of(hop.opposite()) }
+
+// Whether the two differ at most in which links are down.
+internal spec fn Topology.has_wires_of(self, other: Topology) -> Bool { @wires == other.wires }
+
+// Whether every other link is up in both, or down in both.
+internal spec fn Topology.differs_only_in(self, link: Link, before: Topology) -> Bool {
+  every other: Link { other == link or @is_down(other) == before.is_down(other) }
+}
+
 internal spec fn Topology.is_down(self, link: Link) -> Bool {
   @cables.get(Int(link)) is some(cable) and not cable.is_up
 }

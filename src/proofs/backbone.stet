@@ -215,8 +215,10 @@ proof fn planning_is_harmless(before: Backbone, legs: Legs, ledger: Ledger) {
   require legs.keeps_used_of(before.legs), ledger.has_loads_of(before.ledger)
   claim before.paths.are_seated(legs) and before.paths.are_booked(before.topology, ledger, [])
   claim legs.are_rightly_sure(ledger) and before.paths.are_rightly_sure(legs, none)
+  claim before.fabric.has_detours_of(legs)
 
   all_stay_seated(before.paths, before.legs, legs)
+  detours_stay_installed(before.fabric, before.legs, legs)
   legs_stay_sure(before.legs, before.ledger, legs, ledger)
   others_stay_sure(before.paths, before.legs, before.paths, legs, 0)
 }

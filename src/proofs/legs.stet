@@ -70,6 +70,10 @@ pub spec fn Legs.is_plan(self, plan: [LegId]) -> Bool {
 
 pub spec fn Legs.holder(self, id: LegId, ticket: u32) -> Seat? { @users.get(id)?.holder(ticket) }
 
+pub spec fn Legs.has_users(self, id: LegId) -> Bool {
+  id < @users.size and not @users[id].is_empty()
+}
+
 pub spec fn Legs.are_in_use(self, ids: [LegId]) -> Bool {
   every id in ids {
     any ticket: u32 { @holder(id, ticket) is not none }
@@ -101,6 +105,9 @@ pub spec fn Legs.keeps_others_seats(self, before: Legs, slot: Slot) -> Bool {
 // Every ticket is still held, the legs in use are as sure as they were, and no other is newly sure.
 pub spec fn Legs.keeps_used_of(self, before: Legs) -> Bool {
   @keeps_seats_of(before)
+    and (every id: LegId {
+      if @has_users(id) { before.has_users(id) and @stage(id) == before.stage(id) }
+    })
     and (every id: LegId {
       if @is_sure_of(id) { before.is_sure_of(id) and @stage(id) == before.stage(id) }
     })

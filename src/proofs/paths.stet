@@ -56,6 +56,63 @@ pub proof fn others_stay_seated(
   claim after.are_seated(legs)
 }
 
+pub spec fn Paths.are_installed(self, fabric: Fabric, topology: Topology) -> Bool {
+  opaque
+  every slot: Slot {
+    if @in_slot(slot) is some(path) { path.is_installed(fabric, topology, slot) }
+  }
+}
+
+pub proof fn path_is_installed(paths: Paths, fabric: Fabric, topology: Topology, slot: Slot) {
+  require paths.are_installed(fabric, topology)
+  claim if paths.in_slot(slot) is some(path) { path.is_installed(fabric, topology, slot) }
+}
+
+proof fn others_are_left_alone(
+  paths: Paths,
+  before: Fabric,
+  after: Fabric,
+  legs: Legs,
+  changed: [Tunnel],
+  changed_slot: Slot,
+  topology: Topology,
+) {
+  require after.changes_only(changed, changed_slot, before),
+    after.has_detours_of(legs),
+    paths.are_seated(legs)
+  claim every slot: Slot {
+    if slot != changed_slot
+        and paths.in_slot(slot) is some(path)
+        and path.is_installed(before, topology, slot) {
+      path.is_installed(after, topology, slot)
+    }
+  } by {
+    path_is_seated(paths, legs, slot)
+    if paths.in_slot(slot) is some(path) {
+      rest_stays_installed(path, slot, before, after, legs, changed, changed_slot, topology)
+    }
+  }
+}
+
+pub proof fn others_stay_installed(
+  before: Paths,
+  old_fabric: Fabric,
+  after: Paths,
+  fabric: Fabric,
+  legs: Legs,
+  changed: [Tunnel],
+  slot: Slot,
+) {
+  require before.are_installed(old_fabric, legs.topology),
+    after.differs_only_at(slot, before),
+    after.are_seated(legs)
+  require fabric.changes_only(changed, slot, old_fabric), fabric.has_detours_of(legs)
+  require if after.in_slot(slot) is some(path) { path.is_installed(fabric, legs.topology, slot) }
+  claim after.are_installed(fabric, legs.topology)
+
+  others_are_left_alone(after, old_fabric, fabric, legs, changed, slot, legs.topology)
+}
+
 // A path is remembered as protected only while all its legs are.
 pub spec fn Paths.are_rightly_sure(self, legs: Legs, except: Slot?) -> Bool {
   opaque
