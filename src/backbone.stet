@@ -5,7 +5,10 @@ part cuts, moves, promises, recovery, reports, running, sending, proofs/backbone
 import bitset { BitSet }
 import ./bookings { Bookkeeper }
 import ./event { Event, EventKind }
-import ./fabric { Fabric, Tunnel, detours_stay_installed, ticket_among, tunnel_is_left_alone }
+import ./fabric {
+  Fabric, Progress, Tunnel, packet_moves_on, detours_stay_installed, ticket_among,
+  tunnel_is_left_alone,
+}
 import ./gate { Gate }
 import ./ledger { Ledger }
 import ./label_path {
@@ -20,7 +23,8 @@ import ./paths {
 }
 import ./planner { Planner, Request, detour_fits_for, detours_fit, hops_fit, is_fit, route_fits }
 import ./stage {
-  Stage, hops_are_loaded, is_simple_route, is_whole, load_of, load_of_whole_route, takes,
+  Stage, hops_are_loaded, hops_of, is_broken, is_simple_route, is_whole, load_of,
+  load_of_whole_route, takes,
 }
 import ./timers { Task, Timer, Timers }
 import ./topology { Bandwidth, Hop, Link, Router, Topology, TopologyError }

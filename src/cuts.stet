@@ -6,6 +6,14 @@ part of backbone
 // turn to their detours at once, and each source looks for a new route when the news reaches it.
 // Cutting a link that is down does nothing.
 pub fn Backbone.cut(edit self, link: Link) fails TopologyError {
+  // A cut moves no path by itself, and breaks none that was protected.
+  claim every slot: Slot {
+    if (old @paths).in_slot(slot) is some(path) and (old self).would_survive(path, link) {
+      identical(@paths.in_slot(slot), some(path))
+        and every tunnel in path.tunnels() { not is_broken(tunnel.route, @topology) }
+    }
+  }
+
   @topology.check_link(link)
   if not @topology.is_up(link) { return }
 
@@ -40,6 +48,7 @@ pub fn Backbone.repair(edit self, link: Link) fails TopologyError {
 // Returns the paths that cross the link.
 fn Backbone.set_link_state(edit self, link: Link, is_up: Bool) -> ignorable List<PathId> {
   proved require @topology.is_down(link) == is_up
+  claim @topology.differs_only_in(link, old @topology) and @paths.differs_only_in_flags(old @paths)
 
   @dispatch()
   loading = @paths_loading(link.hops())

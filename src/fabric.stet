@@ -1,11 +1,11 @@
 // The label tables of all the routers, and how a plan is written into them.
 
-part proofs/fabric
+part proofs/fabric, proofs/journey
 
-import ./forwarding { Action, Label, LabelStack, LabelTable }
+import ./forwarding { Action, Label, LabelStack, LabelTable, Verdict }
 import ./legs { LegId, Legs }
 import ./paths { Slot }
-import ./stage { Stage, is_simple_route, router_at }
+import ./stage { Stage, hops_of, is_simple_route, router_at }
 import ./topology { Hop, Link, Router, Topology }
 import ./users { Seat }
 
@@ -72,7 +72,11 @@ pub fn ticket_among(tunnels: [Tunnel], at: Size, id: LegId) -> u32? {
 }
 
 // The label that sends a packet into it, once it's installed.
-pub fn Tunnel.entrance(self) -> Label { @labels()[0] }
+pub fn Tunnel.entrance(self) -> Label {
+  claim result == @label_at(0)
+
+  @labels()[0]
+}
 
 pub fn Tunnel.prefetch(self) {
   for at in [0, @words.size / 2, @words.size - 1] { @words.prefetch(at) }
@@ -85,6 +89,13 @@ pub fn Fabric.new(topology: Topology) -> Fabric {
 
 // Forwards a packet that is in a tunnel, and returns none if this router delivers it.
 pub fn Fabric.next_hop(self, router: Router, edit stack: LabelStack) -> Hop? {
+  claim @forwards(
+    router,
+    (old stack).labels(),
+    if result is some(hop) { :send(hop) } else { :deliver },
+    stack.labels(),
+  )
+
   match @table_of(router).forward(edit stack) {
     :send(hop) => hop
     :deliver => none

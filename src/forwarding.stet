@@ -200,7 +200,7 @@ pub fn LabelTable.forward(self, edit stack: LabelStack) -> Verdict {
 }
 
 // The plain version of `forward`, on a list of labels.
-spec fn LabelTable.obeys(self, before: [u32], verdict: Verdict, after: [u32]) -> Bool {
+pub spec fn LabelTable.obeys(self, before: [u32], verdict: Verdict, after: [u32]) -> Bool {
   top = before.first() else return verdict is :drop and after == before
   match @action(top) {
     :swap(hop, next) => verdict == :send(hop) and after == [next] + before[1..]

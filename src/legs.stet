@@ -5,7 +5,7 @@ part plan, proofs/legs
 
 import ./ledger { Layout, Ledger, Step, step_is_unique }
 import ./paths { Slot }
-import ./stage { Stage, is_broken, is_whole, load_of, router_at }
+import ./stage { Stage, is_broken, hops_of, is_whole, load_of, router_at }
 import ./topology { Hop, Link, Router, Topology }
 import ./users { Seat, Users }
 
@@ -57,9 +57,9 @@ pub type Legs {
   claim @users.size == @items.size and @stages.size == @items.size and @items.size <= no_leg
   claim @opened.size == @items.size and @chains.size == @first_over.size
 
-  // No detour uses the link that it protects.
+  // Each detour joins the ends of its hop, and never uses the link that it protects.
   claim every id, leg in @items { leg.spells(@stages[id], @opened[id], @steps) }
-  claim every stage in @stages { stage.is_simple() }
+  claim every stage in @stages { stage.is_simple() and stage.joins_up(@topology) }
 
   claim every leg in @items { leg.source == @topology.source_of(leg.hop) }
 
@@ -210,7 +210,7 @@ pub fn Legs.put(
   detour: [Hop],
   blockers: [Hop],
 ) -> LegId {
-  proved require @matches(topology, ledger)
+  proved require @matches(topology, ledger) and Stage { hop, detour }.joins_up(topology)
   claim @matches(topology, ledger) and @keeps_all_of(old self)
   claim @has(result) and @stage(result) == Stage { hop, detour }
   claim ledger.has_loads_of(old ledger)
@@ -221,31 +221,73 @@ pub fn Legs.put(
   id = known else @add(topology, hop, detour)
 
   prove @is_wired_to(ledger)
+  @set_steps(topology, edit ledger, id, detour, blockers)
+  id
+}
+
+// Only a leg that was just added can be given a new detour.
+fn Legs.set_steps(
+  edit self,
+  topology: Topology,
+  edit ledger: Ledger,
+  id: LegId,
+  detour: [Hop],
+  blockers: [Hop],
+) {
+  spec stage = Stage { hop: (old self).stage(id).hop, detour }
+  proved require @matches(topology, ledger)
+    and @has(id)
+    and stage.is_simple()
+    and stage.joins_up(topology)
+  proved require @stage(id) == stage or not @is_sure_of(id)
+  claim @matches(topology, ledger) and ledger.has_loads_of(old ledger)
+  claim @stages == (old @stages).with_item_at(id, stage)
+    and @chains == old @chains
+    and identical(@users, old @users)
+  claim every each: LegId { @is_sure_of(each) == (old self).is_sure_of(each) }
+
   first_step = u32(@steps.size)
-  hops = detour + blockers
-  for at, step in hops {
-    invariant @steps.size == first_step + at
-    invariant every done in 0..at { @steps[first_step + done].hop == hops[done] }
-    invariant has_cells(@stages, @opened, ledger.layout())
-    invariant every each in @steps[first_step..] { ledger.guards(each, hop.link()) }
-    invariant every each: Step {
-      ledger.openings(each) == openings(@opened, each) + @steps[first_step..].count_of(each)
-    }
-
-    @steps.push(ledger.open_step(step, hop.link()))
-  }
-
+  open_steps(edit @steps, edit ledger, detour + blockers, @items[id].hop.link())
+  spec opened = @steps[first_step..]
+  prove every at, hop in detour { opened[at].hop == hop }
+  prove has_cells(@stages, @opened, ledger.layout()) by { steps_are_counted(@opened) }
   @close_steps(edit ledger, id)
 
   edit leg = @items[id]
   (leg.first_step, leg.detour_size) = (first_step, u32(detour.size))
   leg.blocker_count = u32(blockers.size)
-  @stages = proof_only(@stages.with_item_at(id, Stage { hop, detour }))
-  @opened = proof_only(@opened.with_item_at(id, @steps[first_step..]))
+  @stages = proof_only(@stages.with_item_at(id, stage))
+  @opened = proof_only(@opened.with_item_at(id, opened))
+  prove leg.spells(stage, opened, @steps)
+  prove @steps[first_step..first_step + detour.size].map(step => step.hop) == detour
   leg.note_link_states(topology, @steps)
   prove every step: Step { ledger.openings(step) == openings(@opened, step) }
   prove has_cells(@stages, @opened, ledger.layout()) by { steps_are_counted(@opened) }
-  id
+}
+
+// Opens a step on each of these hops, and adds those to `steps`.
+fn open_steps(edit steps: List<Step>, edit ledger: Ledger, hops: [Hop], guarded: Link) {
+  spec first = old steps.size
+  claim (old steps).is_prefix_of(steps) and steps.size == first + hops.size
+  claim every at, step in steps[first..] { step.hop == hops[at] and ledger.guards(step, guarded) }
+  claim ledger.keeps_steps_of(old ledger) and ledger.has_loads_of(old ledger)
+  claim every step: Step {
+    ledger.openings(step) == (old ledger).openings(step) + steps[first..].count_of(step)
+  }
+
+  for done, hop in hops {
+    invariant (old steps).is_prefix_of(steps) and steps.size == first + done
+    invariant every at, step in steps[first..] {
+      step.hop == hops[at] and ledger.guards(step, guarded)
+    }
+
+    invariant ledger.keeps_steps_of(old ledger) and ledger.has_loads_of(old ledger)
+    invariant every step: Step {
+      ledger.openings(step) == (old ledger).openings(step) + steps[first..].count_of(step)
+    }
+
+    steps.push(ledger.open_step(hop, guarded))
+  }
 }
 
 fn is_simple(hop: Hop, detour: [Hop]) -> Bool {
@@ -319,10 +361,23 @@ fn Legs.close_steps(self, edit ledger: Ledger, id: LegId) {
 }
 
 fn Leg.note_link_states(edit self, topology: Topology, steps: [Step]) {
+  spec stage = Stage {
+    hop: old @hop,
+    detour: steps[old @first_step..old @first_step + old @detour_size].map(step => step.hop),
+  }
+
+  claim old @first_step + old @detour_size <= steps.size
+    and self == Leg {
+      ..old self,
+      is_cut: stage.is_cut(topology),
+      has_whole_detour: stage.has_whole_detour(topology),
+      is_sure: old @is_sure and stage.has_whole_detour(topology),
+    }
+
   is_detour_up = steps[@first_step..@first_blocker()].all(step => topology.is_up(step.hop.link()))
   @is_cut = not topology.is_up(@hop.link())
   @has_whole_detour = @has_detour() and is_detour_up
-  @is_sure = @is_sure and is_detour_up
+  @is_sure = @is_sure and @has_whole_detour
 }
 
 // Drops the legs that no tunnel uses, if steps have piled up. Any plan that isn't a tunnel's is
@@ -480,6 +535,10 @@ pub fn Legs.follow_link_state(edit self, topology: Topology, ledger: Ledger, lin
       }
     }
 
+    prove id >= @items.size
+      or @steps[@items[id].first_step..@items[id].first_step + @items[id].detour_size].map(
+        step => step.hop
+      ) == @stages[id].detour
     @items[id].note_link_states(topology, @steps)
   }
 

@@ -28,12 +28,22 @@ pub fn Backbone.move_to(edit self, id: PathId, links: [Link]) fails Refusal | To
 }
 
 fn Backbone.route_over(self, links: [Link], request: Request) -> List<Hop> {
+  claim if succeeds and request.source != request.destination {
+    @topology.is_way(result, request.source, request.destination)
+  }
+
   claim if succeeds {
     every hop in result { not @topology.is_down(hop.link()) }
   }
 
   var router = request.source, visited = Set.of([router]), route = List<Hop>()
   for link in links {
+    invariant if route.size == 0 {
+      router == request.source
+    } else {
+      @topology.is_way(route, request.source, router)
+    }
+
     hop = @hop_from(router, link)
     if not @topology.is_up(link) { fail Refusal.link_down(link) }
 
@@ -77,6 +87,8 @@ fn Backbone.best_plan(edit self, id: PathId) -> List<LegId>? {
 
 fn Backbone.plan_along(edit self, id: PathId, route: [Hop]) -> List<LegId> {
   proved require every hop in route { not @topology.is_down(hop.link()) and @could_cross(id, hop) }
+  proved require @paths.in_slot(id.slot()) is some(path)
+    and @topology.is_way(route, path.request.source, path.request.destination)
   claim @could_move(id, result)
   claim @is_unchanged_from(old self)
 

@@ -2,7 +2,11 @@
 
 part of legs
 
-pub fn Legs.route(self, plan: [LegId]) -> List<Hop> { plan.map(id => @items[id].hop) }
+pub fn Legs.route(self, plan: [LegId]) -> List<Hop> {
+  claim result == hops_of(@stages_of(plan))
+
+  plan.map(id => @items[id].hop)
+}
 
 // The source is at 0, and the destination at `plan.size`.
 pub fn Legs.router_at(self, topology: Topology, plan: [LegId], at: Size) -> Router {

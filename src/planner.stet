@@ -5,10 +5,15 @@ part proofs/planner
 import ./ledger { Ledger, Step }
 import ./legs { LegId, Legs, detour_is_open }
 import ./search { Search }
-import ./stage { Stage, is_simple_route, is_whole, load_of, load_of_whole_route, takes }
+import ./stage { Stage, hops_of, is_simple_route, is_whole, load_of, load_of_whole_route, takes }
 import ./topology { Bandwidth, Hop, Link, Router, Topology }
 
 pub data Request { source: Router, destination: Router, bandwidth: Bandwidth }
+  where source != destination
+
+pub spec fn Request.is_met_by(self, route: [Stage], topology: Topology) -> Bool {
+  topology.is_way(hops_of(route), @source, @destination)
+}
 
 pub type Planner {
   search: Search,
@@ -43,7 +48,7 @@ pub fn Planner.plan(
   claim legs.matches(topology, ledger) and legs.keeps_used_of(old legs)
   claim ledger.has_loads_of(old ledger)
   claim if result is some(plan) {
-    is_fit(legs, plan, (old legs).stages_of(held), ledger, request.bandwidth)
+    is_fit(legs, plan, (old legs).stages_of(held), ledger, request)
   }
 
   legs.tidy(edit ledger)
@@ -61,17 +66,18 @@ pub fn Planner.plan(
   var route = @route.take(), best: List<LegId>? = none, unguarded = List<Hop>()
   while @find_route(ledger, request, crowded, unguarded, edit route) {
     invariant legs.keeps_used_of(old legs) and ledger.has_loads_of(old ledger)
-    invariant if best is some(plan) { is_fit(legs, plan, held_route, ledger, request.bandwidth) }
+    invariant if best is some(plan) { is_fit(legs, plan, held_route, ledger, request) }
 
-    if not route.all(hop => ledger.has_room(hop, request.bandwidth) or crowded.has(hop)) {
-      panic("a search takes only the hops that it may")
+    if not topology.leads(route, request.source, request.destination)
+        or not route.all(hop => ledger.has_room(hop, request.bandwidth) or crowded.has(hop)) {
+      search_went_wrong()
     }
 
     spec (old_legs, old_ledger) = (legs, ledger)
     plan = @guard_route(topology, edit ledger, edit legs, route, request.bandwidth)
-    prove is_fit(legs, plan, held_route, ledger, request.bandwidth)
+    prove is_fit(legs, plan, held_route, ledger, request)
     proof if best is some(earlier) {
-      stays_fit(old_legs, old_ledger, legs, ledger, earlier, held_route, request.bandwidth)
+      stays_fit(old_legs, old_ledger, legs, ledger, earlier, held_route, request)
     }
 
     if not legs.lacks_a_detour(plan) {
@@ -131,7 +137,7 @@ pub fn Planner.add_detours(
   proved require legs.matches(topology, ledger)
   claim legs.matches(topology, ledger) and legs.keeps_used_of(old legs)
   claim ledger.has_loads_of(old ledger)
-  claim legs.is_plan(result) and legs.stages_of(result).map(stage => stage.hop) == route
+  claim legs.is_plan(result) and hops_of(legs.stages_of(result)) == route
   claim detours_fit(legs.stages_of(result), ledger, bandwidth)
 
   legs.tidy(edit ledger)
@@ -224,7 +230,7 @@ fn Planner.guard_route(
   proved require legs.matches(topology, ledger)
   claim legs.matches(topology, ledger) and legs.keeps_all_of(old legs)
   claim ledger.has_loads_of(old ledger)
-  claim legs.is_plan(result) and legs.stages_of(result).map(stage => stage.hop) == route
+  claim legs.is_plan(result) and hops_of(legs.stages_of(result)) == route
   claim detours_fit(legs.stages_of(result), ledger, bandwidth)
 
   for at, hop in route {
@@ -311,11 +317,21 @@ fn Planner.search_for_detour(
     ledger.has_room_if_cut(step, need(@is_on_route, step, bandwidth))
   })
 
-  if not @detour.all(step => ledger.has_room_if_cut(step, need(@is_on_route, step, bandwidth))) {
-    panic("a search takes only the hops that it may")
+  joins_up =
+    @detour.is_empty() or topology.leads(@detour, topology.source(hop), topology.target(hop))
+  if not joins_up
+      or not @detour.all(
+        step => ledger.has_room_if_cut(step, need(@is_on_route, step, bandwidth))
+      ) {
+    search_went_wrong()
   }
 
   legs.put(topology, edit ledger, hop, @detour, @blockers)
+}
+
+// The search isn't proved, so each of its answers is checked.
+fn search_went_wrong() -> never {
+  panic("a search leads to its goal, over only the hops that it may take")
 }
 
 // How long a message takes from the nearer end of a link to each router, or none if it can't get

@@ -55,6 +55,7 @@ fn Backbone.restore_detours(edit self, id: PathId) {
 
   path = @paths.at(id)
   current = path.newest_plan()
+  proof path_is_installed(@paths, @fabric, @topology, id.slot())
   proof {
     path_is_seated(@paths, @legs, id.slot())
     own_hops_can_be_crossed(path, @topology, @ledger)
@@ -70,6 +71,7 @@ fn Backbone.restore_detours(edit self, id: PathId) {
     renewed =
       @planner.renew_detours(@topology, edit @ledger, edit @legs, current, path.request.bandwidth)
     proof planning_is_harmless(old self, @legs, @ledger)
+    prove hops_of(@legs.stages_of(renewed)) == hops_of(path.active.route)
     proof renewed_route_can_be_taken(path, @legs.stages_of(renewed), @topology, old @ledger)
     renewed
   }

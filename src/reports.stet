@@ -55,12 +55,46 @@ pub fn Backbone.route(self, id: PathId) -> List<Leg> fails Refusal {
 
 // Follows the label tables as they are now, to the destination or to a link that is down.
 pub fn Backbone.traceroute(self, id: PathId) -> List<Visit> fails Refusal {
+  // Unless the path is broken, the tables take a packet to its destination, and it leaves there
+  // with no labels.
+  claim if succeeds
+      and @paths.in_slot(id.slot()) is some(path)
+      and not is_broken(path.active.route, @topology) {
+    result.last() is some(last)
+      and last.router == path.request.destination
+      and last.link is none
+      and last.labels.size == 0
+  }
+
   path = @path(id)
   var router = path.request.source
   var stack = LabelStack.of(path.active.entrance())
   var visits = List<Visit>()
+  spec route = path.active.route
+  spec var progress = Progress { legs: 0, steps: 0 }
+  proof {
+    path_is_seated(@paths, @legs, id.slot())
+    path_is_installed(@paths, @fabric, @topology, id.slot())
+  }
+
   loop {
+    invariant @fabric.is_at(path.active, progress, router, stack.labels())
+    invariant progress.steps == 0 or route[progress.legs].is_cut(@topology)
+
+    spec labels = stack.labels()
     next = @fabric.next_hop(router, edit stack)
+    proof packet_moves_on(
+      @fabric,
+      @legs,
+      path.active,
+      path.request.destination,
+      progress,
+      router,
+      labels,
+      if next is some(hop) { :send(hop) } else { :deliver },
+      stack.labels(),
+    )
+    spec progress = progress.next(route, @topology)
     visits.push(Visit { router, labels: stack.list(), link: next.map(hop => hop.link()) })
     hop = next else return visits
     if not @topology.is_up(hop.link()) { return visits }
@@ -92,7 +126,9 @@ pub fn Backbone.labels_in_use(self, router: Router) -> Int fails TopologyError {
 }
 
 fn Backbone.hop_from(self, router: Router, link: Link) -> Hop {
-  claim if succeeds { result.link() == link }
+  claim if succeeds {
+    result.link() == link and @topology.source_of(result) == router
+  }
 
   @topology.check_link(link)
   @topology.hop_from(router, link) else fail Refusal.link_not_at(link, router)

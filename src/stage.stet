@@ -12,6 +12,11 @@ pub spec fn Stage.is_simple(self) -> Bool {
   }
 }
 
+// Whether its detour, if it has one, leads from one end of its hop to the other.
+pub spec fn Stage.joins_up(self, topology: Topology) -> Bool {
+  @detour.size == 0 or topology.is_way(@detour, topology.source_of(@hop), topology.target_of(@hop))
+}
+
 pub spec fn Stage.is_cut(self, topology: Topology) -> Bool { topology.is_down(@hop.link()) }
 
 pub spec fn Stage.has_whole_detour(self, topology: Topology) -> Bool {
@@ -64,6 +69,8 @@ pub proof fn load_splits(route: [Stage], topology: Topology, hop: Hop, cut: Link
     detour_crosses_once(last, hop)
   }
 }
+
+pub spec fn hops_of(route: [Stage]) -> [Hop] { route.map(stage => stage.hop) }
 
 pub spec fn takes(route: [Stage], hop: Hop) -> Bool {
   any stage in route { stage.hop == hop }

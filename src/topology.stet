@@ -113,6 +113,28 @@ internal fn Topology.delay_along(self, hops: [Hop]) -> Duration {
   total
 }
 
+// Whether there are some hops, and they lead from one router to the other.
+internal spec fn Topology.is_way(self, hops: [Hop], from: Router, to: Router) -> Bool {
+  hops.size > 0
+    and @source_of(hops[0]) == from
+    and @target_of(hops[hops.size - 1]) == to
+    and every at in 1..hops.size { @target_of(hops[at - 1]) == @source_of(hops[at]) }
+}
+
+internal fn Topology.leads(self, hops: [Hop], from: Router, to: Router) -> Bool {
+  claim result == @is_way(hops, from, to)
+
+  var router = from
+  for at, hop in hops {
+    invariant if at == 0 { router == from } else { @is_way(hops[..at], from, router) }
+
+    if @source(hop) != router { return false }
+    router = @target(hop)
+  }
+
+  not hops.is_empty() and router == to
+}
+
 internal fn Topology.has_instant_link(self) -> Bool { @wires.any(wire => wire.delay == 0s) }
 
 pub fn Topology.capacity(self, link: Link) -> Bandwidth { @cables[Int(link)].capacity }
@@ -134,7 +156,8 @@ internal spec fn Topology.has_wires_of(self, other: Topology) -> Bool { @wires =
 
 // Whether every other link is up in both, or down in both.
 internal spec fn Topology.differs_only_in(self, link: Link, before: Topology) -> Bool {
-  every other: Link { other == link or @is_down(other) == before.is_down(other) }
+  @has_wires_of(before)
+    and every other: Link { other == link or @is_down(other) == before.is_down(other) }
 }
 
 internal spec fn Topology.is_down(self, link: Link) -> Bool {

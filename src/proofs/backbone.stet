@@ -37,6 +37,7 @@ spec fn Backbone.could_move(self, id: PathId, plan: [LegId]) -> Bool {
   @legs.is_plan(plan)
     and @paths.in_slot(id.slot()) is some(path)
     and could_take(path, @legs.stages_of(plan), @topology, @ledger)
+    and path.request.is_met_by(@legs.stages_of(plan), @topology)
 }
 
 // Whether `others` is the ledger with this path canceled.

@@ -75,7 +75,7 @@ spec fn are_new(spots: [Spot], tables: [LabelTable], before: [LabelTable]) -> Bo
   }
 }
 
-spec fn Tunnel.label_at(self, at: Int) -> u32 { @words.get(2 * @route.size + at) else 0 }
+pub spec fn Tunnel.label_at(self, at: Int) -> u32 { @words.get(2 * @route.size + at) else 0 }
 
 spec fn Tunnel.spot(self, topology: Topology, at: Int) -> Spot {
   Spot { router: router_at(@route, topology, at), label: @label_at(at) }

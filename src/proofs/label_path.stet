@@ -126,9 +126,15 @@ pub spec fn LabelPath.has_distinct_tunnels(self) -> Bool {
   }
 }
 
-// Each of its tunnels has labels of its own, and each that may have packets is fully installed.
+pub spec fn LabelPath.leads_to_its_destination(self, topology: Topology) -> Bool {
+  every tunnel in @tunnels() { @request.is_met_by(tunnel.route, topology) }
+}
+
+// Each of its tunnels leads to its destination and has labels of its own, and each that may have
+// packets is fully installed.
 pub spec fn LabelPath.is_installed(self, fabric: Fabric, topology: Topology, slot: Slot) -> Bool {
   @has_distinct_tunnels()
+    and @leads_to_its_destination(topology)
     and (every tunnel in @tunnels() { fabric.holds(tunnel, slot) })
     and every tunnel in @carrying() { fabric.has_installed(tunnel, topology) }
 }

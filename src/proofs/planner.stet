@@ -7,10 +7,11 @@ pub spec fn is_fit(
   plan: [LegId],
   held: [Stage],
   ledger: Ledger,
-  bandwidth: Int,
+  request: Request,
 ) -> Bool {
-  route = legs.stages_of(plan)
+  (route, bandwidth) = (legs.stages_of(plan), request.bandwidth)
   legs.is_plan(plan)
+    and request.is_met_by(route, legs.topology)
     and hops_fit(route, held, legs.topology, ledger, bandwidth)
     and detours_fit(route, ledger, bandwidth)
 }
@@ -58,12 +59,12 @@ proof fn stays_fit(
   ledger: Ledger,
   plan: [LegId],
   held: [Stage],
-  bandwidth: Int,
+  request: Request,
 ) {
-  require is_fit(old_legs, plan, held, old_ledger, bandwidth),
+  require is_fit(old_legs, plan, held, old_ledger, request),
     identical(legs.topology, old_legs.topology)
   require legs.keeps_all_of(old_legs), ledger.has_loads_of(old_ledger)
-  claim is_fit(legs, plan, held, ledger, bandwidth)
+  claim is_fit(legs, plan, held, ledger, request)
 
   prove legs.stages_of(plan) == old_legs.stages_of(plan)
 }
