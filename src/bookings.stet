@@ -153,8 +153,9 @@ fn Bookkeeper.survey(edit self, edit ledger: Ledger, legs: Legs, path: LabelPath
     }
   }
 
-  @need.clear()
-  for at in 0..path.tunnel_count() {
+  @need.start(proof_only(ledger), legs, path.active.plan())
+  prove path.tunnels()[..1] == [path.active]
+  for at in 1..path.tunnel_count() {
     invariant ledger.has_loads_of(old ledger)
       and ledger.has_steps_of(old ledger)
       and @need.is_open_in(ledger.layout())

@@ -32,13 +32,19 @@ pub spec fn Need.load(self, layout: Layout, hop: Hop, cut: Link) -> Int {
 
 pub spec fn Need.is_open_in(self, layout: Layout) -> Bool { layout.has_open(@standby.steps) }
 
-pub spec fn Need.is_empty(self) -> Bool { @working.hops.size == 0 and @standby.steps.size == 0 }
+// Forgets what it had, and covers just this plan.
+pub fn Need.start(edit self, ledger: ProofOnly<Ledger>, legs: Legs, plan: [LegId]) {
+  proved require legs.is_wired_to(ledger) and legs.is_plan(plan)
+  claim @is_open_in(ledger.layout())
+  claim every hop: Hop {
+    every cut: Link {
+      @load(ledger.layout(), hop, cut) == legs.load_of(plan, hop, cut)
+    }
+  }
 
-pub fn Need.clear(edit self) {
-  claim @is_empty()
-
-  @working.clear()
+  list_loads(legs, ledger, plan, edit @working, edit @steps)
   @standby.clear()
+  _ = @standby.add_all(proof_only(ledger.layout()), @steps)
 }
 
 // Books this much for all of it, or cancels that if the amount is negative.
