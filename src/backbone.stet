@@ -5,10 +5,7 @@ part cuts, moves, promises, recovery, reports, running, sending, proofs/backbone
 import bitset { BitSet }
 import ./bookings { Bookkeeper }
 import ./event { Event, EventKind }
-import ./fabric {
-  Fabric, Progress, Tunnel, packet_moves_on, detours_stay_installed, ticket_among,
-  tunnel_is_left_alone,
-}
+import ./fabric { Fabric, Progress, Tunnel, detours_stay_installed, packet_moves_on }
 import ./gate { Gate }
 import ./ledger { Ledger }
 import ./label_path {
@@ -17,11 +14,11 @@ import ./label_path {
 }
 import ./legs { LegId, Legs, are_all_safe, is_safe, legs_stay_sure }
 import ./paths {
-  PathId, Paths, Slot, all_stay_seated, are_distinct, others_need_the_same, others_stay_booked,
-  others_stay_seated, path_is_seated, down_hops_are_full, doubting_is_enough, others_stay_sure,
-  others_stay_installed, path_is_installed,
+  PathId, Paths, Slot, all_stay_seated, are_distinct, doubting_is_enough, down_hops_are_full,
+  others_need_the_same, others_stay_booked, others_stay_installed, others_stay_seated,
+  others_stay_sure, path_is_installed, path_is_seated,
 }
-import ./planner { Planner, Request, detour_fits_for, detours_fit, hops_fit, is_fit, route_fits }
+import ./planner { Planner, Request, detour_fits_for, detours_fit, hops_fit, route_fits }
 import ./stage {
   Stage, hops_are_loaded, hops_of, is_broken, is_simple_route, is_whole, load_of,
   load_of_whole_route, takes,
@@ -72,10 +69,18 @@ pub type Backbone {
   last_event_count: Int = 0,
   events: List<Event> = [],  // Those that the caller hasn't been given yet.
 }
+  // Each leg has its cells in the ledger, and lists every path that takes it.
   claim @legs.matches(@topology, @ledger)
   claim @paths.are_seated(@legs)
+
+  // On each hop and under each cut, the ledger has just what all the paths need.
   claim @paths.are_booked(@topology, @ledger, canceled: [])
+
+  // A leg or a path is remembered as protected only while it is.
   claim @legs.are_rightly_sure(@ledger) and @paths.are_rightly_sure(@legs, except: none)
+
+  // Each tunnel has labels of its own. The one that a path sends on, and any that it has moved off,
+  // are fully installed, with their detours.
   claim @fabric.matches(@topology, @legs) and @paths.are_installed(@fabric, @topology)
 
   // Only a cut or a repair can take a hop over its capacity, under any one more cut.
@@ -125,18 +130,8 @@ pub fn Backbone.reserve(
   @gates.grow_to(Int(id.slot()) + 1, Gate.new(destination))
   @gates[id.slot()] = Gate.new(destination)
   @bookkeeper.book(edit @ledger, @legs, @paths.at(id))
-  proof others_stay_seated(before.paths, before.legs, @paths, @legs, id.slot())
-  proof others_stay_installed(
-    before.paths,
-    before.fabric,
-    @paths,
-    @fabric,
-    @legs,
-    [@paths.at(id).active],
-    id.slot(),
-  )
-  proof others_stay_sure(before.paths, before.legs, @paths, @legs, id.slot())
   proof legs_stay_sure(before.legs, before.ledger, @legs, @ledger)
+  proof rest_stays_sound(before, @paths, @legs, @fabric, id, @paths.at(id).tunnels())
   @paths.review(id, edit @legs, @ledger)
   @probe(id)
   id
@@ -164,42 +159,14 @@ pub fn Backbone.release(edit self, id: PathId) fails Refusal {
 
 fn Backbone.forget(edit self, id: PathId) {
   @count_packets(id)
-  proof path_is_seated(@paths, @legs, id.slot())
+  proof path_is_sound(self, id)
   @bookkeeper.cancel(edit @ledger, @legs, @paths.at(id))
 
-  proof path_is_installed(@paths, @fabric, @topology, id.slot())
   tunnels = @paths.remove(id).list_tunnels()
-  for n, tunnel in tunnels {
-    invariant @paths.are_seated(@legs)
-    invariant every later in tunnels[n..] {
-      later.is_seated(@legs, id.slot()) and @fabric.holds(later, id.slot())
-    }
-
-    invariant @fabric.matches(@topology, @legs) and @paths.are_installed(@fabric, @topology)
-
-    spec (old_fabric, old_legs) = (@fabric, @legs)
-    @fabric.remove(
-      @topology,
-      edit @legs,
-      tunnel,
-      proof_only(id.slot()),
-      proof_only(tunnels[n + 1..]),
-      (at, leg) => ticket_among(tunnels[n + 1..], at, leg),
-    )
-    proof others_stay_seated(@paths, old_legs, @paths, @legs, id.slot())
-    proof others_stay_installed(@paths, old_fabric, @paths, @fabric, @legs, [tunnel], id.slot())
-    prove every later in tunnels[n + 1..] { @fabric.holds(later, id.slot()) } by {
-      tunnel_is_left_alone(
-        old_fabric,
-        @fabric,
-        @legs,
-        [tunnel],
-        id.slot(),
-        later,
-        id.slot(),
-        @topology,
-      )
-    }
+  @fabric.remove_all(@topology, edit @legs, tunnels, proof_only(id.slot()))
+  proof {
+    others_stay_seated(old @paths, old @legs, @paths, @legs, id.slot())
+    others_stay_installed(old @paths, old @fabric, @paths, @fabric, @legs, tunnels, id.slot())
   }
 }
 

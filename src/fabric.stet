@@ -61,7 +61,7 @@ pub fn Tunnel.ticket_for(self, at: Size, id: LegId) -> u32? {
   if @plan().get(at) == id { @tickets()[at] } else { none }
 }
 
-pub fn ticket_among(tunnels: [Tunnel], at: Size, id: LegId) -> u32? {
+fn ticket_among(tunnels: [Tunnel], at: Size, id: LegId) -> u32? {
   claim is_ticket_among(tunnels, at, id, result)
 
   for tunnel in tunnels {
@@ -292,18 +292,9 @@ pub fn Fabric.remove(
   claim every other in others { other.is_seated(legs, owner) }
   proved require @matches(topology, legs) and @holds(tunnel, owner)
   claim @matches(topology, legs) and @changes_only([tunnel], owner, old self)
+  claim (old self).keeps_detours_of(self)
 
-  for at, label in tunnel.labels() {
-    invariant @matches(topology, legs)
-      and @changes_only([tunnel], owner, old self)
-      and identical(@bypasses, old @bypasses)
-    invariant every k in at..=tunnel.route.size {
-      @owners.get(tunnel.spot(@topology, k)) == Owner.tunnel(owner, tunnel, k)
-    }
-
-    @release(legs.router_at(topology, tunnel.plan(), at), label)
-  }
-
+  @release_labels(topology, legs, tunnel, owner)
   for at, id in tunnel.plan() {
     invariant legs.differs_only_in_users(old legs)
     invariant legs.keeps_others_seats(old legs, owner)
@@ -315,12 +306,86 @@ pub fn Fabric.remove(
       legs.holder(tunnel.legs()[k], tunnel.ticket_at(k)) == Seat { slot: owner, at: k }
     }
 
-    if shared_ticket(at, id) is not none { continue }
+    if shared_ticket(at, id) is none { @leave_leg(topology, edit legs, id, tunnel.tickets()[at]) }
+  }
+}
 
-    legs.leave(id, tunnel.tickets()[at])
-    if not legs.is_used(id) and legs.at(id).has_detour() {
-      @leave_bypass(topology, legs.detour_hops(id), proof_only(id))
+inline fn Fabric.release_labels(
+  edit self,
+  topology: Topology,
+  legs: Legs,
+  tunnel: Tunnel,
+  owner: ProofOnly<Slot>,
+) {
+  proved require @matches(topology, legs)
+    and tunnel.is_seated(legs, owner)
+    and @holds(tunnel, owner)
+  claim @matches(topology, legs)
+    and @changes_only([tunnel], owner, old self)
+    and identical(@bypasses, old @bypasses)
+
+  for at, label in tunnel.labels() {
+    invariant @matches(topology, legs)
+      and @changes_only([tunnel], owner, old self)
+      and identical(@bypasses, old @bypasses)
+    invariant every k in at..=tunnel.route.size {
+      @owners.get(tunnel.spot(@topology, k)) == Owner.tunnel(owner, tunnel, k)
     }
+
+    @release(legs.router_at(topology, tunnel.plan(), at), label)
+  }
+}
+
+inline fn Fabric.leave_leg(edit self, topology: Topology, edit legs: Legs, id: LegId, ticket: u32) {
+  proved require @matches(topology, legs) and legs.holder(id, ticket) is not none
+  claim @matches(topology, legs)
+    and @changes_only([], 0, old self)
+    and (old self).keeps_detours_of(self)
+  claim legs.differs_only_in_users(old legs)
+  claim every leg: LegId {
+    every other: u32 {
+      (leg, other) == (id, ticket) or legs.holder(leg, other) == (old legs).holder(leg, other)
+    }
+  }
+
+  legs.leave(id, ticket)
+  if not legs.is_used(id) and legs.at(id).has_detour() {
+    @leave_bypass(topology, legs.detour_hops(id), proof_only(id))
+  }
+}
+
+// Like `remove`, for all of a path's tunnels.
+pub fn Fabric.remove_all(
+  edit self,
+  topology: Topology,
+  edit legs: Legs,
+  tunnels: [Tunnel],
+  owner: ProofOnly<Slot>,
+) {
+  proved require @matches(topology, legs) and every j, tunnel in tunnels {
+    tunnel.is_seated(legs, owner)
+      and @holds(tunnel, owner)
+      and every i in 0..j { tunnels[i] != tunnel }
+  }
+
+  claim legs.differs_only_in_users(old legs) and legs.keeps_others_seats(old legs, owner)
+  claim @matches(topology, legs) and @changes_only(tunnels, owner, old self)
+
+  for n, tunnel in tunnels {
+    invariant legs.differs_only_in_users(old legs) and legs.keeps_others_seats(old legs, owner)
+    invariant @matches(topology, legs) and @changes_only(tunnels, owner, old self)
+    invariant (old self).keeps_detours_of(self)
+    invariant every each in tunnels[n..] { each.is_seated(legs, owner) and @holds(each, owner) }
+
+    later = tunnels[n + 1..]
+    @remove(
+      topology,
+      edit legs,
+      tunnel,
+      owner,
+      proof_only(later),
+      (at, leg) => ticket_among(later, at, leg),
+    )
   }
 }
 

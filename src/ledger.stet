@@ -1,5 +1,7 @@
 // The bandwidth that is reserved across the whole backbone.
 
+part proofs/ledger
+
 import ./budget { Budget, Cell, idle_cell }
 import ./topology { Hop, Link, Topology }
 
@@ -9,10 +11,6 @@ pub data Step { hop: Hop, cell: Cell }
 // A link that is down has this much booked on it, so that nothing fits, and a search has only one
 // thing to ask.
 const blockage = 1 << 61
-
-pub spec fn blockage_on(topology: Topology, hop: Hop) -> Int {
-  if topology.is_down(hop.link()) { blockage } else { 0 }
-}
 
 pub type Ledger {
   budgets: List<Budget>,     // By hop.
@@ -91,127 +89,6 @@ pub type Ledger {
   }
 
 type Purpose { hop: Hop, guarded: Link, users: u32 }
-
-spec fn Purpose.serves(self, hop: Hop, link: Link) -> Bool {
-  @users > 0 and @hop == hop and @guarded == link
-}
-
-pub spec fn Ledger.capacity(self, hop: Hop) -> Int { @budgets.get(Int(hop))?.capacity else 0 }
-
-// The working traffic that is booked on a hop, with the blockage if it's down.
-pub spec fn Ledger.traffic(self, hop: Hop) -> Int {
-  budget = @budgets.get(Int(hop)) else return 0
-  budget.capacity - budget.room
-}
-
-// What detours would bring to a hop if a link were cut.
-pub spec fn Ledger.standby_for(self, hop: Hop, cut: Link) -> Int {
-  @standby.get(@directory.get((hop, cut)) else idle_cell) else 0
-}
-
-// All that a hop would carry if a link were cut.
-pub spec fn Ledger.load(self, hop: Hop, cut: Link) -> Int { @traffic(hop) + @standby_for(hop, cut) }
-
-// Whether this much more traffic would be within a hop's capacity while a link is cut.
-pub spec fn Ledger.fits(self, hop: Hop, cut: Link, amount: Int) -> Bool {
-  @load(hop, cut) + amount <= @capacity(hop)
-}
-
-// Which steps are open, and for what. Booking doesn't change this.
-pub spec type Layout { directory: SpecMap<(Hop, Link), Cell>, purposes: List<Purpose> }
-
-pub spec fn Ledger.layout(self) -> Layout { Layout { directory: @directory, purposes: @purposes } }
-
-// Whether a step is open, and was opened for this link.
-pub spec fn Layout.guards(self, step: Step, link: Link) -> Bool {
-  @directory.get((step.hop, link)) == step.cell
-}
-
-// The step that holds what a cut would bring to a hop. It's on the idle cell if none is open.
-pub spec fn Layout.step_for(self, hop: Hop, cut: Link) -> Step {
-  Step { hop, cell: @directory.get((hop, cut)) else idle_cell }
-}
-
-// How many more times a step has been opened than closed.
-pub spec fn Layout.openings(self, step: Step) -> Int {
-  purpose = @purposes.get(step.cell) else return 0
-  if purpose.hop == step.hop { purpose.users } else { 0 }
-}
-
-pub spec fn Ledger.guards(self, step: Step, link: Link) -> Bool { @layout().guards(step, link) }
-
-pub spec fn Ledger.openings(self, step: Step) -> Int { @layout().openings(step) }
-
-pub spec fn Layout.has_open(self, steps: [Step]) -> Bool {
-  every step in steps { @openings(step) > 0 }
-}
-
-// Each step that is still open guards the link that it did.
-pub spec fn Ledger.keeps_steps_of(self, before: Ledger) -> Bool {
-  every step: Step {
-    every link: Link {
-      if before.guards(step, link) and @openings(step) > 0 { @guards(step, link) }
-    }
-  }
-}
-
-pub spec fn Ledger.has_traffic_of(self, other: Ledger) -> Bool {
-  every hop: Hop { @traffic(hop) == other.traffic(hop) }
-}
-
-pub spec fn Ledger.has_standby_of(self, other: Ledger) -> Bool {
-  every hop: Hop {
-    every cut: Link { @standby_for(hop, cut) == other.standby_for(hop, cut) }
-  }
-}
-
-// Whether the two differ at most in what's booked.
-pub spec fn Ledger.has_steps_of(self, other: Ledger) -> Bool {
-  identical(@layout(), other.layout()) and every hop: Hop { @capacity(hop) == other.capacity(hop) }
-}
-
-pub spec fn Ledger.has_loads_of(self, other: Ledger) -> Bool {
-  every hop: Hop {
-    @capacity(hop) == other.capacity(hop)
-      and every cut: Link { @load(hop, cut) == other.load(hop, cut) }
-  }
-}
-
-pub spec fn Ledger.always_fits(self, hop: Hop, amount: Int) -> Bool {
-  every cut: Link { @fits(hop, cut, amount) }
-}
-
-pub spec fn Ledger.blocks_down_hops(self, topology: Topology) -> Bool {
-  every hop: Hop {
-    every cut: Link {
-      if @fits(hop, cut, 0) { not topology.is_down(hop.link()) }
-    }
-  }
-}
-
-// Whatever was within its hop's capacity under some cut still is.
-pub spec fn Ledger.overloads_no_more_than(self, before: Ledger) -> Bool {
-  every hop: Hop {
-    every cut: Link {
-      if before.fits(hop, cut, 0) { @fits(hop, cut, 0) }
-    }
-  }
-}
-
-pub spec fn Ledger.has_open(self, step: Step) -> Bool { @openings(step) > 0 }
-
-pub spec fn Ledger.step_for(self, hop: Hop, cut: Link) -> Step { @layout().step_for(hop, cut) }
-
-// An open step is the one step for its hop and link.
-pub proof fn step_is_unique(ledger: Ledger, step: Step, link: Link) {
-  require ledger.guards(step, link)
-  claim ledger.has_open(step)
-  claim every hop: Hop {
-    every cut: Link {
-      (ledger.step_for(hop, cut) == step) == (hop == step.hop and cut == link)
-    }
-  }
-}
 
 pub fn Ledger.new(topology: Topology) -> Ledger {
   claim every hop: Hop {
@@ -435,13 +312,6 @@ pub fn Ledger.strained_links(self) -> List<Link> {
   }
 
   links
-}
-
-pub spec fn Ledger.lists_strain_on(self, hop: Hop, links: [Link]) -> Bool {
-  every cut: Link {
-    @fits(hop, cut, 0)
-      or (links.has(hop.link()) and (links.has(cut) or not @guards(@step_for(hop, cut), cut)))
-  }
 }
 
 // Finds or makes a hop's cell for a link. It lasts until each such step has been closed.

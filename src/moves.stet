@@ -28,7 +28,7 @@ pub fn Backbone.move_to(edit self, id: PathId, links: [Link]) fails Refusal | To
 }
 
 fn Backbone.route_over(self, links: [Link], request: Request) -> List<Hop> {
-  claim if succeeds and request.source != request.destination {
+  claim if succeeds {
     @topology.is_way(result, request.source, request.destination)
   }
 
@@ -65,7 +65,7 @@ fn Backbone.best_plan(edit self, id: PathId) -> List<LegId>? {
   claim if result is some(plan) { @could_move(id, plan) }
   claim @is_unchanged_from(old self)
 
-  proof path_is_seated(@paths, @legs, id.slot())
+  proof path_is_sound(self, id)
   @bookkeeper.cancel(edit @ledger, @legs, @paths.at(id))
   proof down_hops_are_full(@paths, @topology, @ledger, [id])
   path = @paths.at(id)
@@ -92,7 +92,7 @@ fn Backbone.plan_along(edit self, id: PathId, route: [Hop]) -> List<LegId> {
   claim @could_move(id, result)
   claim @is_unchanged_from(old self)
 
-  proof path_is_seated(@paths, @legs, id.slot())
+  proof path_is_sound(self, id)
   @bookkeeper.cancel(edit @ledger, @legs, @paths.at(id))
   bandwidth = @paths.at(id).request.bandwidth
   plan = @planner.add_detours(@topology, edit @ledger, edit @legs, route, bandwidth)
@@ -115,7 +115,7 @@ fn Backbone.first_full_hop(edit self, id: PathId, route: [Hop]) -> Hop? {
     every hop in route { @could_cross(id, hop) }
   }
 
-  proof path_is_seated(@paths, @legs, id.slot())
+  proof path_is_sound(self, id)
   @bookkeeper.cancel(edit @ledger, @legs, @paths.at(id))
   path = @paths.at(id)
   held = @legs.route(path.active.plan())
@@ -137,8 +137,7 @@ fn Backbone.begin_move(edit self, id: PathId, plan: [LegId]) {
   timer = @timers.set(reaches_destination, id, :install, waits)
 
   spec before = self
-  proof path_is_installed(@paths, @fabric, @topology, id.slot())
-  proof path_is_seated(@paths, @legs, id.slot())
+  proof path_is_sound(self, id)
   edit path = @paths.at(id)
   @bookkeeper.change_extra(edit @ledger, @legs, path, plan, path.request.bandwidth)
   prove @legs.stages_of(plan) == (old @legs).stages_of(plan)
@@ -147,22 +146,13 @@ fn Backbone.begin_move(edit self, id: PathId, plan: [LegId]) {
     @fabric.prepare(@topology, edit @legs, plan, id.slot(), (at, leg) => path.ticket_for(at, leg))
   spec (smaller, added) = (path, tunnel)
   path.set_replacement(Replacement { tunnel, timer })
-  proof one_more_tunnel(smaller, added, path, @topology)
-  proof others_stay_seated(before.paths, before.legs, @paths, @legs, id.slot())
-  proof rest_stays_installed(
-    smaller,
-    id.slot(),
-    before.fabric,
-    @fabric,
-    @legs,
-    [],
-    id.slot(),
-    @topology,
-  )
-  proof others_stay_installed(before.paths, before.fabric, @paths, @fabric, @legs, [], id.slot())
-  proof others_stay_sure(before.paths, before.legs, @paths, @legs, id.slot())
-  proof legs_stay_sure(old @legs, old @ledger, @legs, @ledger)
-  proof others_stay_booked(before.paths, before.ledger, @paths, @ledger, @topology, id.slot())
+  proof {
+    one_more_tunnel(smaller, added, path, @topology)
+    others_stay_booked(before.paths, before.ledger, @paths, @ledger, @topology, id.slot())
+    rest_stays_sound(before, @paths, @legs, @fabric, id, [added])
+    legs_stay_sure(old @legs, old @ledger, @legs, @ledger)
+  }
+
   @paths.review(id, edit @legs, @ledger)
 }
 
@@ -181,8 +171,7 @@ fn Backbone.take_down(edit self, id: PathId, which: Unused) {
   claim @paths.in_slot(id.slot()) is some(path)
     and (which is not :replacement or path.replacement() is none)
 
-  proof path_is_seated(@paths, @legs, id.slot())
-  proof path_is_installed(@paths, @fabric, @topology, id.slot())
+  proof path_is_sound(self, id)
   edit path = @paths.at(id)
   spec before = path
   tunnel = path.take_tunnel(which)
@@ -197,21 +186,9 @@ fn Backbone.take_down(edit self, id: PathId, which: Unused) {
     proof_only(path.tunnels()),
     (at, leg) => path.ticket_for(at, leg),
   )
-  proof others_stay_seated(old @paths, old @legs, @paths, @legs, id.slot())
   proof others_stay_booked(old @paths, old @ledger, @paths, @ledger, @topology, id.slot())
-  proof rest_stays_installed(
-    @paths.at(id),
-    id.slot(),
-    old @fabric,
-    @fabric,
-    @legs,
-    [tunnel],
-    id.slot(),
-    @topology,
-  )
-  proof others_stay_installed(old @paths, old @fabric, @paths, @fabric, @legs, [tunnel], id.slot())
-  proof others_stay_sure(old @paths, old @legs, @paths, @legs, id.slot())
   proof legs_stay_sure(old @legs, old @ledger, @legs, @ledger)
+  proof rest_stays_sound(old self, @paths, @legs, @fabric, id, [tunnel])
 }
 
 // The reply to a move's request has reached the source, or else the next router after a link of the
@@ -241,41 +218,19 @@ fn Backbone.switch_over(edit self, id: PathId) {
   @count_packets(id)
 
   spec before = self
-  proof {
-    path_is_seated(@paths, @legs, id.slot())
-    path_is_installed(@paths, @fabric, @topology, id.slot())
-  }
-
+  proof path_is_sound(self, id)
   edit path = @paths.at(id)
   spec was = path
   replacement = path.replacement() else panic("only a move in progress switches over")
   @fabric.install(@topology, @legs, replacement.tunnel, proof_only(id.slot()))
-  proof rest_stays_installed(
-    was,
-    id.slot(),
-    before.fabric,
-    @fabric,
-    @legs,
-    [was.newest()],
-    id.slot(),
-    @topology,
-  )
 
   empty_at = @clock + @legs.longest_transit(path.active.plan())
   path.switch_over(empty_at, @traffic.sent)
-  proof order_is_ignored(path, was.tunnels(), @topology)
-  proof others_stay_seated(before.paths, @legs, @paths, @legs, id.slot())
-  proof others_stay_booked(before.paths, @ledger, @paths, @ledger, @topology, id.slot())
-  proof others_stay_sure(before.paths, @legs, @paths, @legs, id.slot())
-  proof others_stay_installed(
-    before.paths,
-    before.fabric,
-    @paths,
-    @fabric,
-    @legs,
-    [was.newest()],
-    id.slot(),
-  )
+  proof {
+    order_is_ignored(path, was.tunnels(), @topology)
+    others_stay_booked(before.paths, @ledger, @paths, @ledger, @topology, id.slot())
+    rest_stays_sound(before, @paths, @legs, @fabric, id, [was.newest()])
+  }
 
   @probe(id)
   @timers.set(empty_at, id, :retire)

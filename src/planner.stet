@@ -161,7 +161,7 @@ pub fn Planner.renew_detours(
   claim ledger.has_loads_of(old ledger)
   claim legs.is_plan(result) and result.size == plan.size
   claim every at, id in result {
-    detour_fits_for(legs.stage(id), (old legs).stage(plan[at]), old ledger, bandwidth)
+    detour_fits_for(legs.stage(id), (old legs).stage(plan[at]), ledger, bandwidth)
   }
 
   legs.tidy(edit ledger)

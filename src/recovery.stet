@@ -28,7 +28,7 @@ fn Backbone.recover(edit self, id: PathId) {
     @abandon_move(id)
   }
 
-  proof path_is_seated(@paths, @legs, id.slot())
+  proof path_is_sound(self, id)
   if not @legs.is_cut(@paths.at(id).newest_plan()) {
     @restore_detours(id)
     return
@@ -42,7 +42,7 @@ fn Backbone.recover(edit self, id: PathId) {
 fn Backbone.retry_missing_detours(edit self, id: PathId) {
   if not @has(id) { return }
 
-  proof path_is_seated(@paths, @legs, id.slot())
+  proof path_is_sound(self, id)
   plan = @paths.at(id).newest_plan()
   if @legs.lacks_a_detour(plan) and not @legs.is_cut(plan) { @restore_detours(id) }
 }
@@ -55,9 +55,8 @@ fn Backbone.restore_detours(edit self, id: PathId) {
 
   path = @paths.at(id)
   current = path.newest_plan()
-  proof path_is_installed(@paths, @fabric, @topology, id.slot())
   proof {
-    path_is_seated(@paths, @legs, id.slot())
+    path_is_sound(self, id)
     own_hops_can_be_crossed(path, @topology, @ledger)
   }
 
@@ -68,12 +67,7 @@ fn Backbone.restore_detours(edit self, id: PathId) {
     route = @legs.route(current)
     @plan_along(id, route)
   } else {
-    renewed =
-      @planner.renew_detours(@topology, edit @ledger, edit @legs, current, path.request.bandwidth)
-    proof planning_is_harmless(old self, @legs, @ledger)
-    prove hops_of(@legs.stages_of(renewed)) == hops_of(path.active.route)
-    proof renewed_route_can_be_taken(path, @legs.stages_of(renewed), @topology, old @ledger)
-    renewed
+    @renew_detours(id)
   }
 
   if @legs.guarded_count(plan) > guarded {
@@ -81,4 +75,28 @@ fn Backbone.restore_detours(edit self, id: PathId) {
   } else {
     @report(id, :left_unguarded(link))
   }
+}
+
+// Like `plan_along` its own route, but quicker, for a path that has just one tunnel.
+fn Backbone.renew_detours(edit self, id: PathId) -> List<LegId> {
+  proved require @paths.in_slot(id.slot()) is some(path)
+    and not path.is_moving()
+    and is_whole(path.active.route, @topology)
+  claim @could_move(id, result)
+
+  proof path_is_sound(self, id)
+  path = @paths.at(id)
+  plan = @planner.renew_detours(
+    @topology,
+    edit @ledger,
+    edit @legs,
+    path.active.plan(),
+    path.request.bandwidth,
+  )
+  proof {
+    planning_is_harmless(old self, @legs, @ledger)
+    renewed_route_can_be_taken(path, @legs.stages_of(plan), @topology, @ledger)
+  }
+
+  plan
 }

@@ -33,7 +33,7 @@ pub fn Backbone.status(self, id: PathId) -> Status fails Refusal {
 
   @check_path(id)
   proof {
-    path_is_seated(@paths, @legs, id.slot())
+    path_is_sound(self, id)
     sure_path_is_protected(self, id)
   }
 
@@ -72,10 +72,7 @@ pub fn Backbone.traceroute(self, id: PathId) -> List<Visit> fails Refusal {
   var visits = List<Visit>()
   spec route = path.active.route
   spec var progress = Progress { legs: 0, steps: 0 }
-  proof {
-    path_is_seated(@paths, @legs, id.slot())
-    path_is_installed(@paths, @fabric, @topology, id.slot())
-  }
+  proof path_is_sound(self, id)
 
   loop {
     invariant @fabric.is_at(path.active, progress, router, stack.labels())

@@ -1,6 +1,58 @@
-// Why nothing that is booked for one path takes another's room away.
+// Why each call keeps the backbone's claims. Above all, why nothing that is booked for one path
+// takes another's room away.
 
 part of backbone
+
+proof fn path_is_sound(net: Backbone, id: PathId) {
+  claim if net.paths.in_slot(id.slot()) is some(path) {
+    path.is_seated(net.legs, id.slot())
+      and path.is_spelled_by(net.legs)
+      and path.is_installed(net.fabric, net.topology, id.slot())
+  }
+
+  path_is_seated(net.paths, net.legs, id.slot())
+  path_is_installed(net.paths, net.fabric, net.topology, id.slot())
+}
+
+// A change to some of one path's tunnels leaves its other tunnels, and every other path, as sound
+// as they were.
+proof fn rest_stays_sound(
+  before: Backbone,
+  paths: Paths,
+  legs: Legs,
+  fabric: Fabric,
+  id: PathId,
+  changed: [Tunnel],
+) {
+  spec slot = id.slot()
+
+  require paths.differs_only_at(slot, before.paths)
+  require legs.differs_only_in_users(before.legs), legs.keeps_others_seats(before.legs, slot)
+  require fabric.changes_only(changed, slot, before.fabric), fabric.has_detours_of(legs)
+  require paths.in_slot(slot) is some(path)
+    and path.is_seated(legs, slot)
+    and path.has_distinct_tunnels()
+    and path.leads_to_its_destination(legs.topology)
+    and every tunnel in path.tunnels() {
+      now = if changed.has(tunnel) { fabric } else { before.fabric }
+      now.holds(tunnel, slot)
+        and (now.has_installed(tunnel, legs.topology) or not path.carrying().has(tunnel))
+    }
+
+  claim paths.are_seated(legs) and paths.are_installed(fabric, legs.topology)
+  claim paths.are_rightly_sure(legs, except: slot)
+  claim if paths.has_lost_only_tunnels(slot, before.paths) {
+    paths.are_rightly_sure(legs, except: none)
+  }
+
+  if paths.in_slot(slot) is some(path) {
+    rest_stays_installed(path, slot, before.fabric, fabric, legs, changed, slot, legs.topology)
+  }
+
+  others_stay_seated(before.paths, before.legs, paths, legs, slot)
+  others_stay_installed(before.paths, before.fabric, paths, fabric, legs, changed, slot)
+  others_stay_sure(before.paths, before.legs, paths, legs, slot)
+}
 
 // Whether a path could need its bandwidth this many times on a hop under a cut: it does already, or
 // there is room for that beside the other paths.
@@ -142,7 +194,7 @@ proof fn renewed_route_can_be_taken(
     detour_fits_for(stage, current[at], ledger, path.request.bandwidth)
   }
 
-  claim could_take(path, route, topology, ledger)
+  claim could_take(path, route, topology, ledger) and hops_of(route) == hops_of(current)
 
   prove every hop: Hop {
     every cut: Link {
@@ -154,6 +206,12 @@ proof fn renewed_route_can_be_taken(
     prove takes(route, hop) == takes(current, hop)
     prove path.load(topology, hop, cut) == load_of(current, topology, hop, cut)
   }
+}
+
+proof fn larger_need(bandwidth: Bandwidth, load: Int, times: Int) {
+  claim bandwidth * load + bandwidth * max(times - load, 0)
+    == max(bandwidth * load, bandwidth * times)
+  claim if times <= load { bandwidth * times <= bandwidth * load }
 }
 
 // A path that could take a route can book it, even if it has given some tunnels up meanwhile.
@@ -187,11 +245,12 @@ proof fn move_overloads_nothing(
       (topology, bandwidth) = (before.topology, path.request.bandwidth)
       times = load_of(route, topology, hop, cut)
       prove could_need(was, times, topology, before.ledger, hop, cut)
-      prove if times <= was.load(topology, hop, cut) {
-        bandwidth * times <= was.demand(topology, hop, cut)
+      prove path.demand(topology, hop, cut) + bandwidth * path.excess(route, topology, hop, cut)
+          == max(path.demand(topology, hop, cut), bandwidth * times) by {
+        larger_need(bandwidth, path.load(topology, hop, cut), times)
       }
 
-      cases times <= path.load(topology, hop, cut)
+      larger_need(bandwidth, was.load(topology, hop, cut), times)
     }
   }
 }
