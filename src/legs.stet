@@ -396,7 +396,13 @@ fn Legs.sweep(edit self, edit ledger: Ledger) {
   claim ledger.has_loads_of(old ledger)
 
   for number in 0..@first_over.size {
+    invariant @is_wired_to(ledger) and identical(@topology, old @topology)
+    invariant @keeps_used_of(old self) and ledger.has_loads_of(old ledger)
+
     for id in @over(Hop(u32(number))) {
+      invariant @is_wired_to(ledger) and identical(@topology, old @topology)
+      invariant @keeps_used_of(old self) and ledger.has_loads_of(old ledger)
+
       if not @is_used(id) { @drop(edit ledger, id) }
     }
   }
@@ -427,6 +433,9 @@ fn Legs.drop(edit self, edit ledger: Ledger, id: LegId) {
 
 // Closes the gaps that dropped and rewritten legs have left in `steps`.
 fn Legs.pack_steps(edit self) {
+  claim identical(self, Legs { ..old self, items: @items, steps: @steps })
+  claim every id: LegId { @is_sure_of(id) == (old self).is_sure_of(id) }
+
   var kept = List<Step>()
   for id in 0..@items.size {
     invariant every each, leg in @items {
@@ -495,6 +504,13 @@ pub fn Legs.near(self, ledger: Ledger, hop: Hop) -> List<LegId> {
 
   var ids = @over(hop)
   links = ledger.guarded_links(hop)
+  prove every id: LegId {
+    if @stage(id).detour.has(hop) { links.has(@stage(id).hop.link()) }
+  } by {
+    detour_is_open(self, ledger, id)
+    prove ledger.guards(ledger.step_for(hop, @stage(id).hop.link()), @stage(id).hop.link())
+  }
+
   for at, link in links {
     invariant every id: LegId {
       if @has(id) and (@stage(id).hop == hop or links[..at].has(@stage(id).hop.link())) {
