@@ -16,7 +16,7 @@ import ./legs { LegId, Legs, are_all_safe, is_safe, legs_stay_sure }
 import ./paths {
   PathId, Paths, Slot, all_stay_seated, are_distinct, doubting_is_enough, down_hops_are_full,
   others_need_the_same, others_stay_booked, others_stay_installed, others_stay_seated,
-  others_stay_sure, path_is_installed, path_is_seated,
+  others_stay_sure, path_is_seated,
 }
 import ./planner { Planner, Request, detour_fits_for, detours_fit, hops_fit, route_fits }
 import ./stage {

@@ -31,7 +31,6 @@ pub fn change_plan(edit ledger: Ledger, legs: Legs, plan: [LegId], amount: Int) 
 
   for id in plan { legs.prefetch_detour(id) }
   for at, id in plan {
-    invariant ledger.has_steps_of(old ledger)
     invariant every hop: Hop {
       every cut: Link {
         ledger.load(hop, cut)
@@ -287,12 +286,5 @@ proof fn excess_adds_up(a: [Stage], b: [Stage], topology: Topology, at: Int) {
     }
   } by {
     detour_crosses_once(a[at], hop)
-    detour_crosses_once(b[at], hop)
-    if a[at].hop.link() == cut { same_loads(a[..at], b[..at], topology, hop, cut) }
   }
-}
-
-proof fn same_loads(a: [Stage], b: [Stage], topology: Topology, hop: Hop, cut: Link) {
-  require has_same_traffic(a, b, topology), every stage in a { stage.hop.link() != cut }
-  claim load_of(a, topology, hop, cut) == load_of(b, topology, hop, cut)
 }

@@ -41,16 +41,12 @@ pub spec fn Budget.is_exact(self, standby: [Int], cells: [Cell]) -> Bool {
 }
 
 // How much more working traffic would fit, whichever link is cut.
-pub fn Budget.headroom(self) -> Int {
-  claim result == @room - @spare
-
-  @room - @spare
-}
+pub fn Budget.headroom(self) -> Int { @room - @spare }
 
 // Traffic is within the headroom exactly when it would fit under every single cut.
 pub proof fn headroom_is_right(budget: Budget, standby: [Int], cells: [Cell], amount: Int) {
   require budget.is_exact(standby, cells)
-  claim (amount <= budget.room - budget.spare)
+  claim (amount <= budget.headroom())
     == every cell in cells { standby[cell] + amount <= budget.room }
 }
 

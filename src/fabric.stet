@@ -232,7 +232,6 @@ pub fn Fabric.install(
 
   for at in 0..tunnel.leg_count() + 1 {
     invariant @differs_only_in_actions(old self) and @changes_only([tunnel], owner, old self)
-    invariant every done in 0..at { @is_right_at(tunnel, topology, done) }
 
     @write_action(topology, legs, tunnel, at, owner)
   }
@@ -296,8 +295,6 @@ pub fn Fabric.remove(
 
   @release_labels(topology, legs, tunnel, owner)
   for at, id in tunnel.plan() {
-    invariant legs.differs_only_in_users(old legs)
-    invariant legs.keeps_others_seats(old legs, owner)
     invariant @matches(topology, legs)
       and @changes_only([tunnel], owner, old self)
       and (old self).keeps_detours_of(self)
@@ -325,9 +322,6 @@ inline fn Fabric.release_labels(
     and identical(@bypasses, old @bypasses)
 
   for at, label in tunnel.labels() {
-    invariant @matches(topology, legs)
-      and @changes_only([tunnel], owner, old self)
-      and identical(@bypasses, old @bypasses)
     invariant every k in at..=tunnel.route.size {
       @owners.get(tunnel.spot(@topology, k)) == Owner.tunnel(owner, tunnel, k)
     }
@@ -372,9 +366,6 @@ pub fn Fabric.remove_all(
   claim @matches(topology, legs) and @changes_only(tunnels, owner, old self)
 
   for n, tunnel in tunnels {
-    invariant legs.differs_only_in_users(old legs) and legs.keeps_others_seats(old legs, owner)
-    invariant @matches(topology, legs) and @changes_only(tunnels, owner, old self)
-    invariant (old self).keeps_detours_of(self)
     invariant every each in tunnels[n..] { each.is_seated(legs, owner) and @holds(each, owner) }
 
     later = tunnels[n + 1..]
@@ -472,10 +463,6 @@ fn Fabric.join_bypass(edit self, topology: Topology, detour: [Hop], leg: ProofOn
     invariant labels.size == at and keeps_labels(@tables, old @tables)
     invariant every spot: Spot {
       if (old @owners).has(spot) { @owners.get(spot) == (old @owners).get(spot) }
-    }
-
-    invariant every spot: Spot {
-      if @owners.has(spot) { is_taken(@tables, spot) }
     }
 
     invariant every k in 0..at {

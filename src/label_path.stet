@@ -144,8 +144,6 @@ pub fn LabelPath.follow_link_state(
     and fabric.changes_only(@tunnels(), slot, old fabric)
 
   for at in 0..@tunnel_count() {
-    invariant fabric.differs_only_in_actions(old fabric)
-      and fabric.changes_only(@tunnels(), slot, old fabric)
     invariant every k, tunnel in @tunnels() {
       if k != 1 or @replacement() is none {
         fabric.has_installed(tunnel, if k < at { topology } else { before })
@@ -237,9 +235,6 @@ pub fn LabelPath.review(self, edit legs: Legs, ledger: Ledger) -> Bool {
 
   if @emptying_detours > 0 { return false }
   for at in 0..@tunnel_count() {
-    invariant legs.has_only_grown_sure(old legs) and legs.are_rightly_sure(ledger)
-    invariant every tunnel in @tunnels()[..at] { legs.is_sure_of_all(tunnel.legs()) }
-
     if not legs.review_plan(ledger, @tunnel(at).plan()) { return false }
   }
 

@@ -176,15 +176,11 @@ pub fn Ledger.focus_on(edit self, link: Link) {
     @cells_in_focus[Int(step.hop)] = idle_cell
   }
 
-  for at, step in @steps_guarding[Int(link)] {
+  for step in @steps_guarding[Int(link)] {
     invariant every hop: Hop {
       Int(hop) >= @cells_in_focus.size
         or @cells_in_focus[Int(hop)] == idle_cell
         or @directory.get((hop, link)) == @cells_in_focus[Int(hop)]
-    }
-
-    invariant every done in @steps_guarding[Int(link)][..at] {
-      Int(done.hop) < @cells_in_focus.size and @cells_in_focus[Int(done.hop)] == done.cell
     }
 
     @cells_in_focus[Int(step.hop)] = step.cell
@@ -229,16 +225,7 @@ pub inline fn Ledger.change_all_working(edit self, hops: [Hop], change: Int) {
     }
   }
 
-  for at, each in hops {
-    invariant @has_steps_of(old self)
-    invariant every hop: Hop {
-      every cut: Link {
-        @load(hop, cut) == (old self).load(hop, cut) + change * hops[..at].count_of(hop)
-      }
-    }
-
-    @change_working(each, change)
-  }
+  for each in hops { @change_working(each, change) }
 }
 
 pub inline fn Ledger.change_standby(edit self, step: Step, change: Int) {
@@ -271,7 +258,6 @@ pub inline fn Ledger.change_all_standby(edit self, steps: [Step], change: Int) {
   }
 
   for at, step in steps {
-    invariant @has_steps_of(old self)
     invariant every hop: Hop {
       every cut: Link {
         @load(hop, cut)

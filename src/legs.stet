@@ -3,7 +3,7 @@
 
 part plan, proofs/legs
 
-import ./ledger { Layout, Ledger, Step, step_is_unique }
+import ./ledger { Layout, Ledger, Step }
 import ./paths { Slot }
 import ./stage { Stage, is_broken, hops_of, is_whole, load_of, router_at }
 import ./topology { Hop, Link, Router, Topology }
@@ -156,7 +156,6 @@ pub fn Legs.over(self, hop: Hop) -> List<LegId> {
 
   var ids = List<LegId>(), id = @first_over[Int(hop)]
   while id != no_leg {
-    invariant ids.is_prefix_of(@chains[Int(hop)])
     invariant id == (@chains[Int(hop)].get(ids.size) else no_leg)
 
     ids.push(id)
@@ -277,11 +276,7 @@ fn open_steps(edit steps: List<Step>, edit ledger: Ledger, hops: [Hop], guarded:
 
   for done, hop in hops {
     invariant (old steps).is_prefix_of(steps) and steps.size == first + done
-    invariant every at, step in steps[first..] {
-      step.hop == hops[at] and ledger.guards(step, guarded)
-    }
 
-    invariant ledger.keeps_steps_of(old ledger) and ledger.has_loads_of(old ledger)
     invariant every step: Step {
       ledger.openings(step) == (old ledger).openings(step) + steps[first..].count_of(step)
     }
@@ -295,7 +290,6 @@ fn is_simple(hop: Hop, detour: [Hop]) -> Bool {
 
   var seen = Set<Hop>()
   for at, step in detour {
-    invariant Stage { hop, detour: detour[..at] }.is_simple()
     invariant every each: Hop { seen.has(each) == detour[..at].has(each) }
 
     if step.link() == hop.link() or seen.has(step) { return false }
@@ -396,13 +390,9 @@ fn Legs.sweep(edit self, edit ledger: Ledger) {
   claim ledger.has_loads_of(old ledger)
 
   for number in 0..@first_over.size {
-    invariant @is_wired_to(ledger) and identical(@topology, old @topology)
     invariant @keeps_used_of(old self) and ledger.has_loads_of(old ledger)
 
     for id in @over(Hop(u32(number))) {
-      invariant @is_wired_to(ledger) and identical(@topology, old @topology)
-      invariant @keeps_used_of(old self) and ledger.has_loads_of(old ledger)
-
       if not @is_used(id) { @drop(edit ledger, id) }
     }
   }
@@ -508,7 +498,6 @@ pub fn Legs.near(self, ledger: Ledger, hop: Hop) -> List<LegId> {
     if @stage(id).detour.has(hop) { links.has(@stage(id).hop.link()) }
   } by {
     detour_is_open(self, ledger, id)
-    prove ledger.guards(ledger.step_for(hop, @stage(id).hop.link()), @stage(id).hop.link())
   }
 
   for at, link in links {
@@ -594,7 +583,6 @@ pub fn Legs.review_all(edit self, ledger: Ledger) {
 
   links = ledger.strained_links()
   for at, link in links {
-    invariant @differs_only_in_flags(old self) and identical(@topology, old @topology)
     invariant every id: LegId {
       if @is_sure_of(id) { not links[..at].has(@stage(id).hop.link()) }
     }

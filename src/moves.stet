@@ -176,7 +176,6 @@ fn Backbone.take_down(edit self, id: PathId, which: Unused) {
   spec before = path
   tunnel = path.take_tunnel(which)
   proof one_more_tunnel(path, tunnel, before, @topology)
-  prove @legs.stages_of(tunnel.plan()) == tunnel.route
   @bookkeeper.change_extra(edit @ledger, @legs, path, tunnel.plan(), -path.request.bandwidth)
   @fabric.remove(
     @topology,

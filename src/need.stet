@@ -7,7 +7,7 @@
 import ./ledger { Layout, Ledger, Step }
 import ./legs { LegId, Legs, detour_is_open }
 import ./stage { load_of, load_splits }
-import ./tally { StepSet, Tally, set_has_once }
+import ./tally { StepSet, Tally }
 import ./topology { Hop, Link, Topology }
 
 // Each item of `working` and `standby` stands for the path's bandwidth once.
@@ -58,7 +58,6 @@ pub fn Need.book(self, edit ledger: Ledger, amount: Int) {
     }
   }
 
-  proof set_has_once(@standby)
   ledger.change_all_standby(@standby.steps, amount)
   ledger.change_all_working(@working.hops, amount)
 }
@@ -129,7 +128,6 @@ fn list_loads(
   working.clear()
   standby.clear()
   for at, id in plan {
-    invariant every step in standby { ledger.has_open(step) }
     invariant every hop: Hop {
       working.hops.count_of(hop) == route[..at].sum(stage => stage.working(legs.topology, hop))
     }

@@ -188,7 +188,6 @@ pub fn Paths.follow_link_state(
   claim fabric.matches(topology, legs) and @are_installed(fabric, topology)
 
   for at, id in crossing {
-    invariant fabric.differs_only_in_actions(old fabric)
     invariant every slot: Slot {
       is_waiting = any later in crossing[at..] { later.slot() == slot }
       if @in_slot(slot) is some(path) {
@@ -197,7 +196,6 @@ pub fn Paths.follow_link_state(
     }
 
     spec earlier = fabric
-    proof path_is_seated(self, legs, id.slot())
     @at(id).follow_link_state(edit fabric, topology, legs, link, proof_only(id.slot()), before)
     proof others_are_left_alone(self, earlier, fabric, legs, @at(id).tunnels(), id.slot(), topology)
     proof others_are_left_alone(self, earlier, fabric, legs, @at(id).tunnels(), id.slot(), before)

@@ -75,11 +75,7 @@ pub inline fn Legs.review_plan(edit self, ledger: Ledger, plan: [LegId]) -> Bool
   claim @has_only_grown_sure(old self) and @are_rightly_sure(ledger)
   claim if result { @is_sure_of_all(plan) }
 
-  for at, id in plan {
-    invariant @has_only_grown_sure(old self)
-      and @are_rightly_sure(ledger)
-      and @is_sure_of_all(plan[..at])
-
+  for id in plan {
     if not @review(ledger, id) { return false }
   }
 

@@ -32,10 +32,7 @@ pub fn Backbone.status(self, id: PathId) -> Status fails Refusal {
   }
 
   @check_path(id)
-  proof {
-    path_is_sound(self, id)
-    sure_path_is_protected(self, id)
-  }
+  proof sure_path_is_protected(self, id)
 
   if @paths.is_sure_of(id) { :protected } else { @paths.at(id).status(@legs, @ledger) }
 }

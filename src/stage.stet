@@ -64,10 +64,7 @@ pub proof fn load_splits(route: [Stage], topology: Topology, hop: Hop, cut: Link
     == route.sum(stage => stage.working(topology, hop))
       + Int(any stage in route { stage.stands_by(topology, hop, cut) })
 
-  if route.last() is some(last) {
-    load_splits(route[..route.size - 1], topology, hop, cut)
-    detour_crosses_once(last, hop)
-  }
+  if route.last() is some(last) { load_splits(route[..route.size - 1], topology, hop, cut) }
 }
 
 pub spec fn hops_of(route: [Stage]) -> [Hop] { route.map(stage => stage.hop) }

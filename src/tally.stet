@@ -36,7 +36,6 @@ pub fn Tally.grow_to(edit self, other: Tally) {
   }
 
   for at, hop in other.hops {
-    invariant (old @hops).is_prefix_of(@hops)
     invariant every each: Hop {
       before = (old @hops).count_of(each)
       @hops.count_of(each)
@@ -83,20 +82,10 @@ pub inline fn StepSet.add_all(edit self, layout: ProofOnly<Layout>, steps: [Step
 
   claim every step: Step {
     @steps[result..].count_of(step) == Int(steps.has(step) and not (old @steps).has(step))
-  } by {
-    set_has_once(old self)
-    set_has_once(self)
   }
 
   first_new = @steps.size
-  for at, step in steps {
-    invariant layout.has_open(@steps) and (old @steps).is_prefix_of(@steps)
-    invariant every each: Step {
-      @steps.has(each) == ((old @steps).has(each) or steps[..at].has(each))
-    }
-
-    @add(step)
-  }
+  for step in steps { @add(step) }
 
   first_new
 }
@@ -117,13 +106,7 @@ inline fn StepSet.add(edit self, step: Step) {
 pub fn StepSet.clear(edit self) {
   claim @steps.size == 0
 
-  for at, step in @steps {
-    invariant every cell: u32 {
-      not (@is_taken.get(cell) else false) or any each in @steps[at..] { each.cell == cell }
-    }
-
-    @is_taken[step.cell] = false
-  }
+  for step in @steps { @is_taken[step.cell] = false }
 
   @steps.clear()
 }
@@ -139,12 +122,9 @@ pub fn StepSet.remove_where(edit self, matches: fn(Step) -> Bool) -> List<Step> 
   removed = @steps.filter(matches)
   if removed.is_empty() { return removed }
 
-  prove every step: Step { removed.count_of(step) == Int(removed.has(step)) } by {
-    has_once(removed, step)
-  }
+  prove every step: Step { removed.count_of(step) == Int(removed.has(step)) }
 
   for at, step in removed {
-    invariant @is_taken.size == old @is_taken.size
     invariant every cell, is_taken in @is_taken {
       is_taken == ((old @is_taken)[cell] and every each in removed[..at] { each.cell != cell })
     }
@@ -154,18 +134,4 @@ pub fn StepSet.remove_where(edit self, matches: fn(Step) -> Bool) -> List<Step> 
 
   @steps.retain(step => not matches(step))
   removed
-}
-
-pub proof fn set_has_once(set: StepSet) {
-  claim every step: Step { set.steps.count_of(step) == Int(set.steps.has(step)) } by {
-    has_once(set.steps, step)
-  }
-}
-
-proof fn has_once(steps: [Step], step: Step) {
-  require every j, each in steps {
-    every i in 0..j { steps[i].cell != each.cell }
-  }
-
-  claim steps.count_of(step) == Int(steps.has(step))
 }

@@ -91,7 +91,6 @@ pub fn Users.add_to(self, edit slots: List<Slot>) {
   spec var done = 0
   while free != nobody {
     invariant 0 <= done <= @freed.size and free == (@freed.get(done) else nobody)
-    invariant places.size == @places.size
     invariant every ticket, place in places {
       place == @places[ticket] or any at in 0..done { @freed[at] == ticket }
     }

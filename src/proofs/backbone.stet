@@ -9,9 +9,6 @@ proof fn path_is_sound(net: Backbone, id: PathId) {
       and path.is_spelled_by(net.legs)
       and path.is_installed(net.fabric, net.topology, id.slot())
   }
-
-  path_is_seated(net.paths, net.legs, id.slot())
-  path_is_installed(net.paths, net.fabric, net.topology, id.slot())
 }
 
 // A change to some of one path's tunnels leaves its other tunnels, and every other path, as sound
@@ -126,8 +123,6 @@ proof fn new_route_fits(route: [Stage], topology: Topology, ledger: Ledger, band
     }
   }
 
-  prove every stage in route { ledger.fits(stage.hop, Link(0), 0) }
-
   route_fits(route, topology, ledger, bandwidth)
 }
 
@@ -170,10 +165,6 @@ proof fn found_route_can_be_taken(
   require detours_fit(route, others, path.request.bandwidth)
   claim could_take(path, route, topology, ledger)
 
-  prove every stage in route {
-    others.fits(stage.hop, Link(0), 0) or not stage.is_cut(topology)
-  }
-
   own_hops_can_be_crossed(path, topology, ledger)
   guarded_route_can_be_taken(path, route, topology, ledger, others)
 }
@@ -203,8 +194,6 @@ proof fn renewed_route_can_be_taken(
   } by {
     load_of_whole_route(route, topology, hop, cut)
     load_of_whole_route(current, topology, hop, cut)
-    prove takes(route, hop) == takes(current, hop)
-    prove path.load(topology, hop, cut) == load_of(current, topology, hop, cut)
   }
 }
 
@@ -246,9 +235,7 @@ proof fn move_overloads_nothing(
       times = load_of(route, topology, hop, cut)
       prove could_need(was, times, topology, before.ledger, hop, cut)
       prove path.demand(topology, hop, cut) + bandwidth * path.excess(route, topology, hop, cut)
-          == max(path.demand(topology, hop, cut), bandwidth * times) by {
-        larger_need(bandwidth, path.load(topology, hop, cut), times)
-      }
+        == max(path.demand(topology, hop, cut), bandwidth * times)
 
       larger_need(bandwidth, was.load(topology, hop, cut), times)
     }
@@ -260,12 +247,10 @@ proof fn sure_path_is_protected(net: Backbone, id: PathId) {
     path.true_status(net.topology, net.ledger) == :protected
   }
 
-  path_is_seated(net.paths, net.legs, id.slot())
   down_hops_are_full(net.paths, net.topology, net.ledger, [])
   if net.paths.is_sure_at(id.slot()) and net.paths.in_slot(id.slot()) is some(path) {
     prove path.is_vouched_for(net.legs)
     prove every tunnel in path.tunnels() { are_all_safe(tunnel.route, net.topology, net.ledger) }
-    prove are_all_safe(path.active.route, net.topology, net.ledger)
     prove every stage in path.active.route { net.ledger.fits(stage.hop, Link(0), 0) }
   }
 }
@@ -277,8 +262,6 @@ proof fn planning_is_harmless(before: Backbone, legs: Legs, ledger: Ledger) {
   claim legs.are_rightly_sure(ledger) and before.paths.are_rightly_sure(legs, none)
   claim before.fabric.has_detours_of(legs)
 
-  all_stay_seated(before.paths, before.legs, legs)
-  detours_stay_installed(before.fabric, before.legs, legs)
   legs_stay_sure(before.legs, before.ledger, legs, ledger)
   others_stay_sure(before.paths, before.legs, before.paths, legs, 0)
 }
@@ -287,14 +270,8 @@ proof fn safe_means_surviving(net: Backbone, path: LabelPath) {
   claim (path.true_status(net.topology, net.ledger) is :protected)
     == (path.emptying_detours == 0 and every cut: Link { net.would_survive(path, cut) })
 
-  down_hops_are_full(net.paths, net.topology, net.ledger, [])
   prove every hop: Hop {
     every cut: Link { net.could_carry(hop, cut) == net.ledger.fits(hop, cut, 0) }
-  }
-
-  if every tunnel in path.tunnels() { are_all_safe(tunnel.route, net.topology, net.ledger) } {
-    prove every cut: Link { net.would_survive(path, cut) }
-    prove every stage in path.active.route { net.could_carry(stage.hop, Link(0)) }
   }
 
   if every cut: Link { net.would_survive(path, cut) } {
@@ -302,11 +279,6 @@ proof fn safe_means_surviving(net: Backbone, path: LabelPath) {
       every stage in tunnel.route { is_safe(stage, net.topology, net.ledger) }
     } by {
       prove net.would_survive(path, stage.hop.link())
-      prove every cut: Link { net.ledger.fits(stage.hop, cut, 0) } by {
-        prove net.would_survive(path, cut)
-      }
     }
-
-    prove net.would_survive(path, Link(0))
   }
 }

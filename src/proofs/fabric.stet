@@ -190,11 +190,6 @@ pub proof fn tunnel_is_left_alone(
     slot != changed_slot or not changed.has(tunnel)
   claim after.holds(tunnel, slot)
   claim if before.has_installed(tunnel, topology) { after.has_installed(tunnel, topology) }
-
-  prove every at, stage in tunnel.route {
-    legs.has_users(tunnel.legs()[at])
-      and (stage.detour.size == 0 or after.bypasses.has(stage.detour))
-  }
 }
 
 pub proof fn detours_stay_installed(fabric: Fabric, before: Legs, after: Legs) {
@@ -241,10 +236,5 @@ proof fn new_labels_are_distinct(
       and is_taken(tables, spot)
       and not is_taken(before, spot)
       and every i in 0..j { tunnel.spot(topology, i) != spot }
-  } by {
-    prove spots[j] == tunnel.spot(topology, j)
-    prove every i in 0..j { tunnel.spot(topology, i) != spots[j] } by {
-      prove spots[i] == tunnel.spot(topology, i)
-    }
   }
 }

@@ -76,8 +76,6 @@ pub proof fn one_more_tunnel(
     }
   } by {
     order_is_ignored(larger, smaller.tunnels() + [tunnel], topology)
-    prove larger.load(topology, hop, cut)
-      == smaller.load(topology, hop, cut) + smaller.excess(tunnel.route, topology, hop, cut)
   }
 }
 

@@ -116,17 +116,6 @@ pub spec fn Ledger.has_open(self, step: Step) -> Bool { @openings(step) > 0 }
 
 pub spec fn Ledger.step_for(self, hop: Hop, cut: Link) -> Step { @layout().step_for(hop, cut) }
 
-// An open step is the one step for its hop and link.
-pub proof fn step_is_unique(ledger: Ledger, step: Step, link: Link) {
-  require ledger.guards(step, link)
-  claim ledger.has_open(step)
-  claim every hop: Hop {
-    every cut: Link {
-      (ledger.step_for(hop, cut) == step) == (hop == step.hop and cut == link)
-    }
-  }
-}
-
 pub spec fn Ledger.lists_strain_on(self, hop: Hop, links: [Link]) -> Bool {
   every cut: Link {
     @fits(hop, cut, 0)

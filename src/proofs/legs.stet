@@ -38,27 +38,12 @@ pub proof fn detour_is_open(legs: Legs, ledger: Ledger, id: LegId) {
       steps.count_of(ledger.step_for(hop, cut))
         == if cut == stage.hop.link() { stage.detour.count_of(hop) } else { 0 }
     }
-  } by {
-    steps_count_as_hops(ledger, steps, stage.hop.link(), hop, cut)
   }
 
   claim every hop: Hop {
     every cut: Link {
       steps.has(ledger.step_for(hop, cut)) == (cut == stage.hop.link() and stage.detour.has(hop))
     }
-  } by {
-    steps_count_as_hops(ledger, steps, stage.hop.link(), hop, cut)
-  }
-}
-
-proof fn steps_count_as_hops(ledger: Ledger, steps: [Step], link: Link, hop: Hop, cut: Link) {
-  require every step in steps { ledger.guards(step, link) }
-  claim steps.count_of(ledger.step_for(hop, cut))
-    == if cut == link { steps.map(step => step.hop).count_of(hop) } else { 0 }
-
-  if steps.last() is some(last) {
-    steps_count_as_hops(ledger, steps[..steps.size - 1], link, hop, cut)
-    step_is_unique(ledger, last, link)
   }
 }
 

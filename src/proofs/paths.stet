@@ -63,11 +63,6 @@ pub spec fn Paths.are_installed(self, fabric: Fabric, topology: Topology) -> Boo
   }
 }
 
-pub proof fn path_is_installed(paths: Paths, fabric: Fabric, topology: Topology, slot: Slot) {
-  require paths.are_installed(fabric, topology)
-  claim if paths.in_slot(slot) is some(path) { path.is_installed(fabric, topology, slot) }
-}
-
 proof fn others_are_left_alone(
   paths: Paths,
   before: Fabric,
@@ -87,7 +82,6 @@ proof fn others_are_left_alone(
       path.is_installed(after, topology, slot)
     }
   } by {
-    path_is_seated(paths, legs, slot)
     if paths.in_slot(slot) is some(path) {
       rest_stays_installed(path, slot, before, after, legs, changed, changed_slot, topology)
     }
@@ -214,22 +208,7 @@ pub proof fn down_hops_are_full(
     every cut: Link {
       paths.demand_of(canceled, topology, hop, cut) <= paths.demand(topology, hop, cut)
     }
-  } by {
-    if canceled.first() is some(id) {
-      one_needs_no_more_than_all(paths.items, id.slot(), topology, hop, cut)
-    }
   }
-}
-
-proof fn one_needs_no_more_than_all(
-  items: [LabelPath?],
-  slot: Slot,
-  topology: Topology,
-  hop: Hop,
-  cut: Link,
-) {
-  claim demand_in(item_in(items, slot), topology, hop, cut)
-    <= total_demand(items, topology, hop, cut)
 }
 
 // The ledger stays right if it changes by just as much as one path's need does.
