@@ -110,6 +110,13 @@ pub fn Backbone.reserve(
   protection: Protection = :required,
 ) -> PathId fails Refusal | TopologyError {
   claim if fails { @is_unchanged_from(old self) }
+  claim if succeeds {
+    (old @paths).in_slot(result.slot()) is none
+      and @paths.in_slot(result.slot()) is some(path)
+      and path.request.source == source
+      and path.request.destination == destination
+      and path.request.bandwidth == bandwidth
+  }
 
   @topology.check_ends(source, destination)
   request = Request { source, destination, bandwidth }

@@ -14,6 +14,10 @@ pub fn Backbone.cut(edit self, link: Link) fails TopologyError {
     }
   }
 
+  claim if succeeds {
+    @topology.is_down(link) and @topology.differs_only_in(link, old @topology)
+  }
+
   @topology.check_link(link)
   if not @topology.is_up(link) { return }
 
@@ -26,6 +30,10 @@ pub fn Backbone.cut(edit self, link: Link) fails TopologyError {
 
 // Brings a link back. Paths that are still on its detours return to it at once.
 pub fn Backbone.repair(edit self, link: Link) fails TopologyError {
+  claim if succeeds {
+    not @topology.is_down(link) and @topology.differs_only_in(link, old @topology)
+  }
+
   @topology.check_link(link)
   if @topology.is_up(link) { return }
 
@@ -49,6 +57,7 @@ pub fn Backbone.repair(edit self, link: Link) fails TopologyError {
 fn Backbone.set_link_state(edit self, link: Link, is_up: Bool) -> ignorable List<PathId> {
   proved require @topology.is_down(link) == is_up
   claim @topology.differs_only_in(link, old @topology) and @paths.differs_only_in_flags(old @paths)
+  claim @topology.is_down(link) != is_up
 
   @dispatch()
   loading = @paths_loading(link.hops())

@@ -143,8 +143,7 @@ pub fn Fabric.prepare(
   owner: Slot,
   shared_ticket: fn(Size, LegId) -> u32?,
 ) -> Tunnel {
-  require plan.size > 0
-  proved require legs.is_plan(plan)
+  proved require plan.size > 0 and legs.is_plan(plan)
   proved require every at, id in plan {
     if shared_ticket(at, id) is some(ticket) { legs.holder(id, ticket) == Seat { slot: owner, at } }
   }

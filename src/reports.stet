@@ -39,13 +39,27 @@ pub fn Backbone.status(self, id: PathId) -> Status fails Refusal {
 
 // The route that new packets are sent on, with its detours.
 pub fn Backbone.route(self, id: PathId) -> List<Leg> fails Refusal {
+  // These are the links that the other claims are about.
+  claim if succeeds and @paths.in_slot(id.slot()) is some(path) {
+    result.size == path.active.route.size and every at, stage in path.active.route {
+      result[at].link == stage.hop.link()
+        and result[at].from == @topology.source_of(stage.hop)
+        and result[at].detour == stage.detour.map(hop => hop.link())
+    }
+  }
+
+  claim if succeeds {
+    result.size > 0 and every leg in result { not leg.detour.has(leg.link) }
+  }
+
+  proof path_is_sound(self, id)
   @path(id).active.plan().map(leg_id => {
     leg = @legs.at(leg_id)
     Leg {
       from: leg.source,
       to: @topology.target(leg.hop),
       link: leg.hop.link(),
-      detour: @legs.detour(leg_id).map(step => step.hop.link()),
+      detour: @legs.detour_hops(leg_id).map(hop => hop.link()),
     }
   })
 }
