@@ -60,3 +60,26 @@ test "a broken path comes back when any way through is repaired" {
   _ = net.settle()
   expect net.route(path)[0].link == repaired and net.status(path) == :unprotected
 }
+
+test "a path replaces its cut detours, and keeps one that another path is crowding" {
+  // Links 3 and 4 are two ways around links 0 and 1. The detours around 2 and 7 both cross 5.
+  var net = Backbone.new(shapes.of([
+    (0, 1, 10, 1),
+    (1, 2, 10, 1),
+    (2, 3, 10, 1),
+    (0, 2, 10, 3),
+    (0, 2, 10, 4),
+    (2, 4, 10, 1),
+    (4, 3, 10, 1),
+    (2, 5, 10, 1),
+    (4, 5, 10, 1),
+  ]))
+  path = net.reserve(Router(each(0, 1)), Router(3), 10)
+  _ = net.reserve(Router(2), Router(5), 10)
+  net.cut(Link(7))
+  _ = net.settle()
+
+  net.cut(Link(3))
+  expect net.settle().map(event => event.kind) == [:heard_of_cut(Link(3)), :moved]
+  expect net.route(path).all(leg => leg.detour.has(Link(4)) or leg.detour == shapes.links([5, 6]))
+}
