@@ -20,7 +20,7 @@ import ./paths {
 }
 import ./planner { Planner, Request, detour_fits_for, detours_fit, hops_fit, route_fits }
 import ./stage {
-  Stage, hops_are_loaded, hops_of, is_broken, is_simple_route, is_whole, load_of,
+  Stage, hops_are_loaded, hops_of, is_as_guarded, is_broken, is_simple_route, is_whole, load_of,
   load_of_whole_route, takes,
 }
 import ./timers { Task, Timer, Timers }

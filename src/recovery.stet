@@ -53,6 +53,11 @@ fn Backbone.restore_detours(edit self, id: PathId) {
   proved require @paths.in_slot(id.slot()) is some(path)
     and is_whole(path.newest().route, @topology)
 
+  // The path keeps its route, and no link of that loses its way around.
+  claim (old @paths).in_slot(id.slot()) is some(was)
+    and @paths.in_slot(id.slot()) is some(path)
+    and is_as_guarded(path.newest().route, was.newest().route, @topology)
+
   path = @paths.at(id)
   current = path.newest_plan()
   proof {

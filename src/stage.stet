@@ -85,6 +85,14 @@ pub spec fn is_broken(route: [Stage], topology: Topology) -> Bool {
   }
 }
 
+// Whether a route has the same hops as another, and a way around each that the other has one around.
+pub spec fn is_as_guarded(route: [Stage], other: [Stage], topology: Topology) -> Bool {
+  route.size == other.size and every at, stage in route {
+    stage.hop == other[at].hop
+      and (stage.has_whole_detour(topology) or not other[at].has_whole_detour(topology))
+  }
+}
+
 pub proof fn load_of_whole_route(route: [Stage], topology: Topology, hop: Hop, cut: Link) {
   require is_simple_route(route), is_whole(route, topology)
   claim load_of(route, topology, hop, cut)

@@ -1,7 +1,7 @@
 // Which routes, detours and statuses a backbone gives, checked by trying every route and every cut.
 // This shares no code with the package or with tests/plain.
 
-import labelpaths { Leg, Link, PathId, Router, Status }
+import labelpaths { Event, Leg, Link, PathId, Router, Status }
 import ./world { Order, Way, World }
 
 type Route = List<Way>
@@ -21,12 +21,23 @@ fn Room.of(world: World) -> Room {
   Room { left, ways, links: world.links() }
 }
 
+fn Room.without(world: World, id: PathId) -> Room {
+  var others = copy world
+  others.net.release(id)
+  Room.of(others)
+}
+
 fn Room.fits(self, way: Way, cut: Link, amount: Int) -> Bool {
   @left.get((way, cut)) is some(left) and amount <= left
 }
 
 fn Room.always_fits(self, way: Way, amount: Int) -> Bool {
   @links.all(cut => @fits(way, cut, amount))
+}
+
+// The ways that a route may take. `held` has those that may be used though they have no room.
+fn Room.open_ways(self, bandwidth: Int, held: [Way]) -> List<Way> {
+  @ways.filter(way => held.has(way) or @always_fits(way, bandwidth))
 }
 
 // Every route over these ways that has no loop.
@@ -72,11 +83,10 @@ fn Room.expect_best_detours(self, world: World, legs: [Leg], bandwidth: Int) {
   }
 }
 
-// `held` has the ways that may be used though they have no room.
 fn Room.expect_best_route(self, world: World, legs: [Leg], order: Order, held: [Way]) {
   Order { source, destination, bandwidth } = order
   chosen = legs.map(leg => world.way(leg.from, leg.link))
-  open = @ways.filter(way => held.has(way) or @always_fits(way, bandwidth))
+  open = @open_ways(bandwidth, held)
   candidates = routes(open, source, destination)
   expect candidates.has(chosen)
 
@@ -120,11 +130,7 @@ test "a rerouted path gets the quickest that would have room without it" (seed: 
 
     var after = world.settled()
     id = after.rng.choice(world.paths()) else continue
-    var others = copy after
-    others.net.release(id)
-    room = Room.of(others)
-
-    held = after.net.route(id).map(leg => after.way(leg.from, leg.link))
+    (room, held) = (Room.without(after, id), after.ways_of(id))
     after.net.reroute(id) catch _ { continue }
     while not after.net.advance(500us).any(event => event.kind is :moved) {}
 
@@ -167,5 +173,38 @@ test "once moves are over, a path is protected exactly if it would survive every
     calm = world.settled()
     room = Room.of(calm)
     for id in calm.paths() { expect calm.net.status(id) == room.status(calm, id) }
+  }
+}
+
+// Has the sources hear of repairs until none of them moves, and returns what they then report. So
+// nothing has been booked or freed since they looked.
+fn last_attempts(edit world: World) -> List<Event> {
+  loop {
+    world.net.cut(world.spur)
+    world.net.repair(world.spur)
+    events = world.net.settle()
+    if not events.any(event => event.kind is :moved) { return events }
+  }
+}
+
+test "a source gives up on a route or a detour only if none has room" (seed: u32) {
+  var world = World.full(seed)
+  for _ in 0..12 {
+    world.cut_or_repair()
+    _ = world.net.settle()
+
+    for event in last_attempts(edit world) {
+      Order { source, destination, bandwidth } = world.order(event.path)
+      held = world.ways_of(event.path)
+      if event.kind is :left_unguarded(link) {
+        around = held.first_where(way => way.link == link) else panic("it's on the route")
+        expect Room.without(world, event.path).detours(around, held, bandwidth) == []
+      }
+
+      if event.kind is :no_new_route {
+        open = Room.without(world, event.path).open_ways(bandwidth, held)
+        expect routes(open, source, destination) == []
+      }
+    }
   }
 }

@@ -12,6 +12,7 @@ pub data World {
   net: Backbone,
   rng: random.Rng,
   ways: List<Way>,
+  spur: Link,  // No detour goes around it, or over it.
   orders: Map<PathId, Order> = Map(),  // This keeps released paths too.
   in_flight: Map<Int, PathId> = Map(),
 }
@@ -36,7 +37,14 @@ pub fn World.new(seed: Int) -> World {
     ways.extend([Way { from, to, link, delay }, Way { from: to, to: from, link, delay }])
   }
 
-  World { net: Backbone.new(topology), rng, ways }
+  World { net: Backbone.new(topology), rng, ways, spur: Link(u32(size)) }
+}
+
+// One that has about as many paths as will fit.
+pub fn World.full(seed: Int) -> World {
+  var world = World.new(seed)
+  for _ in 0..40 { world.reserve() catch _ {} }
+  world
 }
 
 pub fn World.paths(self) -> List<PathId> { @orders.keys().filter(id => @net.has(id)) }
@@ -56,6 +64,10 @@ pub fn World.way(self, from: Router, link: Link) -> Way {
 }
 
 pub fn World.across(self, from: Router, link: Link) -> Router { @way(from, link).to }
+
+pub fn World.ways_of(self, id: PathId) -> List<Way> {
+  @net.route(id).map(leg => @way(leg.from, leg.link))
+}
 
 pub fn World.detour_of(self, leg: Leg) -> List<Way> {
   var ways = List<Way>()
@@ -93,8 +105,7 @@ pub fn World.request(edit self) -> Bool {
 }
 
 fn World.make_request(edit self) {
-  (paths, links) = (@paths(), @links())
-  down = links.filter(link => not @net.topology.is_up(link))
+  paths = @paths()
   match @rng.below(12) {
     0..=3 => @reserve()
     4 => if @rng.choice(paths) is some(id) { @net.release(id) }
@@ -103,11 +114,17 @@ fn World.make_request(edit self) {
       route = @wander(@order(id))
       @net.move_to(id, route)
     }
-    else => if @rng.below(3) < down.size {
-      @net.repair(down[@rng.below(down.size)])
-    } else {
-      @net.cut(links[@rng.below(links.size)])
-    }
+    else => @cut_or_repair()
+  }
+}
+
+pub fn World.cut_or_repair(edit self) {
+  links = @links()
+  down = links.filter(link => not @net.topology.is_up(link))
+  if @rng.below(3) < down.size {
+    @net.repair(down[@rng.below(down.size)])
+  } else {
+    @net.cut(links[@rng.below(links.size)])
   }
 }
 
