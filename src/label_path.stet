@@ -66,7 +66,7 @@ pub fn LabelPath.set_replacement(edit self, take replacement: Replacement) {
   proved require @replacement() is none
   claim identical(self, LabelPath { ..old self, transition: @transition })
   claim @has_tunnels((old self).tunnels() + [replacement.tunnel])
-  claim @carrying() == (old self).carrying()
+  claim @newest() == replacement.tunnel and @carrying() == (old self).carrying()
   claim if (old self).has_distinct_tunnels() and not (old self).tunnels().has(replacement.tunnel) {
     @has_distinct_tunnels()
   }

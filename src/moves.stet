@@ -89,7 +89,7 @@ fn Backbone.plan_along(edit self, id: PathId, route: [Hop]) -> List<LegId> {
   proved require every hop in route { not @topology.is_down(hop.link()) and @could_cross(id, hop) }
   proved require @paths.in_slot(id.slot()) is some(path)
     and @topology.is_way(route, path.request.source, path.request.destination)
-  claim @could_move(id, result)
+  claim @could_move(id, result) and hops_of(@legs.stages_of(result)) == route
   claim @is_unchanged_from(old self)
 
   proof path_is_sound(self, id)
@@ -129,6 +129,8 @@ fn Backbone.first_full_hop(edit self, id: PathId, route: [Hop]) -> Hop? {
 // The request travels the new route to its end, and the reply returns from router to router.
 fn Backbone.begin_move(edit self, id: PathId, plan: [LegId]) {
   proved require @could_move(id, plan)
+  claim @paths.in_slot(id.slot()) is some(path)
+    and path.newest().route == (old @legs).stages_of(plan)
 
   @drop_replacement(id)
 

@@ -57,6 +57,14 @@ pub fn Legs.guarded_count(self, plan: [LegId]) -> Int {
   plan.count(id => @items[id].has_whole_detour)
 }
 
+// A plan, with the legs of another over the same hops wherever only those have a whole detour.
+pub fn Legs.fill_gaps(self, plan: [LegId], other: [LegId]) -> List<LegId> {
+  List.filled_by(plan.size, at => {
+    is_gap = not @items[plan[at]].has_whole_detour and @items[other[at]].has_whole_detour
+    if is_gap { other[at] } else { plan[at] }
+  })
+}
+
 // Whether every link of the route is up, and has a detour that is up too.
 pub fn Legs.is_intact(self, plan: [LegId]) -> Bool {
   plan.all(id => not @items[id].is_cut and @items[id].has_whole_detour)

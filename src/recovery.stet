@@ -58,39 +58,51 @@ fn Backbone.restore_detours(edit self, id: PathId) {
     and @paths.in_slot(id.slot()) is some(path)
     and is_as_guarded(path.newest().route, was.newest().route, @topology)
 
+  proof path_is_sound(self, id)
+  link = @legs.unguarded_link(@paths.at(id).newest_plan()) else return
+  found = @find_detours(id)
+
+  // A detour that other paths are crowding is better than none.
   path = @paths.at(id)
-  current = path.newest_plan()
+  plan = @legs.fill_gaps(found, path.newest_plan())
   proof {
     path_is_sound(self, id)
-    own_hops_can_be_crossed(path, @topology, @ledger)
+    mixed_route_can_be_taken(
+      path,
+      @legs.stages_of(plan),
+      @legs.stages_of(found),
+      @topology,
+      @ledger,
+    )
   }
 
-  link = @legs.unguarded_link(current) else return
-  guarded = @legs.guarded_count(current)
-
-  plan = if path.is_moving() {
-    route = @legs.route(current)
-    @plan_along(id, route)
-  } else {
-    @renew_detours(id)
-  }
-
-  if @legs.guarded_count(plan) > guarded {
+  if @legs.guarded_count(plan) > @legs.guarded_count(path.newest_plan()) {
     @begin_move(id, plan)
   } else {
     @report(id, :left_unguarded(link))
   }
 }
 
-// Like `plan_along` its own route, but quicker, for a path that has just one tunnel.
-fn Backbone.renew_detours(edit self, id: PathId) -> List<LegId> {
+// The path's newest route, with the detours that have room now.
+fn Backbone.find_detours(edit self, id: PathId) -> List<LegId> {
   proved require @paths.in_slot(id.slot()) is some(path)
-    and not path.is_moving()
-    and is_whole(path.active.route, @topology)
-  claim @could_move(id, result)
+    and is_whole(path.newest().route, @topology)
+  claim @could_move(id, result) and @is_unchanged_from(old self)
+  claim @paths.in_slot(id.slot()) is some(path)
+    and hops_of(@legs.stages_of(result)) == hops_of(path.newest().route)
 
-  proof path_is_sound(self, id)
   path = @paths.at(id)
+  proof {
+    path_is_sound(self, id)
+    own_hops_can_be_crossed(path, @topology, @ledger)
+  }
+
+  if path.is_moving() {
+    route = @legs.route(path.newest_plan())
+    return @plan_along(id, route)
+  }
+
+  // With just one tunnel, there's a quicker way to the same answer.
   plan = @planner.renew_detours(
     @topology,
     edit @ledger,

@@ -85,7 +85,7 @@ pub spec fn is_broken(route: [Stage], topology: Topology) -> Bool {
   }
 }
 
-// Whether a route has the same hops as another, and a way around each that the other has one around.
+// Whether a route has the same hops as another, and a whole detour wherever the other has one.
 pub spec fn is_as_guarded(route: [Stage], other: [Stage], topology: Topology) -> Bool {
   route.size == other.size and every at, stage in route {
     stage.hop == other[at].hop

@@ -5,7 +5,7 @@ set -e
 stet build bench/study.stet -o tmp/study-under-test
 tmp/study-under-test 3 > tmp/study-findings.txt
 diff tmp/study-findings.txt - <<'END'
-49639 paths, Findings { refused: 391, delivered: 19998836, lost: 1164, moved: 123823, other_events: 119757, seen_protected: 4705710, digest: 9844849834223706327 }
-46287 paths, Findings { refused: 3996, delivered: 19998405, lost: 1595, moved: 115251, other_events: 118007, seen_protected: 4339671, digest: 12868039303164322104 }
-39099 paths, Findings { refused: 11270, delivered: 19998281, lost: 1719, moved: 88001, other_events: 87378, seen_protected: 3725775, digest: 912581246769955839 }
+49639 paths, Findings { refused: 409, delivered: 19998917, lost: 1083, moved: 121351, other_events: 116899, seen_protected: 4682277, digest: 10609780720309101888 }
+46287 paths, Findings { refused: 4002, delivered: 19998345, lost: 1655, moved: 121459, other_events: 126604, seen_protected: 4343002, digest: 9067235096937724797 }
+39099 paths, Findings { refused: 11295, delivered: 19998120, lost: 1880, moved: 92452, other_events: 91012, seen_protected: 3720993, digest: 16816964900208159943 }
 END

@@ -12,7 +12,7 @@ pub data World {
   net: Backbone,
   rng: random.Rng,
   ways: List<Way>,
-  spur: Link,  // No detour goes around it, or over it.
+  spur: Link,                          // No detour goes around it, or over it.
   orders: Map<PathId, Order> = Map(),  // This keeps released paths too.
   in_flight: Map<Int, PathId> = Map(),
 }
@@ -43,7 +43,10 @@ pub fn World.new(seed: Int) -> World {
 // One that has about as many paths as will fit.
 pub fn World.full(seed: Int) -> World {
   var world = World.new(seed)
-  for _ in 0..40 { world.reserve() catch _ {} }
+  for _ in 0..40 {
+    world.reserve() catch _ {}
+  }
+
   world
 }
 

@@ -49,12 +49,16 @@ fn Backbone.retry_missing_detours(edit self, id: PathId) {
 // Packets may enter a detour at any moment, so new ones come by a move along the same route. Each
 // such move has to guard more links, so a path can't go on moving forever.
 fn Backbone.restore_detours(edit self, id: PathId) {
-  current = @paths.at(id.key()).newest_plan()
+  current = copy @paths.at(id.key()).newest_plan()
   link = current.unguarded_link(@topology) else return
-  (route, guarded) = (current.route(), current.guarded_count(@topology))
 
-  plan = @plan_along(id, route)
-  if plan.guarded_count(@topology) > guarded {
+  // A detour that other paths are crowding is better than none.
+  var plan = @plan_along(id, current.route())
+  for at, leg in current.legs {
+    if leg.has_whole_detour(@topology) and not plan.legs[at].has_detour() { plan.legs[at] = leg }
+  }
+
+  if plan.guarded_count(@topology) > current.guarded_count(@topology) {
     @begin_move(id, plan)
   } else {
     @report(id, :left_unguarded(link))
