@@ -83,3 +83,16 @@ test "a path replaces its cut detours, and keeps one that another path is crowdi
   expect net.settle().map(event => event.kind) == [:heard_of_cut(Link(3)), :moved]
   expect net.route(path).all(leg => leg.detour.has(Link(4)) or leg.detour == shapes.links([5, 6]))
 }
+
+test "a broken path that required protection can be moved once another frees a route" {
+  var net = Backbone.new(shapes.of([(0, 1, 10, 1), (0, 1, 10, 2), (0, 1, 10, 5)]))
+  path = net.reserve(Router(0), Router(1), 10)
+  other = net.reserve(Router(0), Router(1), 10)
+  for link in shapes.links([0, 1]) { net.cut(link) }
+  expect net.settle().any(event => event.path == path and event.kind is :no_new_route)
+
+  net.release(other)
+  if each(true, false) { net.reroute(path) } else { net.move_to(path, [Link(2)]) }
+  expect net.settle().map(event => event.kind) == [:moved, :left_unguarded(Link(2))]
+  expect net.status(path) == :unprotected
+}
