@@ -208,3 +208,26 @@ test "a source gives up on a route or a detour only if none has room" (seed: u32
     }
   }
 }
+
+test "a path whose route is cut can be moved to any route that has room" (seed: u32) {
+  var world = World.full(seed)
+  for _ in 0..12 {
+    world.cut_or_repair()
+    _ = world.net.settle()
+    if world.rng.choice(world.paths()) is some(id) { world.net.release(id) }
+
+    for id in world.paths().filter(each => world.net.status(each) is :on_detour | :broken) {
+      Order { source, destination, bandwidth } = world.order(id)
+      open = Room.without(world, id).open_ways(bandwidth, world.ways_of(id))
+      for route in routes(open, source, destination) {
+        var rerouted = copy world.net, moved = copy world.net
+        rerouted.reroute(id)
+        moved.move_to(id, route.map(way => way.link))
+        _ = (rerouted.settle(), moved.settle())
+
+        expect rerouted.status(id) is :protected | :unprotected
+        expect moved.route(id).map(leg => leg.link) == route.map(way => way.link)
+      }
+    }
+  }
+}
