@@ -126,6 +126,13 @@ pub fn LabelPath.newest_plan(self) -> [LegId] {
   if @replacement() is some(replacement) { replacement.tunnel.plan() } else { @active.plan() }
 }
 
+// What a request to move has to meet. A path that has no whole route, and isn't about to get one,
+// has no protection to lose.
+pub fn LabelPath.protection_for_move(self, legs: Legs) -> Protection {
+  is_stranded = legs.is_cut(@active.plan()) and legs.is_cut(@newest_plan())
+  if is_stranded { :best_effort } else { @protection }
+}
+
 // Turns the tunnels that may have packets into their detours around a link that was just cut, or
 // back after its repair.
 pub fn LabelPath.follow_link_state(

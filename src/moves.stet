@@ -5,10 +5,12 @@ part of backbone
 
 // Starts to move a path to the route and detours that `reserve` would choose now. Its packets keep
 // to the old route until the event `:moved`. This takes the place of any move that isn't finished.
+// A path that is stuck on a cut route takes one without detours if it has to.
 pub fn Backbone.reroute(edit self, id: PathId) fails Refusal {
-  claim if fails { @is_unchanged_from(old self) }
+  claim if fails { @is_unchanged_from(old self) } else { @keeps_required_detours(id, old self) }
 
-  protection = @path(id).protection
+  protection = @path(id).protection_for_move(@legs)
+  proof path_is_sound(self, id)
   plan = @best_plan(id) else fail Refusal.no_route
   @check_protection(plan, protection)
   @begin_move(id, plan)
@@ -16,9 +18,10 @@ pub fn Backbone.reroute(edit self, id: PathId) fails Refusal {
 
 // Like `reroute`, but to these links, in order from the source to the destination.
 pub fn Backbone.move_to(edit self, id: PathId, links: [Link]) fails Refusal | TopologyError {
-  claim if fails { @is_unchanged_from(old self) }
+  claim if fails { @is_unchanged_from(old self) } else { @keeps_required_detours(id, old self) }
 
-  (request, protection) = (@path(id).request, @path(id).protection)
+  (request, protection) = (@path(id).request, @path(id).protection_for_move(@legs))
+  proof path_is_sound(self, id)
   route = @route_over(links, request)
   if @first_full_hop(id, route) is some(hop) { fail Refusal.link_full(hop.link()) }
 

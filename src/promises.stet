@@ -22,6 +22,16 @@ spec fn Backbone.could_carry(self, hop: Hop, cut: Link) -> Bool {
     and @paths.demand(@topology, hop, cut) <= @topology.capacity_of(hop)
 }
 
+// Whether a path that required protection, and was on a whole route or moving to one, is now moving
+// to one that has a way around every link.
+spec fn Backbone.keeps_required_detours(self, id: PathId, before: Backbone) -> Bool {
+  before.paths.in_slot(id.slot()) is some(was)
+    and @paths.in_slot(id.slot()) is some(path)
+    and (was.protection is :best_effort
+      or not (is_whole(was.active.route, @topology) or is_whole(was.newest().route, @topology))
+      or every stage in path.newest().route { stage.has_whole_detour(@topology) })
+}
+
 // Whether two backbones have the same paths, bookings, labels, packets and timers. Only what the
 // planner keeps to save time may differ.
 spec fn Backbone.is_unchanged_from(self, before: Backbone) -> Bool {

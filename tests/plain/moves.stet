@@ -6,7 +6,7 @@ part of backbone
 // Starts to move a path to the route and detours that `reserve` would choose now. Its packets keep
 // to the old route until the event `:moved`. This takes the place of any move that isn't finished.
 pub fn Backbone.reroute(edit self, id: PathId) fails Refusal {
-  protection = @path(id).protection
+  protection = @protection_for_move(id)
   plan = @best_plan(id) else fail Refusal.no_route
   check_protection(plan, protection, @topology)
   @begin_move(id, plan)
@@ -14,13 +14,20 @@ pub fn Backbone.reroute(edit self, id: PathId) fails Refusal {
 
 // Like `reroute`, but to these links, in order from the source to the destination.
 pub fn Backbone.move_to(edit self, id: PathId, links: [Link]) fails Refusal | TopologyError {
-  (request, protection) = (@path(id).request, @path(id).protection)
+  (request, protection) = (@path(id).request, @protection_for_move(id))
   route = @route_over(links, request)
   if @first_full_hop(id, route) is some(hop) { fail Refusal.link_full(hop.link()) }
 
   plan = @plan_along(id, route)
   check_protection(plan, protection, @topology)
   @begin_move(id, plan)
+}
+
+// A path that has no whole route, and isn't about to get one, has no protection to lose.
+fn Backbone.protection_for_move(self, id: PathId) -> Protection {
+  path = @path(id)
+  is_stranded = path.active.plan.is_cut(@topology) and path.newest_plan().is_cut(@topology)
+  if is_stranded { :best_effort } else { path.protection }
 }
 
 fn Backbone.route_over(self, links: [Link], request: Request) -> List<Hop> {
