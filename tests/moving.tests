@@ -93,3 +93,25 @@ test "a bad route is refused, with the reason" {
   expect net.move_to(path, [Link(0)]) fails :no_detour(0)
   expect net.reroute(path) fails :no_detour(0)
 }
+
+test "a rerouted path leaves a link that others' detours crowd, if it can be protected elsewhere" {
+  // The detours around links 3 and 4 both cross link 0, and are too large for links 1 and 2.
+  var net = Backbone.new(shapes.of([
+    (0, 1, 7, 1),
+    (0, 1, 2, 2),
+    (0, 1, 2, 3),
+    (2, 1, 5, 1),
+    (3, 1, 5, 1),
+    (2, 0, 5, 9),
+    (3, 0, 5, 9),
+  ]))
+  path = net.reserve(Router(0), Router(1), 2)
+  for source in [Router(2), Router(3)] { _ = net.reserve(source, Router(1), 5) }
+  net.cut(Link(3))
+  _ = net.settle()
+  expect net.status(path) == :unprotected
+
+  net.reroute(path)
+  _ = net.settle()
+  expect net.status(path) == :protected and net.route(path)[0].link == Link(1)
+}
