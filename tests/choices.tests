@@ -140,6 +140,32 @@ test "a rerouted path gets the quickest that would have room without it" (seed: 
   }
 }
 
+// The protected route that a new path would get in this one's place, if there is one.
+fn route_of_successor(world: World, id: PathId) -> List<Leg>? {
+  Order { source, destination, bandwidth } = world.order(id)
+  var net = copy world.net
+  net.release(id)
+  successor = net.reserve(source, destination, bandwidth) catch _ { return none }
+  net.route(successor)
+}
+
+test "a rerouted path is protected whenever a new path in its place would be" (seed: u32) {
+  var world = World.full(seed)
+  for _ in 0..6 {
+    world.cut_or_repair()
+    _ = world.net.settle()
+    if world.rng.choice(world.paths()) is some(id) { world.net.release(id) }
+
+    for id in world.paths() {
+      expected = route_of_successor(world, id) else continue
+      var net = copy world.net
+      net.reroute(id)
+      _ = net.settle()
+      expect net.status(id) == :protected and net.route(id) == expected
+    }
+  }
+}
+
 fn Room.status(self, world: World, id: PathId) -> Status {
   legs = world.net.route(id)
   cut_legs = legs.filter(leg => not world.net.topology.is_up(leg.link))
