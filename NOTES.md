@@ -26,6 +26,7 @@
 - A source that hears of a cut on its route moves to any route with room, even an unprotected one for a path that required protection. If there's none, it reports `:no_new_route` and stays, on its detour if it has one.
 - A source whose detour is cut or missing looks for another on the same route, and reports `:left_unguarded` if it finds none. It keeps a detour that other paths' detours are crowding, unless it finds one with room.
 - A source tries either again when it hears of a repair, or of another cut that affects it. It doesn't when other paths free capacity, so call `reroute` then. While a path's route is cut and it isn't moving to a whole one, `reroute` and `move_to` accept an unprotected route too.
+- A moving path may keep a link of its own route that others' detours have overfilled, and isn't protected while that lasts. `reroute` does so only if `reserve` would find no protected route.
 - A path that has moved doesn't move back after a repair.
 - A move takes one round trip of the new route. A later move replaces an unfinished one, and a cut on the new route abandons it.
 - Packets can overtake each other when a path moves or leaves a detour. The bookings allow nothing extra for that brief overlap.

@@ -5,13 +5,15 @@ part of backbone
 
 // Starts to move a path to the route and detours that `reserve` would choose now. Its packets keep
 // to the old route until the event `:moved`. This takes the place of any move that isn't finished.
-// A path that is stuck on a cut route takes one without detours if it has to.
+//
+// If that wouldn't protect the path, it may also keep links of its own that others are crowding. If
+// it's stuck on a cut route, it may do without detours.
 pub fn Backbone.reroute(edit self, id: PathId) fails Refusal {
   claim if fails { @is_unchanged_from(old self) } else { @keeps_required_detours(id, old self) }
 
   protection = @path(id).protection_for_move(@legs)
   proof path_is_sound(self, id)
-  plan = @best_plan(id) else fail Refusal.no_route
+  plan = @plan_afresh(id) else fail Refusal.no_route
   @check_protection(plan, protection)
   @begin_move(id, plan)
 }
@@ -62,9 +64,18 @@ fn Backbone.route_over(self, links: [Link], request: Request) -> List<Hop> {
   route
 }
 
+fn Backbone.plan_afresh(edit self, id: PathId) -> List<LegId>? {
+  claim if result is some(plan) { @could_move(id, plan) }
+  claim @is_unchanged_from(old self)
+
+  if @best_plan(id, may_stay: false) is some(plan) and @legs.is_intact(plan) { return plan }
+  @best_plan(id, may_stay: true)
+}
+
 // A new plan is chosen with only the other paths in the ledger. A path books the most that any one
-// of its tunnels needs, so a plan that fits there also fits beside the tunnels that it has.
-fn Backbone.best_plan(edit self, id: PathId) -> List<LegId>? {
+// of its tunnels needs, so a plan that fits there also fits beside the tunnels that it has. With
+// `may_stay`, it can use the hops that it's on even if they have no room.
+fn Backbone.best_plan(edit self, id: PathId, may_stay: Bool) -> List<LegId>? {
   claim if result is some(plan) { @could_move(id, plan) }
   claim @is_unchanged_from(old self)
 
@@ -72,7 +83,8 @@ fn Backbone.best_plan(edit self, id: PathId) -> List<LegId>? {
   @bookkeeper.cancel(edit @ledger, @legs, @paths.at(id))
   proof down_hops_are_full(@paths, @topology, @ledger, [id])
   path = @paths.at(id)
-  plan = @planner.plan(@topology, edit @ledger, edit @legs, path.request, path.active.plan())
+  held: [LegId] = if may_stay { path.active.plan() } else { [] }
+  plan = @planner.plan(@topology, edit @ledger, edit @legs, path.request, held)
   spec others = @ledger
   proof {
     all_stay_seated(@paths, old @legs, @legs)

@@ -35,7 +35,11 @@ fn Backbone.recover(edit self, id: PathId) {
   }
 
   // Any whole route will do, even if protection was required: the path has none where it is.
-  if @best_plan(id) is some(plan) { @begin_move(id, plan) } else { @report(id, :no_new_route) }
+  if @best_plan(id, may_stay: true) is some(plan) {
+    @begin_move(id, plan)
+  } else {
+    @report(id, :no_new_route)
+  }
 }
 
 // A route that was chosen just after a cut may lack detours that there's room for now.

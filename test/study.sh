@@ -5,7 +5,7 @@ set -e
 stet build bench/study.stet -o tmp/study-under-test
 tmp/study-under-test 3 > tmp/study-findings.txt
 diff tmp/study-findings.txt - <<'END'
-49639 paths, Findings { refused: 409, delivered: 19998917, lost: 1083, moved: 121351, other_events: 116899, seen_protected: 4682277, digest: 10609780720309101888 }
-46287 paths, Findings { refused: 4001, delivered: 19998345, lost: 1655, moved: 121459, other_events: 126605, seen_protected: 4343002, digest: 17523108336729922428 }
-39099 paths, Findings { refused: 11295, delivered: 19998120, lost: 1880, moved: 92452, other_events: 91012, seen_protected: 3720993, digest: 16816964900208159943 }
+49639 paths, Findings { refused: 417, delivered: 19998647, lost: 1353, moved: 128175, other_events: 122966, seen_protected: 4682765, digest: 8102309618448837248 }
+46287 paths, Findings { refused: 3983, delivered: 19998608, lost: 1392, moved: 115732, other_events: 119293, seen_protected: 4341000, digest: 6414484610930582998 }
+39099 paths, Findings { refused: 11227, delivered: 19999129, lost: 871, moved: 97651, other_events: 95464, seen_protected: 3735208, digest: 5474034287146617592 }
 END

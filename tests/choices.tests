@@ -130,7 +130,8 @@ test "a rerouted path gets the quickest that would have room without it" (seed: 
 
     var after = world.settled()
     id = after.rng.choice(world.paths()) else continue
-    (room, held) = (Room.without(after, id), after.ways_of(id))
+    room = Room.without(after, id)
+    held = if route_of_successor(after, id) is none { after.ways_of(id) } else { List<Way>() }
     after.net.reroute(id) catch _ { continue }
     while not after.net.advance(500us).any(event => event.kind is :moved) {}
 
@@ -145,6 +146,7 @@ fn route_of_successor(world: World, id: PathId) -> List<Leg>? {
   Order { source, destination, bandwidth } = world.order(id)
   var net = copy world.net
   net.release(id)
+  _ = net.settle()
   successor = net.reserve(source, destination, bandwidth) catch _ { return none }
   net.route(successor)
 }

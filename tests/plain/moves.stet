@@ -7,7 +7,12 @@ part of backbone
 // to the old route until the event `:moved`. This takes the place of any move that isn't finished.
 pub fn Backbone.reroute(edit self, id: PathId) fails Refusal {
   protection = @protection_for_move(id)
-  plan = @best_plan(id) else fail Refusal.no_route
+  if @best_plan(id, may_stay: false) is some(fresh) and fresh.is_intact(@topology) {
+    @begin_move(id, fresh)
+    return
+  }
+
+  plan = @best_plan(id, may_stay: true) else fail Refusal.no_route
   check_protection(plan, protection, @topology)
   @begin_move(id, plan)
 }
@@ -48,9 +53,10 @@ fn Backbone.route_over(self, links: [Link], request: Request) -> List<Hop> {
   route
 }
 
-fn Backbone.best_plan(edit self, id: PathId) -> Plan? {
+fn Backbone.best_plan(edit self, id: PathId, may_stay: Bool) -> Plan? {
   @replan(id, (edit planner, topology, ledger, path) => {
-    planner.plan(topology, ledger, path.request, path.active.plan.route())
+    held = if may_stay { path.active.plan.route() } else { List<Hop>() }
+    planner.plan(topology, ledger, path.request, held)
   })
 }
 
