@@ -12,9 +12,11 @@ type Room { left: Map<(Way, Link), Int>, ways: List<Way>, links: List<Link> }
 fn Room.of(world: World) -> Room {
   ways = world.ways.filter(way => world.net.topology.is_up(way.link))
   var left = Map<(Way, Link), Int>()
-  for way in ways {
-    for cut in world.links() {
-      left[(way, cut)] = world.net.topology.capacity(way.link) - world.load(way, cut)
+  for cut in world.links() {
+    for way, load in world.loads(cut) {
+      if ways.has(way) {
+        left[(way, cut)] = world.net.topology.capacity(way.link) - load
+      }
     }
   }
 

@@ -122,10 +122,11 @@ test "once moves are over, a link holds just its traffic and what the worst cut 
   for _ in 0..steps { world.step() }
   _ = world.net.settle()
 
-  for way in world.ways {
+  after_cuts = world.links().map(link => world.loads(link))
+  for way, load in world.loads(none) {
     usage = world.net.usage(way.from, way.link)
-    expect usage.working == world.load(way, none)
-    expect world.links().map(link => world.load(way, link)).max() == usage.working + usage.spare
+    expect usage.working == load
+    expect after_cuts.filter_map(each => each.get(way)).max() == usage.working + usage.spare
   }
 }
 

@@ -78,20 +78,19 @@ pub fn World.detour_of(self, leg: Leg) -> List<Way> {
   ways
 }
 
-// A plain count of the bandwidth on one way, from the routes alone, if one more link were down. It
+// A plain count of the bandwidth on each way, from the routes alone, if one more link were down. It
 // leaves out the old and coming routes of paths that are moving.
-pub fn World.load(self, way: Way, also_down: Link?) -> Int {
-  var total = 0
+pub fn World.loads(self, also_down: Link?) -> Map<Way, Int> {
+  var totals = Map.of(@ways, way => (way, 0))
   for id in @paths() {
-    bandwidth = @order(id).bandwidth
     for leg in @net.route(id) {
-      if leg.link == way.link and leg.from == way.from { total += bandwidth }
-      if @net.topology.is_up(leg.link) and leg.link != also_down { continue }
-      if @detour_of(leg).has(way) { total += bandwidth }
+      var taken = [@way(leg.from, leg.link)].list()
+      if not @net.topology.is_up(leg.link) or leg.link == also_down { taken += @detour_of(leg) }
+      for way in taken { totals.get_or_insert(way, 0) += @order(id).bandwidth }
     }
   }
 
-  total
+  totals
 }
 
 // A copy in which all the moves are over, and all the packets have ended.
