@@ -20,8 +20,8 @@ import ./paths {
 }
 import ./planner { Planner, Request, detour_fits_for, detours_fit, hops_fit, route_fits }
 import ./stage {
-  Stage, hops_are_loaded, hops_of, is_as_guarded, is_broken, is_simple_route, is_whole, load_of,
-  load_of_whole_route, takes,
+  Stage, hops_are_loaded, hops_of, is_as_guarded, is_broken, is_guarded, is_simple_route, is_whole,
+  load_of, load_of_whole_route, takes,
 }
 import ./timers { Task, Timer, Timers }
 import ./topology { Bandwidth, Hop, Link, Router, Topology, TopologyError }
@@ -116,6 +116,12 @@ pub fn Backbone.reserve(
       and path.request.source == source
       and path.request.destination == destination
       and path.request.bandwidth == bandwidth
+      and path.protection == protection
+  }
+
+  // A path that requires protection has a way around every link.
+  claim if succeeds and protection is :required and @paths.in_slot(result.slot()) is some(path) {
+    is_guarded(path.active.route, @topology)
   }
 
   @topology.check_ends(source, destination)

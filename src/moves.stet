@@ -21,6 +21,9 @@ pub fn Backbone.reroute(edit self, id: PathId) fails Refusal {
 // Like `reroute`, but to these links, in order from the source to the destination.
 pub fn Backbone.move_to(edit self, id: PathId, links: [Link]) fails Refusal | TopologyError {
   claim if fails { @is_unchanged_from(old self) } else { @keeps_required_detours(id, old self) }
+  claim if succeeds and @paths.in_slot(id.slot()) is some(path) {
+    hops_of(path.newest().route).map(hop => hop.link()) == links
+  }
 
   (request, protection) = (@path(id).request, @path(id).protection_for_move(@legs))
   proof path_is_sound(self, id)
@@ -35,6 +38,7 @@ pub fn Backbone.move_to(edit self, id: PathId, links: [Link]) fails Refusal | To
 fn Backbone.route_over(self, links: [Link], request: Request) -> List<Hop> {
   claim if succeeds {
     @topology.is_way(result, request.source, request.destination)
+      and result.map(hop => hop.link()) == links
   }
 
   claim if succeeds {

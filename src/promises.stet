@@ -29,7 +29,7 @@ spec fn Backbone.keeps_required_detours(self, id: PathId, before: Backbone) -> B
     and @paths.in_slot(id.slot()) is some(path)
     and (was.protection is :best_effort
       or not (is_whole(was.active.route, @topology) or is_whole(was.newest().route, @topology))
-      or every stage in path.newest().route { stage.has_whole_detour(@topology) })
+      or is_guarded(path.newest().route, @topology))
 }
 
 // Whether two backbones have the same paths, bookings, labels, packets and timers. Only what the

@@ -39,6 +39,8 @@ pub fn Backbone.status(self, id: PathId) -> Status fails Refusal {
 
 // The route that new packets are sent on, with its detours.
 pub fn Backbone.route(self, id: PathId) -> List<Leg> fails Refusal {
+  claim fails == not @has(id)
+
   // These are the links that the other claims are about.
   claim if succeeds and @paths.in_slot(id.slot()) is some(path) {
     result.size == path.active.route.size and every at, stage in path.active.route {
@@ -66,6 +68,8 @@ pub fn Backbone.route(self, id: PathId) -> List<Leg> fails Refusal {
 
 // Follows the label tables as they are now, to the destination or to a link that is down.
 pub fn Backbone.traceroute(self, id: PathId) -> List<Visit> fails Refusal {
+  claim fails == not @has(id)
+
   // Unless the path is broken, the tables take a packet to its destination, and it leaves there
   // with no labels.
   claim if succeeds

@@ -85,6 +85,10 @@ pub spec fn is_broken(route: [Stage], topology: Topology) -> Bool {
   }
 }
 
+pub spec fn is_guarded(route: [Stage], topology: Topology) -> Bool {
+  every stage in route { stage.has_whole_detour(topology) }
+}
+
 // Whether a route has the same hops as another, and a whole detour wherever the other has one.
 pub spec fn is_as_guarded(route: [Stage], other: [Stage], topology: Topology) -> Bool {
   route.size == other.size and every at, stage in route {

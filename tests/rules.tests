@@ -163,6 +163,31 @@ test "a path is admitted whenever a route has room, and takes no other's protect
   }
 }
 
+test "a repair takes no path's protection away" (seed: u32) {
+  var world = World.full(seed)
+  for _ in 0..steps {
+    world.step()
+    protected = world.paths().filter(id => world.net.status(id) == :protected)
+    for link in world.links().filter(each => not world.net.topology.is_up(each)) {
+      var net = copy world.net
+      net.repair(link)
+      expect protected.all(id => net.status(id) == :protected)
+    }
+  }
+}
+
+test "a path that required protection starts out protected" (seed: u32) {
+  var world = World.new(seed)
+  for _ in 0..steps {
+    world.step()
+    order = world.random_order()
+
+    var net = copy world.net
+    id = net.reserve(order.source, order.destination, order.bandwidth) catch _ { continue }
+    expect net.status(id) == :protected
+  }
+}
+
 fn holdings(world: World) -> (List<Usage>, List<Int>) {
   (
     world.ways.map(way => world.net.usage(way.from, way.link)),
