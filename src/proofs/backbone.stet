@@ -215,7 +215,6 @@ proof fn mixed_route_can_be_taken(
 
   claim could_take(path, route, topology, ledger) and hops_of(route) == hops_of(current)
 
-  prove every at, stage in route { stage.hop == found[at].hop and stage.hop == current[at].hop }
   prove every hop: Hop {
     every cut: Link {
       could_need(path, load_of(route, topology, hop, cut), topology, ledger, hop, cut)
@@ -224,6 +223,8 @@ proof fn mixed_route_can_be_taken(
     load_of_whole_route(route, topology, hop, cut)
     load_of_whole_route(found, topology, hop, cut)
     load_of_whole_route(current, topology, hop, cut)
+
+    // The detour that this cut brings into use came from one route or the other.
     load = load_of(route, topology, hop, cut)
     prove load == load_of(found, topology, hop, cut) or load <= load_of(current, topology, hop, cut)
   }
