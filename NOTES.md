@@ -1,29 +1,31 @@
 # Notes
 
 ## Open questions
-- **Does "forwarding is one array lookup" ask the simulation to repeat that lookup for every packet?** We take it that it doesn't. The label tables alone decide where a packet goes, by one lookup at each router, but packets that enter by the same label share those lookups until a cut or a repair could affect them. A router that is sending packets into a detour also reads a second column of its table, at the same index.
-- **Does "survives" cover a packet that is on the cable as it's cut?** We take it that it doesn't. That packet is reported as lost. Every other packet of a protected path arrives.
-- **Does "within the reserved capacity" ask for queues or policing?** We take it as a promise about bookings: after one cut, the bandwidth of all the paths that cross a link fits in what was reserved there. Packets have no size and never queue, and a sender is trusted to keep to its bandwidth.
-- **Does it cover the moment when a path moves to a quicker route?** We take it that it doesn't. New packets then overtake the old ones, so a later link carries the path's traffic twice over for as long as the two routes' delays differ, and nothing extra is booked. That also happens when a path leaves a detour, even after just one cut. To prevent it, the source would have to hold its packets back for that long.
-- **What does "protected" mean while a link is already down?** We take it to mean that the path would survive one more cut, given the traffic that is already on detours.
+- **When a source replaces some of its detours, do the ones that it keeps count as "already chosen"?** We take it that they do, wherever they are on the route, since a new detour could otherwise overfill a link together with a kept one. The source first chooses them all afresh, in order. If that leaves a link without the way around that it has, it keeps that one and chooses the rest again beside it. If it gains nothing so, it keeps all that are up, and looks for just the others.
 
 ## Rules that must always hold
-1. A path that is reported as protected keeps delivering when any one link is cut, and on each link that it then crosses, the paths' bandwidths add up to no more than was reserved there.
-2. A detour never uses the link that it protects.
+A failure is the cut of one link, or of one duct.
+
+1. A path that is reported as protected keeps delivering after any one failure, and on each link that it then crosses, the paths' bandwidths add up to no more than was reserved there. Only a packet that is on a cable as it's cut is lost.
+2. A detour never uses the link that it protects, or one that shares a duct with it.
 3. Traffic moves only to a replacement that is fully installed, and moving loses no packet.
 4. A packet leaves at its own path's destination, with no labels remaining.
-5. No link is promised more than it can carry under any one cut. Detours share spare capacity only if they guard different links.
+5. No link is promised more than it can carry under any one failure. Detours that one failure would start together add up, even two of the same path, and the others share. A link's spare capacity is exactly the most that one more failure would add there.
 6. A request that is refused changes nothing, and a released path gives back all its bandwidth and labels.
-7. Nothing that is booked for one path takes another's protection away. Only a cut can, and `status` relies on that.
+7. Nothing that is booked for one path takes another's protection away, against a link's cut or a duct's. Only a cut can, and `status` relies on that.
 
 ## Other rules
-- A link has its whole capacity in each direction, and a cut takes out both. Routers don't fail, and the topology is fixed once a Backbone is made of it.
+- The label tables alone decide where a packet goes, by one lookup at each router. Packets that enter by the same label share those lookups until a cut or a repair could affect them. A router that is sending packets into a detour also reads a second column of its table, at the same index.
+- Reserved capacity is a promise about bookings. Packets have no size and never queue, and a sender is trusted to keep to its bandwidth.
+- A source doesn't hold packets back when it moves to a quicker route, or leaves a detour. New packets then overtake the old ones, so a later link carries the path's traffic twice over for as long as the two delays differ, and nothing extra is booked.
+- While links are down, "protected" means that the path would survive one more failure, given the traffic that is already on detours.
+- A link has its whole capacity in each direction, and a cut takes out both. Routers don't fail, and the topology, with its ducts, is fixed once a Backbone is made of it.
 - Bandwidth is a whole number from 0 to 2^48, and a link's delay is from 0 to 1 hour. A value outside those, a negative `advance`, or an unknown link in Topology's `capacity` or `is_up` is the caller's bug, and panics. A cut also panics if it leaves more than an Int can count on one link, which takes over 24,000 links of the largest capacity down at once.
 - The clock counts microseconds, and stops at a Duration's limit of about 36,000 years.
-- Routes and detours have the least delay among those with room. The search for a fully protected route is greedy, so it can refuse a request that some other route would meet. No path is ever pushed aside for another.
+- A route has the least delay among those with room. Its detours are chosen in order from the source, each the quickest that has room beside those already chosen. That and the search for a fully protected route are greedy, so they can refuse a request that some other choice would meet. No path is ever pushed aside for another.
 - Labels are 32-bit numbers that each router hands out from 1, and reuses. There's no wire format.
 - A detour that is one parallel link pushes no second label. On a longer one, the last router but one pops it.
-- The routers at a cut notice it at once. A source hears after the delay from the link's nearer end, and never if it's cut off from both. But whenever a source acts, it knows the state of every link.
+- All the links that one call takes down or brings back change at the same instant, and their routers notice at once. A source hears of each link that changed, after the delay from its nearer end over the links that are up after the whole change, and never if it's cut off from both. News that arrives together is heard in order of link number. But whenever a source acts, it knows the state of every link.
 - A source that hears of a cut on its route moves to any route with room, even an unprotected one for a path that required protection. If there's none, it reports `:no_new_route` and stays, on its detour if it has one.
 - A source whose detour is cut or missing looks for another on the same route, and reports `:left_unguarded` if it finds none. It keeps a detour that other paths' detours are crowding, unless it finds one with room.
 - A source tries either again when it hears of a repair, or of another cut that affects it. It doesn't when other paths free capacity, so call `reroute` then. While a path's route is cut and it isn't moving to a whole one, `reroute` and `move_to` accept an unprotected route too.
@@ -32,4 +34,4 @@
 - A move takes one round trip of the new route. A later move replaces an unfinished one, and a cut on the new route abandons it, when the source hears or the reply reaches its next router, unless the link is back by then. A move goes ahead even if the new route has lost a detour meanwhile.
 - An old route or a released path keeps its labels and bandwidth for the longest that a packet could take, detours included.
 - A path counts as protected only if its old and coming routes are too, and no packet can still be on a detour around a repaired link.
-- While a link is down, `usage` can show more than the capacity, since detours were sized for one cut at a time. Paths that the excess would affect aren't reported as protected.
+- While a link is down, `usage` can show more than the capacity, since detours were sized for one failure at a time. Paths that the excess would affect aren't reported as protected.
