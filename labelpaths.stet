@@ -1,12 +1,13 @@
 // Label-switched paths through a simulated backbone, each with reserved bandwidth and a detour
 // around every link.
 //
-// Describe the routers and links in a Topology, make a Backbone of it, and `reserve` paths. Then
-// `send` packets, and `advance` the backbone's own clock to learn what became of them.
+// Describe the routers, links and ducts in a Topology, make a Backbone of it, and `reserve` paths.
+// Then `send` packets, and `advance` the backbone's own clock to learn what became of them.
 
 pub module
 
 import ./src/backbone
+import ./src/ducts
 import ./src/event
 import ./src/label_path
 import ./src/paths
@@ -15,6 +16,7 @@ import ./src/topology
 pub type Topology = topology.Topology
 pub type Router = topology.Router
 pub type Link = topology.Link
+pub type Duct = ducts.Duct
 pub type Bandwidth = topology.Bandwidth
 pub type Delay = topology.Delay
 

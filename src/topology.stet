@@ -1,4 +1,6 @@
-// The routers of a backbone, the links between them, and which of those links are cut.
+// The routers of a backbone, the links between them, the ducts that those lie in, and what is cut.
+
+import ./ducts { Duct, Ducts }
 
 // Routers and links are each numbered from 0, in the order that they were added.
 pub type Router = distinct u32
@@ -14,7 +16,12 @@ pub type Bandwidth = Int where 0 <= it <= 1 << 48
 // The time to cross a link. The route search counts it in microseconds, in a u32.
 pub type Delay = Duration where 0s <= it <= 1h
 
-pub type TopologyError = unknown_router(Router) | unknown_link(Link) | same_router
+pub type TopologyError =
+  | unknown_router(Router)
+  | unknown_link(Link)
+  | same_router
+  | unknown_duct(Duct)
+  | empty_duct
 
 pub TopologyError is Shown {
   fn text(self) -> Text {
@@ -22,6 +29,8 @@ pub TopologyError is Shown {
       :unknown_router(router) => "there is no router {router}"
       :unknown_link(link) => "there is no link {link}"
       :same_router => "the two ends are the same router"
+      :unknown_duct(duct) => "there is no duct {duct}"
+      :empty_duct => "a duct needs at least one link"
     }
   }
 }
@@ -41,6 +50,7 @@ pub type Topology {
   exits: List<List<Hop>> = [],  // By router.
   wires: List<Wire> = [],       // By hop.
   cables: List<Cable> = [],     // By link.
+  ducts: Ducts = Ducts.new(),
 }
 
 pub fn Topology.new() -> Topology { Topology {} }
@@ -68,12 +78,35 @@ pub fn Topology.add_link(
   @wires.extend([Wire { target: b, delay }, Wire { target: a, delay }])
   @exits[Int(a)].push(there)
   @exits[Int(b)].push(back)
+  @ducts.add_link()
   link
+}
+
+// Says that these links run together, so that one cut can take them all out. They needn't touch
+// each other, and a link may lie in any number of ducts. One that is listed twice counts once.
+pub fn Topology.add_duct(edit self, links: [Link]) -> ignorable Duct fails TopologyError {
+  if links.is_empty() { fail TopologyError.empty_duct }
+  for link in links { @check_link(link) }
+  @ducts.add(links)
 }
 
 pub fn Topology.router_count(self) -> Size { @exits.size }
 
 pub fn Topology.link_count(self) -> Size { @cables.size }
+
+pub fn Topology.duct_count(self) -> Size { @ducts.count() }
+
+// A duct's links, in rising order.
+pub fn Topology.links_in(self, duct: Duct) -> List<Link> fails TopologyError {
+  @check_duct(duct)
+  @ducts.links_in(duct)
+}
+
+// The ducts that a link lies in, in rising order.
+pub fn Topology.ducts_of(self, link: Link) -> List<Duct> fails TopologyError {
+  @check_link(link)
+  @ducts.ducts_of(link)
+}
 
 // Fails unless these could be the two ends of a link or a path.
 internal fn Topology.check_ends(self, a: Router, b: Router) {
@@ -88,6 +121,10 @@ internal fn Topology.check_router(self, router: Router) {
 
 internal fn Topology.check_link(self, link: Link) {
   if Int(link) >= @cables.size { fail TopologyError.unknown_link(link) }
+}
+
+internal fn Topology.check_duct(self, duct: Duct) {
+  if Int(duct) >= @ducts.count() { fail TopologyError.unknown_duct(duct) }
 }
 
 internal fn Topology.hops_from(self, router: Router) -> [Hop] { @exits[Int(router)] }
