@@ -4,6 +4,7 @@ part cuts, moves, promises, recovery, reports, running, sending, proofs/backbone
 
 import bitset { BitSet }
 import ./bookings { Bookkeeper }
+import ./ducts { Duct, Failure }
 import ./event { Event, EventKind }
 import ./fabric { Fabric, Progress, Tunnel, detours_stay_installed, packet_moves_on }
 import ./gate { Gate }
@@ -84,9 +85,15 @@ pub type Backbone {
   claim @fabric.matches(@topology, @legs) and @paths.are_installed(@fabric, @topology)
 
   // Only a cut or a repair can take a hop over its capacity, under any one more cut.
-  claim every method except [cut, repair, set_link_state] {
-    @ledger.overloads_no_more_than(old @ledger)
-  }
+  claim every method except [
+    cut,
+    cut_duct,
+    repair,
+    repair_duct,
+    start_failure,
+    end_failure,
+    set_cut,
+  ] { @ledger.overloads_no_more_than(old @ledger) }
 
 pub fn Backbone.new(take topology: Topology) -> Backbone {
   Backbone {

@@ -1,10 +1,10 @@
-// Cutting and repairing links.
+// Cutting and repairing links and ducts.
 
 part of backbone
 
 // Cuts a link in both directions, and loses the packets that are on it. The routers at its ends
 // turn to their detours at once, and each source looks for a new route when the news reaches it.
-// Cutting a link that is down does nothing.
+// Cutting a link that is cut already does nothing.
 pub fn Backbone.cut(edit self, link: Link) fails TopologyError {
   // A cut moves no path by itself, and breaks none that was protected.
   claim every slot: Slot {
@@ -15,29 +15,51 @@ pub fn Backbone.cut(edit self, link: Link) fails TopologyError {
   }
 
   claim if succeeds {
-    @topology.is_down(link) and @topology.differs_only_in(link, old @topology)
+    @topology.is_down(link) and @topology.differs_only_in([link], old @topology)
   }
 
   @topology.check_link(link)
-  if not @topology.is_up(link) { return }
-
-  @set_link_state(link, false)
-  @traffic.lose_packets_on(link, edit @events)
-
-  affected = @legs.slots_on(@legs.in_doubt().filter(id => @legs.relies_on(id, link)))
-  @spread_news(link, affected, :hear_of_cut(link))
+  @start_failure(:link(link))
 }
 
-// Brings a link back. Paths that are still on its detours return to it at once.
+// Like `cut`, for all of a duct's links at the same instant.
+pub fn Backbone.cut_duct(edit self, duct: Duct) fails TopologyError {
+  @topology.check_duct(duct)
+  @start_failure(:duct(duct))
+}
+
+// Ends a link's own cut. That brings it back unless one of its ducts is cut, and then paths that
+// are still on its detours return to it at once.
 pub fn Backbone.repair(edit self, link: Link) fails TopologyError {
-  claim if succeeds {
-    not @topology.is_down(link) and @topology.differs_only_in(link, old @topology)
-  }
-
   @topology.check_link(link)
-  if @topology.is_up(link) { return }
+  @end_failure(:link(link))
+}
 
-  for id in @set_link_state(link, true) { @let_detour_empty(id) }
+// Ends a duct's cut. Those of its links that nothing else keeps down come back at the same instant.
+pub fn Backbone.repair_duct(edit self, duct: Duct) fails TopologyError {
+  @topology.check_duct(duct)
+  @end_failure(:duct(duct))
+}
+
+fn Backbone.start_failure(edit self, cut: Failure) {
+  if @topology.is_cut(cut) { return }
+
+  links = @topology.links_changed_by(cut)
+  @set_cut(cut, links, true)
+  @traffic.lose_packets_on(links, edit @events)
+
+  doubtful = @legs.in_doubt()
+  for link in links {
+    affected = @legs.slots_on(doubtful.filter(id => @legs.relies_on(id, link)))
+    @spread_news(link, affected, :hear_of_cut(link))
+  }
+}
+
+fn Backbone.end_failure(edit self, cut: Failure) {
+  if not @topology.is_cut(cut) { return }
+
+  links = @topology.links_changed_by(cut)
+  for id in @set_cut(cut, links, false) { @let_detour_empty(id) }
 
   var waiting = List<Slot>()
   doubtful = @paths.in_doubt()
@@ -50,20 +72,25 @@ pub fn Backbone.repair(edit self, link: Link) fails TopologyError {
     }
   }
 
-  @spread_news(link, waiting, :hear_of_repair)
+  for link in links { @spread_news(link, waiting, :hear_of_repair) }
 }
 
-// Returns the paths that cross the link.
-fn Backbone.set_link_state(edit self, link: Link, is_up: Bool) -> ignorable List<PathId> {
-  proved require @topology.is_down(link) == is_up
-  claim @topology.differs_only_in(link, old @topology) and @paths.differs_only_in_flags(old @paths)
-  claim @topology.is_down(link) != is_up
+// Starts or ends a failure, which changes just these links. Returns the paths that cross them.
+fn Backbone.set_cut(
+  edit self,
+  cut: Failure,
+  links: [Link],
+  is_cut: Bool,
+) -> ignorable List<PathId> {
+  proved require @topology.is_cut(cut) != is_cut and links == @topology.links_changed_by(cut)
+  claim @topology.differs_only_in(links, old @topology) and @paths.differs_only_in_flags(old @paths)
+  claim every link in links { @topology.is_down(link) == is_cut }
 
   @dispatch()
-  loading = @paths_loading(link.hops())
+  loading = @paths_loading(links.flat_map(link => link.hops().list()))
   @recall_packets(loading)
 
-  crossing = @paths_crossing(link)
+  crossing = @paths_crossing(links)
   for at, id in crossing {
     invariant @legs.is_wired_to(@ledger) and @paths.are_booked(@topology, @ledger, crossing[..at])
 
@@ -71,10 +98,10 @@ fn Backbone.set_link_state(edit self, link: Link, is_up: Bool) -> ignorable List
     @bookkeeper.cancel(edit @ledger, @legs, @paths.at(id))
   }
 
-  @topology.set_up(link, is_up)
-  proof others_need_the_same(@paths, crossing, link, old @topology, @topology)
-  @ledger.follow_link_state(link, is_up)
-  @legs.follow_link_state(@topology, @ledger, link)
+  @topology.set_cut(cut, is_cut)
+  proof others_need_the_same(@paths, crossing, links, old @topology, @topology)
+  for link in links { @ledger.follow_link_state(link, not is_cut) }
+  @legs.follow_link_state(@topology, @ledger, links)
   proof {
     all_stay_seated(@paths, old @legs, @legs)
     detours_stay_installed(@fabric, old @legs, @legs)
@@ -85,7 +112,7 @@ fn Backbone.set_link_state(edit self, link: Link, is_up: Bool) -> ignorable List
     edit @fabric,
     @topology,
     @legs,
-    link,
+    links,
     proof_only(old @topology),
   )
   for at, id in crossing {
@@ -107,12 +134,12 @@ fn Backbone.set_link_state(edit self, link: Link, is_up: Bool) -> ignorable List
   crossing
 }
 
-fn Backbone.paths_crossing(self, link: Link) -> List<PathId> {
-  claim are_distinct(result) and @paths.lists_those_crossing(result, link)
+fn Backbone.paths_crossing(self, links: [Link]) -> List<PathId> {
+  claim are_distinct(result) and @paths.lists_those_crossing(result, links)
 
-  slots = @legs.slots_on(@legs.over_link(link))
+  slots = @legs.slots_on(@legs.over_links(links))
   prove every slot: Slot {
-    if @paths.in_slot(slot) is some(path) and path.crosses(link) { slots.has(slot) }
+    if @paths.in_slot(slot) is some(path) and path.crosses(links) { slots.has(slot) }
   } by {
     path_is_seated(@paths, @legs, slot)
   }

@@ -1,9 +1,12 @@
-// Which links run together in which ducts.
+// Which links run together in which ducts, and so which links each failure takes out.
 
 import ./topology { Link }
 
 // Ducts are numbered from 0, in the order that they were added.
 pub type Duct = distinct u32
+
+// The cut of one link, or of one duct.
+pub type Failure = link(Link) | duct(Duct)
 
 pub type Ducts {
   links: List<List<Link>> = [],  // By duct.
@@ -30,3 +33,28 @@ pub fn Ducts.add(edit self, links: [Link]) -> Duct {
 pub fn Ducts.links_in(self, duct: Duct) -> [Link] { @links[Int(duct)] }
 
 pub fn Ducts.ducts_of(self, link: Link) -> [Duct] { @ducts[Int(link)] }
+
+// Whether a failure takes this link out.
+pub spec fn Ducts.covers(self, cut: Failure, link: Link) -> Bool {
+  match cut {
+    :link(itself) => itself == link
+    :duct(duct) => @ducts.get(Int(link)) is some(ducts) and ducts.has(duct)
+  }
+}
+
+pub fn Ducts.links_cut_by(self, cut: Failure) -> List<Link> {
+  claim every link: Link { result.has(link) == @covers(cut, link) }
+
+  match cut {
+    :link(link) => [link]
+    :duct(duct) => @links_in(duct)
+  }
+}
+
+// The link's own cut comes first.
+pub fn Ducts.failures_of(self, link: Link) -> List<Failure> {
+  claim result.first() == Failure.link(link)
+  claim every cut: Failure { result.has(cut) == @covers(cut, link) }
+
+  [Failure.link(link)].list() + @ducts_of(link).map(duct => Failure.duct(duct))
+}

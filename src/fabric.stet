@@ -243,30 +243,33 @@ pub fn Fabric.prefetch(self, topology: Topology, legs: Legs, tunnel: Tunnel) {
   }
 }
 
-// Turns an installed tunnel into the detour around a link that was just cut, or back after its
-// repair. Only the router before the link changes, so packets never have to ask whether a link is
-// up.
+// Turns an installed tunnel into the detours around links that just went down, or back once
+// they're up. Only the router before each link changes, so packets never have to ask whether a link
+// is up.
 pub fn Fabric.follow_link_state(
   edit self,
   topology: Topology,
   legs: Legs,
   tunnel: Tunnel,
-  link: Link,
+  links: [Link],
   owner: ProofOnly<Slot>,
 ) {
   proved require @matches(topology, legs)
     and tunnel.is_seated(legs, owner)
     and @holds(tunnel, owner)
   claim every before: Topology {
-    if (old self).has_installed(tunnel, before) and topology.differs_only_in(link, before) {
+    if (old self).has_installed(tunnel, before) and topology.differs_only_in(links, before) {
       @has_installed(tunnel, topology)
     }
   }
 
   claim @differs_only_in_actions(old self) and @changes_only([tunnel], owner, old self)
 
-  at = legs.find_link(tunnel.plan(), link) else return
-  @write_action(topology, legs, tunnel, at, owner)
+  for at, id in tunnel.plan() {
+    invariant @differs_only_in_actions(old self) and @changes_only([tunnel], owner, old self)
+
+    if links.has(legs.at(id).hop.link()) { @write_action(topology, legs, tunnel, at, owner) }
+  }
 }
 
 // Frees a tunnel's labels. No packet may still be in it, since they'll be given to other paths.

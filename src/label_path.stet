@@ -133,19 +133,19 @@ pub fn LabelPath.protection_for_move(self, legs: Legs) -> Protection {
   if is_stranded { :best_effort } else { @protection }
 }
 
-// Turns the tunnels that may have packets into their detours around a link that was just cut, or
-// back after its repair.
+// Turns the tunnels that may have packets into their detours around links that just went down, or
+// back once they're up.
 pub fn LabelPath.follow_link_state(
   self,
   edit fabric: Fabric,
   topology: Topology,
   legs: Legs,
-  link: Link,
+  links: [Link],
   slot: ProofOnly<Slot>,
   before: ProofOnly<Topology>,
 ) {
   proved require fabric.matches(topology, legs) and @is_seated(legs, slot)
-  proved require @is_installed(fabric, before, slot) and topology.differs_only_in(link, before)
+  proved require @is_installed(fabric, before, slot) and topology.differs_only_in(links, before)
   claim @is_installed(fabric, topology, slot)
   claim fabric.differs_only_in_actions(old fabric)
     and fabric.changes_only(@tunnels(), slot, old fabric)
@@ -160,7 +160,7 @@ pub fn LabelPath.follow_link_state(
     if at == 1 and @replacement() is not none { continue }
 
     spec earlier = fabric
-    fabric.follow_link_state(topology, legs, @tunnel(at), link, slot)
+    fabric.follow_link_state(topology, legs, @tunnel(at), links, slot)
     proof rest_stays_installed(self, slot, earlier, fabric, legs, [@tunnels()[at]], slot, topology)
     proof rest_stays_installed(self, slot, earlier, fabric, legs, [@tunnels()[at]], slot, before)
   }

@@ -175,6 +175,23 @@ pub fn Legs.over_link(self, link: Link) -> List<LegId> {
   @over(there) + @over(back)
 }
 
+pub fn Legs.over_links(self, links: [Link]) -> List<LegId> {
+  claim every id: LegId {
+    if @has(id) and links.has(@stage(id).hop.link()) { result.has(id) }
+  }
+
+  var ids = List<LegId>()
+  for at, link in links {
+    invariant every id: LegId {
+      if @has(id) and links[..at].has(@stage(id).hop.link()) { ids.has(id) }
+    }
+
+    ids.extend(@over_link(link))
+  }
+
+  ids
+}
+
 // Chains these legs in order, and returns the first.
 fn link_up(edit items: [Leg], ids: [LegId]) -> LegId {
   proved require every j, id in ids {
@@ -492,7 +509,6 @@ pub fn Legs.near(self, ledger: Ledger, hop: Hop) -> List<LegId> {
     if @has(id) and (@stage(id).hop == hop or @stage(id).detour.has(hop)) { result.has(id) }
   }
 
-  var ids = @over(hop)
   links = ledger.guarded_links(hop)
   prove every id: LegId {
     if @stage(id).detour.has(hop) { links.has(@stage(id).hop.link()) }
@@ -500,31 +516,20 @@ pub fn Legs.near(self, ledger: Ledger, hop: Hop) -> List<LegId> {
     detour_is_open(self, ledger, id)
   }
 
-  for at, link in links {
-    invariant every id: LegId {
-      if @has(id) and (@stage(id).hop == hop or links[..at].has(@stage(id).hop.link())) {
-        ids.has(id)
-      }
-    }
-
-    ids.extend(@over_link(link))
-  }
-
-  ids
+  @over(hop) + @over_links(links)
 }
 
-// Call this after a link is cut or repaired.
-pub fn Legs.follow_link_state(edit self, topology: Topology, ledger: Ledger, link: Link) {
-  proved require @is_wired_to(ledger)
-  proved require every other: Link {
-    other == link or topology.is_down(other) == @topology.is_down(other)
+// Call this after these links go down or come back.
+pub fn Legs.follow_link_state(edit self, topology: Topology, ledger: Ledger, links: [Link]) {
+  proved require @is_wired_to(ledger) and topology.differs_only_in(links, @topology)
+  claim @matches(topology, ledger) and @differs_only_in_flags(old self)
+
+  var ids = List<LegId>()
+  for link in links {
+    [there, back] = link.hops()
+    ids.extend(@near(ledger, there) + @near(ledger, back))
   }
 
-  claim @matches(topology, ledger) and @differs_only_in_flags(old self)
-  proved require topology.has_wires_of(@topology)
-
-  [there, back] = link.hops()
-  ids = @near(ledger, there) + @near(ledger, back)
   for at, id in ids {
     invariant every each, leg in @items {
       before = (old @items)[each]

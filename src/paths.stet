@@ -169,22 +169,22 @@ pub fn Paths.ranked(self, slots: [Slot]) -> List<PathId> {
   ranks.map(rank => @id_in(@by_rank[rank]))
 }
 
-// Has the label tables follow a link's new state, for the paths that cross it.
+// Has the label tables follow some links' new state, for the paths that cross them.
 pub fn Paths.follow_link_state(
   self,
   crossing: [PathId],
   edit fabric: Fabric,
   topology: Topology,
   legs: Legs,
-  link: Link,
+  links: [Link],
   before: ProofOnly<Topology>,
 ) {
   proved require fabric.matches(topology, legs)
     and @are_seated(legs)
     and @are_installed(fabric, before)
-  proved require topology.differs_only_in(link, before)
+  proved require topology.differs_only_in(links, before)
     and are_distinct(crossing)
-    and @lists_those_crossing(crossing, link)
+    and @lists_those_crossing(crossing, links)
   claim fabric.matches(topology, legs) and @are_installed(fabric, topology)
 
   for at, id in crossing {
@@ -196,7 +196,7 @@ pub fn Paths.follow_link_state(
     }
 
     spec earlier = fabric
-    @at(id).follow_link_state(edit fabric, topology, legs, link, proof_only(id.slot()), before)
+    @at(id).follow_link_state(edit fabric, topology, legs, links, proof_only(id.slot()), before)
     proof others_are_left_alone(self, earlier, fabric, legs, @at(id).tunnels(), id.slot(), topology)
     proof others_are_left_alone(self, earlier, fabric, legs, @at(id).tunnels(), id.slot(), before)
   }

@@ -24,11 +24,6 @@ pub fn Legs.longest_transit(self, plan: [LegId]) -> Duration {
   total
 }
 
-// Where the route crosses this link.
-pub fn Legs.find_link(self, plan: [LegId], link: Link) -> Int? {
-  plan.find_where(id => @items[id].hop.link() == link)
-}
-
 // Whether a link of the route itself is down.
 pub fn Legs.is_cut(self, plan: [LegId]) -> Bool {
   claim if @is_plan(plan) { result == not is_whole(@stages_of(plan), @topology) }

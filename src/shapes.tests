@@ -13,6 +13,14 @@ pub fn of(links: [(u32, u32, Bandwidth, u8)]) -> Topology {
   topology
 }
 
+pub fn with_ducts(take topology: Topology, ducts: [List<u32>]) -> Topology {
+  for duct in ducts {
+    topology.add_duct(links(duct)) catch e { panic("{e}") }
+  }
+
+  topology
+}
+
 // Link n joins router n to the next, and takes 1 ms.
 pub fn ring(size: u32, capacity: Bandwidth) -> Topology {
   of(List.filled_by(size, n => (u32(n), (u32(n) + 1) % size, capacity, u8(1))))

@@ -1,6 +1,6 @@
 // The routers of a backbone, the links between them, the ducts that those lie in, and what is cut.
 
-import ./ducts { Duct, Ducts }
+import ./ducts { Duct, Ducts, Failure }
 
 // Routers and links are each numbered from 0, in the order that they were added.
 pub type Router = distinct u32
@@ -44,13 +44,15 @@ internal fn Hop.opposite(self) -> Hop { Hop(u32(self) ^ 1) }
 // What a packet or a search needs to know about a hop.
 type Wire { target: Router, delay: Delay }
 
-type Cable { capacity: Bandwidth, is_up: Bool = true }
+// `is_cut` is about the link's own cut, and not its ducts'.
+type Cable { capacity: Bandwidth, is_cut: Bool = false, is_up: Bool = true }
 
 pub type Topology {
   exits: List<List<Hop>> = [],  // By router.
   wires: List<Wire> = [],       // By hop.
   cables: List<Cable> = [],     // By link.
-  ducts: Ducts = Ducts.new(),
+  internal readonly ducts: Ducts = Ducts.new(),
+  is_duct_cut: List<Bool> = [],
 }
 
 pub fn Topology.new() -> Topology { Topology {} }
@@ -87,6 +89,7 @@ pub fn Topology.add_link(
 pub fn Topology.add_duct(edit self, links: [Link]) -> ignorable Duct fails TopologyError {
   if links.is_empty() { fail TopologyError.empty_duct }
   for link in links { @check_link(link) }
+  @is_duct_cut.push(false)
   @ducts.add(links)
 }
 
@@ -176,6 +179,7 @@ internal fn Topology.has_instant_link(self) -> Bool { @wires.any(wire => wire.de
 
 pub fn Topology.capacity(self, link: Link) -> Bandwidth { @cables[Int(link)].capacity }
 
+// A link is down while it's cut itself, or any of its ducts is cut.
 pub fn Topology.is_up(self, link: Link) -> Bool { @cables[Int(link)].is_up }
 
 internal spec fn Topology.capacity_of(self, hop: Hop) -> Int {
@@ -188,17 +192,40 @@ internal spec fn Topology.target_of(self, hop: Hop) -> Router {
 
 internal spec fn Topology.source_of(self, hop: Hop) -> Router { @target_of(hop.opposite()) }
 
-// Whether the two differ at most in which links are down.
-internal spec fn Topology.has_wires_of(self, other: Topology) -> Bool { @wires == other.wires }
+// Whether the two differ at most in what is cut.
+internal spec fn Topology.has_wires_of(self, other: Topology) -> Bool {
+  @wires == other.wires and identical(@ducts, other.ducts)
+}
 
 // Whether every other link is up in both, or down in both.
-internal spec fn Topology.differs_only_in(self, link: Link, before: Topology) -> Bool {
+internal spec fn Topology.differs_only_in(self, links: [Link], before: Topology) -> Bool {
   @has_wires_of(before)
-    and every other: Link { other == link or @is_down(other) == before.is_down(other) }
+    and every other: Link { links.has(other) or @is_down(other) == before.is_down(other) }
 }
 
 internal spec fn Topology.is_down(self, link: Link) -> Bool {
   @cables.get(Int(link)) is some(cable) and not cable.is_up
 }
 
-internal fn Topology.set_up(edit self, link: Link, is_up: Bool) { @cables[Int(link)].is_up = is_up }
+// Whether this has been cut, and not repaired since.
+internal fn Topology.is_cut(self, cut: Failure) -> Bool {
+  match cut {
+    :link(link) => @cables.get(Int(link)) is some(cable) and cable.is_cut
+    :duct(duct) => @is_duct_cut.get(Int(duct)) == true
+  }
+}
+
+// The links that go down with a failure and come back with its repair, since nothing else keeps
+// them down.
+internal fn Topology.links_changed_by(self, cut: Failure) -> List<Link> {
+  @ducts.links_cut_by(cut)
+    .filter(link => not @ducts.failures_of(link).any(other => other != cut and @is_cut(other)))
+}
+
+internal fn Topology.set_cut(edit self, cut: Failure, is_cut: Bool) {
+  for link in @links_changed_by(cut) { @cables[Int(link)].is_up = not is_cut }
+  match cut {
+    :link(link) => @cables[Int(link)].is_cut = is_cut
+    :duct(duct) => @is_duct_cut[Int(duct)] = is_cut
+  }
+}

@@ -183,10 +183,11 @@ pub fn Traffic.run_until(edit self, time: Duration, topology: Topology, fabric: 
   @sort_outcomes()
 }
 
-// Drops the packets that are on a link as it's cut. Express ones have to be recalled first.
-pub fn Traffic.lose_packets_on(edit self, link: Link, edit events: List<Event>) {
-  for packet in @in_flight.remove_where(each => each.hop.link() == link) {
-    @outcomes.push(packet.outcome(@now(), :lost(packet.number, link)))
+// Drops the packets that are on these links as they go down. Express ones have to be recalled
+// first.
+pub fn Traffic.lose_packets_on(edit self, links: [Link], edit events: List<Event>) {
+  for packet in @in_flight.remove_where(each => links.has(each.hop.link())) {
+    @outcomes.push(packet.outcome(@now(), :lost(packet.number, packet.hop.link())))
   }
 
   @sort_outcomes()

@@ -1,4 +1,4 @@
-import labelpaths { Duct, Link, Router }
+import labelpaths { Backbone, Duct, Event, Link, Router }
 import ../src/shapes
 
 test "a duct needs some links that exist, and counts each once" {
@@ -24,4 +24,84 @@ test "a link may lie in several ducts, and may be added after them" {
   expect topology.add_duct([late, Link(1)]) == Duct(2)
   expect topology.ducts_of(Link(1)) == [Duct(0), Duct(1), Duct(2)]
   expect topology.links_in(Duct(2)) == [Link(1), late]
+}
+
+// Three links between two routers, with links 0 and 1 in one duct, and 1 and 2 in another.
+fn overlapping_ducts() -> Backbone {
+  topology = shapes.of([(0, 1, 100, 1), (0, 1, 100, 2), (0, 1, 100, 3)])
+  Backbone.new(shapes.with_ducts(topology, [[0, 1], [1, 2]]))
+}
+
+fn links_up(net: Backbone) -> List<Int> {
+  List.filled_by(net.topology.link_count(), n => n).filter(n => net.topology.is_up(Link(u32(n))))
+}
+
+test "a link is down while it or any of its ducts is cut, and a repair ends only one cut" {
+  var net = overlapping_ducts()
+  _ = net.reserve(Router(0), Router(1), 40)
+  net.cut_duct(Duct(0))
+  net.cut_duct(Duct(1))
+  net.repair_duct(Duct(0))
+  expect links_up(net) == [0]
+
+  net.repair(Link(1))
+  expect links_up(net) == [0]
+
+  net.cut(Link(2))
+  net.repair_duct(Duct(1))
+  expect links_up(net) == [0, 1]
+
+  net.repair(Link(2))
+  expect links_up(net) == [0, 1, 2]
+}
+
+test "cutting a duct that is cut, or repairing one that isn't, does nothing" {
+  var net = overlapping_ducts()
+  _ = net.reserve(Router(0), Router(1), 40)
+  net.cut_duct(Duct(0))
+  _ = net.settle()
+
+  net.cut_duct(Duct(0))
+  net.repair_duct(Duct(1))
+  expect net.settle() == [] and links_up(net) == [2]
+
+  net.repair_duct(Duct(0))
+  expect links_up(net) == [0, 1, 2]
+}
+
+test "a duct that doesn't exist can't be cut or repaired" {
+  var net = Backbone.new(shapes.with_ducts(shapes.ring(3, 100), [[2, 0, 2]]))
+  _ = net.reserve(Router(1), Router(2), 40)
+  expect net.cut_duct(Duct(1)) fails :unknown_duct(1)
+  expect net.repair_duct(Duct(1)) fails :unknown_duct(1)
+  expect net.settle() == [] and links_up(net) == [0, 1, 2]
+}
+
+test "news of a duct's cut doesn't travel over the duct's other links" {
+  topology = shapes.of([(0, 1, 100, 2), (1, 2, 100, 2), (0, 1, 0, 1), (0, 2, 100, 10)])
+  var net = Backbone.new(shapes.with_ducts(topology, [[1, 2]]))
+  path = net.reserve(Router(0), Router(2), 10)
+  expect net.route(path).map(leg => leg.link) == shapes.links([0, 1])
+
+  is_duct = each(false, true)
+  if is_duct { net.cut_duct(Duct(0)) } else { net.cut(Link(1)) }
+  expect net.settle().filter(event => event.kind is :heard_of_cut(_))
+    == [Event { at: if is_duct { 2ms } else { 1ms }, path, kind: :heard_of_cut(Link(1)) }]
+}
+
+test "a duct's cut loses the packets on all its links at once" {
+  var net = Backbone.new(shapes.with_ducts(shapes.of([(0, 1, 100, 2), (1, 2, 100, 2)]), [[0, 1]]))
+  path = net.reserve(Router(0), Router(2), 10, :best_effort)
+  ahead = net.send(path)
+  _ = net.advance(3ms)
+  behind = net.send(path)
+  net.cut_duct(Duct(0))
+
+  // The source is cut off from both ends of link 1.
+  expect net.settle().map(event => (event.at, event.kind)) == [
+    (3ms, :lost(ahead, Link(1))),
+    (3ms, :lost(behind, Link(0))),
+    (3ms, :heard_of_cut(Link(0))),
+    (3ms, :no_new_route),
+  ]
 }

@@ -1,6 +1,6 @@
 // The package gives every answer that the plain backbone does, down to ties, ids and label numbers.
 
-import labelpaths { Backbone, Link, PathId, Protection, Router, Topology }
+import labelpaths { Backbone, Duct, Link, PathId, Protection, Router, Topology }
 import random { Rng }
 import ./plain/backbone as plain
 import ./plain/label_path as plain_path
@@ -27,6 +27,7 @@ type Twins {
   delays: Delays,
   ends: List<(u32, u32)>,  // By link.
   paths: List<u64> = [],   // Some of these have been released.
+  cut_ducts: List<u32> = [],
 }
 
 // A random tree, with up to twice as many links again.
@@ -41,6 +42,7 @@ fn Twins.new(seed: Int, delays: Delays, size: Int, capacity: Int) -> Twins {
   Twins.joining(ends, rng, delays, size, capacity)
 }
 
+// A test that calls this is run without ducts, and again with them.
 fn Twins.joining(
   ends: [(u32, u32)],
   take rng: Rng,
@@ -54,6 +56,12 @@ fn Twins.joining(
     (room, delay) = (capacity / 4 + rng.below(capacity), delays.draw(edit rng))
     fast.add_link(Router(a), Router(b), room, delay)
     slow.add_link(plain_topology.Router(a), plain_topology.Router(b), room, delay)
+  }
+
+  for _ in 0..each(0, 1 + rng.below(ends.size / 2)) {
+    links = List.filled_by(1 + rng.below(4), _ => u32(rng.below(ends.size)))
+    fast.add_duct(links.map(n => Link(n)))
+    slow.add_duct(links.map(n => plain_topology.Link(n)))
   }
 
   Twins { fast: Backbone.new(fast), slow: plain.Backbone.new(slow), rng, delays, ends }
@@ -120,7 +128,26 @@ fn Twins.move(edit self) {
     == outcome(() => @slow.move_to(b, links.map(n => plain_topology.Link(n))))
 }
 
+// The duct may be cut already, or whole, or unknown.
+fn Twins.cut_or_repair_duct(edit self) {
+  if @rng.below(3) < @cut_ducts.size {
+    duct = @cut_ducts.swap_remove(@rng.below(@cut_ducts.size))
+    expect outcome(() => @fast.repair_duct(Duct(duct)))
+      == outcome(() => @slow.repair_duct(plain_topology.Duct(duct)))
+  } else {
+    duct = u32(@rng.below(@fast.topology.duct_count() + 1))
+    @cut_ducts.push(duct)
+    expect outcome(() => @fast.cut_duct(Duct(duct)))
+      == outcome(() => @slow.cut_duct(plain_topology.Duct(duct)))
+  }
+}
+
 fn Twins.cut_or_repair(edit self) {
+  if @fast.topology.duct_count() > 0 and @rng.chance(0.4) {
+    @cut_or_repair_duct()
+    return
+  }
+
   down = List.filled_by(@ends.size, n => u32(n)).filter(n => not @fast.topology.is_up(Link(n)))
   if @rng.below(4) < down.size {
     link = down[@rng.below(down.size)]
@@ -168,6 +195,7 @@ fn Twins.compare_reports(self) {
       (slow_router, slow_link) = (plain_topology.Router(end), plain_topology.Link(u32(n)))
       expect "{@fast.usage(router, link)}" == "{@slow.usage(slow_router, slow_link)}"
       expect @fast.packets_carried(router, link) == @slow.packets_carried(slow_router, slow_link)
+      expect @fast.topology.is_up(link) == @slow.topology.is_up(slow_link)
       expect @fast.labels_in_use(router) == @slow.labels_in_use(slow_router)
     }
   }

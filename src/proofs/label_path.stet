@@ -22,9 +22,9 @@ pub spec fn LabelPath.demand(self, topology: Topology, hop: Hop, cut: Link) -> I
   @request.bandwidth * @load(topology, hop, cut)
 }
 
-pub spec fn LabelPath.crosses(self, link: Link) -> Bool {
+pub spec fn LabelPath.crosses(self, links: [Link]) -> Bool {
   any tunnel in @tunnels() {
-    any stage in tunnel.route { stage.hop.link() == link }
+    any stage in tunnel.route { links.has(stage.hop.link()) }
   }
 }
 

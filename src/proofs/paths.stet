@@ -266,14 +266,12 @@ pub spec fn are_distinct(ids: [PathId]) -> Bool {
 pub proof fn others_need_the_same(
   paths: Paths,
   crossing: [PathId],
-  link: Link,
+  links: [Link],
   before: Topology,
   after: Topology,
 ) {
-  require are_distinct(crossing), paths.lists_those_crossing(crossing, link)
-  require every other: Link {
-    other == link or before.is_down(other) == after.is_down(other)
-  }
+  require are_distinct(crossing), paths.lists_those_crossing(crossing, links)
+  require after.differs_only_in(links, before)
 
   claim every hop: Hop {
     every cut: Link {
@@ -285,8 +283,8 @@ pub proof fn others_need_the_same(
       (any id in crossing { id.slot() == slot })
         or demand_in(item, before, hop, cut) == demand_in(item, after, hop, cut)
     } by {
-      if item is some(path) and not path.crosses(link) {
-        same_load(path.tunnels(), link, before, after, hop, cut)
+      if item is some(path) and not path.crosses(links) {
+        same_load(path.tunnels(), links, before, after, hop, cut)
       }
     }
 
@@ -294,9 +292,9 @@ pub proof fn others_need_the_same(
   }
 }
 
-pub spec fn Paths.lists_those_crossing(self, ids: [PathId], link: Link) -> Bool {
+pub spec fn Paths.lists_those_crossing(self, ids: [PathId], links: [Link]) -> Bool {
   every slot, item in @items {
-    if item is some(path) and path.crosses(link) {
+    if item is some(path) and path.crosses(links) {
       any id in ids { id.slot() == slot }
     }
   }
@@ -304,19 +302,17 @@ pub spec fn Paths.lists_those_crossing(self, ids: [PathId], link: Link) -> Bool 
 
 proof fn same_load(
   tunnels: [Tunnel],
-  link: Link,
+  links: [Link],
   before: Topology,
   after: Topology,
   hop: Hop,
   cut: Link,
 ) {
   require every tunnel in tunnels {
-    every stage in tunnel.route { stage.hop.link() != link }
+    every stage in tunnel.route { not links.has(stage.hop.link()) }
   }
 
-  require every other: Link {
-    other == link or before.is_down(other) == after.is_down(other)
-  }
+  require after.differs_only_in(links, before)
 
   claim largest_load(tunnels, before, hop, cut) == largest_load(tunnels, after, hop, cut)
 }

@@ -11,7 +11,7 @@ import ./label_path { Draining, LabelPath, PathId, Protection, Status }
 import ./plan { Plan }
 import ./planner { Planner, Request, can_carry }
 import ./timers { Task, Timer, Timers }
-import ./topology { Bandwidth, Hop, Link, Router, Topology, TopologyError }
+import ./topology { Bandwidth, Duct, Failure, Hop, Link, Router, Topology, TopologyError }
 import ./traffic { Traffic }
 
 // Why a request was refused. A refused request changes nothing.

@@ -1,39 +1,57 @@
-// Cutting and repairing links.
+// Cutting and repairing links and ducts.
 
 part of backbone
 
-// Cuts a link in both directions, and loses the packets that are on it. The routers at its ends
-// turn to their detours at once, and each source looks for a new route when the news reaches it.
-// Cutting a link that is down does nothing.
 pub fn Backbone.cut(edit self, link: Link) fails TopologyError {
   @topology.check_link(link)
-  if not @topology.is_up(link) { return }
-
-  @traffic.lose_packets_on(link, edit @events)
-  @set_link_state(link, false)
-
-  affected = @paths_where(path => path.any_plan(plan => plan.relies_on(link)))
-  @spread_news(link, affected, :hear_of_cut(link))
+  @start_failure(:link(link))
 }
 
-// Brings a link back. Paths that are still on its detours return to it at once.
+pub fn Backbone.cut_duct(edit self, duct: Duct) fails TopologyError {
+  @topology.check_duct(duct)
+  @start_failure(:duct(duct))
+}
+
 pub fn Backbone.repair(edit self, link: Link) fails TopologyError {
   @topology.check_link(link)
-  if @topology.is_up(link) { return }
-
-  for id in @set_link_state(link, true) { @let_detour_empty(id) }
-
-  waiting = @paths_where(path => not path.newest_plan().is_intact(@topology))
-  @spread_news(link, waiting, :hear_of_repair)
+  @end_failure(:link(link))
 }
 
-// Returns the paths that cross the link.
-fn Backbone.set_link_state(edit self, link: Link, is_up: Bool) -> ignorable List<PathId> {
-  @topology.set_up(link, is_up)
+pub fn Backbone.repair_duct(edit self, duct: Duct) fails TopologyError {
+  @topology.check_duct(duct)
+  @end_failure(:duct(duct))
+}
 
-  crossing = @paths_where(path => path.any_plan(plan => plan.crosses(link)))
+// Loses the packets on the links that go down. The routers at their ends turn to their detours at
+// once, and each source looks for a new route when the news reaches it.
+fn Backbone.start_failure(edit self, cut: Failure) {
+  links = @topology.set_cut(cut, true)
+  @traffic.lose_packets_on(links, edit @events)
+  @follow_link_states(links)
+
+  for link in links {
+    affected = @paths_where(path => path.any_plan(plan => plan.relies_on(link)))
+    @spread_news(link, affected, :hear_of_cut(link))
+  }
+}
+
+// Paths that are still on the detours of the links that come back return to them at once.
+fn Backbone.end_failure(edit self, cut: Failure) {
+  links = @topology.set_cut(cut, false)
+  for id in @follow_link_states(links) { @let_detour_empty(id) }
+
+  waiting = @paths_where(path => not path.newest_plan().is_intact(@topology))
+  for link in links { @spread_news(link, waiting, :hear_of_repair) }
+}
+
+// Returns the paths that cross the links.
+fn Backbone.follow_link_states(edit self, links: [Link]) -> ignorable List<PathId> {
+  crossing = @paths_where(path => path.any_plan(plan => links.any(link => plan.crosses(link))))
   for id in crossing {
-    @paths.at(id.key()).each_tunnel(tunnel => @fabric.follow_link_state(@topology, tunnel, link))
+    for link in links {
+      @paths.at(id.key()).each_tunnel(tunnel => @fabric.follow_link_state(@topology, tunnel, link))
+    }
+
     @rebook(id)
   }
 

@@ -1,8 +1,11 @@
 // The routers of a backbone, the links between them, and which of those links are cut.
 
-// Routers and links are each numbered from 0, in the order that they were added.
+// Routers, links and ducts are each numbered from 0, in the order that they were added.
 pub type Router = distinct u32
 pub type Link = distinct u32
+pub type Duct = distinct u32
+
+pub type Failure = link(Link) | duct(Duct)
 
 // One direction of a link. Link n has the hops 2n and 2n + 1.
 pub type Hop = distinct u32
@@ -14,7 +17,11 @@ pub type Bandwidth = Int where 0 <= it <= 1 << 48
 // The time to cross a link. The route search counts it in microseconds, in a u32.
 pub type Delay = Duration where 0s <= it <= 1h
 
-pub type TopologyError = unknown_router(Router) | unknown_link(Link) | same_router
+pub type TopologyError =
+  | unknown_router(Router)
+  | unknown_link(Link)
+  | same_router
+  | unknown_duct(Duct)
 
 pub TopologyError is Shown {
   fn text(self) -> Text {
@@ -22,6 +29,7 @@ pub TopologyError is Shown {
       :unknown_router(router) => "there is no router {router}"
       :unknown_link(link) => "there is no link {link}"
       :same_router => "the two ends are the same router"
+      :unknown_duct(duct) => "there is no duct {duct}"
     }
   }
 }
@@ -41,6 +49,8 @@ pub type Topology {
   exits: List<List<Hop>> = [],  // By router.
   wires: List<Wire> = [],       // By hop.
   cables: List<Cable> = [],     // By link.
+  ducts: List<List<Link>> = [],
+  cuts: List<Failure> = [],
 }
 
 pub fn Topology.new() -> Topology { Topology {} }
@@ -71,6 +81,10 @@ pub fn Topology.add_link(
   link
 }
 
+pub fn Topology.add_duct(edit self, links: [Link]) { @ducts.push(links) }
+
+pub fn Topology.links(self) -> List<Link> { List.filled_by(@cables.size, n => Link(u32(n))) }
+
 pub fn Topology.router_count(self) -> Size { @exits.size }
 
 pub fn Topology.link_count(self) -> Size { @cables.size }
@@ -88,6 +102,10 @@ internal fn Topology.check_router(self, router: Router) {
 
 internal fn Topology.check_link(self, link: Link) {
   if Int(link) >= @cables.size { fail TopologyError.unknown_link(link) }
+}
+
+internal fn Topology.check_duct(self, duct: Duct) {
+  if Int(duct) >= @ducts.size { fail TopologyError.unknown_duct(duct) }
 }
 
 internal fn Topology.hops_from(self, router: Router) -> [Hop] { @exits[Int(router)] }
@@ -117,4 +135,26 @@ pub fn Topology.capacity(self, link: Link) -> Bandwidth { @cables[Int(link)].cap
 
 pub fn Topology.is_up(self, link: Link) -> Bool { @cables[Int(link)].is_up }
 
-internal fn Topology.set_up(edit self, link: Link, is_up: Bool) { @cables[Int(link)].is_up = is_up }
+// The failures that take a link out.
+pub fn Topology.failures_of(self, link: Link) -> List<Failure> {
+  var failures: List<Failure> = [:link(link)]
+  for number, links in @ducts {
+    if links.has(link) { failures.push(:duct(Duct(u32(number)))) }
+  }
+
+  failures
+}
+
+// Returns the links that went down or came back.
+internal fn Topology.set_cut(edit self, cut: Failure, is_cut: Bool) -> List<Link> {
+  @cuts.retain(each => each != cut)
+  if is_cut { @cuts.push(cut) }
+
+  var changed = List<Link>()
+  for link in @links() {
+    is_up = not @failures_of(link).any(each => @cuts.has(each))
+    if replace(edit @cables[Int(link)].is_up, is_up) != is_up { changed.push(link) }
+  }
+
+  changed
+}

@@ -98,10 +98,10 @@ pub fn Traffic.run_until(
   @report_outcomes(edit events)
 }
 
-// Drops the packets that are on a link as it's cut.
-pub fn Traffic.lose_packets_on(edit self, link: Link, edit events: List<Event>) {
-  for packet in @in_flight.remove_where(each => each.hop.link() == link) {
-    @outcomes.push(packet.outcome(@now(), :lost(packet.number, link)))
+// Drops the packets that are on these links as they go down.
+pub fn Traffic.lose_packets_on(edit self, links: [Link], edit events: List<Event>) {
+  for packet in @in_flight.remove_where(each => links.has(each.hop.link())) {
+    @outcomes.push(packet.outcome(@now(), :lost(packet.number, packet.hop.link())))
   }
 
   @report_outcomes(edit events)
