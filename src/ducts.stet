@@ -58,3 +58,10 @@ pub fn Ducts.failures_of(self, link: Link) -> List<Failure> {
 
   [Failure.link(link)].list() + @ducts_of(link).map(duct => Failure.duct(duct))
 }
+
+// Whether one duct holds both links.
+pub fn Ducts.are_shared_by(self, a: Link, b: Link) -> Bool {
+  claim result == any duct: Duct { @covers(:duct(duct), a) and @covers(:duct(duct), b) }
+
+  @ducts_of(a).any(duct => @ducts_of(b).has(duct))
+}

@@ -57,9 +57,11 @@ pub type Legs {
   claim @users.size == @items.size and @stages.size == @items.size and @items.size <= no_leg
   claim @opened.size == @items.size and @chains.size == @first_over.size
 
-  // Each detour joins the ends of its hop, and never uses the link that it protects.
+  // Each detour joins the ends of its hop, and never uses the link that it protects, or one that
+  // shares a duct with it.
   claim every id, leg in @items { leg.spells(@stages[id], @opened[id], @steps) }
   claim every stage in @stages { stage.is_simple() and stage.joins_up(@topology) }
+  claim every stage in @stages { stage.avoids_its_ducts(@topology) }
 
   claim every leg in @items { leg.source == @topology.source_of(leg.hop) }
 
@@ -232,6 +234,9 @@ pub fn Legs.put(
   claim ledger.has_loads_of(old ledger)
 
   if not is_simple(hop, detour) { panic("a detour never uses its own link, or any hop twice") }
+  if detour.any(step => topology.ducts.are_shared_by(step.link(), hop.link())) {
+    panic("a detour never shares a duct with its own link")
+  }
 
   known = @find_over(hop, id => @detour(id).size == detour.size and @detour_hops(id) == detour)
   id = known else @add(topology, hop, detour)
@@ -255,6 +260,7 @@ fn Legs.set_steps(
     and @has(id)
     and stage.is_simple()
     and stage.joins_up(topology)
+    and stage.avoids_its_ducts(topology)
   proved require @stage(id) == stage or not @is_sure_of(id)
   claim @matches(topology, ledger) and ledger.has_loads_of(old ledger)
   claim @stages == (old @stages).with_item_at(id, stage)

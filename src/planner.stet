@@ -21,6 +21,7 @@ pub type Planner {
   // By hop. These are all false between calls.
   is_on_route: List<Bool>,
   is_ruled_out: List<Bool>,
+  is_in_duct: List<Bool>,  // With the link that a detour is being sought for.
 
   // These are kept only for their memory.
   route: List<Hop> = [],
@@ -30,7 +31,12 @@ pub type Planner {
 
 pub fn Planner.new(topology: Topology) -> Planner {
   all_false = List.filled(2 * topology.link_count(), false)
-  Planner { search: Search.new(topology), is_on_route: all_false, is_ruled_out: all_false }
+  Planner {
+    search: Search.new(topology),
+    is_on_route: all_false,
+    is_ruled_out: all_false,
+    is_in_duct: all_false,
+  }
 }
 
 // Returns the quickest plan found that has a detour around every link, or failing that the
@@ -313,9 +319,14 @@ fn Planner.search_for_detour(
     and detour_fits(legs.stage(result), @is_on_route, ledger, bandwidth)
 
   ledger.focus_on(hop.link())
+  mark_ducts(edit @is_in_duct, topology, hop.link(), true)
   @search.find_around(topology, hop, edit @detour, edit @blockers, step => {
-    ledger.has_room_if_cut(step, need(@is_on_route, step, bandwidth))
+    ledger.has_room_if_cut(step, need(@is_on_route, step, bandwidth)) & (not @is_in_duct[Int(step)])
   })
+
+  // No change in the bookings would let the detour take these.
+  @blockers.retain(step => not @is_in_duct[Int(step)])
+  mark_ducts(edit @is_in_duct, topology, hop.link(), false)
 
   joins_up =
     @detour.is_empty() or topology.leads(@detour, topology.source(hop), topology.target(hop))
@@ -327,6 +338,15 @@ fn Planner.search_for_detour(
   }
 
   legs.put(topology, edit ledger, hop, @detour, @blockers)
+}
+
+// Sets the marks of the hops that share a duct with a link.
+fn mark_ducts(edit marks: [Bool], topology: Topology, link: Link, mark: Bool) {
+  for duct in topology.ducts.ducts_of(link) {
+    for other in topology.ducts.links_in(duct) {
+      for hop in other.hops() { marks[Int(hop)] = mark }
+    }
+  }
 }
 
 // The search isn't proved, so each of its answers is checked.

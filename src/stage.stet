@@ -1,5 +1,6 @@
 // A leg as the claims see it, without the ids, cells and flags that make it quick.
 
+import ./ducts { Duct }
 import ./topology { Hop, Link, Router, Topology }
 
 // The detour is empty if there is none.
@@ -9,6 +10,16 @@ pub spec data Stage { hop: Hop, detour: List<Hop> }
 pub spec fn Stage.is_simple(self) -> Bool {
   every j, hop in @detour {
     hop.link() != @hop.link() and every i in 0..j { @detour[i] != hop }
+  }
+}
+
+// No duct holds both its link and a link of its detour.
+pub spec fn Stage.avoids_its_ducts(self, topology: Topology) -> Bool {
+  every hop in @detour {
+    every duct: Duct {
+      not (topology.ducts.covers(:duct(duct), @hop.link())
+        and topology.ducts.covers(:duct(duct), hop.link()))
+    }
   }
 }
 

@@ -1,4 +1,4 @@
-import labelpaths { Backbone, Duct, Event, Link, Router }
+import labelpaths { Backbone, Duct, Event, Link, PathId, Router }
 import ../src/shapes
 
 test "a duct needs some links that exist, and counts each once" {
@@ -104,4 +104,39 @@ test "a duct's cut loses the packets on all its links at once" {
     (3ms, :heard_of_cut(Link(0))),
     (3ms, :no_new_route),
   ]
+}
+
+// Each link of a path's route, with its detour.
+fn spell(net: Backbone, path: PathId) -> List<(u32, List<u32>)> {
+  net.route(path).map(leg => (u32(leg.link), leg.detour.map(link => u32(link))))
+}
+
+test "a detour leaves its link's duct, and carries the packets once that is cut" {
+  topology = shapes.of([(0, 1, 100, 1), (0, 1, 100, 2), (0, 2, 100, 3), (2, 1, 100, 3)])
+  var net = Backbone.new(shapes.with_ducts(topology, [[0, 1]]))
+  path = net.reserve(Router(0), Router(1), 40)
+  expect spell(net, path) == [(0, [2, 3])] and net.status(path) == :protected
+
+  first = net.send(path)
+  _ = net.advance(500us)
+  net.cut_duct(Duct(0))
+  second = net.send(path)
+  expect net.settle().filter(event => event.kind is :lost(_, _) | :delivered(_, _)) == [
+    Event { at: 500us, path, kind: :lost(first, Link(0)) },
+    Event { at: 6500us, path, kind: :delivered(second, Router(1)) },
+  ]
+}
+
+test "a link has no detour if the only way around is in its own duct" {
+  var net = Backbone.new(shapes.with_ducts(shapes.of([(0, 1, 100, 1), (0, 1, 100, 2)]), [[0, 1]]))
+  expect net.reserve(Router(0), Router(1), 40) fails :no_detour(0)
+
+  path = net.reserve(Router(0), Router(1), 40, :best_effort)
+  expect spell(net, path) == [(0, [])] and net.status(path) == :unprotected
+}
+
+test "only a duct that holds both links keeps a detour off one, and not a chain of ducts" {
+  var net = overlapping_ducts()
+  path = net.reserve(Router(0), Router(1), 40)
+  expect spell(net, path) == [(0, [2])] and net.status(path) == :protected
 }

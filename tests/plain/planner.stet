@@ -58,8 +58,10 @@ pub fn Planner.add_detours(
 ) -> Plan {
   var legs = List<Leg>()
   for hop in route {
+    failures = topology.failures_of(hop.link())
     detour = @quickest_route(topology, topology.source(hop), topology.target(hop), step => {
-      step.link() != hop.link() and has_room_for_detour(ledger, step, hop, route, bandwidth)
+      not failures.any(cut => topology.takes_out(cut, step.link()))
+        and has_room_for_detour(ledger, step, hop, route, bandwidth)
     })
 
     legs.push(Leg { hop, detour: detour else [] })

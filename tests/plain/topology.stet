@@ -135,6 +135,13 @@ pub fn Topology.capacity(self, link: Link) -> Bandwidth { @cables[Int(link)].cap
 
 pub fn Topology.is_up(self, link: Link) -> Bool { @cables[Int(link)].is_up }
 
+pub fn Topology.takes_out(self, cut: Failure, link: Link) -> Bool {
+  match cut {
+    :link(itself) => itself == link
+    :duct(duct) => @ducts[Int(duct)].has(link)
+  }
+}
+
 // The failures that take a link out.
 pub fn Topology.failures_of(self, link: Link) -> List<Failure> {
   var failures: List<Failure> = [:link(link)]
