@@ -7,17 +7,23 @@
 // A path may have several plans while it moves, and then `need` works out what they need together.
 
 import ./label_path { LabelPath, largest_load }
-import ./ledger { Ledger }
+import ./ledger { Ledger, Step }
 import ./legs { LegId, Legs, detour_is_open }
 import ./need { Need }
 import ./stage { Stage, detour_crosses_once, is_simple_route, load_of }
-import ./tally { StepSet }
+import ./tally { StepTally }
 import ./topology { Hop, Link, Topology }
 
 // This is only scratch space.
-pub type Bookkeeper { need: Need, steps: StepSet = StepSet.new() }
+pub type Bookkeeper {
+  need: Need,
+  next: Need,  // That of the plan that is being included.
+  steps: StepTally = StepTally.new(),
+}
 
-pub fn Bookkeeper.new(topology: Topology) -> Bookkeeper { Bookkeeper { need: Need.new(topology) } }
+pub fn Bookkeeper.new(topology: Topology) -> Bookkeeper {
+  Bookkeeper { need: Need.new(topology), next: Need.new(topology) }
+}
 
 // Books this much for a plan, or cancels it if the amount is negative.
 pub fn change_plan(edit ledger: Ledger, legs: Legs, plan: [LegId], amount: Int) {
@@ -137,7 +143,8 @@ pub fn Bookkeeper.change_extra(
   }
 
   @survey(edit ledger, legs, path)
-  @need.include(edit ledger, legs, extra, amount)
+  @next.start(proof_only(ledger), legs, extra)
+  @need.include(edit ledger, @next, amount)
 }
 
 // Works out what a path needs, and books nothing.
@@ -165,7 +172,8 @@ fn Bookkeeper.survey(edit self, edit ledger: Ledger, legs: Legs, path: LabelPath
       }
     }
 
-    @need.include(edit ledger, legs, path.tunnel(at).plan(), 0)
+    @next.start(proof_only(ledger), legs, path.tunnel(at).plan())
+    @need.include(edit ledger, @next, 0)
   }
 }
 
@@ -248,17 +256,34 @@ inline fn Bookkeeper.change_extra_detour(
     detour_is_open(legs, ledger, extra)
   }
 
+  spec layout = ledger.layout()
   @steps.clear()
-  _ = @steps.add_all(proof_only(ledger.layout()), legs.detour(booked))
-  first_new = @steps.add_all(proof_only(ledger.layout()), legs.detour(extra))
-  prove every hop: Hop {
-    every cut: Link {
-      @steps.steps[first_new..].count_of(ledger.step_for(hop, cut))
-        == Int(adds_to(after, before, hop, cut))
+  for at, step in legs.detour(booked) {
+    invariant layout.has_open(@steps.steps)
+    invariant every each: Step {
+      @steps.count_of(each) == Int(legs.detour(booked)[..at].has(each))
     }
+
+    @steps.set(proof_only(layout), step, 1)
   }
 
-  ledger.change_all_standby(@steps.steps[first_new..], amount)
+  for at, step in legs.detour(extra) {
+    invariant ledger.has_steps_of(old ledger)
+    invariant every hop: Hop {
+      every cut: Link {
+        each = layout.step_for(hop, cut)
+        times = if legs.detour(booked).has(each) {
+          0
+        } else {
+          legs.detour(extra)[..at].count_of(each)
+        }
+
+        ledger.load(hop, cut) == (old ledger).load(hop, cut) + amount * times
+      }
+    }
+
+    if @steps.count(proof_only(layout), step) == 0 { ledger.change_standby(step, amount) }
+  }
 }
 
 spec fn has_same_traffic(a: [Stage], b: [Stage], topology: Topology) -> Bool {

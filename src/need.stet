@@ -7,144 +7,209 @@
 import ./ledger { Layout, Ledger, Step }
 import ./legs { LegId, Legs, detour_is_open }
 import ./stage { load_of, load_splits }
-import ./tally { StepSet, Tally }
+import ./tally { StepTally, Tally }
 import ./topology { Hop, Link, Topology }
 
-// Each item of `working` and `standby` stands for the path's bandwidth once.
+// These count in units of the path's bandwidth.
 pub type Need {
   working: Tally,
-  standby: StepSet = StepSet.new(),
-
-  // The same for the plan that is being included. These are kept only for their memory.
-  crossings: Tally,
-  steps: List<Step> = [],
+  peaks: StepTally = StepTally.new(),  // What a step's hop would carry in all under its cut.
 }
 
 pub fn Need.new(topology: Topology) -> Need {
-  empty = Tally.new(2 * topology.link_count())
-  Need { working: empty, crossings: empty }
+  Need { working: Tally.new(2 * topology.link_count()) }
 }
 
 // How many times it needs the path's bandwidth on a hop, if one more link is cut.
 pub spec fn Need.load(self, layout: Layout, hop: Hop, cut: Link) -> Int {
-  @working.hops.count_of(hop) + Int(@standby.steps.has(layout.step_for(hop, cut)))
+  @load_at(layout.step_for(hop, cut))
 }
 
-pub spec fn Need.is_open_in(self, layout: Layout) -> Bool { layout.has_open(@standby.steps) }
+spec fn Need.load_at(self, step: Step) -> Int {
+  max(@working.hops.count_of(step.hop), @peaks.count_of(step))
+}
 
-// Forgets what it had, and covers just this plan.
+pub spec fn Need.is_open_in(self, layout: Layout) -> Bool { layout.has_open(@peaks.steps) }
+
+inline fn Need.peak(self, layout: ProofOnly<Layout>, step: Step) -> u32 {
+  proved require @is_open_in(layout) and layout.openings(step) > 0
+  claim result == @load_at(step)
+
+  max(@working.count(step.hop), @peaks.count(layout, step))
+}
+
+// Forgets what it had, and covers just this plan. A hop has working traffic twice if a detour in
+// use takes traffic over it again.
 pub fn Need.start(edit self, ledger: ProofOnly<Ledger>, legs: Legs, plan: [LegId]) {
+  spec layout = ledger.layout()
   proved require legs.is_wired_to(ledger) and legs.is_plan(plan)
-  claim @is_open_in(ledger.layout())
+  claim @is_open_in(layout)
   claim every hop: Hop {
-    every cut: Link {
-      @load(ledger.layout(), hop, cut) == legs.load_of(plan, hop, cut)
-    }
-  }
-
-  list_loads(legs, ledger, plan, edit @working, edit @steps)
-  @standby.clear()
-  _ = @standby.add_all(proof_only(ledger.layout()), @steps)
-}
-
-// Books this much for all of it, or cancels that if the amount is negative.
-pub fn Need.book(self, edit ledger: Ledger, amount: Int) {
-  proved require @is_open_in(ledger.layout())
-  claim ledger.has_steps_of(old ledger)
-  claim every hop: Hop {
-    every cut: Link {
-      ledger.load(hop, cut)
-        == (old ledger).load(hop, cut) + amount * @load(ledger.layout(), hop, cut)
-    }
-  }
-
-  ledger.change_all_standby(@standby.steps, amount)
-  ledger.change_all_working(@working.hops, amount)
-}
-
-// Grows to cover one more plan, and books this much for what that adds.
-pub fn Need.include(edit self, edit ledger: Ledger, legs: Legs, plan: [LegId], amount: Int) {
-  spec layout = (old ledger).layout()
-  proved require legs.is_wired_to(ledger) and legs.is_plan(plan) and @is_open_in(layout)
-  claim ledger.has_steps_of(old ledger) and @is_open_in(layout)
-  claim every hop: Hop {
-    every cut: Link {
-      @load(layout, hop, cut)
-        == max((old self).load(layout, hop, cut), legs.load_of(plan, hop, cut))
-    }
-  }
-
-  claim every hop: Hop {
-    every cut: Link {
-      ledger.load(hop, cut)
-        == (old ledger).load(hop, cut)
-          + amount * (@load(layout, hop, cut) - (old self).load(layout, hop, cut))
-    }
-  }
-
-  list_loads(legs, proof_only(ledger), plan, edit @crossings, edit @steps)
-  freed = @standby.remove_where(step => @crossings.count(step.hop) > @working.count(step.hop))
-  @steps.retain(step => @crossings.count(step.hop) >= @working.count(step.hop))
-  old_steps = @standby.add_all(proof_only(layout), @steps)
-  old_hops = @working.hops.size
-  @working.grow_to(@crossings)
-  prove every hop: Hop {
-    every cut: Link {
-      step = layout.step_for(hop, cut)
-      @load(layout, hop, cut) - (old self).load(layout, hop, cut)
-        == @working.hops[old_hops..].count_of(hop)
-          + @standby.steps[old_steps..].count_of(step)
-          - freed.count_of(step)
-    }
-  }
-
-  if amount == 0 { return }
-  ledger.change_all_working(@working.hops[old_hops..], amount)
-  ledger.change_all_standby(@standby.steps[old_steps..], amount)
-  ledger.change_all_standby(freed, -amount)
-}
-
-// Lists the hops that a plan's traffic takes now, and the steps that it has on standby. A hop is
-// listed twice if a detour in use takes traffic over it again.
-fn list_loads(
-  legs: Legs,
-  ledger: ProofOnly<Ledger>,
-  plan: [LegId],
-  edit working: Tally,
-  edit standby: List<Step>,
-) {
-  proved require legs.is_wired_to(ledger) and legs.is_plan(plan)
-  claim every step in standby { ledger.has_open(step) }
-  claim every hop: Hop {
-    every cut: Link {
-      legs.load_of(plan, hop, cut)
-        == working.hops.count_of(hop) + Int(standby.has(ledger.step_for(hop, cut)))
-    }
+    every cut: Link { @load(layout, hop, cut) == legs.load_of(plan, hop, cut) }
   } by {
     load_splits(legs.stages_of(plan), legs.topology, hop, cut)
   }
 
   spec route = legs.stages_of(plan)
-  working.clear()
-  standby.clear()
+  @working.clear()
+  @peaks.clear()
   for at, id in plan {
     invariant every hop: Hop {
-      working.hops.count_of(hop) == route[..at].sum(stage => stage.working(legs.topology, hop))
+      @working.hops.count_of(hop) == route[..at].sum(stage => stage.working(legs.topology, hop))
     }
 
+    @working.push(legs.at(id).hop)
+    if legs.at(id).is_cut { @working.push_all(legs.detour(id)) }
+  }
+
+  for at, id in plan {
+    invariant @is_open_in(layout)
     invariant every hop: Hop {
       every cut: Link {
-        standby.has(ledger.step_for(hop, cut))
-          == any k in 0..at { route[k].stands_by(legs.topology, hop, cut) }
+        @load(layout, hop, cut)
+          == route.sum(stage => stage.working(legs.topology, hop))
+            + route[..at].sum(stage => stage.standby(legs.topology, hop, cut))
       }
     }
 
     proof detour_is_open(legs, ledger, id)
-    working.push(legs.at(id).hop)
-    if legs.at(id).is_cut {
-      working.push_all(legs.detour(id))
-    } else {
-      standby.extend(legs.detour(id))
+    if not legs.at(id).is_cut { @add_standby(proof_only(layout), legs.detour(id)) }
+  }
+}
+
+inline fn Need.add_standby(edit self, layout: ProofOnly<Layout>, steps: [Step]) {
+  proved require @is_open_in(layout) and layout.has_open(steps)
+  claim @is_open_in(layout)
+  claim every step: Step {
+    @load_at(step) == (old self).load_at(step) + steps.count_of(step)
+  }
+
+  for at, step in steps {
+    invariant @is_open_in(layout)
+    invariant every each: Step {
+      @load_at(each) == (old self).load_at(each) + steps[..at].count_of(each)
+    }
+
+    @peaks.set(layout, step, @peak(layout, step) + 1)
+  }
+}
+
+// Books this much for all of it, or cancels that if the amount is negative.
+pub fn Need.book(self, edit ledger: Ledger, amount: Int) {
+  spec layout = (old ledger).layout()
+  proved require @is_open_in(layout)
+  claim ledger.has_steps_of(old ledger)
+  claim every hop: Hop {
+    every cut: Link {
+      ledger.load(hop, cut) == (old ledger).load(hop, cut) + amount * @load(layout, hop, cut)
+    }
+  }
+
+  for at, step in @peaks.steps {
+    invariant ledger.has_steps_of(old ledger)
+    invariant every hop: Hop {
+      every cut: Link {
+        extra = @load(layout, hop, cut) - @working.hops.count_of(hop)
+        ledger.load(hop, cut) - (old ledger).load(hop, cut)
+          == if @peaks.steps[..at].has(layout.step_for(hop, cut)) { amount * extra } else { 0 }
+      }
+    }
+
+    standby = @peak(proof_only(layout), step) - @working.count(step.hop)
+    ledger.change_standby(step, amount * standby)
+  }
+
+  ledger.change_all_working(@working.hops, amount)
+}
+
+// Grows to cover another need, and books this much for what that adds.
+pub fn Need.include(edit self, edit ledger: Ledger, other: Need, amount: Int) {
+  spec layout = (old ledger).layout()
+  proved require @is_open_in(layout) and other.is_open_in(layout)
+  claim @is_open_in(layout) and @has_booked_growth(old self, ledger, old ledger, amount)
+  claim every step: Step {
+    @load_at(step) == max((old self).load_at(step), other.load_at(step))
+  }
+
+  @include_working(edit ledger, other.working, amount)
+  spec between = self
+  for at, step in other.peaks.steps {
+    invariant @is_open_in(layout) and @has_booked_growth(old self, ledger, old ledger, amount)
+    invariant every each: Step {
+      done = if other.peaks.steps[..at].has(each) { other.peaks.count_of(each) } else { 0 }
+      @load_at(each) == max(between.load_at(each), done)
+    }
+
+    (mine, theirs) = (@peak(proof_only(layout), step), other.peaks.count(proof_only(layout), step))
+    if theirs <= mine { continue }
+
+    @peaks.set(proof_only(layout), step, theirs)
+    if amount != 0 { ledger.change_standby(step, amount * (theirs - mine)) }
+  }
+}
+
+// Where the working traffic grows, that much less has to stand by.
+inline fn Need.include_working(edit self, edit ledger: Ledger, working: Tally, amount: Int) {
+  spec layout = (old ledger).layout()
+  proved require @is_open_in(layout)
+  claim @is_open_in(layout) and @has_booked_growth(old self, ledger, old ledger, amount)
+  claim every step: Step {
+    @load_at(step) == max((old self).load_at(step), working.hops.count_of(step.hop))
+  }
+
+  if amount != 0 { @cancel_standby_below(edit ledger, working, amount) }
+  old_hops = @working.hops.size
+  @working.grow_to(working)
+  if amount != 0 { ledger.change_all_working(@working.hops[old_hops..], amount) }
+}
+
+inline fn Need.cancel_standby_below(self, edit ledger: Ledger, working: Tally, amount: Int) {
+  spec layout = (old ledger).layout()
+  proved require @is_open_in(layout)
+  claim ledger.has_steps_of(old ledger)
+  claim every hop: Hop {
+    every cut: Link {
+      ledger.load(hop, cut)
+        == (old ledger).load(hop, cut) - amount * @standby_below(working, layout.step_for(hop, cut))
+    }
+  }
+
+  for at, step in @peaks.steps {
+    invariant ledger.has_steps_of(old ledger)
+    invariant every hop: Hop {
+      every cut: Link {
+        each = layout.step_for(hop, cut)
+        (old ledger).load(hop, cut) - ledger.load(hop, cut)
+          == if @peaks.steps[..at].has(each) { amount * @standby_below(working, each) } else { 0 }
+      }
+    }
+
+    (mine, theirs) = (@working.count(step.hop), working.count(step.hop))
+    if theirs > mine {
+      ledger.change_standby(step, -amount * (min(@peak(proof_only(layout), step), theirs) - mine))
+    }
+  }
+}
+
+// How much of what stands by at a step would be within this other working traffic.
+spec fn Need.standby_below(self, working: Tally, step: Step) -> Int {
+  max(min(@load_at(step), working.hops.count_of(step.hop)) - @working.hops.count_of(step.hop), 0)
+}
+
+// Whether the ledger has changed by this much for each unit that the need has grown.
+pub spec fn Need.has_booked_growth(
+  self,
+  before: Need,
+  ledger: Ledger,
+  old_ledger: Ledger,
+  amount: Int,
+) -> Bool {
+  layout = old_ledger.layout()
+  ledger.has_steps_of(old_ledger) and every hop: Hop {
+    every cut: Link {
+      ledger.load(hop, cut)
+        == old_ledger.load(hop, cut)
+          + amount * (@load(layout, hop, cut) - before.load(layout, hop, cut))
     }
   }
 }

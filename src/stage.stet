@@ -59,6 +59,10 @@ pub spec fn Stage.working(self, topology: Topology, hop: Hop) -> Int {
   Int(@hop == hop) + if @is_cut(topology) { @detour.count_of(hop) } else { 0 }
 }
 
+pub spec fn Stage.standby(self, topology: Topology, hop: Hop, cut: Link) -> Int {
+  if not @is_cut(topology) and @hop.link() == cut { @detour.count_of(hop) } else { 0 }
+}
+
 pub spec fn Stage.stands_by(self, topology: Topology, hop: Hop, cut: Link) -> Bool {
   not @is_cut(topology) and @hop.link() == cut and @detour.has(hop)
 }
@@ -68,12 +72,10 @@ pub proof fn detour_crosses_once(stage: Stage, hop: Hop) {
   claim stage.detour.count_of(hop) == Int(stage.detour.has(hop))
 }
 
-// One cut adds no more than one crossing to a simple route's load.
 pub proof fn load_splits(route: [Stage], topology: Topology, hop: Hop, cut: Link) {
-  require is_simple_route(route)
   claim load_of(route, topology, hop, cut)
     == route.sum(stage => stage.working(topology, hop))
-      + Int(any stage in route { stage.stands_by(topology, hop, cut) })
+      + route.sum(stage => stage.standby(topology, hop, cut))
 
   if route.last() is some(last) { load_splits(route[..route.size - 1], topology, hop, cut) }
 }

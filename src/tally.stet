@@ -60,78 +60,43 @@ pub fn Tally.clear(edit self) {
   @hops.clear()
 }
 
-// Some steps, no two of which have the same cell.
-pub type StepSet { pub readonly steps: List<Step> = [], is_taken: List<Bool> = [] }
+// Some open steps, each with a number above 0. The cell is enough to tell open steps apart.
+pub type StepTally { pub readonly steps: List<Step> = [], counts: List<u32> = [] }
   claim every cell: u32 {
-    (@is_taken.get(cell) else false) == any step in @steps { step.cell == cell }
+    ((@counts.get(cell) else 0) > 0) == any step in @steps { step.cell == cell }
   }
   claim every j, step in @steps {
     every i in 0..j { @steps[i].cell != step.cell }
   }
 
-pub fn StepSet.new() -> StepSet { StepSet {} }
+pub fn StepTally.new() -> StepTally { StepTally {} }
 
-// Adds those of the steps that it doesn't have to its end, and returns where they begin. The cell
-// is enough to tell open steps apart.
-pub inline fn StepSet.add_all(edit self, layout: ProofOnly<Layout>, steps: [Step]) -> Size {
-  proved require layout.has_open(@steps) and layout.has_open(steps)
-  claim layout.has_open(@steps) and result == old @steps.size and (old @steps).is_prefix_of(@steps)
-  claim every step: Step {
-    @steps.has(step) == ((old @steps).has(step) or steps.has(step))
-  }
-
-  claim every step: Step {
-    @steps[result..].count_of(step) == Int(steps.has(step) and not (old @steps).has(step))
-  }
-
-  first_new = @steps.size
-  for step in steps { @add(step) }
-
-  first_new
+pub spec fn StepTally.count_of(self, step: Step) -> Int {
+  if @steps.has(step) { @counts.get(step.cell) else 0 } else { 0 }
 }
 
-// Does nothing if the set has a step with this one's cell.
-inline fn StepSet.add(edit self, step: Step) {
-  claim @steps
-    == if any each in old @steps { each.cell == step.cell } {
-      old @steps
-    } else {
-      old @steps + [step]
-    }
+pub inline fn StepTally.count(self, layout: ProofOnly<Layout>, step: Step) -> u32 {
+  proved require layout.has_open(@steps) and layout.openings(step) > 0
+  claim result == @count_of(step)
 
-  if step.cell >= @is_taken.size { @is_taken.grow_to(Int(step.cell) + 1, false) }
-  if not replace(edit @is_taken[step.cell], true) { @steps.push(step) }
+  @counts.get(step.cell) else 0
 }
 
-pub fn StepSet.clear(edit self) {
+pub inline fn StepTally.set(edit self, layout: ProofOnly<Layout>, step: Step, count: u32) {
+  proved require layout.has_open(@steps) and layout.openings(step) > 0 and count > 0
+  claim layout.has_open(@steps)
+  claim every each: Step {
+    @count_of(each) == if each == step { count } else { (old self).count_of(each) }
+  }
+
+  if step.cell >= @counts.size { @counts.grow_to(Int(step.cell) + 1, 0) }
+  if replace(edit @counts[step.cell], count) == 0 { @steps.push(step) }
+}
+
+pub fn StepTally.clear(edit self) {
   claim @steps.size == 0
 
-  for step in @steps { @is_taken[step.cell] = false }
+  for step in @steps { @counts[step.cell] = 0 }
 
   @steps.clear()
-}
-
-// Removes the steps that match, and returns them.
-pub fn StepSet.remove_where(edit self, matches: fn(Step) -> Bool) -> List<Step> {
-  claim every step: Step {
-    was_here = (old @steps).has(step)
-    @steps.has(step) == (was_here and not matches(step))
-      and result.count_of(step) == Int(was_here and matches(step))
-  }
-
-  removed = @steps.filter(matches)
-  if removed.is_empty() { return removed }
-
-  prove every step: Step { removed.count_of(step) == Int(removed.has(step)) }
-
-  for at, step in removed {
-    invariant every cell, is_taken in @is_taken {
-      is_taken == ((old @is_taken)[cell] and every each in removed[..at] { each.cell != cell })
-    }
-
-    @is_taken[step.cell] = false
-  }
-
-  @steps.retain(step => not matches(step))
-  removed
 }
