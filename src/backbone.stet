@@ -74,7 +74,7 @@ pub type Backbone {
   claim @legs.matches(@topology, @ledger)
   claim @paths.are_seated(@legs)
 
-  // On each hop and under each cut, the ledger has just what all the paths need.
+  // On each hop and under each failure, the ledger has just what all the paths need.
   claim @paths.are_booked(@topology, @ledger, canceled: [])
 
   // A leg or a path is remembered as protected only while it is.
@@ -84,7 +84,7 @@ pub type Backbone {
   // are fully installed, with their detours.
   claim @fabric.matches(@topology, @legs) and @paths.are_installed(@fabric, @topology)
 
-  // Only a cut or a repair can take a hop over its capacity, under any one more cut.
+  // Only a cut or a repair can take a hop over its capacity, under any one more failure.
   claim every method except [
     cut,
     cut_duct,

@@ -6,13 +6,14 @@
 //
 // A path may have several plans while it moves, and then `need` works out what they need together.
 
+import ./ducts { Failure }
 import ./label_path { LabelPath, largest_load }
 import ./ledger { Ledger, Step }
 import ./legs { LegId, Legs, detour_is_open }
 import ./need { Need }
 import ./stage { Stage, detour_crosses_once, is_simple_route, load_of }
 import ./tally { StepTally }
-import ./topology { Hop, Link, Topology }
+import ./topology { Hop, Topology }
 
 // This is only scratch space.
 pub type Bookkeeper {
@@ -30,7 +31,7 @@ pub fn change_plan(edit ledger: Ledger, legs: Legs, plan: [LegId], amount: Int) 
   proved require legs.is_wired_to(ledger) and legs.is_plan(plan)
   claim ledger.has_steps_of(old ledger)
   claim every hop: Hop {
-    every cut: Link {
+    every cut: Failure {
       ledger.load(hop, cut) == (old ledger).load(hop, cut) + amount * legs.load_of(plan, hop, cut)
     }
   }
@@ -38,7 +39,7 @@ pub fn change_plan(edit ledger: Ledger, legs: Legs, plan: [LegId], amount: Int) 
   for id in plan { legs.prefetch_detour(id) }
   for at, id in plan {
     invariant every hop: Hop {
-      every cut: Link {
+      every cut: Failure {
         ledger.load(hop, cut)
           == (old ledger).load(hop, cut)
             + amount * legs.stages_of(plan)[..at].sum(stage => stage.load(legs.topology, hop, cut))
@@ -53,7 +54,7 @@ inline fn change_leg(edit ledger: Ledger, legs: Legs, id: LegId, amount: Int) {
   proved require legs.is_wired_to(ledger) and legs.has(id)
   claim ledger.has_steps_of(old ledger)
   claim every hop: Hop {
-    every cut: Link {
+    every cut: Failure {
       ledger.load(hop, cut)
         == (old ledger).load(hop, cut) + amount * legs.stage(id).load(legs.topology, hop, cut)
     }
@@ -64,7 +65,7 @@ inline fn change_leg(edit ledger: Ledger, legs: Legs, id: LegId, amount: Int) {
   if legs.at(id).is_cut {
     ledger.change_all_working(legs.detour_hops(id), amount)
   } else {
-    ledger.change_all_standby(legs.detour(id), amount)
+    ledger.change_all_standby(legs.standby(id), amount)
   }
 }
 
@@ -79,7 +80,7 @@ pub fn Bookkeeper.change_path(
   proved require legs.is_wired_to(ledger) and path.is_spelled_by(legs)
   claim ledger.has_steps_of(old ledger)
   claim every hop: Hop {
-    every cut: Link {
+    every cut: Failure {
       ledger.load(hop, cut)
         == (old ledger).load(hop, cut) + amount * path.load(legs.topology, hop, cut)
     }
@@ -98,7 +99,7 @@ pub inline fn Bookkeeper.book(edit self, edit ledger: Ledger, legs: Legs, path: 
   proved require legs.is_wired_to(ledger) and path.is_spelled_by(legs)
   claim ledger.has_steps_of(old ledger)
   claim every hop: Hop {
-    every cut: Link {
+    every cut: Failure {
       ledger.load(hop, cut) == (old ledger).load(hop, cut) + path.demand(legs.topology, hop, cut)
     }
   }
@@ -111,7 +112,7 @@ pub inline fn Bookkeeper.cancel(edit self, edit ledger: Ledger, legs: Legs, path
   proved require legs.is_wired_to(ledger) and path.is_spelled_by(legs)
   claim ledger.has_steps_of(old ledger)
   claim every hop: Hop {
-    every cut: Link {
+    every cut: Failure {
       ledger.load(hop, cut) == (old ledger).load(hop, cut) - path.demand(legs.topology, hop, cut)
     }
   }
@@ -131,7 +132,7 @@ pub fn Bookkeeper.change_extra(
   proved require legs.is_wired_to(ledger) and path.is_spelled_by(legs) and legs.is_plan(extra)
   claim ledger.has_steps_of(old ledger)
   claim every hop: Hop {
-    every cut: Link {
+    every cut: Failure {
       excess = path.excess(legs.stages_of(extra), legs.topology, hop, cut)
       ledger.load(hop, cut) == (old ledger).load(hop, cut) + amount * excess
     }
@@ -154,7 +155,7 @@ fn Bookkeeper.survey(edit self, edit ledger: Ledger, legs: Legs, path: LabelPath
     and ledger.has_steps_of(old ledger)
     and @need.is_open_in(ledger.layout())
   claim every hop: Hop {
-    every cut: Link {
+    every cut: Failure {
       @need.load(ledger.layout(), hop, cut) == path.load(legs.topology, hop, cut)
     }
   }
@@ -166,7 +167,7 @@ fn Bookkeeper.survey(edit self, edit ledger: Ledger, legs: Legs, path: LabelPath
       and ledger.has_steps_of(old ledger)
       and @need.is_open_in(ledger.layout())
     invariant every hop: Hop {
-      every cut: Link {
+      every cut: Failure {
         @need.load(ledger.layout(), hop, cut)
           == largest_load(path.tunnels()[..at], legs.topology, hop, cut)
       }
@@ -177,7 +178,7 @@ fn Bookkeeper.survey(edit self, edit ledger: Ledger, legs: Legs, path: LabelPath
   }
 }
 
-// Whether two plans differ only in detours that aren't in use.
+// Whether two plans differ only in detours that aren't in use, and that no duct's cut would start.
 fn is_same_traffic(legs: Legs, a: [LegId], b: [LegId]) -> Bool {
   claim if result and legs.is_plan(a) {
     has_same_traffic(legs.stages_of(a), legs.stages_of(b), legs.topology)
@@ -186,7 +187,8 @@ fn is_same_traffic(legs: Legs, a: [LegId], b: [LegId]) -> Bool {
   if a.size != b.size { return false }
 
   for at, id in a {
-    if id != b[at] and (legs.at(id).hop != legs.at(b[at]).hop or legs.at(id).is_cut) {
+    leg = legs.at(id)
+    if id != b[at] and (leg.hop != legs.at(b[at]).hop or leg.is_cut or leg.lies_in_duct) {
       return false
     }
   }
@@ -208,7 +210,7 @@ fn Bookkeeper.change_extra_detours(
   proved require has_same_traffic(before, after, legs.topology)
   claim ledger.has_steps_of(old ledger)
   claim every hop: Hop {
-    every cut: Link {
+    every cut: Failure {
       ledger.load(hop, cut)
         == (old ledger).load(hop, cut) + amount * excess(before, after, legs.topology, hop, cut)
     }
@@ -217,7 +219,7 @@ fn Bookkeeper.change_extra_detours(
   for at, id in extra {
     invariant ledger.has_steps_of(old ledger)
     invariant every hop: Hop {
-      every cut: Link {
+      every cut: Failure {
         ledger.load(hop, cut)
           == (old ledger).load(hop, cut)
             + amount * excess(before[..at], after[..at], legs.topology, hop, cut)
@@ -245,7 +247,7 @@ inline fn Bookkeeper.change_extra_detour(
   proved require legs.is_wired_to(ledger) and before.hop == after.hop
   claim ledger.has_steps_of(old ledger)
   claim every hop: Hop {
-    every cut: Link {
+    every cut: Failure {
       ledger.load(hop, cut)
         == (old ledger).load(hop, cut) + if adds_to(after, before, hop, cut) { amount } else { 0 }
     }
@@ -270,7 +272,7 @@ inline fn Bookkeeper.change_extra_detour(
   for at, step in legs.detour(extra) {
     invariant ledger.has_steps_of(old ledger)
     invariant every hop: Hop {
-      every cut: Link {
+      every cut: Failure {
         each = layout.step_for(hop, cut)
         times = if legs.detour(booked).has(each) {
           0
@@ -288,24 +290,27 @@ inline fn Bookkeeper.change_extra_detour(
 
 spec fn has_same_traffic(a: [Stage], b: [Stage], topology: Topology) -> Bool {
   a.size == b.size and every at, stage in a {
-    stage == b[at] or (stage.hop == b[at].hop and not stage.is_cut(topology))
+    stage == b[at]
+      or (stage.hop == b[at].hop
+        and not stage.is_cut(topology)
+        and not topology.ducts.hold(stage.hop.link()))
   }
 }
 
-spec fn excess(before: [Stage], after: [Stage], topology: Topology, hop: Hop, cut: Link) -> Int {
+spec fn excess(before: [Stage], after: [Stage], topology: Topology, hop: Hop, cut: Failure) -> Int {
   max(load_of(after, topology, hop, cut) - load_of(before, topology, hop, cut), 0)
 }
 
 // Whether a cut would take one leg's traffic over a hop, and not the other's.
-spec fn adds_to(stage: Stage, other: Stage, hop: Hop, cut: Link) -> Bool {
-  stage.hop.link() == cut and stage.detour.has(hop) and not other.detour.has(hop)
+spec fn adds_to(stage: Stage, other: Stage, hop: Hop, cut: Failure) -> Bool {
+  cut == :link(stage.hop.link()) and stage.detour.has(hop) and not other.detour.has(hop)
 }
 
 // Under any one cut, two such routes differ in the load of one leg at most.
 proof fn excess_adds_up(a: [Stage], b: [Stage], topology: Topology, at: Int) {
   require has_same_traffic(a, b, topology), is_simple_route(a), is_simple_route(b), 0 <= at < a.size
   claim every hop: Hop {
-    every cut: Link {
+    every cut: Failure {
       excess(a[..at + 1], b[..at + 1], topology, hop, cut)
         == excess(a[..at], b[..at], topology, hop, cut) + Int(adds_to(b[at], a[at], hop, cut))
     }

@@ -54,14 +54,18 @@ test "a detour in use takes the spare capacity that it shared" {
 fn random_plan(edit bench: Workbench, edit rng: Rng) -> List<LegId> {
   links = rng.sample(shapes.links([0, 1, 2]), 1 + rng.below(3))
   links.map(link => {
-    detour = rng.sample(all_hops(bench).filter(hop => hop.link() != link), rng.below(4))
+    open = all_hops(bench).filter(hop => {
+      hop.link() != link and not bench.topology.ducts.are_shared_by(hop.link(), link)
+    })
+
+    detour = rng.sample(open, min(rng.below(4), open.size))
     bench.legs.put(bench.topology, edit bench.ledger, link.hops()[rng.below(2)], detour, [])
   })
 }
 
-fn load(bench: Workbench, plan: [LegId], hop: Hop, cut: Link) -> Int {
+fn load(bench: Workbench, plan: [LegId], hop: Hop, cut: [Link]) -> Int {
   bench.spell(plan).sum(((guarded, detour)) => {
-    is_taken = guarded.link() == cut or not bench.topology.is_up(guarded.link())
+    is_taken = cut.has(guarded.link()) or not bench.topology.is_up(guarded.link())
     Int(guarded == hop) + Int(is_taken and detour.has(hop))
   })
 }
@@ -74,10 +78,11 @@ fn expect_largest_load(before: Workbench, plans: [List<LegId>]) {
   }
 
   for hop in all_hops(before) {
-    uncut = plans.map(plan => load(before, plan, hop, Link(3))).max()
+    uncut = plans.map(plan => load(before, plan, hop, [])).max()
     expect before.ledger.working(before.topology, hop) == uncut
-    for cut in links {
-      ledger.focus_on(cut)
+    for failure in Set.of(links.flat_map(link => before.topology.ducts.failures_of(link))) {
+      ledger.focus_on(failure)
+      cut = before.topology.ducts.links_cut_by(failure)
       left = 10 - (plans.map(plan => load(before, plan, hop, cut)).max() else 0)
       expect ledger.has_room_if_cut(hop, left) and not ledger.has_room_if_cut(hop, left + 1)
     }
@@ -85,7 +90,8 @@ fn expect_largest_load(before: Workbench, plans: [List<LegId>]) {
 }
 
 test "the routes of one path need the largest of their loads, under every cut" (seed: u32) {
-  var rng = random.new(seed), bench = Workbench.new(shapes.ring(3, 10))
+  ducts: List<List<u32>> = each([], [[0, 1]], [[0, 1], [1], [1, 0]])
+  var rng = random.new(seed), bench = Workbench.new(shapes.with_ducts(shapes.ring(3, 10), ducts))
   var fabric = Fabric.new(bench.topology), keeper = Bookkeeper.new(bench.topology)
   for link in rng.sample(shapes.links([0, 1, 2]), rng.below(3)) { bench.set_up(link, false) }
 

@@ -1,9 +1,9 @@
 // The bandwidth that is reserved on one direction of one link.
 //
-// Detours are sized for one cut at a time. So those that guard the same link add up, and those that
-// guard different links share: the spare capacity is what the worst single cut would need.
+// Detours are sized for one cut at a time, of a link or of a duct. So those that one cut would
+// start add up, and the others share: the spare capacity is what the worst single cut would need.
 //
-// What one link's cut would bring to one hop is kept in a cell. All the hops' cells are in one
+// What one cut would bring to one hop is kept in a cell. All the hops' cells are in one
 // list, `standby`, so that those of a detour lie side by side.
 
 pub type Cell = u32

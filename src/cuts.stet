@@ -8,7 +8,7 @@ part of backbone
 pub fn Backbone.cut(edit self, link: Link) fails TopologyError {
   // A cut moves no path by itself, and breaks none that was protected.
   claim every slot: Slot {
-    if (old @paths).in_slot(slot) is some(path) and (old self).would_survive(path, link) {
+    if (old @paths).in_slot(slot) is some(path) and (old self).would_survive(path, :link(link)) {
       identical(@paths.in_slot(slot), some(path))
         and every tunnel in path.tunnels() { not is_broken(tunnel.route, @topology) }
     }
@@ -125,7 +125,7 @@ fn Backbone.set_cut(
   }
 
   // Nothing is ever booked that would take a path's protection away, so only this can.
-  @legs.review_all(@ledger)
+  @legs.review_all(@topology, @ledger)
   doubtful = @legs.slots_on(@legs.in_doubt())
   @paths.doubt(doubtful)
   proof doubting_is_enough(old @paths, old @legs, @paths, @legs)

@@ -1,12 +1,23 @@
 // Which links run together in which ducts, and so which links each failure takes out.
 
-import ./topology { Link }
+import ./topology { Hop, Link }
 
 // Ducts are numbered from 0, in the order that they were added.
 pub type Duct = distinct u32
 
 // The cut of one link, or of one duct.
 pub type Failure = link(Link) | duct(Duct)
+
+// Links' cuts have the even numbers, and ducts' have the odd ones.
+pub fn Failure.number(self) -> Int {
+  match self {
+    :link(link) => 2 * Int(link)
+    :duct(duct) => 2 * Int(duct) + 1
+  }
+}
+
+// A hop, as it would be after a failure.
+pub data Contingency { hop: Hop, cut: Failure }
 
 pub type Ducts {
   links: List<List<Link>> = [],  // By duct.
@@ -64,4 +75,15 @@ pub fn Ducts.are_shared_by(self, a: Link, b: Link) -> Bool {
   claim result == any duct: Duct { @covers(:duct(duct), a) and @covers(:duct(duct), b) }
 
   @ducts_of(a).any(duct => @ducts_of(b).has(duct))
+}
+
+pub spec fn Ducts.hold(self, link: Link) -> Bool {
+  any duct: Duct { @covers(:duct(duct), link) }
+}
+
+// Each hop of a link's detour, under each failure that would start it.
+pub fn Ducts.contingencies(self, link: Link, detour: [Hop]) -> List<Contingency> {
+  var all = List<Contingency>()
+  for cut in @failures_of(link) { all.extend(detour.map(hop => Contingency { hop, cut })) }
+  all
 }

@@ -2,6 +2,7 @@
 
 part proofs/label_path
 
+import ./ducts { Failure }
 import ./fabric { Fabric, Tunnel, is_ticket_among, tunnel_is_left_alone }
 import ./forwarding { Label }
 import ./ledger { Ledger }
@@ -17,8 +18,8 @@ pub type Protection =
   | best_effort  // Accept it, with the detours that there are.
 
 pub type Status =
-  | protected    // It would survive any one cut, at its full bandwidth.
-  | unprotected  // Its route is whole, but some cut could lose its packets or overload its links.
+  | protected    // It would survive any one failure, at its full bandwidth.
+  | unprotected  // Its route is whole, but a failure could lose its packets or overload its links.
   | on_detour    // A link of its route is down, and its packets are going around.
   | broken       // A link of its route is down, with no way around, so its packets are lost.
 

@@ -3,9 +3,10 @@
 part proofs/ledger
 
 import ./budget { Budget, Cell, idle_cell }
+import ./ducts { Failure }
 import ./topology { Hop, Link, Topology }
 
-// A hop of a detour, with the cell that it has for the link that the detour guards.
+// A hop of a detour, with the cell that it has for one failure that would start the detour.
 pub data Step { hop: Hop, cell: Cell }
 
 // A link that is down has this much booked on it, so that nothing fits, and a search has only one
@@ -17,16 +18,17 @@ pub type Ledger {
   headroom: List<Int>,       // Each budget's, copied to where a search reads less memory.
   cells: List<List<Cell>>,   // By hop, each beginning with the idle cell.
   standby: List<Int> = [0],  // By cell.
-  purposes: List<Purpose> = [Purpose { hop: Hop(0), guarded: Link(0), users: 0 }],
+  purposes: List<Purpose> = [Purpose { hop: Hop(0), guarded: :link(Link(0)), users: 0 }],
   free_cells: List<Cell> = [],
-  steps_guarding: List<List<Step>>,  // By link.
+  steps_guarding: List<List<Step>>,  // By the failure's number.
 
-  // One link's cells, by hop, since a search for a detour asks about that link again and again.
-  focus: Link = Link(0),
+  // One failure's cells, by hop, since a search for a detour asks about it again and again.
+  focus: Failure = :link(Link(0)),
   cells_in_focus: List<Cell>,
 
-  // The cell that each hop has for each link, if it has one. The lists above are indexes of this.
-  directory: ProofOnly<SpecMap<(Hop, Link), Cell>> = proof_only(SpecMap()),
+  // The cell that each hop has for each failure, if it has one. The lists above are indexes of
+  // this.
+  directory: ProofOnly<SpecMap<(Hop, Failure), Cell>> = proof_only(SpecMap()),
 }
   claim @headroom.size == @budgets.size and @cells.size == @budgets.size
   claim @cells_in_focus.size == @budgets.size and @purposes.size == @standby.size
@@ -47,14 +49,14 @@ pub type Ledger {
 
   // The directory has just the cells that are in use.
   claim every hop: Hop {
-    every link: Link {
-      if @directory.get((hop, link)) is some(cell) {
+    every cut: Failure {
+      if @directory.get((hop, cut)) is some(cell) {
         cell < @purposes.size
-          and @purposes[cell].serves(hop, link)
+          and @purposes[cell].serves(hop, cut)
           and Int(hop) < @cells.size
           and @cells[Int(hop)].has(cell)
-          and Int(link) < @steps_guarding.size
-          and @steps_guarding[Int(link)].has(Step { hop, cell })
+          and cut.number() < @steps_guarding.size
+          and @steps_guarding[cut.number()].has(Step { hop, cell })
       }
     }
   }
@@ -71,12 +73,12 @@ pub type Ledger {
         or (cell < @purposes.size and @purposes[cell].users > 0 and Int(@purposes[cell].hop) == hop)
     }
   }
-  claim every link, steps in @steps_guarding {
+  claim every number, steps in @steps_guarding {
     every step in steps {
       step.cell < @purposes.size
         and @purposes[step.cell].users > 0
         and @purposes[step.cell].hop == step.hop
-        and Int(@purposes[step.cell].guarded) == link
+        and @purposes[step.cell].guarded.number() == number
     }
   }
   claim every hop: Hop {
@@ -88,12 +90,12 @@ pub type Ledger {
     every hop: Hop { @capacity(hop) == (old self).capacity(hop) }
   }
 
-type Purpose { hop: Hop, guarded: Link, users: u32 }
+type Purpose { hop: Hop, guarded: Failure, users: u32 }
 
 pub fn Ledger.new(topology: Topology) -> Ledger {
   claim every hop: Hop {
     result.capacity(hop) == topology.capacity_of(hop)
-      and every cut: Link { result.load(hop, cut) == blockage_on(topology, hop) }
+      and every cut: Failure { result.load(hop, cut) == blockage_on(topology, hop) }
   }
 
   claim every step: Step { result.openings(step) == 0 }
@@ -104,7 +106,10 @@ pub fn Ledger.new(topology: Topology) -> Ledger {
     headroom: budgets.map(budget => budget.headroom()),
     budgets,
     cells: List.filled(hop_count, [idle_cell].list()),
-    steps_guarding: List.filled(topology.link_count(), List<Step>()),
+    steps_guarding: List.filled(
+      2 * max(topology.link_count(), topology.duct_count()),
+      List<Step>(),
+    ),
     cells_in_focus: List.filled(hop_count, idle_cell),
   }
 
@@ -146,50 +151,50 @@ pub fn Ledger.working(self, topology: Topology, hop: Hop) -> Int {
 
 pub fn Ledger.spare(self, hop: Hop) -> Int {
   // It's enough for any one cut, and no more than the worst needs.
-  claim every cut: Link { @standby_for(hop, cut) <= result }
-  claim any cut: Link { @standby_for(hop, cut) == result }
+  claim every cut: Failure { @standby_for(hop, cut) <= result }
+  claim any cut: Failure { @standby_for(hop, cut) == result }
 
   @budgets[Int(hop)].spare
 }
 
 pub fn Ledger.cell_count(self) -> Size { @standby.size }
 
-// Whether the hop is up, and this much more working traffic would fit whichever link is cut.
+// Whether the hop is up, and this much more working traffic would fit after any one failure.
 pub fn Ledger.has_room(self, hop: Hop, amount: Int) -> Bool {
-  claim result == every cut: Link { @fits(hop, cut, amount) }
+  claim result == every cut: Failure { @fits(hop, cut, amount) }
 
   amount <= @headroom[Int(hop)]
 }
 
-pub fn Ledger.focus_on(edit self, link: Link) {
-  claim identical(self, Ledger { ..old self, focus: link, cells_in_focus: @cells_in_focus })
+pub fn Ledger.focus_on(edit self, cut: Failure) {
+  claim identical(self, Ledger { ..old self, focus: cut, cells_in_focus: @cells_in_focus })
 
-  if link == @focus { return }
+  if cut == @focus { return }
 
-  for at, step in @steps_guarding[Int(@focus)] {
+  for at, step in @steps_guarding[@focus.number()] {
     invariant every hop: Hop {
       Int(hop) >= @cells_in_focus.size
         or @cells_in_focus[Int(hop)] == idle_cell
-        or @steps_guarding[Int(@focus)][at..].has(Step { hop, cell: @cells_in_focus[Int(hop)] })
+        or @steps_guarding[@focus.number()][at..].has(Step { hop, cell: @cells_in_focus[Int(hop)] })
     }
 
     @cells_in_focus[Int(step.hop)] = idle_cell
   }
 
-  for step in @steps_guarding[Int(link)] {
+  for step in @steps_guarding[cut.number()] {
     invariant every hop: Hop {
       Int(hop) >= @cells_in_focus.size
         or @cells_in_focus[Int(hop)] == idle_cell
-        or @directory.get((hop, link)) == @cells_in_focus[Int(hop)]
+        or @directory.get((hop, cut)) == @cells_in_focus[Int(hop)]
     }
 
     @cells_in_focus[Int(step.hop)] = step.cell
   }
 
-  @focus = link
+  @focus = cut
 }
 
-// Whether the hop is up, and this much more traffic would fit while the link in focus is cut.
+// Whether the hop is up, and this much more traffic would fit after the failure in focus.
 pub fn Ledger.has_room_if_cut(self, hop: Hop, amount: Int) -> Bool {
   claim result == @fits(hop, @focus, amount)
 
@@ -198,7 +203,7 @@ pub fn Ledger.has_room_if_cut(self, hop: Hop, amount: Int) -> Bool {
 
 // The same, for a caller that has the cell.
 pub fn Ledger.has_room_at(self, step: Step, amount: Int) -> Bool {
-  claim every cut: Link {
+  claim every cut: Failure {
     if @guards(step, cut) { result == @fits(step.hop, cut, amount) }
   }
 
@@ -220,7 +225,7 @@ pub inline fn Ledger.change_working(edit self, hop: Hop, change: Int) {
 pub inline fn Ledger.change_all_working(edit self, hops: [Hop], change: Int) {
   claim @has_steps_of(old self)
   claim every hop: Hop {
-    every cut: Link {
+    every cut: Failure {
       @load(hop, cut) == (old self).load(hop, cut) + change * hops.count_of(hop)
     }
   }
@@ -231,7 +236,7 @@ pub inline fn Ledger.change_all_working(edit self, hops: [Hop], change: Int) {
 pub inline fn Ledger.change_standby(edit self, step: Step, change: Int) {
   proved require @has_open(step)
   claim every hop: Hop {
-    every cut: Link {
+    every cut: Failure {
       @standby_for(hop, cut)
         == (old self).standby_for(hop, cut) + if @step_for(hop, cut) == step { change } else { 0 }
     }
@@ -252,14 +257,14 @@ pub inline fn Ledger.change_all_standby(edit self, steps: [Step], change: Int) {
   proved require every step in steps { @has_open(step) }
   claim @has_steps_of(old self)
   claim every hop: Hop {
-    every cut: Link {
+    every cut: Failure {
       @load(hop, cut) == (old self).load(hop, cut) + change * steps.count_of(@step_for(hop, cut))
     }
   }
 
   for at, step in steps {
     invariant every hop: Hop {
-      every cut: Link {
+      every cut: Failure {
         @load(hop, cut)
           == (old self).load(hop, cut) + change * steps[..at].count_of(@step_for(hop, cut))
       }
@@ -269,39 +274,44 @@ pub inline fn Ledger.change_all_standby(edit self, steps: [Step], change: Int) {
   }
 }
 
+// The steps that have a cell for this failure. It would bring nothing to any other hop.
+pub fn Ledger.steps_under(self, cut: Failure) -> [Step] { @steps_guarding[cut.number()] }
+
 // The links that have a cell on this hop, which include all those whose detours cross it.
 pub fn Ledger.guarded_links(self, hop: Hop) -> List<Link> {
   claim every cell: Cell {
     every link: Link {
-      if @guards(Step { hop, cell }, link) { result.has(link) }
+      if @guards(Step { hop, cell }, :link(link)) { result.has(link) }
     }
   }
 
-  @cells[Int(hop)][1..].map(cell => @purposes[cell].guarded)
+  @cells[Int(hop)][1..].filter_map(cell => {
+    if @purposes[cell].guarded is :link(link) { some(link) } else { none }
+  })
 }
 
-// The links that some cut would overload, or whose own cut would overload a hop that they have a
-// cell on. A link that is down counts as overloaded.
-pub fn Ledger.strained_links(self) -> List<Link> {
+// The cuts of the links that some failure would overload, and the failures that would overload a
+// hop that they have a cell on. A link that is down counts as overloaded.
+pub fn Ledger.strains(self) -> List<Failure> {
   claim every hop: Hop { @lists_strain_on(hop, result) }
 
-  var links = List<Link>()
+  var cuts = List<Failure>()
   for number, headroom in @headroom {
-    invariant every hop: Hop { Int(hop) >= number or @lists_strain_on(hop, links) }
+    invariant every hop: Hop { Int(hop) >= number or @lists_strain_on(hop, cuts) }
 
     if headroom >= 0 { continue }
 
     hop = Hop(u32(number))
-    links.push(hop.link())
+    cuts.push(:link(hop.link()))
     strained = @cells[number][1..].filter(cell => not @has_room_at(Step { hop, cell }, 0))
-    links.extend(strained.map(cell => @purposes[cell].guarded))
+    cuts.extend(strained.map(cell => @purposes[cell].guarded))
   }
 
-  links
+  cuts
 }
 
-// Finds or makes a hop's cell for a link. It lasts until each such step has been closed.
-pub fn Ledger.open_step(edit self, hop: Hop, guarded: Link) -> Step {
+// Finds or makes a hop's cell for a failure. It lasts until each such step has been closed.
+pub fn Ledger.open_step(edit self, hop: Hop, guarded: Failure) -> Step {
   claim result.hop == hop and @guards(result, guarded) and @keeps_steps_of(old self)
   claim every step: Step {
     @openings(step) == (old self).openings(step) + Int(step == result)
@@ -327,7 +337,7 @@ fn Ledger.add_cell(edit self, hop: Hop) -> Step {
 
   @purposes[cell] = purpose
   @cells[Int(hop)].push(cell)
-  @steps_guarding[Int(@focus)].push(Step { hop, cell })
+  @steps_guarding[@focus.number()].push(Step { hop, cell })
   @cells_in_focus[Int(hop)] = cell
   @directory = proof_only(@directory.with_entry((hop, @focus), cell))
   Step { hop, cell }
@@ -349,7 +359,7 @@ pub fn Ledger.close_step(edit self, step: Step) {
 
   @directory = proof_only(@directory.without((step.hop, purpose.guarded)))
   if purpose.guarded == @focus { @cells_in_focus[Int(step.hop)] = idle_cell }
-  @steps_guarding[Int(purpose.guarded)].retain(other => other != step)
+  @steps_guarding[purpose.guarded.number()].retain(other => other != step)
   @free_cells.push(step.cell)
   @cells[Int(step.hop)].retain(cell => cell != step.cell)
   @budgets[Int(step.hop)].recount(@standby, @cells[Int(step.hop)])

@@ -3,6 +3,7 @@
 
 part plan, proofs/legs
 
+import ./ducts { Contingency, Ducts, Failure }
 import ./ledger { Layout, Ledger, Step }
 import ./paths { Slot }
 import ./stage { Stage, is_broken, hops_of, is_whole, load_of, router_at }
@@ -11,18 +12,21 @@ import ./users { Seat, Users }
 
 pub type LegId = u32
 
-// This is kept to 32 bytes, since planning and booking read so many.
+// This is kept small, since planning and booking read so many.
 pub type Leg {
   pub readonly hop: Hop,
   pub readonly source: Router,
   pub readonly delay: u32,  // The hop's, in microseconds.
+  pub readonly lies_in_duct: Bool,
   pub readonly is_cut: Bool = false,
   pub readonly has_whole_detour: Bool = false,
   is_sure: Bool = false,  // Whether it's known to be protected.
 
-  // Where its detour is in `steps`. Its blockers come next.
+  // Where its standby is in `steps`. That is its detour under its link's own cut, and then again
+  // under the cut of each of the link's ducts. Its blockers come next.
   first_step: u32 = 0,
   detour_size: u32 = 0,
+  standby_size: u32 = 0,
   blocker_count: u32 = 0,
 
   next: LegId = no_leg,  // The next leg over the same hop.
@@ -32,7 +36,9 @@ const no_leg: LegId = u32.max_value()
 
 pub fn Leg.has_detour(self) -> Bool { @detour_size > 0 }
 
-fn Leg.first_blocker(self) -> Int { Int(@first_step) + @detour_size }
+fn Leg.end_of_detour(self) -> Int { Int(@first_step) + @detour_size }
+
+fn Leg.first_blocker(self) -> Int { Int(@first_step) + @standby_size }
 
 fn Leg.end_of_steps(self) -> Int { @first_blocker() + @blocker_count }
 
@@ -51,7 +57,7 @@ pub type Legs {
 
   pub readonly topology: ProofOnly<Topology>,  // As it was when a link last went down or came back.
   stages: ProofOnly<List<Stage>> = proof_only([]),  // By leg.
-  opened: ProofOnly<List<List<Step>>> = proof_only([]),  // By leg, its detour and its blockers.
+  opened: ProofOnly<List<List<Step>>> = proof_only([]),  // By leg, its standby and its blockers.
   chains: ProofOnly<List<List<LegId>>>,  // By hop, the legs that `first_over` leads to.
 }
   claim @users.size == @items.size and @stages.size == @items.size and @items.size <= no_leg
@@ -111,7 +117,17 @@ pub inline fn Legs.detour(self, id: LegId) -> [Step] {
   claim every step in result { step.hop.link() != @stage(id).hop.link() }
   claim result == @detour_steps(id)
 
+  @steps[@items[id].first_step..@items[id].end_of_detour()]
+}
+
+// The detour's steps under every failure that would start it.
+pub inline fn Legs.standby(self, id: LegId) -> [Step] {
   @steps[@items[id].first_step..@items[id].first_blocker()]
+}
+
+// The part of its standby that is for the cuts of ducts.
+pub inline fn Legs.duct_standby(self, id: LegId) -> [Step] {
+  @steps[@items[id].end_of_detour()..@items[id].first_blocker()]
 }
 
 // While none of these has room, there's no better detour than this leg's.
@@ -226,7 +242,7 @@ pub fn Legs.put(
   edit ledger: Ledger,
   hop: Hop,
   detour: [Hop],
-  blockers: [Hop],
+  blockers: [Contingency],
 ) -> LegId {
   proved require @matches(topology, ledger) and Stage { hop, detour }.joins_up(topology)
   claim @matches(topology, ledger) and @keeps_all_of(old self)
@@ -253,7 +269,7 @@ fn Legs.set_steps(
   edit ledger: Ledger,
   id: LegId,
   detour: [Hop],
-  blockers: [Hop],
+  blockers: [Contingency],
 ) {
   spec stage = Stage { hop: (old self).stage(id).hop, detour }
   proved require @matches(topology, ledger)
@@ -269,7 +285,8 @@ fn Legs.set_steps(
   claim every each: LegId { @is_sure_of(each) == (old self).is_sure_of(each) }
 
   first_step = u32(@steps.size)
-  open_steps(edit @steps, edit ledger, detour + blockers, @items[id].hop.link())
+  standby = topology.ducts.contingencies(@items[id].hop.link(), detour)
+  open_steps(edit @steps, edit ledger, standby + blockers)
   spec opened = @steps[first_step..]
   prove every at, hop in detour { opened[at].hop == hop }
   prove has_cells(@stages, @opened, ledger.layout()) by { steps_are_counted(@opened) }
@@ -277,7 +294,7 @@ fn Legs.set_steps(
 
   edit leg = @items[id]
   (leg.first_step, leg.detour_size) = (first_step, u32(detour.size))
-  leg.blocker_count = u32(blockers.size)
+  (leg.standby_size, leg.blocker_count) = (u32(standby.size), u32(blockers.size))
   @stages = proof_only(@stages.with_item_at(id, stage))
   @opened = proof_only(@opened.with_item_at(id, opened))
   prove leg.spells(stage, opened, @steps)
@@ -287,24 +304,27 @@ fn Legs.set_steps(
   prove has_cells(@stages, @opened, ledger.layout()) by { steps_are_counted(@opened) }
 }
 
-// Opens a step on each of these hops, and adds those to `steps`.
-fn open_steps(edit steps: List<Step>, edit ledger: Ledger, hops: [Hop], guarded: Link) {
+// Opens a step for each of these, and adds those to `steps`.
+fn open_steps(edit steps: List<Step>, edit ledger: Ledger, wanted: [Contingency]) {
   spec first = old steps.size
-  claim (old steps).is_prefix_of(steps) and steps.size == first + hops.size
-  claim every at, step in steps[first..] { step.hop == hops[at] and ledger.guards(step, guarded) }
+  claim (old steps).is_prefix_of(steps) and steps.size == first + wanted.size
+  claim every at, step in steps[first..] {
+    step.hop == wanted[at].hop and ledger.guards(step, wanted[at].cut)
+  }
+
   claim ledger.keeps_steps_of(old ledger) and ledger.has_loads_of(old ledger)
   claim every step: Step {
     ledger.openings(step) == (old ledger).openings(step) + steps[first..].count_of(step)
   }
 
-  for done, hop in hops {
+  for done, next in wanted {
     invariant (old steps).is_prefix_of(steps) and steps.size == first + done
 
     invariant every step: Step {
       ledger.openings(step) == (old ledger).openings(step) + steps[first..].count_of(step)
     }
 
-    steps.push(ledger.open_step(hop, guarded))
+    steps.push(ledger.open_step(next.hop, next.cut))
   }
 }
 
@@ -333,7 +353,8 @@ fn Legs.add(edit self, topology: Topology, hop: Hop, detour: [Hop]) -> LegId {
   claim not (old self).has(result) and @has(result) and @stage(result) == Stage { hop, detour: [] }
 
   (source, delay) = (topology.source(hop), u32(topology.delay(hop).micros()))
-  leg = Leg { hop, source, delay, is_cut: not topology.is_up(hop.link()) }
+  lies_in_duct = not topology.ducts.ducts_of(hop.link()).is_empty()
+  leg = Leg { hop, source, delay, lies_in_duct, is_cut: not topology.is_up(hop.link()) }
   transit = max(topology.delay(hop), topology.delay_along(detour))
   rank = (detour.is_empty(), transit)
   var ids = @over(hop)
@@ -391,7 +412,7 @@ fn Leg.note_link_states(edit self, topology: Topology, steps: [Step]) {
       is_sure: old @is_sure and stage.has_whole_detour(topology),
     }
 
-  is_detour_up = steps[@first_step..@first_blocker()].all(step => topology.is_up(step.hop.link()))
+  is_detour_up = steps[@first_step..@end_of_detour()].all(step => topology.is_up(step.hop.link()))
   @is_cut = not topology.is_up(@hop.link())
   @has_whole_detour = @has_detour() and is_detour_up
   @is_sure = @is_sure and @has_whole_detour
@@ -429,12 +450,12 @@ fn Legs.drop(edit self, edit ledger: Ledger, id: LegId) {
   claim @is_wired_to(ledger) and identical(@topology, old @topology) and @keeps_used_of(old self)
   claim ledger.has_loads_of(old ledger)
 
-  Leg { hop, source, delay, .. } = @items[id]
+  Leg { hop, source, delay, lies_in_duct, .. } = @items[id]
   var ids = @over(hop)
   ids.remove(ids.find(id) else panic("a leg is dropped only once"))
   @close_steps(edit ledger, id)
 
-  @items[id] = Leg { hop, source, delay }
+  @items[id] = Leg { hop, source, delay, lies_in_duct }
   @free.push(id)
   @first_over[Int(hop)] = link_up(edit @items, ids)
   @stages = proof_only(@stages.with_item_at(id, Stage { hop, detour: [] }))
@@ -561,7 +582,7 @@ pub fn Legs.follow_link_state(edit self, topology: Topology, ledger: Ledger, lin
   @topology = proof_only(topology)
 }
 
-// Whether a leg that is already booked would have its full bandwidth after any one more cut. That
+// Whether a leg that is already booked would have its full bandwidth after one more failure. That
 // can stop being so while a link is down, since its detours are then using spare capacity.
 pub inline fn Legs.is_protected(self, ledger: Ledger, id: LegId) -> Bool {
   claim if @is_wired_to(ledger) and @are_rightly_sure(ledger) {
@@ -573,7 +594,7 @@ pub inline fn Legs.is_protected(self, ledger: Ledger, id: LegId) -> Bool {
   leg.is_sure
     or (leg.has_whole_detour
       and ledger.has_room(leg.hop, 0)
-      and @detour(id).all(step => ledger.has_room_at(step, 0)))
+      and @standby(id).all(step => ledger.has_room_at(step, 0)))
 }
 
 // Like `is_protected`, but remembers the answer. Every path has to be in the ledger.
@@ -586,13 +607,13 @@ pub fn Legs.review(edit self, ledger: Ledger, id: LegId) -> ignorable Bool {
 }
 
 // Call this once the bookings have followed a cut or a repair.
-pub fn Legs.review_all(edit self, ledger: Ledger) {
-  proved require @is_wired_to(ledger)
+pub fn Legs.review_all(edit self, topology: Topology, ledger: Ledger) {
+  proved require @matches(topology, ledger)
   claim @differs_only_in_flags(old self)
     and identical(@topology, old @topology)
     and @are_rightly_sure(ledger)
 
-  links = ledger.strained_links()
+  links = ledger.strains().flat_map(cut => topology.ducts.links_cut_by(cut))
   for at, link in links {
     invariant every id: LegId {
       if @is_sure_of(id) { not links[..at].has(@stage(id).hop.link()) }
@@ -602,7 +623,7 @@ pub fn Legs.review_all(edit self, ledger: Ledger) {
   }
 
   prove every id: LegId {
-    if @is_sure_of(id) { is_within_capacity(@stage(id), ledger) }
+    if @is_sure_of(id) { is_within_capacity(@stage(id), @topology, ledger) }
   } by {
     detour_is_open(self, ledger, id)
   }

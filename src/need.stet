@@ -4,11 +4,12 @@
 // that any of them does, and not their sum. That makes a detour free on a hop where another plan
 // has more working traffic.
 
+import ./ducts { Failure }
 import ./ledger { Layout, Ledger, Step }
 import ./legs { LegId, Legs, detour_is_open }
 import ./stage { load_of, load_splits }
 import ./tally { StepTally, Tally }
-import ./topology { Hop, Link, Topology }
+import ./topology { Hop, Topology }
 
 // These count in units of the path's bandwidth.
 pub type Need {
@@ -20,8 +21,8 @@ pub fn Need.new(topology: Topology) -> Need {
   Need { working: Tally.new(2 * topology.link_count()) }
 }
 
-// How many times it needs the path's bandwidth on a hop, if one more link is cut.
-pub spec fn Need.load(self, layout: Layout, hop: Hop, cut: Link) -> Int {
+// How many times it needs the path's bandwidth on a hop, after one more failure.
+pub spec fn Need.load(self, layout: Layout, hop: Hop, cut: Failure) -> Int {
   @load_at(layout.step_for(hop, cut))
 }
 
@@ -45,7 +46,7 @@ pub fn Need.start(edit self, ledger: ProofOnly<Ledger>, legs: Legs, plan: [LegId
   proved require legs.is_wired_to(ledger) and legs.is_plan(plan)
   claim @is_open_in(layout)
   claim every hop: Hop {
-    every cut: Link { @load(layout, hop, cut) == legs.load_of(plan, hop, cut) }
+    every cut: Failure { @load(layout, hop, cut) == legs.load_of(plan, hop, cut) }
   } by {
     load_splits(legs.stages_of(plan), legs.topology, hop, cut)
   }
@@ -65,7 +66,7 @@ pub fn Need.start(edit self, ledger: ProofOnly<Ledger>, legs: Legs, plan: [LegId
   for at, id in plan {
     invariant @is_open_in(layout)
     invariant every hop: Hop {
-      every cut: Link {
+      every cut: Failure {
         @load(layout, hop, cut)
           == route.sum(stage => stage.working(legs.topology, hop))
             + route[..at].sum(stage => stage.standby(legs.topology, hop, cut))
@@ -73,7 +74,7 @@ pub fn Need.start(edit self, ledger: ProofOnly<Ledger>, legs: Legs, plan: [LegId
     }
 
     proof detour_is_open(legs, ledger, id)
-    if not legs.at(id).is_cut { @add_standby(proof_only(layout), legs.detour(id)) }
+    if not legs.at(id).is_cut { @add_standby(proof_only(layout), legs.standby(id)) }
   }
 }
 
@@ -100,7 +101,7 @@ pub fn Need.book(self, edit ledger: Ledger, amount: Int) {
   proved require @is_open_in(layout)
   claim ledger.has_steps_of(old ledger)
   claim every hop: Hop {
-    every cut: Link {
+    every cut: Failure {
       ledger.load(hop, cut) == (old ledger).load(hop, cut) + amount * @load(layout, hop, cut)
     }
   }
@@ -108,7 +109,7 @@ pub fn Need.book(self, edit ledger: Ledger, amount: Int) {
   for at, step in @peaks.steps {
     invariant ledger.has_steps_of(old ledger)
     invariant every hop: Hop {
-      every cut: Link {
+      every cut: Failure {
         extra = @load(layout, hop, cut) - @working.hops.count_of(hop)
         ledger.load(hop, cut) - (old ledger).load(hop, cut)
           == if @peaks.steps[..at].has(layout.step_for(hop, cut)) { amount * extra } else { 0 }
@@ -168,7 +169,7 @@ inline fn Need.cancel_standby_below(self, edit ledger: Ledger, working: Tally, a
   proved require @is_open_in(layout)
   claim ledger.has_steps_of(old ledger)
   claim every hop: Hop {
-    every cut: Link {
+    every cut: Failure {
       ledger.load(hop, cut)
         == (old ledger).load(hop, cut) - amount * @standby_below(working, layout.step_for(hop, cut))
     }
@@ -177,7 +178,7 @@ inline fn Need.cancel_standby_below(self, edit ledger: Ledger, working: Tally, a
   for at, step in @peaks.steps {
     invariant ledger.has_steps_of(old ledger)
     invariant every hop: Hop {
-      every cut: Link {
+      every cut: Failure {
         each = layout.step_for(hop, cut)
         (old ledger).load(hop, cut) - ledger.load(hop, cut)
           == if @peaks.steps[..at].has(each) { amount * @standby_below(working, each) } else { 0 }
@@ -206,7 +207,7 @@ pub spec fn Need.has_booked_growth(
 ) -> Bool {
   layout = old_ledger.layout()
   ledger.has_steps_of(old_ledger) and every hop: Hop {
-    every cut: Link {
+    every cut: Failure {
       ledger.load(hop, cut)
         == old_ledger.load(hop, cut)
           + amount * (@load(layout, hop, cut) - before.load(layout, hop, cut))

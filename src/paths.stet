@@ -2,6 +2,7 @@
 
 part proofs/paths
 
+import ./ducts { Failure }
 import ./fabric { Fabric, Tunnel }
 import ./label_path { LabelPath, largest_load, rest_stays_installed }
 import ./ledger { Ledger, blockage_on }
@@ -71,7 +72,7 @@ pub fn Paths.add(edit self, take path: LabelPath) -> PathId {
   claim identical(@in_slot(result.slot()), some(path)) and @differs_only_at(result.slot(), old self)
   claim every topology: Topology {
     every hop: Hop {
-      every cut: Link {
+      every cut: Failure {
         @demand(topology, hop, cut)
           == (old self).demand(topology, hop, cut) + path.demand(topology, hop, cut)
       }
@@ -106,7 +107,7 @@ pub fn Paths.remove(edit self, id: PathId) -> LabelPath {
   claim @in_slot(id.slot()) is none and @differs_only_at(id.slot(), old self)
   claim every topology: Topology {
     every hop: Hop {
-      every cut: Link {
+      every cut: Failure {
         @demand(topology, hop, cut)
           == (old self).demand(topology, hop, cut) - result.demand(topology, hop, cut)
       }

@@ -2,6 +2,7 @@
 
 part proofs/planner
 
+import ./ducts { Contingency, Duct, Failure }
 import ./ledger { Ledger, Step }
 import ./legs { LegId, Legs, detour_is_open }
 import ./search { Search }
@@ -15,13 +16,17 @@ pub spec fn Request.is_met_by(self, route: [Stage], topology: Topology) -> Bool 
   topology.is_way(hops_of(route), @source, @destination)
 }
 
+// Why a link's ducts keep its detour off a hop.
+type Obstacle = clear | same_duct | full_after(Duct)
+
 pub type Planner {
   search: Search,
 
   // By hop. These are all false between calls.
   is_on_route: List<Bool>,
   is_ruled_out: List<Bool>,
-  is_in_duct: List<Bool>,  // With the link that a detour is being sought for.
+
+  obstacles: List<Obstacle>,  // By hop. These are all clear between searches.
 
   // These are kept only for their memory.
   route: List<Hop> = [],
@@ -35,7 +40,7 @@ pub fn Planner.new(topology: Topology) -> Planner {
     search: Search.new(topology),
     is_on_route: all_false,
     is_ruled_out: all_false,
-    is_in_duct: all_false,
+    obstacles: List.filled(all_false.size, Obstacle.clear),
   }
 }
 
@@ -130,8 +135,8 @@ fn Planner.find_route(
   })
 }
 
-// Gives each hop of a route the quickest detour that has room, if there is one. The detours guard
-// different links, so they don't compete with each other.
+// Gives each hop of a route in turn the quickest detour that has room beside those before it, if
+// there is one.
 pub fn Planner.add_detours(
   edit self,
   topology: Topology,
@@ -151,7 +156,7 @@ pub fn Planner.add_detours(
 }
 
 // What `add_detours` would return for a plan's route if that plan weren't in the ledger. The route
-// mustn't be cut, and its path mustn't have anything else booked.
+// mustn't be cut or lie in a duct, and its path mustn't have anything else booked.
 pub fn Planner.renew_detours(
   edit self,
   topology: Topology,
@@ -210,16 +215,16 @@ inline fn Planner.guard_again(
   proof detour_is_open(legs, ledger, id)
   ledger.change_all_standby(legs.detour(id), -bandwidth)
   prove every hop: Hop {
-    every cut: Link {
+    every cut: Failure {
       ledger.load(hop, cut)
         == (old ledger).load(hop, cut)
-          - if cut == stage.hop.link() { bandwidth * stage.detour.count_of(hop) } else { 0 }
+          - if cut == :link(stage.hop.link()) { bandwidth * stage.detour.count_of(hop) } else { 0 }
     }
   }
 
   hop = legs.at(id).hop
   renewed = @guard(topology, edit ledger, edit legs, hop, bandwidth)
-  prove every step in legs.stage(renewed).detour { ledger.fits(step, hop.link(), bandwidth) }
+  prove every step in legs.stage(renewed).detour { ledger.fits(step, :link(hop.link()), bandwidth) }
   proof detour_is_open(legs, ledger, id)
   ledger.change_all_standby(legs.detour(id), bandwidth)
   renewed
@@ -255,13 +260,16 @@ fn Planner.guard_route(
   plan.reserve_exact(route.size)
   for at, hop in route {
     invariant legs.keeps_all_of(old legs) and ledger.has_loads_of(old ledger) and plan.size == at
-    invariant every k, id in plan { legs.has(id) and legs.stage(id).hop == route[k] }
+    invariant every k, each in plan { legs.has(each) and legs.stage(each).hop == route[k] }
     invariant every each in route { @is_on_route.get(Int(each)) == true }
-    invariant every id in plan { detour_fits(legs.stage(id), @is_on_route, ledger, bandwidth) }
 
-    plan.push(@guard(topology, edit ledger, edit legs, hop, bandwidth))
+    // Only a duct's cut can start two of a route's detours, so only that is booked meanwhile.
+    id = @guard(topology, edit ledger, edit legs, hop, bandwidth)
+    ledger.change_all_standby(legs.duct_standby(id), bandwidth)
+    plan.push(id)
   }
 
+  for id in plan { ledger.change_all_standby(legs.duct_standby(id), -bandwidth) }
   for hop in route { @is_on_route[Int(hop)] = false }
   plan
 }
@@ -284,7 +292,7 @@ inline fn Planner.guard(
     and detour_fits(legs.stage(result), @is_on_route, ledger, bandwidth)
 
   known = legs.find_over(hop, id => {
-    legs.detour(id).all(step => ledger.has_room_at(step, need(@is_on_route, step.hop, bandwidth)))
+    legs.standby(id).all(step => @has_room(ledger, step, bandwidth))
       and @is_blocked(ledger, legs.blockers(id), bandwidth)
   })
 
@@ -293,7 +301,11 @@ inline fn Planner.guard(
 }
 
 inline fn Planner.is_blocked(self, ledger: Ledger, blockers: [Step], bandwidth: Bandwidth) -> Bool {
-  not blockers.any(step => ledger.has_room_at(step, need(@is_on_route, step.hop, bandwidth)))
+  not blockers.any(step => @has_room(ledger, step, bandwidth))
+}
+
+inline fn Planner.has_room(self, ledger: Ledger, step: Step, bandwidth: Bandwidth) -> Bool {
+  ledger.has_room_at(step, need(@is_on_route, step.hop, bandwidth))
 }
 
 // If the route has a detour's hop too, the traffic will cross it twice.
@@ -318,35 +330,70 @@ fn Planner.search_for_detour(
   claim @is_on_route == old @is_on_route
     and detour_fits(legs.stage(result), @is_on_route, ledger, bandwidth)
 
-  ledger.focus_on(hop.link())
-  mark_ducts(edit @is_in_duct, topology, hop.link(), true)
-  @search.find_around(topology, hop, edit @detour, edit @blockers, step => {
-    ledger.has_room_if_cut(step, need(@is_on_route, step, bandwidth)) & (not @is_in_duct[Int(step)])
-  })
-
-  // No change in the bookings would let the detour take these.
-  @blockers.retain(step => not @is_in_duct[Int(step)])
-  mark_ducts(edit @is_in_duct, topology, hop.link(), false)
-
-  joins_up =
-    @detour.is_empty() or topology.leads(@detour, topology.source(hop), topology.target(hop))
-  if not joins_up
-      or not @detour.all(
-        step => ledger.has_room_if_cut(step, need(@is_on_route, step, bandwidth))
-      ) {
+  blockers = @find_detour(topology, edit ledger, hop, bandwidth)
+  if not (@detour.is_empty()
+      or topology.leads(@detour, topology.source(hop), topology.target(hop))) {
     search_went_wrong()
   }
 
-  legs.put(topology, edit ledger, hop, @detour, @blockers)
+  id = legs.put(topology, edit ledger, hop, @detour, blockers)
+  if not legs.standby(id).all(step => @has_room(ledger, step, bandwidth)) { search_went_wrong() }
+  id
 }
 
-// Sets the marks of the hops that share a duct with a link.
-fn mark_ducts(edit marks: [Bool], topology: Topology, link: Link, mark: Bool) {
-  for duct in topology.ducts.ducts_of(link) {
-    for other in topology.ducts.links_in(duct) {
-      for hop in other.hops() { marks[Int(hop)] = mark }
+// Puts the quickest way around a hop in `detour`. Returns its blockers, each with a failure that
+// would leave no room there.
+fn Planner.find_detour(
+  edit self,
+  topology: Topology,
+  edit ledger: Ledger,
+  hop: Hop,
+  bandwidth: Bandwidth,
+) -> List<Contingency> {
+  claim @is_on_route == old @is_on_route
+  claim ledger.has_loads_of(old ledger) and ledger.has_steps_of(old ledger)
+
+  found = @list_obstacles(topology, ledger, hop.link(), bandwidth)
+  for (step, obstacle) in found { @obstacles[Int(step)] = obstacle }
+
+  ledger.focus_on(:link(hop.link()))
+  @search.find_around(topology, hop, edit @detour, edit @blockers, step => {
+    ledger.has_room_if_cut(step, need(@is_on_route, step, bandwidth))
+      & (@obstacles[Int(step)] is :clear)
+  })
+
+  var blockers = List<Contingency>()
+  for step in @blockers {
+    match @obstacles[Int(step)] {
+      :clear => blockers.push(Contingency { hop: step, cut: :link(hop.link()) })
+      :full_after(duct) => blockers.push(Contingency { hop: step, cut: :duct(duct) })
+      :same_duct => {}  // No change in the bookings would let the detour take it.
     }
   }
+
+  for (step, _) in found { @obstacles[Int(step)] = :clear }
+  blockers
+}
+
+fn Planner.list_obstacles(
+  self,
+  topology: Topology,
+  ledger: Ledger,
+  link: Link,
+  bandwidth: Bandwidth,
+) -> List<(Hop, Obstacle)> {
+  var found = List<(Hop, Obstacle)>()
+  for duct in topology.ducts.ducts_of(link) {
+    for step in ledger.steps_under(:duct(duct)) {
+      if not @has_room(ledger, step, bandwidth) { found.push((step.hop, :full_after(duct))) }
+    }
+
+    for other in topology.ducts.links_in(duct) {
+      for hop in other.hops() { found.push((hop, :same_duct)) }
+    }
+  }
+
+  found
 }
 
 // The search isn't proved, so each of its answers is checked.

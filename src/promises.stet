@@ -2,22 +2,25 @@
 
 part of backbone
 
-// Whether a path would keep its full bandwidth if one more link were cut. That covers the route
+// Whether a path would keep its full bandwidth after one more failure. That covers the route
 // that it's on, the one that it's moving to, and those that may still have its packets.
-spec fn Backbone.would_survive(self, path: LabelPath, cut: Link) -> Bool {
+spec fn Backbone.would_survive(self, path: LabelPath, cut: Failure) -> Bool {
   every tunnel in path.tunnels() {
     every leg in tunnel.route {
-      @could_carry(leg.hop, cut) and (leg.hop.link() != cut or @could_go_around(leg, cut))
+      @could_carry(leg.hop, cut)
+        and (not leg.is_hit_by(@topology, cut) or @could_go_around(leg, cut))
     }
   }
 }
 
-spec fn Backbone.could_go_around(self, leg: Stage, cut: Link) -> Bool {
-  leg.detour.size > 0 and every hop in leg.detour { hop.link() != cut and @could_carry(hop, cut) }
+spec fn Backbone.could_go_around(self, leg: Stage, cut: Failure) -> Bool {
+  leg.detour.size > 0 and every hop in leg.detour {
+    not @topology.ducts.covers(cut, hop.link()) and @could_carry(hop, cut)
+  }
 }
 
 // Whether a hop is up now, and has the capacity for all that every path would send over it.
-spec fn Backbone.could_carry(self, hop: Hop, cut: Link) -> Bool {
+spec fn Backbone.could_carry(self, hop: Hop, cut: Failure) -> Bool {
   not @topology.is_down(hop.link())
     and @paths.demand(@topology, hop, cut) <= @topology.capacity_of(hop)
 }

@@ -101,12 +101,12 @@ fn Backbone.find_detours(edit self, id: PathId) -> List<LegId> {
     own_hops_can_be_crossed(path, @topology, @ledger)
   }
 
-  if path.is_moving() {
+  if path.is_moving() or @legs.meets_a_duct(path.active.plan()) {
     route = @legs.route(path.newest_plan())
     return @plan_along(id, route)
   }
 
-  // With just one tunnel, there's a quicker way to the same answer.
+  // With just one tunnel and no ducts, there's a quicker way to the same answer.
   plan = @planner.renew_detours(
     @topology,
     edit @ledger,

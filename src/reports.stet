@@ -12,17 +12,17 @@ pub data Leg { from: Router, to: Router, link: Link, detour: List<Link> }
 pub data Visit { router: Router, labels: List<u32>, link: Link? }
 
 // The reservations on one direction of a link. `working` includes the detours that are in use, and
-// `spare` is the most that one more cut would add.
+// `spare` is the most that one more failure would add.
 pub data Usage { capacity: Bandwidth, working: Int, spare: Int }
 
 pub fn Backbone.status(self, id: PathId) -> Status fails Refusal {
   claim fails == not @has(id)
 
-  // A path is reported as protected exactly if it would survive any one cut, and none of its
+  // A path is reported as protected exactly if it would survive any one failure, and none of its
   // packets can still be on a detour around a repaired link.
   claim if succeeds and @paths.in_slot(id.slot()) is some(path) {
     (result is :protected)
-      == (path.emptying_detours == 0 and every cut: Link { @would_survive(path, cut) })
+      == (path.emptying_detours == 0 and every cut: Failure { @would_survive(path, cut) })
   } by {
     if @paths.in_slot(id.slot()) is some(path) { safe_means_surviving(self, path) }
   }
@@ -116,12 +116,12 @@ pub fn Backbone.traceroute(self, id: PathId) -> List<Visit> fails Refusal {
 
 // What is reserved on a link, in the direction that leaves this router.
 pub fn Backbone.usage(self, from: Router, link: Link) -> Usage fails Refusal | TopologyError {
-  // What is reserved is enough for all the paths under any one cut, and no more than the worst
+  // What is reserved is enough for all the paths after any one failure, and no more than the worst
   // needs.
   claim if succeeds and @hop_from(from, link) returns hop {
     reserved = result.working + result.spare
-    (every cut: Link { @paths.demand(@topology, hop, cut) <= reserved })
-      and any cut: Link { @paths.demand(@topology, hop, cut) == reserved }
+    (every cut: Failure { @paths.demand(@topology, hop, cut) <= reserved })
+      and any cut: Failure { @paths.demand(@topology, hop, cut) == reserved }
   }
 
   hop = @hop_from(from, link)

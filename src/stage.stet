@@ -1,6 +1,6 @@
 // A leg as the claims see it, without the ids, cells and flags that make it quick.
 
-import ./ducts { Duct }
+import ./ducts { Duct, Failure }
 import ./topology { Hop, Link, Router, Topology }
 
 // The detour is empty if there is none.
@@ -30,25 +30,29 @@ pub spec fn Stage.joins_up(self, topology: Topology) -> Bool {
 
 pub spec fn Stage.is_cut(self, topology: Topology) -> Bool { topology.is_down(@hop.link()) }
 
+pub spec fn Stage.is_hit_by(self, topology: Topology, cut: Failure) -> Bool {
+  topology.ducts.covers(cut, @hop.link())
+}
+
 pub spec fn Stage.has_whole_detour(self, topology: Topology) -> Bool {
   @detour.size > 0 and every hop in @detour { not topology.is_down(hop.link()) }
 }
 
-// A route is its stages, in order. No cut brings two of a simple route's detours into use.
+// A route is its stages, in order. A simple one takes no link twice.
 pub spec fn is_simple_route(route: [Stage]) -> Bool {
   every j, stage in route {
     stage.is_simple() and every i in 0..j { route[i].hop.link() != stage.hop.link() }
   }
 }
 
-// How many times a leg needs its path's bandwidth on a hop, if one more link is cut. A cut link
+// How many times a leg needs its path's bandwidth on a hop, after one more failure. A cut link
 // keeps its own reservation, because the traffic comes back when it's repaired.
-pub spec fn Stage.load(self, topology: Topology, hop: Hop, cut: Link) -> Int {
-  is_on_detour = @is_cut(topology) or @hop.link() == cut
+pub spec fn Stage.load(self, topology: Topology, hop: Hop, cut: Failure) -> Int {
+  is_on_detour = @is_cut(topology) or @is_hit_by(topology, cut)
   Int(@hop == hop) + if is_on_detour { @detour.count_of(hop) } else { 0 }
 }
 
-pub spec fn load_of(route: [Stage], topology: Topology, hop: Hop, cut: Link) -> Int {
+pub spec fn load_of(route: [Stage], topology: Topology, hop: Hop, cut: Failure) -> Int {
   claim result >= 0
 
   route.sum(stage => stage.load(topology, hop, cut))
@@ -59,12 +63,12 @@ pub spec fn Stage.working(self, topology: Topology, hop: Hop) -> Int {
   Int(@hop == hop) + if @is_cut(topology) { @detour.count_of(hop) } else { 0 }
 }
 
-pub spec fn Stage.standby(self, topology: Topology, hop: Hop, cut: Link) -> Int {
-  if not @is_cut(topology) and @hop.link() == cut { @detour.count_of(hop) } else { 0 }
+pub spec fn Stage.standby(self, topology: Topology, hop: Hop, cut: Failure) -> Int {
+  if not @is_cut(topology) and @is_hit_by(topology, cut) { @detour.count_of(hop) } else { 0 }
 }
 
-pub spec fn Stage.stands_by(self, topology: Topology, hop: Hop, cut: Link) -> Bool {
-  not @is_cut(topology) and @hop.link() == cut and @detour.has(hop)
+pub spec fn Stage.stands_by(self, topology: Topology, hop: Hop, cut: Failure) -> Bool {
+  not @is_cut(topology) and @is_hit_by(topology, cut) and @detour.has(hop)
 }
 
 pub proof fn detour_crosses_once(stage: Stage, hop: Hop) {
@@ -72,7 +76,7 @@ pub proof fn detour_crosses_once(stage: Stage, hop: Hop) {
   claim stage.detour.count_of(hop) == Int(stage.detour.has(hop))
 }
 
-pub proof fn load_splits(route: [Stage], topology: Topology, hop: Hop, cut: Link) {
+pub proof fn load_splits(route: [Stage], topology: Topology, hop: Hop, cut: Failure) {
   claim load_of(route, topology, hop, cut)
     == route.sum(stage => stage.working(topology, hop))
       + route.sum(stage => stage.standby(topology, hop, cut))
@@ -110,7 +114,7 @@ pub spec fn is_as_guarded(route: [Stage], other: [Stage], topology: Topology) ->
   }
 }
 
-pub proof fn load_of_whole_route(route: [Stage], topology: Topology, hop: Hop, cut: Link) {
+pub proof fn load_of_whole_route(route: [Stage], topology: Topology, hop: Hop, cut: Failure) {
   require is_simple_route(route), is_whole(route, topology)
   claim load_of(route, topology, hop, cut)
     == Int(takes(route, hop)) + Int(any stage in route { stage.stands_by(topology, hop, cut) })
@@ -123,7 +127,7 @@ pub proof fn load_of_whole_route(route: [Stage], topology: Topology, hop: Hop, c
 
 pub proof fn hops_are_loaded(route: [Stage], topology: Topology) {
   claim every stage in route {
-    every cut: Link { load_of(route, topology, stage.hop, cut) >= 1 }
+    every cut: Failure { load_of(route, topology, stage.hop, cut) >= 1 }
   }
 }
 

@@ -1,4 +1,4 @@
-import labelpaths { Backbone, Duct, Event, Link, PathId, Router }
+import labelpaths { Backbone, Bandwidth, Duct, Event, Link, PathId, Router }
 import ../src/shapes
 
 test "a duct needs some links that exist, and counts each once" {
@@ -139,4 +139,63 @@ test "only a duct that holds both links keeps a detour off one, and not a chain 
   var net = overlapping_ducts()
   path = net.reserve(Router(0), Router(1), 40)
   expect spell(net, path) == [(0, [2])] and net.status(path) == :protected
+}
+
+// Routers 0 to 3 are in a row. The detours around its first and last links can both cross link 3,
+// which leads from router 4 to router 5.
+fn ladder(shared_capacity: Bandwidth, ducts: [List<u32>]) -> Backbone {
+  topology = shapes.of([
+    (0, 1, 100, 1),
+    (1, 2, 100, 5),
+    (2, 3, 100, 1),
+    (4, 5, shared_capacity, 1),
+    (0, 4, 100, 10),
+    (5, 1, 100, 11),
+    (2, 4, 100, 10),
+    (5, 3, 100, 11),
+  ])
+  Backbone.new(shapes.with_ducts(topology, ducts))
+}
+
+test "detours that one failure would start add up, and the others share" {
+  has_duct = each(true, false)
+  var net = ladder(100, if has_duct { [[0, 2]] } else { [] })
+  first = net.reserve(Router(0), Router(1), 30)
+  second = net.reserve(Router(2), Router(3), 20)
+  expect spell(net, first) == [(0, [4, 3, 5])] and spell(net, second) == [(2, [6, 3, 7])]
+  expect net.usage(Router(4), Link(3)).spare == if has_duct { 50 } else { 30 }
+
+  third = net.reserve(Router(1), Router(2), 40)
+  expect spell(net, third) == [(1, [0, 4, 6])]
+  expect net.usage(Router(0), Link(4)).spare == 40
+}
+
+test "two detours of one path add up, and a packet takes both" {
+  var net = ladder(100, [[0, 2]])
+  path = net.reserve(Router(0), Router(3), 30)
+  expect spell(net, path)[0] == (0, [4, 3, 5]) and spell(net, path)[2] == (2, [6, 3, 7])
+  expect spell(net, path)[1].0 == 1 and net.status(path) == :protected
+  expect net.usage(Router(4), Link(3)).spare == 60
+
+  net.cut_duct(Duct(0))
+  expect net.status(path) == :on_detour and net.usage(Router(4), Link(3)).working == 60
+
+  packet = net.send(path)
+  expect net.traceroute(path).filter_map(visit => visit.link) == shapes.links([4, 3, 5, 1, 6, 3, 7])
+  expect net.settle().has(Event { at: 49ms, path, kind: :delivered(packet, Router(3)) })
+}
+
+test "a detour leaves the room that another path needs when their duct is cut" {
+  var net = ladder(49, [[0, 2]])
+  first = net.reserve(Router(0), Router(1), 30)
+  second = net.reserve(Router(2), Router(3), 20)
+  expect spell(net, second) == [(2, [1, 5, 7])]
+  expect net.status(first) == :protected and net.status(second) == :protected
+}
+
+test "a detour needs room beside those that its route has chosen already" {
+  var net = ladder(50, [[0, 2]])
+  path = net.reserve(Router(0), Router(3), 30)
+  expect spell(net, path)[0] == (0, [4, 3, 5]) and spell(net, path)[2] == (2, [1, 5, 7])
+  expect net.status(path) == :protected and net.usage(Router(4), Link(3)).spare == 30
 }

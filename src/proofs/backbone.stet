@@ -59,20 +59,20 @@ spec fn could_need(
   topology: Topology,
   ledger: Ledger,
   hop: Hop,
-  cut: Link,
+  cut: Failure,
 ) -> Bool {
   times <= path.load(topology, hop, cut)
     or ledger.fits(hop, cut, path.request.bandwidth * times - path.demand(topology, hop, cut))
 }
 
 spec fn could_cross(path: LabelPath, hop: Hop, topology: Topology, ledger: Ledger) -> Bool {
-  every cut: Link { could_need(path, 1, topology, ledger, hop, cut) }
+  every cut: Failure { could_need(path, 1, topology, ledger, hop, cut) }
 }
 
 spec fn could_take(path: LabelPath, route: [Stage], topology: Topology, ledger: Ledger) -> Bool {
   opaque
   every hop: Hop {
-    every cut: Link {
+    every cut: Failure {
       could_need(path, load_of(route, topology, hop, cut), topology, ledger, hop, cut)
     }
   }
@@ -92,7 +92,7 @@ spec fn Backbone.could_move(self, id: PathId, plan: [LegId]) -> Bool {
 // Whether `others` is the ledger with this path canceled.
 spec fn is_without(others: Ledger, path: LabelPath, topology: Topology, ledger: Ledger) -> Bool {
   every hop: Hop {
-    others.capacity(hop) == ledger.capacity(hop) and every cut: Link {
+    others.capacity(hop) == ledger.capacity(hop) and every cut: Failure {
       others.load(hop, cut) == ledger.load(hop, cut) - path.demand(topology, hop, cut)
     }
   }
@@ -105,7 +105,7 @@ spec fn Backbone.has_shrunk(self, id: PathId, before: Backbone) -> Bool {
     and path.request == was.request
     and identical(@topology, before.topology)
     and every hop: Hop {
-      @ledger.capacity(hop) == before.ledger.capacity(hop) and every cut: Link {
+      @ledger.capacity(hop) == before.ledger.capacity(hop) and every cut: Failure {
         path.demand(@topology, hop, cut) <= was.demand(@topology, hop, cut)
           and @ledger.load(hop, cut) - path.demand(@topology, hop, cut)
             == before.ledger.load(hop, cut) - was.demand(@topology, hop, cut)
@@ -117,7 +117,7 @@ proof fn new_route_fits(route: [Stage], topology: Topology, ledger: Ledger, band
   require is_simple_route(route), ledger.blocks_down_hops(topology)
   require hops_fit(route, [], topology, ledger, bandwidth), detours_fit(route, ledger, bandwidth)
   claim every hop: Hop {
-    every cut: Link {
+    every cut: Failure {
       load = load_of(route, topology, hop, cut)
       load == 0 or ledger.fits(hop, cut, bandwidth * load)
     }
@@ -188,7 +188,7 @@ proof fn renewed_route_can_be_taken(
   claim could_take(path, route, topology, ledger) and hops_of(route) == hops_of(current)
 
   prove every hop: Hop {
-    every cut: Link {
+    every cut: Failure {
       could_need(path, load_of(route, topology, hop, cut), topology, ledger, hop, cut)
     }
   } by {
@@ -216,7 +216,7 @@ proof fn mixed_route_can_be_taken(
   claim could_take(path, route, topology, ledger) and hops_of(route) == hops_of(current)
 
   prove every hop: Hop {
-    every cut: Link {
+    every cut: Failure {
       could_need(path, load_of(route, topology, hop, cut), topology, ledger, hop, cut)
     }
   } by {
@@ -248,7 +248,7 @@ proof fn move_overloads_nothing(
 
   require before.could_move(id, plan), shrunk.has_shrunk(id, before)
   require shrunk.paths.in_slot(id.slot()) is some(path) and every hop: Hop {
-    ledger.capacity(hop) == shrunk.ledger.capacity(hop) and every cut: Link {
+    ledger.capacity(hop) == shrunk.ledger.capacity(hop) and every cut: Failure {
       ledger.load(hop, cut)
         == shrunk.ledger.load(hop, cut)
           + path.request.bandwidth * path.excess(route, shrunk.topology, hop, cut)
@@ -260,7 +260,7 @@ proof fn move_overloads_nothing(
   if before.paths.in_slot(id.slot()) is some(was)
       and shrunk.paths.in_slot(id.slot()) is some(path) {
     prove every hop: Hop {
-      every cut: Link {
+      every cut: Failure {
         if before.ledger.fits(hop, cut, 0) { ledger.fits(hop, cut, 0) }
       }
     } by {
@@ -284,7 +284,7 @@ proof fn sure_path_is_protected(net: Backbone, id: PathId) {
   if net.paths.is_sure_at(id.slot()) and net.paths.in_slot(id.slot()) is some(path) {
     prove path.is_vouched_for(net.legs)
     prove every tunnel in path.tunnels() { are_all_safe(tunnel.route, net.topology, net.ledger) }
-    prove every stage in path.active.route { net.ledger.fits(stage.hop, Link(0), 0) }
+    prove every stage in path.active.route { net.ledger.fits(stage.hop, :link(Link(0)), 0) }
   }
 }
 
@@ -301,17 +301,17 @@ proof fn planning_is_harmless(before: Backbone, legs: Legs, ledger: Ledger) {
 
 proof fn safe_means_surviving(net: Backbone, path: LabelPath) {
   claim (path.true_status(net.topology, net.ledger) is :protected)
-    == (path.emptying_detours == 0 and every cut: Link { net.would_survive(path, cut) })
+    == (path.emptying_detours == 0 and every cut: Failure { net.would_survive(path, cut) })
 
   prove every hop: Hop {
-    every cut: Link { net.could_carry(hop, cut) == net.ledger.fits(hop, cut, 0) }
+    every cut: Failure { net.could_carry(hop, cut) == net.ledger.fits(hop, cut, 0) }
   }
 
-  if every cut: Link { net.would_survive(path, cut) } {
+  if every cut: Failure { net.would_survive(path, cut) } {
     prove every tunnel in path.tunnels() {
       every stage in tunnel.route { is_safe(stage, net.topology, net.ledger) }
     } by {
-      prove net.would_survive(path, stage.hop.link())
+      prove net.would_survive(path, :link(stage.hop.link()))
     }
   }
 }

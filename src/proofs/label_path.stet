@@ -13,12 +13,12 @@ pub spec fn LabelPath.tunnels(self) -> [Tunnel] {
   }
 }
 
-// How many times it needs its bandwidth on a hop, if one more link is cut.
-pub spec fn LabelPath.load(self, topology: Topology, hop: Hop, cut: Link) -> Int {
+// How many times it needs its bandwidth on a hop, after one more failure.
+pub spec fn LabelPath.load(self, topology: Topology, hop: Hop, cut: Failure) -> Int {
   largest_load(@tunnels(), topology, hop, cut)
 }
 
-pub spec fn LabelPath.demand(self, topology: Topology, hop: Hop, cut: Link) -> Int {
+pub spec fn LabelPath.demand(self, topology: Topology, hop: Hop, cut: Failure) -> Int {
   @request.bandwidth * @load(topology, hop, cut)
 }
 
@@ -29,7 +29,7 @@ pub spec fn LabelPath.crosses(self, links: [Link]) -> Bool {
 }
 
 // Each packet takes just one of a path's tunnels, so this isn't their sum.
-pub spec fn largest_load(tunnels: [Tunnel], topology: Topology, hop: Hop, cut: Link) -> Int {
+pub spec fn largest_load(tunnels: [Tunnel], topology: Topology, hop: Hop, cut: Failure) -> Int {
   claim result >= 0
   claim every tunnel in tunnels { load_of(tunnel.route, topology, hop, cut) <= result }
   claim result == 0 or any tunnel in tunnels { load_of(tunnel.route, topology, hop, cut) == result }
@@ -50,14 +50,20 @@ pub spec fn LabelPath.has_tunnels(self, tunnels: [Tunnel]) -> Bool {
 pub proof fn order_is_ignored(path: LabelPath, tunnels: [Tunnel], topology: Topology) {
   require path.has_tunnels(tunnels)
   claim every hop: Hop {
-    every cut: Link {
+    every cut: Failure {
       path.load(topology, hop, cut) == largest_load(tunnels, topology, hop, cut)
     }
   }
 }
 
 // How much more than the path a route needs, if it needs more.
-pub spec fn LabelPath.excess(self, route: [Stage], topology: Topology, hop: Hop, cut: Link) -> Int {
+pub spec fn LabelPath.excess(
+  self,
+  route: [Stage],
+  topology: Topology,
+  hop: Hop,
+  cut: Failure,
+) -> Int {
   max(load_of(route, topology, hop, cut) - @load(topology, hop, cut), 0)
 }
 
@@ -69,7 +75,7 @@ pub proof fn one_more_tunnel(
 ) {
   require larger.request == smaller.request, larger.has_tunnels(smaller.tunnels() + [tunnel])
   claim every hop: Hop {
-    every cut: Link {
+    every cut: Failure {
       larger.demand(topology, hop, cut)
         == smaller.demand(topology, hop, cut)
           + smaller.request.bandwidth * smaller.excess(tunnel.route, topology, hop, cut)

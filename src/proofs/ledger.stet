@@ -6,8 +6,8 @@ pub spec fn blockage_on(topology: Topology, hop: Hop) -> Int {
   if topology.is_down(hop.link()) { blockage } else { 0 }
 }
 
-spec fn Purpose.serves(self, hop: Hop, link: Link) -> Bool {
-  @users > 0 and @hop == hop and @guarded == link
+spec fn Purpose.serves(self, hop: Hop, cut: Failure) -> Bool {
+  @users > 0 and @hop == hop and @guarded == cut
 }
 
 pub spec fn Ledger.capacity(self, hop: Hop) -> Int { @budgets.get(Int(hop))?.capacity else 0 }
@@ -18,31 +18,33 @@ pub spec fn Ledger.traffic(self, hop: Hop) -> Int {
   budget.capacity - budget.room
 }
 
-// What detours would bring to a hop if a link were cut.
-pub spec fn Ledger.standby_for(self, hop: Hop, cut: Link) -> Int {
+// What detours would bring to a hop after a failure.
+pub spec fn Ledger.standby_for(self, hop: Hop, cut: Failure) -> Int {
   @standby.get(@directory.get((hop, cut)) else idle_cell) else 0
 }
 
-// All that a hop would carry if a link were cut.
-pub spec fn Ledger.load(self, hop: Hop, cut: Link) -> Int { @traffic(hop) + @standby_for(hop, cut) }
+// All that a hop would carry after a failure.
+pub spec fn Ledger.load(self, hop: Hop, cut: Failure) -> Int {
+  @traffic(hop) + @standby_for(hop, cut)
+}
 
-// Whether this much more traffic would be within a hop's capacity while a link is cut.
-pub spec fn Ledger.fits(self, hop: Hop, cut: Link, amount: Int) -> Bool {
+// Whether this much more traffic would be within a hop's capacity after a failure.
+pub spec fn Ledger.fits(self, hop: Hop, cut: Failure, amount: Int) -> Bool {
   @load(hop, cut) + amount <= @capacity(hop)
 }
 
 // Which steps are open, and for what. Booking doesn't change this.
-pub spec type Layout { directory: SpecMap<(Hop, Link), Cell>, purposes: List<Purpose> }
+pub spec type Layout { directory: SpecMap<(Hop, Failure), Cell>, purposes: List<Purpose> }
 
 pub spec fn Ledger.layout(self) -> Layout { Layout { directory: @directory, purposes: @purposes } }
 
-// Whether a step is open, and was opened for this link.
-pub spec fn Layout.guards(self, step: Step, link: Link) -> Bool {
-  @directory.get((step.hop, link)) == step.cell
+// Whether a step is open, and was opened for this failure.
+pub spec fn Layout.guards(self, step: Step, cut: Failure) -> Bool {
+  @directory.get((step.hop, cut)) == step.cell
 }
 
 // The step that holds what a cut would bring to a hop. It's on the idle cell if none is open.
-pub spec fn Layout.step_for(self, hop: Hop, cut: Link) -> Step {
+pub spec fn Layout.step_for(self, hop: Hop, cut: Failure) -> Step {
   Step { hop, cell: @directory.get((hop, cut)) else idle_cell }
 }
 
@@ -52,7 +54,7 @@ pub spec fn Layout.openings(self, step: Step) -> Int {
   if purpose.hop == step.hop { purpose.users } else { 0 }
 }
 
-pub spec fn Ledger.guards(self, step: Step, link: Link) -> Bool { @layout().guards(step, link) }
+pub spec fn Ledger.guards(self, step: Step, cut: Failure) -> Bool { @layout().guards(step, cut) }
 
 pub spec fn Ledger.openings(self, step: Step) -> Int { @layout().openings(step) }
 
@@ -60,11 +62,11 @@ pub spec fn Layout.has_open(self, steps: [Step]) -> Bool {
   every step in steps { @openings(step) > 0 }
 }
 
-// Each step that is still open guards the link that it did.
+// Each step that is still open guards against the failure that it did.
 pub spec fn Ledger.keeps_steps_of(self, before: Ledger) -> Bool {
   every step: Step {
-    every link: Link {
-      if before.guards(step, link) and @openings(step) > 0 { @guards(step, link) }
+    every cut: Failure {
+      if before.guards(step, cut) and @openings(step) > 0 { @guards(step, cut) }
     }
   }
 }
@@ -75,7 +77,7 @@ pub spec fn Ledger.has_traffic_of(self, other: Ledger) -> Bool {
 
 pub spec fn Ledger.has_standby_of(self, other: Ledger) -> Bool {
   every hop: Hop {
-    every cut: Link { @standby_for(hop, cut) == other.standby_for(hop, cut) }
+    every cut: Failure { @standby_for(hop, cut) == other.standby_for(hop, cut) }
   }
 }
 
@@ -87,17 +89,17 @@ pub spec fn Ledger.has_steps_of(self, other: Ledger) -> Bool {
 pub spec fn Ledger.has_loads_of(self, other: Ledger) -> Bool {
   every hop: Hop {
     @capacity(hop) == other.capacity(hop)
-      and every cut: Link { @load(hop, cut) == other.load(hop, cut) }
+      and every cut: Failure { @load(hop, cut) == other.load(hop, cut) }
   }
 }
 
 pub spec fn Ledger.always_fits(self, hop: Hop, amount: Int) -> Bool {
-  every cut: Link { @fits(hop, cut, amount) }
+  every cut: Failure { @fits(hop, cut, amount) }
 }
 
 pub spec fn Ledger.blocks_down_hops(self, topology: Topology) -> Bool {
   every hop: Hop {
-    every cut: Link {
+    every cut: Failure {
       if @fits(hop, cut, 0) { not topology.is_down(hop.link()) }
     }
   }
@@ -106,7 +108,7 @@ pub spec fn Ledger.blocks_down_hops(self, topology: Topology) -> Bool {
 // Whatever was within its hop's capacity under some cut still is.
 pub spec fn Ledger.overloads_no_more_than(self, before: Ledger) -> Bool {
   every hop: Hop {
-    every cut: Link {
+    every cut: Failure {
       if before.fits(hop, cut, 0) { @fits(hop, cut, 0) }
     }
   }
@@ -114,11 +116,11 @@ pub spec fn Ledger.overloads_no_more_than(self, before: Ledger) -> Bool {
 
 pub spec fn Ledger.has_open(self, step: Step) -> Bool { @openings(step) > 0 }
 
-pub spec fn Ledger.step_for(self, hop: Hop, cut: Link) -> Step { @layout().step_for(hop, cut) }
+pub spec fn Ledger.step_for(self, hop: Hop, cut: Failure) -> Step { @layout().step_for(hop, cut) }
 
-pub spec fn Ledger.lists_strain_on(self, hop: Hop, links: [Link]) -> Bool {
-  every cut: Link {
+pub spec fn Ledger.lists_strain_on(self, hop: Hop, cuts: [Failure]) -> Bool {
+  every cut: Failure {
     @fits(hop, cut, 0)
-      or (links.has(hop.link()) and (links.has(cut) or not @guards(@step_for(hop, cut), cut)))
+      or (cuts.has(:link(hop.link())) and (cuts.has(cut) or not @guards(@step_for(hop, cut), cut)))
   }
 }

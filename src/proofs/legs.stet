@@ -13,7 +13,7 @@ pub spec fn Legs.stage(self, id: LegId) -> Stage {
 
 pub spec fn Legs.stages_of(self, plan: [LegId]) -> [Stage] { plan.map(id => @stage(id)) }
 
-pub spec fn Legs.load_of(self, plan: [LegId], hop: Hop, cut: Link) -> Int {
+pub spec fn Legs.load_of(self, plan: [LegId], hop: Hop, cut: Failure) -> Int {
   load_of(@stages_of(plan), @topology, hop, cut)
 }
 
@@ -30,19 +30,20 @@ pub proof fn detour_is_open(legs: Legs, ledger: Ledger, id: LegId) {
   spec steps = legs.detour_steps(id)
   spec stage = legs.stage(id)
   claim every step in steps {
-    ledger.guards(step, stage.hop.link()) and ledger.has_open(step)
+    ledger.guards(step, :link(stage.hop.link())) and ledger.has_open(step)
   }
 
   claim every hop: Hop {
-    every cut: Link {
+    every cut: Failure {
       steps.count_of(ledger.step_for(hop, cut))
-        == if cut == stage.hop.link() { stage.detour.count_of(hop) } else { 0 }
+        == if cut == :link(stage.hop.link()) { stage.detour.count_of(hop) } else { 0 }
     }
   }
 
   claim every hop: Hop {
-    every cut: Link {
-      steps.has(ledger.step_for(hop, cut)) == (cut == stage.hop.link() and stage.detour.has(hop))
+    every cut: Failure {
+      steps.has(ledger.step_for(hop, cut))
+        == (cut == :link(stage.hop.link()) and stage.detour.has(hop))
     }
   }
 }
@@ -128,13 +129,16 @@ pub spec fn Legs.has_only_grown_sure(self, before: Legs) -> Bool {
 pub spec fn Legs.is_sure_of(self, id: LegId) -> Bool { id < @items.size and @items[id].is_sure }
 
 // Its hop is within its capacity under every cut, and so is its detour when that's needed.
-pub spec fn is_within_capacity(stage: Stage, ledger: Ledger) -> Bool {
-  ledger.always_fits(stage.hop, 0)
-    and every hop in stage.detour { ledger.fits(hop, stage.hop.link(), 0) }
+pub spec fn is_within_capacity(stage: Stage, topology: Topology, ledger: Ledger) -> Bool {
+  ledger.always_fits(stage.hop, 0) and every hop in stage.detour {
+    every cut: Failure {
+      if stage.is_hit_by(topology, cut) { ledger.fits(hop, cut, 0) }
+    }
+  }
 }
 
 pub spec fn is_safe(stage: Stage, topology: Topology, ledger: Ledger) -> Bool {
-  stage.has_whole_detour(topology) and is_within_capacity(stage, ledger)
+  stage.has_whole_detour(topology) and is_within_capacity(stage, topology, ledger)
 }
 
 pub spec fn are_all_safe(route: [Stage], topology: Topology, ledger: Ledger) -> Bool {
@@ -149,7 +153,7 @@ pub spec fn Legs.is_sure_of_all(self, plan: [LegId]) -> Bool {
 pub spec fn Legs.are_rightly_sure(self, ledger: Ledger) -> Bool {
   opaque
   every id: LegId {
-    if @is_sure_of(id) { is_within_capacity(@stage(id), ledger) }
+    if @is_sure_of(id) { is_within_capacity(@stage(id), @topology, ledger) }
   }
 }
 
@@ -176,7 +180,7 @@ spec fn is_wired(stages: [Stage], opened: [List<Step>], layout: Layout) -> Bool 
 
 spec fn has_cells(stages: [Stage], opened: [List<Step>], layout: Layout) -> Bool {
   stages.size == opened.size and every id, steps in opened {
-    every step in steps { layout.guards(step, stages[id].hop.link()) }
+    every step in steps { layout.guards(step, :link(stages[id].hop.link())) }
   }
 }
 

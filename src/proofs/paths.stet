@@ -172,13 +172,19 @@ pub proof fn doubting_is_enough(before: Paths, old_legs: Legs, after: Paths, leg
   }
 }
 
-// The bandwidth that all the paths together need on a hop, if one more link is cut.
-pub spec fn Paths.demand(self, topology: Topology, hop: Hop, cut: Link) -> Int {
+// The bandwidth that all the paths together need on a hop, after one more failure.
+pub spec fn Paths.demand(self, topology: Topology, hop: Hop, cut: Failure) -> Int {
   total_demand(@items, topology, hop, cut)
 }
 
 // The same for just these paths.
-pub spec fn Paths.demand_of(self, ids: [PathId], topology: Topology, hop: Hop, cut: Link) -> Int {
+pub spec fn Paths.demand_of(
+  self,
+  ids: [PathId],
+  topology: Topology,
+  hop: Hop,
+  cut: Failure,
+) -> Int {
   demand_among(@items, ids, topology, hop, cut)
 }
 
@@ -186,7 +192,7 @@ pub spec fn Paths.demand_of(self, ids: [PathId], topology: Topology, hop: Hop, c
 pub spec fn Paths.are_booked(self, topology: Topology, ledger: Ledger, canceled: [PathId]) -> Bool {
   opaque
   every hop: Hop {
-    ledger.capacity(hop) == topology.capacity_of(hop) and every cut: Link {
+    ledger.capacity(hop) == topology.capacity_of(hop) and every cut: Failure {
       ledger.load(hop, cut)
         == blockage_on(topology, hop)
           + @demand(topology, hop, cut)
@@ -205,7 +211,7 @@ pub proof fn down_hops_are_full(
   claim ledger.blocks_down_hops(topology)
 
   prove every hop: Hop {
-    every cut: Link {
+    every cut: Failure {
       paths.demand_of(canceled, topology, hop, cut) <= paths.demand(topology, hop, cut)
     }
   }
@@ -222,7 +228,7 @@ pub proof fn others_stay_booked(
 ) {
   require before.are_booked(topology, old_ledger, []), after.has_changed_only(slot, before)
   require every hop: Hop {
-    ledger.capacity(hop) == old_ledger.capacity(hop) and every cut: Link {
+    ledger.capacity(hop) == old_ledger.capacity(hop) and every cut: Failure {
       ledger.load(hop, cut) - old_ledger.load(hop, cut)
         == demand_in(after.in_slot(slot), topology, hop, cut)
           - demand_in(before.in_slot(slot), topology, hop, cut)
@@ -232,13 +238,13 @@ pub proof fn others_stay_booked(
   claim after.are_booked(topology, ledger, [])
 }
 
-spec fn demand_in(item: LabelPath?, topology: Topology, hop: Hop, cut: Link) -> Int {
+spec fn demand_in(item: LabelPath?, topology: Topology, hop: Hop, cut: Failure) -> Int {
   claim result >= 0
 
   if item is some(path) { path.demand(topology, hop, cut) } else { 0 }
 }
 
-spec fn total_demand(items: [LabelPath?], topology: Topology, hop: Hop, cut: Link) -> Int {
+spec fn total_demand(items: [LabelPath?], topology: Topology, hop: Hop, cut: Failure) -> Int {
   claim result >= 0
 
   items.sum(item => demand_in(item, topology, hop, cut))
@@ -249,7 +255,7 @@ spec fn demand_among(
   ids: [PathId],
   topology: Topology,
   hop: Hop,
-  cut: Link,
+  cut: Failure,
 ) -> Int {
   ids.sum(id => demand_in(item_in(items, id.slot()), topology, hop, cut))
 }
@@ -274,7 +280,7 @@ pub proof fn others_need_the_same(
   require after.differs_only_in(links, before)
 
   claim every hop: Hop {
-    every cut: Link {
+    every cut: Failure {
       paths.demand(before, hop, cut) - paths.demand_of(crossing, before, hop, cut)
         == paths.demand(after, hop, cut) - paths.demand_of(crossing, after, hop, cut)
     }
@@ -306,7 +312,7 @@ proof fn same_load(
   before: Topology,
   after: Topology,
   hop: Hop,
-  cut: Link,
+  cut: Failure,
 ) {
   require every tunnel in tunnels {
     every stage in tunnel.route { not links.has(stage.hop.link()) }
@@ -323,7 +329,7 @@ proof fn rest_is_the_same(
   before: Topology,
   after: Topology,
   hop: Hop,
-  cut: Link,
+  cut: Failure,
 ) {
   require are_distinct(ids)
   require every slot, item in items {

@@ -20,7 +20,11 @@ pub spec fn is_fit(
 pub spec fn detours_fit(route: [Stage], ledger: Ledger, bandwidth: Int) -> Bool {
   every stage in route {
     every hop in stage.detour {
-      ledger.fits(hop, stage.hop.link(), if takes(route, hop) { 2 * bandwidth } else { bandwidth })
+      ledger.fits(
+        hop,
+        :link(stage.hop.link()),
+        if takes(route, hop) { 2 * bandwidth } else { bandwidth },
+      )
     }
   }
 }
@@ -43,7 +47,7 @@ pub spec fn hops_fit(
 pub proof fn route_fits(route: [Stage], topology: Topology, ledger: Ledger, bandwidth: Int) {
   require is_simple_route(route), is_whole(route, topology), detours_fit(route, ledger, bandwidth)
   claim every hop: Hop {
-    every cut: Link {
+    every cut: Failure {
       load = load_of(route, topology, hop, cut)
       load == Int(takes(route, hop)) or ledger.fits(hop, cut, bandwidth * load)
     }
@@ -74,7 +78,7 @@ spec fn detour_fits(stage: Stage, is_on_route: [Bool], ledger: Ledger, bandwidth
   every hop in stage.detour {
     ledger.fits(
       hop,
-      stage.hop.link(),
+      :link(stage.hop.link()),
       if is_on_route.get(Int(hop)) == true { 2 * bandwidth } else { bandwidth },
     )
   }
@@ -83,6 +87,6 @@ spec fn detour_fits(stage: Stage, is_on_route: [Bool], ledger: Ledger, bandwidth
 // The same, if another leg's detour were canceled first.
 pub spec fn detour_fits_for(stage: Stage, replaced: Stage, ledger: Ledger, bandwidth: Int) -> Bool {
   stage.hop == replaced.hop and every hop in stage.detour {
-    replaced.detour.has(hop) or ledger.fits(hop, stage.hop.link(), bandwidth)
+    replaced.detour.has(hop) or ledger.fits(hop, :link(stage.hop.link()), bandwidth)
   }
 }

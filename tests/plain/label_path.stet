@@ -96,5 +96,5 @@ pub fn LabelPath.status(self, topology: Topology, ledger: Ledger) -> Status {
 }
 
 fn is_protected(plan: Plan, topology: Topology, ledger: Ledger) -> Bool {
-  plan.is_intact(topology) and ledger.covers(plan)
+  plan.is_intact(topology) and ledger.covers(plan, topology)
 }

@@ -2,15 +2,15 @@
 
 import ./budget { Budget }
 import ./plan { Plan }
-import ./topology { Bandwidth, Hop, Link, Topology }
+import ./topology { Bandwidth, Failure, Hop, Topology }
 
 // Where one path needs its bandwidth. Each item stands for that bandwidth once.
 pub type Demand {
   working: List<Hop> = [],  // A hop is here twice if a detour in use takes traffic over it again.
-  standby: List<Standby> = [],
+  standby: List<Standby> = [],  // One is here twice if its failure starts two detours over the hop.
 }
 
-type Standby { hop: Hop, guarded: Link }
+type Standby { hop: Hop, guarded: Failure }
 
 pub fn Demand.empty() -> Demand { Demand {} }
 
@@ -22,8 +22,8 @@ pub fn Demand.of(plan: Plan, topology: Topology) -> Demand {
     if leg.is_cut(topology) {
       demand.working.extend(leg.detour)
     } else {
-      for hop in leg.detour {
-        demand.standby.push(Standby { hop, guarded: leg.hop.link() })
+      for guarded in topology.failures_of(leg.hop.link()) {
+        for hop in leg.detour { demand.standby.push(Standby { hop, guarded }) }
       }
     }
   }
@@ -34,26 +34,32 @@ pub fn Demand.of(plan: Plan, topology: Topology) -> Demand {
 // What a path needs while it has both an old route and a new one. Each packet takes one or the
 // other, so on each hop and under each cut that is the larger of the two needs, and not their sum.
 pub fn Demand.either(self, other: Demand) -> Demand {
-  (mine, theirs) = (@crossings(), other.crossings())
+  (mine, theirs) = (counts(@working), counts(other.working))
 
   var working = copy @working
   for hop, count in theirs {
     for _ in times(mine, hop)..count { working.push(hop) }
   }
 
-  // A detour needs nothing more on a hop where the other route has more working bandwidth.
-  var standby = Set.of(@standby.filter(need => times(mine, need.hop) >= times(theirs, need.hop)))
-  standby.extend(other.standby.filter(need => times(theirs, need.hop) >= times(mine, need.hop)))
-  Demand { working, standby: standby.keys() }
+  // What stands by is the rest of the larger total.
+  (my_standby, their_standby) = (counts(@standby), counts(other.standby))
+  var standby = List<Standby>()
+  for need in Set.of(@standby + other.standby) {
+    (a, b) = (times(mine, need.hop), times(theirs, need.hop))
+    total = max(a + times(my_standby, need), b + times(their_standby, need))
+    for _ in max(a, b)..total { standby.push(need) }
+  }
+
+  Demand { working, standby }
 }
 
-fn Demand.crossings(self) -> Map<Hop, Int> {
-  var counts = Map<Hop, Int>()
-  for hop in @working { counts.increment(hop) }
-  counts
+fn counts<T: Key + Plain>(items: [T]) -> Map<T, Int> {
+  var totals = Map<T, Int>()
+  for item in items { totals.increment(item) }
+  totals
 }
 
-fn times(crossings: Map<Hop, Int>, hop: Hop) -> Int { crossings.get(hop) else 0 }
+fn times<T: Key + Plain>(totals: Map<T, Int>, item: T) -> Int { totals.get(item) else 0 }
 
 pub type Ledger { budgets: List<Budget> }  // By hop.
 
@@ -81,9 +87,9 @@ fn Ledger.change(edit self, demand: Demand, amount: Int) {
 
 // Whether a plan that is already booked would have its full bandwidth after any one more cut. That
 // can stop being so while a link is down, since its detours are then using spare capacity.
-pub fn Ledger.covers(self, plan: Plan) -> Bool {
+pub fn Ledger.covers(self, plan: Plan, topology: Topology) -> Bool {
   plan.legs.all(leg => {
-    @budget(leg.hop).has_room(0)
-      and leg.detour.all(hop => @budget(hop).has_room_if_cut(leg.hop.link(), 0))
+    @budget(leg.hop).has_room(0) and topology.failures_of(leg.hop.link())
+      .all(cut => { leg.detour.all(hop => @budget(hop).has_room_if_cut(cut, 0)) })
   })
 }

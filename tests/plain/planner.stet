@@ -47,8 +47,8 @@ pub fn can_carry(ledger: Ledger, hop: Hop, bandwidth: Bandwidth, held: [Hop]) ->
   ledger.budget(hop).has_room(bandwidth) or held.has(hop)
 }
 
-// Gives each hop of a route the quickest detour that has room, if there is one. The detours guard
-// different links, so they don't compete with each other.
+// Gives each hop of a route in turn the quickest detour that has room beside those before it, if
+// there is one.
 pub fn Planner.add_detours(
   edit self,
   topology: Topology,
@@ -60,28 +60,20 @@ pub fn Planner.add_detours(
   for hop in route {
     failures = topology.failures_of(hop.link())
     detour = @quickest_route(topology, topology.source(hop), topology.target(hop), step => {
-      not failures.any(cut => topology.takes_out(cut, step.link()))
-        and has_room_for_detour(ledger, step, hop, route, bandwidth)
+      failures.all(cut => {
+        // The route and its other detours may take the traffic over this hop too.
+        times = 1
+          + Int(route.has(step))
+          + legs.count(leg => leg.detour.has(step) and topology.takes_out(cut, leg.hop.link()))
+        not topology.takes_out(cut, step.link())
+          and ledger.budget(step).has_room_if_cut(cut, bandwidth * times)
+      })
     })
 
     legs.push(Leg { hop, detour: detour else [] })
   }
 
   Plan { legs }
-}
-
-fn has_room_for_detour(
-  ledger: Ledger,
-  step: Hop,
-  guarded: Hop,
-  route: [Hop],
-  bandwidth: Bandwidth,
-) -> Bool {
-  budget = ledger.budget(step)
-
-  // If the route has this hop too, the traffic will cross it twice.
-  budget.has_room_if_cut(guarded.link(), 2 * bandwidth)
-    or (budget.has_room_if_cut(guarded.link(), bandwidth) and not route.has(step))
 }
 
 // How long a message takes from the nearer end of a link to each router, or none if it can't get
