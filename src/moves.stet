@@ -104,7 +104,7 @@ fn Backbone.best_plan(edit self, id: PathId, may_stay: Bool) -> List<LegId>? {
   plan
 }
 
-fn Backbone.plan_along(edit self, id: PathId, route: [Hop]) -> List<LegId> {
+fn Backbone.plan_along(edit self, id: PathId, route: [Hop], kept: [LegId?] = []) -> List<LegId> {
   proved require every hop in route { not @topology.is_down(hop.link()) and @could_cross(id, hop) }
   proved require @paths.in_slot(id.slot()) is some(path)
     and @topology.is_way(route, path.request.source, path.request.destination)
@@ -114,7 +114,7 @@ fn Backbone.plan_along(edit self, id: PathId, route: [Hop]) -> List<LegId> {
   proof path_is_sound(self, id)
   @bookkeeper.cancel(edit @ledger, @legs, @paths.at(id))
   bandwidth = @paths.at(id).request.bandwidth
-  plan = @planner.add_detours(@topology, edit @ledger, edit @legs, route, bandwidth)
+  plan = @planner.add_detours(@topology, edit @ledger, edit @legs, route, bandwidth, kept)
   spec others = @ledger
   proof {
     all_stay_seated(@paths, old @legs, @legs)

@@ -54,12 +54,14 @@ pub fn Legs.guarded_count(self, plan: [LegId]) -> Int {
   plan.count(id => @items[id].has_whole_detour)
 }
 
-// A plan, with the legs of another over the same hops wherever only those have a whole detour.
-pub fn Legs.fill_gaps(self, plan: [LegId], other: [LegId]) -> List<LegId> {
-  List.filled_by(plan.size, at => {
-    is_gap = not @items[plan[at]].has_whole_detour and @items[other[at]].has_whole_detour
-    if is_gap { other[at] } else { plan[at] }
-  })
+// Whether a hop would lose its way around, if it had another leg in place of this one.
+pub fn Legs.loses_detour(self, id: LegId, other: LegId) -> Bool {
+  @items[id].has_whole_detour and not @items[other].has_whole_detour
+}
+
+// The legs that have a whole detour, each in its place.
+pub fn Legs.guarded_legs(self, plan: [LegId]) -> List<LegId?> {
+  plan.map(id => if @items[id].has_whole_detour { some(id) } else { none })
 }
 
 // Whether every link of the route is up, and has a detour that is up too.

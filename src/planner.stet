@@ -85,7 +85,7 @@ pub fn Planner.plan(
     }
 
     spec (old_legs, old_ledger) = (legs, ledger)
-    plan = @guard_route(topology, edit ledger, edit legs, route, request.bandwidth)
+    plan = @guard_route(topology, edit ledger, edit legs, route, request.bandwidth, [])
     prove is_fit(legs, plan, held_route, ledger, request)
     proof if best is some(earlier) {
       stays_fit(old_legs, old_ledger, legs, ledger, earlier, held_route, request)
@@ -136,7 +136,8 @@ fn Planner.find_route(
 }
 
 // Gives each hop of a route in turn the quickest detour that has room beside those before it, if
-// there is one.
+// there is one. Wherever `kept` has a leg, the hop gets that, and it counts as chosen from the
+// start.
 pub fn Planner.add_detours(
   edit self,
   topology: Topology,
@@ -144,6 +145,7 @@ pub fn Planner.add_detours(
   edit legs: Legs,
   route: [Hop],
   bandwidth: Bandwidth,
+  kept: [LegId?] = [],
 ) -> List<LegId> {
   proved require legs.matches(topology, ledger)
   claim legs.matches(topology, ledger) and legs.keeps_used_of(old legs)
@@ -152,11 +154,12 @@ pub fn Planner.add_detours(
   claim detours_fit(legs.stages_of(result), ledger, bandwidth)
 
   legs.tidy(edit ledger)
-  @guard_route(topology, edit ledger, edit legs, route, bandwidth)
+  @guard_route(topology, edit ledger, edit legs, route, bandwidth, kept)
 }
 
-// What `add_detours` would return for a plan's route if that plan weren't in the ledger. The route
-// mustn't be cut or lie in a duct, and its path mustn't have anything else booked.
+// What `add_detours` would return for a plan's route if that plan weren't in the ledger, but with
+// the legs kept that would lose their detours. The route mustn't be cut or lie in a duct, and its
+// path mustn't have anything else booked.
 pub fn Planner.renew_detours(
   edit self,
   topology: Topology,
@@ -189,7 +192,8 @@ pub fn Planner.renew_detours(
     }
 
     if not (legs.is_protected(ledger, id) and @is_blocked(ledger, legs.blockers(id), bandwidth)) {
-      renewed[at] = @guard_again(topology, edit ledger, edit legs, id, bandwidth)
+      found = @guard_again(topology, edit ledger, edit legs, id, bandwidth)
+      if not legs.loses_detour(id, found) { renewed[at] = found }
     }
   }
 
@@ -237,6 +241,7 @@ fn Planner.guard_route(
   edit legs: Legs,
   route: [Hop],
   bandwidth: Bandwidth,
+  kept: [LegId?],
 ) -> List<LegId> {
   proved require legs.matches(topology, ledger)
   claim legs.matches(topology, ledger) and legs.keeps_all_of(old legs)
@@ -256,6 +261,11 @@ fn Planner.guard_route(
     legs.prefetch_over(hop)
   }
 
+  // Only a duct's cut can start two of a route's detours, so only that is booked meanwhile.
+  for each in kept {
+    if each is some(id) { ledger.change_all_standby(legs.duct_standby(id), bandwidth) }
+  }
+
   var plan = List<LegId>()
   plan.reserve_exact(route.size)
   for at, hop in route {
@@ -263,7 +273,11 @@ fn Planner.guard_route(
     invariant every k, each in plan { legs.has(each) and legs.stage(each).hop == route[k] }
     invariant every each in route { @is_on_route.get(Int(each)) == true }
 
-    // Only a duct's cut can start two of a route's detours, so only that is booked meanwhile.
+    if kept.get(at) is some(some(id)) {
+      plan.push(id)
+      continue
+    }
+
     id = @guard(topology, edit ledger, edit legs, hop, bandwidth)
     ledger.change_all_standby(legs.duct_standby(id), bandwidth)
     plan.push(id)

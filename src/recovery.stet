@@ -64,30 +64,24 @@ fn Backbone.restore_detours(edit self, id: PathId) {
 
   proof path_is_sound(self, id)
   link = @legs.unguarded_link(@paths.at(id).newest_plan()) else return
-  found = @find_detours(id)
+  guarded = @legs.guarded_count(@paths.at(id).newest_plan())
+  var plan = @find_detours(id)
 
-  // A detour that other paths are crowding is better than none.
-  path = @paths.at(id)
-  plan = @legs.fill_gaps(found, path.newest_plan())
-  proof {
-    path_is_sound(self, id)
-    mixed_route_can_be_taken(
-      path,
-      @legs.stages_of(plan),
-      @legs.stages_of(found),
-      @topology,
-      @ledger,
-    )
+  // A quicker detour around one link of a duct may have taken the only room for another's.
+  if @legs.guarded_count(plan) <= guarded and @legs.meets_a_duct(plan) {
+    kept = @legs.guarded_legs(@paths.at(id).newest_plan())
+    plan = @find_detours_beside(id, kept)
   }
 
-  if @legs.guarded_count(plan) > @legs.guarded_count(path.newest_plan()) {
+  if @legs.guarded_count(plan) > guarded {
     @begin_move(id, plan)
   } else {
     @report(id, :left_unguarded(link))
   }
 }
 
-// The path's newest route, with the detours that have room now.
+// The path's newest route, with the detours that have room now. A link that would get none keeps
+// the one that it has, since a detour that others are crowding is better than none.
 fn Backbone.find_detours(edit self, id: PathId) -> List<LegId> {
   proved require @paths.in_slot(id.slot()) is some(path)
     and is_whole(path.newest().route, @topology)
@@ -102,8 +96,7 @@ fn Backbone.find_detours(edit self, id: PathId) -> List<LegId> {
   }
 
   if path.is_moving() or @legs.meets_a_duct(path.active.plan()) {
-    route = @legs.route(path.newest_plan())
-    return @plan_along(id, route)
+    return @find_detours_beside(id, List<LegId?>.filled(path.newest_plan().size, none))
   }
 
   // With just one tunnel and no ducts, there's a quicker way to the same answer.
@@ -120,4 +113,20 @@ fn Backbone.find_detours(edit self, id: PathId) -> List<LegId> {
   }
 
   plan
+}
+
+// The same, with these legs kept from the start. A new detour could overfill a hop together with a
+// kept one, so whenever more have to be kept, the rest are chosen again.
+fn Backbone.find_detours_beside(edit self, id: PathId, take kept: List<LegId?>) -> List<LegId> {
+  current = copy @paths.at(id).newest_plan()
+  route = @legs.route(current)
+  loop {
+    plan = @plan_along(id, route, kept)
+    var is_done = true
+    for at, leg in current {
+      if @legs.loses_detour(leg, plan[at]) { (kept[at], is_done) = (leg, false) }
+    }
+
+    if is_done { return plan }
+  }
 }

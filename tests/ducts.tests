@@ -199,3 +199,59 @@ test "a detour needs room beside those that its route has chosen already" {
   expect spell(net, path)[0] == (0, [4, 3, 5]) and spell(net, path)[2] == (2, [1, 5, 7])
   expect net.status(path) == :protected and net.usage(Router(4), Link(3)).spare == 30
 }
+
+// Links 0 and 1 are in a row, and share a duct. Link 2 is a quick way around link 0. Link 3 has
+// room for just one path, and any other way around either has to cross it, unless it's in `more`.
+// Two more ducts keep each of those ways off the other's links.
+fn bottleneck(more: [(u32, u32, Bandwidth, u8)]) -> Backbone {
+  links: List<(u32, u32, Bandwidth, u8)> = [
+    (0, 1, 10, 1),
+    (1, 2, 10, 1),
+    (0, 1, 10, 2),
+    (3, 4, 10, 1),
+    (0, 3, 10, 10),
+    (4, 1, 10, 10),
+    (1, 3, 10, 10),
+    (4, 2, 10, 10),
+  ]
+  Backbone.new(shapes.with_ducts(shapes.of(links + more), [[0, 1], [0, 6], [1, 5]]))
+}
+
+test "a new detour doesn't overfill a link together with one that its path keeps" {
+  var net = bottleneck([])
+  path = net.reserve(Router(0), Router(2), 10)
+  expect spell(net, path) == [(0, [2]), (1, [6, 3, 7])]
+
+  net.cut(Link(2))
+  expect net.settle().map(event => event.kind) == [:heard_of_cut(Link(2)), :left_unguarded(Link(0))]
+  expect spell(net, path)[1] == (1, [6, 3, 7]) and net.usage(Router(3), Link(3)).spare == 10
+}
+
+test "a new detour goes a slower way, to leave room for one that its path keeps" {
+  var net = bottleneck([(0, 1, 10, 50)])
+  path = net.reserve(Router(0), Router(2), 10)
+  net.cut(Link(2))
+  _ = net.settle()
+  expect spell(net, path) == [(0, [8]), (1, [6, 3, 7])] and net.status(path) == :protected
+}
+
+test "a source chooses its detours afresh and in order, if it loses none by that" {
+  var net = bottleneck([(0, 1, 10, 50), (1, 2, 10, 50)])
+  path = net.reserve(Router(0), Router(2), 10)
+  net.cut(Link(2))
+  _ = net.settle()
+  expect spell(net, path) == [(0, [4, 3, 5]), (1, [9])] and net.status(path) == :protected
+}
+
+test "a source keeps all its detours, if a quicker one would take the room that it needs" {
+  var net = bottleneck([(0, 1, 10, 50), (1, 2, 10, 2)])
+  net.cut(Link(2))
+  net.cut(Link(3))
+  path = net.reserve(Router(0), Router(2), 10)
+  net.repair(Link(3))
+  expect spell(net, path) == [(0, [8]), (1, [9])]
+
+  net.cut(Link(9))
+  _ = net.settle()
+  expect spell(net, path) == [(0, [8]), (1, [6, 3, 7])] and net.status(path) == :protected
+}

@@ -197,39 +197,6 @@ proof fn renewed_route_can_be_taken(
   }
 }
 
-// One cut brings only one detour into use, so a path can keep some of the detours that it has and
-// take the rest from a route that fits.
-proof fn mixed_route_can_be_taken(
-  path: LabelPath,
-  route: [Stage],
-  found: [Stage],
-  topology: Topology,
-  ledger: Ledger,
-) {
-  spec current = path.newest().route
-
-  require is_simple_route(found), is_simple_route(current), is_whole(current, topology)
-  require could_take(path, found, topology, ledger), hops_of(found) == hops_of(current)
-  require route.size == found.size
-    and every at, stage in route { stage == found[at] or stage == current[at] }
-
-  claim could_take(path, route, topology, ledger) and hops_of(route) == hops_of(current)
-
-  prove every hop: Hop {
-    every cut: Failure {
-      could_need(path, load_of(route, topology, hop, cut), topology, ledger, hop, cut)
-    }
-  } by {
-    load_of_whole_route(route, topology, hop, cut)
-    load_of_whole_route(found, topology, hop, cut)
-    load_of_whole_route(current, topology, hop, cut)
-
-    // The detour that this cut brings into use came from one route or the other.
-    load = load_of(route, topology, hop, cut)
-    prove load == load_of(found, topology, hop, cut) or load <= load_of(current, topology, hop, cut)
-  }
-}
-
 proof fn larger_need(bandwidth: Bandwidth, load: Int, times: Int) {
   claim bandwidth * load + bandwidth * max(times - load, 0)
     == max(bandwidth * load, bandwidth * times)

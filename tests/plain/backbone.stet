@@ -8,7 +8,7 @@ import ./event { Event, EventKind }
 import ./fabric { Fabric }
 import ./ledger { Ledger }
 import ./label_path { Draining, LabelPath, PathId, Protection, Status }
-import ./plan { Plan }
+import ./plan as plans { Plan }
 import ./planner { Planner, Request, can_carry }
 import ./timers { Task, Timer, Timers }
 import ./topology { Bandwidth, Duct, Failure, Hop, Link, Router, Topology, TopologyError }

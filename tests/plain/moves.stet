@@ -60,9 +60,9 @@ fn Backbone.best_plan(edit self, id: PathId, may_stay: Bool) -> Plan? {
   })
 }
 
-fn Backbone.plan_along(edit self, id: PathId, route: [Hop]) -> Plan {
+fn Backbone.plan_along(edit self, id: PathId, route: [Hop], kept: [plans.Leg] = []) -> Plan {
   @replan(id, (edit planner, topology, ledger, path) => {
-    planner.add_detours(topology, ledger, route, path.request.bandwidth)
+    planner.add_detours(topology, ledger, route, path.request.bandwidth, kept)
   })
 }
 

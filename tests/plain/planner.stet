@@ -47,17 +47,20 @@ pub fn can_carry(ledger: Ledger, hop: Hop, bandwidth: Bandwidth, held: [Hop]) ->
   ledger.budget(hop).has_room(bandwidth) or held.has(hop)
 }
 
-// Gives each hop of a route in turn the quickest detour that has room beside those before it, if
-// there is one.
+// Gives each hop of a route in turn the quickest detour that has room beside those already chosen,
+// if there is one. The legs in `kept` are chosen from the start.
 pub fn Planner.add_detours(
   edit self,
   topology: Topology,
   ledger: Ledger,
   route: [Hop],
   bandwidth: Bandwidth,
+  kept: [Leg] = [],
 ) -> Plan {
-  var legs = List<Leg>()
-  for hop in route {
+  var legs = route.map(hop => kept.first_where(leg => leg.hop == hop) else Leg { hop, detour: [] })
+  for at, hop in route {
+    if legs[at].has_detour() { continue }
+
     failures = topology.failures_of(hop.link())
     detour = @quickest_route(topology, topology.source(hop), topology.target(hop), step => {
       failures.all(cut => {
@@ -70,7 +73,7 @@ pub fn Planner.add_detours(
       })
     })
 
-    legs.push(Leg { hop, detour: detour else [] })
+    legs[at] = Leg { hop, detour: detour else [] }
   }
 
   Plan { legs }

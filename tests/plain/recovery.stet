@@ -56,10 +56,19 @@ fn Backbone.restore_detours(edit self, id: PathId) {
   current = copy @paths.at(id.key()).newest_plan()
   link = current.unguarded_link(@topology) else return
 
-  // A detour that other paths are crowding is better than none.
-  var plan = @plan_along(id, current.route())
-  for at, leg in current.legs {
-    if leg.has_whole_detour(@topology) and not plan.legs[at].has_detour() { plan.legs[at] = leg }
+  // A link that would lose its way around keeps it, and the rest are chosen again beside that.
+  guarded = current.legs.filter(leg => leg.has_whole_detour(@topology))
+  var plan = @plan_along(id, current.route()), kept = List<plans.Leg>()
+  loop {
+    lost = guarded.filter(leg => plan.legs.any(now => now.hop == leg.hop and not now.has_detour()))
+    if lost.is_empty() { break }
+
+    kept.extend(lost)
+    plan = @plan_along(id, current.route(), kept)
+  }
+
+  if plan.guarded_count(@topology) == guarded.size {
+    plan = @plan_along(id, current.route(), guarded)
   }
 
   if plan.guarded_count(@topology) > current.guarded_count(@topology) {
