@@ -1,26 +1,26 @@
-// Which routes, detours and statuses a backbone gives, checked by trying every route and every cut.
-// This shares no code with the package or with tests/plain.
+// Which routes, detours and statuses a backbone gives, checked by trying every route and every
+// failure. This shares no code with the package or with tests/plain.
 
 import labelpaths { Event, Leg, Link, PathId, Router, Status }
-import ./world { Order, Way, World }
+import ./world { Failure, Order, Way, World }
 
 type Route = List<Way>
 
-// What each way that is up would have left if a link were cut.
-type Room { left: Map<(Way, Link), Int>, ways: List<Way>, links: List<Link> }
+// What each way that is up would have left after each failure, which is named by its position.
+type Room { left: Map<(Way, Int), Int>, ways: List<Way>, failures: List<Failure> }
 
 fn Room.of(world: World) -> Room {
   ways = world.ways.filter(way => world.net.topology.is_up(way.link))
-  var left = Map<(Way, Link), Int>()
-  for cut in world.links() {
-    for way, load in world.loads(cut) {
+  var left = Map<(Way, Int), Int>()
+  for cut, failure in world.failures {
+    for way, load in world.loads(failure.links) {
       if ways.has(way) {
         left[(way, cut)] = world.net.topology.capacity(way.link) - load
       }
     }
   }
 
-  Room { left, ways, links: world.links() }
+  Room { left, ways, failures: world.failures }
 }
 
 fn Room.without(world: World, id: PathId) -> Room {
@@ -29,12 +29,12 @@ fn Room.without(world: World, id: PathId) -> Room {
   Room.of(others)
 }
 
-fn Room.fits(self, way: Way, cut: Link, amount: Int) -> Bool {
+fn Room.fits(self, way: Way, cut: Int, amount: Int) -> Bool {
   @left.get((way, cut)) is some(left) and amount <= left
 }
 
 fn Room.always_fits(self, way: Way, amount: Int) -> Bool {
-  @links.all(cut => @fits(way, cut, amount))
+  every cut in 0..@failures.size { @fits(way, cut, amount) }
 }
 
 // The ways that a route may take. `held` has those that may be used though they have no room.
@@ -61,24 +61,46 @@ fn delay(route: [Way]) -> Int { route.sum(way => way.delay.micros()) }
 
 fn least_delay(candidates: [Route]) -> Int? { candidates.map(route => delay(route)).min() }
 
-// The detours around a way that have room. One that repeats a way of the route needs twice as much.
-fn Room.detours(self, around: Way, route: [Way], bandwidth: Int) -> List<Route> {
-  open = @ways.filter(way => {
-    way.link != around.link
-      and @fits(way, around.link, if route.has(way) { 2 * bandwidth } else { bandwidth })
-  })
+// A link of a route, and the ways that its detour takes.
+type Choice = (Link, List<Way>)
+
+// The detours around a way that have room beside the route and those already chosen, after each
+// failure that would start them.
+fn Room.detours(self, around: Way, route: [Way], chosen: [Choice], bandwidth: Int) -> List<Route> {
+  var open = copy @ways
+  for cut, failure in @failures {
+    if not failure.links.has(around.link) { continue }
+
+    started = chosen.filter(((link, _)) => failure.links.has(link))
+    open.retain(way => {
+      times = 1 + Int(route.has(way)) + started.count(((_, detour)) => detour.has(way))
+      not failure.links.has(way.link) and @fits(way, cut, times * bandwidth)
+    })
+  }
 
   routes(open, around.from, around.to)
 }
 
-fn Room.can_guard(self, route: [Way], bandwidth: Int) -> Bool {
-  route.all(way => not @detours(way, route, bandwidth).is_empty())
+// Whether the rest of a route gets all its detours, whichever of the quickest is chosen each time.
+fn Room.can_guard(self, route: [Way], chosen: [Choice], bandwidth: Int) -> Bool {
+  way = route.get(chosen.size) else return true
+  candidates = @detours(way, route, chosen, bandwidth)
+  shares_a_duct = @failures.any(failure => {
+    failure.links.has(way.link)
+      and route[chosen.size + 1..].any(later => failure.links.has(later.link))
+  })
+
+  least = least_delay(candidates) else return false
+  quickest = candidates.filter(detour => delay(detour) == least)
+  quickest.first_items(if shares_a_duct { quickest.size } else { 1 })
+    .all(detour => @can_guard(route, chosen + [(way.link, detour)], bandwidth))
 }
 
 fn Room.expect_best_detours(self, world: World, legs: [Leg], bandwidth: Int) {
   route = legs.map(leg => world.way(leg.from, leg.link))
-  for at, leg in legs {
-    (chosen, candidates) = (world.detour_of(leg), @detours(route[at], route, bandwidth))
+  choices = legs.map(leg => (leg.link, world.detour_of(leg)))
+  for at, (_, chosen) in choices {
+    candidates = @detours(route[at], route, choices[..at], bandwidth)
     expect chosen.is_empty() == candidates.is_empty()
     expect chosen.is_empty()
       or (candidates.has(chosen) and least_delay(candidates) == delay(chosen))
@@ -96,10 +118,15 @@ fn Room.expect_best_route(self, world: World, legs: [Leg], order: Order, held: [
   is_guarded = legs.all(leg => not leg.detour.is_empty())
   quickest = candidates.filter(route => least_delay(candidates) == delay(route))
   expect quickest.has(chosen)
-    or (is_guarded and quickest.any(route => not @can_guard(route, bandwidth)))
+    or (is_guarded and quickest.any(route => not @can_guard(route, [], bandwidth)))
 
   // The search is greedy, but it never gives up a way that has a detour whatever the route is.
-  safe = open.filter(way => not @detours(way, open, bandwidth).is_empty())
+  safe = open.filter(way => {
+    others = Set.of(open.map(other => other.link)).filter(link => link != way.link)
+    rivals = others.map(link => (link, @ways))
+    not @detours(way, open, rivals, bandwidth).is_empty()
+  })
+
   if least_delay(routes(safe, source, destination)) is some(least) {
     expect is_guarded and delay(chosen) <= least
   }
@@ -184,9 +211,14 @@ fn Room.status(self, world: World, id: PathId) -> Status {
   if not cut_legs.is_empty() { return :on_detour }
   if is_guarded.has(false) { return :unprotected }
 
-  for cut in @links {
+  for cut, failure in @failures {
     for leg in legs {
-      taken = if leg.link == cut { world.detour_of(leg) } else { [world.way(leg.from, leg.link)] }
+      taken = if failure.links.has(leg.link) {
+        world.detour_of(leg)
+      } else {
+        [world.way(leg.from, leg.link)]
+      }
+
       if not taken.all(way => @fits(way, cut, 0)) { return :unprotected }
     }
   }
@@ -194,7 +226,9 @@ fn Room.status(self, world: World, id: PathId) -> Status {
   :protected
 }
 
-test "once moves are over, a path is protected exactly if it would survive every cut" (seed: u32) {
+test "once moves are over, a path is protected exactly if it would survive every failure" (
+  seed: u32,
+) {
   var world = World.new(seed)
   for step in 0..60 {
     world.step()
@@ -228,7 +262,10 @@ test "a source gives up on a route or a detour only if none has room" (seed: u32
       held = world.ways_of(event.path)
       if event.kind is :left_unguarded(link) {
         around = held.first_where(way => way.link == link) else panic("it's on the route")
-        expect Room.without(world, event.path).detours(around, held, bandwidth) == []
+        kept = world.net.route(event.path)
+          .filter(leg => leg.detour.all(step => world.net.topology.is_up(step)))
+          .map(leg => (leg.link, world.detour_of(leg)))
+        expect Room.without(world, event.path).detours(around, held, kept, bandwidth) == []
       }
 
       if event.kind is :no_new_route {

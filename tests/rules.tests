@@ -1,7 +1,7 @@
 // The rules in NOTES.md, tried on random histories.
 
 import labelpaths { Backbone, Event, Link, PathId, Router, Usage }
-import ./world { Order, World }
+import ./world { Failure, Order, Way, World }
 
 const steps = 60
 
@@ -19,10 +19,10 @@ fn loads(world: World) -> Map<(Router, Link), Int> {
   totals
 }
 
-fn expect_survival(before: World, cut: Link) {
+fn expect_survival(before: World, cut: Failure) {
   protected = before.paths().filter(id => before.net.status(id) == :protected)
   var after = copy before
-  after.net.cut(cut)
+  after.cut(cut)
 
   totals = loads(after)
   for id in protected {
@@ -40,8 +40,11 @@ fn expect_survival(before: World, cut: Link) {
 
   // The cut itself reports the packets that were on the cable. No other is lost, however the
   // sources then move their paths.
-  expect after.net.advance(0s)
-    .all(event => not (protected.has(event.path) and event.kind is :lost(_, link) and link != cut))
+  expect after.net.advance(0s).all(
+    event => not (protected.has(event.path)
+      and event.kind is :lost(_, link)
+      and not cut.links.has(link))
+  )
 
   var events = List<Event>()
   for _ in 0..4 {
@@ -53,24 +56,24 @@ fn expect_survival(before: World, cut: Link) {
   expect not events.any(event => protected.has(event.path) and event.kind is :lost(_, _))
 }
 
-test "a protected path survives any one more cut, within what was reserved" (seed: u32) {
+test "a protected path survives any one more failure, within what was reserved" (seed: u32) {
   var world = World.new(seed)
   for step in 0..steps {
     world.step()
     if step % 5 == seed % 5 {
-      for link in world.links() { expect_survival(world, link) }
+      for failure in world.failures { expect_survival(world, failure) }
     }
   }
 }
 
-test "a detour joins the ends of its link, and never uses it" (seed: u32) {
+test "a detour joins the ends of its link, and never uses it or its ducts" (seed: u32) {
   var world = World.new(seed)
   for _ in 0..steps {
     world.step()
     for leg in world.paths().flat_map(id => world.net.route(id)) {
       var at = leg.from
       for link in leg.detour {
-        expect link != leg.link
+        expect not world.failures_of(leg.link).any(failure => failure.links.has(link))
         at = world.across(at, link)
       }
 
@@ -101,29 +104,29 @@ test "each packet ends once, at its own destination or on a link that is down" (
   expect world.in_flight.is_empty()
 }
 
-test "whenever all the links are up, each has room for the worst single cut" (seed: u32) {
+test "whenever all the links are up, each has room for the worst failure" (seed: u32) {
   var world = World.new(seed)
   for _ in 0..steps {
     world.step()
 
-    var net = copy world.net
-    for link in world.links() { net.repair(link) }
+    var after = copy world
+    for failure in world.cuts { after.repair(failure) }
     for way in world.ways {
-      usage = net.usage(way.from, way.link)
+      usage = after.net.usage(way.from, way.link)
       expect usage.working + usage.spare <= usage.capacity
     }
   }
 }
 
-test "once moves are over, a link holds just its traffic and what the worst cut would add" (
+test "once moves are over, a link holds just its traffic and what the worst failure would add" (
   seed: u32,
 ) {
   var world = World.new(seed)
   for _ in 0..steps { world.step() }
   _ = world.net.settle()
 
-  after_cuts = world.links().map(link => world.loads(link))
-  for way, load in world.loads(none) {
+  after_cuts = world.failures.map(failure => world.loads(failure.links))
+  for way, load in world.loads([]) {
     usage = world.net.usage(way.from, way.link)
     expect usage.working == load
     expect after_cuts.filter_map(each => each.get(way)).max() == usage.working + usage.spare
@@ -168,10 +171,41 @@ test "a repair takes no path's protection away" (seed: u32) {
   for _ in 0..steps {
     world.step()
     protected = world.paths().filter(id => world.net.status(id) == :protected)
-    for link in world.links().filter(each => not world.net.topology.is_up(each)) {
-      var net = copy world.net
-      net.repair(link)
-      expect protected.all(id => net.status(id) == :protected)
+    for failure in world.cuts {
+      var after = copy world
+      after.repair(failure)
+      expect protected.all(id => after.net.status(id) == :protected)
+    }
+  }
+}
+
+test "a link is down just while some cut of it hasn't been repaired" (seed: u32) {
+  var world = World.new(seed)
+  for _ in 0..steps {
+    failure = world.failures[world.rng.below(world.failures.size)]
+    if world.rng.chance(0.3) { world.cut(failure) } else { world.repair(failure) }
+    for link in world.links() {
+      expect world.net.topology.is_up(link) == not world.cuts.any(cut => cut.links.has(link))
+    }
+  }
+}
+
+// The ways that would be over their capacity after some failure.
+fn overfilled(world: World) -> List<Way> {
+  world.ways.filter(way => {
+    usage = world.net.usage(way.from, way.link)
+    usage.working + usage.spare > usage.capacity
+  })
+}
+
+test "sources that recover all at once overfill no link" (seed: u32) {
+  var world = World.full(seed)
+  for _ in 0..12 {
+    world.cut_or_repair()
+    for _ in 0..world.rng.below(20) {
+      before = overfilled(world)
+      _ = world.net.advance(500us)
+      expect overfilled(world).all(way => before.has(way))
     }
   }
 }
@@ -210,10 +244,11 @@ test "a refused request changes nothing" (seed: u32) {
 
 test "released paths give back all their bandwidth and labels" (seed: u32) {
   var world = World.new(seed)
+  at_first = holdings(world)
   for _ in 0..steps { world.step() }
   for id in world.paths() { world.net.release(id) }
   _ = world.net.settle()
-  expect holdings(world) == holdings(World.new(seed))
+  expect holdings(world) == at_first
 }
 
 test "one long step of the clock gives the same events as many short ones" (seed: u32) {

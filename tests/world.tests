@@ -1,6 +1,6 @@
 // A small, crowded backbone that an operator does random things to, through the public calls alone.
 
-import labelpaths { Backbone, Event, Leg, Link, PathId, Protection, Router, Topology }
+import labelpaths { Backbone, Duct, Event, Leg, Link, PathId, Protection, Router, Topology }
 import random
 
 pub data Order { source: Router, destination: Router, bandwidth: Int }
@@ -8,16 +8,22 @@ pub data Order { source: Router, destination: Router, bandwidth: Int }
 // One direction of a link.
 pub data Way { from: Router, to: Router, link: Link, delay: Duration }
 
+// The cut of a duct, or else of one link.
+pub data Failure { links: List<Link>, duct: Duct? = none }
+
 pub data World {
   net: Backbone,
   rng: random.Rng,
   ways: List<Way>,
+  failures: List<Failure>,
+  cuts: List<Failure> = [],            // Those that haven't been repaired.
   spur: Link,                          // No detour goes around it, or over it.
   orders: Map<PathId, Order> = Map(),  // This keeps released paths too.
   in_flight: Map<Int, PathId> = Map(),
 }
 
 // A ring with a few more links, some of them parallel or taking no time, and one router on a spur.
+// A test that calls this is run without ducts, and again with them.
 pub fn World.new(seed: Int) -> World {
   var rng = random.new(seed), topology = Topology.new(), ways = List<Way>()
   size = 3 + rng.below(4)
@@ -37,7 +43,15 @@ pub fn World.new(seed: Int) -> World {
     ways.extend([Way { from, to, link, delay }, Way { from: to, to: from, link, delay }])
   }
 
-  World { net: Backbone.new(topology), rng, ways, spur: Link(u32(size)) }
+  spur = Link(u32(size))
+  var failures = List.filled_by(ends.size, n => Failure { links: [Link(u32(n))] })
+  others = failures.map(failure => failure.links[0]).filter(link => link != spur)
+  for _ in 0..each(0, 1 + rng.below(4)) {
+    links = rng.sample(others, 2 + rng.below(2))
+    failures.push(Failure { links, duct: topology.add_duct(links) })
+  }
+
+  World { net: Backbone.new(topology), rng, ways, failures, spur }
 }
 
 // One that has about as many paths as will fit.
@@ -78,14 +92,14 @@ pub fn World.detour_of(self, leg: Leg) -> List<Way> {
   ways
 }
 
-// A plain count of the bandwidth on each way, from the routes alone, if one more link were down. It
-// leaves out the old and coming routes of paths that are moving.
-pub fn World.loads(self, also_down: Link?) -> Map<Way, Int> {
+// A plain count of the bandwidth on each way, from the routes alone, if these links were down too.
+// It leaves out the old and coming routes of paths that are moving.
+pub fn World.loads(self, also_down: [Link]) -> Map<Way, Int> {
   var totals = Map.of(@ways, way => (way, 0))
   for id in @paths() {
     for leg in @net.route(id) {
       var taken = [@way(leg.from, leg.link)].list()
-      if not @net.topology.is_up(leg.link) or leg.link == also_down { taken += @detour_of(leg) }
+      if not @net.topology.is_up(leg.link) or also_down.has(leg.link) { taken += @detour_of(leg) }
       for way in taken { totals.get_or_insert(way, 0) += @order(id).bandwidth }
     }
   }
@@ -120,14 +134,27 @@ fn World.make_request(edit self) {
   }
 }
 
+pub fn World.cut(edit self, failure: Failure) {
+  if failure.duct is some(duct) { @net.cut_duct(duct) } else { @net.cut(failure.links[0]) }
+  @cuts.push_unique(failure)
+}
+
+pub fn World.repair(edit self, failure: Failure) {
+  if failure.duct is some(duct) { @net.repair_duct(duct) } else { @net.repair(failure.links[0]) }
+  @cuts.retain(other => other != failure)
+}
+
 pub fn World.cut_or_repair(edit self) {
-  links = @links()
-  down = links.filter(link => not @net.topology.is_up(link))
-  if @rng.below(3) < down.size {
-    @net.repair(down[@rng.below(down.size)])
+  if @rng.below(3) < @cuts.size {
+    @repair(@cuts[@rng.below(@cuts.size)])
   } else {
-    @net.cut(links[@rng.below(links.size)])
+    @cut(@failures[@rng.below(@failures.size)])
   }
+}
+
+// The failures that take a link out.
+pub fn World.failures_of(self, link: Link) -> List<Failure> {
+  @failures.filter(failure => failure.links.has(link))
 }
 
 pub fn World.random_order(edit self) -> Order {
