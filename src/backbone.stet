@@ -8,7 +8,7 @@ import ./ducts { Duct, Failure }
 import ./event { Event, EventKind }
 import ./fabric { Fabric, Progress, Tunnel, detours_stay_installed, packet_moves_on }
 import ./gate { Gate }
-import ./ledger { Ledger }
+import ./ledger { Ledger, Step }
 import ./label_path {
   LabelPath, Protection, Replacement, Status, Unused, one_more_tunnel, order_is_ignored,
   rest_stays_installed,

@@ -53,6 +53,13 @@ pub spec fn Ducts.covers(self, cut: Failure, link: Link) -> Bool {
   }
 }
 
+pub fn Ducts.takes_out(self, cut: Failure, link: Link) -> Bool {
+  match cut {
+    :link(itself) => itself == link
+    :duct(duct) => @ducts_of(link).has(duct)
+  }
+}
+
 pub fn Ducts.links_cut_by(self, cut: Failure) -> List<Link> {
   claim every link: Link { result.has(link) == @covers(cut, link) }
 

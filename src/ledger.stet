@@ -274,6 +274,8 @@ pub inline fn Ledger.change_all_standby(edit self, steps: [Step], change: Int) {
   }
 }
 
+pub fn Ledger.failure_of(self, step: Step) -> Failure { @purposes[step.cell].guarded }
+
 // The steps that have a cell for this failure. It would bring nothing to any other hop.
 pub fn Ledger.steps_under(self, cut: Failure) -> [Step] { @steps_guarding[cut.number()] }
 

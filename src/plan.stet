@@ -54,6 +54,15 @@ pub fn Legs.guarded_count(self, plan: [LegId]) -> Int {
   plan.count(id => @items[id].has_whole_detour)
 }
 
+// How many times a plan needs its bandwidth on a hop, after one more failure.
+pub fn Legs.crossings(self, topology: Topology, plan: [LegId], hop: Hop, cut: Failure) -> Int {
+  plan.sum(id => {
+    leg = @items[id]
+    is_on_detour = leg.is_cut or topology.ducts.takes_out(cut, leg.hop.link())
+    Int(leg.hop == hop) + Int(is_on_detour and @detour(id).any(step => step.hop == hop))
+  })
+}
+
 // Whether a hop would lose its way around, if it had another leg in place of this one.
 pub fn Legs.loses_detour(self, id: LegId, other: LegId) -> Bool {
   @items[id].has_whole_detour and not @items[other].has_whole_detour

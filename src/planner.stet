@@ -24,6 +24,7 @@ pub type Planner {
 
   // By hop. These are all false between calls.
   is_on_route: List<Bool>,
+  is_crowded: List<Bool>,
   is_ruled_out: List<Bool>,
 
   obstacles: List<Obstacle>,  // By hop. These are all clear between searches.
@@ -39,6 +40,7 @@ pub fn Planner.new(topology: Topology) -> Planner {
   Planner {
     search: Search.new(topology),
     is_on_route: all_false,
+    is_crowded: all_false,
     is_ruled_out: all_false,
     obstacles: List.filled(all_false.size, Obstacle.clear),
   }
@@ -74,6 +76,8 @@ pub fn Planner.plan(
     if not leg.is_cut and not ledger.has_room(leg.hop, request.bandwidth) { crowded.push(leg.hop) }
   }
 
+  for hop in crowded { @is_crowded[Int(hop)] = true }
+
   var route = @route.take(), best: List<LegId>? = none, unguarded = List<Hop>()
   while @find_route(ledger, request, crowded, unguarded, edit route) {
     invariant legs.keeps_used_of(old legs) and ledger.has_loads_of(old ledger)
@@ -106,6 +110,7 @@ pub fn Planner.plan(
     if best is none { best = plan }
   }
 
+  for hop in crowded { @is_crowded[Int(hop)] = false }
   for hop in unguarded { @is_ruled_out[Int(hop)] = false }
   @route = route
   best
@@ -131,7 +136,7 @@ fn Planner.find_route(
   }
 
   @search.find_or_recall_failure(source, destination, edit route, hop => {
-    (ledger.has_room(hop, bandwidth) | crowded.has(hop)) & (not @is_ruled_out[Int(hop)])
+    (ledger.has_room(hop, bandwidth) | @is_crowded[Int(hop)]) & (not @is_ruled_out[Int(hop)])
   })
 }
 

@@ -64,6 +64,11 @@ fn Backbone.restore_detours(edit self, id: PathId) {
 
   proof path_is_sound(self, id)
   link = @legs.unguarded_link(@paths.at(id).newest_plan()) else return
+  if @is_past_guarding(@paths.at(id)) {
+    @report(id, :left_unguarded(link))
+    return
+  }
+
   guarded = @legs.guarded_count(@paths.at(id).newest_plan())
   var plan = @find_detours(id)
 
@@ -78,6 +83,30 @@ fn Backbone.restore_detours(edit self, id: PathId) {
   } else {
     @report(id, :left_unguarded(link))
   }
+}
+
+// Whether all that stopped earlier searches around a path's unguarded links would stop them again.
+// After a duct's cut or repair, most attempts end here, without touching the ledger.
+fn Backbone.is_past_guarding(self, path: LabelPath) -> Bool {
+  path.newest_plan().all(id => {
+    @legs.at(id).has_whole_detour
+      or @legs.find_over(@legs.at(id).hop, known => {
+        not @legs.at(known).has_detour() and @legs.blockers(known).all(step => @blocks(path, step))
+      }) is not none
+  })
+}
+
+// Whether a step would have no room for a detour of a path's newest route, even if nothing else of
+// that path's were booked.
+fn Backbone.blocks(self, path: LabelPath, step: Step) -> Bool {
+  cut = @ledger.failure_of(step)
+  var booked = 0
+  path.each_tunnel(tunnel => {
+    booked = max(booked, @legs.crossings(@topology, tunnel.plan(), step.hop, cut))
+  })
+
+  needed = 1 + path.newest_plan().count(id => @legs.at(id).hop == step.hop)
+  not @ledger.has_room_at(step, (needed - booked) * path.request.bandwidth)
 }
 
 // The path's newest route, with the detours that have room now. A link that would get none keeps
