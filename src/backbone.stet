@@ -4,7 +4,7 @@ part cuts, moves, promises, recovery, reports, running, sending, proofs/backbone
 
 import bitset { BitSet }
 import ./bookings { Bookkeeper }
-import ./ducts { Duct, Failure }
+import ./ducts { Duct, Failure, are_rising }
 import ./event { Event, EventKind }
 import ./fabric { Fabric, Progress, Tunnel, detours_stay_installed, packet_moves_on }
 import ./gate { Gate }
@@ -19,10 +19,11 @@ import ./paths {
   others_need_the_same, others_stay_booked, others_stay_installed, others_stay_seated,
   others_stay_sure, path_is_seated,
 }
-import ./planner { Planner, Request, detour_fits_for, detours_fit, hops_fit, route_fits }
+import ./planner { Planner, Request, detour_fits_for, detours_fit, hops_fit, kept_stages }
 import ./stage {
   Stage, hops_are_loaded, hops_of, is_as_guarded, is_broken, is_guarded, is_simple_route, is_whole,
-  load_of, load_of_whole_route, takes,
+  is_part_of, less_is_diverted, load_of, load_of_whole_route, meets_no_duct, nothing_is_diverted,
+  one_detour_at_most, takes,
 }
 import ./timers { Task, Timer, Timers }
 import ./topology { Bandwidth, Hop, Link, Router, Topology, TopologyError }

@@ -9,7 +9,7 @@
 import ./ducts { Failure }
 import ./label_path { LabelPath, largest_load }
 import ./ledger { Ledger, Step }
-import ./legs { LegId, Legs, detour_is_open }
+import ./legs { LegId, Legs, detour_is_open, standby_is_open }
 import ./need { Need }
 import ./stage { Stage, detour_crosses_once, is_simple_route, load_of }
 import ./tally { StepTally }
@@ -60,7 +60,7 @@ inline fn change_leg(edit ledger: Ledger, legs: Legs, id: LegId, amount: Int) {
     }
   }
 
-  proof detour_is_open(legs, ledger, id)
+  proof standby_is_open(legs, ledger, id)
   ledger.change_working(legs.at(id).hop, amount)
   if legs.at(id).is_cut {
     ledger.change_all_working(legs.detour_hops(id), amount)
@@ -285,6 +285,10 @@ inline fn Bookkeeper.change_extra_detour(
     }
 
     if @steps.count(proof_only(layout), step) == 0 { ledger.change_standby(step, amount) }
+  }
+
+  prove every hop: Hop { after.detour.count_of(hop) == Int(after.detour.has(hop)) } by {
+    detour_crosses_once(after, hop)
   }
 }
 

@@ -6,14 +6,8 @@ part of backbone
 // turn to their detours at once, and each source looks for a new route when the news reaches it.
 // Cutting a link that is cut already does nothing.
 pub fn Backbone.cut(edit self, link: Link) fails TopologyError {
-  // A cut moves no path by itself, and breaks none that was protected.
-  claim every slot: Slot {
-    if (old @paths).in_slot(slot) is some(path) and (old self).would_survive(path, :link(link)) {
-      identical(@paths.in_slot(slot), some(path))
-        and every tunnel in path.tunnels() { not is_broken(tunnel.route, @topology) }
-    }
-  }
-
+  claim fails == (Int(link) >= @topology.link_count())
+  claim if fails { identical(self, old self) } else { @has_suffered(:link(link), old self) }
   claim if succeeds {
     @topology.is_down(link) and @topology.differs_only_in([link], old @topology)
   }
@@ -24,6 +18,9 @@ pub fn Backbone.cut(edit self, link: Link) fails TopologyError {
 
 // Like `cut`, for all of a duct's links at the same instant.
 pub fn Backbone.cut_duct(edit self, duct: Duct) fails TopologyError {
+  claim fails == (Int(duct) >= @topology.duct_count())
+  claim if fails { identical(self, old self) } else { @has_suffered(:duct(duct), old self) }
+
   @topology.check_duct(duct)
   @start_failure(:duct(duct))
 }
@@ -31,17 +28,25 @@ pub fn Backbone.cut_duct(edit self, duct: Duct) fails TopologyError {
 // Ends a link's own cut. That brings it back unless one of its ducts is cut, and then paths that
 // are still on its detours return to it at once.
 pub fn Backbone.repair(edit self, link: Link) fails TopologyError {
+  claim fails == (Int(link) >= @topology.link_count())
+  claim if fails { identical(self, old self) } else { @has_set(:link(link), false, old self) }
+
   @topology.check_link(link)
   @end_failure(:link(link))
 }
 
 // Ends a duct's cut. Those of its links that nothing else keeps down come back at the same instant.
 pub fn Backbone.repair_duct(edit self, duct: Duct) fails TopologyError {
+  claim fails == (Int(duct) >= @topology.duct_count())
+  claim if fails { identical(self, old self) } else { @has_set(:duct(duct), false, old self) }
+
   @topology.check_duct(duct)
   @end_failure(:duct(duct))
 }
 
 fn Backbone.start_failure(edit self, cut: Failure) {
+  claim @has_suffered(cut, old self)
+
   if @topology.is_cut(cut) { return }
 
   links = @topology.links_changed_by(cut)
@@ -56,6 +61,8 @@ fn Backbone.start_failure(edit self, cut: Failure) {
 }
 
 fn Backbone.end_failure(edit self, cut: Failure) {
+  claim @has_set(cut, false, old self)
+
   if not @topology.is_cut(cut) { return }
 
   links = @topology.links_changed_by(cut)
@@ -82,9 +89,10 @@ fn Backbone.set_cut(
   links: [Link],
   is_cut: Bool,
 ) -> ignorable List<PathId> {
-  proved require @topology.is_cut(cut) != is_cut and links == @topology.links_changed_by(cut)
-  claim @topology.differs_only_in(links, old @topology) and @paths.differs_only_in_flags(old @paths)
-  claim every link in links { @topology.is_down(link) == is_cut }
+  proved require @topology.is_cut(cut) != is_cut and are_rising(links)
+  proved require every link: Link { links.has(link) == @topology.changes_with(cut, link) }
+  claim @topology.has_set(cut, is_cut, old @topology) and @paths.differs_only_in_flags(old @paths)
+  claim @topology.differs_only_in(links, old @topology)
 
   @dispatch()
   loading = @paths_loading(links.flat_map(link => link.hops().list()))
@@ -100,7 +108,11 @@ fn Backbone.set_cut(
 
   @topology.set_cut(cut, is_cut)
   proof others_need_the_same(@paths, crossing, links, old @topology, @topology)
-  for link in links { @ledger.follow_link_state(link, not is_cut) }
+  prove every link in links {
+    (old @topology).is_down(link) != is_cut and @topology.is_down(link) == is_cut
+  }
+
+  @ledger.follow_link_states(links, not is_cut)
   @legs.follow_link_state(@topology, @ledger, links)
   proof {
     all_stay_seated(@paths, old @legs, @legs)

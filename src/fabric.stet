@@ -267,6 +267,14 @@ pub fn Fabric.follow_link_state(
 
   for at, id in tunnel.plan() {
     invariant @differs_only_in_actions(old self) and @changes_only([tunnel], owner, old self)
+    invariant every k in 0..=tunnel.route.size {
+      if k < at and links.has(tunnel.route[k].hop.link()) {
+        @is_right_at(tunnel, topology, k)
+      } else {
+        action_on(@tables, tunnel.spot(@topology, k))
+          == action_on(old @tables, tunnel.spot(@topology, k))
+      }
+    }
 
     if links.has(legs.at(id).hop.link()) { @write_action(topology, legs, tunnel, at, owner) }
   }

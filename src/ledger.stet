@@ -3,7 +3,7 @@
 part proofs/ledger
 
 import ./budget { Budget, Cell, idle_cell }
-import ./ducts { Failure }
+import ./ducts { Failure, are_rising }
 import ./topology { Hop, Link, Topology }
 
 // A hop of a detour, with the cell that it has for one failure that would start the detour.
@@ -137,6 +137,27 @@ pub fn Ledger.follow_link_state(edit self, link: Link, is_up: Bool) {
 
   for hop in link.hops() {
     @change_working(hop, if is_up { -blockage } else { blockage })
+  }
+}
+
+// The same for each of these links.
+pub fn Ledger.follow_link_states(edit self, links: [Link], is_up: Bool) {
+  spec change = if is_up { -blockage } else { blockage }
+  proved require are_rising(links)
+  claim every hop: Hop {
+    @traffic(hop) == (old self).traffic(hop) + if links.has(hop.link()) { change } else { 0 }
+  }
+
+  claim @has_standby_of(old self) and @has_steps_of(old self)
+
+  for at, link in links {
+    invariant @has_standby_of(old self) and @has_steps_of(old self)
+    invariant every hop: Hop {
+      @traffic(hop)
+        == (old self).traffic(hop) + if links[..at].has(hop.link()) { change } else { 0 }
+    }
+
+    @follow_link_state(link, is_up)
   }
 }
 

@@ -3,10 +3,10 @@
 
 part plan, proofs/legs
 
-import ./ducts { Contingency, Ducts, Failure }
+import ./ducts { Contingency, Ducts, Failure, contingencies_are_complete, one_has_all }
 import ./ledger { Layout, Ledger, Step }
 import ./paths { Slot }
-import ./stage { Stage, is_broken, hops_of, is_whole, load_of, router_at }
+import ./stage { Stage, is_broken, hops_of, is_whole, load_of, meets_no_duct, router_at }
 import ./topology { Hop, Link, Router, Topology }
 import ./users { Seat, Users }
 
@@ -71,6 +71,12 @@ pub type Legs {
 
   claim every leg in @items { leg.source == @topology.source_of(leg.hop) }
 
+  // It stands by for each failure that would take its link out.
+  claim every id, leg in @items {
+    leg.standby_size == @stages[id].contingencies(@topology.ducts).size
+      and leg.lies_in_duct == @topology.ducts.hold(leg.hop.link())
+  }
+
   // Each leg knows which of its links are down.
   claim every id, leg in @items {
     if is_chained(@chains, leg, id) {
@@ -122,11 +128,15 @@ pub inline fn Legs.detour(self, id: LegId) -> [Step] {
 
 // The detour's steps under every failure that would start it.
 pub inline fn Legs.standby(self, id: LegId) -> [Step] {
+  claim id < @items.size and result == @standby_steps(id)
+
   @steps[@items[id].first_step..@items[id].first_blocker()]
 }
 
 // The part of its standby that is for the cuts of ducts.
 pub inline fn Legs.duct_standby(self, id: LegId) -> [Step] {
+  claim result == @duct_steps(id)
+
   @steps[@items[id].end_of_detour()..@items[id].first_blocker()]
 }
 
@@ -285,11 +295,16 @@ fn Legs.set_steps(
   claim every each: LegId { @is_sure_of(each) == (old self).is_sure_of(each) }
 
   first_step = u32(@steps.size)
-  standby = topology.ducts.contingencies(@items[id].hop.link(), detour)
+  standby = topology.ducts.list_contingencies(@items[id].hop.link(), detour)
   open_steps(edit @steps, edit ledger, standby + blockers)
   spec opened = @steps[first_step..]
+  proof contingencies_are_complete(topology.ducts, stage.hop.link(), detour)
   prove every at, hop in detour { opened[at].hop == hop }
-  prove has_cells(@stages, @opened, ledger.layout()) by { steps_are_counted(@opened) }
+  prove are_steps_for(opened, standby, ledger.layout())
+  prove has_cells(@stages, @opened, @topology.ducts, ledger.layout()) by {
+    steps_are_counted(@opened)
+  }
+
   @close_steps(edit ledger, id)
 
   edit leg = @items[id]
@@ -301,7 +316,9 @@ fn Legs.set_steps(
   prove @steps[first_step..first_step + detour.size].map(step => step.hop) == detour
   leg.note_link_states(topology, @steps)
   prove every step: Step { ledger.openings(step) == openings(@opened, step) }
-  prove has_cells(@stages, @opened, ledger.layout()) by { steps_are_counted(@opened) }
+  prove has_cells(@stages, @opened, @topology.ducts, ledger.layout()) by {
+    steps_are_counted(@opened)
+  }
 }
 
 // Opens a step for each of these, and adds those to `steps`.
@@ -462,7 +479,9 @@ fn Legs.drop(edit self, edit ledger: Ledger, id: LegId) {
   @opened = proof_only(@opened.with_item_at(id, []))
   @chains = proof_only(@chains.with_item_at(Int(hop), ids))
   prove every step: Step { ledger.openings(step) == openings(@opened, step) }
-  prove has_cells(@stages, @opened, ledger.layout()) by { steps_are_counted(@opened) }
+  prove has_cells(@stages, @opened, @topology.ducts, ledger.layout()) by {
+    steps_are_counted(@opened)
+  }
 }
 
 // Closes the gaps that dropped and rewritten legs have left in `steps`.
@@ -552,9 +571,21 @@ pub fn Legs.follow_link_state(edit self, topology: Topology, ledger: Ledger, lin
   claim @matches(topology, ledger) and @differs_only_in_flags(old self)
 
   var ids = List<LegId>()
-  for link in links {
+  for at, link in links {
+    invariant every id: LegId {
+      if @has(id) and any each in links[..at] { @stage(id).relies_on(each) } { ids.has(id) }
+    }
+
     [there, back] = link.hops()
     ids.extend(@near(ledger, there) + @near(ledger, back))
+  }
+
+  // No other leg's detour has changed.
+  prove every number, stage in @stages {
+    (any id in ids { id == number })
+      or stage.has_whole_detour(topology) == stage.has_whole_detour(@topology)
+  } by {
+    prove stage.detour.size == 0 or (@has(u32(number)) and @stage(u32(number)) == stage)
   }
 
   for at, id in ids {
@@ -589,7 +620,7 @@ pub inline fn Legs.is_protected(self, ledger: Ledger, id: LegId) -> Bool {
     result == is_safe(@stage(id), @topology, ledger)
   }
 
-  proof if @is_wired_to(ledger) { detour_is_open(self, ledger, id) }
+  proof if @is_wired_to(ledger) { standby_is_open(self, ledger, id) }
   leg = @items[id]
   leg.is_sure
     or (leg.has_whole_detour
@@ -613,7 +644,7 @@ pub fn Legs.review_all(edit self, topology: Topology, ledger: Ledger) {
     and identical(@topology, old @topology)
     and @are_rightly_sure(ledger)
 
-  links = ledger.strains().flat_map(cut => topology.ducts.links_cut_by(cut))
+  links = topology.ducts.links_cut_by_any(ledger.strains())
   for at, link in links {
     invariant every id: LegId {
       if @is_sure_of(id) { not links[..at].has(@stage(id).hop.link()) }
@@ -625,7 +656,7 @@ pub fn Legs.review_all(edit self, topology: Topology, ledger: Ledger) {
   prove every id: LegId {
     if @is_sure_of(id) { is_within_capacity(@stage(id), @topology, ledger) }
   } by {
-    detour_is_open(self, ledger, id)
+    standby_is_open(self, ledger, id)
   }
 
   for id in @in_doubt() { @review(ledger, id) }

@@ -56,8 +56,7 @@ fn Backbone.route_over(self, links: [Link], request: Request) -> List<Hop> {
     hop = @hop_from(router, link)
     if not @topology.is_up(link) { fail Refusal.link_down(link) }
 
-    // With a loop, one cut could bring two of the path's detours into use, which isn't budgeted
-    // for.
+    // With a loop, the route could take one link twice, which isn't budgeted for.
     router = @topology.target(hop)
     if visited.has(router) { fail Refusal.route_loops(router) }
     visited.add(router)
@@ -108,12 +107,19 @@ fn Backbone.plan_along(edit self, id: PathId, route: [Hop], kept: [LegId?] = [])
   proved require every hop in route { not @topology.is_down(hop.link()) and @could_cross(id, hop) }
   proved require @paths.in_slot(id.slot()) is some(path)
     and @topology.is_way(route, path.request.source, path.request.destination)
+  proved require kept.size == 0
+    or (@are_own_legs(id, kept)
+      and @paths.in_slot(id.slot()) is some(path)
+      and route == hops_of(path.newest().route))
   claim @could_move(id, result) and hops_of(@legs.stages_of(result)) == route
   claim @is_unchanged_from(old self)
 
   proof path_is_sound(self, id)
   @bookkeeper.cancel(edit @ledger, @legs, @paths.at(id))
   bandwidth = @paths.at(id).request.bandwidth
+  spec base = kept_stages(@legs, route, kept)
+  prove (every stage in base { stage.detour.size == 0 })
+    or is_part_of(base, @paths.at(id).newest().route)
   plan = @planner.add_detours(@topology, edit @ledger, edit @legs, route, bandwidth, kept)
   spec others = @ledger
   proof {
@@ -123,7 +129,14 @@ fn Backbone.plan_along(edit self, id: PathId, route: [Hop], kept: [LegId?] = [])
 
   @bookkeeper.book(edit @ledger, @legs, @paths.at(id))
   proof planning_is_harmless(old self, @legs, @ledger)
-  proof guarded_route_can_be_taken(@paths.at(id), @legs.stages_of(plan), @topology, @ledger, others)
+  proof guarded_route_can_be_taken(
+    @paths.at(id),
+    @legs.stages_of(plan),
+    base,
+    @topology,
+    @ledger,
+    others,
+  )
   plan
 }
 

@@ -6,7 +6,7 @@
 
 import ./ducts { Failure }
 import ./ledger { Layout, Ledger, Step }
-import ./legs { LegId, Legs, detour_is_open }
+import ./legs { LegId, Legs, standby_is_open }
 import ./stage { load_of, load_splits }
 import ./tally { StepTally, Tally }
 import ./topology { Hop, Topology }
@@ -73,7 +73,7 @@ pub fn Need.start(edit self, ledger: ProofOnly<Ledger>, legs: Legs, plan: [LegId
       }
     }
 
-    proof detour_is_open(legs, ledger, id)
+    proof standby_is_open(legs, ledger, id)
     if not legs.at(id).is_cut { @add_standby(proof_only(layout), legs.standby(id)) }
   }
 }

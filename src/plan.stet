@@ -38,7 +38,11 @@ pub fn Legs.is_broken(self, plan: [LegId]) -> Bool {
   plan.any(id => @items[id].is_cut and not @items[id].has_whole_detour)
 }
 
-pub fn Legs.meets_a_duct(self, plan: [LegId]) -> Bool { plan.any(id => @items[id].lies_in_duct) }
+pub fn Legs.meets_a_duct(self, plan: [LegId]) -> Bool {
+  claim result or meets_no_duct(@stages_of(plan), @topology)
+
+  plan.any(id => @items[id].lies_in_duct)
+}
 
 pub fn Legs.lacks_a_detour(self, plan: [LegId]) -> Bool {
   plan.any(id => not @items[id].has_detour())

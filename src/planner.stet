@@ -4,9 +4,11 @@ part proofs/planner
 
 import ./ducts { Contingency, Duct, Failure }
 import ./ledger { Ledger, Step }
-import ./legs { LegId, Legs, detour_is_open }
+import ./legs { LegId, Legs, detour_is_open, duct_steps_are_open, standby_is_open }
 import ./search { Search }
-import ./stage { Stage, hops_of, is_simple_route, is_whole, load_of, load_of_whole_route, takes }
+import ./stage {
+  Stage, detour_crosses_once, diverted_by, hops_of, is_as_guarded, nothing_is_diverted, takes,
+}
 import ./topology { Bandwidth, Hop, Link, Router, Topology }
 
 pub data Request { source: Router, destination: Router, bandwidth: Bandwidth }
@@ -90,6 +92,7 @@ pub fn Planner.plan(
 
     spec (old_legs, old_ledger) = (legs, ledger)
     plan = @guard_route(topology, edit ledger, edit legs, route, request.bandwidth, [])
+    proof none_is_kept(old_legs, route, legs.stages_of(plan), topology, ledger, request.bandwidth)
     prove is_fit(legs, plan, held_route, ledger, request)
     proof if best is some(earlier) {
       stays_fit(old_legs, old_ledger, legs, ledger, earlier, held_route, request)
@@ -152,13 +155,15 @@ pub fn Planner.add_detours(
   bandwidth: Bandwidth,
   kept: [LegId?] = [],
 ) -> List<LegId> {
-  proved require legs.matches(topology, ledger)
+  spec base = kept_stages(old legs, route, kept)
+  proved require legs.matches(topology, ledger) and can_keep(legs, route, kept)
   claim legs.matches(topology, ledger) and legs.keeps_used_of(old legs)
   claim ledger.has_loads_of(old ledger)
   claim legs.is_plan(result) and hops_of(legs.stages_of(result)) == route
-  claim detours_fit(legs.stages_of(result), ledger, bandwidth)
+  claim detours_fit(legs.stages_of(result), base, topology, ledger, bandwidth)
 
   legs.tidy(edit ledger)
+  prove kept_stages(legs, route, kept) == base
   @guard_route(topology, edit ledger, edit legs, route, bandwidth, kept)
 }
 
@@ -183,6 +188,8 @@ pub fn Planner.renew_detours(
     detour_fits_for(legs.stage(id), (old legs).stage(plan[at]), ledger, bandwidth)
   }
 
+  claim is_as_guarded(legs.stages_of(result), (old legs).stages_of(plan), topology)
+
   legs.tidy(edit ledger)
   for id in plan { legs.prefetch_detour(id) }
 
@@ -194,6 +201,8 @@ pub fn Planner.renew_detours(
     invariant every k, each in renewed {
       legs.has(each)
         and detour_fits_for(legs.stage(each), (old legs).stage(plan[k]), old ledger, bandwidth)
+        and (legs.stage(each).has_whole_detour(topology)
+          or not (old legs).stage(plan[k]).has_whole_detour(topology))
     }
 
     if not (legs.is_protected(ledger, id) and @is_blocked(ledger, legs.blockers(id), bandwidth)) {
@@ -248,11 +257,12 @@ fn Planner.guard_route(
   bandwidth: Bandwidth,
   kept: [LegId?],
 ) -> List<LegId> {
-  proved require legs.matches(topology, ledger)
+  spec base = kept_stages(old legs, route, kept)
+  proved require legs.matches(topology, ledger) and can_keep(legs, route, kept)
   claim legs.matches(topology, ledger) and legs.keeps_all_of(old legs)
   claim ledger.has_loads_of(old ledger)
   claim legs.is_plan(result) and hops_of(legs.stages_of(result)) == route
-  claim detours_fit(legs.stages_of(result), ledger, bandwidth)
+  claim detours_fit(legs.stages_of(result), base, topology, ledger, bandwidth)
 
   for at, hop in route {
     invariant every j in 0..at {
@@ -266,17 +276,18 @@ fn Planner.guard_route(
     legs.prefetch_over(hop)
   }
 
-  // Only a duct's cut can start two of a route's detours, so only that is booked meanwhile.
-  for each in kept {
-    if each is some(id) { ledger.change_all_standby(legs.duct_standby(id), bandwidth) }
-  }
-
+  spec marks = @is_on_route
+  book_kept(edit ledger, legs, proof_only(route), kept, bandwidth)
   var plan = List<LegId>()
   plan.reserve_exact(route.size)
+  spec var chosen = base
   for at, hop in route {
-    invariant legs.keeps_all_of(old legs) and ledger.has_loads_of(old ledger) and plan.size == at
-    invariant every k, each in plan { legs.has(each) and legs.stage(each).hop == route[k] }
-    invariant every each in route { @is_on_route.get(Int(each)) == true }
+    invariant legs.matches(topology, ledger) and legs.keeps_all_of(old legs) and plan.size == at
+    invariant @is_on_route == marks and hops_of(chosen) == route
+    invariant every k, each in plan { legs.has(each) and legs.stage(each) == chosen[k] }
+    invariant every k in at..route.size { chosen[k] == base[k] }
+    invariant has_booked_ducts(ledger, old ledger, chosen, topology, bandwidth)
+    invariant detours_fit(chosen, base, topology, old ledger, bandwidth)
 
     if kept.get(at) is some(some(id)) {
       plan.push(id)
@@ -284,13 +295,92 @@ fn Planner.guard_route(
     }
 
     id = @guard(topology, edit ledger, edit legs, hop, bandwidth)
-    ledger.change_all_standby(legs.duct_standby(id), bandwidth)
+    spec before = ledger
+    change_duct_standby(edit ledger, legs, id, bandwidth)
+    proof one_more_detour(
+      chosen,
+      at,
+      legs.stage(id),
+      base,
+      marks,
+      topology,
+      old ledger,
+      before,
+      ledger,
+      bandwidth,
+    )
+    spec chosen = chosen.with_item_at(at, legs.stage(id))
     plan.push(id)
   }
 
-  for id in plan { ledger.change_all_standby(legs.duct_standby(id), -bandwidth) }
+  prove legs.stages_of(plan) == chosen
+  cancel_chosen(edit ledger, legs, plan, bandwidth)
+  proof fit_is_kept(chosen, base, topology, old ledger, ledger, bandwidth)
   for hop in route { @is_on_route[Int(hop)] = false }
   plan
+}
+
+// A route's detours are booked as they're chosen, so that the rest have to fit beside them. Only a
+// duct's cut can start two of them, so that's all that they're booked for.
+inline fn change_duct_standby(edit ledger: Ledger, legs: Legs, id: LegId, amount: Int) {
+  proved require legs.is_wired_to(ledger)
+  claim ledger.has_steps_of(old ledger)
+  claim every hop: Hop {
+    every cut: Failure {
+      ledger.load(hop, cut) - (old ledger).load(hop, cut)
+        == if cut is :duct(_) {
+          amount * legs.stage(id).diverted(legs.topology, hop, cut)
+        } else {
+          0
+        }
+    }
+  }
+
+  proof duct_steps_are_open(legs, ledger, id)
+  ledger.change_all_standby(legs.duct_standby(id), amount)
+}
+
+fn book_kept(
+  edit ledger: Ledger,
+  legs: Legs,
+  route: ProofOnly<List<Hop>>,
+  kept: [LegId?],
+  bandwidth: Bandwidth,
+) {
+  spec base = kept_stages(legs, route, kept)
+  proved require legs.is_wired_to(ledger) and kept.size <= route.size
+  claim ledger.has_steps_of(old ledger)
+  claim has_booked_ducts(ledger, old ledger, base, legs.topology, bandwidth)
+
+  for at, each in kept {
+    invariant ledger.has_steps_of(old ledger)
+    invariant has_booked_ducts(ledger, old ledger, base[..at], legs.topology, bandwidth)
+
+    if each is some(id) { change_duct_standby(edit ledger, legs, id, bandwidth) }
+  }
+
+  prove every hop: Hop {
+    every cut: Failure {
+      diverted_by(base, legs.topology, hop, cut)
+        == diverted_by(base[..kept.size], legs.topology, hop, cut)
+    }
+  } by {
+    nothing_is_diverted(base[kept.size..], legs.topology, hop, cut)
+  }
+}
+
+fn cancel_chosen(edit ledger: Ledger, legs: Legs, plan: [LegId], bandwidth: Bandwidth) {
+  spec route = legs.stages_of(plan)
+  proved require legs.is_wired_to(ledger)
+  claim ledger.has_steps_of(old ledger)
+  claim has_booked_ducts(old ledger, ledger, route, legs.topology, bandwidth)
+
+  for at, id in plan {
+    invariant ledger.has_steps_of(old ledger)
+    invariant has_booked_ducts(old ledger, ledger, route[..at], legs.topology, bandwidth)
+
+    change_duct_standby(edit ledger, legs, id, -bandwidth)
+  }
 }
 
 // A search would find a known detour again if all its steps have room and none of its blockers has,
@@ -308,14 +398,14 @@ inline fn Planner.guard(
   claim ledger.has_loads_of(old ledger)
   claim legs.has(result) and legs.stage(result).hop == hop
   claim @is_on_route == old @is_on_route
-    and detour_fits(legs.stage(result), @is_on_route, ledger, bandwidth)
+    and detour_fits(legs.stage(result), @is_on_route, topology, ledger, bandwidth)
 
   known = legs.find_over(hop, id => {
     legs.standby(id).all(step => @has_room(ledger, step, bandwidth))
       and @is_blocked(ledger, legs.blockers(id), bandwidth)
   })
 
-  proof if known is some(id) { detour_is_open(legs, ledger, id) }
+  proof if known is some(id) { standby_is_open(legs, ledger, id) }
   known else @search_for_detour(topology, edit ledger, edit legs, hop, bandwidth)
 }
 
@@ -347,7 +437,7 @@ fn Planner.search_for_detour(
   claim ledger.has_loads_of(old ledger)
   claim legs.has(result) and legs.stage(result).hop == hop
   claim @is_on_route == old @is_on_route
-    and detour_fits(legs.stage(result), @is_on_route, ledger, bandwidth)
+    and detour_fits(legs.stage(result), @is_on_route, topology, ledger, bandwidth)
 
   blockers = @find_detour(topology, edit ledger, hop, bandwidth)
   if not (@detour.is_empty()
@@ -357,6 +447,7 @@ fn Planner.search_for_detour(
 
   id = legs.put(topology, edit ledger, hop, @detour, blockers)
   if not legs.standby(id).all(step => @has_room(ledger, step, bandwidth)) { search_went_wrong() }
+  proof standby_is_open(legs, ledger, id)
   id
 }
 

@@ -25,6 +25,27 @@ spec fn Backbone.could_carry(self, hop: Hop, cut: Failure) -> Bool {
     and @paths.demand(@topology, hop, cut) <= @topology.capacity_of(hop)
 }
 
+// Whether a failure has begun, if it hadn't already. That moves no path by itself, and breaks none
+// that was protected.
+spec fn Backbone.has_suffered(self, cut: Failure, before: Backbone) -> Bool {
+  @has_set(cut, true, before) and every slot: Slot {
+    if before.paths.in_slot(slot) is some(path) and before.would_survive(path, cut) {
+      identical(@paths.in_slot(slot), some(path))
+        and every tunnel in path.tunnels() { not is_broken(tunnel.route, @topology) }
+    }
+  }
+}
+
+// Whether just this failure has begun or ended, and only its links have changed. If it was in that
+// state already, nothing has.
+spec fn Backbone.has_set(self, cut: Failure, is_cut: Bool, before: Backbone) -> Bool {
+  @topology.has_set(cut, is_cut, before.topology)
+    and (before.topology.is_cut(cut) != is_cut or identical(self, before))
+    and every link: Link {
+      @topology.ducts.covers(cut, link) or @topology.is_down(link) == before.topology.is_down(link)
+    }
+}
+
 // Whether a path that required protection, and was on a whole route or moving to one, is now moving
 // to one that has a way around every link.
 spec fn Backbone.keeps_required_detours(self, id: PathId, before: Backbone) -> Bool {

@@ -114,15 +114,10 @@ fn Backbone.blocks(self, path: LabelPath, step: Step) -> Bool {
 fn Backbone.find_detours(edit self, id: PathId) -> List<LegId> {
   proved require @paths.in_slot(id.slot()) is some(path)
     and is_whole(path.newest().route, @topology)
-  claim @could_move(id, result) and @is_unchanged_from(old self)
-  claim @paths.in_slot(id.slot()) is some(path)
-    and hops_of(@legs.stages_of(result)) == hops_of(path.newest().route)
+  claim @could_renew(id, result) and @is_unchanged_from(old self)
 
   path = @paths.at(id)
-  proof {
-    path_is_sound(self, id)
-    own_hops_can_be_crossed(path, @topology, @ledger)
-  }
+  proof path_is_sound(self, id)
 
   if path.is_moving() or @legs.meets_a_duct(path.active.plan()) {
     return @find_detours_beside(id, List<LegId?>.filled(path.newest_plan().size, none))
@@ -147,12 +142,25 @@ fn Backbone.find_detours(edit self, id: PathId) -> List<LegId> {
 // The same, with these legs kept from the start. A new detour could overfill a hop together with a
 // kept one, so whenever more have to be kept, the rest are chosen again.
 fn Backbone.find_detours_beside(edit self, id: PathId, take kept: List<LegId?>) -> List<LegId> {
+  proved require @paths.in_slot(id.slot()) is some(path)
+    and is_whole(path.newest().route, @topology)
+    and @are_own_legs(id, kept)
+  claim @could_renew(id, result) and @is_unchanged_from(old self)
+
+  proof path_is_sound(self, id)
   current = copy @paths.at(id).newest_plan()
   route = @legs.route(current)
   loop {
+    invariant @is_unchanged_from(old self) and @are_own_legs(id, kept)
+
+    proof own_hops_can_be_crossed(@paths.at(id), @topology, @ledger)
     plan = @plan_along(id, route, kept)
+    proof path_is_sound(self, id)
     var is_done = true
     for at, leg in current {
+      invariant @are_own_legs(id, kept)
+      invariant not is_done or every k in 0..at { not @legs.loses_detour(current[k], plan[k]) }
+
       if @legs.loses_detour(leg, plan[at]) { (kept[at], is_done) = (leg, false) }
     }
 

@@ -24,6 +24,7 @@ pub fn Backbone.status(self, id: PathId) -> Status fails Refusal {
     (result is :protected)
       == (path.emptying_detours == 0 and every cut: Failure { @would_survive(path, cut) })
   } by {
+    path_is_sound(self, id)
     if @paths.in_slot(id.slot()) is some(path) { safe_means_surviving(self, path) }
   }
 
@@ -52,6 +53,17 @@ pub fn Backbone.route(self, id: PathId) -> List<Leg> fails Refusal {
 
   claim if succeeds {
     result.size > 0 and every leg in result { not leg.detour.has(leg.link) }
+  }
+
+  // No failure takes out both a link and a link of its detour.
+  claim if succeeds {
+    every leg in result {
+      every link in leg.detour {
+        every cut: Failure {
+          not (@topology.ducts.covers(cut, leg.link) and @topology.ducts.covers(cut, link))
+        }
+      }
+    }
   }
 
   proof path_is_sound(self, id)

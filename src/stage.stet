@@ -1,6 +1,6 @@
 // A leg as the claims see it, without the ids, cells and flags that make it quick.
 
-import ./ducts { Duct, Failure }
+import ./ducts { Contingency, Duct, Ducts, Failure }
 import ./topology { Hop, Link, Router, Topology }
 
 // The detour is empty if there is none.
@@ -34,6 +34,14 @@ pub spec fn Stage.is_hit_by(self, topology: Topology, cut: Failure) -> Bool {
   topology.ducts.covers(cut, @hop.link())
 }
 
+pub spec fn Stage.relies_on(self, link: Link) -> Bool {
+  @hop.link() == link or any hop in @detour { hop.link() == link }
+}
+
+pub spec fn Stage.contingencies(self, ducts: Ducts) -> [Contingency] {
+  ducts.contingencies(@hop.link(), @detour)
+}
+
 pub spec fn Stage.has_whole_detour(self, topology: Topology) -> Bool {
   @detour.size > 0 and every hop in @detour { not topology.is_down(hop.link()) }
 }
@@ -64,11 +72,18 @@ pub spec fn Stage.working(self, topology: Topology, hop: Hop) -> Int {
 }
 
 pub spec fn Stage.standby(self, topology: Topology, hop: Hop, cut: Failure) -> Int {
-  if not @is_cut(topology) and @is_hit_by(topology, cut) { @detour.count_of(hop) } else { 0 }
+  if @is_cut(topology) { 0 } else { @diverted(topology, hop, cut) }
 }
 
-pub spec fn Stage.stands_by(self, topology: Topology, hop: Hop, cut: Failure) -> Bool {
-  not @is_cut(topology) and @is_hit_by(topology, cut) and @detour.has(hop)
+// How many times a failure would send a leg's traffic over a hop, by its detour.
+pub spec fn Stage.diverted(self, topology: Topology, hop: Hop, cut: Failure) -> Int {
+  if @is_hit_by(topology, cut) { @detour.count_of(hop) } else { 0 }
+}
+
+pub spec fn diverted_by(route: [Stage], topology: Topology, hop: Hop, cut: Failure) -> Int {
+  claim result >= 0
+
+  route.sum(stage => stage.diverted(topology, hop, cut))
 }
 
 pub proof fn detour_crosses_once(stage: Stage, hop: Hop) {
@@ -117,11 +132,52 @@ pub spec fn is_as_guarded(route: [Stage], other: [Stage], topology: Topology) ->
 pub proof fn load_of_whole_route(route: [Stage], topology: Topology, hop: Hop, cut: Failure) {
   require is_simple_route(route), is_whole(route, topology)
   claim load_of(route, topology, hop, cut)
-    == Int(takes(route, hop)) + Int(any stage in route { stage.stands_by(topology, hop, cut) })
+    == Int(takes(route, hop)) + diverted_by(route, topology, hop, cut)
 
   if route.last() is some(last) {
     load_of_whole_route(route[..route.size - 1], topology, hop, cut)
+  }
+}
+
+pub spec fn meets_no_duct(route: [Stage], topology: Topology) -> Bool {
+  every stage in route { not topology.ducts.hold(stage.hop.link()) }
+}
+
+// Without ducts, a failure starts one of a route's detours at most.
+pub proof fn one_detour_at_most(route: [Stage], topology: Topology, hop: Hop, cut: Failure) {
+  require is_simple_route(route), meets_no_duct(route, topology)
+  claim diverted_by(route, topology, hop, cut)
+    == Int(any stage in route { cut == :link(stage.hop.link()) and stage.detour.has(hop) })
+
+  if route.last() is some(last) {
+    one_detour_at_most(route[..route.size - 1], topology, hop, cut)
     detour_crosses_once(last, hop)
+  }
+}
+
+pub proof fn nothing_is_diverted(route: [Stage], topology: Topology, hop: Hop, cut: Failure) {
+  require every stage in route { stage.detour.size == 0 or not stage.is_hit_by(topology, cut) }
+  claim diverted_by(route, topology, hop, cut) == 0
+}
+
+// Whether a route is another with some of its detours left out.
+pub spec fn is_part_of(route: [Stage], other: [Stage]) -> Bool {
+  route.size == other.size
+    and every at, stage in route { stage.detour.size == 0 or stage == other[at] }
+}
+
+pub proof fn less_is_diverted(
+  route: [Stage],
+  other: [Stage],
+  topology: Topology,
+  hop: Hop,
+  cut: Failure,
+) {
+  require is_part_of(route, other)
+  claim diverted_by(route, topology, hop, cut) <= diverted_by(other, topology, hop, cut)
+
+  if route.size > 0 {
+    less_is_diverted(route[..route.size - 1], other[..route.size - 1], topology, hop, cut)
   }
 }
 

@@ -96,7 +96,13 @@ pub inline fn StepTally.set(edit self, layout: ProofOnly<Layout>, step: Step, co
 pub fn StepTally.clear(edit self) {
   claim @steps.size == 0
 
-  for step in @steps { @counts[step.cell] = 0 }
+  for at, step in @steps {
+    invariant every cell: u32 {
+      (@counts.get(cell) else 0) == 0 or any later in @steps[at..] { later.cell == cell }
+    }
+
+    @counts[step.cell] = 0
+  }
 
   @steps.clear()
 }

@@ -1,6 +1,6 @@
 // The routers of a backbone, the links between them, the ducts that those lie in, and what is cut.
 
-import ./ducts { Duct, Ducts, Failure }
+import ./ducts { Duct, Ducts, Failure, are_rising }
 
 // Routers and links are each numbered from 0, in the order that they were added.
 pub type Router = distinct u32
@@ -54,6 +54,16 @@ pub type Topology {
   internal readonly ducts: Ducts = Ducts.new(),
   is_duct_cut: List<Bool> = [],
 }
+  claim @ducts.link_count() == @cables.size and @ducts.count() == @is_duct_cut.size
+  claim @links_follow_cuts()
+
+// A link is down just while it's cut itself, or any of its ducts is cut.
+spec fn Topology.links_follow_cuts(self) -> Bool {
+  opaque
+  every link: Link {
+    @is_down(link) == any cut: Failure { @ducts.covers(cut, link) and @is_cut(cut) }
+  }
+}
 
 pub fn Topology.new() -> Topology { Topology {} }
 
@@ -87,6 +97,13 @@ pub fn Topology.add_link(
 // Says that these links run together, so that one cut can take them all out. They needn't touch
 // each other, and a link may lie in any number of ducts. One that is listed twice counts once.
 pub fn Topology.add_duct(edit self, links: [Link]) -> ignorable Duct fails TopologyError {
+  claim fails == (links.size == 0 or any link in links { Int(link) >= @link_count() })
+  claim if fails { identical(self, old self) }
+  claim if succeeds {
+    Int(result) == (old self).duct_count()
+      and every link: Link { @ducts.covers(:duct(result), link) == links.has(link) }
+  }
+
   if links.is_empty() { fail TopologyError.empty_duct }
   for link in links { @check_link(link) }
   @is_duct_cut.push(false)
@@ -101,12 +118,23 @@ pub fn Topology.duct_count(self) -> Size { @ducts.count() }
 
 // A duct's links, in rising order.
 pub fn Topology.links_in(self, duct: Duct) -> List<Link> fails TopologyError {
+  claim fails == (Int(duct) >= @duct_count())
+  claim if succeeds {
+    are_rising(result) and every link: Link { result.has(link) == @ducts.covers(:duct(duct), link) }
+  }
+
   @check_duct(duct)
   @ducts.links_in(duct)
 }
 
 // The ducts that a link lies in, in rising order.
 pub fn Topology.ducts_of(self, link: Link) -> List<Duct> fails TopologyError {
+  claim fails == (Int(link) >= @link_count())
+  claim if succeeds {
+    (every duct: Duct { result.has(duct) == @ducts.covers(:duct(duct), link) })
+      and every at in 1..result.size { result[at - 1] < result[at] }
+  }
+
   @check_link(link)
   @ducts.ducts_of(link)
 }
@@ -215,15 +243,49 @@ internal fn Topology.is_cut(self, cut: Failure) -> Bool {
   }
 }
 
-// The links that go down with a failure and come back with its repair, since nothing else keeps
-// them down.
+// Whether this failure has begun or ended since, and no other has.
+internal spec fn Topology.has_set(self, cut: Failure, is_cut: Bool, before: Topology) -> Bool {
+  @has_wires_of(before) and every other: Failure {
+    @is_cut(other) == if other == cut { is_cut } else { before.is_cut(other) }
+  }
+}
+
+// Whether a link goes down with a failure and comes back with its repair, since nothing else keeps
+// it down.
+internal spec fn Topology.changes_with(self, cut: Failure, link: Link) -> Bool {
+  @ducts.covers(cut, link) and every other: Failure {
+    other == cut or not (@ducts.covers(other, link) and @is_cut(other))
+  }
+}
+
 internal fn Topology.links_changed_by(self, cut: Failure) -> List<Link> {
+  claim are_rising(result) and every link: Link { result.has(link) == @changes_with(cut, link) }
+
   @ducts.links_cut_by(cut)
     .filter(link => not @ducts.failures_of(link).any(other => other != cut and @is_cut(other)))
 }
 
 internal fn Topology.set_cut(edit self, cut: Failure, is_cut: Bool) {
-  for link in @links_changed_by(cut) { @cables[Int(link)].is_up = not is_cut }
+  claim @has_set(cut, is_cut, old self)
+  claim every hop: Hop { @capacity_of(hop) == (old self).capacity_of(hop) }
+  claim every link: Link {
+    @is_down(link)
+      == if (old self).changes_with(cut, link) { is_cut } else { (old self).is_down(link) }
+  }
+
+  links = @links_changed_by(cut)
+  for at, link in links {
+    invariant @cables.size == old @cables.size
+    invariant every each in links[..at] { Int(each) < @cables.size }
+    invariant every number, cable in @cables {
+      is_done = any each in links[..at] { Int(each) == number }
+      before = (old @cables)[number]
+      cable == Cable { ..before, is_up: if is_done { not is_cut } else { before.is_up } }
+    }
+
+    @cables[Int(link)].is_up = not is_cut
+  }
+
   match cut {
     :link(link) => @cables[Int(link)].is_cut = is_cut
     :duct(duct) => @is_duct_cut[Int(duct)] = is_cut

@@ -82,6 +82,20 @@ spec fn Backbone.could_cross(self, id: PathId, hop: Hop) -> Bool {
   @paths.in_slot(id.slot()) is some(path) and could_cross(path, hop, @topology, @ledger)
 }
 
+// Whether these are legs of a path's newest plan, each in its place.
+spec fn Backbone.are_own_legs(self, id: PathId, kept: [LegId?]) -> Bool {
+  @paths.in_slot(id.slot()) is some(path)
+    and kept.size == path.newest().route.size
+    and every at, each in kept { each is none or each == path.newest().leg_at(at) }
+}
+
+// Whether a path could move to this plan, which has its newest route and loses no way around.
+spec fn Backbone.could_renew(self, id: PathId, plan: [LegId]) -> Bool {
+  @could_move(id, plan)
+    and @paths.in_slot(id.slot()) is some(path)
+    and is_as_guarded(@legs.stages_of(plan), path.newest().route, @topology)
+}
+
 spec fn Backbone.could_move(self, id: PathId, plan: [LegId]) -> Bool {
   @legs.is_plan(plan)
     and @paths.in_slot(id.slot()) is some(path)
@@ -115,15 +129,20 @@ spec fn Backbone.has_shrunk(self, id: PathId, before: Backbone) -> Bool {
 
 proof fn new_route_fits(route: [Stage], topology: Topology, ledger: Ledger, bandwidth: Bandwidth) {
   require is_simple_route(route), ledger.blocks_down_hops(topology)
-  require hops_fit(route, [], topology, ledger, bandwidth), detours_fit(route, ledger, bandwidth)
+  require hops_fit(route, [], topology, ledger, bandwidth)
+  require detours_fit(route, [], topology, ledger, bandwidth)
   claim every hop: Hop {
     every cut: Failure {
       load = load_of(route, topology, hop, cut)
       load == 0 or ledger.fits(hop, cut, bandwidth * load)
     }
+  } by {
+    load_of_whole_route(route, topology, hop, cut)
   }
 
-  route_fits(route, topology, ledger, bandwidth)
+  prove is_whole(route, topology) by {
+    prove every stage in route { ledger.fits(stage.hop, :link(Link(0)), bandwidth) }
+  }
 }
 
 proof fn own_hops_can_be_crossed(path: LabelPath, topology: Topology, ledger: Ledger) {
@@ -134,21 +153,42 @@ proof fn own_hops_can_be_crossed(path: LabelPath, topology: Topology, ledger: Le
   }
 }
 
+// The kept detours have to be none at all, or else some of those that the path has on this route.
 proof fn guarded_route_can_be_taken(
   path: LabelPath,
   route: [Stage],
+  kept: [Stage],
   topology: Topology,
   ledger: Ledger,
   others: Ledger,
 ) {
+  spec current = path.newest().route
+
   require is_without(others, path, topology, ledger),
     is_simple_route(route),
     is_whole(route, topology)
   require every stage in route { could_cross(path, stage.hop, topology, ledger) }
-  require detours_fit(route, others, path.request.bandwidth)
+  require detours_fit(route, kept, topology, others, path.request.bandwidth)
+  require (every stage in kept { stage.detour.size == 0 })
+    or (is_part_of(kept, current) and hops_of(route) == hops_of(current))
+
   claim could_take(path, route, topology, ledger)
 
-  route_fits(route, topology, others, path.request.bandwidth)
+  prove every hop: Hop {
+    every cut: Failure {
+      could_need(path, load_of(route, topology, hop, cut), topology, ledger, hop, cut)
+    }
+  } by {
+    load_of_whole_route(route, topology, hop, cut)
+    if every stage in kept { stage.detour.size == 0 } {
+      nothing_is_diverted(kept, topology, hop, cut)
+    } else {
+      prove every at, stage in current { stage.hop == route[at].hop }
+      prove takes(route, hop) == takes(current, hop)
+      less_is_diverted(kept, current, topology, hop, cut)
+      load_of_whole_route(current, topology, hop, cut)
+    }
+  }
 }
 
 proof fn found_route_can_be_taken(
@@ -162,11 +202,15 @@ proof fn found_route_can_be_taken(
     is_simple_route(route),
     others.blocks_down_hops(topology)
   require hops_fit(route, path.active.route, topology, others, path.request.bandwidth)
-  require detours_fit(route, others, path.request.bandwidth)
+  require detours_fit(route, [], topology, others, path.request.bandwidth)
   claim could_take(path, route, topology, ledger)
 
   own_hops_can_be_crossed(path, topology, ledger)
-  guarded_route_can_be_taken(path, route, topology, ledger, others)
+  prove every stage in route {
+    others.fits(stage.hop, :link(Link(0)), path.request.bandwidth) or not stage.is_cut(topology)
+  }
+
+  guarded_route_can_be_taken(path, route, [], topology, ledger, others)
 }
 
 proof fn renewed_route_can_be_taken(
@@ -180,6 +224,7 @@ proof fn renewed_route_can_be_taken(
   require path.transition is none,
     is_simple_route(route),
     is_whole(current, topology),
+    meets_no_duct(current, topology),
     route.size == current.size
   require every at, stage in route {
     detour_fits_for(stage, current[at], ledger, path.request.bandwidth)
@@ -194,6 +239,8 @@ proof fn renewed_route_can_be_taken(
   } by {
     load_of_whole_route(route, topology, hop, cut)
     load_of_whole_route(current, topology, hop, cut)
+    one_detour_at_most(route, topology, hop, cut)
+    one_detour_at_most(current, topology, hop, cut)
   }
 }
 
@@ -258,6 +305,7 @@ proof fn sure_path_is_protected(net: Backbone, id: PathId) {
 // Planning makes and drops legs, but changes nothing that the paths rely on.
 proof fn planning_is_harmless(before: Backbone, legs: Legs, ledger: Ledger) {
   require legs.keeps_used_of(before.legs), ledger.has_loads_of(before.ledger)
+  require identical(legs.topology, before.topology)
   claim before.paths.are_seated(legs) and before.paths.are_booked(before.topology, ledger, [])
   claim legs.are_rightly_sure(ledger) and before.paths.are_rightly_sure(legs, none)
   claim before.fabric.has_detours_of(legs)
@@ -267,11 +315,18 @@ proof fn planning_is_harmless(before: Backbone, legs: Legs, ledger: Ledger) {
 }
 
 proof fn safe_means_surviving(net: Backbone, path: LabelPath) {
+  require path.is_spelled_by(net.legs)
   claim (path.true_status(net.topology, net.ledger) is :protected)
     == (path.emptying_detours == 0 and every cut: Failure { net.would_survive(path, cut) })
 
   prove every hop: Hop {
     every cut: Failure { net.could_carry(hop, cut) == net.ledger.fits(hop, cut, 0) }
+  }
+
+  prove every tunnel in path.tunnels() {
+    every at, stage in tunnel.route { stage.is_simple() and stage.avoids_its_ducts(net.topology) }
+  } by {
+    prove net.legs.stage(tunnel.legs()[at]) == stage
   }
 
   if every cut: Failure { net.would_survive(path, cut) } {

@@ -23,28 +23,116 @@ pub spec fn Legs.detour_steps(self, id: LegId) -> [Step] {
   if id < @items.size { @opened[id][..@items[id].detour_size] } else { [] }
 }
 
-// A leg's detour has the ledger's steps for its link.
+pub spec fn Legs.standby_steps(self, id: LegId) -> [Step] {
+  if id < @items.size { @opened[id][..@items[id].standby_size] } else { [] }
+}
+
+pub spec fn Legs.duct_steps(self, id: LegId) -> [Step] {
+  if id < @items.size { @opened[id][@items[id].detour_size..@items[id].standby_size] } else { [] }
+}
+
+// A leg's detour has the ledger's steps for its link's own cut.
 pub proof fn detour_is_open(legs: Legs, ledger: Ledger, id: LegId) {
   require legs.is_wired_to(ledger)
 
   spec steps = legs.detour_steps(id)
   spec stage = legs.stage(id)
-  claim every step in steps {
-    ledger.guards(step, :link(stage.hop.link())) and ledger.has_open(step)
-  }
-
+  spec own_cut = Failure.link(stage.hop.link())
+  claim every step in steps { ledger.guards(step, own_cut) and ledger.has_open(step) }
   claim every hop: Hop {
     every cut: Failure {
       steps.count_of(ledger.step_for(hop, cut))
-        == if cut == :link(stage.hop.link()) { stage.detour.count_of(hop) } else { 0 }
+        == if cut == own_cut { stage.detour.count_of(hop) } else { 0 }
     }
+  } by {
+    steps_are_as_many(
+      steps,
+      stage.detour.map(each => Contingency { hop: each, cut: own_cut }),
+      ledger,
+      hop,
+      cut,
+    )
+    one_has_all(own_cut, stage.detour, hop, cut)
   }
 
   claim every hop: Hop {
     every cut: Failure {
-      steps.has(ledger.step_for(hop, cut))
-        == (cut == :link(stage.hop.link()) and stage.detour.has(hop))
+      steps.has(ledger.step_for(hop, cut)) == (cut == own_cut and stage.detour.has(hop))
     }
+  }
+
+  contingencies_are_complete(legs.topology.ducts, stage.hop.link(), stage.detour)
+  prove every at, step in steps {
+    step.hop == stage.detour[at] and ledger.guards(step, own_cut)
+  }
+}
+
+// Its standby has the detour's steps for each failure that would start it, and no others.
+pub proof fn standby_is_open(legs: Legs, ledger: Ledger, id: LegId) {
+  require legs.is_wired_to(ledger)
+
+  spec steps = legs.standby_steps(id)
+  spec stage = legs.stage(id)
+  spec wanted = stage.contingencies(legs.topology.ducts)
+  claim every step in steps { ledger.has_open(step) }
+  claim every hop: Hop {
+    every cut: Failure {
+      steps.count_of(ledger.step_for(hop, cut)) == stage.diverted(legs.topology, hop, cut)
+    }
+  } by {
+    steps_are_as_many(steps, wanted, ledger, hop, cut)
+  }
+
+  claim every hop in stage.detour {
+    every cut: Failure {
+      step = ledger.step_for(hop, cut)
+      if stage.is_hit_by(legs.topology, cut) { steps.has(step) and ledger.guards(step, cut) }
+    }
+  }
+
+  claim every at, step in steps {
+    stage.detour.has(step.hop) and any cut: Failure {
+      ledger.guards(step, cut) and stage.is_hit_by(legs.topology, cut)
+    }
+  } by {
+    prove wanted.count_of(Contingency { hop: step.hop, cut: wanted[at].cut }) > 0
+  }
+
+  contingencies_are_complete(legs.topology.ducts, stage.hop.link(), stage.detour)
+  prove steps.size == wanted.size and are_steps_for(steps, wanted, ledger.layout())
+}
+
+pub proof fn duct_steps_are_open(legs: Legs, ledger: Ledger, id: LegId) {
+  require legs.is_wired_to(ledger)
+
+  spec steps = legs.duct_steps(id)
+  claim every step in steps { ledger.has_open(step) }
+  claim every hop: Hop {
+    every cut: Failure {
+      steps.count_of(ledger.step_for(hop, cut))
+        == if cut is :duct(_) { legs.stage(id).diverted(legs.topology, hop, cut) } else { 0 }
+    }
+  }
+
+  detour_is_open(legs, ledger, id)
+  standby_is_open(legs, ledger, id)
+  prove legs.standby_steps(id) == legs.detour_steps(id) + steps
+}
+
+proof fn steps_are_as_many(
+  steps: [Step],
+  wanted: [Contingency],
+  ledger: Ledger,
+  hop: Hop,
+  cut: Failure,
+) {
+  require steps.size == wanted.size, are_steps_for(steps, wanted, ledger.layout())
+  claim steps.count_of(ledger.step_for(hop, cut)) == wanted.count_of(Contingency { hop, cut })
+
+  if steps.size > 0 {
+    last = steps.size - 1
+    steps_are_as_many(steps[..last], wanted[..last], ledger, hop, cut)
+    prove (steps[last] == ledger.step_for(hop, cut)) == (wanted[last] == Contingency { hop, cut })
   }
 }
 
@@ -160,6 +248,7 @@ pub spec fn Legs.are_rightly_sure(self, ledger: Ledger) -> Bool {
 pub proof fn legs_stay_sure(before: Legs, old_ledger: Ledger, legs: Legs, ledger: Ledger) {
   require before.are_rightly_sure(old_ledger), ledger.overloads_no_more_than(old_ledger)
   require legs.keeps_used_of(before) or legs.differs_only_in_users(before)
+  require identical(legs.topology, before.topology)
   claim legs.are_rightly_sure(ledger)
 }
 
@@ -167,20 +256,28 @@ pub spec fn Legs.matches(self, topology: Topology, ledger: Ledger) -> Bool {
   identical(@topology, topology) and @is_wired_to(ledger)
 }
 
-// The ledger's open steps are just the legs', and each was opened for its leg's link.
+// The ledger's open steps are just the legs', and each leg's standby was opened for the failures
+// that would start its detour.
 pub spec fn Legs.is_wired_to(self, ledger: Ledger) -> Bool {
-  is_wired(@stages, @opened, ledger.layout())
+  is_wired(@stages, @opened, @topology.ducts, ledger.layout())
 }
 
-spec fn is_wired(stages: [Stage], opened: [List<Step>], layout: Layout) -> Bool {
+spec fn is_wired(stages: [Stage], opened: [List<Step>], ducts: Ducts, layout: Layout) -> Bool {
   opaque
-  has_cells(stages, opened, layout)
+  has_cells(stages, opened, ducts, layout)
     and every step: Step { layout.openings(step) == openings(opened, step) }
 }
 
-spec fn has_cells(stages: [Stage], opened: [List<Step>], layout: Layout) -> Bool {
+spec fn has_cells(stages: [Stage], opened: [List<Step>], ducts: Ducts, layout: Layout) -> Bool {
   stages.size == opened.size and every id, steps in opened {
-    every step in steps { layout.guards(step, :link(stages[id].hop.link())) }
+    are_steps_for(steps, stages[id].contingencies(ducts), layout)
+  }
+}
+
+// Whether the steps begin with one for each of these.
+spec fn are_steps_for(steps: [Step], wanted: [Contingency], layout: Layout) -> Bool {
+  wanted.size <= steps.size and every at, each in wanted {
+    steps[at].hop == each.hop and layout.guards(steps[at], each.cut)
   }
 }
 
@@ -198,7 +295,8 @@ spec fn openings(opened: [List<Step>], step: Step) -> Int {
 spec fn Leg.spells(self, stage: Stage, opened: [Step], steps: [Step]) -> Bool {
   @hop == stage.hop
     and @detour_size == stage.detour.size
-    and @detour_size + @blocker_count == opened.size
+    and @detour_size <= @standby_size
+    and @standby_size + @blocker_count == opened.size
     and @first_step + opened.size <= steps.size
     and (every at, step in opened { steps[@first_step + at] == step })
     and every at, hop in stage.detour { opened[at].hop == hop }

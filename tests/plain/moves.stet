@@ -41,8 +41,7 @@ fn Backbone.route_over(self, links: [Link], request: Request) -> List<Hop> {
     hop = @hop_from(router, link)
     if not @topology.is_up(link) { fail Refusal.link_down(link) }
 
-    // With a loop, one cut could bring two of the path's detours into use, which isn't budgeted
-    // for.
+    // With a loop, the route could take one link twice, which isn't budgeted for.
     router = @topology.target(hop)
     if visited.has(router) { fail Refusal.route_loops(router) }
     visited.add(router)
