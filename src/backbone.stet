@@ -139,7 +139,6 @@ pub fn Backbone.reserve(
   plan = found else fail Refusal.no_route
   @check_protection(plan, protection)
   proof {
-    down_hops_are_full(@paths, @topology, @ledger, [])
     new_route_fits(@legs.stages_of(plan), @topology, @ledger, bandwidth)
   }
 

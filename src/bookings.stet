@@ -161,11 +161,7 @@ fn Bookkeeper.survey(edit self, edit ledger: Ledger, legs: Legs, path: LabelPath
   }
 
   @need.start(proof_only(ledger), legs, path.active.plan())
-  prove path.tunnels()[..1] == [path.active]
   for at in 1..path.tunnel_count() {
-    invariant ledger.has_loads_of(old ledger)
-      and ledger.has_steps_of(old ledger)
-      and @need.is_open_in(ledger.layout())
     invariant every hop: Hop {
       every cut: Failure {
         @need.load(ledger.layout(), hop, cut)
@@ -261,7 +257,6 @@ inline fn Bookkeeper.change_extra_detour(
   spec layout = ledger.layout()
   @steps.clear()
   for at, step in legs.detour(booked) {
-    invariant layout.has_open(@steps.steps)
     invariant every each: Step {
       @steps.count_of(each) == Int(legs.detour(booked)[..at].has(each))
     }
@@ -287,9 +282,7 @@ inline fn Bookkeeper.change_extra_detour(
     if @steps.count(proof_only(layout), step) == 0 { ledger.change_standby(step, amount) }
   }
 
-  prove every hop: Hop { after.detour.count_of(hop) == Int(after.detour.has(hop)) } by {
-    detour_crosses_once(after, hop)
-  }
+  prove every hop: Hop { after.detour.count_of(hop) == Int(after.detour.has(hop)) }
 }
 
 spec fn has_same_traffic(a: [Stage], b: [Stage], topology: Topology) -> Bool {

@@ -89,7 +89,6 @@ pub fn Ducts.add(edit self, links: [Link]) -> Duct {
   members.dedup()
   prove are_rising(members) and every link: Link { members.has(link) == links.has(link) }
   for at, link in members {
-    invariant @ducts.size == old @ducts.size
     invariant every each in members[..at] { Int(each) < @ducts.size }
     invariant every number, ducts in @ducts {
       is_done = any each in members[..at] { Int(each) == number }
@@ -143,15 +142,7 @@ pub fn Ducts.links_cut_by_any(self, cuts: [Failure]) -> List<Link> {
   }
 
   var links = List<Link>()
-  for at, cut in cuts {
-    invariant every done in cuts[..at] {
-      every link: Link {
-        if @covers(done, link) { links.has(link) }
-      }
-    }
-
-    links.extend(@links_cut_by(cut))
-  }
+  for cut in cuts { links.extend(@links_cut_by(cut)) }
 
   links
 }
@@ -186,11 +177,7 @@ pub fn Ducts.list_contingencies(self, link: Link, detour: [Hop]) -> List<Conting
 
   var all = List<Contingency>()
   cuts = @failures_of(link)
-  for at, cut in cuts {
-    invariant all == under_each(cuts[..at], detour)
-
-    all.extend(detour.map(hop => Contingency { hop, cut }))
-  }
+  for cut in cuts { all.extend(detour.map(hop => Contingency { hop, cut })) }
 
   all
 }
@@ -222,17 +209,6 @@ pub proof fn contingencies_are_complete(ducts: Ducts, link: Link, detour: [Hop])
   } by {
     each_has_all(ducts.failures(link), detour, hop, cut)
   }
-
-  first_comes_first(ducts.failures(link), detour)
-}
-
-proof fn first_comes_first(cuts: [Failure], hops: [Hop]) {
-  require cuts.size > 0
-  claim every at, hop in hops {
-    under_each(cuts, hops)[at] == Contingency { hop, cut: cuts[0] }
-  }
-
-  if cuts.size > 1 { first_comes_first(cuts[..cuts.size - 1], hops) }
 }
 
 proof fn each_has_all(cuts: [Failure], hops: [Hop], hop: Hop, cut: Failure) {

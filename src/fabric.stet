@@ -229,11 +229,7 @@ pub fn Fabric.install(
   claim @has_installed(tunnel, topology)
   claim @differs_only_in_actions(old self) and @changes_only([tunnel], owner, old self)
 
-  for at in 0..tunnel.leg_count() + 1 {
-    invariant @differs_only_in_actions(old self) and @changes_only([tunnel], owner, old self)
-
-    @write_action(topology, legs, tunnel, at, owner)
-  }
+  for at in 0..tunnel.leg_count() + 1 { @write_action(topology, legs, tunnel, at, owner) }
 }
 
 // Starts to fetch all of a tunnel's entries. Following its labels would wait for each in turn.
@@ -266,7 +262,6 @@ pub fn Fabric.follow_link_state(
   claim @differs_only_in_actions(old self) and @changes_only([tunnel], owner, old self)
 
   for at, id in tunnel.plan() {
-    invariant @differs_only_in_actions(old self) and @changes_only([tunnel], owner, old self)
     invariant every k in 0..=tunnel.route.size {
       if k < at and links.has(tunnel.route[k].hop.link()) {
         @is_right_at(tunnel, topology, k)
@@ -376,8 +371,6 @@ pub fn Fabric.remove_all(
   claim @matches(topology, legs) and @changes_only(tunnels, owner, old self)
 
   for n, tunnel in tunnels {
-    invariant every each in tunnels[n..] { each.is_seated(legs, owner) and @holds(each, owner) }
-
     later = tunnels[n + 1..]
     @remove(
       topology,
@@ -486,10 +479,6 @@ fn Fabric.join_bypass(edit self, topology: Topology, detour: [Hop], leg: ProofOn
   }
 
   for at, hop in detour[1..] {
-    invariant every spot: Spot {
-      if @owners.has(spot) { is_taken(@tables, spot) }
-    }
-
     invariant every spot: Spot {
       if (old @owners).has(spot) { action_on(@tables, spot) == action_on(old @tables, spot) }
     }

@@ -150,15 +150,7 @@ pub fn Ledger.follow_link_states(edit self, links: [Link], is_up: Bool) {
 
   claim @has_standby_of(old self) and @has_steps_of(old self)
 
-  for at, link in links {
-    invariant @has_standby_of(old self) and @has_steps_of(old self)
-    invariant every hop: Hop {
-      @traffic(hop)
-        == (old self).traffic(hop) + if links[..at].has(hop.link()) { change } else { 0 }
-    }
-
-    @follow_link_state(link, is_up)
-  }
+  for link in links { @follow_link_state(link, is_up) }
 }
 
 pub fn Ledger.working(self, topology: Topology, hop: Hop) -> Int {

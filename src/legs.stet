@@ -209,13 +209,7 @@ pub fn Legs.over_links(self, links: [Link]) -> List<LegId> {
   }
 
   var ids = List<LegId>()
-  for at, link in links {
-    invariant every id: LegId {
-      if @has(id) and links[..at].has(@stage(id).hop.link()) { ids.has(id) }
-    }
-
-    ids.extend(@over_link(link))
-  }
+  for link in links { ids.extend(@over_link(link)) }
 
   ids
 }
@@ -299,7 +293,6 @@ fn Legs.set_steps(
   open_steps(edit @steps, edit ledger, standby + blockers)
   spec opened = @steps[first_step..]
   proof contingencies_are_complete(topology.ducts, stage.hop.link(), detour)
-  prove every at, hop in detour { opened[at].hop == hop }
   prove are_steps_for(opened, standby, ledger.layout())
   prove has_cells(@stages, @opened, @topology.ducts, ledger.layout()) by {
     steps_are_counted(@opened)
@@ -584,8 +577,6 @@ pub fn Legs.follow_link_state(edit self, topology: Topology, ledger: Ledger, lin
   prove every number, stage in @stages {
     (any id in ids { id == number })
       or stage.has_whole_detour(topology) == stage.has_whole_detour(@topology)
-  } by {
-    prove stage.detour.size == 0 or (@has(u32(number)) and @stage(u32(number)) == stage)
   }
 
   for at, id in ids {

@@ -85,14 +85,7 @@ inline fn Need.add_standby(edit self, layout: ProofOnly<Layout>, steps: [Step]) 
     @load_at(step) == (old self).load_at(step) + steps.count_of(step)
   }
 
-  for at, step in steps {
-    invariant @is_open_in(layout)
-    invariant every each: Step {
-      @load_at(each) == (old self).load_at(each) + steps[..at].count_of(each)
-    }
-
-    @peaks.set(layout, step, @peak(layout, step) + 1)
-  }
+  for step in steps { @peaks.set(layout, step, @peak(layout, step) + 1) }
 }
 
 // Books this much for all of it, or cancels that if the amount is negative.
@@ -176,7 +169,6 @@ inline fn Need.cancel_standby_below(self, edit ledger: Ledger, working: Tally, a
   }
 
   for at, step in @peaks.steps {
-    invariant ledger.has_steps_of(old ledger)
     invariant every hop: Hop {
       every cut: Failure {
         each = layout.step_for(hop, cut)

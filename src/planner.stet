@@ -353,7 +353,6 @@ fn book_kept(
   claim has_booked_ducts(ledger, old ledger, base, legs.topology, bandwidth)
 
   for at, each in kept {
-    invariant ledger.has_steps_of(old ledger)
     invariant has_booked_ducts(ledger, old ledger, base[..at], legs.topology, bandwidth)
 
     if each is some(id) { change_duct_standby(edit ledger, legs, id, bandwidth) }
@@ -364,8 +363,6 @@ fn book_kept(
       diverted_by(base, legs.topology, hop, cut)
         == diverted_by(base[..kept.size], legs.topology, hop, cut)
     }
-  } by {
-    nothing_is_diverted(base[kept.size..], legs.topology, hop, cut)
   }
 }
 
@@ -376,7 +373,6 @@ fn cancel_chosen(edit ledger: Ledger, legs: Legs, plan: [LegId], bandwidth: Band
   claim has_booked_ducts(old ledger, ledger, route, legs.topology, bandwidth)
 
   for at, id in plan {
-    invariant ledger.has_steps_of(old ledger)
     invariant has_booked_ducts(old ledger, ledger, route[..at], legs.topology, bandwidth)
 
     change_duct_standby(edit ledger, legs, id, -bandwidth)

@@ -62,7 +62,6 @@ fn Backbone.restore_detours(edit self, id: PathId) {
     and @paths.in_slot(id.slot()) is some(path)
     and is_as_guarded(path.newest().route, was.newest().route, @topology)
 
-  proof path_is_sound(self, id)
   link = @legs.unguarded_link(@paths.at(id).newest_plan()) else return
   if @is_past_guarding(@paths.at(id)) {
     @report(id, :left_unguarded(link))

@@ -24,7 +24,6 @@ pub fn Backbone.status(self, id: PathId) -> Status fails Refusal {
     (result is :protected)
       == (path.emptying_detours == 0 and every cut: Failure { @would_survive(path, cut) })
   } by {
-    path_is_sound(self, id)
     if @paths.in_slot(id.slot()) is some(path) { safe_means_surviving(self, path) }
   }
 

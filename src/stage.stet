@@ -151,7 +151,6 @@ pub proof fn one_detour_at_most(route: [Stage], topology: Topology, hop: Hop, cu
 
   if route.last() is some(last) {
     one_detour_at_most(route[..route.size - 1], topology, hop, cut)
-    detour_crosses_once(last, hop)
   }
 }
 

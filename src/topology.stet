@@ -275,7 +275,6 @@ internal fn Topology.set_cut(edit self, cut: Failure, is_cut: Bool) {
 
   links = @links_changed_by(cut)
   for at, link in links {
-    invariant @cables.size == old @cables.size
     invariant every each in links[..at] { Int(each) < @cables.size }
     invariant every number, cable in @cables {
       is_done = any each in links[..at] { Int(each) == number }

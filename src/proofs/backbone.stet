@@ -139,10 +139,6 @@ proof fn new_route_fits(route: [Stage], topology: Topology, ledger: Ledger, band
   } by {
     load_of_whole_route(route, topology, hop, cut)
   }
-
-  prove is_whole(route, topology) by {
-    prove every stage in route { ledger.fits(stage.hop, :link(Link(0)), bandwidth) }
-  }
 }
 
 proof fn own_hops_can_be_crossed(path: LabelPath, topology: Topology, ledger: Ledger) {
@@ -206,9 +202,6 @@ proof fn found_route_can_be_taken(
   claim could_take(path, route, topology, ledger)
 
   own_hops_can_be_crossed(path, topology, ledger)
-  prove every stage in route {
-    others.fits(stage.hop, :link(Link(0)), path.request.bandwidth) or not stage.is_cut(topology)
-  }
 
   guarded_route_can_be_taken(path, route, [], topology, ledger, others)
 }

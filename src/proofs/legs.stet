@@ -116,7 +116,6 @@ pub proof fn duct_steps_are_open(legs: Legs, ledger: Ledger, id: LegId) {
 
   detour_is_open(legs, ledger, id)
   standby_is_open(legs, ledger, id)
-  prove legs.standby_steps(id) == legs.detour_steps(id) + steps
 }
 
 proof fn steps_are_as_many(
@@ -132,7 +131,6 @@ proof fn steps_are_as_many(
   if steps.size > 0 {
     last = steps.size - 1
     steps_are_as_many(steps[..last], wanted[..last], ledger, hop, cut)
-    prove (steps[last] == ledger.step_for(hop, cut)) == (wanted[last] == Contingency { hop, cut })
   }
 }
 

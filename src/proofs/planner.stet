@@ -69,8 +69,6 @@ proof fn none_is_kept(
     every cut: Failure {
       diverted_by(kept_stages(legs, hops, []), topology, hop, cut) == 0
     }
-  } by {
-    nothing_is_diverted(kept_stages(legs, hops, []), topology, hop, cut)
   }
 }
 
