@@ -1,9 +1,9 @@
 // Times an operator's study of a busy backbone: an irregular mesh is filled with paths, and then
-// carries packets while paths are moved and replaced, and links are cut and repaired.
+// carries packets while paths are moved and replaced, and links or ducts are cut and repaired.
 //
 // What it finds goes to standard output, so that two builds can be compared. Times go to the log.
 
-import labelpaths { Backbone, Bandwidth, Event, Link, PathId, Router, Topology }
+import labelpaths { Backbone, Bandwidth, Duct, Event, Link, PathId, Router, Topology }
 import random { Rng }
 
 const router_count = 500
@@ -26,7 +26,7 @@ fn Place.distance(self, other: Place) -> Int {
 
 // Each router is joined to the two nearest of those before it, so the first ones form a core of
 // long links. The remaining links join routers that are fairly near each other.
-fn build_mesh(edit rng: Rng) -> Topology {
+fn build_mesh(edit rng: Rng, duct_count: Int) -> Topology {
   places = List.filled_by(router_count, _ => Place { x: rng.below(30_000), y: rng.below(20_000) })
   var ends = List<(Int, Int)>()
   for a in 1..router_count {
@@ -45,7 +45,22 @@ fn build_mesh(edit rng: Rng) -> Topology {
     topology.add_link(routers[a], routers[b], capacities[rng.below(capacities.size)], delay)
   }
 
+  for _ in 0..duct_count { topology.add_duct(neighbouring_links(ends, edit rng)) }
   topology
+}
+
+// Two to six links, each of which touches one of those before it.
+fn neighbouring_links(ends: [(Int, Int)], edit rng: Rng) -> List<Link> {
+  var chosen = [rng.below(ends.size)].list()
+  size = 2 + rng.below(5)
+  while chosen.size < size {
+    (a, b) = ends[chosen[rng.below(chosen.size)]]
+    touching =
+      List.filled_by(ends.size, n => n).filter(n => [a, b].has(ends[n].0) or [a, b].has(ends[n].1))
+    chosen.push_unique(touching[rng.below(touching.size)])
+  }
+
+  chosen.map(n => Link(u32(n)))
 }
 
 fn nearest_first(places: [Place], from: Place) -> List<Int> {
@@ -113,27 +128,31 @@ fn Study.replace_one(edit self) {
 }
 
 fn Study.carry_packets(edit self) {
-  var link = Link(0)
+  duct_count = @net.topology.duct_count()
+  var cut: u32 = 0
   for step in 0..step_count {
     @send_packets()
     if step % 2 == 0 { @reroute_one() } else { @replace_one() }
 
     if step % steps_per_cut == 50 {
-      link = Link(u32(@rng.below(link_count)))
-      @net.cut(link)
+      cut = u32(@rng.below(if duct_count > 0 { duct_count } else { link_count }))
+      if duct_count > 0 { @net.cut_duct(Duct(cut)) } else { @net.cut(Link(cut)) }
       @findings.seen_protected += @paths.count(path => @net.status(path) is :protected)
     }
 
-    if step % steps_per_cut == 150 { @net.repair(link) }
+    if step % steps_per_cut == 150 {
+      if duct_count > 0 { @net.repair_duct(Duct(cut)) } else { @net.repair(Link(cut)) }
+    }
+
     @findings.read(@net.advance(1ms))
   }
 
   @findings.read(@net.settle())
 }
 
-fn run_study(seed: Int) {
+fn run_study(seed: Int, duct_count: Int) {
   var rng = random.new(seed)
-  var study = Study { net: Backbone.new(build_mesh(edit rng)), rng }
+  var study = Study { net: Backbone.new(build_mesh(edit rng, duct_count)), rng }
 
   start = Clock.monotonic()
   for _ in 0..request_count {
@@ -148,7 +167,9 @@ fn run_study(seed: Int) {
   Console.print("{study.paths.size} paths, {study.findings}")
 }
 
-// The argument is how many studies to run, each on a mesh of its own.
+// The arguments are how many studies to run, each on a mesh of its own, and how many ducts each
+// has. If there are any, the cuts are of ducts.
 fn main() {
-  for seed in 0..(Env.args().first()?.to_int() else 5) { run_study(seed) }
+  args = Env.args()
+  for seed in 0..(args.get(0)?.to_int() else 5) { run_study(seed, args.get(1)?.to_int() else 0) }
 }
