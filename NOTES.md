@@ -27,8 +27,8 @@ A failure is the cut of one link, or of one duct.
 - A detour that is one parallel link pushes no second label. On a longer one, the last router but one pops it.
 - All the links that one call takes down or brings back change at the same instant, and their routers notice at once. A source hears of each link that changed, after the delay from its nearer end over the links that are up after the whole change, and never if it's cut off from both. News that arrives together is heard in order of link number. But whenever a source acts, it knows the state of every link.
 - A source that hears of a cut on its route moves to any route with room, even an unprotected one for a path that required protection. If there's none, it reports `:no_new_route` and stays, on its detour if it has one.
-- A source whose detour is cut or missing looks for another on the same route, and reports `:left_unguarded` if it finds none. It keeps a detour that other paths' detours are crowding, unless it finds one with room.
-- A source tries either again when it hears of a repair, or of another cut that affects it. It doesn't when other paths free capacity, so call `reroute` then. While a path's route is cut and it isn't moving to a whole one, `reroute` and `move_to` accept an unprotected route too.
+- A source whose detour is cut or missing looks for another on the same route, and reports `:left_unguarded` if it finds none with room beside those that it has. It keeps a detour that other paths' detours are crowding, unless it finds one with room.
+- A source tries either again each time that it hears of a link coming back, or of another cut that affects it. It doesn't when other paths free capacity, so call `reroute` then. While a path's route is cut and it isn't moving to a whole one, `reroute` and `move_to` accept an unprotected route too.
 - A moving path may keep a link of its own route that others' detours have overfilled, and isn't protected while that lasts. `reroute` does so only if `reserve` would find no protected route.
 - A path that has moved doesn't move back after a repair.
 - A move takes one round trip of the new route. A later move replaces an unfinished one, and a cut on the new route abandons it, when the source hears or the reply reaches its next router, unless the link is back by then. A move goes ahead even if the new route has lost a detour meanwhile.
