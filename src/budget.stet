@@ -40,7 +40,7 @@ pub spec fn Budget.is_exact(self, standby: [Int], cells: [Cell]) -> Bool {
   }
 }
 
-// How much more working traffic would fit, whichever link is cut.
+// How much more working traffic would fit, after any one failure.
 pub fn Budget.headroom(self) -> Int { @room - @spare }
 
 // Traffic is within the headroom exactly when it would fit under every single cut.
