@@ -1,6 +1,6 @@
 // The simulated backbone, which ties the planner, the ledger and the label tables together.
 
-part cuts, moves, promises, recovery, reports, running, sending, proofs/backbone
+part cuts, moves, promises, recovery, reports, resizing, running, sending, proofs/backbone
 
 import bitset { BitSet }
 import ./bookings { Bookkeeper }

@@ -13,7 +13,7 @@ import ./legs { LegId, Legs, detour_is_open, standby_is_open }
 import ./need { Need }
 import ./stage { Stage, detour_crosses_once, is_simple_route, load_of }
 import ./tally { StepTally }
-import ./topology { Hop, Topology }
+import ./topology { Bandwidth, Hop, Link, Topology }
 
 // This is only scratch space.
 pub type Bookkeeper {
@@ -146,6 +146,21 @@ pub fn Bookkeeper.change_extra(
   @survey(edit ledger, legs, path)
   @next.start(proof_only(ledger), legs, extra)
   @need.include(edit ledger, @next, amount)
+}
+
+// The links that lack the room for a path that is booked to have this much more. It books nothing.
+pub fn Bookkeeper.links_without_room(
+  edit self,
+  edit ledger: Ledger,
+  topology: Topology,
+  legs: Legs,
+  path: LabelPath,
+  rise: Bandwidth,
+) -> Set<Link> {
+  proved require legs.matches(topology, ledger) and path.is_spelled_by(legs)
+
+  @survey(edit ledger, legs, path)
+  @need.links_without_room(ledger, topology, rise)
 }
 
 // Works out what a path needs, and books nothing.

@@ -207,6 +207,19 @@ pub inline fn LabelPath.ticket_for(self, at: Size, id: LegId) -> u32? {
   ticket
 }
 
+// The first of these links from the source on its active route, or else on its others in turn. If
+// none is on a route, it's the one with the lowest number.
+pub fn LabelPath.first_among(self, legs: Legs, links: Set<Link>) -> Link? {
+  if links.is_empty() { return none }
+
+  for at in 0..@tunnel_count() {
+    route = legs.route(@tunnel(at).plan())
+    if route.first_where(hop => links.has(hop.link())) is some(hop) { return hop.link() }
+  }
+
+  links.keys().min()
+}
+
 // The longest that a packet can take in any of its tunnels.
 pub fn LabelPath.longest_transit(self, legs: Legs) -> Duration {
   var longest = 0s

@@ -223,6 +223,21 @@ pub fn Ledger.has_room_at(self, step: Step, amount: Int) -> Bool {
   @budgets[Int(step.hop)].has_room_beside(@standby[step.cell], amount)
 }
 
+// How much more working traffic would fit after any one failure. A link that is down keeps its
+// bookings for its repair, so it has the room that those leave.
+pub fn Ledger.room_to_grow(self, topology: Topology, hop: Hop) -> Int {
+  without_blockage(@headroom[Int(hop)], topology, hop)
+}
+
+// The same after just the failure that a step is for.
+pub fn Ledger.room_to_grow_at(self, topology: Topology, step: Step) -> Int {
+  without_blockage(@budgets[Int(step.hop)].room - @standby[step.cell], topology, step.hop)
+}
+
+fn without_blockage(room: Int, topology: Topology, hop: Hop) -> Int {
+  if topology.is_up(hop.link()) { room } else { room + blockage }
+}
+
 pub inline fn Ledger.change_working(edit self, hop: Hop, change: Int) {
   claim every each: Hop {
     @traffic(each) == (old self).traffic(each) + if each == hop { change } else { 0 }

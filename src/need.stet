@@ -9,7 +9,7 @@ import ./ledger { Layout, Ledger, Step }
 import ./legs { LegId, Legs, standby_is_open }
 import ./stage { load_of, load_splits }
 import ./tally { StepTally, Tally }
-import ./topology { Hop, Topology }
+import ./topology { Bandwidth, Hop, Link, Topology }
 
 // These count in units of the path's bandwidth.
 pub type Need {
@@ -114,6 +114,29 @@ pub fn Need.book(self, edit ledger: Ledger, amount: Int) {
   }
 
   ledger.change_all_working(@working.hops, amount)
+}
+
+// The links that some failure would overfill, if this much more were booked for all of it. One duct
+// can start any number of detours over a hop, so the products may not fit in an Int.
+pub fn Need.links_without_room(
+  self,
+  ledger: Ledger,
+  topology: Topology,
+  rise: Bandwidth,
+) -> Set<Link> {
+  var full = Set<Link>()
+  for hop in @working.hops {
+    if i128(rise) * @working.count(hop) > ledger.room_to_grow(topology, hop) {
+      full.add(hop.link())
+    }
+  }
+
+  for step in @peaks.steps {
+    times = @peak(proof_only(ledger.layout()), step)
+    if i128(rise) * times > ledger.room_to_grow_at(topology, step) { full.add(step.hop.link()) }
+  }
+
+  full
 }
 
 // Grows to cover another need, and books this much for what that adds.

@@ -37,6 +37,11 @@ pub fn Backbone.status(self, id: PathId) -> Status fails Refusal {
   if @paths.is_sure_of(id) { :protected } else { @paths.at(id).status(@legs, @ledger) }
 }
 
+// The amount that a path was reserved with, or was last set to.
+pub fn Backbone.bandwidth(self, id: PathId) -> Bandwidth fails Refusal {
+  @path(id).request.bandwidth
+}
+
 // The route that new packets are sent on, with its detours.
 pub fn Backbone.route(self, id: PathId) -> List<Leg> fails Refusal {
   claim fails == not @has(id)

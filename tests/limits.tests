@@ -15,6 +15,14 @@ test "the largest bandwidth and the longest delay work together" {
   expect net.settle().first_where(event => event.kind is :delivered(_, _))?.at == 4h
 }
 
+test "a path grows from nothing to the largest bandwidth, even on its detour" {
+  var net = Backbone.new(shapes.ring(3, 1 << 48))
+  path = net.reserve(Router(0), Router(1), 0)
+  if each(false, true) { net.cut(Link(0)) }
+  net.set_bandwidth(path, 1 << 48)
+  expect net.bandwidth(path) == 1 << 48 and net.usage(Router(0), Link(0)).working == 1 << 48
+}
+
 // Packets go by express if their trip takes under 4,095 pages of 1,024 µs, and a gate has room for
 // a trip of under 4,096.
 test "packets arrive on time when their trip is near the express limit" {
