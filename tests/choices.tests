@@ -240,6 +240,44 @@ test "once moves are over, a path is protected exactly if it would survive every
   }
 }
 
+// The links that some failure would overfill, and more so than now, if a path had this bandwidth.
+fn links_lacking_room(world: World, id: PathId, bandwidth: Int) -> List<Link> {
+  var changed = copy world, links = List<Link>()
+  changed.orders[id] = Order { ..world.order(id), bandwidth }
+  for failure in world.failures {
+    before = world.loads(failure.links)
+    for way, load in changed.loads(failure.links) {
+      if before.get(way) is some(was) and load > max(was, world.net.topology.capacity(way.link)) {
+        links.push(way.link)
+      }
+    }
+  }
+
+  links
+}
+
+test "a change of bandwidth is refused exactly if a link lacks the room, and names the first" (
+  seed: u32,
+) {
+  var world = World.full(seed)
+  for step in 0..60 {
+    world.step()
+    if step % 3 != seed % 3 { continue }
+
+    var calm = world.settled()
+    id = calm.rng.choice(calm.paths()) else continue
+    bandwidth = calm.rng.below(9)
+    lacking = links_lacking_room(calm, id, bandwidth)
+    on_route = calm.ways_of(id).map(way => way.link).filter(link => lacking.has(link))
+
+    if (on_route.first() else lacking.min()) is some(link) {
+      expect calm.net.set_bandwidth(id, bandwidth) fails :link_full(named) and named == link
+    } else {
+      calm.net.set_bandwidth(id, bandwidth)
+    }
+  }
+}
+
 // Has the sources hear of repairs until none of them moves, and returns what they then report. So
 // nothing has been booked or freed since they looked.
 fn last_attempts(edit world: World) -> List<Event> {

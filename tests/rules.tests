@@ -1,6 +1,6 @@
 // The rules in NOTES.md, tried on random histories.
 
-import labelpaths { Backbone, Event, Link, PathId, Router, Usage }
+import labelpaths { Backbone, Event, Leg, Link, PathId, Router, Usage, Visit }
 import ./world { Failure, Order, Way, World }
 
 const steps = 60
@@ -236,6 +236,41 @@ test "a refused request changes nothing" (seed: u32) {
 
     var before = copy world, after = copy world
     if after.request() { continue }
+
+    expect holdings(after) == holdings(before)
+    expect after.net.settle() == before.net.settle()
+  }
+}
+
+fn courses(world: World) -> List<(List<Leg>, List<Visit>)> {
+  world.paths().map(id => (world.net.route(id), world.net.traceroute(id)))
+}
+
+test "a change of bandwidth moves nothing, takes no protection away, and can be taken back" (
+  seed: u32,
+) {
+  var world = World.full(seed)
+  for _ in 0..steps {
+    world.step()
+    id = world.rng.choice(world.paths()) else continue
+    (was, bandwidth) = (world.order(id).bandwidth, world.rng.below(7))
+
+    var before = copy world, after = copy world
+    after.set_bandwidth(id, bandwidth) catch _ { expect bandwidth > was }
+    for each in world.paths() {
+      expect after.net.bandwidth(each) == after.order(each).bandwidth
+      expect after.net.status(each) == world.net.status(each)
+        or (bandwidth < was and after.net.status(each) == :protected)
+    }
+
+    expect courses(after) == courses(before)
+    expect holdings(after).1 == holdings(before).1
+
+    // Only an overfilled link can keep a path from having its old amount back.
+    after.set_bandwidth(id, was) catch _ {
+      expect not overfilled(before).is_empty()
+      continue
+    }
 
     expect holdings(after) == holdings(before)
     expect after.net.settle() == before.net.settle()

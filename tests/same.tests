@@ -101,6 +101,12 @@ fn Twins.release(edit self) {
   if @rng.chance(0.7) { @paths.retain(id => id != u64(a)) }
 }
 
+fn Twins.set_bandwidth(edit self) {
+  ((a, b), bandwidth) = (@any_path(), @rng.below(10))
+  expect outcome(() => @fast.set_bandwidth(a, bandwidth))
+    == outcome(() => @slow.set_bandwidth(b, bandwidth))
+}
+
 fn Twins.reroute(edit self) {
   (a, b) = @any_path()
   expect outcome(() => @fast.reroute(a)) == outcome(() => @slow.reroute(b))
@@ -185,6 +191,7 @@ fn Twins.compare_statuses(self) {
 fn Twins.compare_reports(self) {
   for id in @paths {
     (a, b) = (PathId(id), plain_path.PathId(id))
+    expect answer(() => "{@fast.bandwidth(a)}") == answer(() => "{@slow.bandwidth(b)}")
     expect answer(() => "{@fast.route(a)}") == answer(() => "{@slow.route(b)}")
     expect answer(() => "{@fast.traceroute(a)}") == answer(() => "{@slow.traceroute(b)}")
   }
@@ -211,6 +218,7 @@ fn Twins.play(edit self, steps: Int, most_packets: Int) {
       else => @cut_or_repair()
     }
 
+    if @rng.chance(0.3) { @set_bandwidth() }
     @compare_statuses()
     @send(@rng.below(most_packets))
     if @rng.chance(0.7) { @advance(@delays.draw(edit @rng) * @rng.below(4) / 2) }

@@ -122,7 +122,7 @@ pub fn World.request(edit self) -> Bool {
 
 fn World.make_request(edit self) {
   paths = @paths()
-  match @rng.below(12) {
+  match @rng.below(15) {
     0..=3 => @reserve()
     4 => if @rng.choice(paths) is some(id) { @net.release(id) }
     5 => if @rng.choice(paths) is some(id) { @net.reroute(id) }
@@ -130,6 +130,7 @@ fn World.make_request(edit self) {
       route = @wander(@order(id))
       @net.move_to(id, route)
     }
+    9..=11 => if @rng.choice(paths) is some(id) { @set_bandwidth(id, @rng.below(7)) }
     else => @cut_or_repair()
   }
 }
@@ -168,6 +169,11 @@ fn World.reserve(edit self) {
   protection: Protection = if @rng.chance(0.8) { :required } else { :best_effort }
   id = @net.reserve(order.source, order.destination, order.bandwidth, protection)
   @orders[id] = order
+}
+
+pub fn World.set_bandwidth(edit self, id: PathId, bandwidth: Int) {
+  @net.set_bandwidth(id, bandwidth)
+  @orders[id] = Order { ..@order(id), bandwidth }
 }
 
 // A random route without loops, which may stop short of the destination.

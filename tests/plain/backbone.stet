@@ -1,7 +1,7 @@
 // The backbone as it was before it was tuned. tests/same.tests checks the package against it, so it
 // shares no code with src/. To change a rule, change it here too.
 
-part cuts, moves, recovery, reports, running
+part cuts, moves, recovery, reports, resizing, running
 
 import idmap { IdMap }
 import ./event { Event, EventKind }

@@ -2,7 +2,7 @@
 
 import ./budget { Budget }
 import ./plan { Plan }
-import ./topology { Bandwidth, Failure, Hop, Topology }
+import ./topology { Bandwidth, Failure, Hop, Link, Topology }
 
 // Where one path needs its bandwidth. Each item stands for that bandwidth once.
 pub type Demand {
@@ -83,6 +83,13 @@ pub fn Ledger.cancel(edit self, demand: Demand, bandwidth: Bandwidth) {
 fn Ledger.change(edit self, demand: Demand, amount: Int) {
   for hop in demand.working { @budgets[Int(hop)].change_working(amount) }
   for need in demand.standby { @budgets[Int(need.hop)].change_standby(need.guarded, amount) }
+}
+
+// The links where a demand that is booked is among more than would fit, after some failure.
+pub fn Ledger.overfilled_by(self, demand: Demand) -> List<Link> {
+  working = demand.working.filter(hop => not @budget(hop).has_room(0))
+  standby = demand.standby.filter(need => not @budget(need.hop).has_room_if_cut(need.guarded, 0))
+  (working + standby.map(need => need.hop)).map(hop => hop.link())
 }
 
 // Whether a plan that is already booked would have its full bandwidth after any one more cut. That

@@ -19,6 +19,10 @@ pub fn Backbone.status(self, id: PathId) -> Status fails Refusal {
   @path(id).status(@topology, @ledger)
 }
 
+pub fn Backbone.bandwidth(self, id: PathId) -> Bandwidth fails Refusal {
+  @path(id).request.bandwidth
+}
+
 // The route that new packets are sent on, with its detours.
 pub fn Backbone.route(self, id: PathId) -> List<Leg> fails Refusal {
   @path(id).active.plan.legs.map(leg => Leg {
