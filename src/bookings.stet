@@ -158,6 +158,10 @@ pub fn Bookkeeper.links_without_room(
   rise: Bandwidth,
 ) -> Set<Link> {
   proved require legs.matches(topology, ledger) and path.is_spelled_by(legs)
+  claim ledger.has_loads_of(old ledger) and ledger.has_steps_of(old ledger)
+  claim every link: Link {
+    result.has(link) == path.outgrows(link, rise, topology, old ledger)
+  }
 
   @survey(edit ledger, legs, path)
   @need.links_without_room(ledger, topology, rise)

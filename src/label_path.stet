@@ -210,9 +210,24 @@ pub inline fn LabelPath.ticket_for(self, at: Size, id: LegId) -> u32? {
 // The first of these links from the source on its active route, or else on its others in turn. If
 // none is on a route, it's the one with the lowest number.
 pub fn LabelPath.first_among(self, legs: Legs, links: Set<Link>) -> Link? {
+  proved require @is_spelled_by(legs)
+  claim if result is some(link) {
+    links.has(link)
+  } else {
+    every link: Link { not links.has(link) }
+  }
+
+  claim every at, stage in @active.route {
+    if links.has(stage.hop.link()) {
+      any earlier in @active.route[..at + 1] { result == earlier.hop.link() }
+    }
+  }
+
   if links.is_empty() { return none }
 
   for at in 0..@tunnel_count() {
+    invariant at == 0 or every stage in @active.route { not links.has(stage.hop.link()) }
+
     route = legs.route(@tunnel(at).plan())
     if route.first_where(hop => links.has(hop.link())) is some(hop) { return hop.link() }
   }

@@ -226,11 +226,18 @@ pub fn Ledger.has_room_at(self, step: Step, amount: Int) -> Bool {
 // How much more working traffic would fit after any one failure. A link that is down keeps its
 // bookings for its repair, so it has the room that those leave.
 pub fn Ledger.room_to_grow(self, topology: Topology, hop: Hop) -> Int {
+  claim every cut: Failure { result <= @slack(topology, hop, cut) }
+  claim any cut: Failure { result == @slack(topology, hop, cut) }
+
   without_blockage(@headroom[Int(hop)], topology, hop)
 }
 
 // The same after just the failure that a step is for.
 pub fn Ledger.room_to_grow_at(self, topology: Topology, step: Step) -> Int {
+  claim every cut: Failure {
+    if @guards(step, cut) { result == @slack(topology, step.hop, cut) }
+  }
+
   without_blockage(@budgets[Int(step.hop)].room - @standby[step.cell], topology, step.hop)
 }
 

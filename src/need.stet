@@ -124,19 +124,70 @@ pub fn Need.links_without_room(
   topology: Topology,
   rise: Bandwidth,
 ) -> Set<Link> {
+  proved require @is_open_in(ledger.layout())
+  claim every hop: Hop {
+    every cut: Failure {
+      if @outgrows(ledger, topology, rise, hop, cut) { result.has(hop.link()) }
+    }
+  }
+
+  claim every link in result { @outgrows_link(ledger, topology, rise, link) }
+
   var full = Set<Link>()
-  for hop in @working.hops {
+  for at, hop in @working.hops {
+    invariant every link in full { @outgrows_link(ledger, topology, rise, link) }
+    invariant every each in @working.hops[..at] {
+      full.has(each.link()) or every cut: Failure {
+        rise * @working.hops.count_of(each) <= ledger.slack(topology, each, cut)
+      }
+    }
+
     if i128(rise) * @working.count(hop) > ledger.room_to_grow(topology, hop) {
       full.add(hop.link())
     }
   }
 
-  for step in @peaks.steps {
+  spec first = full
+  for at, step in @peaks.steps {
+    invariant every link in full { @outgrows_link(ledger, topology, rise, link) }
+    invariant every link in first { full.has(link) }
+    invariant every each in @peaks.steps[..at] {
+      full.has(each.hop.link()) or every cut: Failure {
+        if ledger.guards(each, cut) {
+          rise * @load_at(each) <= ledger.slack(topology, each.hop, cut)
+        }
+      }
+    }
+
     times = @peak(proof_only(ledger.layout()), step)
     if i128(rise) * times > ledger.room_to_grow_at(topology, step) { full.add(step.hop.link()) }
   }
 
   full
+}
+
+spec fn Need.outgrows(
+  self,
+  ledger: Ledger,
+  topology: Topology,
+  rise: Int,
+  hop: Hop,
+  cut: Failure,
+) -> Bool {
+  times = @load(ledger.layout(), hop, cut)
+  times > 0 and rise * times > ledger.slack(topology, hop, cut)
+}
+
+spec fn Need.outgrows_link(
+  self,
+  ledger: Ledger,
+  topology: Topology,
+  rise: Int,
+  link: Link,
+) -> Bool {
+  any hop: Hop {
+    hop.link() == link and any cut: Failure { @outgrows(ledger, topology, rise, hop, cut) }
+  }
 }
 
 // Grows to cover another need, and books this much for what that adds.

@@ -56,6 +56,44 @@ spec fn Backbone.keeps_required_detours(self, id: PathId, before: Backbone) -> B
       or is_guarded(path.newest().route, @topology))
 }
 
+// Whether some failure would put more on a link than it can carry, in a direction that a path would
+// then take, if that path had this bandwidth. It makes no difference whether the link is up.
+spec fn Backbone.lacks_room(self, link: Link, path: LabelPath, bandwidth: Int) -> Bool {
+  any hop: Hop {
+    hop.link() == link and any cut: Failure {
+      times = path.load(@topology, hop, cut)
+      others = @paths.demand(@topology, hop, cut) - path.demand(@topology, hop, cut)
+      times > 0 and others + bandwidth * times > @topology.capacity_of(hop)
+    }
+  }
+}
+
+// Whether a link lacks the room, and no link of the path's route that comes before it does.
+spec fn Backbone.is_first_to_lack_room(self, link: Link, path: LabelPath, bandwidth: Int) -> Bool {
+  @lacks_room(link, path, bandwidth) and every at, stage in path.active.route {
+    if @lacks_room(stage.hop.link(), path, bandwidth) {
+      any earlier in path.active.route[..at + 1] { earlier.hop.link() == link }
+    }
+  }
+}
+
+// Whether a path has this bandwidth, and only that and the bookings have changed. So every path has
+// the routes and labels that it had, and no packet, timer or event has been touched.
+spec fn Backbone.has_resized(self, id: PathId, bandwidth: Bandwidth, before: Backbone) -> Bool {
+  before.paths.in_slot(id.slot()) is some(was)
+    and identical(
+      @paths.in_slot(id.slot()),
+      some(LabelPath { ..was, request: Request { ..was.request, bandwidth } }),
+    )
+    and @paths.differs_only_in_path(id.slot(), before.paths)
+    and identical(self, Backbone {
+      ..before,
+      paths: @paths,
+      ledger: @ledger,
+      bookkeeper: @bookkeeper,
+    })
+}
+
 // Whether two backbones have the same paths, bookings, labels, packets and timers. Only what the
 // planner keeps to save time may differ.
 spec fn Backbone.is_unchanged_from(self, before: Backbone) -> Bool {

@@ -39,6 +39,11 @@ pub fn Backbone.status(self, id: PathId) -> Status fails Refusal {
 
 // The amount that a path was reserved with, or was last set to.
 pub fn Backbone.bandwidth(self, id: PathId) -> Bandwidth fails Refusal {
+  claim fails == not @has(id)
+  claim if succeeds {
+    @paths.in_slot(id.slot()) is some(path) and result == path.request.bandwidth
+  }
+
   @path(id).request.bandwidth
 }
 

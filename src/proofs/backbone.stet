@@ -282,6 +282,24 @@ proof fn move_overloads_nothing(
   }
 }
 
+// The ledger knows just where a path would lack room.
+proof fn outgrowing_is_lacking_room(net: Backbone, path: LabelPath, rise: Int) {
+  spec bandwidth = path.request.bandwidth + rise
+
+  claim every link: Link {
+    path.outgrows(link, rise, net.topology, net.ledger) == net.lacks_room(link, path, bandwidth)
+  }
+
+  prove every hop: Hop {
+    every cut: Failure {
+      times = path.load(net.topology, hop, cut)
+      others = net.paths.demand(net.topology, hop, cut) - path.demand(net.topology, hop, cut)
+      (rise * times > net.ledger.slack(net.topology, hop, cut))
+        == (others + bandwidth * times > net.topology.capacity_of(hop))
+    }
+  }
+}
+
 proof fn sure_path_is_protected(net: Backbone, id: PathId) {
   claim if net.paths.is_sure_at(id.slot()) and net.paths.in_slot(id.slot()) is some(path) {
     path.true_status(net.topology, net.ledger) == :protected

@@ -22,6 +22,22 @@ pub spec fn LabelPath.demand(self, topology: Topology, hop: Hop, cut: Failure) -
   @request.bandwidth * @load(topology, hop, cut)
 }
 
+// Whether some failure would leave a link without the room for it to have this much more.
+pub spec fn LabelPath.outgrows(
+  self,
+  link: Link,
+  rise: Int,
+  topology: Topology,
+  ledger: Ledger,
+) -> Bool {
+  any hop: Hop {
+    hop.link() == link and any cut: Failure {
+      times = @load(topology, hop, cut)
+      times > 0 and rise * times > ledger.slack(topology, hop, cut)
+    }
+  }
+}
+
 pub spec fn LabelPath.crosses(self, links: [Link]) -> Bool {
   any tunnel in @tunnels() {
     any stage in tunnel.route { links.has(stage.hop.link()) }

@@ -33,6 +33,11 @@ pub spec fn Ledger.fits(self, hop: Hop, cut: Failure, amount: Int) -> Bool {
   @load(hop, cut) + amount <= @capacity(hop)
 }
 
+// The capacity that the bookings would leave on a hop after a failure, even if its link is down.
+pub spec fn Ledger.slack(self, topology: Topology, hop: Hop, cut: Failure) -> Int {
+  @capacity(hop) - @load(hop, cut) + blockage_on(topology, hop)
+}
+
 // Which steps are open, and for what. Booking doesn't change this.
 pub spec type Layout { directory: SpecMap<(Hop, Failure), Cell>, purposes: List<Purpose> }
 

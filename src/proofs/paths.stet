@@ -23,6 +23,11 @@ pub spec fn Paths.has_changed_only(self, slot: Slot, before: Paths) -> Bool {
   slot < before.items.size and identical(@items, before.items.with_item_at(slot, @in_slot(slot)))
 }
 
+// The same, and every id, rank and flag is as it was.
+pub spec fn Paths.differs_only_in_path(self, slot: Slot, before: Paths) -> Bool {
+  @has_changed_only(slot, before) and identical(self, Paths { ..before, items: @items })
+}
+
 pub spec fn Paths.are_seated(self, legs: Legs) -> Bool {
   opaque
   every slot: Slot {
