@@ -35,6 +35,7 @@ pub fn Backbone.set_bandwidth(edit self, id: PathId, bandwidth: Bandwidth) fails
   proof path_is_sound(self, id)
   edit path = @paths.at(id)
   @bookkeeper.change_path(edit @ledger, @legs, path, change)
+  proof change_overloads_nothing(before, path, change, @ledger)
   path.request.bandwidth = bandwidth
   proof {
     others_stay_booked(before.paths, before.ledger, @paths, @ledger, @topology, id.slot())

@@ -300,6 +300,29 @@ proof fn outgrowing_is_lacking_room(net: Backbone, path: LabelPath, rise: Int) {
   }
 }
 
+// A change that is a fall, or that has room on every link, can be booked.
+proof fn change_overloads_nothing(before: Backbone, path: LabelPath, change: Int, ledger: Ledger) {
+  spec bandwidth = path.request.bandwidth + change
+
+  require change <= 0 or every link: Link { not before.lacks_room(link, path, bandwidth) }
+  require every hop: Hop {
+    ledger.capacity(hop) == before.ledger.capacity(hop) and every cut: Failure {
+      ledger.load(hop, cut)
+        == before.ledger.load(hop, cut) + change * path.load(before.topology, hop, cut)
+    }
+  }
+
+  claim ledger.overloads_no_more_than(before.ledger)
+
+  prove every hop: Hop {
+    every cut: Failure {
+      if before.ledger.fits(hop, cut, 0) { ledger.fits(hop, cut, 0) }
+    }
+  } by {
+    prove change <= 0 or not before.lacks_room(hop.link(), path, bandwidth)
+  }
+}
+
 proof fn sure_path_is_protected(net: Backbone, id: PathId) {
   claim if net.paths.is_sure_at(id.slot()) and net.paths.in_slot(id.slot()) is some(path) {
     path.true_status(net.topology, net.ledger) == :protected
