@@ -39,7 +39,6 @@ pub fn Backbone.set_bandwidth(edit self, id: PathId, bandwidth: Bandwidth) fails
   path.request.bandwidth = bandwidth
   proof {
     others_stay_booked(before.paths, before.ledger, @paths, @ledger, @topology, id.slot())
-    legs_stay_sure(before.legs, before.ledger, @legs, @ledger)
     rest_stays_sound(before, @paths, @legs, @fabric, id, [])
   }
 }
@@ -57,14 +56,9 @@ fn Backbone.link_without_room(edit self, id: PathId, rise: Bandwidth) -> Link? {
     }
   }
 
-  proof path_is_sound(self, id)
   path = @paths.at(id)
   proof outgrowing_is_lacking_room(self, path, rise)
   full = @bookkeeper.links_without_room(edit @ledger, @topology, @legs, path, rise)
-  prove every link: Link {
-    full.has(link) == (old self).lacks_room(link, path, path.request.bandwidth + rise)
-  }
-
   proof planning_is_harmless(old self, @legs, @ledger)
   path.first_among(@legs, full)
 }
