@@ -83,6 +83,14 @@ fn main() {
     20
   })
 
+  measure("changes of bandwidth", () => {
+    for bandwidth in [2, 1] {
+      for path in paths { net.set_bandwidth(path, bandwidth) }
+    }
+
+    2 * paths.size
+  })
+
   var crowded = build_backbone(edit rng, 50)
   measure("requests of a backbone that fills up", () => {
     _ = reserve_paths(edit crowded, edit rng, 20_000)
