@@ -1,4 +1,4 @@
-// What a path needs of the ledger while it has several plans.
+// What a path needs of the ledger while it has several plans, and whether that has room to grow.
 //
 // Each packet takes only one of them, so on each hop and under each cut, the path needs the most
 // that any of them does, and not their sum. That makes a detour free on a hop where another plan
