@@ -2,6 +2,7 @@
 
 import labelpaths { Backbone, Link, PathId, Router }
 import ../src/shapes
+import ./world { World }
 
 const a = Router(0)
 const b = Router(1)
@@ -59,4 +60,66 @@ test "a broken path stays silent while too little has come free, and moves once 
   _ = net.settle()
   expect links_of(net, first) == [Link(2)] and links_of(net, second) == [Link(2)]
   expect net.usage(a, Link(2)).working == 10
+}
+
+// The broken paths that `reroute` would find a route for.
+fn needlessly_broken(world: World) -> List<PathId> {
+  world.paths().filter(id => {
+    if world.net.status(id) != :broken { return false }
+
+    var net = copy world.net
+    net.reroute(id) catch _ { return false }
+    true
+  })
+}
+
+test "once all is quiet, no path is broken if rerouting it would find a route" (seed: u32) {
+  var world = World.full(seed)
+  for step in 0..60 {
+    if world.rng.chance(0.3) {
+      world.cut(world.failures[world.rng.below(world.failures.size)])
+    }
+
+    world.step()
+    if step % 2 == seed % 2 { expect needlessly_broken(world.settled()) == [] }
+    if world.rng.chance(0.1) { _ = world.net.settle() }
+  }
+}
+
+fn labels_in_use(world: World) -> List<Int> {
+  world.routers().map(router => world.net.labels_in_use(router))
+}
+
+test "when room comes free, a broken path that it helps tries within 10 ms, and no other acts" (
+  seed: u32,
+) {
+  var world = World.full(seed)
+  for _ in 0..4 {
+    world.cut(world.failures[world.rng.below(world.failures.size)])
+  }
+
+  _ = world.net.settle()
+
+  for _ in 0..20 {
+    id = world.rng.choice(world.paths()) else return
+    if world.rng.chance(0.3) {
+      world.net.release(id)
+    } else {
+      world.set_bandwidth(id, world.order(id).bandwidth / 2)
+    }
+
+    before = copy world
+    helped = needlessly_broken(before)
+    var events = world.net.advance(10ms)
+
+    // A move that has begun and not finished holds labels.
+    has_acted = not events.is_empty() or labels_in_use(world) != labels_in_use(before)
+    expect has_acted == not helped.is_empty()
+
+    events += world.net.settle()
+    expect events.all(event => before.net.status(event.path) == :broken)
+    expect events.all(event => event.kind is :moved | :left_unguarded(_))
+    expect before.paths()
+      .all(each => before.net.status(each) != :protected or world.net.status(each) == :protected)
+  }
 }
