@@ -1,6 +1,6 @@
 // The simulated backbone, which ties the planner, the ledger and the label tables together.
 
-part cuts, moves, promises, recovery, reports, resizing, running, sending, proofs/backbone
+part cuts, moves, promises, recovery, reports, resizing, retries, running, sending, proofs/backbone
 
 import bitset { BitSet }
 import ./bookings { Bookkeeper }
@@ -28,6 +28,7 @@ import ./stage {
 import ./timers { Task, Timer, Timers }
 import ./topology { Bandwidth, Hop, Link, Router, Topology, TopologyError }
 import ./traffic { Traffic }
+import ./waitlist { Waitlist }
 
 // Why a request was refused. A refused request changes nothing.
 pub type Refusal =
@@ -65,6 +66,7 @@ pub type Backbone {
   traffic: Traffic,
   timers: Timers = Timers.new(),
   paths: Paths = Paths.new(),
+  waitlist: Waitlist = Waitlist.new(),
   gates: List<Gate> = [],     // By slot.
   unsent: List<PathId> = [],  // The paths of the packets that `dispatch` has yet to start.
   clock: Duration = 0s,
@@ -169,6 +171,7 @@ pub fn Backbone.release(edit self, id: PathId) fails Refusal {
   @check_path(id)
   @dispatch()
   @paths.release(id)
+  @waitlist.leave(id)
   if edit @paths.at(id).replacement() is some(replacement)
       and replacement.timer.take() is some(timer) {
     @timers.cancel(timer)
@@ -181,6 +184,7 @@ fn Backbone.forget(edit self, id: PathId) {
   @count_packets(id)
   proof path_is_sound(self, id)
   @bookkeeper.cancel(edit @ledger, @legs, @paths.at(id))
+  @waitlist.note_freed(@clock)
 
   tunnels = @paths.remove(id).list_tunnels()
   @fabric.remove_all(@topology, edit @legs, tunnels, proof_only(id.slot()))

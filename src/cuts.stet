@@ -67,6 +67,7 @@ fn Backbone.end_failure(edit self, cut: Failure) {
 
   links = @topology.links_changed_by(cut)
   for id in @set_cut(cut, links, false) { @let_detour_empty(id) }
+  @retry_after_repair(links)
 
   var waiting = List<Slot>()
   doubtful = @paths.in_doubt()

@@ -164,6 +164,7 @@ fn Backbone.begin_move(edit self, id: PathId, plan: [LegId]) {
   claim @paths.in_slot(id.slot()) is some(path)
     and path.newest().route == (old @legs).stages_of(plan)
 
+  @waitlist.leave(id)
   @drop_replacement(id)
 
   waits = plan.map(leg => @legs.at(leg).delay)
@@ -211,6 +212,7 @@ fn Backbone.take_down(edit self, id: PathId, which: Unused) {
   tunnel = path.take_tunnel(which)
   proof one_more_tunnel(path, tunnel, before, @topology)
   @bookkeeper.change_extra(edit @ledger, @legs, path, tunnel.plan(), -path.request.bandwidth)
+  @waitlist.note_freed(@clock)
   @fabric.remove(
     @topology,
     edit @legs,

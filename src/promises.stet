@@ -77,8 +77,9 @@ spec fn Backbone.is_first_to_lack_room(self, link: Link, path: LabelPath, bandwi
   }
 }
 
-// Whether a path has this bandwidth, and only that and the bookings have changed. So every path has
-// the routes and labels that it had, and no packet, timer or event has been touched.
+// Whether a path has this bandwidth, and only that, the bookings and what broken paths are waiting
+// for have changed. So every path has the routes and labels that it had, and no packet, timer or
+// event has been touched.
 spec fn Backbone.has_resized(self, id: PathId, bandwidth: Bandwidth, before: Backbone) -> Bool {
   before.paths.in_slot(id.slot()) is some(was)
     and identical(
@@ -91,6 +92,7 @@ spec fn Backbone.has_resized(self, id: PathId, bandwidth: Bandwidth, before: Bac
       paths: @paths,
       ledger: @ledger,
       bookkeeper: @bookkeeper,
+      waitlist: @waitlist,
     })
 }
 

@@ -31,6 +31,8 @@ pub fn Backbone.set_bandwidth(edit self, id: PathId, bandwidth: Bandwidth) fails
   if change == 0 { return }
   if change > 0 and @link_without_room(id, change) is some(link) { fail Refusal.link_full(link) }
 
+  if change < 0 { @waitlist.note_freed(@clock) }
+
   spec before = self
   proof path_is_sound(self, id)
   edit path = @paths.at(id)

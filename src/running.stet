@@ -22,17 +22,29 @@ pub fn Backbone.advance(edit self, by: Duration) -> List<Event> {
 // Like `advance`, but goes on until nothing more is going to happen.
 pub fn Backbone.settle(edit self) -> List<Event> {
   @dispatch()
-  while (@timers.next_time() else @traffic.some_arrival()) is some(time) { @run_until(time) }
+  while (@timers.next_time() else @waitlist.due else @traffic.some_arrival()) is some(time) {
+    @run_until(time)
+  }
+
   replace(edit @events, [])
 }
 
-// Timers change only tunnels that have no packets, so all the packets can move first.
+// Timers change only tunnels that have no packets, so all the packets can move first. At any one
+// instant, broken paths are tried last.
 fn Backbone.run_until(edit self, time: Duration) {
   @traffic.run_until(time, @topology, @fabric)
-  while @timers.pop_due(time, (slot, is_next) => @paths.prefetch_one(slot, is_next))
-      is some(timer) {
-    @clock = timer.at
-    @handle(timer)
+  loop {
+    until = min(time, @waitlist.due else time)
+    if @timers.pop_due(until, (slot, is_next) => @paths.prefetch_one(slot, is_next))
+        is some(timer) {
+      @clock = timer.at
+      @handle(timer)
+    } else if @waitlist.due == until {
+      @clock = until
+      @retry_broken_paths()
+    } else {
+      break
+    }
   }
 
   @clock = time

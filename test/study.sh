@@ -12,5 +12,5 @@ diff tmp/study-findings.txt - <<'END'
 END
 tmp/study-under-test 1 300 > tmp/study-findings.txt
 diff tmp/study-findings.txt - <<'END'
-42069 paths, Findings { refused: 9479, delivered: 19991663, lost: 8337, moved: 280603, other_events: 1649209, seen_protected: 3424530, digest: 16830867811760797263 }
+42069 paths, Findings { refused: 9486, delivered: 19990926, lost: 9074, moved: 249587, other_events: 1558232, seen_protected: 3443148, digest: 3002554271395728842 }
 END

@@ -1,6 +1,6 @@
 // A broken path's source tries again by itself when room comes free.
 
-import labelpaths { Backbone, Link, PathId, Router }
+import labelpaths { Backbone, Event, Link, PathId, Router }
 import ../src/shapes
 import ./world { World }
 
@@ -60,6 +60,78 @@ test "a broken path stays silent while too little has come free, and moves once 
   _ = net.settle()
   expect links_of(net, first) == [Link(2)] and links_of(net, second) == [Link(2)]
   expect net.usage(a, Link(2)).working == 10
+}
+
+test "a broken path that shrinks to fit tries 5 ms later" {
+  var (net, first, second) = broken_beside_another()
+  net.set_bandwidth(second, 6)
+  expect net.settle() == []
+
+  net.set_bandwidth(first, 4)
+  moves_at = net.now() + 5ms + 2 * 3ms
+  expect net.advance(4999us) == [] and net.usage(a, Link(2)).working == 6
+  expect net.advance(1us) == [] and net.usage(a, Link(2)).working == 10
+  expect net.settle()[0] == Event { at: moves_at, path: first, kind: :moved }
+}
+
+test "of the broken paths that would fit, the one whose source gave up first goes first" {
+  // Each path has a link of its own, which is cut while no other has room.
+  var net = Backbone.new(shapes.of([(0, 1, 5, 1), (0, 1, 5, 2), (0, 1, 9, 3), (0, 1, 5, 4)]))
+  for link in shapes.links([1, 2, 3]) { net.cut(link) }
+  var paths = List<PathId>()
+  for link in shapes.links([0, 1, 2, 3]) {
+    net.repair(link)
+    paths.push(net.reserve(a, b, net.topology.capacity(link), :best_effort))
+  }
+
+  (earlier, later) = each((0, 1), (1, 0))
+  for link in shapes.links([2, u32(earlier), u32(later)]) {
+    net.cut(link)
+    _ = net.settle()
+  }
+
+  net.release(paths[3])
+  _ = net.settle()
+  expect links_of(net, paths[earlier]) == [Link(3)]
+  expect net.status(paths[later]) == :broken and net.status(paths[2]) == :broken
+}
+
+test "a repair that ends detours frees their room for a source that has yet to hear of it" {
+  // The detours around links 2 and 3 both cross link 1. Their paths begin far off, at router 2.
+  var net = Backbone.new(shapes.of([
+    (0, 1, 10, 1),
+    (0, 1, 20, 2),
+    (3, 4, 10, 1),
+    (3, 4, 10, 1),
+    (3, 0, 20, 100),
+    (1, 4, 20, 100),
+    (2, 3, 20, 200),
+  ]))
+  for link in shapes.links([1, 2, 3]) { net.cut(link) }
+  path = net.reserve(a, b, 10, :best_effort)
+  net.cut(Link(0))
+  net.repair(Link(1))
+  for link in shapes.links([2, 3]) {
+    net.repair(link)
+    _ = net.reserve(c, Router(4), 10, :best_effort)
+  }
+
+  for link in shapes.links([2, 3]) { net.cut(link) }
+  expect net.advance(1ms).last() == Event { at: 0s, path, kind: :no_new_route }
+
+  for link in shapes.links([2, 3]) { net.repair(link) }
+  expect net.advance(9ms) == [Event { at: 1ms + 5ms + 2 * 2ms, path, kind: :moved }]
+}
+
+test "a link that comes back, and frees nothing else, is news that a source has to wait for" {
+  var net = Backbone.new(shapes.of([(0, 1, 10, 50), (1, 2, 10, 1), (1, 2, 10, 2), (1, 2, 10, 3)]))
+  path = net.reserve(a, c, 10, :best_effort)
+  for link in shapes.links([1, 2, 3]) { net.cut(link) }
+  _ = net.settle()
+
+  net.repair(Link(3))
+  moves_at = net.now() + 50ms + 2 * 53ms
+  expect net.settle()[0] == Event { at: moves_at, path, kind: :moved }
 }
 
 // The broken paths that `reroute` would find a route for.

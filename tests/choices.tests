@@ -158,6 +158,7 @@ test "a rerouted path gets the quickest that would have room without it" (seed: 
     if step % 6 != seed % 6 { continue }
 
     var after = world.settled()
+    _ = after.net.advance(1h)
     id = after.rng.choice(world.paths()) else continue
     room = Room.without(after, id)
     held = if route_of_successor(after, id) is none { after.ways_of(id) } else { List<Way>() }
@@ -170,12 +171,12 @@ test "a rerouted path gets the quickest that would have room without it" (seed: 
   }
 }
 
-// The protected route that a new path would get in this one's place, if there is one.
+// The protected route that a new path would get in this one's place, if there is one. The path has
+// to be long empty, so that its room comes free at once, before a broken path can take that.
 fn route_of_successor(world: World, id: PathId) -> List<Leg>? {
   Order { source, destination, bandwidth } = world.order(id)
   var net = copy world.net
   net.release(id)
-  _ = net.settle()
   successor = net.reserve(source, destination, bandwidth) catch _ { return none }
   net.route(successor)
 }

@@ -246,6 +246,15 @@ fn courses(world: World) -> List<(List<Leg>, List<Visit>)> {
   world.paths().map(id => (world.net.route(id), world.net.traceroute(id)))
 }
 
+// Reserves a path of no bandwidth, and releases it.
+fn prompt_retries(edit world: World) {
+  for way in world.ways {
+    id = world.net.reserve(way.from, way.to, 0, :best_effort) catch _ { continue }
+    world.net.release(id)
+    return
+  }
+}
+
 test "a change of bandwidth moves nothing, takes no protection away, and can be taken back" (
   seed: u32,
 ) {
@@ -267,12 +276,19 @@ test "a change of bandwidth moves nothing, takes no protection away, and can be 
     expect holdings(after).1 == holdings(before).1
 
     // Only an overfilled link can keep a path from having its old amount back.
+    has_changed = after.net.bandwidth(id) != was
     after.set_bandwidth(id, was) catch _ {
       expect not overfilled(before).is_empty()
       continue
     }
 
     expect holdings(after) == holdings(before)
+
+    // One of the two changes was a fall, which has broken paths' sources try again.
+    if has_changed and world.paths().any(each => world.net.status(each) == :broken) {
+      prompt_retries(edit before)
+    }
+
     expect after.net.settle() == before.net.settle()
   }
 }

@@ -48,6 +48,8 @@ pub type Backbone {
   traffic: Traffic,
   timers: Timers = Timers.new(),
   paths: IdMap<LabelPath> = IdMap.new(),
+  given_up: List<PathId> = [],  // The broken paths whose sources found no route, earliest first.
+  retry_at: Duration? = none,
   events: List<Event> = [],  // Those that the caller hasn't been given yet.
 }
 
@@ -94,6 +96,7 @@ fn check_protection(plan: Plan, protection: Protection, topology: Topology) {
 // once they have had time to.
 pub fn Backbone.release(edit self, id: PathId) fails Refusal {
   @path(id).is_released = true
+  @given_up.retain(other => other != id)
   if @paths.at(id.key()).busy_until(@topology, @now()) is some(time) {
     @timers.set(time, id, :forget)
   } else {
@@ -105,6 +108,7 @@ fn Backbone.forget(edit self, id: PathId) {
   path = @paths.remove(id.key()) else panic("a path is forgotten only once")
   @ledger.cancel(path.booked, path.request.bandwidth)
   path.each_tunnel(tunnel => @fabric.remove(@topology, tunnel))
+  @room_came_free()
 }
 
 // Whether a path has been reserved and not yet released.

@@ -40,6 +40,13 @@ fn Backbone.end_failure(edit self, cut: Failure) {
   links = @topology.set_cut(cut, false)
   for id in @follow_link_states(links) { @let_detour_empty(id) }
 
+  @given_up.retain(id => @paths.at(id.key()).active.plan.is_broken(@topology))
+  leaving = @paths_where(path => path.any_plan(plan => {
+    plan.legs.any(leg => links.has(leg.hop.link()) and leg.has_detour())
+  }))
+
+  if not leaving.is_empty() { @room_came_free() }
+
   waiting = @paths_where(path => not path.newest_plan().is_intact(@topology))
   for link in links { @spread_news(link, waiting, :hear_of_repair) }
 }

@@ -90,6 +90,7 @@ fn Backbone.replan<T: Owned>(
 
 // The request travels the new route to its end, and the routers are installed as the reply returns.
 fn Backbone.begin_move(edit self, id: PathId, take plan: Plan) {
+  @given_up.retain(other => other != id)
   @drop_replacement(id)
   reaches_destination = @now() + @topology.delay_along(plan.route())
 
@@ -102,7 +103,9 @@ fn Backbone.begin_move(edit self, id: PathId, take plan: Plan) {
 
 // The caller has to rebook the path.
 fn Backbone.drop_replacement(edit self, id: PathId) {
-  if @paths.at(id.key()).replacement.take() is some(tunnel) { @fabric.remove(@topology, tunnel) }
+  tunnel = @paths.at(id.key()).replacement.take() else return
+  @fabric.remove(@topology, tunnel)
+  @room_came_free()
 }
 
 // The reply to a move's request has reached the next router.
@@ -157,5 +160,6 @@ fn Backbone.retire(edit self, id: PathId) {
   at = path.draining.find_where(each => each.empty_at <= now) else panic("each has its own timer")
   @fabric.remove(@topology, path.draining.remove(at).tunnel)
   @rebook(id)
+  @room_came_free()
   @retry_missing_detours(id)
 }

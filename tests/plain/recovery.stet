@@ -37,6 +37,18 @@ fn Backbone.recover(edit self, id: PathId) {
     @begin_move(id, plan)
   } else {
     @report(id, :no_new_route)
+    if @paths.at(id.key()).active.plan.is_broken(@topology) { @given_up.push_unique(id) }
+  }
+}
+
+fn Backbone.room_came_free(edit self) {
+  if not @given_up.is_empty() and @retry_at is none { @retry_at = @now() + 5ms }
+}
+
+fn Backbone.retry_broken_paths(edit self) {
+  @retry_at = none
+  for id in copy @given_up {
+    if @best_plan(id, may_stay: true) is some(plan) { @begin_move(id, plan) }
   }
 }
 

@@ -17,6 +17,7 @@ pub fn Backbone.set_bandwidth(edit self, id: PathId, bandwidth: Bandwidth) fails
     if links.first_where(link => full.has(link)) is some(link) { fail Refusal.link_full(link) }
   }
 
+  if bandwidth < path.request.bandwidth { @room_came_free() }
   @ledger = ledger
   @path(id).request.bandwidth = bandwidth
 }

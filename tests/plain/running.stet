@@ -24,15 +24,19 @@ pub fn Backbone.advance(edit self, by: Duration) -> List<Event> {
 
 // Like `advance`, but goes on until nothing more is going to happen.
 pub fn Backbone.settle(edit self) -> List<Event> {
-  while (@timers.next_time() else @traffic.last_arrival()) is some(time) { @run_until(time) }
+  while (@next_time() else @traffic.last_arrival()) is some(time) { @run_until(time) }
   replace(edit @events, [])
 }
 
-// At any one instant, packets move before timers go off.
+fn Backbone.next_time(self) -> Duration? {
+  [@timers.next_time(), @retry_at].filter_map(time => time).min()
+}
+
+// At any one instant, packets move before timers go off, and broken paths are tried last.
 fn Backbone.run_until(edit self, time: Duration) {
-  while @timers.pop_due(time) is some(timer) {
-    @traffic.run_until(timer.at, @topology, @fabric, edit @events)
-    @handle(timer)
+  while @next_time() is some(next) and next <= time {
+    @traffic.run_until(next, @topology, @fabric, edit @events)
+    if @timers.pop_due(next) is some(timer) { @handle(timer) } else { @retry_broken_paths() }
   }
 
   @traffic.run_until(time, @topology, @fabric, edit @events)
