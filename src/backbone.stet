@@ -184,7 +184,7 @@ fn Backbone.forget(edit self, id: PathId) {
   @count_packets(id)
   proof path_is_sound(self, id)
   @bookkeeper.cancel(edit @ledger, @legs, @paths.at(id))
-  @waitlist.note_freed(@clock)
+  @paths.at(id).each_tunnel(tunnel => free_room(edit @waitlist, @legs, tunnel.plan(), @clock))
 
   tunnels = @paths.remove(id).list_tunnels()
   @fabric.remove_all(@topology, edit @legs, tunnels, proof_only(id.slot()))

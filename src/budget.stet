@@ -13,10 +13,10 @@ pub const idle_cell: Cell = 0
 
 pub type Budget {
   pub readonly capacity: ProofOnly<Int>,
-  pub readonly room: Int,   // What the traffic that crosses now leaves, counting detours in use.
-  pub readonly spare: Int,  // For the detours that the next cut could bring into use.
-  worst: Cell,              // The cell that needs all of the spare capacity.
-  runner_up: Int,           // No other cell holds more, so most changes needn't look at them.
+  pub readonly room: Int,    // What the traffic that crosses now leaves, counting detours in use.
+  pub readonly spare: Int,   // For the detours that the next cut could bring into use.
+  pub readonly worst: Cell,  // The cell that needs all of the spare capacity.
+  runner_up: Int,            // No other cell holds more, so most changes needn't look at them.
 }
 
 pub fn Budget.new(capacity: Int) -> Budget {

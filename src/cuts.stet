@@ -50,7 +50,7 @@ fn Backbone.start_failure(edit self, cut: Failure) {
   if @topology.is_cut(cut) { return }
 
   links = @topology.links_changed_by(cut)
-  @set_cut(cut, links, true)
+  for id in @set_cut(cut, links, true) { @waitlist.drop_wall(id) }
   @traffic.lose_packets_on(links, edit @events)
 
   doubtful = @legs.in_doubt()
@@ -84,12 +84,7 @@ fn Backbone.end_failure(edit self, cut: Failure) {
 }
 
 // Starts or ends a failure, which changes just these links. Returns the paths that cross them.
-fn Backbone.set_cut(
-  edit self,
-  cut: Failure,
-  links: [Link],
-  is_cut: Bool,
-) -> ignorable List<PathId> {
+fn Backbone.set_cut(edit self, cut: Failure, links: [Link], is_cut: Bool) -> List<PathId> {
   proved require @topology.is_cut(cut) != is_cut and are_rising(links)
   proved require every link: Link { links.has(link) == @topology.changes_with(cut, link) }
   claim @topology.has_set(cut, is_cut, old @topology) and @paths.differs_only_in_flags(old @paths)

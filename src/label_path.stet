@@ -235,6 +235,16 @@ pub fn LabelPath.first_among(self, legs: Legs, links: Set<Link>) -> Link? {
   links.keys().min()
 }
 
+// How many times it has its bandwidth booked on a hop, after one more failure.
+pub fn LabelPath.crossings(self, legs: Legs, topology: Topology, hop: Hop, cut: Failure) -> Int {
+  var most = 0
+  @each_tunnel(tunnel => {
+    most = max(most, legs.crossings(topology, tunnel.plan(), hop, cut))
+  })
+
+  most
+}
+
 // The longest that a packet can take in any of its tunnels.
 pub fn LabelPath.longest_transit(self, legs: Legs) -> Duration {
   var longest = 0s

@@ -311,6 +311,17 @@ pub inline fn Ledger.change_all_standby(edit self, steps: [Step], change: Int) {
 
 pub fn Ledger.failure_of(self, step: Step) -> Failure { @purposes[step.cell].guarded }
 
+// A failure that would bring as much to a hop as any other.
+pub fn Ledger.worst_failure(self, hop: Hop) -> Failure {
+  @purposes[@budgets[Int(hop)].worst].guarded
+}
+
+// The step that holds what a failure would bring to a hop. It's on the idle cell if none is open.
+pub fn Ledger.find_step(self, hop: Hop, cut: Failure) -> Step {
+  cell = @cells[Int(hop)][1..].first_where(each => @purposes[each].guarded == cut) else idle_cell
+  Step { hop, cell }
+}
+
 // The steps that have a cell for this failure. It would bring nothing to any other hop.
 pub fn Ledger.steps_under(self, cut: Failure) -> [Step] { @steps_guarding[cut.number()] }
 

@@ -212,7 +212,7 @@ fn Backbone.take_down(edit self, id: PathId, which: Unused) {
   tunnel = path.take_tunnel(which)
   proof one_more_tunnel(path, tunnel, before, @topology)
   @bookkeeper.change_extra(edit @ledger, @legs, path, tunnel.plan(), -path.request.bandwidth)
-  @waitlist.note_freed(@clock)
+  free_room(edit @waitlist, @legs, tunnel.plan(), @clock)
   @fabric.remove(
     @topology,
     edit @legs,

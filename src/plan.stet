@@ -113,3 +113,11 @@ pub fn Legs.each_hop_taken(self, plan: [LegId], visit: fn(Hop)) {
     }
   }
 }
+
+// Visits the hops of these legs, and of all their detours.
+pub fn Legs.each_hop_booked(self, ids: [LegId], visit: fn(Hop)) {
+  for id in ids {
+    visit(@items[id].hop)
+    for step in @detour(id) { visit(step.hop) }
+  }
+}

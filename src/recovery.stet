@@ -99,12 +99,7 @@ fn Backbone.is_past_guarding(self, path: LabelPath) -> Bool {
 // Whether a step would have no room for a detour of a path's newest route, even if nothing else of
 // that path's were booked.
 fn Backbone.blocks(self, path: LabelPath, step: Step) -> Bool {
-  cut = @ledger.failure_of(step)
-  var booked = 0
-  path.each_tunnel(tunnel => {
-    booked = max(booked, @legs.crossings(@topology, tunnel.plan(), step.hop, cut))
-  })
-
+  booked = path.crossings(@legs, @topology, step.hop, @ledger.failure_of(step))
   needed = 1 + path.newest_plan().count(id => @legs.at(id).hop == step.hop)
   not @ledger.has_room_at(step, (needed - booked) * path.request.bandwidth)
 }

@@ -181,6 +181,41 @@ fn Search.list_wall(edit self, goal: Router, edit wall: List<Hop>) -> ignorable 
   inside
 }
 
+// Some hops that aren't usable, such that every way between two routers takes one of them, or none
+// if there's a way. It spreads from both ends, and so finds the wall around whichever has less room
+// to move in.
+pub fn find_wall(
+  topology: Topology,
+  from: Router,
+  to: Router,
+  is_usable: fn(Hop) -> Bool,
+) -> List<Hop>? {
+  var side_of = Map.of_pairs([(from, 0), (to, 1)]), at = 0
+  var routers = [[from].list(), [to].list()], exits = [List<Hop>(), List<Hop>()]
+  loop {
+    for side in 0..2 {
+      router = routers[side].get(at) else {
+        wall = exits[side].filter(exit => side_of.get(topology.target(exit)) != side)
+        return wall.map(exit => if side == 0 { exit } else { exit.opposite() })
+      }
+
+      for exit in topology.hops_from(router) {
+        next = topology.target(exit)
+        if not is_usable(if side == 0 { exit } else { exit.opposite() }) {
+          exits[side].push(exit)
+        } else if not side_of.has(next) {
+          side_of[next] = side
+          routers[side].push(next)
+        } else if side_of[next] != side {
+          return none
+        }
+      }
+    }
+
+    at += 1
+  }
+}
+
 // The least delay from any of the starts to each of these routers, or none if there's no way there.
 pub fn Search.delays(
   edit self,

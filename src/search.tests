@@ -61,6 +61,22 @@ test "a search finds the very way that Dijkstra's algorithm does" (seed: u32) {
   }
 }
 
+test "there's a wall exactly if there's no way, and closing just the wall leaves none" (seed: u32) {
+  var rng = random.new(seed)
+  topology = random_topology(edit rng)
+  routers = List.filled_by(topology.router_count(), n => Router(u32(n)))
+  all = List.filled_by(2 * topology.link_count(), n => Hop(u32(n)))
+  for _ in 0..40 {
+    (ends, is_open) = (rng.sample(routers, 2), all.map(_ => rng.chance(0.5)))
+    found = find_wall(topology, ends[0], ends[1], hop => is_open[Int(hop)])
+    expect (found is not none) == plain_find(topology, ends[0], ends[1], is_open).is_empty()
+
+    wall = found else continue
+    expect not wall.any(hop => is_open[Int(hop)])
+    expect plain_find(topology, ends[0], ends[1], all.map(hop => not wall.has(hop))) == []
+  }
+}
+
 test "a way around a link would be the same if only its blockers were closed" (seed: u32) {
   var rng = random.new(seed)
   topology = random_topology(edit rng)

@@ -1,37 +1,134 @@
 // The broken paths whose sources have found no route, and when they next try again.
+//
+// A try that fails leaves a wall, which is what the path lacks on each of some hops that every
+// route would have to cross one of. Until one of those has enough, another try would fail too. So
+// paths that stay broken cost nothing while room comes free elsewhere.
 
+import ./ducts { Failure }
 import ./paths { PathId }
+import ./topology { Hop }
 
 // Room that comes free meanwhile is covered by the same tries.
 const retry_delay = 5ms
 
+// Something that a hop can have too little of.
+pub type Supply =
+  | being_up  // This is 1 or 0.
+  | room      // After any one failure.
+  | room_after(Failure)
+
+// A path can't use a hop while that has less than this.
+pub data Lack { hop: Hop, supply: Supply, amount: Int }
+
+// A path that may have a route now. If it has a lack here, that's only for as long as this is met.
+pub data Chance { path: PathId, turn: Int, lack: Lack? }
+
+// The path that has waited longest has the lowest turn.
+type Waiter { turn: Int, wall: List<Lack> = [] }
+
+// The paths that lack one supply on one hop. None needs less than `least`.
+type Queue { least: Int, amounts: Map<PathId, Int> = Map() }
+
 pub type Waitlist {
-  turns: Map<PathId, Int> = Map(),  // The path that has waited longest has the lowest.
+  waiters: Map<PathId, Waiter> = Map(),
   joined: Int = 0,
   pub readonly due: Duration? = none,
+
+  // Each waiter is either in the queues for its wall, or else among the unwalled.
+  queues: Map<Hop, Map<Supply, Queue>> = Map(),
+  unwalled: Set<PathId> = Set(),
+
+  eased: Set<Hop> = Set(),  // No lack is met on any other hop.
 }
 
 pub fn Waitlist.new() -> Waitlist { Waitlist {} }
 
-pub fn Waitlist.paths(self) -> List<PathId> { @turns.keys() }
+pub fn Waitlist.is_empty(self) -> Bool { @waiters.is_empty() }
+
+pub fn Waitlist.paths(self) -> List<PathId> { @waiters.keys() }
 
 // A path that is waiting already keeps its turn.
 pub fn Waitlist.join(edit self, id: PathId) {
-  if @turns.has(id) { return }
+  if @waiters.has(id) { return }
 
-  @turns[id] = @joined
+  @waiters[id] = Waiter { turn: @joined }
+  @unwalled.add(id)
   @joined += 1
 }
 
-pub fn Waitlist.leave(edit self, id: PathId) { @turns.swap_remove(id) }
+pub fn Waitlist.leave(edit self, id: PathId) {
+  if not @waiters.has(id) { return }
 
-// Call this whenever a booking is given back.
-pub fn Waitlist.note_freed(edit self, now: Duration) {
-  if not @turns.is_empty() { @due = @due else (now + retry_delay) }
+  @drop_wall(id)
+  @unwalled.swap_remove(id)
+  @waiters.swap_remove(id)
 }
 
-// The paths whose sources try now, in order.
-pub fn Waitlist.start_tries(edit self) -> List<PathId> {
+// The path has to be waiting, and none of these lacks may be met now.
+pub fn Waitlist.set_wall(edit self, id: PathId, take wall: List<Lack>) {
+  @drop_wall(id)
+  @unwalled.swap_remove(id)
+  for lack in wall {
+    edit queue = @queues
+      .get_or_insert(lack.hop, Map())
+      .get_or_insert(lack.supply, Queue { least: lack.amount })
+    queue.least = min(queue.least, lack.amount)
+    queue.amounts[id] = lack.amount
+  }
+
+  @waiters[id].wall = wall
+}
+
+// Call this when a path's bandwidth changes or its own bookings grow, since its wall allows for
+// those. It needn't be waiting.
+pub fn Waitlist.drop_wall(edit self, id: PathId) {
+  edit waiter = @waiters.get(id) else return
+  for lack in waiter.wall.take() {
+    edit queues = @queues[lack.hop]
+    queues[lack.supply].amounts.swap_remove(id)
+    if queues[lack.supply].amounts.is_empty() { queues.swap_remove(lack.supply) }
+    if queues.is_empty() { @queues.swap_remove(lack.hop) }
+  }
+
+  @unwalled.add(id)
+}
+
+// Call this whenever a hop may have more of some supply.
+pub fn Waitlist.note_eased(edit self, hop: Hop) {
+  if @queues.has(hop) { @eased.add(hop) }
+}
+
+// Has the sources try again soon.
+pub fn Waitlist.prompt(edit self, now: Duration) {
+  if not @is_empty() { @due = @due else (now + retry_delay) }
+}
+
+// The tries that could succeed now, in order. A path is listed for each of its lacks that is met.
+pub fn Waitlist.start_tries(edit self, amount_of: fn(Hop, Supply) -> Int) -> List<Chance> {
   @due = none
-  @paths().sorted_by(id => @turns[id])
+
+  var chances = @unwalled.map(path => Chance { path, turn: @waiters[path].turn, lack: none })
+  for hop in @eased {
+    edit queues = @queues.get(hop) else continue
+    for supply, edit queue in queues {
+      available = amount_of(hop, supply)
+      if available < queue.least { continue }
+
+      queue.least = Int.max_value()
+      for path, amount in queue.amounts {
+        queue.least = min(queue.least, amount)
+        if amount <= available {
+          chances.push(Chance {
+            path,
+            turn: @waiters[path].turn,
+            lack: Lack { hop, supply, amount },
+          })
+        }
+      }
+    }
+  }
+
+  @eased.clear()
+  chances.sort_by_int(chance => chance.turn)
+  chances
 }

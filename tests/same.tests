@@ -160,10 +160,14 @@ fn Twins.cut_or_repair(edit self) {
     @fast.repair(Link(link))
     @slow.repair(plain_topology.Link(link))
   } else {
-    link = u32(@rng.below(@ends.size))
-    @fast.cut(Link(link))
-    @slow.cut(plain_topology.Link(link))
+    @cut_link()
   }
+}
+
+fn Twins.cut_link(edit self) {
+  link = u32(@rng.below(@ends.size))
+  @fast.cut(Link(link))
+  @slow.cut(plain_topology.Link(link))
 }
 
 fn Twins.send(edit self, count: Int) {
@@ -234,6 +238,27 @@ fn Twins.play(edit self, steps: Int, most_packets: Int) {
 test "a small, crowded backbone gives the plain one's answers" (seed: u32, delays: Delays) {
   var twins = Twins.new(seed, delays, 2 + seed % 11, 12)
   twins.play(80, 8)
+}
+
+test "a backbone with many broken paths gives the plain one's answers" (seed: u32, delays: Delays) {
+  var twins = Twins.new(seed, delays, 3 + seed % 6, 24)
+  for _ in 0..60 { twins.reserve() }
+  for _ in 0..twins.ends.size / 3 { twins.cut_link() }
+  for _ in 0..60 {
+    match twins.rng.below(8) {
+      0 => twins.reserve()
+      1 => twins.release()
+      2 => twins.reroute()
+      3 => twins.cut_link()
+      4 => twins.cut_or_repair()
+      else => twins.set_bandwidth()
+    }
+
+    if twins.rng.chance(0.3) { twins.settle() } else { twins.advance(twins.rng.below(8) * 1ms) }
+  }
+
+  twins.settle()
+  twins.compare_reports()
 }
 
 test "a busy mesh gives the plain one's answers" {
