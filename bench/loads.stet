@@ -1,7 +1,7 @@
 // Loads that a shortcut could make far slower than plain searching. Each step has a time limit, and
 // the program fails at the first that is over it. The arguments name the loads to run.
 
-import labelpaths { Backbone, Duct, Event, Link, PathId, Router, Topology }
+import labelpaths { Backbone, Duct, Link, PathId, Router, Topology }
 import random { Rng }
 
 data Overdue { step: Text, took: Duration, limit: Duration }
@@ -70,10 +70,59 @@ fn churn_beside_broken_paths(obstacle: Obstacle) {
   check_count("broken paths", broken.count(path => net.status(path) is :broken), broken.size)
 }
 
+// Asks for paths of 1 to 10 among the first routers, and returns those that are accepted.
+fn request(edit net: Backbone, edit rng: Rng, count: Int, among: Int) -> List<PathId> {
+  var paths = List<PathId>()
+  for _ in 0..count {
+    from = rng.below(among)
+    to = other_than(edit rng, from, among)
+    paths.push(net.reserve(router(from), router(to), 1 + rng.below(10)) catch _ { continue })
+  }
+
+  paths
+}
+
+// Each leaf is joined to each spine. The leaves are the first routers.
+fn two_tiers(leaves: Int, spines: Int, capacity: Int) -> Topology {
+  var topology = with_routers(leaves + spines)
+  for n in 0..leaves * spines {
+    topology.add_link(router(n / spines), router(leaves + n % spines), capacity, 1ms)
+  }
+
+  topology
+}
+
+fn set_spine_cut(edit net: Backbone, spine: Int, spines: Int, is_cut: Bool) {
+  for n in spine..net.topology.link_count() by spines {
+    if is_cut { net.cut(Link(u32(n))) } else { net.repair(Link(u32(n))) }
+  }
+}
+
+fn cut_a_spine() {
+  var net = Backbone.new(two_tiers(128, 32, 100)), rng = random.new(1)
+  paths = request(edit net, edit rng, 40_000, 128)
+  set_spine_cut(edit net, 0, 32, true)
+  _ = net.settle()
+  within(3s, "a busy spine's links repaired", () => {
+    set_spine_cut(edit net, 0, 32, false)
+    _ = net.settle()
+  })
+
+  for path in paths { net.release(path) }
+  _ = net.settle()
+  within(1s, "the same links cut and repaired, with no paths", () => {
+    for is_cut in [true, false] {
+      set_spine_cut(edit net, 0, 32, is_cut)
+      check_count("events", net.settle().size, 0)
+    }
+  })
+}
+
 fn main() {
   for name in Env.args() {
     match name {
       "broken" => for obstacle in Obstacle.all { churn_beside_broken_paths(obstacle) }
+      "spine" => cut_a_spine()
       else => panic("there is no load called {name}")
     }
   }
