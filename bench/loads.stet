@@ -118,11 +118,31 @@ fn cut_a_spine() {
   })
 }
 
+fn reroute_after_brief_cuts() {
+  var net = Backbone.new(two_tiers(128, 32, 20)), rng = random.new(1)
+  paths = request(edit net, edit rng, 20_000, 160)
+  check_count("paths", paths.size, 14_833)
+
+  for _ in 0..10 {
+    link = Link(u32(rng.below(128 * 32)))
+    net.cut(link)
+    _ = net.settle()
+    net.repair(link)
+    _ = net.settle()
+  }
+
+  within(10s, "every path rerouted after ten brief cuts", () => {
+    for path in paths { net.reroute(path) }
+    _ = net.settle()
+  })
+}
+
 fn main() {
   for name in Env.args() {
     match name {
       "broken" => for obstacle in Obstacle.all { churn_beside_broken_paths(obstacle) }
       "spine" => cut_a_spine()
+      "brief" => reroute_after_brief_cuts()
       else => panic("there is no load called {name}")
     }
   }
