@@ -1,7 +1,7 @@
 // Loads that a shortcut could make far slower than plain searching. Each step has a time limit, and
 // the program fails at the first that is over it. The arguments name the loads to run.
 
-import labelpaths { Backbone, Duct, Link, PathId, Router, Topology }
+import labelpaths { Backbone, Duct, Link, PathId, Router, Topology, TopologyError }
 import random { Rng }
 
 data Overdue { step: Text, took: Duration, limit: Duration }
@@ -11,8 +11,11 @@ data WrongCount { what: Text, found: Int, expected: Int }
 fn within<E>(limit: Duration, step: Str, work: fn() fails E) fails E | Overdue {
   start = Clock.monotonic()
   work()
-  took = Clock.monotonic() - start
-  Console.print("{step}: {took.ms()} ms")
+  check_time(step, Clock.monotonic() - start, limit)
+}
+
+fn check_time(step: Str, took: Duration, limit: Duration) {
+  Console.print("{step}: {took.ms()} ms, of {limit.ms()}")
   if took > limit { fail Overdue { step, took, limit } }
 }
 
@@ -137,12 +140,66 @@ fn reroute_after_brief_cuts() {
   })
 }
 
+// A backbone that is put through a whole life. Whatever came before, a call or an event may cost no
+// more on average than about ten searches of the backbone for each link of a long route.
+type Trial { name: Text, net: Backbone, rng: Rng, route_size: Int, paths: List<PathId> = [] }
+
+// `work` makes this many calls, and then the backbone is run until all is quiet.
+fn Trial.step<E>(edit self, what: Str, calls: Int, work: fn(edit Trial) fails E) fails E | Overdue {
+  start = Clock.monotonic()
+  work(edit self)
+  count = calls + @net.settle().size
+  limit = 3s + count * @route_size * @net.topology.link_count() / 20 * 1us
+  check_time("{@name}, {what}", Clock.monotonic() - start, limit)
+}
+
+fn Trial.request(edit self, count: Int) {
+  @paths += request(edit @net, edit @rng, count, @net.topology.router_count())
+}
+
+// `set_cut` starts or ends some failures, in this many calls.
+fn Trial.live(
+  edit self,
+  requests: Int,
+  calls: Int,
+  set_cut: fn(edit Backbone, Bool) fails TopologyError,
+) {
+  @step("filling", requests, (edit trial) => trial.request(requests))
+  @step("cuts", calls, (edit trial) => set_cut(edit trial.net, true))
+  @step("requests while cut", 500, (edit trial) => trial.request(500))
+  @step("repairs", calls, (edit trial) => set_cut(edit trial.net, false))
+  @step("reroutes", @paths.size, (edit trial) => {
+    for path in trial.paths {
+      trial.net.reroute(path) catch _ {}
+    }
+  })
+
+  for path in @paths { @net.release(path) }
+  within(500ms, "{@name}, cuts and repairs with no paths", () => {
+    for is_cut in [true, false] { set_cut(edit @net, is_cut) }
+  })
+}
+
+// There are about as many requests as will fit.
+fn try_drawn_tiers(seed: Int) {
+  var rng = random.new(seed)
+  (leaves, spines, capacity) = (64 + rng.below(64), 16 + rng.below(16), 15 + rng.below(25))
+  spine = rng.below(spines)
+  name = "{leaves} leaves and {spines} spines with links of {capacity}"
+  net = Backbone.new(two_tiers(leaves, spines, capacity))
+  var trial = Trial { name, net, rng, route_size: 2 }
+  trial.live(leaves * spines * capacity / 6, leaves, (edit each, is_cut) => {
+    set_spine_cut(edit each, spine, spines, is_cut)
+  })
+}
+
 fn main() {
   for name in Env.args() {
     match name {
       "broken" => for obstacle in Obstacle.all { churn_beside_broken_paths(obstacle) }
       "spine" => cut_a_spine()
       "brief" => reroute_after_brief_cuts()
+      "tiers" => for seed in 0..3 { try_drawn_tiers(seed) }
       else => panic("there is no load called {name}")
     }
   }
