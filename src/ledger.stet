@@ -211,7 +211,17 @@ pub fn Ledger.focus_on(edit self, cut: Failure) {
 pub fn Ledger.has_room_if_cut(self, hop: Hop, amount: Int) -> Bool {
   claim result == @fits(hop, @focus, amount)
 
-  @has_room_at(Step { hop, cell: @cells_in_focus[Int(hop)] }, amount)
+  @has_room_at(@step_in_focus(hop), amount)
+}
+
+// Like `find_step`, for the failure in focus.
+pub fn Ledger.step_in_focus(self, hop: Hop) -> Step {
+  Step { hop, cell: @cells_in_focus[Int(hop)] }
+}
+
+// The same step, or its hop's idle one if it has been closed. No step may have been opened since.
+pub fn Ledger.open_or_idle(self, step: Step) -> Step {
+  if @purposes[step.cell].users > 0 { step } else { Step { hop: step.hop, cell: idle_cell } }
 }
 
 // The same, for a caller that has the cell.
@@ -339,18 +349,21 @@ pub fn Ledger.guarded_links(self, hop: Hop) -> List<Link> {
 }
 
 // The cuts of the links that some failure would overload, and the failures that would overload a
-// hop that they have a cell on. A link that is down counts as overloaded.
-pub fn Ledger.strains(self) -> List<Failure> {
-  claim every hop: Hop { @lists_strain_on(hop, result) }
+// hop that they have a cell on. A link that is down counts as overloaded, but its cells are left
+// out, since the detours that cross it are known to be cut.
+pub fn Ledger.strains(self, topology: Topology) -> List<Failure> {
+  claim every hop: Hop { @lists_strain_on(topology, hop, result) }
 
   var cuts = List<Failure>()
   for number, headroom in @headroom {
-    invariant every hop: Hop { Int(hop) >= number or @lists_strain_on(hop, cuts) }
+    invariant every hop: Hop { Int(hop) >= number or @lists_strain_on(topology, hop, cuts) }
 
     if headroom >= 0 { continue }
 
     hop = Hop(u32(number))
     cuts.push(:link(hop.link()))
+    if not topology.is_up(hop.link()) { continue }
+
     strained = @cells[number][1..].filter(cell => not @has_room_at(Step { hop, cell }, 0))
     cuts.extend(strained.map(cell => @purposes[cell].guarded))
   }

@@ -57,7 +57,7 @@ pub type Legs {
 
   pub readonly topology: ProofOnly<Topology>,  // As it was when a link last went down or came back.
   stages: ProofOnly<List<Stage>> = proof_only([]),  // By leg.
-  opened: ProofOnly<List<List<Step>>> = proof_only([]),  // By leg, its standby and its blockers.
+  opened: ProofOnly<List<List<Step>>> = proof_only([]),  // By leg, its standby.
   chains: ProofOnly<List<List<LegId>>>,  // By hop, the legs that `first_over` leads to.
 }
   claim @users.size == @items.size and @stages.size == @items.size and @items.size <= no_leg
@@ -140,7 +140,9 @@ pub inline fn Legs.duct_standby(self, id: LegId) -> [Step] {
   @steps[@items[id].end_of_detour()..@items[id].first_blocker()]
 }
 
-// While none of these has room, there's no better detour than this leg's.
+// While none of these has room, there's no better detour than this leg's. A leg may have thousands,
+// so they hold no cells open. One that has no cell is on the idle one, and may seem to have more
+// room than it does, which only costs a search.
 pub inline fn Legs.blockers(self, id: LegId) -> [Step] {
   @steps[@items[id].first_blocker()..@items[id].end_of_steps()]
 }
@@ -246,7 +248,7 @@ pub fn Legs.put(
   edit ledger: Ledger,
   hop: Hop,
   detour: [Hop],
-  blockers: [Contingency],
+  blockers: [Step],
 ) -> LegId {
   proved require @matches(topology, ledger) and Stage { hop, detour }.joins_up(topology)
   claim @matches(topology, ledger) and @keeps_all_of(old self)
@@ -273,7 +275,7 @@ fn Legs.set_steps(
   edit ledger: Ledger,
   id: LegId,
   detour: [Hop],
-  blockers: [Contingency],
+  blockers: [Step],
 ) {
   spec stage = Stage { hop: (old self).stage(id).hop, detour }
   proved require @matches(topology, ledger)
@@ -290,8 +292,9 @@ fn Legs.set_steps(
 
   first_step = u32(@steps.size)
   standby = topology.ducts.list_contingencies(@items[id].hop.link(), detour)
-  open_steps(edit @steps, edit ledger, standby + blockers)
+  open_steps(edit @steps, edit ledger, standby)
   spec opened = @steps[first_step..]
+  @steps.extend(blockers)
   proof contingencies_are_complete(topology.ducts, stage.hop.link(), detour)
   prove are_steps_for(opened, standby, ledger.layout())
   prove has_cells(@stages, @opened, @topology.ducts, ledger.layout()) by {
@@ -398,7 +401,7 @@ fn Legs.close_steps(self, edit ledger: Ledger, id: LegId) {
     ledger.openings(step) == (old ledger).openings(step) - @opened[id].count_of(step)
   }
 
-  for at, step in @steps[@items[id].first_step..@items[id].end_of_steps()] {
+  for at, step in @standby(id) {
     invariant ledger.keeps_steps_of(old ledger) and ledger.has_loads_of(old ledger)
     invariant every each: Step {
       ledger.openings(each) == (old ledger).openings(each) - @opened[id][..at].count_of(each)
@@ -451,7 +454,7 @@ fn Legs.sweep(edit self, edit ledger: Ledger) {
     }
   }
 
-  @pack_steps()
+  @pack_steps(ledger)
   @sweep_at = 2 * @steps.size + steps_per_hop * @first_over.size
 }
 
@@ -477,8 +480,9 @@ fn Legs.drop(edit self, edit ledger: Ledger, id: LegId) {
   }
 }
 
-// Closes the gaps that dropped and rewritten legs have left in `steps`.
-fn Legs.pack_steps(edit self) {
+// Closes the gaps that dropped and rewritten legs have left in `steps`, and takes the blockers off
+// any cells that were closed with them.
+fn Legs.pack_steps(edit self, ledger: Ledger) {
   claim identical(self, Legs { ..old self, items: @items, steps: @steps })
   claim every id: LegId { @is_sure_of(id) == (old self).is_sure_of(id) }
 
@@ -489,8 +493,10 @@ fn Legs.pack_steps(edit self) {
         and leg.spells(@stages[each], @opened[each], if each < id { kept } else { @steps })
     }
 
-    first_step = u32(kept.size)
-    kept.extend(@steps[@items[id].first_step..@items[id].end_of_steps()])
+    (leg, first_step) = (@items[id], u32(kept.size))
+    kept.extend(@steps[leg.first_step..leg.first_blocker()])
+    blockers = @steps[leg.first_blocker()..leg.end_of_steps()]
+    kept.extend(blockers.map(step => ledger.open_or_idle(step)))
     @items[id].first_step = first_step
   }
 
@@ -635,7 +641,7 @@ pub fn Legs.review_all(edit self, topology: Topology, ledger: Ledger) {
     and identical(@topology, old @topology)
     and @are_rightly_sure(ledger)
 
-  links = topology.ducts.links_cut_by_any(ledger.strains())
+  links = topology.ducts.links_cut_by_any(ledger.strains(topology))
   for at, link in links {
     invariant every id: LegId {
       if @is_sure_of(id) { not links[..at].has(@stage(id).hop.link()) }

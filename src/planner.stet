@@ -2,7 +2,8 @@
 
 part proofs/planner
 
-import ./ducts { Contingency, Duct, Failure }
+import ./budget { Cell }
+import ./ducts { Duct, Failure }
 import ./ledger { Ledger, Step }
 import ./legs { LegId, Legs, detour_is_open, duct_steps_are_open, standby_is_open }
 import ./search { Search }
@@ -19,7 +20,7 @@ pub spec fn Request.is_met_by(self, route: [Stage], topology: Topology) -> Bool 
 }
 
 // Why a link's ducts keep its detour off a hop.
-type Obstacle = clear | same_duct | full_after(Duct)
+type Obstacle = clear | same_duct | full_at(Cell)
 
 pub type Planner {
   search: Search,
@@ -447,15 +448,15 @@ fn Planner.search_for_detour(
   id
 }
 
-// Puts the quickest way around a hop in `detour`. Returns its blockers, each with a failure that
-// would leave no room there.
+// Puts the quickest way around a hop in `detour`. Returns its blockers, each with the cell of a
+// failure that would leave no room there.
 fn Planner.find_detour(
   edit self,
   topology: Topology,
   edit ledger: Ledger,
   hop: Hop,
   bandwidth: Bandwidth,
-) -> List<Contingency> {
+) -> List<Step> {
   claim @is_on_route == old @is_on_route
   claim ledger.has_loads_of(old ledger) and ledger.has_steps_of(old ledger)
 
@@ -468,11 +469,11 @@ fn Planner.find_detour(
       & (@obstacles[Int(step)] is :clear)
   })
 
-  var blockers = List<Contingency>()
+  var blockers = List<Step>()
   for step in @blockers {
     match @obstacles[Int(step)] {
-      :clear => blockers.push(Contingency { hop: step, cut: :link(hop.link()) })
-      :full_after(duct) => blockers.push(Contingency { hop: step, cut: :duct(duct) })
+      :clear => blockers.push(ledger.step_in_focus(step))
+      :full_at(cell) => blockers.push(Step { hop: step, cell })
       :same_duct => {}  // No change in the bookings would let the detour take it.
     }
   }
@@ -491,7 +492,7 @@ fn Planner.list_obstacles(
   var found = List<(Hop, Obstacle)>()
   for duct in topology.ducts.ducts_of(link) {
     for step in ledger.steps_under(:duct(duct)) {
-      if not @has_room(ledger, step, bandwidth) { found.push((step.hop, :full_after(duct))) }
+      if not @has_room(ledger, step, bandwidth) { found.push((step.hop, :full_at(step.cell))) }
     }
 
     for other in topology.ducts.links_in(duct) {

@@ -97,7 +97,7 @@ fn Backbone.is_past_guarding(self, path: LabelPath) -> Bool {
 }
 
 // Whether a step would have no room for a detour of a path's newest route, even if nothing else of
-// that path's were booked.
+// that path's were booked. On the idle cell, `booked` may be too high, which errs toward room.
 fn Backbone.blocks(self, path: LabelPath, step: Step) -> Bool {
   booked = path.crossings(@legs, @topology, step.hop, @ledger.failure_of(step))
   needed = 1 + path.newest_plan().count(id => @legs.at(id).hop == step.hop)

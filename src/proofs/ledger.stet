@@ -123,9 +123,12 @@ pub spec fn Ledger.has_open(self, step: Step) -> Bool { @openings(step) > 0 }
 
 pub spec fn Ledger.step_for(self, hop: Hop, cut: Failure) -> Step { @layout().step_for(hop, cut) }
 
-pub spec fn Ledger.lists_strain_on(self, hop: Hop, cuts: [Failure]) -> Bool {
+pub spec fn Ledger.lists_strain_on(self, topology: Topology, hop: Hop, cuts: [Failure]) -> Bool {
   every cut: Failure {
     @fits(hop, cut, 0)
-      or (cuts.has(:link(hop.link())) and (cuts.has(cut) or not @guards(@step_for(hop, cut), cut)))
+      or (cuts.has(:link(hop.link()))
+        and (cuts.has(cut)
+          or topology.is_down(hop.link())
+          or not @guards(@step_for(hop, cut), cut)))
   }
 }

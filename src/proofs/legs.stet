@@ -294,8 +294,8 @@ spec fn Leg.spells(self, stage: Stage, opened: [Step], steps: [Step]) -> Bool {
   @hop == stage.hop
     and @detour_size == stage.detour.size
     and @detour_size <= @standby_size
-    and @standby_size + @blocker_count == opened.size
-    and @first_step + opened.size <= steps.size
+    and @standby_size == opened.size
+    and @end_of_steps() <= steps.size
     and (every at, step in opened { steps[@first_step + at] == step })
     and every at, hop in stage.detour { opened[at].hop == hop }
 }
