@@ -193,6 +193,40 @@ fn try_drawn_tiers(seed: Int) {
   })
 }
 
+// Each router is joined to the next by a cable of many links, which is a duct.
+fn ring_of_cables(size: Int, fibres: Int, capacity: Int) -> Topology {
+  var topology = with_routers(size)
+  for n in 0..size {
+    topology.add_duct(List.filled_by(fibres, _ => {
+      topology.add_link(router(n), router((n + 1) % size), capacity, 1ms)
+    }))
+  }
+
+  topology
+}
+
+fn cut_a_cable(fibres: Int, rounds: Int, event_count: Int) {
+  var net = Backbone.new(ring_of_cables(20, fibres, 1_000_000))
+  for n in 0..rounds * 400 {
+    (from, to) = (n / 20 % 20, n % 20)
+    if from != to { _ = net.reserve(router(from), router(to), 1) }
+  }
+
+  within(10s, "a cable of {fibres} cut under {rounds * 380} paths, and 100 refusals", () => {
+    net.cut_duct(Duct(0))
+    events = net.settle()
+    check_count("events", events.size, event_count)
+    check_count("moves", events.count(event => event.kind is :moved), rounds * 102)
+
+    var refusals = 0
+    for _ in 0..100 {
+      _ = net.reserve(router(0), router(1), 1) catch _ { refusals += 1 }
+    }
+
+    check_count("refusals", refusals, 100)
+  })
+}
+
 fn main() {
   for name in Env.args() {
     match name {
@@ -200,6 +234,11 @@ fn main() {
       "spine" => cut_a_spine()
       "brief" => reroute_after_brief_cuts()
       "tiers" => for seed in 0..3 { try_drawn_tiers(seed) }
+      "cables" => {
+        cut_a_cable(48, 50, 43_100)
+        cut_a_cable(96, 1, 862)
+        cut_a_cable(96, 50, 43_100)
+      }
       else => panic("there is no load called {name}")
     }
   }
