@@ -166,7 +166,7 @@ fn Trial.live(
 ) {
   @step("filling", requests, (edit trial) => trial.request(requests))
   @step("cuts", calls, (edit trial) => set_cut(edit trial.net, true))
-  @step("requests while cut", 500, (edit trial) => trial.request(500))
+  @step("requests while cut", 2000, (edit trial) => trial.request(2000))
   @step("repairs", calls, (edit trial) => set_cut(edit trial.net, false))
   @step("reroutes", @paths.size, (edit trial) => {
     for path in trial.paths {
@@ -227,6 +227,24 @@ fn cut_a_cable(fibres: Int, rounds: Int, event_count: Int) {
   })
 }
 
+// The ring may be crowded or roomy, and may have a chord.
+fn try_drawn_ring(seed: Int) {
+  var rng = random.new(seed)
+  (size, fibres) = (8 + rng.below(24), 16 + rng.below(128))
+  capacity = [20, 100, 1_000_000][seed % 3]
+  var topology = ring_of_cables(size, fibres, capacity)
+  if rng.chance(0.5) {
+    topology.add_link(router(0), router(size / 2), capacity, 50ms)
+  }
+
+  duct = Duct(u32(rng.below(size)))
+  name = "a ring of {size} cables with {fibres} links of {capacity}"
+  var trial = Trial { name, net: Backbone.new(topology), rng, route_size: size }
+  trial.live(1000, 1, (edit net, is_cut) => {
+    if is_cut { net.cut_duct(duct) } else { net.repair_duct(duct) }
+  })
+}
+
 fn main() {
   for name in Env.args() {
     match name {
@@ -239,6 +257,7 @@ fn main() {
         cut_a_cable(96, 1, 862)
         cut_a_cable(96, 50, 43_100)
       }
+      "rings" => for seed in 0..6 { try_drawn_ring(seed) }
       else => panic("there is no load called {name}")
     }
   }
