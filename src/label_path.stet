@@ -2,6 +2,7 @@
 
 part proofs/label_path
 
+import bitset { BitSet }
 import ./ducts { Failure }
 import ./fabric { Fabric, Tunnel, is_ticket_among, tunnel_is_left_alone }
 import ./forwarding { Label }
@@ -233,6 +234,13 @@ pub fn LabelPath.first_among(self, legs: Legs, links: Set<Link>) -> Link? {
   }
 
   links.keys().min()
+}
+
+// The hops of all its routes and detours.
+pub fn LabelPath.booked_hops(self, legs: Legs) -> BitSet {
+  var hops = BitSet.new()
+  @each_tunnel(tunnel => legs.each_hop_booked(tunnel.plan(), hop => { hops.add(u32(hop)) }))
+  hops
 }
 
 // How many times it has its bandwidth booked on a hop, after one more failure.

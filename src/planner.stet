@@ -22,6 +22,10 @@ pub spec fn Request.is_met_by(self, route: [Stage], topology: Topology) -> Bool 
 // Why a link's ducts keep its detour off a hop.
 type Obstacle = clear | same_duct | full_at(Cell)
 
+// Once this many of a duct's hops have had no detour, it's worth asking whether the duct can be
+// avoided at all. This affects only the speed.
+const losses_to_suspect = 3
+
 pub type Planner {
   search: Search,
 
@@ -82,6 +86,7 @@ pub fn Planner.plan(
   for hop in crowded { @is_crowded[Int(hop)] = true }
 
   var route = @route.take(), best: List<LegId>? = none, unguarded = List<Hop>()
+  var losses = Map<Duct, Int>()  // How many of each duct's hops have been ruled out.
   while @find_route(ledger, request, crowded, unguarded, edit route) {
     invariant legs.keeps_used_of(old legs) and ledger.has_loads_of(old ledger)
     invariant if best is some(plan) { is_fit(legs, plan, held_route, ledger, request) }
@@ -105,19 +110,51 @@ pub fn Planner.plan(
     }
 
     // Each pass rules out at least one more hop, so the loop ends.
+    var suspects = List<Duct>()
     for at, hop in route {
       if legs.at(plan[at]).has_detour() { continue }
       unguarded.push(hop)
       @is_ruled_out[Int(hop)] = true
+
+      for duct in topology.ducts.ducts_of(hop.link()) {
+        losses.increment(duct)
+        if losses[duct] == losses_to_suspect { suspects.push(duct) }
+      }
     }
 
     if best is none { best = plan }
+    if @depends_on_any(topology, edit ledger, request, suspects) { break }
   }
 
   for hop in crowded { @is_crowded[Int(hop)] = false }
   for hop in unguarded { @is_ruled_out[Int(hop)] = false }
   @route = route
   best
+}
+
+// Whether the cut of one of these ducts would leave a request no way through. A route with all its
+// detours would be such a way, so then it's in vain to try each of the duct's links in turn.
+fn Planner.depends_on_any(
+  edit self,
+  topology: Topology,
+  edit ledger: Ledger,
+  request: Request,
+  ducts: [Duct],
+) -> Bool {
+  claim ledger.has_loads_of(old ledger) and ledger.has_steps_of(old ledger)
+
+  Request { source, destination, bandwidth } = request
+  for duct in ducts {
+    ledger.focus_on(:duct(duct))
+    has_way = @search.find(source, destination, edit @detour, hop => {
+      (ledger.has_room_if_cut(hop, bandwidth) | @is_crowded[Int(hop)])
+        & (not topology.ducts.takes_out(:duct(duct), hop.link()))
+    })
+
+    if not has_way { return true }
+  }
+
+  false
 }
 
 // `crowded` has the hops that may be used though they have no room.

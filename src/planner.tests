@@ -1,4 +1,5 @@
 import ./shapes
+import ./users { Seat }
 import ./workbench { Workbench }
 
 test "on a ring, each detour goes the other way around" {
@@ -67,4 +68,23 @@ test "a known detour gives way to a quicker one as soon as that has room" {
       else => []
     }
   }
+}
+
+test "a duct that has cost several detours doesn't end the search while its cut leaves a way" {
+  // Links 0 to 2 share a duct with each of the others from 0 to 1, so only link 3 has a detour.
+  var links = List.filled_by(6, n => (u32(0), u32(1), Bandwidth(10), u8(1 + n)))
+  links.extend([(1, 2, 10, 1), (1, 2, 10, 2)])
+  var bench = Workbench.new(shapes.with_ducts(shapes.of(links), [[0, 1, 2, 3, 7], [0, 1, 2, 4]]))
+  hops = List.filled_by(8, n => Link(u32(n)).hops()[0])
+
+  // Link 4 has room only because detours share, and link 6 only because the path is on it.
+  other = bench.legs.put(bench.topology, edit bench.ledger, hops[5], [hops[4]], [])
+  bench.book([other], 10)
+  held = bench.legs.put(bench.topology, edit bench.ledger, hops[6], [hops[7]], [])
+  _ = bench.legs.join(held, Seat { slot: 0, at: 0 })
+  bench.ledger.change_working(hops[6], 10)
+
+  request = Request { source: Router(0), destination: Router(2), bandwidth: 10 }
+  plan = bench.planner.plan(bench.topology, edit bench.ledger, edit bench.legs, request, [held])
+  expect bench.spell(plan else []) == [(hops[3], [hops[4]]), (hops[6], [hops[7]])]
 }

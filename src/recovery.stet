@@ -88,17 +88,21 @@ fn Backbone.restore_detours(edit self, id: PathId) {
 // Whether all that stopped earlier searches around a path's unguarded links would stop them again.
 // After a duct's cut or repair, most attempts end here, without touching the ledger.
 fn Backbone.is_past_guarding(self, path: LabelPath) -> Bool {
+  own = path.booked_hops(@legs)
   path.newest_plan().all(id => {
     @legs.at(id).has_whole_detour
       or @legs.find_over(@legs.at(id).hop, known => {
-        not @legs.at(known).has_detour() and @legs.blockers(known).all(step => @blocks(path, step))
+        not @legs.at(known).has_detour()
+          and @legs.blockers(known).all(step => @blocks(path, own, step))
       }) is not none
   })
 }
 
 // Whether a step would have no room for a detour of a path's newest route, even if nothing else of
 // that path's were booked. On the idle cell, `booked` may be too high, which errs toward room.
-fn Backbone.blocks(self, path: LabelPath, step: Step) -> Bool {
+fn Backbone.blocks(self, path: LabelPath, own: BitSet, step: Step) -> Bool {
+  if not own.has(u32(step.hop)) { return not @ledger.has_room_at(step, path.request.bandwidth) }
+
   booked = path.crossings(@legs, @topology, step.hop, @ledger.failure_of(step))
   needed = 1 + path.newest_plan().count(id => @legs.at(id).hop == step.hop)
   not @ledger.has_room_at(step, (needed - booked) * path.request.bandwidth)

@@ -82,11 +82,10 @@ fn list_lacks(topology: Topology, others: Ledger, legs: Legs, path: LabelPath) -
     others.has_room(hop, bandwidth) or (topology.is_up(hop.link()) and held.has(hop))
   })
 
-  var booked = Set<Hop>()
-  path.each_tunnel(tunnel => legs.each_hop_booked(tunnel.plan(), hop => { booked.add(hop) }))
+  own = path.booked_hops(legs)
   wall.map(hop => {
     if not topology.is_up(hop.link()) { return Lack { hop, supply: :being_up, amount: 1 } }
-    if not booked.has(hop) { return Lack { hop, supply: :room, amount: bandwidth } }
+    if not own.has(u32(hop)) { return Lack { hop, supply: :room, amount: bandwidth } }
 
     // What the path's own detours have booked there depends on the failure.
     cut = others.worst_failure(hop)

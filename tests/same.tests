@@ -42,13 +42,14 @@ fn Twins.new(seed: Int, delays: Delays, size: Int, capacity: Int) -> Twins {
   Twins.joining(ends, rng, delays, size, capacity)
 }
 
-// A test that calls this is run without ducts, and again with them.
+// Each of the cables is a duct. A test that calls this is run with no others, and again with some.
 fn Twins.joining(
   ends: [(u32, u32)],
   take rng: Rng,
   delays: Delays,
   size: Int,
   capacity: Int,
+  cables: [List<u32>] = [],
 ) -> Twins {
   var fast = Topology.new(), slow = plain_topology.Topology.new()
   for _ in 0..size { _ = (fast.add_router(), slow.add_router()) }
@@ -60,6 +61,11 @@ fn Twins.joining(
 
   for _ in 0..each(0, 1 + rng.below(ends.size / 2)) {
     links = List.filled_by(1 + rng.below(4), _ => u32(rng.below(ends.size)))
+    fast.add_duct(links.map(n => Link(n)))
+    slow.add_duct(links.map(n => plain_topology.Link(n)))
+  }
+
+  for links in cables {
     fast.add_duct(links.map(n => Link(n)))
     slow.add_duct(links.map(n => plain_topology.Link(n)))
   }
@@ -310,6 +316,23 @@ test "a ring, whose long detours are swept away when unused, gives the plain bac
   ends = List.filled_by(60, n => (u32(n), u32((n + 1) % 60))) + [(u32(0), u32(2))]
   var twins = Twins.joining(ends, random.new(5), each(:often_zero, :continental), 60, 60)
   twins.play(200, 6)
+}
+
+test "a ring of cables with several links each gives the plain one's answers" (
+  seed: u32,
+  delays: Delays,
+) {
+  var rng = random.new(seed), ends = List<(u32, u32)>(), cables = List<List<u32>>()
+  size = 3 + rng.below(3)
+  for n in 0..size + rng.below(3) {
+    fibres = 1 + rng.below(6)
+    cables.push(List.filled_by(fibres, k => u32(ends.size + k)))
+    ends.grow_by(fibres, (u32(n % size), u32((n + 1 + n / size) % size)))
+  }
+
+  var twins = Twins.joining(ends, rng, delays, size, 6, cables)
+  for _ in 0..20 { twins.reserve() }
+  twins.play(40, 2)
 }
 
 test "a backbone that begins with links down gives the plain one's answers" (seed: u32) {
