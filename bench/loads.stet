@@ -245,6 +245,35 @@ fn try_drawn_ring(seed: Int) {
   })
 }
 
+// Two rails, with a rung between each pair of routers. Link n leaves router n along the first rail.
+fn ladder(length: Int) -> Topology {
+  var topology = with_routers(2 * length)
+  for n in 0..2 * length {
+    if n % length < length - 1 { topology.add_link(router(n), router(n + 1), 1_000_000, 1ms) }
+  }
+
+  for n in 0..length {
+    topology.add_link(router(n), router(length + n), 1_000_000, 1ms)
+  }
+
+  topology
+}
+
+// Reads the count of the link in the middle of a rail 100 times.
+fn read_counts(net: Backbone) {
+  middle = net.topology.router_count() / 4
+  for _ in 0..100 { _ = net.packets_carried(router(middle), Link(u32(middle))) }
+}
+
+fn count_on_a_ladder() {
+  var net = Backbone.new(ladder(300)), rng = random.new(1)
+  for path in request(edit net, edit rng, 8500, 600) {
+    for _ in 0..10 { net.send(path) }
+  }
+
+  within(1500ms, "100 counts on a ladder with 85,000 packets", () => read_counts(net))
+}
+
 fn main() {
   for name in Env.args() {
     match name {
@@ -258,6 +287,7 @@ fn main() {
         cut_a_cable(96, 50, 43_100)
       }
       "rings" => for seed in 0..6 { try_drawn_ring(seed) }
+      "ladder" => count_on_a_ladder()
       else => panic("there is no load called {name}")
     }
   }
