@@ -274,6 +274,26 @@ fn count_on_a_ladder() {
   within(1500ms, "100 counts on a ladder with 85,000 packets", () => read_counts(net))
 }
 
+// A count may cost something for each link of each route, and something for each packet, but not
+// the product. Some of the packets are on routes that their paths have left.
+fn count_on_a_drawn_ladder(seed: Int) {
+  var rng = random.new(seed)
+  (length, count, packets) = (100 + rng.below(400), 50 + rng.below(500), 20 + rng.below(200))
+  var net = Backbone.new(ladder(length))
+  paths = request(edit net, edit rng, count, 2 * length)
+  for path in paths.first_items(count / 2) { net.reroute(path) }
+  for _ in 0..packets {
+    for path in paths { net.send(path) }
+    _ = net.advance(length * 1ms / packets)
+  }
+
+  links = paths.sum(path => net.route(path).size)
+  limit = 200ms + 100 * (links + count * packets) / 20 * 1us
+  within(limit, "100 counts on a ladder of {length}, {packets} packets a path", () => {
+    read_counts(net)
+  })
+}
+
 fn main() {
   for name in Env.args() {
     match name {
@@ -288,6 +308,7 @@ fn main() {
       }
       "rings" => for seed in 0..6 { try_drawn_ring(seed) }
       "ladder" => count_on_a_ladder()
+      "ladders" => for seed in 0..6 { count_on_a_drawn_ladder(seed) }
       else => panic("there is no load called {name}")
     }
   }
