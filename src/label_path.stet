@@ -48,14 +48,14 @@ pub data Draining {
   next_packet: Int,  // All its packets have lower numbers than this.
 }
 
-// The label that one of its packets, which hasn't arrived yet, was sent with.
-pub fn LabelPath.entrance_of(self, packet: Int) -> Label {
+// The tunnel that one of its packets, which hasn't arrived yet, was sent into.
+pub fn LabelPath.tunnel_of(self, packet: Int) -> read Tunnel {
   if @transition is some(transition)
       and transition.draining.first_where(each => packet < each.next_packet) is some(draining) {
-    return draining.tunnel.entrance()
+    return draining.tunnel
   }
 
-  @active.entrance()
+  @active
 }
 
 pub fn LabelPath.is_moving(self) -> Bool { @transition is not none }

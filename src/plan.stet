@@ -114,6 +114,17 @@ pub fn Legs.each_hop_taken(self, plan: [LegId], visit: fn(Hop)) {
   }
 }
 
+// For each time that a packet would now cross a hop, how long it would then have left to go.
+pub fn Legs.times_after(self, topology: Topology, plan: [LegId], hop: Hop) -> List<Duration> {
+  var micros = 0, reached = List<Int>()
+  @each_hop_taken(plan, taken => {
+    micros += topology.delay(taken).micros()
+    if taken == hop { reached.push(micros) }
+  })
+
+  reached.map(at => (micros - at) * 1us)
+}
+
 // Visits the hops of these legs, and of all their detours.
 pub fn Legs.each_hop_booked(self, ids: [LegId], visit: fn(Hop)) {
   for id in ids {

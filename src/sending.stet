@@ -7,6 +7,8 @@
 
 part of backbone
 
+import ./forwarding { Label }
+
 const max_unsent = 1024
 
 // Sends a packet on a path now, and returns its number. The backbone numbers packets from 0.
@@ -82,33 +84,39 @@ fn Backbone.recall_packets(edit self, ids: [PathId]) {
     @topology,
     id => slots.has(id.slot()),
     (id, number) => {
-      @fabric.trail(@topology, @paths.at(id).request.source, @paths.at(id).entrance_of(number))
+      path = @paths.at(id)
+      @fabric.trail(@topology, path.request.source, path.tunnel_of(number).entrance())
     },
   )
 }
 
-// How many packets have crossed a link from this router.
+// How many packets have crossed a link from this router. It looks once at each route over the link,
+// and at each packet in flight.
 pub fn Backbone.packets_carried(self, from: Router, link: Link) -> Int
     fails Refusal | TopologyError {
   hop = @hop_from(from, link)
   ids = @paths_loading([hop])
 
-  var uncounted = 0
+  // By path and entrance, how long a packet has left to go after each time that it crosses the hop.
+  var times = Map<(PathId, Label), List<Duration>>(), count = @traffic.counted_on(hop)
   for id in ids.filter(each => @gates[each.slot()].uncounted() > 0) {
-    @legs.each_hop_taken(@paths.at(id).active.plan(), taken => {
-      if taken == hop { uncounted += @gates[id.slot()].uncounted() }
-    })
+    tunnel = @paths.at(id).active
+    crossings = @legs.times_after(@topology, tunnel.plan(), hop)
+    count += crossings.size * @gates[id.slot()].uncounted()
+    times[(id, tunnel.entrance())] = crossings
   }
 
   slots = slots_of(ids)
-  uncounted + @traffic.carried_by(
-    @topology,
-    hop,
-    id => slots.has(id.slot()),
-    (id, number) => {
-      @fabric.trail(@topology, @paths.at(id).request.source, @paths.at(id).entrance_of(number))
-    },
-  )
+  for packet in @traffic.find_express(id => slots.has(id.slot())) {
+    tunnel = @paths.at(packet.path).tunnel_of(packet.number)
+    crossings = times.get_or_insert_by((packet.path, tunnel.entrance()), () => {
+      @legs.times_after(@topology, tunnel.plan(), hop)
+    })
+
+    count -= crossings.count(left => not @traffic.has_passed(packet, left))
+  }
+
+  count
 }
 
 // The paths with a tunnel that has one of these hops on its route, or on a detour that is in use.

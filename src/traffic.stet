@@ -73,27 +73,22 @@ pub fn Traffic.count_express(edit self, hop: Hop, count: Int) { @carried[Int(hop
 
 pub fn Traffic.most_express_due(self, time: Duration) -> Int { @express.most_due(time.micros()) }
 
-// A hop's count, less the express packets that have yet to cross it. `may_cross` has to match their
-// paths, and `trail_of` gives the way of a path's packet.
-pub fn Traffic.carried_by(
-  self,
-  topology: Topology,
-  hop: Hop,
-  may_cross: fn(PathId) -> Bool,
-  trail_of: fn(PathId, Int) -> Trail,
-) -> Int {
-  var count = @carried[Int(hop)]
-  for packet in @express.find_all(may_cross) {
-    trail = trail_of(packet.path, packet.number)
-    (at, _) = @locate(topology, packet, trail)
-    count -= trail[at..].count(((ahead, _)) => ahead == hop)
-  }
+// This includes the express packets that have been counted, even if they have yet to cross the hop.
+pub fn Traffic.counted_on(self, hop: Hop) -> Int { @carried[Int(hop)] }
 
-  count
+// The express packets in flight on the paths that match.
+pub fn Traffic.find_express(self, matches: fn(PathId) -> Bool) -> List<Waiting> {
+  @express.find_all(matches)
+}
+
+// Whether an express packet has passed the router from which it has this long left to go. Until the
+// clock runs, a packet stays on its first hop, even if that takes no time.
+pub fn Traffic.has_passed(self, packet: Waiting, time_left: Duration) -> Bool {
+  packet.arrives - time_left <= @now() and packet.number < @started
 }
 
 // Puts the express packets of the paths that match on the hops that they have reached. They have to
-// have been counted.
+// have been counted, and `trail_of` gives the way of a path's packet.
 pub fn Traffic.recall(
   edit self,
   topology: Topology,
@@ -118,15 +113,14 @@ pub fn Traffic.recall(
 
 // Which hop of its trail an express packet is on, and when it gets to the end of that hop.
 fn Traffic.locate(self, topology: Topology, packet: Waiting, trail: Trail) -> (Int, Duration) {
-  var at = trail.size - 1, arrives = packet.arrives
+  var at = trail.size - 1, time_left = 0s
   while at > 0 {
-    // Until the clock runs, a packet stays on its first hop, even if that takes no time.
-    left = arrives - topology.delay(trail[at].0)
-    if left <= @now() and packet.number < @started { break }
-    (at, arrives) = (at - 1, left)
+    before = time_left + topology.delay(trail[at].0)
+    if @has_passed(packet, before) { break }
+    (at, time_left) = (at - 1, before)
   }
 
-  (at, arrives)
+  (at, packet.arrives - time_left)
 }
 
 // Hands a new packet to a router, which sends it on at once.
