@@ -101,21 +101,21 @@ fn set_spine_cut(edit net: Backbone, spine: Int, spines: Int, is_cut: Bool) {
   }
 }
 
-fn cut_a_spine() {
-  var net = Backbone.new(two_tiers(128, 32, 100)), rng = random.new(1)
-  paths = request(edit net, edit rng, 40_000, 128)
-  set_spine_cut(edit net, 0, 32, true)
+fn cut_a_spine(leaves: Int, spines: Int, requests: Int, limit_when_empty: Duration) {
+  var net = Backbone.new(two_tiers(leaves, spines, 100)), rng = random.new(1)
+  paths = request(edit net, edit rng, requests, leaves)
+  set_spine_cut(edit net, 0, spines, true)
   _ = net.settle()
   within(3s, "a busy spine's links repaired", () => {
-    set_spine_cut(edit net, 0, 32, false)
+    set_spine_cut(edit net, 0, spines, false)
     _ = net.settle()
   })
 
   for path in paths { net.release(path) }
   _ = net.settle()
-  within(1s, "the same links cut and repaired, with no paths", () => {
+  within(limit_when_empty, "the same links cut and repaired, with no paths", () => {
     for is_cut in [true, false] {
-      set_spine_cut(edit net, 0, 32, is_cut)
+      set_spine_cut(edit net, 0, spines, is_cut)
       check_count("events", net.settle().size, 0)
     }
   })
@@ -298,7 +298,8 @@ fn main() {
   for name in Env.args() {
     match name {
       "broken" => for obstacle in Obstacle.all { churn_beside_broken_paths(obstacle) }
-      "spine" => cut_a_spine()
+      "spine" => cut_a_spine(128, 32, 40_000, 1s)
+      "large-spine" => cut_a_spine(256, 64, 100_000, 3s)
       "brief" => reroute_after_brief_cuts()
       "tiers" => for seed in 0..3 { try_drawn_tiers(seed) }
       "cables" => {

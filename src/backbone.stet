@@ -166,7 +166,7 @@ fn Backbone.check_protection(self, plan: [LegId], protection: Protection) {
 }
 
 // Gives a path up. Packets that are in it still arrive, so its bandwidth and labels are freed only
-// once they have had time to.
+// once they have had time to. A broken path may then take the room, as the clock runs.
 pub fn Backbone.release(edit self, id: PathId) fails Refusal {
   @check_path(id)
   @dispatch()

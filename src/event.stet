@@ -12,5 +12,5 @@ pub type EventKind =
   | moved                 // A replacement is fully installed, and new packets take it from now on.
   | move_abandoned        // A link of the replacement was cut before it was ready.
   | heard_of_cut(Link)    // The source has learned of a cut on the path's route or detours.
-  | no_new_route          // The route is cut and no other has room, so the path stays as it is.
+  | no_new_route          // The route is cut and no other has room, so the path stays for now.
   | left_unguarded(Link)  // The source looked for a detour around this link, and found none.

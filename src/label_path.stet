@@ -5,7 +5,6 @@ part proofs/label_path
 import bitset { BitSet }
 import ./ducts { Failure }
 import ./fabric { Fabric, Tunnel, is_ticket_among, tunnel_is_left_alone }
-import ./forwarding { Label }
 import ./ledger { Ledger }
 import ./legs { LegId, Legs, are_all_safe }
 import ./paths { Slot }

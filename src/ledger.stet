@@ -214,16 +214,6 @@ pub fn Ledger.has_room_if_cut(self, hop: Hop, amount: Int) -> Bool {
   @has_room_at(@step_in_focus(hop), amount)
 }
 
-// Like `find_step`, for the failure in focus.
-pub fn Ledger.step_in_focus(self, hop: Hop) -> Step {
-  Step { hop, cell: @cells_in_focus[Int(hop)] }
-}
-
-// The same step, or its hop's idle one if it has been closed. No step may have been opened since.
-pub fn Ledger.open_or_idle(self, step: Step) -> Step {
-  if @purposes[step.cell].users > 0 { step } else { Step { hop: step.hop, cell: idle_cell } }
-}
-
 // The same, for a caller that has the cell.
 pub fn Ledger.has_room_at(self, step: Step, amount: Int) -> Bool {
   claim every cut: Failure {
@@ -330,6 +320,16 @@ pub fn Ledger.worst_failure(self, hop: Hop) -> Failure {
 pub fn Ledger.find_step(self, hop: Hop, cut: Failure) -> Step {
   cell = @cells[Int(hop)][1..].first_where(each => @purposes[each].guarded == cut) else idle_cell
   Step { hop, cell }
+}
+
+// Like `find_step`, for the failure in focus.
+pub fn Ledger.step_in_focus(self, hop: Hop) -> Step {
+  Step { hop, cell: @cells_in_focus[Int(hop)] }
+}
+
+// A step that is open, or its hop's idle one if it has been closed. None may be opened in between.
+pub fn Ledger.open_or_idle(self, step: Step) -> Step {
+  if @purposes[step.cell].users > 0 { step } else { Step { hop: step.hop, cell: idle_cell } }
 }
 
 // The steps that have a cell for this failure. It would bring nothing to any other hop.

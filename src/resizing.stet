@@ -5,6 +5,7 @@ part of backbone
 // Gives a path a new bandwidth at once. Lowering it always succeeds. A rise needs room for the
 // difference wherever the path is booked, which includes its detours and, while it moves, its old
 // and coming routes. Otherwise it fails with `:link_full`, and no other route or detour is tried.
+// After a fall, a broken path may find a route as the clock runs, even if it's this one.
 pub fn Backbone.set_bandwidth(edit self, id: PathId, bandwidth: Bandwidth) fails Refusal {
   claim (fails :unknown_path) == not (old self).has(id)
   claim if fails { @is_unchanged_from(old self) } else { @has_resized(id, bandwidth, old self) }

@@ -1,5 +1,6 @@
 #!/bin/sh
-# Runs each of bench/loads.stet's loads through the built package, within its time limits.
+# Runs bench/loads.stet's loads through the built package, within their time limits. The largest is
+# left to slow/spine.sh.
 set -e
 stet build bench/loads.stet -o tmp/loads-under-test
 tmp/loads-under-test broken spine brief tiers cables rings ladder ladders
