@@ -13,7 +13,7 @@ A failure is the cut of one link, or of one duct.
 5. No link is promised more than it can carry under any one failure. Detours that one failure would start together add up, even two of the same path, and the others share. A link's spare capacity is exactly the most that one more failure would add there.
 6. A request that is refused changes nothing, and a released path gives back all its labels and all its bandwidth, however often that was changed.
 7. Nothing that is booked for one path takes another's protection away, against a link's cut or a duct's. Only a cut can, and `status` relies on that.
-8. A change of bandwidth never moves the path, and never loses or delays a packet.
+8. A change of bandwidth never moves the path by itself, and never loses or delays a packet.
 9. Once all is quiet, no path is broken if `reroute` would find it a route.
 
 ## Other rules
