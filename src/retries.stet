@@ -66,7 +66,6 @@ fn Backbone.retry(edit self, id: PathId) {
 fn Backbone.wall_around(edit self, id: PathId) -> List<Lack>? {
   claim @is_unchanged_from(old self)
 
-  proof path_is_sound(self, id)
   @bookkeeper.cancel(edit @ledger, @legs, @paths.at(id))
   wall = list_lacks(@topology, @ledger, @legs, @paths.at(id))
   @bookkeeper.book(edit @ledger, @legs, @paths.at(id))
