@@ -2,13 +2,12 @@
 
 import labelpaths { Backbone, Event, Link, PathId, Router }
 import ../src/shapes
+import ./helpers { links_of }
 import ./world { World }
 
 const a = Router(0)
 const b = Router(1)
 const c = Router(2)
-
-fn links_of(net: Backbone, path: PathId) -> List<Link> { net.route(path).map(leg => leg.link) }
 
 test "a broken path takes the route that another has just moved off" {
   var net = Backbone.new(shapes.of([
@@ -148,9 +147,7 @@ fn needlessly_broken(world: World) -> List<PathId> {
 test "once all is quiet, no path is broken if rerouting it would find a route" (seed: u32) {
   var world = World.full(seed)
   for step in 0..60 {
-    if world.rng.chance(0.3) {
-      world.cut(world.failures[world.rng.below(world.failures.size)])
-    }
+    if world.rng.chance(0.3) { world.cut(world.random_failure()) }
 
     world.step()
     if step % 2 == seed % 2 { expect needlessly_broken(world.settled()) == [] }
@@ -166,9 +163,7 @@ test "when room comes free, a broken path that it helps tries within 10 ms, and 
   seed: u32,
 ) {
   var world = World.full(seed)
-  for _ in 0..4 {
-    world.cut(world.failures[world.rng.below(world.failures.size)])
-  }
+  for _ in 0..4 { world.cut(world.random_failure()) }
 
   _ = world.net.settle()
 

@@ -2,6 +2,7 @@
 // failure. This shares no code with the package or with tests/plain.
 
 import labelpaths { Event, Leg, Link, PathId, Router, Status }
+import ./helpers { links_of }
 import ./world { Failure, Order, Way, World }
 
 type Route = List<Way>
@@ -332,7 +333,7 @@ test "a path whose route is cut can be moved to any route that has room" (seed: 
         _ = (rerouted.settle(), moved.settle())
 
         expect rerouted.status(id) is :protected | :unprotected
-        expect moved.route(id).map(leg => leg.link) == route.map(way => way.link)
+        expect links_of(moved, id) == route.map(way => way.link)
       }
     }
   }

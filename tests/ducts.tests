@@ -1,5 +1,6 @@
 import labelpaths { Backbone, Bandwidth, Duct, Event, Link, PathId, Router }
 import ../src/shapes
+import ./helpers { links_of }
 
 test "a duct needs some links that exist, and counts each once" {
   var topology = shapes.ring(3, 100)
@@ -81,7 +82,7 @@ test "news of a duct's cut doesn't travel over the duct's other links" {
   topology = shapes.of([(0, 1, 100, 2), (1, 2, 100, 2), (0, 1, 0, 1), (0, 2, 100, 10)])
   var net = Backbone.new(shapes.with_ducts(topology, [[1, 2]]))
   path = net.reserve(Router(0), Router(2), 10)
-  expect net.route(path).map(leg => leg.link) == shapes.links([0, 1])
+  expect links_of(net, path) == shapes.links([0, 1])
 
   is_duct = each(false, true)
   if is_duct { net.cut_duct(Duct(0)) } else { net.cut(Link(1)) }

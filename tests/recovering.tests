@@ -1,5 +1,6 @@
 import labelpaths { Backbone, Event, Link, Router }
 import ../src/shapes
+import ./helpers { links_of }
 
 test "packets go around a cut before the source hears of it, and then the source moves the path" {
   // Router 0 is 10 ms from a triangle of 1, 2 and 3, and has a slow link straight to 2.
@@ -20,7 +21,7 @@ test "packets go around a cut before the source hears of it, and then the source
     Event { at: 15ms, path, kind: :heard_of_cut(Link(1)) },
     Event { at: 39ms, path, kind: :moved },
   ]
-  expect net.route(path).map(leg => leg.link) == shapes.links([0, 2, 3])
+  expect links_of(net, path) == shapes.links([0, 2, 3])
   expect net.status(path) == :protected
 }
 

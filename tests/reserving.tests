@@ -1,12 +1,13 @@
 import labelpaths { Backbone, Link, Router, Usage }
 import ../src/shapes
+import ./helpers { links_of }
 
 test "a path has a detour around each link, and its packets leave with no labels" {
   var net = Backbone.new(shapes.ring(5, 10))
   path = net.reserve(Router(0), Router(2), 4)
 
   expect net.status(path) == :protected
-  expect net.route(path).map(leg => leg.link) == shapes.links([0, 1])
+  expect links_of(net, path) == shapes.links([0, 1])
   expect net.route(path)[0].detour == shapes.links([4, 3, 2, 1])
   expect net.route(path)[1].detour == shapes.links([0, 4, 3, 2])
   expect net.traceroute(path).map(visit => (Int(visit.router), visit.labels.size))

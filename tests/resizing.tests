@@ -1,5 +1,6 @@
 import labelpaths { Backbone, Event, Link, Router, Usage }
 import ../src/shapes
+import ./helpers { links_of }
 
 const a = Router(0)
 const b = Router(1)
@@ -14,7 +15,7 @@ test "a rise takes effect at once, and the path keeps its route, labels and stat
   var net = two_spans()
   path = net.reserve(a, c, 40)
   before = (net.route(path), net.traceroute(path), net.status(path))
-  expect net.route(path).map(leg => leg.link) == shapes.links([0, 1]) and net.bandwidth(path) == 40
+  expect links_of(net, path) == shapes.links([0, 1]) and net.bandwidth(path) == 40
 
   net.set_bandwidth(path, 70)
   expect net.bandwidth(path) == 70
@@ -31,7 +32,7 @@ test "a rise needs only the difference, and a refusal names the first link that 
   expect net.set_bandwidth(path, 81) fails :link_full(1)
   expect net.set_bandwidth(path, 101) fails :link_full(0)
 
-  expect net.bandwidth(path) == 80 and net.route(path).map(leg => leg.link) == shapes.links([0, 1])
+  expect net.bandwidth(path) == 80 and links_of(net, path) == shapes.links([0, 1])
   expect net.usage(a, Link(0)).working == 80 and net.usage(b, Link(1)).working == 80
 }
 
@@ -40,7 +41,7 @@ test "lowering frees the difference at once, and a path of no bandwidth still de
   path = net.reserve(a, c, 80)
   net.set_bandwidth(path, 30)
   other = net.reserve(a, c, 50)
-  expect net.route(other).map(leg => leg.link) == shapes.links([0, 1])
+  expect links_of(net, other) == shapes.links([0, 1])
 
   expect net.set_bandwidth(path, 31) fails :link_full(1)
   net.set_bandwidth(path, 30)

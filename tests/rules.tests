@@ -182,7 +182,7 @@ test "a repair takes no path's protection away" (seed: u32) {
 test "a link is down just while some cut of it hasn't been repaired" (seed: u32) {
   var world = World.new(seed)
   for _ in 0..steps {
-    failure = world.failures[world.rng.below(world.failures.size)]
+    failure = world.random_failure()
     if world.rng.chance(0.3) { world.cut(failure) } else { world.repair(failure) }
     for link in world.links() {
       expect world.net.topology.is_up(link) == not world.cuts.any(cut => cut.links.has(link))

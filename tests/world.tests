@@ -145,11 +145,13 @@ pub fn World.repair(edit self, failure: Failure) {
   @cuts.retain(other => other != failure)
 }
 
+pub fn World.random_failure(edit self) -> Failure { @failures[@rng.below(@failures.size)] }
+
 pub fn World.cut_or_repair(edit self) {
   if @rng.below(3) < @cuts.size {
     @repair(@cuts[@rng.below(@cuts.size)])
   } else {
-    @cut(@failures[@rng.below(@failures.size)])
+    @cut(@random_failure())
   }
 }
 
