@@ -1,6 +1,6 @@
 // A broken path's source tries again by itself when room comes free.
 
-import labelpaths { Backbone, Event, Link, PathId, Router }
+import labelpaths { Backbone, Event, Link, PathId, Router, Usage }
 import ../src/shapes
 import ./helpers { links_of }
 import ./world { World }
@@ -71,6 +71,29 @@ test "a broken path that shrinks to fit tries 5 ms later" {
   expect net.advance(4999us) == [] and net.usage(a, Link(2)).working == 6
   expect net.advance(1us) == [] and net.usage(a, Link(2)).working == 10
   expect net.settle()[0] == Event { at: moves_at, path: first, kind: :moved }
+}
+
+test "room that comes free later doesn't put off a try" {
+  var (net, first, second) = broken_beside_another()
+  expect net.status(first) == :broken and net.now() == 0s
+
+  net.set_bandwidth(second, 5)
+  expect net.advance(3ms) == []
+  net.set_bandwidth(second, 0)
+  expect net.settle()[0] == Event { at: 11ms, path: first, kind: :moved }
+}
+
+test "a broken path that is released before its try takes nothing" {
+  var (net, first, second) = broken_beside_another()
+  net.release(second)
+  expect net.advance(4ms) == []
+
+  net.release(first)
+  expect net.settle() == []
+  for router in [a, b] {
+    expect net.usage(router, Link(2)) == Usage { capacity: 10, working: 0, spare: 0 }
+    expect net.labels_in_use(router) == 0
+  }
 }
 
 test "of the broken paths that would fit, the one whose source gave up first goes first" {

@@ -97,3 +97,35 @@ test "a broken path that required protection can be moved once another frees a r
   expect net.settle().map(event => event.kind) == [:moved, :left_unguarded(Link(2))]
   expect net.status(path) == :unprotected
 }
+
+test "a path that another's detour crowds loses its protection silently, until it's rerouted" {
+  var net = Backbone.new(shapes.of([(0, 1, 10, 1), (0, 1, 5, 2), (0, 1, 10, 3), (0, 1, 5, 4)]))
+  first = net.reserve(Router(0), Router(1), 10)
+  second = net.reserve(Router(0), Router(1), 5)
+  expect net.route(first).map(leg => (leg.link, leg.detour)) == [(Link(0), [Link(2)])]
+  expect net.route(second).map(leg => (leg.link, leg.detour)) == [(Link(1), [Link(2)])]
+
+  net.cut(Link(0))
+  expect not net.settle().any(event => event.path == second)
+  expect net.status(second) == :unprotected
+
+  net.reroute(second)
+  expect net.settle() == [Event { at: 4ms, path: second, kind: :moved }]
+  expect net.status(second) == :protected
+  expect net.route(second).map(leg => (leg.link, leg.detour)) == [(Link(1), [Link(3)])]
+}
+
+test "a brief cut still moves a path, which stays unprotected until it's rerouted" {
+  topology = shapes.of([(0, 1, 10, 1), (0, 2, 10, 5), (2, 1, 10, 5)])
+  var net = Backbone.new(shapes.with_ducts(topology, [[1, 2]]))
+  path = net.reserve(Router(0), Router(1), 1)
+  net.cut(Link(0))
+  _ = net.advance(1ms)
+  net.repair(Link(0))
+  expect net.settle().filter(event => event.kind is :moved).map(event => event.at) == [20ms]
+  expect links_of(net, path) == shapes.links([1, 2]) and net.status(path) == :unprotected
+
+  net.reroute(path)
+  _ = net.settle()
+  expect links_of(net, path) == [Link(0)] and net.status(path) == :protected
+}

@@ -33,3 +33,17 @@ test "a packet arrives even if its links take no time and its path is released a
   net.release(path)
   expect net.advance(0s) == [Event { at: 0s, path, kind: :delivered(packet, Router(1)) }]
 }
+
+test "a released path holds its bandwidth for as long as its last packet could have taken" {
+  var net = Backbone.new(shapes.of([(0, 1, 10, 1), (0, 1, 10, 200)]))
+  path = net.reserve(Router(0), Router(1), 10)
+  net.send(path)
+  _ = net.settle()
+  net.release(path)
+  expect net.now() == 1ms
+
+  _ = net.advance(199_999us - net.now())
+  expect net.reserve(Router(0), Router(1), 10) fails :no_route
+  _ = net.advance(1us)
+  _ = net.reserve(Router(0), Router(1), 10)
+}

@@ -176,6 +176,19 @@ test "a path on a detour may grow, as far as its cut link could take it back" {
   expect net.usage(a, Link(0)).working == 60 and net.status(path) == :protected
 }
 
+test "a broken path may grow, as far as its cut link could take it back" {
+  var net = Backbone.new(shapes.of([(0, 1, 10, 1)]))
+  path = net.reserve(a, b, 1, :best_effort)
+  net.cut(Link(0))
+  _ = net.settle()
+  net.set_bandwidth(path, 10)
+  expect net.set_bandwidth(path, 11) fails :link_full(0)
+  expect net.status(path) == :broken
+
+  net.repair(Link(0))
+  expect net.status(path) == :unprotected and net.usage(a, Link(0)).working == 10
+}
+
 test "a path whose detour is cut may grow, as far as that could guard it again" {
   var net = Backbone.new(shapes.of([(0, 1, 100, 1), (0, 1, 60, 2)]))
   path = net.reserve(a, b, 40)
