@@ -1,8 +1,9 @@
 // Loads that a shortcut could make far slower than plain searching. Each step has a time limit, and
 // the program fails at the first that is over it. The arguments name the loads to run.
 
-import labelpaths { Backbone, Duct, Link, PathId, Router, Topology, TopologyError }
+import labelpaths { Backbone, Duct, Link, PathId, Topology, TopologyError }
 import random { Rng }
+import ./common { one_to_ten, other_than, request_paths, router }
 
 data Overdue { step: Text, took: Duration, limit: Duration }
 
@@ -23,17 +24,10 @@ fn check_count(what: Str, found: Int, expected: Int) {
   if found != expected { fail WrongCount { what, found, expected } }
 }
 
-fn router(number: Int) -> Router { Router(u32(number)) }
-
 fn with_routers(count: Int) -> Topology {
   var topology = Topology.new()
   for _ in 0..count { _ = topology.add_router() }
   topology
-}
-
-// Another router's number, after a first has been drawn.
-fn other_than(edit rng: Rng, first: Int, count: Int) -> Int {
-  (first + 1 + rng.below(count - 1)) % count
 }
 
 // What keeps some paths broken. They run between router 0 and the rest of a mesh.
@@ -73,18 +67,6 @@ fn churn_beside_broken_paths(obstacle: Obstacle) {
   check_count("broken paths", broken.count(path => net.status(path) is :broken), broken.size)
 }
 
-// Asks for paths of 1 to 10 among the first routers, and returns those that are accepted.
-fn request(edit net: Backbone, edit rng: Rng, count: Int, among: Int) -> List<PathId> {
-  var paths = List<PathId>()
-  for _ in 0..count {
-    from = rng.below(among)
-    to = other_than(edit rng, from, among)
-    paths.push(net.reserve(router(from), router(to), 1 + rng.below(10)) catch _ { continue })
-  }
-
-  paths
-}
-
 // Each leaf is joined to each spine. The leaves are the first routers.
 fn two_tiers(leaves: Int, spines: Int, capacity: Int) -> Topology {
   var topology = with_routers(leaves + spines)
@@ -103,7 +85,7 @@ fn set_spine_cut(edit net: Backbone, spine: Int, spines: Int, is_cut: Bool) {
 
 fn cut_a_spine(leaves: Int, spines: Int, requests: Int, limit_when_empty: Duration) {
   var net = Backbone.new(two_tiers(leaves, spines, 100)), rng = random.new(1)
-  paths = request(edit net, edit rng, requests, leaves)
+  paths = request_paths(edit net, edit rng, requests, leaves, one_to_ten)
   set_spine_cut(edit net, 0, spines, true)
   _ = net.settle()
   within(3s, "a busy spine's links repaired", () => {
@@ -123,7 +105,7 @@ fn cut_a_spine(leaves: Int, spines: Int, requests: Int, limit_when_empty: Durati
 
 fn reroute_after_brief_cuts() {
   var net = Backbone.new(two_tiers(128, 32, 20)), rng = random.new(1)
-  paths = request(edit net, edit rng, 20_000, 160)
+  paths = request_paths(edit net, edit rng, 20_000, 160, one_to_ten)
   check_count("paths", paths.size, 14_833)
 
   for _ in 0..10 {
@@ -154,7 +136,7 @@ fn Trial.step<E>(edit self, what: Str, calls: Int, work: fn(edit Trial) fails E)
 }
 
 fn Trial.request(edit self, count: Int) {
-  @paths += request(edit @net, edit @rng, count, @net.topology.router_count())
+  @paths += request_paths(edit @net, edit @rng, count, @net.topology.router_count(), one_to_ten)
 }
 
 // `set_cut` starts or ends some failures, in this many calls.
@@ -267,7 +249,7 @@ fn read_counts(net: Backbone) {
 
 fn count_on_a_ladder() {
   var net = Backbone.new(ladder(300)), rng = random.new(1)
-  for path in request(edit net, edit rng, 8500, 600) {
+  for path in request_paths(edit net, edit rng, 8500, 600, one_to_ten) {
     for _ in 0..10 { net.send(path) }
   }
 
@@ -280,7 +262,7 @@ fn count_on_a_drawn_ladder(seed: Int) {
   var rng = random.new(seed)
   (length, count, packets) = (100 + rng.below(400), 50 + rng.below(500), 20 + rng.below(200))
   var net = Backbone.new(ladder(length))
-  paths = request(edit net, edit rng, count, 2 * length)
+  paths = request_paths(edit net, edit rng, count, 2 * length, one_to_ten)
   for path in paths.first_items(count / 2) { net.reroute(path) }
   for _ in 0..packets {
     for path in paths { net.send(path) }

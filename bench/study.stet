@@ -3,8 +3,9 @@
 //
 // What it finds goes to standard output, so that two builds can be compared. Times go to the log.
 
-import labelpaths { Backbone, Bandwidth, Duct, Event, Link, PathId, Router, Topology }
+import labelpaths { Backbone, Bandwidth, Duct, Event, Link, PathId, Topology }
 import random { Rng }
+import ./common { request_path }
 
 const router_count = 500
 const link_count = 1200
@@ -96,12 +97,11 @@ fn Findings.read(edit self, events: [Event]) {
 
 type Study { net: Backbone, rng: Rng, paths: List<PathId> = [], findings: Findings = Findings {} }
 
+fn draw_bandwidth(edit rng: Rng) -> Bandwidth { bandwidths[rng.below(bandwidths.size)] }
+
 fn Study.request(edit self) -> PathId? {
   among = if @rng.below(2) == 0 { busy_routers } else { router_count }
-  source = @rng.below(among)
-  destination = (source + 1 + @rng.below(among - 1)) % among
-  bandwidth = bandwidths[@rng.below(bandwidths.size)]
-  @net.reserve(Router(u32(source)), Router(u32(destination)), bandwidth) catch _ {
+  request_path(edit @net, edit @rng, among, draw_bandwidth) catch _ {
     @findings.refused += 1
     return none
   }

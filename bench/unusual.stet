@@ -1,7 +1,9 @@
-// Times loads that are unlike the study's, to see that tuning for that hasn't slowed them.
+// Times loads that are unlike the study's, to see that tuning for that hasn't slowed them. What
+// it counts is events, but for the last load.
 
 import labelpaths { Backbone, Link, PathId, Router, Topology }
 import random { Rng }
+import ./common { always_one, measure, other_than, request_path }
 
 // A ring, with this many more links between random routers.
 fn build(edit rng: Rng, size: Int, chords: Int, delay_of: fn(Int) -> Duration) -> Backbone {
@@ -9,19 +11,17 @@ fn build(edit rng: Rng, size: Int, chords: Int, delay_of: fn(Int) -> Duration) -
   routers = List.filled_by(size, _ => topology.add_router())
   for n in 0..size + chords {
     a = if n < size { n } else { rng.below(size) }
-    b = (a + 1 + if n < size { 0 } else { rng.below(size - 1) }) % size
+    b = if n < size { (a + 1) % size } else { other_than(edit rng, a, size) }
     topology.add_link(routers[a], routers[b], 1_000_000, delay_of(rng.below(1000)))
   }
 
   Backbone.new(topology)
 }
 
+// These backbones are roomy, so a refusal ends the program.
 fn reserve(edit net: Backbone, edit rng: Rng, count: Int) -> List<PathId> {
   size = net.topology.router_count()
-  List.filled_by(count, _ => {
-    a = rng.below(size)
-    net.reserve(Router(u32(a)), Router(u32((a + 1 + rng.below(size - 1)) % size)), 1)
-  })
+  List.filled_by(count, _ => request_path(edit net, edit rng, size, always_one))
 }
 
 // Returns the number of events.
@@ -54,12 +54,6 @@ fn exercise(
   send(edit net, ids, 20, paths, 1ms) + cut_and_repair(edit net)
 }
 
-fn measure<E>(what: Str, work: fn() -> Int fails E) fails E {
-  start = Clock.monotonic()
-  answer = work()
-  Console.print("{what}: {answer}, in {(Clock.monotonic() - start).ms()} ms")
-}
-
 fn usual_delay(draw: Int) -> Duration { (200 + 15 * draw) * 1us }
 
 fn main() {
@@ -86,13 +80,16 @@ fn main() {
   measure("one packet a second", () => send(edit net, paths, 2_000_000, 1, 1s))
   measure("5 million packets at once", () => send(edit net, paths, 1, 5_000_000, 1s))
   measure("links of 5 us", () => send(edit near, near_paths, 2000, 1000, 1ms))
-  measure("ten counters read at each step", () => {
-    var total = 0
+
+  var total = 0
+  measure("steps with ten counters read at each", () => {
     for _ in 0..2000 {
       _ = send(edit net, paths, 1, 1000, 1ms)
       for n in 0..10 { total += net.packets_carried(Router(u32(n)), Link(u32(n))) }
     }
 
-    total
+    2000
   })
+
+  Console.print("The counters added up to {total.with_commas()}")
 }

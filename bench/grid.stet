@@ -2,11 +2,12 @@
 
 import labelpaths { Backbone, Bandwidth, Event, Link, PathId, Router, Topology }
 import random { Rng }
+import ./common { always_one, measure, request_paths, router }
 
 const side = 32
 const path_count = 100_000
 
-fn router_at(x: Int, y: Int) -> Router { Router(u32(x % side + (y % side) * side)) }
+fn router_at(x: Int, y: Int) -> Router { router(x % side + (y % side) * side) }
 
 fn build_backbone(edit rng: Rng, capacity: Bandwidth) -> Backbone {
   var topology = Topology.new()
@@ -22,17 +23,6 @@ fn build_backbone(edit rng: Rng, capacity: Bandwidth) -> Backbone {
   Backbone.new(topology)
 }
 
-fn reserve_paths(edit net: Backbone, edit rng: Rng, count: Int) -> List<PathId> {
-  var paths = List<PathId>()
-  for _ in 0..count {
-    source = rng.below(side * side)
-    destination = (source + 1 + rng.below(side * side - 1)) % (side * side)
-    paths.push(net.reserve(Router(u32(source)), Router(u32(destination)), 1) catch _ { continue })
-  }
-
-  paths
-}
-
 fn deliveries(events: [Event]) -> Int { events.count(event => event.kind is :delivered(_, _)) }
 
 // Sends a packet on every path in each round, and returns how many were delivered.
@@ -46,19 +36,10 @@ fn send_rounds(edit net: Backbone, paths: [PathId], rounds: Int, pause: Duration
   delivered + deliveries(net.settle())
 }
 
-// Runs some work that returns how many things it did, and prints how long each took.
-fn measure<E>(what: Str, work: fn() -> Int fails E) fails E {
-  start = Clock.monotonic()
-  count = work()
-  time = Clock.monotonic() - start
-  each = (time.micros() * 1000 / count).with_commas()
-  Console.print("{count.with_commas()} {what}: {time.ms()} ms, or {each} ns each")
-}
-
 fn main() {
   var rng = random.new(1), net = build_backbone(edit rng, 1_000_000), paths = List<PathId>()
   measure("paths reserved", () => {
-    paths = reserve_paths(edit net, edit rng, path_count)
+    paths = request_paths(edit net, edit rng, path_count, side * side, always_one)
     paths.size
   })
 
@@ -93,7 +74,7 @@ fn main() {
 
   var crowded = build_backbone(edit rng, 50)
   measure("requests of a backbone that fills up", () => {
-    _ = reserve_paths(edit crowded, edit rng, 20_000)
+    _ = request_paths(edit crowded, edit rng, 20_000, side * side, always_one)
     20_000
   })
 }
