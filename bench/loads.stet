@@ -175,8 +175,8 @@ fn try_drawn_tiers(seed: Int) {
   })
 }
 
-// Each router is joined to the next by a cable of many links, which is a duct.
-fn ring_of_cables(size: Int, fibres: Int, capacity: Int) -> Topology {
+// Each router is joined to the next by a duct of many links.
+fn ring_of_ducts(size: Int, fibres: Int, capacity: Int) -> Topology {
   var topology = with_routers(size)
   for n in 0..size {
     topology.add_duct(List.filled_by(fibres, _ => {
@@ -187,14 +187,14 @@ fn ring_of_cables(size: Int, fibres: Int, capacity: Int) -> Topology {
   topology
 }
 
-fn cut_a_cable(fibres: Int, rounds: Int, event_count: Int) {
-  var net = Backbone.new(ring_of_cables(20, fibres, 1_000_000))
+fn cut_a_duct(fibres: Int, rounds: Int, event_count: Int) {
+  var net = Backbone.new(ring_of_ducts(20, fibres, 1_000_000))
   for n in 0..rounds * 400 {
     (from, to) = (n / 20 % 20, n % 20)
     if from != to { _ = net.reserve(router(from), router(to), 1) }
   }
 
-  within(10s, "a cable of {fibres} cut under {rounds * 380} paths, and 100 refusals", () => {
+  within(10s, "a duct of {fibres} cut under {rounds * 380} paths, and 100 refusals", () => {
     net.cut_duct(Duct(0))
     events = net.settle()
     check_count("events", events.size, event_count)
@@ -214,13 +214,13 @@ fn try_drawn_ring(seed: Int) {
   var rng = random.new(seed)
   (size, fibres) = (8 + rng.below(24), 16 + rng.below(128))
   capacity = [20, 100, 1_000_000][seed % 3]
-  var topology = ring_of_cables(size, fibres, capacity)
+  var topology = ring_of_ducts(size, fibres, capacity)
   if rng.chance(0.5) {
     topology.add_link(router(0), router(size / 2), capacity, 50ms)
   }
 
   duct = Duct(u32(rng.below(size)))
-  name = "a ring of {size} cables with {fibres} links of {capacity}"
+  name = "a ring of {size} ducts with {fibres} links of {capacity}"
   var trial = Trial { name, net: Backbone.new(topology), rng, route_size: size }
   trial.live(1000, 1, (edit net, is_cut) => {
     if is_cut { net.cut_duct(duct) } else { net.repair_duct(duct) }
@@ -284,10 +284,10 @@ fn main() {
       "large-spine" => cut_a_spine(256, 64, 100_000, 3s)
       "brief" => reroute_after_brief_cuts()
       "tiers" => for seed in 0..3 { try_drawn_tiers(seed) }
-      "cables" => {
-        cut_a_cable(48, 50, 43_100)
-        cut_a_cable(96, 1, 862)
-        cut_a_cable(96, 50, 43_100)
+      "ducts" => {
+        cut_a_duct(48, 50, 43_100)
+        cut_a_duct(96, 1, 862)
+        cut_a_duct(96, 50, 43_100)
       }
       "rings" => for seed in 0..6 { try_drawn_ring(seed) }
       "ladder" => count_on_a_ladder()

@@ -50,7 +50,7 @@ fn Backbone.start_failure(edit self, cut: Failure) {
   if @topology.is_cut(cut) { return }
 
   links = @topology.links_changed_by(cut)
-  for id in @set_cut(cut, links, true) { @waitlist.drop_wall(id) }
+  for id in @set_cut(cut, links, true) { @waitlist.forget_lacks(id) }
   @traffic.lose_packets_on(links, edit @events)
 
   doubtful = @legs.in_doubt()
@@ -67,20 +67,21 @@ fn Backbone.end_failure(edit self, cut: Failure) {
 
   links = @topology.links_changed_by(cut)
   for id in @set_cut(cut, links, false) { @let_detour_empty(id) }
-  @retry_after_repair(links)
+  @note_repair(links)
 
-  var waiting = List<Slot>()
+  // The news matters to the paths whose newest route is cut, or lacks a whole detour.
+  var exposed = List<Slot>()
   doubtful = @paths.in_doubt()
   @paths.prefetch(doubtful)
   for slot in doubtful {
     id = @paths.id_in(slot)
     @paths.review(id, edit @legs, @ledger)
     if not (@paths.is_sure_of(id) or @legs.is_intact(@paths.at(id).newest_plan())) {
-      waiting.push(slot)
+      exposed.push(slot)
     }
   }
 
-  for link in links { @spread_news(link, waiting, :hear_of_repair) }
+  for link in links { @spread_news(link, exposed, :hear_of_repair) }
 }
 
 // Starts or ends a failure, which changes just these links. Returns the paths that cross them.
@@ -109,13 +110,13 @@ fn Backbone.set_cut(edit self, cut: Failure, links: [Link], is_cut: Bool) -> Lis
   }
 
   @ledger.follow_link_states(links, not is_cut)
-  @legs.follow_link_state(@topology, @ledger, links)
+  @legs.follow_link_states(@topology, @ledger, links)
   proof {
     all_stay_seated(@paths, old @legs, @legs)
     detours_stay_installed(@fabric, old @legs, @legs)
   }
 
-  @paths.follow_link_state(
+  @paths.follow_link_states(
     crossing,
     edit @fabric,
     @topology,

@@ -30,12 +30,12 @@ type Page { first_number: Int = 0, parcels: List<Parcel> = [] }
 
 fn Page.number_of(self, parcel: Parcel) -> Int { @first_number + (parcel.packed >> page_bits) }
 
-// An express packet that hasn't arrived yet.
-pub data Waiting { number: Int, path: PathId, arrives: Duration }
+// A parcel that hasn't arrived yet, with its number and time in full.
+pub data ExpressPacket { number: Int, path: PathId, arrives: Duration }
 
-fn Page.describe(self, page_number: Int, parcel: Parcel) -> Waiting {
+fn Page.describe(self, page_number: Int, parcel: Parcel) -> ExpressPacket {
   arrives = (page_number * page_time + parcel.offset()) * 1us
-  Waiting { number: @number_of(parcel), path: parcel.path, arrives }
+  ExpressPacket { number: @number_of(parcel), path: parcel.path, arrives }
 }
 
 pub type Express {
@@ -176,8 +176,8 @@ pub fn Express.last_arrival(self) -> Duration? {
 }
 
 // The packets of the paths that match.
-pub fn Express.find_all(self, matches: fn(PathId) -> Bool) -> List<Waiting> {
-  var found = List<Waiting>()
+pub fn Express.find_all(self, matches: fn(PathId) -> Bool) -> List<ExpressPacket> {
+  var found = List<ExpressPacket>()
   for at in @order[@delivered..] {
     parcel = @open.parcels[at]
     if matches(parcel.path) { found.push(@open.describe(@open_number, parcel)) }
@@ -193,8 +193,8 @@ pub fn Express.find_all(self, matches: fn(PathId) -> Bool) -> List<Waiting> {
 }
 
 // Like `find_all`, but removes them too.
-pub fn Express.remove_all(edit self, matches: fn(PathId) -> Bool) -> List<Waiting> {
-  var removed = List<Waiting>()
+pub fn Express.remove_all(edit self, matches: fn(PathId) -> Bool) -> List<ExpressPacket> {
+  var removed = List<ExpressPacket>()
   @open.parcels = @order[@delivered..].map(at => @open.parcels[at])
   @open.remove_all(@open_number, edit removed, matches)
   @sort_open()
@@ -209,7 +209,7 @@ pub fn Express.remove_all(edit self, matches: fn(PathId) -> Bool) -> List<Waitin
 fn Page.remove_all(
   edit self,
   number: Int,
-  edit removed: List<Waiting>,
+  edit removed: List<ExpressPacket>,
   matches: fn(PathId) -> Bool,
 ) {
   var kept = 0

@@ -242,7 +242,7 @@ pub fn Fabric.prefetch(self, topology: Topology, legs: Legs, tunnel: Tunnel) {
 // Turns an installed tunnel into the detours around links that just went down, or back once
 // they're up. Only the router before each link changes, so packets never have to ask whether a link
 // is up.
-pub fn Fabric.follow_link_state(
+pub fn Fabric.follow_link_states(
   edit self,
   topology: Topology,
   legs: Legs,

@@ -30,11 +30,11 @@ test "a packet takes a second label around a cut link, until it's repaired" {
   expect fabric.walk(bench, tunnel) == [(0, 1), (1, 1), (2, 0)]
 
   bench.set_up(Link(1), false)
-  fabric.follow_link_state(bench.topology, bench.legs, tunnel, [Link(1)], proof_only(0))
+  fabric.follow_link_states(bench.topology, bench.legs, tunnel, [Link(1)], proof_only(0))
   expect fabric.walk(bench, tunnel) == [(0, 1), (1, 2), (0, 2), (4, 2), (3, 1), (2, 0)]
 
   bench.set_up(Link(1), true)
-  fabric.follow_link_state(bench.topology, bench.legs, tunnel, [Link(1)], proof_only(0))
+  fabric.follow_link_states(bench.topology, bench.legs, tunnel, [Link(1)], proof_only(0))
   expect fabric.walk(bench, tunnel) == [(0, 1), (1, 1), (2, 0)]
 }
 

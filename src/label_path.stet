@@ -136,7 +136,7 @@ pub fn LabelPath.protection_for_move(self, legs: Legs) -> Protection {
 
 // Turns the tunnels that may have packets into their detours around links that just went down, or
 // back once they're up.
-pub fn LabelPath.follow_link_state(
+pub fn LabelPath.follow_link_states(
   self,
   edit fabric: Fabric,
   topology: Topology,
@@ -161,7 +161,7 @@ pub fn LabelPath.follow_link_state(
     if at == 1 and @replacement() is not none { continue }
 
     spec earlier = fabric
-    fabric.follow_link_state(topology, legs, @tunnel(at), links, slot)
+    fabric.follow_link_states(topology, legs, @tunnel(at), links, slot)
     proof rest_stays_installed(self, slot, earlier, fabric, legs, [@tunnels()[at]], slot, topology)
     proof rest_stays_installed(self, slot, earlier, fabric, legs, [@tunnels()[at]], slot, before)
   }

@@ -12,8 +12,9 @@ import ./users { Seat, Users }
 
 pub type LegId = u32
 
-// This is kept small, since planning and booking read so many.
-pub type Leg {
+// A leg as it's kept here. Callers get a `Leg`, which spells out its links. This is kept small,
+// since planning and booking read so many.
+pub type StoredLeg {
   pub readonly hop: Hop,
   pub readonly source: Router,
   pub readonly delay: u32,  // The hop's, in microseconds.
@@ -34,17 +35,17 @@ pub type Leg {
 
 const no_leg: LegId = u32.max_value()
 
-pub fn Leg.has_detour(self) -> Bool { @detour_size > 0 }
+pub fn StoredLeg.has_detour(self) -> Bool { @detour_size > 0 }
 
-fn Leg.end_of_detour(self) -> Int { Int(@first_step) + @detour_size }
+fn StoredLeg.end_of_detour(self) -> Int { Int(@first_step) + @detour_size }
 
-fn Leg.first_blocker(self) -> Int { Int(@first_step) + @standby_size }
+fn StoredLeg.first_blocker(self) -> Int { Int(@first_step) + @standby_size }
 
-fn Leg.end_of_steps(self) -> Int { @first_blocker() + @blocker_count }
+fn StoredLeg.end_of_steps(self) -> Int { @first_blocker() + @blocker_count }
 
 pub type Legs {
   // By leg.
-  items: List<Leg> = [],
+  items: List<StoredLeg> = [],
   users: List<Users> = [],
   transits: List<Duration> = [],  // The longest that a packet can take, by the hop or the detour.
 
@@ -116,7 +117,7 @@ pub fn Legs.new(topology: Topology) -> Legs {
   }
 }
 
-pub fn Legs.at(self, id: LegId) -> read Leg { @items[id] }
+pub fn Legs.at(self, id: LegId) -> read StoredLeg { @items[id] }
 
 // This joins the same two routers as the leg's hop, and is empty if none was found.
 pub inline fn Legs.detour(self, id: LegId) -> [Step] {
@@ -217,13 +218,13 @@ pub fn Legs.over_links(self, links: [Link]) -> List<LegId> {
 }
 
 // Chains these legs in order, and returns the first.
-fn link_up(edit items: [Leg], ids: [LegId]) -> LegId {
+fn link_up(edit items: [StoredLeg], ids: [LegId]) -> LegId {
   proved require every j, id in ids {
     every i in 0..j { ids[i] != id }
   }
 
   claim is_chain(items, result, ids)
-  claim every id, leg in items { leg == Leg { ..(old items)[id], next: leg.next } }
+  claim every id, leg in items { leg == StoredLeg { ..(old items)[id], next: leg.next } }
   claim every id in 0..items.size {
     items[id] == (old items)[id] or any each in ids { each == id }
   }
@@ -367,7 +368,7 @@ fn Legs.add(edit self, topology: Topology, hop: Hop, detour: [Hop]) -> LegId {
 
   (source, delay) = (topology.source(hop), u32(topology.delay(hop).micros()))
   lies_in_duct = not topology.ducts.ducts_of(hop.link()).is_empty()
-  leg = Leg { hop, source, delay, lies_in_duct, is_cut: not topology.is_up(hop.link()) }
+  leg = StoredLeg { hop, source, delay, lies_in_duct, is_cut: not topology.is_up(hop.link()) }
   transit = max(topology.delay(hop), topology.delay_along(detour))
   rank = (detour.is_empty(), transit)
   var ids = @over(hop)
@@ -411,14 +412,14 @@ fn Legs.close_steps(self, edit ledger: Ledger, id: LegId) {
   }
 }
 
-fn Leg.note_link_states(edit self, topology: Topology, steps: [Step]) {
+fn StoredLeg.note_link_states(edit self, topology: Topology, steps: [Step]) {
   spec stage = Stage {
     hop: old @hop,
     detour: steps[old @first_step..old @first_step + old @detour_size].map(step => step.hop),
   }
 
   claim old @first_step + old @detour_size <= steps.size
-    and self == Leg {
+    and self == StoredLeg {
       ..old self,
       is_cut: stage.is_cut(topology),
       has_whole_detour: stage.has_whole_detour(topology),
@@ -463,12 +464,12 @@ fn Legs.drop(edit self, edit ledger: Ledger, id: LegId) {
   claim @is_wired_to(ledger) and identical(@topology, old @topology) and @keeps_used_of(old self)
   claim ledger.has_loads_of(old ledger)
 
-  Leg { hop, source, delay, lies_in_duct, .. } = @items[id]
+  StoredLeg { hop, source, delay, lies_in_duct, .. } = @items[id]
   var ids = @over(hop)
   ids.remove(ids.find(id) else panic("a leg is dropped only once"))
   @close_steps(edit ledger, id)
 
-  @items[id] = Leg { hop, source, delay, lies_in_duct }
+  @items[id] = StoredLeg { hop, source, delay, lies_in_duct }
   @free.push(id)
   @first_over[Int(hop)] = link_up(edit @items, ids)
   @stages = proof_only(@stages.with_item_at(id, Stage { hop, detour: [] }))
@@ -489,7 +490,7 @@ fn Legs.pack_steps(edit self, ledger: Ledger) {
   var kept = List<Step>()
   for id in 0..@items.size {
     invariant every each, leg in @items {
-      leg == Leg { ..(old @items)[each], first_step: leg.first_step }
+      leg == StoredLeg { ..(old @items)[each], first_step: leg.first_step }
         and leg.spells(@stages[each], @opened[each], if each < id { kept } else { @steps })
     }
 
@@ -565,7 +566,7 @@ pub fn Legs.near(self, ledger: Ledger, hop: Hop) -> List<LegId> {
 }
 
 // Call this after these links go down or come back.
-pub fn Legs.follow_link_state(edit self, topology: Topology, ledger: Ledger, links: [Link]) {
+pub fn Legs.follow_link_states(edit self, topology: Topology, ledger: Ledger, links: [Link]) {
   proved require @is_wired_to(ledger) and topology.differs_only_in(links, @topology)
   claim @matches(topology, ledger) and @differs_only_in_flags(old self)
 
@@ -589,7 +590,7 @@ pub fn Legs.follow_link_state(edit self, topology: Topology, ledger: Ledger, lin
     invariant every each, leg in @items {
       before = (old @items)[each]
       if any done in ids[..at] { done == each } {
-        leg == Leg {
+        leg == StoredLeg {
           ..before,
           is_cut: @stages[each].is_cut(topology),
           has_whole_detour: @stages[each].has_whole_detour(topology),
@@ -669,8 +670,10 @@ fn Legs.doubt(edit self, link: Link) {
   for at, id in ids {
     invariant every each, leg in @items {
       before = (old @items)[each]
-      leg
-        == Leg { ..before, is_sure: before.is_sure and not any done in ids[..at] { done == each } }
+      leg == StoredLeg {
+        ..before,
+        is_sure: before.is_sure and not any done in ids[..at] { done == each },
+      }
     }
 
     @items[id].is_sure = false

@@ -279,5 +279,5 @@ fn Backbone.retire(edit self, id: PathId) {
 
   @take_down(id, :drained(@clock))
   @paths.review(id, edit @legs, @ledger)
-  @retry_missing_detours(id)
+  @seek_missing_detours(id)
 }

@@ -171,7 +171,7 @@ pub fn Paths.ranked(self, slots: [Slot]) -> List<PathId> {
 }
 
 // Has the label tables follow some links' new state, for the paths that cross them.
-pub fn Paths.follow_link_state(
+pub fn Paths.follow_link_states(
   self,
   crossing: [PathId],
   edit fabric: Fabric,
@@ -190,14 +190,14 @@ pub fn Paths.follow_link_state(
 
   for at, id in crossing {
     invariant every slot: Slot {
-      is_waiting = any later in crossing[at..] { later.slot() == slot }
+      is_to_do = any later in crossing[at..] { later.slot() == slot }
       if @in_slot(slot) is some(path) {
-        path.is_installed(fabric, if is_waiting { before } else { topology }, slot)
+        path.is_installed(fabric, if is_to_do { before } else { topology }, slot)
       }
     }
 
     spec earlier = fabric
-    @at(id).follow_link_state(edit fabric, topology, legs, links, proof_only(id.slot()), before)
+    @at(id).follow_link_states(edit fabric, topology, legs, links, proof_only(id.slot()), before)
     proof others_are_left_alone(self, earlier, fabric, legs, @at(id).tunnels(), id.slot(), topology)
     proof others_are_left_alone(self, earlier, fabric, legs, @at(id).tunnels(), id.slot(), before)
   }

@@ -44,7 +44,7 @@ fn Backbone.recover(edit self, id: PathId) {
 }
 
 // A route that was chosen just after a cut may lack detours that there's room for now.
-fn Backbone.retry_missing_detours(edit self, id: PathId) {
+fn Backbone.seek_missing_detours(edit self, id: PathId) {
   if not @has(id) { return }
 
   proof path_is_sound(self, id)

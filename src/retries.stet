@@ -18,7 +18,7 @@ fn free_room(edit waitlist: Waitlist, legs: Legs, ids: [LegId], now: Duration) {
 
 // A link that comes back is news, which has to reach each source. But the traffic leaves its
 // detours at once, and that frees room.
-fn Backbone.retry_after_repair(edit self, links: [Link]) {
+fn Backbone.note_repair(edit self, links: [Link]) {
   for id in @waitlist.paths() {
     if not @is_broken(id) { @waitlist.leave(id) }
   }
@@ -54,8 +54,8 @@ fn amount_of(ledger: Ledger, topology: Topology, hop: Hop, supply: Supply) -> In
 }
 
 fn Backbone.retry(edit self, id: PathId) {
-  if @wall_around(id) is some(wall) {
-    @waitlist.set_wall(id, wall)
+  if @find_lacks(id) is some(lacks) {
+    @waitlist.set_lacks(id, lacks)
   } else {
     plan = @best_plan(id, may_stay: true) else panic("where there's no wall, there's a route")
     @begin_move(id, plan)
@@ -63,14 +63,14 @@ fn Backbone.retry(edit self, id: PathId) {
 }
 
 // What keeps `best_plan` from finding a path any route, or none if it would find one.
-fn Backbone.wall_around(edit self, id: PathId) -> List<Lack>? {
+fn Backbone.find_lacks(edit self, id: PathId) -> List<Lack>? {
   claim @is_unchanged_from(old self)
 
   @bookkeeper.cancel(edit @ledger, @legs, @paths.at(id))
-  wall = list_lacks(@topology, @ledger, @legs, @paths.at(id))
+  lacks = list_lacks(@topology, @ledger, @legs, @paths.at(id))
   @bookkeeper.book(edit @ledger, @legs, @paths.at(id))
   proof planning_is_harmless(old self, @legs, @ledger)
-  wall
+  lacks
 }
 
 // The ledger has only the other paths, but the amounts are for when it has this one too.

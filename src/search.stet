@@ -10,7 +10,7 @@ import ./wave { Wave, unreached }
 // Once this many are kept, searches for other goals go unguided, which only makes them slower.
 const max_estimates = 1 << 22
 
-const wall_count = 64
+const border_count = 64
 
 pub type Search {
   wave: Wave,
@@ -21,13 +21,14 @@ pub type Search {
   was_aimed_at: List<Bool>,
   estimate_count: Int = 0,
   zeros: List<u32>,
-  is_walled_in: List<Bool>,  // By router. These are all false between calls.
+  is_inside: List<Bool>,  // By router. These are all false between calls.
 
-  // What stopped the latest searches that went far and failed. A wall is all the hops into some
-  // part of the backbone, and each router has a bit for each wall that it's inside.
-  walls: List<List<Hop>> = [],
-  walls_around: List<u64>,
-  walls_found: Size = 0,
+  // Where the latest searches that went far and failed came to a stop. A border is all the hops
+  // into some part of the backbone, whether or not they're usable now. Each router has a bit for
+  // each border that it's inside.
+  borders: List<List<Hop>> = [],
+  borders_around: List<u64>,
+  borders_found: Size = 0,
 
   // A link that takes no time upsets the order of visits, so then this has to break the ties.
   tie_breaker: graph.Search?,
@@ -40,8 +41,8 @@ pub fn Search.new(topology: Topology) -> Search {
     estimates: List.filled(size, List<u32>()),
     was_aimed_at: List.filled(size, false),
     zeros: List.filled(size, u32(0)),
-    is_walled_in: List.filled(size, false),
-    walls_around: List.filled(size, u64(0)),
+    is_inside: List.filled(size, false),
+    borders_around: List.filled(size, u64(0)),
     tie_breaker: if topology.has_instant_link() { graph.Search.new(size) } else { none },
   }
 }
@@ -99,26 +100,26 @@ pub fn Search.find_or_recall_failure(
   hops.clear()
   if not @wave.arcs_from(u32(to)).any(arc => is_usable(arc.hop.opposite())) { return false }
 
-  var between = @walls_around[Int(to)] & ~@walls_around[Int(from)]
+  var between = @borders_around[Int(to)] & ~@borders_around[Int(from)]
   while between != 0 {
-    if not @walls[between.trailing_zeros()].any(is_usable) { return false }
+    if not @borders[between.trailing_zeros()].any(is_usable) { return false }
     between &= between - 1
   }
 
   if @find(from, to, edit hops, is_usable) { return true }
-  if @wave.went_far() { @remember_wall(to) }
+  if @wave.went_far() { @remember_border(to) }
   false
 }
 
-fn Search.remember_wall(edit self, goal: Router) {
-  place = @walls_found % wall_count
-  @walls_found += 1
+fn Search.remember_border(edit self, goal: Router) {
+  place = @borders_found % border_count
+  @borders_found += 1
 
-  var wall = List<Hop>()
-  for edit bits in @walls_around { bits &= ~(u64(1) << place) }
-  for router in @list_wall(goal, edit wall) { @walls_around[router] |= u64(1) << place }
-  @walls.grow_to(place + 1, [])
-  @walls[place] = wall
+  var border = List<Hop>()
+  for edit bits in @borders_around { bits &= ~(u64(1) << place) }
+  for router in @list_border(goal, edit border) { @borders_around[router] |= u64(1) << place }
+  @borders.grow_to(place + 1, [])
+  @borders[place] = border
 }
 
 // Like `find`, between the ends of a hop and without its link. It also lists the blockers, which
@@ -137,7 +138,7 @@ pub fn Search.find_around(
 
   blockers.clear()
   if @wave.costs[Int(to)] == unreached {
-    @list_wall(to, edit blockers)
+    @list_border(to, edit blockers)
   } else {
     list_rivals(@wave, estimates, @wave.costs[Int(to)], edit blockers)
   }
@@ -162,14 +163,14 @@ fn list_rivals(wave: Wave, estimates: [u32], total: Int, edit rivals: List<Hop>)
 
 // Lists the hops into the part of the backbone, around the goal, that the wave didn't reach.
 // Returns the routers there.
-fn Search.list_wall(edit self, goal: Router, edit wall: List<Hop>) -> ignorable List<u32> {
+fn Search.list_border(edit self, goal: Router, edit border: List<Hop>) -> ignorable List<u32> {
   var inside = [u32(goal)].list(), at = 0
-  @is_walled_in[Int(goal)] = true
+  @is_inside[Int(goal)] = true
   while at < inside.size {
     for arc in @wave.arcs_from(inside[at]) {
       if @wave.costs[arc.target] != unreached {
-        wall.push(arc.hop.opposite())
-      } else if not replace(edit @is_walled_in[arc.target], true) {
+        border.push(arc.hop.opposite())
+      } else if not replace(edit @is_inside[arc.target], true) {
         inside.push(arc.target)
       }
     }
@@ -177,13 +178,13 @@ fn Search.list_wall(edit self, goal: Router, edit wall: List<Hop>) -> ignorable 
     at += 1
   }
 
-  for router in inside { @is_walled_in[router] = false }
+  for router in inside { @is_inside[router] = false }
   inside
 }
 
-// Some hops that aren't usable, such that every way between two routers takes one of them, or none
-// if there's a way. It spreads from both ends, and so finds the wall around whichever has less room
-// to move in.
+// A wall is some hops that aren't usable, such that every way between two routers takes one of
+// them. This returns none if there's a way. It spreads from both ends, and so finds the wall around
+// whichever has less room to move in.
 pub fn find_wall(
   topology: Topology,
   from: Router,

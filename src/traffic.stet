@@ -5,7 +5,7 @@
 
 import ./calendar { Calendar }
 import ./event { Event, EventKind }
-import ./express { Express, Transit, Waiting }
+import ./express { Express, Transit, ExpressPacket }
 import ./fabric { Fabric, Trail }
 import ./forwarding { Label, LabelStack }
 import ./gate { Gate }
@@ -77,13 +77,13 @@ pub fn Traffic.most_express_due(self, time: Duration) -> Int { @express.most_due
 pub fn Traffic.counted_on(self, hop: Hop) -> Int { @carried[Int(hop)] }
 
 // The express packets in flight on the paths that match.
-pub fn Traffic.find_express(self, matches: fn(PathId) -> Bool) -> List<Waiting> {
+pub fn Traffic.find_express(self, matches: fn(PathId) -> Bool) -> List<ExpressPacket> {
   @express.find_all(matches)
 }
 
 // Whether an express packet has passed the router from which it has this long left to go. Until the
 // clock runs, a packet stays on its first hop, even if that takes no time.
-pub fn Traffic.has_passed(self, packet: Waiting, time_left: Duration) -> Bool {
+pub fn Traffic.has_passed(self, packet: ExpressPacket, time_left: Duration) -> Bool {
   packet.arrives - time_left <= @now() and packet.number < @started
 }
 
@@ -112,7 +112,12 @@ pub fn Traffic.recall(
 }
 
 // Which hop of its trail an express packet is on, and when it gets to the end of that hop.
-fn Traffic.locate(self, topology: Topology, packet: Waiting, trail: Trail) -> (Int, Duration) {
+fn Traffic.locate(
+  self,
+  topology: Topology,
+  packet: ExpressPacket,
+  trail: Trail,
+) -> (Int, Duration) {
   var at = trail.size - 1, time_left = 0s
   while at > 0 {
     before = time_left + topology.delay(trail[at].0)

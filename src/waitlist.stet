@@ -1,8 +1,8 @@
 // The broken paths whose sources have found no route, and when they next try again.
 //
-// A try that fails leaves a wall, which is what the path lacks on each of some hops that every
-// route would have to cross one of. Until one of those has enough, another try would fail too. So
-// paths that stay broken cost nothing while room comes free elsewhere.
+// A try that fails finds a wall, which every route would have to cross, and notes what the path
+// lacks on each hop of that. Until one of those lacks is met, another try would fail too. So paths
+// that stay broken cost nothing while room comes free elsewhere.
 
 import ./ducts { Failure }
 import ./paths { PathId }
@@ -23,8 +23,8 @@ pub data Lack { hop: Hop, supply: Supply, amount: Int }
 // A path that may have a route now. If it has a lack here, that's only for as long as this is met.
 pub data Chance { path: PathId, turn: Int, lack: Lack? }
 
-// The path that has waited longest has the lowest turn.
-type Waiter { turn: Int, wall: List<Lack> = [] }
+// A broken path on the list. The one that has waited longest has the lowest turn.
+type Waiter { turn: Int, lacks: List<Lack> = [] }
 
 // The paths that lack one supply on one hop. None needs less than `least`.
 type Queue { least: Int, amounts: Map<PathId, Int> = Map() }
@@ -34,9 +34,9 @@ pub type Waitlist {
   joined: Int = 0,
   pub readonly due: Duration? = none,
 
-  // Each waiter is either in the queues for its wall, or else among the unwalled.
+  // Each waiter is either in the queues for its lacks, or else among the untried.
   queues: Map<Hop, Map<Supply, Queue>> = Map(),
-  unwalled: Set<PathId> = Set(),
+  untried: Set<PathId> = Set(),
 
   eased: Set<Hop> = Set(),  // No lack is met on any other hop.
 }
@@ -52,23 +52,23 @@ pub fn Waitlist.join(edit self, id: PathId) {
   if @waiters.has(id) { return }
 
   @waiters[id] = Waiter { turn: @joined }
-  @unwalled.add(id)
+  @untried.add(id)
   @joined += 1
 }
 
 pub fn Waitlist.leave(edit self, id: PathId) {
   if not @waiters.has(id) { return }
 
-  @drop_wall(id)
-  @unwalled.swap_remove(id)
+  @forget_lacks(id)
+  @untried.swap_remove(id)
   @waiters.swap_remove(id)
 }
 
 // The path has to be waiting, and none of these lacks may be met now.
-pub fn Waitlist.set_wall(edit self, id: PathId, take wall: List<Lack>) {
-  @drop_wall(id)
-  @unwalled.swap_remove(id)
-  for lack in wall {
+pub fn Waitlist.set_lacks(edit self, id: PathId, take lacks: List<Lack>) {
+  @forget_lacks(id)
+  @untried.swap_remove(id)
+  for lack in lacks {
     edit queue = @queues
       .get_or_insert(lack.hop, Map())
       .get_or_insert(lack.supply, Queue { least: lack.amount })
@@ -76,21 +76,21 @@ pub fn Waitlist.set_wall(edit self, id: PathId, take wall: List<Lack>) {
     queue.amounts[id] = lack.amount
   }
 
-  @waiters[id].wall = wall
+  @waiters[id].lacks = lacks
 }
 
-// Call this when a path's bandwidth changes or its own bookings grow, since its wall allows for
+// Call this when a path's bandwidth changes or its own bookings grow, since its lacks allow for
 // those. It needn't be waiting.
-pub fn Waitlist.drop_wall(edit self, id: PathId) {
+pub fn Waitlist.forget_lacks(edit self, id: PathId) {
   edit waiter = @waiters.get(id) else return
-  for lack in waiter.wall.take() {
+  for lack in waiter.lacks.take() {
     edit queues = @queues[lack.hop]
     queues[lack.supply].amounts.swap_remove(id)
     if queues[lack.supply].amounts.is_empty() { queues.swap_remove(lack.supply) }
     if queues.is_empty() { @queues.swap_remove(lack.hop) }
   }
 
-  @unwalled.add(id)
+  @untried.add(id)
 }
 
 // Call this whenever a hop may have more of some supply.
@@ -107,7 +107,7 @@ pub fn Waitlist.prompt(edit self, now: Duration) {
 pub fn Waitlist.start_tries(edit self, amount_of: fn(Hop, Supply) -> Int) -> List<Chance> {
   @due = none
 
-  var chances = @unwalled.map(path => Chance { path, turn: @waiters[path].turn, lack: none })
+  var chances = @untried.map(path => Chance { path, turn: @waiters[path].turn, lack: none })
   for hop in @eased {
     edit queues = @queues.get(hop) else continue
     for supply, edit queue in queues {

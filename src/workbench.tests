@@ -50,5 +50,5 @@ pub fn Workbench.book(edit self, plan: [LegId], amount: Int) {
 pub fn Workbench.set_up(edit self, link: Link, is_up: Bool) {
   @topology.set_cut(:link(link), not is_up)
   @ledger.follow_link_state(link, is_up)
-  @legs.follow_link_state(@topology, @ledger, [link])
+  @legs.follow_link_states(@topology, @ledger, [link])
 }

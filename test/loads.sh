@@ -3,4 +3,4 @@
 # left to slow/spine.sh.
 set -e
 stet build bench/loads.stet -o tmp/loads-under-test
-tmp/loads-under-test broken spine brief tiers cables rings ladder ladders
+tmp/loads-under-test broken spine brief tiers ducts rings ladder ladders

@@ -42,14 +42,14 @@ fn Twins.new(seed: Int, delays: Delays, size: Int, capacity: Int) -> Twins {
   Twins.joining(ends, rng, delays, size, capacity)
 }
 
-// Each of the cables is a duct. A test that calls this is run with no others, and again with some.
+// A test that calls this is run with just these ducts, and again with some random ones too.
 fn Twins.joining(
   ends: [(u32, u32)],
   take rng: Rng,
   delays: Delays,
   size: Int,
   capacity: Int,
-  cables: [List<u32>] = [],
+  ducts: [List<u32>] = [],
 ) -> Twins {
   var fast = Topology.new(), slow = plain_topology.Topology.new()
   for _ in 0..size { _ = (fast.add_router(), slow.add_router()) }
@@ -65,7 +65,7 @@ fn Twins.joining(
     slow.add_duct(links.map(n => plain_topology.Link(n)))
   }
 
-  for links in cables {
+  for links in ducts {
     fast.add_duct(links.map(n => Link(n)))
     slow.add_duct(links.map(n => plain_topology.Link(n)))
   }
@@ -318,19 +318,19 @@ test "a ring, whose long detours are swept away when unused, gives the plain bac
   twins.play(200, 6)
 }
 
-test "a ring of cables with several links each gives the plain one's answers" (
+test "a ring of ducts with several links each gives the plain one's answers" (
   seed: u32,
   delays: Delays,
 ) {
-  var rng = random.new(seed), ends = List<(u32, u32)>(), cables = List<List<u32>>()
+  var rng = random.new(seed), ends = List<(u32, u32)>(), ducts = List<List<u32>>()
   size = 3 + rng.below(3)
   for n in 0..size + rng.below(3) {
     fibres = 1 + rng.below(6)
-    cables.push(List.filled_by(fibres, k => u32(ends.size + k)))
+    ducts.push(List.filled_by(fibres, k => u32(ends.size + k)))
     ends.grow_by(fibres, (u32(n % size), u32((n + 1 + n / size) % size)))
   }
 
-  var twins = Twins.joining(ends, rng, delays, size, 6, cables)
+  var twins = Twins.joining(ends, rng, delays, size, 6, ducts)
   for _ in 0..20 { twins.reserve() }
   twins.play(40, 2)
 }

@@ -290,7 +290,7 @@ spec fn openings(opened: [List<Step>], step: Step) -> Int {
   opened.sum(steps => steps.count_of(step))
 }
 
-spec fn Leg.spells(self, stage: Stage, opened: [Step], steps: [Step]) -> Bool {
+spec fn StoredLeg.spells(self, stage: Stage, opened: [Step], steps: [Step]) -> Bool {
   @hop == stage.hop
     and @detour_size == stage.detour.size
     and @detour_size <= @standby_size
@@ -300,7 +300,7 @@ spec fn Leg.spells(self, stage: Stage, opened: [Step], steps: [Step]) -> Bool {
     and every at, hop in stage.detour { opened[at].hop == hop }
 }
 
-spec fn is_chain(items: [Leg], first: LegId, chain: [LegId]) -> Bool {
+spec fn is_chain(items: [StoredLeg], first: LegId, chain: [LegId]) -> Bool {
   first == (chain.first() else no_leg) and every j, id in chain {
     id < items.size
       and items[id].next == (chain.get(j + 1) else no_leg)
@@ -308,6 +308,6 @@ spec fn is_chain(items: [Leg], first: LegId, chain: [LegId]) -> Bool {
   }
 }
 
-spec fn is_chained(chains: [List<LegId>], leg: Leg, id: Int) -> Bool {
+spec fn is_chained(chains: [List<LegId>], leg: StoredLeg, id: Int) -> Bool {
   chains.get(Int(leg.hop)) is some(chain) and any each in chain { each == id }
 }

@@ -47,8 +47,8 @@ fn Backbone.end_failure(edit self, cut: Failure) {
 
   if not leaving.is_empty() { @room_came_free() }
 
-  waiting = @paths_where(path => not path.newest_plan().is_intact(@topology))
-  for link in links { @spread_news(link, waiting, :hear_of_repair) }
+  exposed = @paths_where(path => not path.newest_plan().is_intact(@topology))
+  for link in links { @spread_news(link, exposed, :hear_of_repair) }
 }
 
 // Returns the paths that cross the links.

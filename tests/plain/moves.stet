@@ -59,7 +59,7 @@ fn Backbone.best_plan(edit self, id: PathId, may_stay: Bool) -> Plan? {
   })
 }
 
-fn Backbone.plan_along(edit self, id: PathId, route: [Hop], kept: [plans.Leg] = []) -> Plan {
+fn Backbone.plan_along(edit self, id: PathId, route: [Hop], kept: [plans.PlannedLeg] = []) -> Plan {
   @replan(id, (edit planner, topology, ledger, path) => {
     planner.add_detours(topology, ledger, route, path.request.bandwidth, kept)
   })
@@ -161,5 +161,5 @@ fn Backbone.retire(edit self, id: PathId) {
   @fabric.remove(@topology, path.draining.remove(at).tunnel)
   @rebook(id)
   @room_came_free()
-  @retry_missing_detours(id)
+  @seek_missing_detours(id)
 }

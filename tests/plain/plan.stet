@@ -3,15 +3,16 @@
 import ./topology { Hop, Link, Router, Topology }
 
 // One hop of a route. Its detour joins the same two routers, and is empty if none was found.
-pub data Leg { hop: Hop, detour: List<Hop> } where detour.all(step => step.link() != hop.link())
+pub data PlannedLeg { hop: Hop, detour: List<Hop> }
+  where detour.all(step => step.link() != hop.link())
 
-pub data Plan { legs: List<Leg> } where legs.size > 0
+pub data Plan { legs: List<PlannedLeg> } where legs.size > 0
 
-pub fn Leg.has_detour(self) -> Bool { not @detour.is_empty() }
+pub fn PlannedLeg.has_detour(self) -> Bool { not @detour.is_empty() }
 
-pub fn Leg.is_cut(self, topology: Topology) -> Bool { not topology.is_up(@hop.link()) }
+pub fn PlannedLeg.is_cut(self, topology: Topology) -> Bool { not topology.is_up(@hop.link()) }
 
-pub fn Leg.has_whole_detour(self, topology: Topology) -> Bool {
+pub fn PlannedLeg.has_whole_detour(self, topology: Topology) -> Bool {
   @has_detour() and @detour.all(hop => topology.is_up(hop.link()))
 }
 

@@ -2,7 +2,7 @@
 
 import graph
 import ./ledger { Ledger }
-import ./plan { Leg, Plan }
+import ./plan { PlannedLeg, Plan }
 import ./topology { Bandwidth, Hop, Link, Router, Topology }
 
 pub data Request { source: Router, destination: Router, bandwidth: Bandwidth }
@@ -55,9 +55,10 @@ pub fn Planner.add_detours(
   ledger: Ledger,
   route: [Hop],
   bandwidth: Bandwidth,
-  kept: [Leg] = [],
+  kept: [PlannedLeg] = [],
 ) -> Plan {
-  var legs = route.map(hop => kept.first_where(leg => leg.hop == hop) else Leg { hop, detour: [] })
+  var legs =
+    route.map(hop => kept.first_where(leg => leg.hop == hop) else PlannedLeg { hop, detour: [] })
   for at, hop in route {
     if legs[at].has_detour() { continue }
 
@@ -73,7 +74,7 @@ pub fn Planner.add_detours(
       })
     })
 
-    legs[at] = Leg { hop, detour: detour else [] }
+    legs[at] = PlannedLeg { hop, detour: detour else [] }
   }
 
   Plan { legs }

@@ -53,7 +53,7 @@ fn Backbone.retry_broken_paths(edit self) {
 }
 
 // A route that was chosen just after a cut may lack detours that there's room for now.
-fn Backbone.retry_missing_detours(edit self, id: PathId) {
+fn Backbone.seek_missing_detours(edit self, id: PathId) {
   if not @has(id) { return }
 
   plan = @paths.at(id.key()).newest_plan()
@@ -70,7 +70,7 @@ fn Backbone.restore_detours(edit self, id: PathId) {
 
   // A link that would lose its way around keeps it, and the rest are chosen again beside that.
   guarded = current.legs.filter(leg => leg.has_whole_detour(@topology))
-  var plan = @plan_along(id, current.route()), kept = List<plans.Leg>()
+  var plan = @plan_along(id, current.route()), kept = List<plans.PlannedLeg>()
   loop {
     lost = guarded.filter(leg => plan.legs.any(now => now.hop == leg.hop and not now.has_detour()))
     if lost.is_empty() { break }
