@@ -24,11 +24,11 @@ pub spec fn Legs.detour_steps(self, id: LegId) -> [Step] {
 }
 
 pub spec fn Legs.standby_steps(self, id: LegId) -> [Step] {
-  if id < @items.size { @opened[id][..@items[id].standby_size] } else { [] }
+  if id < @items.size { @opened[id] } else { [] }
 }
 
 pub spec fn Legs.duct_steps(self, id: LegId) -> [Step] {
-  if id < @items.size { @opened[id][@items[id].detour_size..@items[id].standby_size] } else { [] }
+  if id < @items.size { @opened[id][@items[id].detour_size..] } else { [] }
 }
 
 // A leg's detour has the ledger's steps for its link's own cut.
@@ -99,7 +99,7 @@ pub proof fn standby_is_open(legs: Legs, ledger: Ledger, id: LegId) {
   }
 
   contingencies_are_complete(legs.topology.ducts, stage.hop.link(), stage.detour)
-  prove steps.size == wanted.size and are_steps_for(steps, wanted, ledger.layout())
+  prove are_steps_for(steps, wanted, ledger.layout())
 }
 
 pub proof fn duct_steps_are_open(legs: Legs, ledger: Ledger, id: LegId) {
@@ -125,7 +125,7 @@ proof fn steps_are_as_many(
   hop: Hop,
   cut: Failure,
 ) {
-  require steps.size == wanted.size, are_steps_for(steps, wanted, ledger.layout())
+  require are_steps_for(steps, wanted, ledger.layout())
   claim steps.count_of(ledger.step_for(hop, cut)) == wanted.count_of(Contingency { hop, cut })
 
   if steps.size > 0 {
@@ -205,7 +205,7 @@ pub spec fn Legs.differs_only_in_flags(self, before: Legs) -> Bool {
   identical(self, Legs { ..before, items: @items, topology: @topology })
 }
 
-// The same, and it's still sure of all that it was.
+// Only its flags have changed, and it's still sure of all that it was.
 pub spec fn Legs.has_only_grown_sure(self, before: Legs) -> Bool {
   @differs_only_in_flags(before) and identical(@topology, before.topology) and every id: LegId {
     if before.is_sure_of(id) { @is_sure_of(id) }
@@ -272,9 +272,9 @@ spec fn has_cells(stages: [Stage], opened: [List<Step>], ducts: Ducts, layout: L
   }
 }
 
-// Whether the steps begin with one for each of these.
+// Whether there is just one step for each of these, in order.
 spec fn are_steps_for(steps: [Step], wanted: [Contingency], layout: Layout) -> Bool {
-  wanted.size <= steps.size and every at, each in wanted {
+  steps.size == wanted.size and every at, each in wanted {
     steps[at].hop == each.hop and layout.guards(steps[at], each.cut)
   }
 }

@@ -18,7 +18,7 @@ pub spec fn Paths.differs_only_in_flags(self, before: Paths) -> Bool {
   identical(self, Paths { ..before, is_sure: @is_sure })
 }
 
-// The same, for a slot that both have.
+// Whether both have this slot, and the same path in every other.
 pub spec fn Paths.has_changed_only(self, slot: Slot, before: Paths) -> Bool {
   slot < before.items.size and identical(@items, before.items.with_item_at(slot, @in_slot(slot)))
 }

@@ -1,5 +1,5 @@
-// The backbone as it was before it was tuned. tests/same.tests checks the package against it, so it
-// shares no code with src/. To change a rule, change it here too.
+// The backbone with all of the package's rules and none of its shortcuts. tests/same.tests checks
+// the package against it, so it shares no code with src/. To change a rule, change it here too.
 
 part cuts, moves, recovery, reports, resizing, running
 
