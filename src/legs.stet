@@ -1,7 +1,7 @@
 // The legs that routes are made of. A leg is one hop with one detour around it, and is kept once,
-// however many paths take it.
+// however many paths take it. This file stores and finds them, and its parts do the rest.
 
-part plan, proofs/legs
+part legs/link_states, legs/plan, legs/protection, legs/seating, legs/sweeping, proofs/legs
 
 import ./ducts { Contingency, Ducts, Failure, contingencies_are_complete, one_has_all }
 import ./ledger { Layout, Ledger, Step }
@@ -162,11 +162,6 @@ pub fn Legs.prefetch_over(self, hop: Hop) {
     @steps.prefetch(leg.first_step)
     @items.prefetch(leg.next)
   }
-}
-
-// Whether a leg's hop or its detour crosses this link.
-pub fn Legs.relies_on(self, id: LegId, link: Link) -> Bool {
-  @items[id].hop.link() == link or @detour(id).any(step => step.hop.link() == link)
 }
 
 // The first leg over a hop that matches.
@@ -410,288 +405,4 @@ fn Legs.close_steps(self, edit ledger: Ledger, id: LegId) {
 
     ledger.close_step(step)
   }
-}
-
-fn StoredLeg.note_link_states(edit self, topology: Topology, steps: [Step]) {
-  spec stage = Stage {
-    hop: old @hop,
-    detour: steps[old @first_step..old @first_step + old @detour_size].map(step => step.hop),
-  }
-
-  claim old @first_step + old @detour_size <= steps.size
-    and self == StoredLeg {
-      ..old self,
-      is_cut: stage.is_cut(topology),
-      has_whole_detour: stage.has_whole_detour(topology),
-      is_sure: old @is_sure and stage.has_whole_detour(topology),
-    }
-
-  is_detour_up = steps[@first_step..@end_of_detour()].all(step => topology.is_up(step.hop.link()))
-  @is_cut = not topology.is_up(@hop.link())
-  @has_whole_detour = @has_detour() and is_detour_up
-  @is_sure = @is_sure and @has_whole_detour
-}
-
-// Drops the legs that no tunnel uses, if steps have piled up. Any plan that isn't a tunnel's is
-// then no longer valid.
-pub fn Legs.tidy(edit self, edit ledger: Ledger) {
-  proved require @is_wired_to(ledger)
-  claim @is_wired_to(ledger) and identical(@topology, old @topology) and @keeps_used_of(old self)
-  claim ledger.has_loads_of(old ledger)
-
-  if @steps.size > @sweep_at { @sweep(edit ledger) }
-}
-
-fn Legs.sweep(edit self, edit ledger: Ledger) {
-  proved require @is_wired_to(ledger)
-  claim @is_wired_to(ledger) and identical(@topology, old @topology) and @keeps_used_of(old self)
-  claim ledger.has_loads_of(old ledger)
-
-  for number in 0..@first_over.size {
-    invariant @keeps_used_of(old self) and ledger.has_loads_of(old ledger)
-
-    for id in @over(Hop(u32(number))) {
-      if not @is_used(id) { @drop(edit ledger, id) }
-    }
-  }
-
-  @pack_steps(ledger)
-  @sweep_at = 2 * @steps.size + steps_per_hop * @first_over.size
-}
-
-fn Legs.drop(edit self, edit ledger: Ledger, id: LegId) {
-  proved require @is_wired_to(ledger) and id < @users.size and not @is_used(id)
-  claim @is_wired_to(ledger) and identical(@topology, old @topology) and @keeps_used_of(old self)
-  claim ledger.has_loads_of(old ledger)
-
-  StoredLeg { hop, source, delay, lies_in_duct, .. } = @items[id]
-  var ids = @over(hop)
-  ids.remove(ids.find(id) else panic("a leg is dropped only once"))
-  @close_steps(edit ledger, id)
-
-  @items[id] = StoredLeg { hop, source, delay, lies_in_duct }
-  @free.push(id)
-  @first_over[Int(hop)] = link_up(edit @items, ids)
-  @stages = proof_only(@stages.with_item_at(id, Stage { hop, detour: [] }))
-  @opened = proof_only(@opened.with_item_at(id, []))
-  @chains = proof_only(@chains.with_item_at(Int(hop), ids))
-  prove every step: Step { ledger.openings(step) == openings(@opened, step) }
-  prove has_cells(@stages, @opened, @topology.ducts, ledger.layout()) by {
-    steps_are_counted(@opened)
-  }
-}
-
-// Closes the gaps that dropped and rewritten legs have left in `steps`, and takes the blockers off
-// any cells that were closed with them.
-fn Legs.pack_steps(edit self, ledger: Ledger) {
-  claim identical(self, Legs { ..old self, items: @items, steps: @steps })
-  claim every id: LegId { @is_sure_of(id) == (old self).is_sure_of(id) }
-
-  var kept = List<Step>()
-  for id in 0..@items.size {
-    invariant every each, leg in @items {
-      leg == StoredLeg { ..(old @items)[each], first_step: leg.first_step }
-        and leg.spells(@stages[each], @opened[each], if each < id { kept } else { @steps })
-    }
-
-    (leg, first_step) = (@items[id], u32(kept.size))
-    kept.extend(@steps[leg.first_step..leg.first_blocker()])
-    blockers = @steps[leg.first_blocker()..leg.end_of_steps()]
-    kept.extend(blockers.map(step => ledger.open_or_idle(step)))
-    @items[id].first_step = first_step
-  }
-
-  @steps = kept
-}
-
-// Returns the path's ticket for the leg.
-pub inline fn Legs.join(edit self, id: LegId, seat: Seat) -> u32 {
-  proved require @has(id)
-  claim @holder(id, result) == seat
-    and @keeps_seats_of(old self)
-    and @differs_only_in_users(old self)
-  claim every other: LegId {
-    other == id or @has_users(other) == (old self).has_users(other)
-  }
-
-  @users[id].join(seat)
-}
-
-pub inline fn Legs.leave(edit self, id: LegId, ticket: u32) {
-  proved require @holder(id, ticket) is not none
-  claim @differs_only_in_users(old self)
-  claim every leg: LegId {
-    every other: u32 {
-      (leg, other) == (id, ticket) or @holder(leg, other) == (old self).holder(leg, other)
-    }
-  }
-
-  claim every other: LegId {
-    other == id or @has_users(other) == (old self).has_users(other)
-  }
-
-  @users[id].leave(ticket)
-}
-
-pub fn Legs.is_used(self, id: LegId) -> Bool { not @users[id].is_empty() }
-
-// The paths that take any of these legs. Some may be listed more than once.
-pub fn Legs.slots_on(self, ids: [LegId]) -> List<Slot> {
-  claim every id in ids {
-    every ticket: u32 {
-      if @holder(id, ticket) is some(seat) { result.has(seat.slot) }
-    }
-  }
-
-  var slots = List<Slot>()
-  for id in ids { @users[id].add_to(edit slots) }
-  slots
-}
-
-// The legs whose hop or detour may be this hop's. No other leg's is.
-pub fn Legs.near(self, ledger: Ledger, hop: Hop) -> List<LegId> {
-  proved require @is_wired_to(ledger)
-  claim every id: LegId {
-    if @has(id) and (@stage(id).hop == hop or @stage(id).detour.has(hop)) { result.has(id) }
-  }
-
-  links = ledger.guarded_links(hop)
-  prove every id: LegId {
-    if @stage(id).detour.has(hop) { links.has(@stage(id).hop.link()) }
-  } by {
-    detour_is_open(self, ledger, id)
-  }
-
-  @over(hop) + @over_links(links)
-}
-
-// Call this after these links go down or come back.
-pub fn Legs.follow_link_states(edit self, topology: Topology, ledger: Ledger, links: [Link]) {
-  proved require @is_wired_to(ledger) and topology.differs_only_in(links, @topology)
-  claim @matches(topology, ledger) and @differs_only_in_flags(old self)
-
-  var ids = List<LegId>()
-  for at, link in links {
-    invariant every id: LegId {
-      if @has(id) and any each in links[..at] { @stage(id).relies_on(each) } { ids.has(id) }
-    }
-
-    [there, back] = link.hops()
-    ids.extend(@near(ledger, there) + @near(ledger, back))
-  }
-
-  // No other leg's detour has changed.
-  prove every number, stage in @stages {
-    (any id in ids { id == number })
-      or stage.has_whole_detour(topology) == stage.has_whole_detour(@topology)
-  }
-
-  for at, id in ids {
-    invariant every each, leg in @items {
-      before = (old @items)[each]
-      if any done in ids[..at] { done == each } {
-        leg == StoredLeg {
-          ..before,
-          is_cut: @stages[each].is_cut(topology),
-          has_whole_detour: @stages[each].has_whole_detour(topology),
-          is_sure: before.is_sure and leg.has_whole_detour,
-        }
-      } else {
-        leg == before
-      }
-    }
-
-    prove id >= @items.size
-      or @steps[@items[id].first_step..@items[id].first_step + @items[id].detour_size].map(
-        step => step.hop
-      ) == @stages[id].detour
-    @items[id].note_link_states(topology, @steps)
-  }
-
-  @topology = proof_only(topology)
-}
-
-// Whether a leg that is already booked would have its full bandwidth after one more failure. That
-// can stop being so while a link is down, since its detours are then using spare capacity.
-pub inline fn Legs.is_protected(self, ledger: Ledger, id: LegId) -> Bool {
-  claim if @is_wired_to(ledger) and @are_rightly_sure(ledger) {
-    result == is_safe(@stage(id), @topology, ledger)
-  }
-
-  proof if @is_wired_to(ledger) { standby_is_open(self, ledger, id) }
-  leg = @items[id]
-  leg.is_sure
-    or (leg.has_whole_detour
-      and ledger.has_room(leg.hop, 0)
-      and @standby(id).all(step => ledger.has_room_at(step, 0)))
-}
-
-// Like `is_protected`, but remembers the answer. Every path has to be in the ledger.
-pub fn Legs.review(edit self, ledger: Ledger, id: LegId) -> ignorable Bool {
-  proved require @is_wired_to(ledger) and @are_rightly_sure(ledger)
-  claim @has_only_grown_sure(old self) and @are_rightly_sure(ledger) and result == @is_sure_of(id)
-
-  if not @items[id].is_sure { @items[id].is_sure = @is_protected(ledger, id) }
-  @items[id].is_sure
-}
-
-// Call this once the bookings have followed a cut or a repair.
-pub fn Legs.review_all(edit self, topology: Topology, ledger: Ledger) {
-  proved require @matches(topology, ledger)
-  claim @differs_only_in_flags(old self)
-    and identical(@topology, old @topology)
-    and @are_rightly_sure(ledger)
-
-  links = topology.ducts.links_cut_by_any(ledger.strains(topology))
-  for at, link in links {
-    invariant every id: LegId {
-      if @is_sure_of(id) { not links[..at].has(@stage(id).hop.link()) }
-    }
-
-    @doubt(link)
-  }
-
-  prove every id: LegId {
-    if @is_sure_of(id) { is_within_capacity(@stage(id), @topology, ledger) }
-  } by {
-    standby_is_open(self, ledger, id)
-  }
-
-  for id in @in_doubt() { @review(ledger, id) }
-}
-
-fn Legs.doubt(edit self, link: Link) {
-  claim @differs_only_in_flags(old self) and identical(@topology, old @topology)
-  claim every id: LegId {
-    if @is_sure_of(id) { (old self).is_sure_of(id) and @stage(id).hop.link() != link }
-  }
-
-  ids = @over_link(link)
-  for at, id in ids {
-    invariant every each, leg in @items {
-      before = (old @items)[each]
-      leg == StoredLeg {
-        ..before,
-        is_sure: before.is_sure and not any done in ids[..at] { done == each },
-      }
-    }
-
-    @items[id].is_sure = false
-  }
-}
-
-// The legs in use that aren't known to be protected.
-pub fn Legs.in_doubt(self) -> List<LegId> {
-  claim every id: LegId {
-    every ticket: u32 {
-      @holder(id, ticket) is none or @is_sure_of(id) or result.has(id)
-    }
-  }
-
-  var ids = List<LegId>()
-  for id, leg in @items {
-    if not leg.is_sure and @is_used(u32(id)) { ids.push(u32(id)) }
-  }
-
-  ids
 }
