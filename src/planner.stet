@@ -11,6 +11,7 @@ import ./stage {
   Stage, detour_crosses_once, diverted_by, hops_of, is_as_guarded, nothing_is_diverted, takes,
 }
 import ./topology { Bandwidth, Hop, Link, Router, Topology }
+import ./usable { Usable }
 
 pub data Request { source: Router, destination: Router, bandwidth: Bandwidth }
   where source != destination
@@ -28,12 +29,8 @@ const losses_to_suspect = 3
 
 pub type Planner {
   search: Search,
-
-  // By hop. These are all false between calls.
-  is_on_route: List<Bool>,
-  is_crowded: List<Bool>,
-  is_ruled_out: List<Bool>,
-
+  usable: Usable,
+  is_on_route: List<Bool>,    // By hop. These are all false between calls.
   obstacles: List<Obstacle>,  // By hop. These are all clear between searches.
 
   // These are kept only for their memory.
@@ -43,13 +40,12 @@ pub type Planner {
 }
 
 pub fn Planner.new(topology: Topology) -> Planner {
-  all_false = List.filled(2 * topology.link_count(), false)
+  hop_count = 2 * topology.link_count()
   Planner {
     search: Search.new(topology),
-    is_on_route: all_false,
-    is_crowded: all_false,
-    is_ruled_out: all_false,
-    obstacles: List.filled(all_false.size, Obstacle.clear),
+    usable: Usable.new(topology),
+    is_on_route: List.filled(hop_count, false),
+    obstacles: List.filled(hop_count, Obstacle.clear),
   }
 }
 
@@ -73,28 +69,14 @@ pub fn Planner.plan(
 
   legs.tidy(edit ledger)
   @search.aim_at(request.destination)
+  @usable.start(ledger, legs, held, request.bandwidth)
 
-  var crowded = List<Hop>()
   spec held_route = (old legs).stages_of(held)
-  for id in held {
-    invariant every hop in crowded { takes(held_route, hop) and not topology.is_down(hop.link()) }
-
-    leg = legs.at(id)
-    if not leg.is_cut and not ledger.has_room(leg.hop, request.bandwidth) { crowded.push(leg.hop) }
-  }
-
-  for hop in crowded { @is_crowded[Int(hop)] = true }
-
-  var route = @route.take(), best: List<LegId>? = none, unguarded = List<Hop>()
-  var losses = Map<Duct, Int>()  // How many of each duct's hops have been ruled out.
-  while @find_route(ledger, request, crowded, unguarded, edit route) {
+  var route = @route.take(), best: List<LegId>? = none, losses = Map<Duct, Int>()
+  while @find_route(topology, ledger, request, edit route) {
     invariant legs.keeps_used_of(old legs) and ledger.has_loads_of(old ledger)
     invariant if best is some(plan) { is_fit(legs, plan, held_route, ledger, request) }
-
-    if not topology.leads(route, request.source, request.destination)
-        or not route.all(hop => ledger.has_room(hop, request.bandwidth) or crowded.has(hop)) {
-      search_went_wrong()
-    }
+    invariant @usable.waives_only(held_route, topology)
 
     spec (old_legs, old_ledger) = (legs, ledger)
     plan = @guard_route(topology, edit ledger, edit legs, route, request.bandwidth, [])
@@ -110,26 +92,67 @@ pub fn Planner.plan(
     }
 
     // Each pass rules out at least one more hop, so the loop ends.
-    var suspects = List<Duct>()
-    for at, hop in route {
-      if legs.at(plan[at]).has_detour() { continue }
-      unguarded.push(hop)
-      @is_ruled_out[Int(hop)] = true
-
-      for duct in topology.ducts.ducts_of(hop.link()) {
-        losses.increment(duct)
-        if losses[duct] == losses_to_suspect { suspects.push(duct) }
-      }
-    }
-
+    unguarded = legs.hops_without_detours(plan)
+    for hop in unguarded { @usable.rule_out(hop) }
     if best is none { best = plan }
+
+    // Giving up early only saves time.
+    suspects = count_losses(edit losses, topology, unguarded)
     if @depends_on_any(topology, edit ledger, request, suspects) { break }
   }
 
-  for hop in crowded { @is_crowded[Int(hop)] = false }
-  for hop in unguarded { @is_ruled_out[Int(hop)] = false }
   @route = route
   best
+}
+
+// Puts the quickest route over the usable hops in `route`, or returns false if there is none.
+fn Planner.find_route(
+  edit self,
+  topology: Topology,
+  ledger: Ledger,
+  request: Request,
+  edit route: List<Hop>,
+) -> Bool {
+  claim identical(@usable, old @usable)
+  claim if result {
+    topology.is_way(route, request.source, request.destination) and every hop in route {
+      ledger.always_fits(hop, request.bandwidth) or @usable.waives_room_on(hop)
+    }
+  }
+
+  // The two searches would give the same answer, but the first reads less memory.
+  Request { source, destination, bandwidth } = request
+  is_found = if @usable.goes_by_room_alone() {
+    @search.find_or_recall_failure(source, destination, edit route, hop => {
+      ledger.has_room(hop, bandwidth)
+    })
+  } else {
+    @search.find_or_recall_failure(source, destination, edit route, hop => {
+      @usable.allows(ledger, hop, bandwidth)
+    })
+  }
+
+  if not is_found { return false }
+  if not topology.leads(route, source, destination)
+      or not route.all(hop => @usable.allows(ledger, hop, bandwidth)) {
+    search_went_wrong()
+  }
+
+  true
+}
+
+// `losses` has how many of each duct's hops have had no detour. This adds some more, and returns
+// the ducts that have just become suspects.
+fn count_losses(edit losses: Map<Duct, Int>, topology: Topology, unguarded: [Hop]) -> List<Duct> {
+  var suspects = List<Duct>()
+  for hop in unguarded {
+    for duct in topology.ducts.ducts_of(hop.link()) {
+      losses.increment(duct)
+      if losses[duct] == losses_to_suspect { suspects.push(duct) }
+    }
+  }
+
+  suspects
 }
 
 // Whether the cut of one of these ducts would leave a request no way through. A route with all its
@@ -146,8 +169,8 @@ fn Planner.depends_on_any(
   Request { source, destination, bandwidth } = request
   for duct in ducts {
     ledger.focus_on(:duct(duct))
-    has_way = @search.find(source, destination, edit @detour, hop => {
-      (ledger.has_room_if_cut(hop, bandwidth) | @is_crowded[Int(hop)])
+    has_way = @search.has_way(source, destination, hop => {
+      (ledger.has_room_if_cut(hop, bandwidth) | @usable.is_crowded(hop))
         & (not topology.ducts.takes_out(:duct(duct), hop.link()))
     })
 
@@ -155,30 +178,6 @@ fn Planner.depends_on_any(
   }
 
   false
-}
-
-// `crowded` has the hops that may be used though they have no room.
-fn Planner.find_route(
-  edit self,
-  ledger: Ledger,
-  request: Request,
-  crowded: [Hop],
-  unguarded: [Hop],
-  edit route: List<Hop>,
-) -> Bool {
-  Request { source, destination, bandwidth } = request
-  if crowded.is_empty() and unguarded.is_empty() {
-    return @search.find_or_recall_failure(
-      source,
-      destination,
-      edit route,
-      hop => ledger.has_room(hop, bandwidth),
-    )
-  }
-
-  @search.find_or_recall_failure(source, destination, edit route, hop => {
-    (ledger.has_room(hop, bandwidth) | @is_crowded[Int(hop)]) & (not @is_ruled_out[Int(hop)])
-  })
 }
 
 // Gives each hop of a route in turn the quickest detour that has room beside those before it, if

@@ -70,6 +70,12 @@ pub fn Search.find(
   @read_way(from, to, edit hops, is_usable)
 }
 
+// Like `find`, for a caller that doesn't need the way itself.
+pub fn Search.has_way(edit self, from: Router, to: Router, is_usable: fn(Hop) -> Bool) -> Bool {
+  @wave.spread([from], to, or_else(@estimates[Int(to)], @zeros), is_usable)
+  @wave.costs[Int(to)] != unreached
+}
+
 fn Search.read_way(
   edit self,
   from: Router,

@@ -51,6 +51,7 @@ test "a search finds the very way that Dijkstra's algorithm does" (seed: u32) {
     is_found = search.find(ends[0], ends[1], edit hops, hop => is_open[Int(hop)])
     expect hops == plain_find(topology, ends[0], ends[1], is_open)
     expect is_found == not hops.is_empty()
+    expect search.has_way(ends[0], ends[1], hop => is_open[Int(hop)]) == is_found
 
     for _ in 0..2 {
       var again = List<Hop>()

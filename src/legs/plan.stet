@@ -48,6 +48,10 @@ pub fn Legs.lacks_a_detour(self, plan: [LegId]) -> Bool {
   plan.any(id => not @items[id].has_detour())
 }
 
+pub fn Legs.hops_without_detours(self, plan: [LegId]) -> List<Hop> {
+  plan.filter_map(id => if @items[id].has_detour() { none } else { some(@items[id].hop) })
+}
+
 // The first link of the route whose detour is missing or cut.
 pub fn Legs.unguarded_link(self, plan: [LegId]) -> Link? {
   id = try plan.first_where(each => not @items[each].has_whole_detour)
