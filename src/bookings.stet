@@ -120,6 +120,22 @@ pub inline fn Bookkeeper.cancel(edit self, edit ledger: Ledger, legs: Legs, path
   @change_path(edit ledger, legs, path, -path.request.bandwidth)
 }
 
+// Lets `look` see the ledger with only the other paths in it. It may plan, but mustn't book.
+pub inline fn Bookkeeper.without<T>(
+  edit self,
+  edit ledger: Ledger,
+  edit legs: Legs,
+  path: LabelPath,
+  look: fn(edit Ledger, edit Legs) -> T,
+) -> T {
+  proved require legs.is_wired_to(ledger) and path.is_spelled_by(legs)
+
+  @cancel(edit ledger, legs, path)
+  answer = look(edit ledger, edit legs)
+  @book(edit ledger, legs, path)
+  answer
+}
+
 // Like `change_path`, for what one more plan needs beyond those that the path has.
 pub fn Bookkeeper.change_extra(
   edit self,

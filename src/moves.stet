@@ -83,18 +83,21 @@ fn Backbone.best_plan(edit self, id: PathId, may_stay: Bool) -> List<LegId>? {
   claim @is_unchanged_from(old self)
 
   proof path_is_sound(self, id)
-  @bookkeeper.cancel(edit @ledger, @legs, @paths.at(id))
-  proof down_hops_are_full(@paths, @topology, @ledger, [id])
   path = @paths.at(id)
   held: [LegId] = if may_stay { path.active.plan() } else { [] }
-  plan = @planner.plan(@topology, edit @ledger, edit @legs, path.request, held)
-  spec others = @ledger
-  proof {
-    all_stay_seated(@paths, old @legs, @legs)
-    path_is_seated(@paths, @legs, id.slot())
-  }
+  spec var others = @ledger
+  plan = @bookkeeper.without(edit @ledger, edit @legs, path, (edit ledger, edit legs) => {
+    proof down_hops_are_full(@paths, @topology, ledger, [id])
+    found = @planner.plan(@topology, edit ledger, edit legs, path.request, held)
+    spec others = ledger
+    proof {
+      all_stay_seated(@paths, old @legs, legs)
+      path_is_seated(@paths, legs, id.slot())
+    }
 
-  @bookkeeper.book(edit @ledger, @legs, @paths.at(id))
+    found
+  })
+
   proof planning_is_harmless(old self, @legs, @ledger)
   proof if plan is some(found) {
     found_route_can_be_taken(path, @legs.stages_of(found), @topology, @ledger, others)
@@ -115,28 +118,24 @@ fn Backbone.plan_along(edit self, id: PathId, route: [Hop], kept: [LegId?] = [])
   claim @is_unchanged_from(old self)
 
   proof path_is_sound(self, id)
-  @bookkeeper.cancel(edit @ledger, @legs, @paths.at(id))
-  bandwidth = @paths.at(id).request.bandwidth
+  path = @paths.at(id)
   spec base = kept_stages(@legs, route, kept)
-  prove (every stage in base { stage.detour.size == 0 })
-    or is_part_of(base, @paths.at(id).newest().route)
-  plan = @planner.add_detours(@topology, edit @ledger, edit @legs, route, bandwidth, kept)
-  spec others = @ledger
-  proof {
-    all_stay_seated(@paths, old @legs, @legs)
-    path_is_seated(@paths, @legs, id.slot())
-  }
+  prove (every stage in base { stage.detour.size == 0 }) or is_part_of(base, path.newest().route)
+  spec var others = @ledger
+  plan = @bookkeeper.without(edit @ledger, edit @legs, path, (edit ledger, edit legs) => {
+    bandwidth = path.request.bandwidth
+    found = @planner.add_detours(@topology, edit ledger, edit legs, route, bandwidth, kept)
+    spec others = ledger
+    proof {
+      all_stay_seated(@paths, old @legs, legs)
+      path_is_seated(@paths, legs, id.slot())
+    }
 
-  @bookkeeper.book(edit @ledger, @legs, @paths.at(id))
+    found
+  })
+
   proof planning_is_harmless(old self, @legs, @ledger)
-  proof guarded_route_can_be_taken(
-    @paths.at(id),
-    @legs.stages_of(plan),
-    base,
-    @topology,
-    @ledger,
-    others,
-  )
+  proof guarded_route_can_be_taken(path, @legs.stages_of(plan), base, @topology, @ledger, others)
   plan
 }
 
@@ -148,11 +147,12 @@ fn Backbone.first_full_hop(edit self, id: PathId, route: [Hop]) -> Hop? {
   }
 
   proof path_is_sound(self, id)
-  @bookkeeper.cancel(edit @ledger, @legs, @paths.at(id))
   path = @paths.at(id)
-  held = @legs.route(path.active.plan())
-  at = route.find_where(hop => not (@ledger.has_room(hop, path.request.bandwidth) or held.has(hop)))
-  @bookkeeper.book(edit @ledger, @legs, @paths.at(id))
+  at = @bookkeeper.without(edit @ledger, edit @legs, path, (edit ledger, edit legs) => {
+    held = legs.route(path.active.plan())
+    route.find_where(hop => not (ledger.has_room(hop, path.request.bandwidth) or held.has(hop)))
+  })
+
   proof planning_is_harmless(old self, @legs, @ledger)
   proof own_hops_can_be_crossed(path, @topology, @ledger)
   route[try at]

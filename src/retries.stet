@@ -66,9 +66,11 @@ fn Backbone.retry(edit self, id: PathId) {
 fn Backbone.find_lacks(edit self, id: PathId) -> List<Lack>? {
   claim @is_unchanged_from(old self)
 
-  @bookkeeper.cancel(edit @ledger, @legs, @paths.at(id))
-  lacks = list_lacks(@topology, @ledger, @legs, @paths.at(id))
-  @bookkeeper.book(edit @ledger, @legs, @paths.at(id))
+  path = @paths.at(id)
+  lacks = @bookkeeper.without(edit @ledger, edit @legs, path, (edit ledger, edit legs) => {
+    list_lacks(@topology, ledger, legs, path)
+  })
+
   proof planning_is_harmless(old self, @legs, @ledger)
   lacks
 }
