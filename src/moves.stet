@@ -148,14 +148,13 @@ fn Backbone.first_full_hop(edit self, id: PathId, route: [Hop]) -> Hop? {
 
   proof path_is_sound(self, id)
   path = @paths.at(id)
-  at = @bookkeeper.without(edit @ledger, edit @legs, path, (edit ledger, edit legs) => {
-    held = legs.route(path.active.plan())
-    route.find_where(hop => not (ledger.has_room(hop, path.request.bandwidth) or held.has(hop)))
+  full = @bookkeeper.without(edit @ledger, edit @legs, path, (edit ledger, edit legs) => {
+    @planner.first_unusable(ledger, legs, route, path.request.bandwidth, path.active.plan())
   })
 
   proof planning_is_harmless(old self, @legs, @ledger)
   proof own_hops_can_be_crossed(path, @topology, @ledger)
-  route[try at]
+  full
 }
 
 // The request travels the new route to its end, and the reply returns from router to router.

@@ -6,7 +6,7 @@ import ./budget { Cell }
 import ./ducts { Duct, Failure }
 import ./ledger { Ledger, Step }
 import ./legs { LegId, Legs, detour_is_open, duct_steps_are_open, standby_is_open }
-import ./search { Search }
+import ./search { Search, find_wall }
 import ./stage {
   Stage, detour_crosses_once, diverted_by, hops_of, is_as_guarded, nothing_is_diverted, takes,
 }
@@ -103,6 +103,42 @@ pub fn Planner.plan(
 
   @route = route
   best
+}
+
+// The wall that keeps `plan` from finding a request any route, or none if it would find one.
+pub fn Planner.wall_against(
+  edit self,
+  topology: Topology,
+  ledger: Ledger,
+  legs: Legs,
+  request: Request,
+  held: [LegId],
+) -> List<Hop>? {
+  proved require legs.are_in_use(held)
+
+  Request { source, destination, bandwidth } = request
+  @usable.start(ledger, legs, held, bandwidth)
+  find_wall(topology, source, destination, hop => @usable.allows(ledger, hop, bandwidth))
+}
+
+// The first hop of a route that `plan` couldn't take.
+pub fn Planner.first_unusable(
+  edit self,
+  ledger: Ledger,
+  legs: Legs,
+  route: [Hop],
+  bandwidth: Bandwidth,
+  held: [LegId],
+) -> Hop? {
+  proved require legs.are_in_use(held)
+  claim if result is none {
+    every hop in route {
+      ledger.always_fits(hop, bandwidth) or takes(legs.stages_of(held), hop)
+    }
+  }
+
+  @usable.start(ledger, legs, held, bandwidth)
+  route[try route.find_where(hop => not @usable.allows(ledger, hop, bandwidth))]
 }
 
 // Puts the quickest route over the usable hops in `route`, or returns false if there is none.

@@ -3,7 +3,6 @@
 
 part of backbone
 
-import ./search { find_wall }
 import ./waitlist { Lack, Supply }
 
 fn Backbone.is_broken(self, id: PathId) -> Bool { @legs.is_broken(@paths.at(id).active.plan()) }
@@ -66,23 +65,27 @@ fn Backbone.retry(edit self, id: PathId) {
 fn Backbone.find_lacks(edit self, id: PathId) -> List<Lack>? {
   claim @is_unchanged_from(old self)
 
+  proof path_is_sound(self, id)
   path = @paths.at(id)
   lacks = @bookkeeper.without(edit @ledger, edit @legs, path, (edit ledger, edit legs) => {
-    list_lacks(@topology, ledger, legs, path)
+    wall = try @planner.wall_against(@topology, ledger, legs, path.request, path.active.plan())
+    some(list_lacks(@topology, ledger, legs, path, wall))
   })
 
   proof planning_is_harmless(old self, @legs, @ledger)
   lacks
 }
 
-// The ledger has only the other paths, but the amounts are for when it has this one too.
-fn list_lacks(topology: Topology, others: Ledger, legs: Legs, path: LabelPath) -> List<Lack>? {
-  Request { source, destination, bandwidth } = path.request
-  held = Set.of(legs.route(path.active.plan()))
-  wall = try find_wall(topology, source, destination, hop => {
-    others.has_room(hop, bandwidth) or (topology.is_up(hop.link()) and held.has(hop))
-  })
-
+// What a path lacks on each hop of its wall. The ledger has only the other paths, but the amounts
+// are for when it has this one too.
+fn list_lacks(
+  topology: Topology,
+  others: Ledger,
+  legs: Legs,
+  path: LabelPath,
+  wall: [Hop],
+) -> List<Lack> {
+  bandwidth = path.request.bandwidth
   own = path.booked_hops(legs)
   wall.map(hop => {
     if not topology.is_up(hop.link()) { return Lack { hop, supply: :being_up, amount: 1 } }
