@@ -171,7 +171,7 @@ pub fn Backbone.release(edit self, id: PathId) fails Refusal {
   @check_path(id)
   @dispatch()
   @paths.release(id)
-  @waitlist.leave(id)
+  @stop_waiting(id)
   if edit @paths.at(id).replacement() is some(replacement)
       and replacement.timer.take() is some(timer) {
     @timers.cancel(timer)
@@ -182,9 +182,9 @@ pub fn Backbone.release(edit self, id: PathId) fails Refusal {
 
 fn Backbone.forget(edit self, id: PathId) {
   @count_packets(id)
+  @note_path_freed(id)
   proof path_is_sound(self, id)
   @bookkeeper.cancel(edit @ledger, @legs, @paths.at(id))
-  @paths.at(id).each_tunnel(tunnel => free_room(edit @waitlist, @legs, tunnel.plan(), @clock))
 
   tunnels = @paths.remove(id).list_tunnels()
   @fabric.remove_all(@topology, edit @legs, tunnels, proof_only(id.slot()))

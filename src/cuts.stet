@@ -50,7 +50,8 @@ fn Backbone.start_failure(edit self, cut: Failure) {
   if @topology.is_cut(cut) { return }
 
   links = @topology.links_changed_by(cut)
-  for id in @set_cut(cut, links, true) { @waitlist.forget_lacks(id) }
+  crossing = @set_cut(cut, links, true)
+  @note_cut(crossing)
   @traffic.lose_packets_on(links, edit @events)
 
   doubtful = @legs.in_doubt()

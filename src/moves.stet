@@ -163,7 +163,7 @@ fn Backbone.begin_move(edit self, id: PathId, plan: [LegId]) {
   claim @paths.in_slot(id.slot()) is some(path)
     and path.newest().route == (old @legs).stages_of(plan)
 
-  @waitlist.leave(id)
+  @stop_waiting(id)
   @drop_replacement(id)
 
   waits = plan.map(leg => @legs.at(leg).delay)
@@ -211,7 +211,6 @@ fn Backbone.take_down(edit self, id: PathId, which: Unused) {
   tunnel = path.take_tunnel(which)
   proof one_more_tunnel(path, tunnel, before, @topology)
   @bookkeeper.change_extra(edit @ledger, @legs, path, tunnel.plan(), -path.request.bandwidth)
-  free_room(edit @waitlist, @legs, tunnel.plan(), @clock)
   @fabric.remove(
     @topology,
     edit @legs,
@@ -223,6 +222,7 @@ fn Backbone.take_down(edit self, id: PathId, which: Unused) {
   proof others_stay_booked(old @paths, old @ledger, @paths, @ledger, @topology, id.slot())
   proof legs_stay_sure(old @legs, old @ledger, @legs, @ledger)
   proof rest_stays_sound(old self, @paths, @legs, @fabric, id, [tunnel])
+  @note_legs_freed(tunnel.plan())
 }
 
 // The reply to a move's request has reached the source, or else the next router after a link of the

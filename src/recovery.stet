@@ -39,7 +39,7 @@ fn Backbone.recover(edit self, id: PathId) {
     @begin_move(id, plan)
   } else {
     @report(id, :no_new_route)
-    if @is_broken(id) { @waitlist.join(id) }
+    @wait_if_broken(id)
   }
 }
 

@@ -32,10 +32,7 @@ pub fn Backbone.set_bandwidth(edit self, id: PathId, bandwidth: Bandwidth) fails
   if change == 0 { return }
   if change > 0 and @link_without_room(id, change) is some(link) { fail Refusal.link_full(link) }
 
-  @waitlist.forget_lacks(id)
-  if change < 0 {
-    @paths.at(id).each_tunnel(tunnel => free_room(edit @waitlist, @legs, tunnel.plan(), @clock))
-  }
+  @note_resize(id, change)
 
   spec before = self
   proof path_is_sound(self, id)

@@ -1,18 +1,49 @@
 // What a broken path's source does after it has found no route. It tries again whenever room has
 // come free, and says nothing unless it finds one.
+//
+// Only this part of the backbone uses the waitlist. The others tell it what has happened.
 
 part of backbone
 
 import ./waitlist { Lack, Supply }
 
+// Call this when a path's source has found no route. A path that is on a detour doesn't wait.
+fn Backbone.wait_if_broken(edit self, id: PathId) {
+  if @is_broken(id) { @waitlist.join(id) }
+}
+
+// Call this when a path begins a move, or is released.
+fn Backbone.stop_waiting(edit self, id: PathId) { @waitlist.leave(id) }
+
 fn Backbone.is_broken(self, id: PathId) -> Bool { @legs.is_broken(@paths.at(id).active.plan()) }
 
 // Call this whenever some of what is booked for these legs is given back.
+fn Backbone.note_legs_freed(edit self, ids: [LegId]) {
+  free_room(edit @waitlist, @legs, ids, @clock)
+}
+
+// The same for all of a path's legs.
+fn Backbone.note_path_freed(edit self, id: PathId) {
+  @paths.at(id).each_tunnel(tunnel => free_room(edit @waitlist, @legs, tunnel.plan(), @clock))
+}
+
 fn free_room(edit waitlist: Waitlist, legs: Legs, ids: [LegId], now: Duration) {
   if waitlist.is_empty() { return }
 
   legs.each_hop_booked(ids, hop => waitlist.note_eased(hop))
   waitlist.prompt(now)
+}
+
+// What a waiting path lacks depends on its bandwidth, so that has to be found again.
+fn Backbone.note_resize(edit self, id: PathId, change: Int) {
+  @waitlist.forget_lacks(id)
+  if change < 0 { @note_path_freed(id) }
+}
+
+// A cut puts the paths that cross it on their detours, where they then have more booked. What a
+// waiting path lacks allows for its own bookings, so it would now ask too much, and miss a route.
+fn Backbone.note_cut(edit self, crossing: [PathId]) {
+  for id in crossing { @waitlist.forget_lacks(id) }
 }
 
 // A link that comes back is news, which has to reach each source. But the traffic leaves its
@@ -25,22 +56,16 @@ fn Backbone.note_repair(edit self, links: [Link]) {
   for hop in links.flat_map(link => link.hops().list()) { @waitlist.note_eased(hop) }
 
   left = @legs.over_links(links).filter(id => @legs.is_used(id) and @legs.at(id).has_detour())
-  if not left.is_empty() { free_room(edit @waitlist, @legs, left, @clock) }
+  if not left.is_empty() { @note_legs_freed(left) }
 }
 
+// When `retry_broken_paths` has to be called, or none if no room has come free.
+fn Backbone.retries_due(self) -> Duration? { @waitlist.due }
+
 fn Backbone.retry_broken_paths(edit self) {
-  var tried: PathId? = none
-  for chance in @waitlist.start_tries((hop, supply) => amount_of(@ledger, @topology, hop, supply)) {
-    if chance.path == tried { continue }
-
-    // An earlier path may have taken the room.
-    if chance.lack is some(lack)
-        and amount_of(@ledger, @topology, lack.hop, lack.supply) < lack.amount {
-      continue
-    }
-
-    tried = chance.path
-    @retry(chance.path)
+  var round = @waitlist.start_round((hop, supply) => amount_of(@ledger, @topology, hop, supply))
+  while round.next_path((hop, supply) => amount_of(@ledger, @topology, hop, supply)) is some(id) {
+    @retry(id)
   }
 }
 

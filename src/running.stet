@@ -22,11 +22,15 @@ pub fn Backbone.advance(edit self, by: Duration) -> List<Event> {
 // Like `advance`, but goes on until nothing more is going to happen.
 pub fn Backbone.settle(edit self) -> List<Event> {
   @dispatch()
-  while (@timers.next_time() else @waitlist.due else @traffic.some_arrival()) is some(time) {
-    @run_until(time)
-  }
-
+  while @some_pending_time() is some(time) { @run_until(time) }
   replace(edit @events, [])
+}
+
+// A time at which something is still to happen, or none if all is quiet. It needn't be the
+// earliest, since `run_until` does all that comes before it in order, and the clock has to reach it
+// anyway. Packets are asked last, because that may mean looking through them.
+fn Backbone.some_pending_time(self) -> Duration? {
+  @timers.next_time() else @retries_due() else @traffic.some_arrival()
 }
 
 // Timers change only tunnels that have no packets, so all the packets can move first. At any one
@@ -34,12 +38,12 @@ pub fn Backbone.settle(edit self) -> List<Event> {
 fn Backbone.run_until(edit self, time: Duration) {
   @traffic.run_until(time, @topology, @fabric)
   loop {
-    until = min(time, @waitlist.due else time)
+    until = min(time, @retries_due() else time)
     if @timers.pop_due(until, (slot, is_next) => @paths.prefetch_one(slot, is_next))
         is some(timer) {
       @clock = timer.at
       @handle(timer)
-    } else if @waitlist.due == until {
+    } else if @retries_due() == until {
       @clock = until
       @retry_broken_paths()
     } else {

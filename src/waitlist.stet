@@ -20,9 +20,6 @@ pub type Supply =
 // A path can't use a hop while that has less than this.
 pub data Lack { hop: Hop, supply: Supply, amount: Int }
 
-// A path that may have a route now. If it has a lack here, that's only for as long as this is met.
-pub data Chance { path: PathId, turn: Int, lack: Lack? }
-
 // A broken path on the list. The one that has waited longest has the lowest turn.
 type Waiter { turn: Int, lacks: List<Lack> = [] }
 
@@ -103,8 +100,14 @@ pub fn Waitlist.prompt(edit self, now: Duration) {
   if not @is_empty() { @due = @due else (now + retry_delay) }
 }
 
-// The tries that could succeed now, in order. A path is listed for each of its lacks that is met.
-pub fn Waitlist.start_tries(edit self, amount_of: fn(Hop, Supply) -> Int) -> List<Chance> {
+// The tries that are due at one instant.
+pub type Round { chances: List<Chance>, done: Size = 0 }  // The chances are in order of turn.
+
+// A reason to try a path: one of its lacks was met as the round began, or none is known.
+type Chance { path: PathId, turn: Int, lack: Lack? }
+
+// `amount_of` says how much of a supply a hop has now.
+pub fn Waitlist.start_round(edit self, amount_of: fn(Hop, Supply) -> Int) -> Round {
   @due = none
 
   var chances = @untried.map(path => Chance { path, turn: @waiters[path].turn, lack: none })
@@ -130,5 +133,20 @@ pub fn Waitlist.start_tries(edit self, amount_of: fn(Hop, Supply) -> Int) -> Lis
 
   @eased.clear()
   chances.sort_by_int(chance => chance.turn)
-  chances
+  Round { chances }
+}
+
+// The next path that could find a route, which the caller has to try. Each comes at most once, and
+// one is passed over if those before it have taken all the room that it was waiting for.
+pub fn Round.next_path(edit self, amount_of: fn(Hop, Supply) -> Int) -> PathId? {
+  while @chances.get(@done) is some(chance) {
+    @done += 1
+    if chance.lack is some(lack) and amount_of(lack.hop, lack.supply) < lack.amount { continue }
+
+    // One try covers the path's other chances.
+    while @chances.get(@done)?.path == chance.path { @done += 1 }
+    return chance.path
+  }
+
+  none
 }
