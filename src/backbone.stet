@@ -1,6 +1,7 @@
 // The simulated backbone, which ties the planner, the ledger and the label tables together.
 
-part cuts, moves, promises, recovery, reports, resizing, retries, running, sending, proofs/backbone
+part cuts, guarding, guarding_shortcuts, moves, promises, recovery, reports, resizing, retries
+part running, sending, proofs/backbone
 
 import bitset { BitSet }
 import ./bookings { Bookkeeper }

@@ -116,7 +116,8 @@ fn list_lacks(
     if not topology.is_up(hop.link()) { return Lack { hop, supply: :being_up, amount: 1 } }
     if not own.has(u32(hop)) { return Lack { hop, supply: :room, amount: bandwidth } }
 
-    // What the path's own detours have booked there depends on the failure.
+    // It has to cross the hop once, less what its own detours have booked there, which depends on
+    // the failure.
     cut = others.worst_failure(hop)
     amount = (1 - path.crossings(legs, topology, hop, cut)) * bandwidth
     Lack { hop, supply: :room_after(cut), amount }
