@@ -47,7 +47,6 @@ fn Backbone.find_detours(edit self, id: PathId) -> List<LegId> {
   plan = @find_detours_afresh(id)
   if @guards_more(id, plan) { return plan }
 
-  proof path_is_sound(self, id)
   kept = @legs.guarded_legs(@paths.at(id).newest_plan())
   @find_detours_beside(id, kept)
 }
@@ -57,7 +56,6 @@ fn Backbone.find_detours_afresh(edit self, id: PathId) -> List<LegId> {
     and is_whole(path.newest().route, @topology)
   claim @could_renew(id, result) and @is_unchanged_from(old self)
 
-  proof path_is_sound(self, id)
   @find_detours_beside(id, List<LegId?>.filled(@paths.at(id).newest_plan().size, none))
 }
 

@@ -398,7 +398,6 @@ fn Legs.close_steps(self, edit ledger: Ledger, id: LegId) {
   }
 
   for at, step in @standby(id) {
-    invariant ledger.keeps_steps_of(old ledger) and ledger.has_loads_of(old ledger)
     invariant every each: Step {
       ledger.openings(each) == (old ledger).openings(each) - @opened[id][..at].count_of(each)
     }

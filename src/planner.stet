@@ -75,8 +75,10 @@ pub fn Planner.plan(
   var route = @route.take(), best: List<LegId>? = none, losses = Map<Duct, Int>()
   while @find_route(topology, ledger, request, edit route) {
     invariant legs.keeps_used_of(old legs) and ledger.has_loads_of(old ledger)
-    invariant if best is some(plan) { is_fit(legs, plan, held_route, ledger, request) }
     invariant @usable.waives_only(held_route, topology)
+
+    // Later passes leave the first plan as fit as it was.
+    invariant if best is some(plan) { is_fit(legs, plan, held_route, ledger, request) }
 
     spec (old_legs, old_ledger) = (legs, ledger)
     plan = @guard_route(topology, edit ledger, edit legs, route, request.bandwidth, [])

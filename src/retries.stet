@@ -90,7 +90,6 @@ fn Backbone.retry(edit self, id: PathId) {
 fn Backbone.find_lacks(edit self, id: PathId) -> List<Lack>? {
   claim @is_unchanged_from(old self)
 
-  proof path_is_sound(self, id)
   path = @paths.at(id)
   lacks = @bookkeeper.without(edit @ledger, edit @legs, path, (edit ledger, edit legs) => {
     wall = try @planner.wall_against(@topology, ledger, legs, path.request, path.active.plan())

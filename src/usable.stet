@@ -36,16 +36,10 @@ pub fn Usable.start(edit self, ledger: Ledger, legs: Legs, held: [LegId], bandwi
   proved require legs.are_in_use(held)
   claim @waives_only(legs.stages_of(held), legs.topology)
 
-  for at, hop in @marked {
-    invariant every each: Hop { @marks_on(each) == Marks {} or @marked[at..].has(each) }
-
-    @marks[Int(hop)] = Marks {}
-  }
-
+  for hop in @marked { @marks[Int(hop)] = Marks {} }
   @marked.clear()
-  for id in held {
-    invariant @waives_only(legs.stages_of(held), legs.topology)
 
+  for id in held {
     leg = legs.at(id)
     if not leg.is_cut and not ledger.has_room(leg.hop, bandwidth) {
       @marked.push(leg.hop)
